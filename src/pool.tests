@@ -1,0 +1,22 @@
+test "a block keeps its place until its last owner lets go" {
+  var pool = Pool.new(4)
+  first = pool.add("fiji")
+  pool.retain(first)
+  pool.release(first)
+  second = pool.add("niue")
+  expect second != first and pool.bytes(first) == "fiji".bytes and pool.blocks_in_use() == 2
+
+  pool.release(first)
+  expect pool.add("guam") == first
+  expect pool.bytes(first) == "guam".bytes and pool.bytes(second) == "niue".bytes
+  expect pool.digest(first) == sha256.sha256("guam") and pool.blocks_in_use() == 2
+}
+
+test "zeros take no space" {
+  var pool = Pool.new(4)
+  block = pool.add([0, 0, 0, 0])
+  pool.retain(block)
+  pool.release(block)
+  expect block == zero_block and pool.blocks_in_use() == 0
+  expect pool.bytes(block) == [0, 0, 0, 0]
+}
