@@ -1,0 +1,143 @@
+// Mapping trees, which say where each block of a volume is stored.
+//
+// All of a volume's trees live in one Forest, and share the branches that they have in common. A
+// change copies the shared branches on its path, and edits the others in place. Every tree has the
+// same height, and no branch is empty, so the same mapping always has the same shape.
+import ./geometry { Address, Geometry }
+import ./pool { PhysicalAddress, Pool }
+
+const slot_bits = 5
+pub const fanout = 1 << slot_bits
+
+// Blocks are at level 0, and each branch is one level above its children.
+pub type Level = Int where 0 <= it <= 12
+
+// A block's physical address at level 0, and a branch's index at any other level.
+pub type Link = u32
+
+// At every level, this links to nothing but zeros. Branch 0 has only holes for children.
+pub const hole: Link = pool.zero_block
+
+type Branch { children: [Link; fanout] = [hole; fanout], owners: Int = 0 }
+
+pub type Forest {
+  pub readonly geometry: Geometry,
+  pub readonly height: Level,
+  pub readonly blocks: Pool,
+  branches: List<Branch> = [Branch {}],
+  free: List<Link> = [],
+}
+
+// How many addresses a link at this level covers.
+pub fn span(level: Level) -> Int { 1 << (slot_bits * level) }
+
+fn slot_of(address: Address, level: Level) -> Int {
+  require level > 0
+
+  (address >> (slot_bits * (level - 1))) & (fanout - 1)
+}
+
+pub fn Forest.new(geometry: Geometry) -> Forest {
+  var height: Level = 1
+  while span(height) < geometry.block_count { height += 1 }
+  Forest { geometry, height, blocks: Pool.new(geometry.block_size) }
+}
+
+pub fn Forest.branches_in_use(self) -> Int { @branches.size - 1 - @free.size }
+
+pub fn Forest.block_at(self, root: Link, address: Address) -> PhysicalAddress {
+  require address < @geometry.block_count
+
+  var link = root
+  for level in reverse 1..=@height { link = @branches[link].children[slot_of(address, level)] }
+  link
+}
+
+// Fills a buffer with the blocks that begin at start.
+pub fn Forest.read(self, root: Link, start: Int, edit buffer: [u8]) {
+  size = @geometry.block_size
+  for index in 0..@geometry.blocks_covered(start, buffer.size) {
+    block = @block_at(root, start + index)
+    buffer[index * size..(index + 1) * size].copy_from(@blocks.bytes(block))
+  }
+}
+
+// Stores one block in a tree. Other trees are unaffected.
+pub fn Forest.write(edit self, edit root: Link, address: Address, bytes: [u8]) {
+  require address < @geometry.block_count
+
+  if bytes == @blocks.bytes(@block_at(root, address)) { return }
+  block = @blocks.add(bytes)
+  root = @with_block(root, @height, address, block)
+}
+
+// Returns a tree that shares everything with this one. Each has to be released by itself.
+pub fn Forest.share(edit self, root: Link) -> Link {
+  @retain(root, @height)
+  root
+}
+
+// Gives up a tree, and frees whatever no other tree uses.
+pub fn Forest.discard(edit self, root: Link) { @release(root, @height) }
+
+// Takes over the caller's ownership of link and block, and returns the link's replacement.
+fn Forest.with_block(edit self, link: Link, level: Level, address: Address, block: Link) -> Link {
+  if level == 0 {
+    @blocks.release(link)
+    return block
+  }
+
+  branch = @unshare(link, level)
+  slot = slot_of(address, level)
+  child = @with_block(@branches[branch].children[slot], level - 1, address, block)
+  @branches[branch].children[slot] = child
+  if child == hole { @prune(branch, level) } else { branch }
+}
+
+// Trades the caller's share of a branch for an equal branch that it alone owns, and so may edit.
+fn Forest.unshare(edit self, link: Link, level: Level) -> Link {
+  require level > 0
+
+  if @branches[link].owners == 1 { return link }
+  children = @branches[link].children
+  for child in children { @retain(child, level - 1) }
+  @release(link, level)
+  @add_branch(Branch { children, owners: 1 })
+}
+
+fn Forest.add_branch(edit self, take branch: Branch) -> Link {
+  if @free.pop() is some(link) {
+    @branches[link] = branch
+    return link
+  }
+
+  link = u32.of(@branches.size) else panic("a forest holds fewer than 2^32 branches")
+  @branches.push(branch)
+  link
+}
+
+// Turns a branch into a hole if it has no children left.
+fn Forest.prune(edit self, branch: Link, level: Level) -> Link {
+  if @branches[branch].children.any(child => child != hole) { return branch }
+  @release(branch, level)
+  hole
+}
+
+fn Forest.retain(edit self, link: Link, level: Level) {
+  if link == hole { return }
+  if level == 0 { @blocks.retain(link) } else { @branches[link].owners += 1 }
+}
+
+fn Forest.release(edit self, link: Link, level: Level) {
+  if link == hole { return }
+  if level == 0 { return @blocks.release(link) }
+  if @branches[link].owners == 0 {
+    panic("a branch was released more often than it was retained")
+  }
+
+  @branches[link].owners -= 1
+  if @branches[link].owners > 0 { return }
+  children = @branches[link].children
+  for child in children { @release(child, level - 1) }
+  @free.push(link)
+}
