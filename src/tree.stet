@@ -3,7 +3,7 @@
 // All of a volume's trees live in one Forest, and share the branches that they have in common. A
 // change copies the shared branches on its path, and edits the others in place. Every tree has the
 // same height, and no branch is empty, so the same mapping always has the same shape.
-import ./geometry { Address, Geometry }
+import ./geometry { Address, BlockCount, Geometry }
 import ./pool { PhysicalAddress, Pool }
 
 const slot_bits = 5
@@ -20,6 +20,9 @@ pub const hole: Link = pool.zero_block
 
 type Branch { children: [Link; fanout] = [hole; fanout], owners: Int = 0 }
 
+// A block of a range, and its distance from the range's start.
+pub data Mapping { offset: Address, block: PhysicalAddress }
+
 pub type Forest {
   pub readonly geometry: Geometry,
   pub readonly height: Level,
@@ -35,6 +38,15 @@ fn slot_of(address: Address, level: Level) -> Int {
   require level > 0
 
   (address >> (slot_bits * (level - 1))) & (fanout - 1)
+}
+
+// Returns the first and the last slot that hold a part of start..end, in the branch that begins at
+// origin.
+fn slots_within(origin: Int, level: Level, start: Int, end: Int) -> (Int, Int) {
+  require level > 0
+
+  child_span = span(level - 1)
+  (max(start - origin, 0) / child_span, min((end - 1 - origin) / child_span, fanout - 1))
 }
 
 pub fn Forest.new(geometry: Geometry) -> Forest {
@@ -71,6 +83,45 @@ pub fn Forest.write(edit self, edit root: Link, address: Address, bytes: [u8]) {
   root = @with_block(root, @height, address, block)
 }
 
+// Turns a range into holes.
+pub fn Forest.punch(edit self, edit root: Link, start: Address, count: BlockCount) {
+  require @geometry.contains(start, count)
+
+  if count > 0 {
+    root = @without_range(root, @height, 0, start, start + count)
+  }
+}
+
+// Lists the blocks of a range in order, and spends no time on its holes.
+pub fn Forest.mappings(self, root: Link, start: Address, count: BlockCount) -> List<Mapping> {
+  require @geometry.contains(start, count)
+
+  var found = List<Mapping>()
+  if count > 0 { @collect(root, @height, 0, start, start + count, edit found) }
+  found
+}
+
+// Points a tree at blocks that are already stored, without touching their bytes. Another tree or
+// another address has to keep each of them alive until this returns.
+pub fn Forest.map(edit self, edit root: Link, start: Address, mappings: [Mapping]) {
+  for mapping in mappings {
+    @blocks.retain(mapping.block)
+    root = @with_block(root, @height, start + mapping.offset, mapping.block)
+  }
+}
+
+// Remaps a range, holes and all. The part of the source that isn't overwritten becomes a hole.
+pub fn Forest.move(edit self, edit root: Link, from: Address, to: Address, count: BlockCount) {
+  require @geometry.contains(from, count), @geometry.contains(to, count)
+
+  moving = @mappings(root, from, count)
+  for mapping in moving { @blocks.retain(mapping.block) }
+  @punch(edit root, from, count)
+  @punch(edit root, to, count)
+  @map(edit root, to, moving)
+  for mapping in moving { @blocks.release(mapping.block) }
+}
+
 // Returns a tree that shares everything with this one. Each has to be released by itself.
 pub fn Forest.share(edit self, root: Link) -> Link {
   @retain(root, @height)
@@ -92,6 +143,53 @@ fn Forest.with_block(edit self, link: Link, level: Level, address: Address, bloc
   child = @with_block(@branches[branch].children[slot], level - 1, address, block)
   @branches[branch].children[slot] = child
   if child == hole { @prune(branch, level) } else { branch }
+}
+
+// Takes over the caller's ownership of link, which begins at origin, and returns its replacement.
+fn Forest.without_range(
+  edit self,
+  link: Link,
+  level: Level,
+  origin: Int,
+  start: Int,
+  end: Int,
+) -> Link {
+  if link == hole { return hole }
+  if start <= origin and origin + span(level) <= end {
+    @release(link, level)
+    return hole
+  }
+
+  branch = @unshare(link, level)
+  (first, last) = slots_within(origin, level, start, end)
+  for slot in first..=last {
+    child = @branches[branch].children[slot]
+    rest = @without_range(child, level - 1, origin + slot * span(level - 1), start, end)
+    @branches[branch].children[slot] = rest
+  }
+
+  @prune(branch, level)
+}
+
+fn Forest.collect(
+  self,
+  link: Link,
+  level: Level,
+  origin: Int,
+  start: Int,
+  end: Int,
+  edit found: List<Mapping>,
+) {
+  if link == hole { return }
+  if level == 0 {
+    return found.push(Mapping { offset: origin - start, block: link })
+  }
+
+  (first, last) = slots_within(origin, level, start, end)
+  for slot in first..=last {
+    child = @branches[link].children[slot]
+    @collect(child, level - 1, origin + slot * span(level - 1), start, end, edit found)
+  }
 }
 
 // Trades the caller's share of a branch for an equal branch that it alone owns, and so may edit.

@@ -46,3 +46,34 @@ test "zeros leave no empty branch behind, even at the end of the largest volume"
   forest.write(edit root, last, [0])
   expect root == hole and forest.branches_in_use() == 0 and forest.blocks.blocks_in_use() == 0
 }
+
+test "a punch frees whole branches, and keeps the blocks on either side" {
+  var forest = new_forest(2048), root = hole
+  for address in 0..2048 { forest.write(edit root, address, "a") }
+  forest.punch(edit root, 1, 2046)
+  expect forest.mappings(root, 0, 2048).map(mapping => Int(mapping.offset)) == [0, 2047]
+  expect forest.branches_in_use() == 5 and forest.blocks.blocks_in_use() == 2
+}
+
+test "a move may overlap its source in either direction" {
+  (to, expected) = each((28, "a.cd.."), (30, "..a.cd"), (29, ".a.cd."))
+  var forest = new_forest(64), root = hole
+  for offset, byte in "a\0cd".bytes { forest.write(edit root, 29 + offset, [byte]) }
+  first_block = forest.block_at(root, 29)
+
+  forest.move(edit root, 29, to, 4)
+  var buffer = [u8(9); 6]
+  forest.read(root, 28, edit buffer)
+  expect buffer.replace([0], ".") == expected.bytes
+  expect forest.block_at(root, to) == first_block and forest.blocks.blocks_in_use() == 3
+}
+
+test "moving half of the largest volume costs only its mapped blocks" {
+  var forest = new_forest(1 << 60), root = hole
+  half = 1 << 59
+  forest.write(edit root, 5, "a")
+  forest.write(edit root, half + 6, "b")
+  forest.move(edit root, 0, half, half)
+  expect forest.mappings(root, 0, 2 * half).map(mapping => Int(mapping.offset)) == [half + 5]
+  expect forest.byte_at(root, half + 5) == 'a' and forest.blocks.blocks_in_use() == 1
+}
