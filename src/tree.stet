@@ -3,8 +3,9 @@
 // All of a volume's trees live in one Forest, and share the branches that they have in common. A
 // change copies the shared branches on its path, and edits the others in place. Every tree has the
 // same height, and no branch is empty, so the same mapping always has the same shape.
+import sha256
 import ./geometry { Address, BlockCount, Geometry }
-import ./pool { PhysicalAddress, Pool }
+import ./pool { Digest, PhysicalAddress, Pool }
 
 const slot_bits = 5
 pub const fanout = 1 << slot_bits
@@ -18,7 +19,9 @@ pub type Link = u32
 // At every level, this links to nothing but zeros. Branch 0 has only holes for children.
 pub const hole: Link = pool.zero_block
 
-type Branch { children: [Link; fanout] = [hole; fanout], owners: Int = 0 }
+// The digest covers all the bytes below the branch, and none of their physical addresses. It's none
+// from an edit until the tree is next sealed, so that many edits share the cost of one hash.
+type Branch { children: [Link; fanout], digest: Digest?, owners: Int }
 
 // A block of a range, and its distance from the range's start.
 pub data Mapping { offset: Address, block: PhysicalAddress }
@@ -27,7 +30,9 @@ pub type Forest {
   pub readonly geometry: Geometry,
   pub readonly height: Level,
   pub readonly blocks: Pool,
-  branches: List<Branch> = [Branch {}],
+  branches: List<Branch> = [
+    Branch { children: [hole; fanout], digest: pool.hole_digest, owners: 0 },
+  ],
   free: List<Link> = [],
 }
 
@@ -122,6 +127,17 @@ pub fn Forest.move(edit self, edit root: Link, from: Address, to: Address, count
   for mapping in moving { @blocks.release(mapping.block) }
 }
 
+// Hashes the branches that were edited since the last call, and returns the whole tree's digest.
+pub fn Forest.seal(edit self, root: Link) -> Digest {
+  @seal_branch(root, @height)
+  @digest(root, @height)
+}
+
+pub fn Forest.digest(self, link: Link, level: Level) -> Digest {
+  if level == 0 { return @blocks.digest(link) }
+  @branches[link].digest else panic("only a sealed tree has digests")
+}
+
 // Returns a tree that shares everything with this one. Each has to be released by itself.
 pub fn Forest.share(edit self, root: Link) -> Link {
   @retain(root, @height)
@@ -192,15 +208,34 @@ fn Forest.collect(
   }
 }
 
+fn Forest.seal_branch(edit self, link: Link, level: Level) {
+  if level == 0 or @branches[link].digest is not none { return }
+
+  var hash = sha256.Sha256.new()
+  children = @branches[link].children
+  for slot, child in children {
+    if child == hole { continue }
+    @seal_branch(child, level - 1)
+    hash.add([u8(slot)])
+    hash.add(@digest(child, level - 1))
+  }
+
+  @branches[link].digest = hash.digest()
+}
+
 // Trades the caller's share of a branch for an equal branch that it alone owns, and so may edit.
 fn Forest.unshare(edit self, link: Link, level: Level) -> Link {
   require level > 0
 
-  if @branches[link].owners == 1 { return link }
+  if @branches[link].owners == 1 {
+    @branches[link].digest = none
+    return link
+  }
+
   children = @branches[link].children
   for child in children { @retain(child, level - 1) }
   @release(link, level)
-  @add_branch(Branch { children, owners: 1 })
+  @add_branch(Branch { children, digest: none, owners: 1 })
 }
 
 fn Forest.add_branch(edit self, take branch: Branch) -> Link {

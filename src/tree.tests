@@ -77,3 +77,19 @@ test "moving half of the largest volume costs only its mapped blocks" {
   expect forest.mappings(root, 0, 2 * half).map(mapping => Int(mapping.offset)) == [half + 5]
   expect forest.byte_at(root, half + 5) == 'a' and forest.blocks.blocks_in_use() == 1
 }
+
+test "a digest depends on the bytes and their addresses, and not on where they're stored" {
+  var one = new_forest(2048), first = hole
+  one.write(edit first, 3, "a")
+  one.write(edit first, 1999, "b")
+  digest = one.seal(first)
+
+  var other = new_forest(2048), second = hole
+  other.write(edit second, 1999, "b")
+  other.write(edit second, 4, "a")
+  expect other.seal(second) != digest
+  other.move(edit second, 4, 3, 1)
+  expect other.seal(second) == digest and other.block_at(second, 3) != one.block_at(first, 3)
+  other.write(edit second, 3, "A")
+  expect other.seal(second) != digest
+}

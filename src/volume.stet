@@ -1,0 +1,101 @@
+// The sending side's volume: one tree that takes writes, and the snapshots that were taken of it.
+import ./geometry { Geometry, RangeError }
+import ./snapshot { Snapshot }
+import ./tree { Forest, Link, hole }
+
+pub type Volume {
+  pub readonly name: Text,
+  forest: Forest,
+  live: Link = hole,
+  roots: Map<Snapshot, Link> = Map(),
+  last_generation: Size = 0,
+}
+
+// The snapshot was dropped, or was never this volume's.
+pub data UnknownSnapshot { generation: Size }
+
+UnknownSnapshot is Shown {
+  fn text(self) -> Text { "the volume has no such snapshot (generation {@generation})" }
+}
+
+// Returns a volume that reads as zeros. Its receiver needs the same name and geometry.
+pub fn Volume.new(name: Str, geometry: Geometry) -> Volume {
+  Volume { name, forest: Forest.new(geometry) }
+}
+
+pub fn Volume.geometry(self) -> Geometry { @forest.geometry }
+
+// How many blocks the volume and its snapshots occupy together.
+pub fn Volume.blocks_in_use(self) -> Int { @forest.blocks.blocks_in_use() }
+
+// Writes whole blocks, beginning at block number start.
+pub fn Volume.write(edit self, start: Int, bytes: [u8]) fails RangeError {
+  claim if fails { identical(self, old self) }
+
+  size = @forest.geometry.block_size
+  for index in 0..@forest.geometry.blocks_covered(start, bytes.size) {
+    @forest.write(edit @live, start + index, bytes[index * size..(index + 1) * size])
+  }
+}
+
+// Turns count blocks into a hole, which reads as zeros and takes no space.
+pub fn Volume.punch(edit self, start: Int, count: Int) fails RangeError {
+  claim if fails { identical(self, old self) }
+
+  if not @forest.geometry.contains(start, count) { fail :outside_volume }
+  @forest.punch(edit @live, start, count)
+}
+
+// Moves count blocks without copying them, and leaves a hole. The two ranges may overlap.
+pub fn Volume.move(edit self, from: Int, to: Int, count: Int) fails RangeError {
+  claim if fails { identical(self, old self) }
+
+  if not @forest.geometry.contains(from, count) { fail :outside_volume }
+  if not @forest.geometry.contains(to, count) { fail :outside_volume }
+  @forest.move(edit @live, from, to, count)
+}
+
+// Fills a buffer of whole blocks with the volume's current bytes.
+pub fn Volume.read(self, start: Int, edit buffer: [u8]) fails RangeError {
+  @forest.read(@live, start, edit buffer)
+}
+
+// Fills a buffer of whole blocks with the bytes that the volume had at a snapshot.
+pub fn Volume.read_snapshot(self, snapshot: Snapshot, start: Int, edit buffer: [u8])
+    fails RangeError | UnknownSnapshot {
+  @forest.read(@root_of(snapshot), start, edit buffer)
+}
+
+// Keeps the volume's current bytes until the snapshot is dropped. This copies no blocks.
+pub fn Volume.take_snapshot(edit self) -> Snapshot {
+  claim result.generation == old @last_generation + 1 and @last_generation == result.generation
+
+  tree_digest = @forest.seal(@live)
+  root = @forest.share(@live)
+  @last_generation += 1
+  taken = Snapshot.of(@name, @forest.geometry, @last_generation, tree_digest)
+  @roots[taken] = root
+  taken
+}
+
+// Frees the blocks that only this snapshot uses. Keep the one that the receiver exposes, since
+// it's the base of the next transfer.
+pub fn Volume.drop_snapshot(edit self, snapshot: Snapshot) fails UnknownSnapshot {
+  root = @root_of(snapshot)
+  @roots.swap_remove(snapshot)
+  @forest.discard(root)
+}
+
+// The snapshots that were taken and not dropped, oldest first.
+pub fn Volume.snapshots(self) -> List<Snapshot> {
+  @roots.keys().sorted_by(snapshot => snapshot.generation)
+}
+
+// The volume as it began. It takes no space, so it's always there, even after it's dropped.
+pub fn Volume.blank_snapshot(self) -> Snapshot { Snapshot.blank(@name, @forest.geometry) }
+
+fn Volume.root_of(self, snapshot: Snapshot) -> Link fails UnknownSnapshot {
+  if @roots.get(snapshot) is some(root) { return root }
+  if snapshot != @blank_snapshot() { fail UnknownSnapshot { generation: snapshot.generation } }
+  hole
+}
