@@ -62,6 +62,8 @@ pub fn Forest.new(geometry: Geometry) -> Forest {
 
 pub fn Forest.branches_in_use(self) -> Int { @branches.size - 1 - @free.size }
 
+pub fn Forest.children(self, branch: Link) -> [Link; fanout] { @branches[branch].children }
+
 pub fn Forest.block_at(self, root: Link, address: Address) -> PhysicalAddress {
   require address < @geometry.block_count
 
