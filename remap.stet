@@ -2,10 +2,12 @@
 
 pub module
 
+import ./src/changes
 import ./src/geometry
 import ./src/snapshot
 import ./src/volume
 
+pub type Address = geometry.Address
 pub type BlockCount = geometry.BlockCount
 pub type BlockSize = geometry.BlockSize
 pub type Geometry = geometry.Geometry
@@ -14,3 +16,7 @@ pub type RangeError = geometry.RangeError
 pub type Snapshot = snapshot.Snapshot
 pub type Volume = volume.Volume
 pub type UnknownSnapshot = volume.UnknownSnapshot
+
+pub type Comparison = volume.Comparison
+pub type Change = changes.Change
+pub type Action = changes.Action

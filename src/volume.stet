@@ -1,4 +1,6 @@
 // The sending side's volume: one tree that takes writes, and the snapshots that were taken of it.
+import ./changes { Change }
+import ./diff
 import ./geometry { Geometry, RangeError }
 import ./snapshot { Snapshot }
 import ./tree { Forest, Link, hole }
@@ -10,6 +12,9 @@ pub type Volume {
   roots: Map<Snapshot, Link> = Map(),
   last_generation: Size = 0,
 }
+
+// The changes are in order of address. branches_opened measures the work that finding them took.
+pub data Comparison { changes: List<Change>, branches_opened: Int }
 
 // The snapshot was dropped, or was never this volume's.
 pub data UnknownSnapshot { generation: Size }
@@ -93,6 +98,15 @@ pub fn Volume.snapshots(self) -> List<Snapshot> {
 
 // The volume as it began. It takes no space, so it's always there, even after it's dropped.
 pub fn Volume.blank_snapshot(self) -> Snapshot { Snapshot.blank(@name, @forest.geometry) }
+
+// Finds the writes, holes and moves that turn one snapshot into another.
+pub fn Volume.compare(self, base: Snapshot, target: Snapshot) -> Comparison fails UnknownSnapshot {
+  found = diff.diff(@forest, @root_of(base), @root_of(target))
+  Comparison {
+    changes: changes.from_differences(@forest.blocks, found.differences),
+    branches_opened: found.branches_opened,
+  }
+}
 
 fn Volume.root_of(self, snapshot: Snapshot) -> Link fails UnknownSnapshot {
   if @roots.get(snapshot) is some(root) { return root }
