@@ -12,6 +12,9 @@ pub type Action =
 
 pub data Change { start: Address, count: BlockCount, action: Action }
 
+// The address just after the run.
+pub fn Change.end(self) -> Int { @start + @count }
+
 // Takes differences in order of address, and returns changes in that order.
 //
 // A block that moved has left its old address, so that address is one of the differences too, and
@@ -61,7 +64,7 @@ fn append(edit changes: List<Change>, address: Address, action: Action) {
 }
 
 fn Change.is_continued_by(self, address: Address, action: Action) -> Bool {
-  if address != @start + @count { return false }
+  if address != @end() { return false }
   match @action {
     :write => action is :write
     :hole => action is :hole

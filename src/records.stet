@@ -1,0 +1,80 @@
+// A stream is one record for each change, in order of address. A record's head is a byte for its
+// action and then varints: the gap since the previous change, the count, and a reference's source.
+// A write's head is followed by its blocks.
+must not panic
+
+import cursor { Cursor }
+import leb128
+import ./changes { Action, Change }
+import ./geometry { Address, Geometry }
+
+const write_code = 'w'
+const hole_code = 'h'
+const move_code = 'm'
+const repeat_code = 'r'
+
+pub type HeadError = incomplete | invalid
+
+pub fn encode_head(change: Change, previous_end: Address) -> List<u8> {
+  proved require previous_end <= change.start
+
+  var head: List<u8> = [code_of(change.action)]
+  leb128.put(edit head, u64(change.start - previous_end))
+  leb128.put(edit head, u64(change.count))
+  if change.action is :move(source) | :repeat(source) { leb128.put(edit head, u64(source)) }
+  head
+}
+
+fn code_of(action: Action) -> u8 {
+  match action {
+    :write => write_code
+    :hole => hole_code
+    :move(_) => move_code
+    :repeat(_) => repeat_code
+  }
+}
+
+// Reads the head at the start of bytes, and returns its change and its size.
+pub fn decode_head(bytes: [u8], previous_end: Address, geometry: Geometry) -> (Change, Size)
+    fails HeadError {
+  // No stream can make the receiver reach outside the volume, or go back over a finished range.
+  claim if succeeds {
+    (change, size) = result
+    1 <= size <= bytes.size
+      and previous_end <= change.start
+      and 0 < change.count
+      and change.start + change.count <= geometry.block_count
+      and match change.action {
+        :write | :hole => true
+        :move(source) => source + change.count <= geometry.block_count
+        :repeat(source) => source + change.count <= change.start
+      }
+  }
+
+  var input = cursor.new(bytes)
+  code = input.u8() catch _ { fail :incomplete }
+  start = previous_end + read_number(edit input, geometry.block_count - previous_end)
+  count = read_number(edit input, geometry.block_count - start)
+  if count == 0 { fail :invalid }
+
+  action: Action = match code {
+    records.write_code => :write
+    records.hole_code => :hole
+    records.move_code => :move(read_number(edit input, geometry.block_count - count))
+    records.repeat_code => :repeat(read_number(edit input, start - count))
+    else => fail :invalid
+  }
+
+  (Change { start, count, action }, bytes.size - input.remaining())
+}
+
+fn read_number(edit input: Cursor, limit: Int) -> Int fails HeadError {
+  claim if succeeds { 0 <= result <= limit }
+  claim input.remaining() <= (old input).remaining()
+
+  number = input.varint() catch error {
+    fail if error.kind is :truncated { HeadError.incomplete } else { HeadError.invalid }
+  }
+
+  if Int.of(number) is some(fitting) and fitting <= limit { fitting } else { fail :invalid }
+}

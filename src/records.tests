@@ -1,0 +1,28 @@
+const largest = Geometry { block_size: 4096, block_count: 1 << 60 }
+const small = Geometry { block_size: 4096, block_count: 100 }
+
+expect encode_head(Change { start: 310, count: 2, action: :move(7) }, 10) == ['m', 0xac, 2, 2, 7]
+
+test "a head reads back, and no part of one does" {
+  action = each(Action.write, Action.hole, Action.move(0), Action.move(1 << 59), Action.repeat(9))
+  change = Change { start: each(1000, (1 << 60) - 300), count: each(1, 300), action }
+  previous_end = each(0, 1000)
+  head = encode_head(change, previous_end)
+  expect decode_head(concat([head, "rest"]), previous_end, largest) == (change, head.size)
+  for size in 0..head.size {
+    expect decode_head(head[..size], previous_end, largest) fails :incomplete
+  }
+}
+
+test "a head that makes no sense for the volume is invalid" {
+  expect decode_head(['w', 0, 90], 10, small) succeeds
+  expect decode_head(['w', 0, 91], 10, small) fails :invalid
+  expect decode_head(['h', 91, 1], 10, small) fails :invalid
+  expect decode_head(['h', 0, 0], 10, small) fails :invalid
+  expect decode_head(['m', 0, 5, 95], 10, small) succeeds
+  expect decode_head(['m', 0, 5, 96], 10, small) fails :invalid
+  expect decode_head(['r', 0, 5, 5], 10, small) succeeds
+  expect decode_head(['r', 0, 5, 6], 10, small) fails :invalid
+  expect decode_head(['x', 0, 1], 10, small) fails :invalid
+  expect decode_head(concat(["w", List.filled(11, u8(0xff))]), 10, small) fails :invalid
+}
