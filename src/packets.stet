@@ -1,0 +1,128 @@
+// What crosses the link. Each packet is a byte for its kind, its fields, and a CRC-32C of both.
+// Sizes and generations are varints, and a snapshot is its generation and then its digest.
+must not panic
+
+import crc
+import cursor { Cursor }
+import leb128
+import sha256
+import ./snapshot { Snapshot }
+
+// A later format has to use other codes, so that neither end misreads the other's packets.
+const offer_code = 'O'
+const chunk_code = 'C'
+const report_code = 'R'
+
+const checksum_size = 4
+
+// An offer is never split, and may take this many bytes.
+pub type PacketSize = Int where it >= 96
+
+// Announces a stream of size bytes, which turns base into target.
+pub data Offer { base: Snapshot, target: Snapshot, size: Size }
+
+// A part of the stream that has this tag. It may begin and end anywhere, even inside a record.
+pub data Chunk { tag: u64, offset: Size, bytes: [u8] }
+
+pub type Packet = offer(Offer) | chunk(Chunk)
+
+// The receiver's answer, which is all that a sender needs in order to start or to resume.
+pub data Report { exposed: Snapshot, building: Progress? }
+pub data Progress { target: Snapshot, bytes_received: Size }
+
+pub fn Offer.encode(self) -> List<u8> {
+  var packet: List<u8> = [offer_code]
+  put_snapshot(edit packet, @base)
+  put_snapshot(edit packet, @target)
+  leb128.put(edit packet, u64(@size))
+  with_checksum(packet)
+}
+
+// Keeps a late chunk of one stream from being taken for a part of another.
+pub fn Offer.tag(self) -> u64 { sha256.sha256(@encode()).load_le64(0) }
+
+// Returns a chunk's packet up to its bytes. Append those, and finish it with `with_checksum`.
+pub fn begin_chunk(tag: u64, offset: Size) -> List<u8> {
+  var packet: List<u8> = [chunk_code]
+  packet.put_le64(tag)
+  leb128.put(edit packet, u64(offset))
+  packet
+}
+
+// How many more bytes fit in an unfinished packet.
+pub fn room_left(packet: [u8], max_size: PacketSize) -> Int {
+  max_size - packet.size - checksum_size
+}
+
+pub fn with_checksum(take packet: List<u8>) -> List<u8> {
+  packet.put_le32(crc.crc32c(0, packet))
+  packet
+}
+
+// Returns none if the packet is damaged, or isn't a sender's.
+pub fn decode(packet: [u8]) -> Packet? {
+  var input = cursor.new(try checked_body(packet))
+  read_packet(edit input) catch _ { none }
+}
+
+pub fn Report.encode(self) -> List<u8> {
+  var packet: List<u8> = [report_code]
+  put_snapshot(edit packet, @exposed)
+  if @building is some(progress) {
+    put_snapshot(edit packet, progress.target)
+    leb128.put(edit packet, u64(progress.bytes_received))
+  }
+
+  with_checksum(packet)
+}
+
+// Returns none if the packet is damaged, or isn't a report.
+pub fn Report.decode(packet: [u8]) -> Report? {
+  var input = cursor.new(try checked_body(packet))
+  read_report(edit input) catch _ { none }
+}
+
+fn checked_body(packet: [u8]) -> [u8]? {
+  if packet.size < checksum_size { return none }
+  body = packet[..packet.size - checksum_size]
+  if packet.load_le32(body.size) == crc.crc32c(0, body) { body } else { none }
+}
+
+fn read_packet(edit input: Cursor) -> Packet? {
+  match input.u8() {
+    packets.offer_code => {
+      base = read_snapshot(edit input)
+      target = read_snapshot(edit input)
+      size = input.varint_size()
+      if input.is_at_end() { :offer(Offer { base, target, size }) } else { none }
+    }
+    packets.chunk_code => {
+      tag = input.le64()
+      offset = input.varint_size()
+      :chunk(Chunk { tag, offset, bytes: input.rest })
+    }
+    else => none
+  }
+}
+
+fn read_report(edit input: Cursor) -> Report? {
+  if input.u8() != report_code { return none }
+  exposed = read_snapshot(edit input)
+  if input.is_at_end() { return Report { exposed, building: none } }
+
+  target = read_snapshot(edit input)
+  building = Progress { target, bytes_received: input.varint_size() }
+  if input.is_at_end() { Report { exposed, building } } else { none }
+}
+
+fn put_snapshot(edit packet: List<u8>, snapshot: Snapshot) {
+  leb128.put(edit packet, u64(snapshot.generation))
+  packet.extend(snapshot.digest)
+}
+
+fn read_snapshot(edit input: Cursor) -> Snapshot {
+  generation = input.varint_size()
+  var digest = [u8(0); 32]
+  digest.copy_from(input.bytes(digest.size))
+  Snapshot { generation, digest }
+}
