@@ -16,7 +16,7 @@ const repeat_code = 'r'
 pub type HeadError = incomplete | invalid
 
 pub fn encode_head(change: Change, previous_end: Address) -> List<u8> {
-  proved require previous_end <= change.start
+  require previous_end <= change.start
 
   var head: List<u8> = [code_of(change.action)]
   leb128.put(edit head, u64(change.start - previous_end))

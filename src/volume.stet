@@ -1,7 +1,7 @@
 // The sending side's volume: one tree that takes writes, and the snapshots that were taken of it.
 import ./changes { Change }
 import ./diff
-import ./geometry { Geometry, RangeError }
+import ./geometry { Address, Geometry, RangeError }
 import ./snapshot { Snapshot }
 import ./tree { Forest, Link, hole }
 
@@ -106,6 +106,11 @@ pub fn Volume.compare(self, base: Snapshot, target: Snapshot) -> Comparison fail
     changes: changes.from_differences(@forest.blocks, found.differences),
     branches_opened: found.branches_opened,
   }
+}
+
+internal fn Volume.block_bytes(self, snapshot: Snapshot, address: Address) -> [u8]
+    fails UnknownSnapshot {
+  @forest.blocks.bytes(@forest.block_at(@root_of(snapshot), address))
 }
 
 fn Volume.root_of(self, snapshot: Snapshot) -> Link fails UnknownSnapshot {
