@@ -1,0 +1,82 @@
+// The version that a receiver is building beside the one it exposes.
+//
+// It begins as a second share of the base's tree, and is edited as the stream arrives. The base
+// stays as it is throughout, so references can be resolved in any order, even in a cycle.
+import ./changes { Change }
+import ./geometry { Address, BlockCount }
+import ./records
+import ./tree { Forest, Link }
+
+pub type Draft {
+  base: Link,
+  pub readonly root: Link,
+  pub readonly bytes_received: Size = 0,
+  unparsed: List<u8> = [],  // The beginning of a head or a block whose rest is still to come.
+  previous_end: Address = 0,
+  blocks_due: BlockCount = 0,  // How many of the blocks before previous_end are still to come.
+}
+
+// No sender would write these bytes for this base.
+pub data InvalidStream {}
+
+// The caller has to keep the base alive for as long as the draft.
+pub fn Draft.new(edit forest: Forest, base: Link) -> Draft {
+  Draft { base, root: forest.share(base) }
+}
+
+// Applies the stream's next bytes. After a failure, the draft is only good for discarding.
+pub fn Draft.feed(edit self, edit forest: Forest, bytes: [u8]) fails InvalidStream {
+  claim if succeeds { @bytes_received == old @bytes_received + bytes.size }
+
+  var input = replace(edit @unparsed, []), used = 0
+  input.extend(bytes)
+  while @apply_piece(edit forest, input[used..]) is some(size) { used += size }
+  if used > 0 { input.remove_range(0, used) }
+  @unparsed = input
+  @bytes_received += bytes.size
+}
+
+pub fn Draft.is_between_records(self) -> Bool { @blocks_due == 0 and @unparsed.is_empty() }
+
+// Applies the block or the head that input begins with, and returns its size. Returns none if it
+// hasn't all arrived.
+fn Draft.apply_piece(edit self, edit forest: Forest, input: [u8]) -> Size? fails InvalidStream {
+  if @blocks_due > 0 {
+    block = try input.slice(0, forest.geometry.block_size)
+    forest.write(edit @root, @previous_end - @blocks_due, block)
+    @blocks_due -= 1
+    return block.size
+  }
+
+  (change, size) = records.decode_head(input, @previous_end, forest.geometry) catch error {
+    match error {
+      :incomplete => return none
+      :invalid => fail InvalidStream {}
+    }
+  }
+
+  @previous_end = change.end()
+  match change.action {
+    :write => @blocks_due = change.count
+    :hole => forest.punch(edit @root, change.start, change.count)
+    :move(source) => @follow_reference(edit forest, @base, source, change)
+    :repeat(source) => @follow_reference(edit forest, @root, source, change)
+  }
+
+  size
+}
+
+// Maps a change's addresses to the blocks that a tree has at source.
+fn Draft.follow_reference(
+  edit self,
+  edit forest: Forest,
+  tree: Link,
+  source: Address,
+  change: Change,
+) fails InvalidStream {
+  mappings = forest.mappings(tree, source, change.count)
+
+  // A hole is never sent as a reference.
+  if mappings.size != change.count { fail InvalidStream {} }
+  forest.map(edit @root, change.start, mappings)
+}
