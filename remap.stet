@@ -4,6 +4,9 @@ pub module
 
 import ./src/changes
 import ./src/geometry
+import ./src/packets
+import ./src/receiver
+import ./src/refusal
 import ./src/snapshot
 import ./src/volume
 
@@ -20,3 +23,9 @@ pub type UnknownSnapshot = volume.UnknownSnapshot
 pub type Comparison = volume.Comparison
 pub type Change = changes.Change
 pub type Action = changes.Action
+
+pub type Receiver = receiver.Receiver
+pub type Outcome = receiver.Outcome
+pub type Report = packets.Report
+pub type Progress = packets.Progress
+pub type Refusal = refusal.Refusal

@@ -1,0 +1,115 @@
+// The standby copy. It exposes one complete snapshot, and switches to the next in a single step
+// once all of it has arrived and its digest is right.
+import ./draft { Draft }
+import ./geometry { Geometry, RangeError }
+import ./packets { Chunk, Offer, Progress, Report }
+import ./refusal { Refusal }
+import ./snapshot { Snapshot }
+import ./tree { Forest, Link, hole }
+
+pub type Receiver {
+  pub readonly name: Text,
+  pub readonly exposed: Snapshot,
+  forest: Forest,
+  root: Link = hole,
+  transfer: Transfer? = none,
+}
+
+type Transfer { offer: Offer, tag: u64, draft: Draft }
+
+// What became of a packet. The last four are what an unreliable link brings, and change nothing.
+pub type Outcome =
+  | accepted
+  | published  // It completed the stream, and the new snapshot is now exposed.
+  | duplicate
+  | early  // An earlier part of the stream is missing.
+  | stray  // It belongs to no stream that's under way.
+  | damaged
+
+// Returns a receiver that exposes the blank snapshot of the volume with this name and geometry.
+pub fn Receiver.new(name: Str, geometry: Geometry) -> Receiver {
+  Receiver { name, exposed: Snapshot.blank(name, geometry), forest: Forest.new(geometry) }
+}
+
+pub fn Receiver.geometry(self) -> Geometry { @forest.geometry }
+
+// How many blocks the exposed snapshot and the unfinished one occupy together.
+pub fn Receiver.blocks_in_use(self) -> Int { @forest.blocks.blocks_in_use() }
+
+// Fills a buffer of whole blocks from the exposed snapshot, beginning at block number start.
+pub fn Receiver.read(self, start: Int, edit buffer: [u8]) fails RangeError {
+  @forest.read(@root, start, edit buffer)
+}
+
+pub fn Receiver.report(self) -> Report {
+  building = @transfer.map(transfer => {
+    Progress { target: transfer.offer.target, bytes_received: transfer.draft.bytes_received }
+  })
+
+  Report { exposed: @exposed, building }
+}
+
+// Takes one packet from the link. A failure leaves the exposed snapshot as it was. After :invalid
+// or :wrong_digest the unfinished snapshot is gone, and its stream has to start over.
+pub fn Receiver.receive(edit self, packet: [u8]) -> Outcome fails Refusal {
+  decoded = packets.decode(packet) else return :damaged
+  match decoded {
+    :offer(offer) => @receive_offer(offer)
+    :chunk(chunk) => @receive_chunk(chunk)
+  }
+}
+
+// Gives up the unfinished snapshot, if there is one, and frees its blocks.
+pub fn Receiver.abandon(edit self) {
+  if @transfer.take() is some(transfer) { @forest.discard(transfer.draft.root) }
+}
+
+fn Receiver.receive_offer(edit self, offer: Offer) -> Outcome fails Refusal {
+  building = @transfer?.offer.target
+  if refusal.of_stream(@exposed, building, offer.base, offer.target) is some(reason) { fail reason }
+  if @transfer?.offer == offer { return :duplicate }
+
+  @abandon()
+  @transfer = Transfer { offer, tag: offer.tag(), draft: Draft.new(edit @forest, @root) }
+  @publish_if_complete()
+}
+
+fn Receiver.receive_chunk(edit self, chunk: Chunk) -> Outcome fails Refusal {
+  edit transfer = @transfer else return :stray
+  if chunk.tag != transfer.tag { return :stray }
+
+  received = transfer.draft.bytes_received
+  end = chunk.offset + chunk.bytes.size
+  if chunk.offset > received { return :early }
+  if end <= received { return :duplicate }
+  if end > transfer.offer.size { @reject(:invalid) }
+
+  transfer.draft.feed(edit @forest, chunk.bytes[received - chunk.offset..]) catch _ {
+    @reject(:invalid)
+  }
+
+  @publish_if_complete()
+}
+
+fn Receiver.publish_if_complete(edit self) -> Outcome fails Refusal {
+  transfer = @transfer else panic("only called during a transfer")
+  if transfer.draft.bytes_received < transfer.offer.size { return :accepted }
+  if not transfer.draft.is_between_records() { @reject(:invalid) }
+
+  // This is worked out from the receiver's own blocks, so it doesn't take the stream's word.
+  (target, root) = (transfer.offer.target, transfer.draft.root)
+  tree_digest = @forest.seal(root)
+  built = Snapshot.of(@name, @forest.geometry, target.generation, tree_digest)
+  if built != target { @reject(:wrong_digest) }
+
+  @forest.discard(@root)
+  @root = root
+  @exposed = built
+  @transfer = none
+  :published
+}
+
+fn Receiver.reject(edit self, reason: Refusal) -> never fails Refusal {
+  @abandon()
+  fail reason
+}
