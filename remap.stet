@@ -7,6 +7,7 @@ import ./src/geometry
 import ./src/packets
 import ./src/receiver
 import ./src/refusal
+import ./src/sender
 import ./src/snapshot
 import ./src/volume
 
@@ -24,6 +25,8 @@ pub type Comparison = volume.Comparison
 pub type Change = changes.Change
 pub type Action = changes.Action
 
+pub type Sender = sender.Sender
+pub type PacketSize = packets.PacketSize
 pub type Receiver = receiver.Receiver
 pub type Outcome = receiver.Outcome
 pub type Report = packets.Report

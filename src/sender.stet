@@ -1,0 +1,69 @@
+// Cuts one stream into packets, and carries on from wherever the receiver says that it is.
+//
+// Nothing here has to be saved. A new Sender picks up a transfer from the receiver's report.
+import ./packets { PacketSize, Report }
+import ./refusal { Refusal }
+import ./snapshot { Snapshot }
+import ./stream { Stream }
+import ./volume { UnknownSnapshot, Volume }
+
+pub type Sender { stream: Stream, tag: u64, position: Position }
+
+// What's to be sent next.
+type Position = offer | chunk(Size) | finished
+
+// Prepares to take the receiver that gave this report from the snapshot it exposes to target.
+pub fn Sender.new(volume: Volume, target: Snapshot, report: Report) -> Sender
+    fails UnknownSnapshot | Refusal {
+  changes = Stream.new(volume, report.exposed, target)
+  var sender = Sender { tag: changes.offer.tag(), stream: changes, position: :offer }
+  sender.resume(report)
+  sender
+}
+
+// The stream's size in bytes, which a report's bytes_received counts toward.
+pub fn Sender.stream_size(self) -> Size { @stream.offer.size }
+
+// Whether the receiver has reported that it exposes the target.
+pub fn Sender.is_finished(self) -> Bool { @position is :finished }
+
+// Goes on from the first byte that the receiver lacks. Call it after a break in the link, and
+// whenever next_packet has run out.
+pub fn Sender.resume(edit self, report: Report) fails Refusal {
+  offer = @stream.offer
+  if @is_finished() or report.exposed == offer.target {
+    @position = :finished
+    return
+  }
+
+  objection = refusal.of_stream(report.exposed, report.building?.target, offer.base, offer.target)
+  if objection is some(reason) { fail reason }
+
+  if report.building is some(progress) and progress.target == offer.target {
+    if progress.bytes_received > offer.size { fail Refusal.invalid }
+    @position = :chunk(progress.bytes_received)
+  } else {
+    @position = :offer
+  }
+}
+
+// Returns the next packet, of at most max_size bytes, or none if everything has been sent. The
+// volume may take writes between calls, but has to keep the target.
+pub fn Sender.next_packet(edit self, volume: Volume, max_size: PacketSize) -> List<u8>?
+    fails UnknownSnapshot {
+  match @position {
+    :finished => none
+    :offer => {
+      @position = :chunk(0)
+      @stream.offer.encode()
+    }
+    :chunk(offset) => {
+      if offset == @stream_size() { return none }
+      var packet = packets.begin_chunk(@tag, offset)
+      size = min(packets.room_left(packet, max_size), @stream_size() - offset)
+      @stream.read(volume, offset, offset + size, edit packet)
+      @position = :chunk(offset + size)
+      packets.with_checksum(packet)
+    }
+  }
+}
