@@ -83,7 +83,7 @@ pub fn Forest.read(self, root: Link, start: Int, edit buffer: [u8]) {
 
 // Stores one block in a tree. Other trees are unaffected.
 pub fn Forest.write(edit self, edit root: Link, address: Address, bytes: [u8]) {
-  require address < @geometry.block_count
+  require address < @geometry.block_count, bytes.size == @geometry.block_size
 
   if bytes == @blocks.bytes(@block_at(root, address)) { return }
   block = @blocks.add(bytes)
