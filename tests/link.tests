@@ -1,0 +1,143 @@
+// Several senders share a link that loses, repeats, reorders and damages packets in both
+// directions.
+import random { Rng }
+import remap { Receiver, Report, Sender, Snapshot, Volume }
+import ./model { Edits, Model, apply, new_buffer, shape }
+
+type World {
+  rng: Rng,
+  volume: Volume = Volume.new("land", shape),
+  standby: Receiver = Receiver.new("land", shape),
+  live: Model = Model {},
+  history: List<Model> = [Model {}],  // One for each generation.
+  senders: List<Sender> = [],
+  packets: List<List<u8>> = [],  // On their way to the standby.
+  reports: List<List<u8>> = [],  // On their way back.
+}
+
+// Returns what the link delivers next, if anything.
+fn arrival(edit in_flight: List<List<u8>>, edit rng: Rng) -> List<u8>? {
+  if in_flight.is_empty() { return none }
+  index = if rng.chance(0.2) { rng.below(in_flight.size) } else { 0 }
+  var packet = if rng.chance(0.1) { copy in_flight[index] } else { in_flight.remove(index) }
+  match rng.below(20) {
+    0 | 1 => return none
+    2 => packet.truncate(rng.below(packet.size))
+    3 => packet[rng.below(packet.size)] ^= u8(1 << rng.below(8))
+    else => {}
+  }
+
+  packet
+}
+
+fn World.take_snapshot(edit self, edits: Edits) -> Snapshot {
+  apply(edits, edit @volume, edit @live)
+  @history.push(@live)
+  @volume.take_snapshot()
+}
+
+// Earlier senders aren't told, and carry on.
+fn World.start_sender(edit self, target: Snapshot) {
+  @senders.push(Sender.new(@volume, target, @standby.report()))
+}
+
+fn World.send(edit self) {
+  index = if @rng.chance(0.3) { @rng.below(@senders.size) } else { @senders.size - 1 }
+  max_size = 96 + @rng.below(40)
+  if @senders[index].next_packet(@volume, max_size) is some(packet) { @packets.push(packet) }
+}
+
+fn World.deliver(edit self) {
+  packet = arrival(edit @packets, edit @rng) else return
+  before = @standby.report()
+  outcome = @standby.receive(packet) catch reason {
+    // An honest sender's stream is only ever refused for being out of date.
+    expect reason is :wrong_base | :busy and @standby.report() == before
+    return
+  }
+
+  match outcome {
+    :published => expect @standby.exposed.generation > before.exposed.generation
+    :accepted => expect @standby.exposed == before.exposed
+    :duplicate | :early | :stray | :damaged => expect @standby.report() == before
+  }
+
+  if outcome is :published | :accepted { @expect_complete_snapshot() }
+}
+
+fn World.answer(edit self) {
+  @reports.push(@standby.report().encode())
+  packet = arrival(edit @reports, edit @rng) else return
+  report = Report.decode(packet) else return
+  for edit sender in @senders {
+    sender.resume(report) catch reason { expect reason is :wrong_base | :busy }
+  }
+}
+
+fn World.step(edit self) {
+  match @rng.below(8) {
+    0..=2 => @send()
+    3..=6 => @deliver()
+    else => @answer()
+  }
+}
+
+fn World.expect_complete_snapshot(self) {
+  var buffer = new_buffer()
+  @standby.read(0, edit buffer)
+  expect buffer == @history[@standby.exposed.generation].bytes()
+}
+
+// Steps until the standby exposes target. A sender whose base was overtaken has to be replaced.
+fn World.catch_up(edit self, target: Snapshot) {
+  for round in 0..20_000 {
+    if @standby.exposed == target { return }
+    if round % 200 == 0 { @start_sender(target) }
+    @step()
+  }
+
+  panic("the standby never caught up")
+}
+
+data Round { edits: Edits, steps: u8, restarts: Bool }
+type Rounds = List<Round> where it.size <= 6
+
+test "the standby always has a whole snapshot, and catches up in the end" (
+  rounds: Rounds,
+  seed: u32,
+) {
+  var world = World { rng: random.new(seed) }
+  for round in rounds {
+    target = world.take_snapshot(round.edits)
+    world.start_sender(target)
+    for step in 0..Int(round.steps) {
+      if round.restarts and step == round.steps / 2 { world.start_sender(target) }
+      world.step()
+    }
+  }
+
+  last = world.take_snapshot([])
+  world.catch_up(last)
+  world.expect_complete_snapshot()
+
+  // Nothing is left of the earlier snapshots or of the abandoned transfers.
+  world.volume.punch(0, shape.block_count)
+  world.live = Model {}
+  world.catch_up(world.take_snapshot([]))
+  expect world.standby.blocks_in_use() == 0
+}
+
+test "a long stream gets through while the volume keeps changing" {
+  var world = World { rng: random.new(each(0..8)) }
+  for _ in 0..5 {
+    start = world.rng.below(600)
+    blocks = world.rng.bytes(500)
+    world.volume.write(start, model.bytes_of(blocks))
+    world.live.blocks[start..start + 500].copy_from(blocks)
+    world.start_sender(world.take_snapshot([]))
+    for _ in 0..world.rng.below(600) { world.step() }
+  }
+
+  world.catch_up(world.take_snapshot([]))
+  world.expect_complete_snapshot()
+}
