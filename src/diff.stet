@@ -16,6 +16,8 @@ pub fn diff(forest: Forest, before: Link, after: Link) -> Diff {
 }
 
 fn Diff.visit(edit self, forest: Forest, before: Link, after: Link, level: Level, origin: Int) {
+  decreases 2 * level + 1
+
   if before == after { return }
 
   // Edits that were undone leave two separate links with the same bytes below them.
@@ -30,6 +32,7 @@ fn Diff.visit(edit self, forest: Forest, before: Link, after: Link, level: Level
 
 fn Diff.descend(edit self, forest: Forest, before: Link, after: Link, level: Level, origin: Int) {
   require level > 0
+  decreases 2 * level
 
   // A shared branch is never descended.
   proved require before != after

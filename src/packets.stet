@@ -1,7 +1,5 @@
 // What crosses the link. Each packet is a byte for its kind, its fields, and a CRC-32C of both.
 // Sizes and generations are varints, and a snapshot is its generation and then its digest.
-must not panic
-
 import crc
 import cursor { Cursor }
 import leb128
@@ -61,6 +59,8 @@ pub fn with_checksum(take packet: List<u8>) -> List<u8> {
 
 // Returns none if the packet is damaged, or isn't a sender's.
 pub fn decode(packet: [u8]) -> Packet? {
+  claim never panics
+
   var input = cursor.new(try checked_body(packet))
   read_packet(edit input) catch _ { none }
 }
@@ -78,6 +78,8 @@ pub fn Report.encode(self) -> List<u8> {
 
 // Returns none if the packet is damaged, or isn't a report.
 pub fn Report.decode(packet: [u8]) -> Report? {
+  claim never panics
+
   var input = cursor.new(try checked_body(packet))
   read_report(edit input) catch _ { none }
 }

@@ -1,8 +1,6 @@
 // A stream is one record for each change, in order of address. A record's head is a byte for its
 // action and then varints: the gap since the previous change, the count, and a reference's source.
 // A write's head is followed by its blocks.
-must not panic
-
 import cursor { Cursor }
 import leb128
 import ./changes { Action, Change }
@@ -37,6 +35,8 @@ fn code_of(action: Action) -> u8 {
 // Reads the head at the start of bytes, and returns its change and its size.
 pub fn decode_head(bytes: [u8], previous_end: Address, geometry: Geometry) -> (Change, Size)
     fails HeadError {
+  claim never panics
+
   // No stream can make the receiver reach outside the volume, or go back over a finished range.
   claim if succeeds {
     (change, size) = result

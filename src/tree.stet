@@ -151,6 +151,8 @@ pub fn Forest.discard(edit self, root: Link) { @release(root, @height) }
 
 // Takes over the caller's ownership of link and block, and returns the link's replacement.
 fn Forest.with_block(edit self, link: Link, level: Level, address: Address, block: Link) -> Link {
+  decreases level
+
   if level == 0 {
     @blocks.release(link)
     return block
@@ -172,6 +174,8 @@ fn Forest.without_range(
   start: Int,
   end: Int,
 ) -> Link {
+  decreases level
+
   if link == hole { return hole }
   if start <= origin and origin + span(level) <= end {
     @release(link, level)
@@ -198,6 +202,8 @@ fn Forest.collect(
   end: Int,
   edit found: List<Mapping>,
 ) {
+  decreases level
+
   if link == hole { return }
   if level == 0 {
     return found.push(Mapping { offset: origin - start, block: link })
@@ -211,6 +217,8 @@ fn Forest.collect(
 }
 
 fn Forest.seal_branch(edit self, link: Link, level: Level) {
+  decreases level
+
   if level == 0 or @branches[link].digest is not none { return }
 
   var hash = sha256.Sha256.new()
@@ -264,6 +272,8 @@ fn Forest.retain(edit self, link: Link, level: Level) {
 }
 
 fn Forest.release(edit self, link: Link, level: Level) {
+  decreases level
+
   if link == hole { return }
   if level == 0 { return @blocks.release(link) }
   if @branches[link].owners == 0 {
