@@ -14,6 +14,10 @@ pub type Receiver {
   root: Link = hole,
   transfer: Transfer? = none,
 }
+  // Whatever is being built rests on the exposed snapshot, and is newer than it.
+  claim if @transfer is some(transfer) {
+    transfer.offer.base == @exposed and transfer.offer.target.generation > @exposed.generation
+  }
 
 type Transfer { offer: Offer, tag: u64, draft: Draft }
 
@@ -52,6 +56,49 @@ pub fn Receiver.report(self) -> Report {
 // Takes one packet from the link. A failure leaves the exposed snapshot as it was. After :invalid
 // or :wrong_digest the unfinished snapshot is gone, and its stream has to start over.
 pub fn Receiver.receive(edit self, packet: [u8]) -> Outcome fails Refusal {
+  // An offer for another base is refused and changes nothing, and no other packet is refused so.
+  spec is_for_other_base =
+    packets.decode(packet) is some(:offer(offer)) and offer.base != old @exposed
+
+  claim (fails :wrong_base) == is_for_other_base
+  claim if is_for_other_base { identical(self, old self) }
+
+  // An idle receiver takes on any newer snapshot of the right base.
+  claim if packets.decode(packet) is some(:offer(offer))
+      and offer.base == old @exposed
+      and offer.target.generation > offer.base.generation
+      and offer.size > 0
+      and old @transfer is none {
+    succeeds and result is :accepted and @transfer?.offer == offer
+  }
+
+  // The receiver only ever switches forward, to a tree that has the digest it was promised.
+  claim if succeeds and result is :published {
+    @exposed.generation > old @exposed.generation
+      and @exposed == Snapshot.of(
+        @name,
+        @forest.geometry,
+        @exposed.generation,
+        @forest.digest(@root, @forest.height),
+      )
+      and if packets.decode(packet) is some(:offer(offer)) {
+        @exposed == offer.target
+      } else {
+        @exposed == old @transfer?.offer.target
+      }
+  } else {
+    @exposed == old @exposed and @root == old @root
+  }
+
+  // Trouble on the link costs no progress, and an accepted chunk counts up to its last byte.
+  claim if succeeds and result is :duplicate | :early | :stray | :damaged {
+    identical(self, old self)
+  }
+
+  claim if succeeds and result is :accepted and packets.decode(packet) is some(:chunk(chunk)) {
+    @transfer?.draft.bytes_received == chunk.offset + chunk.bytes.size
+  }
+
   decoded = packets.decode(packet) else return :damaged
   match decoded {
     :offer(offer) => @receive_offer(offer)

@@ -30,6 +30,17 @@ pub fn Sender.is_finished(self) -> Bool { @position is :finished }
 // Goes on from the first byte that the receiver lacks. Call it after a break in the link, and
 // whenever next_packet has run out.
 pub fn Sender.resume(edit self, report: Report) fails Refusal {
+  // It neither skips nor repeats a byte that the report speaks of.
+  claim if report.building is some(progress)
+      and progress.target == @stream.offer.target
+      and succeeds
+      and not @is_finished() {
+    @position == :chunk(progress.bytes_received)
+  }
+
+  // Only the receiver's word ends a transfer.
+  claim @is_finished() == ((old self).is_finished() or report.exposed == @stream.offer.target)
+
   offer = @stream.offer
   if @is_finished() or report.exposed == offer.target {
     @position = :finished
