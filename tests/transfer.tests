@@ -117,3 +117,31 @@ test "a report of more bytes than the stream has is invalid" {
   report = remap.Report { exposed: volume.blank_snapshot(), building: progress }
   expect Sender.new(volume, first, report) fails :invalid
 }
+
+test "a block crosses the whole of the largest volume" {
+  largest = Geometry { block_size: each(1, 70_000), block_count: 1 << 60 }
+  last = largest.block_count - 1
+  var volume = Volume.new("land", largest), standby = Receiver.new("land", largest)
+  block = List.filled(largest.block_size, u8('z'))
+  volume.write(last, block)
+  first = volume.take_snapshot()
+  volume.move(last, 0, 1)
+  second = volume.take_snapshot()
+
+  for (target, address) in [(first, last), (second, 0)] {
+    var sender = Sender.new(volume, target, standby.report())
+    _ = deliver(edit sender, volume, edit standby)
+    var received = List.filled(largest.block_size, u8(0))
+    standby.read(address, edit received)
+    expect standby.exposed == target and received == block and standby.blocks_in_use() == 1
+  }
+}
+
+test "a volume with no blocks replicates too" {
+  empty = Geometry { block_size: 512, block_count: 0 }
+  var volume = Volume.new("land", empty), standby = Receiver.new("land", empty)
+  target = volume.take_snapshot()
+  var sender = Sender.new(volume, target, standby.report())
+  _ = deliver(edit sender, volume, edit standby)
+  expect sender.is_finished() and standby.exposed == target and standby.geometry() == empty
+}
