@@ -18,3 +18,18 @@
 5. An interrupted transfer carries on from the last byte that arrived.
 6. A snapshot never changes, whatever is written, moved or dropped afterward.
 7. Space that no snapshot needs any more is used again.
+
+## Other rules
+- A block of zeros is a hole, however it was written.
+- A block counts as moved if its bytes left one address and turned up at another, even if that was
+  done by reading and rewriting it.
+- A new block that appears several times in one snapshot is sent once.
+- A base is the volume's name, geometry, generation and bytes together. Two snapshots with the same
+  bytes are different bases, and so are two blank volumes with different names.
+- A receiver never goes back to an earlier generation. It may skip generations.
+- An offer of a newer target replaces an unfinished transfer. Any other target is refused as `busy`.
+- A stream that proves invalid, or builds the wrong digest, loses its progress and starts over.
+- If the sender has dropped the snapshot that a receiver exposes, there's no base in common.
+  `Sender.new` fails, and it takes a new `Receiver` to start again from blank.
+- A volume has up to 2^60 blocks of 1 byte to 1 GiB. Each end can store up to 2^32 - 1 of them at
+  once, and panics beyond that.

@@ -1,5 +1,5 @@
 // Times each stage on a large volume, and checks the standby's bytes after each transfer.
-// Its argument is the number of MiB to write, and it needs about three times that much memory.
+// Its argument is the number of MiB to write, and it needs a little over twice that much memory.
 import random { Rng }
 import remap { Geometry, Receiver, Sender, Snapshot, Volume }
 
