@@ -1,7 +1,8 @@
 // Turns the differences between two trees into runs of writes, holes and references.
 import ./diff { Difference }
 import ./geometry { Address, BlockCount }
-import ./pool { Digest, Pool, zero_block }
+import ./hashing { Digest }
+import ./pool { Pool, zero_block }
 
 // Where the receiver gets a run's blocks.
 pub type Action =

@@ -1,10 +1,8 @@
 // Physical storage: blocks of one size, each with a digest and a count of its owners.
 //
 // A block is never changed while it has an owner, so any number of snapshots can share it.
-import sha256
 import ./geometry { BlockSize }
-
-pub type Digest = [u8; 32]
+import ./hashing { Digest, hash_group, lanes }
 
 // Where a block is stored. It only has a meaning in the pool that it came from.
 pub type PhysicalAddress = u32
@@ -13,12 +11,17 @@ pub type PhysicalAddress = u32
 pub const zero_block: PhysicalAddress = 0
 pub const hole_digest: Digest = [0; 32]
 
+// New blocks are hashed in batches, which fill every lane of every core while they're still cached.
+const batch_bytes = 2 << 20
+const most_batch_blocks = 4096
+
 pub type Pool {
   block_size: BlockSize,
   contents: List<u8>,
   digests: List<Digest>,
   owners: List<Int>,
   free: List<PhysicalAddress> = [],
+  unhashed: List<PhysicalAddress> = [],  // It may list a block twice, or one that's been freed.
 }
 
 pub fn Pool.new(block_size: BlockSize) -> Pool {
@@ -32,6 +35,7 @@ pub fn Pool.bytes(self, block: PhysicalAddress) -> [u8] {
   @contents[start..start + @block_size]
 }
 
+// A new block has no digest until `hash_new_blocks` is next called.
 pub fn Pool.digest(self, block: PhysicalAddress) -> read Digest { @digests[block] }
 
 // Stores a block, and makes the caller its owner. Zeros always become a hole, so that volumes
@@ -40,20 +44,39 @@ pub fn Pool.add(edit self, bytes: [u8]) -> PhysicalAddress {
   require bytes.size == @block_size
 
   if bytes == @bytes(zero_block) { return zero_block }
-  digest = sha256.sha256(bytes)
+  block = @store(bytes)
+  @unhashed.push(block)
+  if @unhashed.size % lanes == 0
+      and (@unhashed.size * @block_size >= batch_bytes or @unhashed.size == most_batch_blocks) {
+    @hash_new_blocks()
+  }
+
+  block
+}
+
+fn Pool.store(edit self, bytes: [u8]) -> PhysicalAddress {
   if @free.pop() is some(block) {
     start = Int(block) * @block_size
     @contents[start..start + @block_size].copy_from(bytes)
-    @digests[block] = digest
     @owners[block] = 1
     return block
   }
 
   block = u32.of(@owners.size) else panic("a pool holds fewer than 2^32 blocks")
   @contents.extend(bytes)
-  @digests.push(digest)
+  @digests.push(hole_digest)
   @owners.push(1)
   block
+}
+
+pub fn Pool.hash_new_blocks(edit self) {
+  var digests = List.filled(@unhashed.size, hole_digest)
+  digests.parallel_chunks(lanes, (start, edit group) => {
+    hash_group(@unhashed[start..start + group.size].map(block => @bytes(block)), edit group)
+  })
+
+  for index, block in @unhashed { @digests[block] = digests[index] }
+  @unhashed.clear()
 }
 
 pub fn Pool.retain(edit self, block: PhysicalAddress) {

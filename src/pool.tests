@@ -1,3 +1,5 @@
+import sha256
+
 test "a block keeps its place until its last owner lets go" {
   var pool = Pool.new(4)
   first = pool.add("fiji")
@@ -9,6 +11,7 @@ test "a block keeps its place until its last owner lets go" {
   pool.release(first)
   expect pool.add("guam") == first
   expect pool.bytes(first) == "guam".bytes and pool.bytes(second) == "niue".bytes
+  pool.hash_new_blocks()
   expect pool.digest(first) == sha256.sha256("guam") and pool.blocks_in_use() == 2
 }
 

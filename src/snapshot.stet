@@ -2,7 +2,8 @@
 import cursor
 import sha256
 import ./geometry { Geometry }
-import ./pool { Digest }
+import ./hashing { Digest }
+import ./pool
 
 // The generation puts a volume's snapshots in order, and tells apart two that have the same bytes.
 // The digest covers the volume's name, its geometry and every byte.

@@ -5,7 +5,8 @@
 // same height, and no branch is empty, so the same mapping always has the same shape.
 import sha256
 import ./geometry { Address, BlockCount, Geometry }
-import ./pool { Digest, PhysicalAddress, Pool }
+import ./hashing { Digest }
+import ./pool { PhysicalAddress, Pool }
 
 const slot_bits = 5
 pub const fanout = 1 << slot_bits
@@ -131,6 +132,7 @@ pub fn Forest.move(edit self, edit root: Link, from: Address, to: Address, count
 
 // Hashes the branches that were edited since the last call, and returns the whole tree's digest.
 pub fn Forest.seal(edit self, root: Link) -> Digest {
+  @blocks.hash_new_blocks()
   @seal_branch(root, @height)
   @digest(root, @height)
 }
