@@ -1,19 +1,20 @@
 import ./geometry { Geometry }
-import ./tree { hole }
+import ./tree { WorkingTree, hole }
 
-fn sealed_copy(edit forest: Forest, root: Link) -> Link {
-  _ = forest.seal(root)
-  forest.share(root)
+fn sealed_copy(edit forest: Forest, edit tree: WorkingTree) -> Link {
+  _ = forest.seal(tree.root)
+  tree.base = tree.root
+  tree.root
 }
 
 fn Diff.addresses(self) -> List<Int> { @differences.map(difference => Int(difference.address)) }
 
 test "one changed block costs one path, however full the volume is" {
-  var forest = Forest.new(Geometry { block_size: 1, block_count: 1 << 15 }), root = hole
-  for address in 0..each(0, 1000, 1 << 15) { forest.write(edit root, address, "a") }
-  before = sealed_copy(edit forest, root)
-  forest.write(edit root, 777, "b")
-  after = sealed_copy(edit forest, root)
+  var forest = Forest.new(Geometry { block_size: 1, block_count: 1 << 15 }), tree = WorkingTree {}
+  for address in 0..each(0, 1000, 1 << 15) { forest.write(edit tree, address, "a") }
+  before = sealed_copy(edit forest, edit tree)
+  forest.write(edit tree, 777, "b")
+  after = sealed_copy(edit forest, edit tree)
 
   found = diff(forest, before, after)
   expect found.addresses() == [777] and found.branches_opened == 3
@@ -21,22 +22,22 @@ test "one changed block costs one path, however full the volume is" {
 }
 
 test "an edit that was undone costs nothing" {
-  var forest = Forest.new(Geometry { block_size: 1, block_count: 1 << 15 }), root = hole
-  forest.write(edit root, 5, "a")
-  before = sealed_copy(edit forest, root)
-  forest.write(edit root, 5, "b")
-  forest.write(edit root, 5, "a")
-  after = sealed_copy(edit forest, root)
+  var forest = Forest.new(Geometry { block_size: 1, block_count: 1 << 15 }), tree = WorkingTree {}
+  forest.write(edit tree, 5, "a")
+  before = sealed_copy(edit forest, edit tree)
+  forest.write(edit tree, 5, "b")
+  forest.write(edit tree, 5, "a")
+  after = sealed_copy(edit forest, edit tree)
   expect before != after and diff(forest, before, after) == Diff {}
 }
 
 test "a write and a hole are found at the two ends of the largest volume" {
-  var forest = Forest.new(Geometry { block_size: 1, block_count: 1 << 60 }), root = hole
+  var forest = Forest.new(Geometry { block_size: 1, block_count: 1 << 60 }), tree = WorkingTree {}
   last = (1 << 60) - 1
-  forest.write(edit root, 0, "a")
-  before = sealed_copy(edit forest, root)
-  forest.move(edit root, 0, last, 1)
-  after = sealed_copy(edit forest, root)
+  forest.write(edit tree, 0, "a")
+  before = sealed_copy(edit forest, edit tree)
+  forest.move(edit tree, 0, last, 1)
+  after = sealed_copy(edit forest, edit tree)
 
   found = diff(forest, before, after)
   block = forest.block_at(before, 0)

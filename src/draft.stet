@@ -1,15 +1,14 @@
 // The version that a receiver is building beside the one it exposes.
 //
-// It begins as a second share of the base's tree, and is edited as the stream arrives. The base
+// It begins by sharing all of the base's tree, and is edited as the stream arrives. The base
 // stays as it is throughout, so references can be resolved in any order, even in a cycle.
 import ./changes { Change }
 import ./geometry { Address, BlockCount }
 import ./records
-import ./tree { Forest, Link }
+import ./tree { Forest, Link, WorkingTree }
 
 pub type Draft {
-  base: Link,
-  pub readonly root: Link,
+  pub readonly tree: WorkingTree,
   pub readonly bytes_received: Size = 0,
   unparsed: List<u8> = [],  // The beginning of a head or a block whose rest is still to come.
   previous_end: Address = 0,
@@ -20,9 +19,7 @@ pub type Draft {
 pub data InvalidStream {}
 
 // The caller has to keep the base alive for as long as the draft.
-pub fn Draft.new(edit forest: Forest, base: Link) -> Draft {
-  Draft { base, root: forest.share(base) }
-}
+pub fn Draft.new(base: Link) -> Draft { Draft { tree: WorkingTree { base, root: base } } }
 
 // Applies the stream's next bytes. After a failure, the draft is only good for discarding.
 pub fn Draft.feed(edit self, edit forest: Forest, bytes: [u8]) fails InvalidStream {
@@ -43,7 +40,7 @@ pub fn Draft.is_between_records(self) -> Bool { @blocks_due == 0 and @unparsed.i
 fn Draft.apply_piece(edit self, edit forest: Forest, input: [u8]) -> Size? fails InvalidStream {
   if @blocks_due > 0 {
     block = try input.slice(0, forest.geometry.block_size)
-    forest.write(edit @root, @previous_end - @blocks_due, block)
+    forest.write(edit @tree, @previous_end - @blocks_due, block)
     @blocks_due -= 1
     return block.size
   }
@@ -58,9 +55,9 @@ fn Draft.apply_piece(edit self, edit forest: Forest, input: [u8]) -> Size? fails
   @previous_end = change.end()
   match change.action {
     :write => @blocks_due = change.count
-    :hole => forest.punch(edit @root, change.start, change.count)
-    :move(source) => @follow_reference(edit forest, @base, source, change)
-    :repeat(source) => @follow_reference(edit forest, @root, source, change)
+    :hole => forest.punch(edit @tree, change.start, change.count)
+    :move(source) => @follow_reference(edit forest, @tree.base, source, change)
+    :repeat(source) => @follow_reference(edit forest, @tree.root, source, change)
   }
 
   size
@@ -70,13 +67,13 @@ fn Draft.apply_piece(edit self, edit forest: Forest, input: [u8]) -> Size? fails
 fn Draft.follow_reference(
   edit self,
   edit forest: Forest,
-  tree: Link,
+  root: Link,
   source: Address,
   change: Change,
 ) fails InvalidStream {
-  mappings = forest.mappings(tree, source, change.count)
+  mappings = forest.mappings(root, source, change.count)
 
   // A hole is never sent as a reference.
   if mappings.size != change.count { fail InvalidStream {} }
-  forest.map(edit @root, change.start, mappings)
+  forest.map(edit @tree, change.start, mappings)
 }

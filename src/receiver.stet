@@ -108,7 +108,9 @@ pub fn Receiver.receive(edit self, packet: [u8]) -> Outcome fails Refusal {
 
 // Gives up the unfinished snapshot, if there is one, and frees its blocks.
 pub fn Receiver.abandon(edit self) {
-  if @transfer.take() is some(transfer) { @forest.discard(transfer.draft.root) }
+  if @transfer.take() is some(transfer) {
+    @forest.discard(transfer.draft.tree.root, previous: @root, next: hole)
+  }
 }
 
 fn Receiver.receive_offer(edit self, offer: Offer) -> Outcome fails Refusal {
@@ -117,7 +119,7 @@ fn Receiver.receive_offer(edit self, offer: Offer) -> Outcome fails Refusal {
   if @transfer?.offer == offer { return :duplicate }
 
   @abandon()
-  @transfer = Transfer { offer, tag: offer.tag(), draft: Draft.new(edit @forest, @root) }
+  @transfer = Transfer { offer, tag: offer.tag(), draft: Draft.new(@root) }
   @publish_if_complete()
 }
 
@@ -144,12 +146,12 @@ fn Receiver.publish_if_complete(edit self) -> Outcome fails Refusal {
   if not transfer.draft.is_between_records() { @reject(:invalid) }
 
   // This is worked out from the receiver's own blocks, so it doesn't take the stream's word.
-  (target, root) = (transfer.offer.target, transfer.draft.root)
+  (target, root) = (transfer.offer.target, transfer.draft.tree.root)
   tree_digest = @forest.seal(root)
   built = Snapshot.of(@name, @forest.geometry, target.generation, tree_digest)
   if built != target { @reject(:wrong_digest) }
 
-  @forest.discard(@root)
+  @forest.discard(@root, previous: hole, next: root)
   @root = root
   @exposed = built
   @transfer = none

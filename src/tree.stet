@@ -3,6 +3,11 @@
 // All of a volume's trees live in one Forest, and share the branches that they have in common. A
 // change copies the shared branches on its path, and edits the others in place. Every tree has the
 // same height, and no branch is empty, so the same mapping always has the same shape.
+//
+// The trees are versions in a single line, and a branch never changes its position. So if a tree
+// shares a branch with any other, it shares it with a neighbor, and branches need no counts. Blocks
+// do move, and have one owner for each unbroken series of versions that has them at one address.
+// Copying a branch therefore doesn't touch what's below it.
 import sha256
 import ./geometry { Address, BlockCount, Geometry }
 import ./hashing { Digest }
@@ -20,9 +25,12 @@ pub type Link = u32
 // At every level, this links to nothing but zeros. Branch 0 has only holes for children.
 pub const hole: Link = pool.zero_block
 
-// The digest covers all the bytes below the branch, and none of their physical addresses. It's none
-// from an edit until the tree is next sealed, so that many edits share the cost of one hash.
-type Branch { children: [Link; fanout], digest: Digest?, owners: Int }
+pub type Branch = [Link; fanout]
+
+const empty_branch: Branch = [hole; fanout]
+
+// The last tree in the line, which is the only one that can be edited. The one before it is base.
+pub data WorkingTree { base: Link = hole, root: Link = hole }
 
 // A block of a range, and its distance from the range's start.
 pub data Mapping { offset: Address, block: PhysicalAddress }
@@ -31,9 +39,13 @@ pub type Forest {
   pub readonly geometry: Geometry,
   pub readonly height: Level,
   pub readonly blocks: Pool,
-  branches: List<Branch> = [
-    Branch { children: [hole; fanout], digest: pool.hole_digest, owners: 0 },
-  ],
+  branches: List<Branch> = [empty_branch],
+
+  // A branch's digest covers all the bytes below it, and none of their physical addresses. It's
+  // stale from an edit until the tree is next sealed, so that many edits share the cost of one
+  // hash.
+  digests: List<Digest> = [pool.hole_digest],
+  is_stale: List<Bool> = [false],
   free: List<Link> = [],
 }
 
@@ -63,13 +75,18 @@ pub fn Forest.new(geometry: Geometry) -> Forest {
 
 pub fn Forest.branches_in_use(self) -> Int { @branches.size - 1 - @free.size }
 
-pub fn Forest.children(self, branch: Link) -> [Link; fanout] { @branches[branch].children }
+pub fn Forest.children(self, branch: Link) -> read Branch { @branches[branch] }
 
 pub fn Forest.block_at(self, root: Link, address: Address) -> PhysicalAddress {
   require address < @geometry.block_count
 
+  @branches[@leaf_at(root, address)][slot_of(address, 1)]
+}
+
+// Returns the branch at level 1 that an address is in.
+fn Forest.leaf_at(self, root: Link, address: Address) -> Link {
   var link = root
-  for level in reverse 1..=@height { link = @branches[link].children[slot_of(address, level)] }
+  for level in reverse 2..=@height { link = @branches[link][slot_of(address, level)] }
   link
 }
 
@@ -83,20 +100,21 @@ pub fn Forest.read(self, root: Link, start: Int, edit buffer: [u8]) {
 }
 
 // Stores one block in a tree. Other trees are unaffected.
-pub fn Forest.write(edit self, edit root: Link, address: Address, bytes: [u8]) {
+pub fn Forest.write(edit self, edit tree: WorkingTree, address: Address, bytes: [u8]) {
   require address < @geometry.block_count, bytes.size == @geometry.block_size
 
-  if bytes == @blocks.bytes(@block_at(root, address)) { return }
+  if bytes == @blocks.bytes(@block_at(tree.root, address)) { return }
   block = @blocks.add(bytes)
-  root = @with_block(root, @height, address, block)
+  if block == hole { return @punch(edit tree, address, 1) }
+  @place(@open_leaf(edit tree, address), address, block)
 }
 
 // Turns a range into holes.
-pub fn Forest.punch(edit self, edit root: Link, start: Address, count: BlockCount) {
+pub fn Forest.punch(edit self, edit tree: WorkingTree, start: Address, count: BlockCount) {
   require @geometry.contains(start, count)
 
   if count > 0 {
-    root = @without_range(root, @height, 0, start, start + count)
+    tree.root = @without_range(tree, @height, 0, start, start + count)
   }
 }
 
@@ -109,25 +127,27 @@ pub fn Forest.mappings(self, root: Link, start: Address, count: BlockCount) -> L
   found
 }
 
-// Points a tree at blocks that are already stored, without touching their bytes. Another tree or
-// another address has to keep each of them alive until this returns.
-pub fn Forest.map(edit self, edit root: Link, start: Address, mappings: [Mapping]) {
-  for mapping in mappings {
-    @blocks.retain(mapping.block)
-    root = @with_block(root, @height, start + mapping.offset, mapping.block)
-  }
+// Points a tree at blocks that are already stored, without touching their bytes.
+pub fn Forest.map(edit self, edit tree: WorkingTree, start: Address, mappings: [Mapping]) {
+  for mapping in mappings { @blocks.retain(mapping.block) }
+  @place_all(edit tree, start, mappings)
 }
 
 // Remaps a range, holes and all. The part of the source that isn't overwritten becomes a hole.
-pub fn Forest.move(edit self, edit root: Link, from: Address, to: Address, count: BlockCount) {
+pub fn Forest.move(
+  edit self,
+  edit tree: WorkingTree,
+  from: Address,
+  to: Address,
+  count: BlockCount,
+) {
   require @geometry.contains(from, count), @geometry.contains(to, count)
 
-  moving = @mappings(root, from, count)
+  moving = @mappings(tree.root, from, count)
   for mapping in moving { @blocks.retain(mapping.block) }
-  @punch(edit root, from, count)
-  @punch(edit root, to, count)
-  @map(edit root, to, moving)
-  for mapping in moving { @blocks.release(mapping.block) }
+  @punch(edit tree, from, count)
+  @punch(edit tree, to, count)
+  @place_all(edit tree, to, moving)
 }
 
 // Hashes the branches that were edited since the last call, and returns the whole tree's digest.
@@ -139,38 +159,83 @@ pub fn Forest.seal(edit self, root: Link) -> Digest {
 
 pub fn Forest.digest(self, link: Link, level: Level) -> Digest {
   if level == 0 { return @blocks.digest(link) }
-  @branches[link].digest else panic("only a sealed tree has digests")
+  if @is_stale[link] { panic("only a sealed tree has digests") }
+  @digests[link]
 }
 
-// Returns a tree that shares everything with this one. Each has to be released by itself.
-pub fn Forest.share(edit self, root: Link) -> Link {
-  @retain(root, @height)
-  root
+// Takes a tree out of the line, and frees whatever no other tree uses. It has to be given the trees
+// on either side of it, or a hole where there is none.
+pub fn Forest.discard(edit self, root: Link, previous: Link, next: Link) {
+  @discard_branch(root, previous, next, @height)
 }
 
-// Gives up a tree, and frees whatever no other tree uses.
-pub fn Forest.discard(edit self, root: Link) { @release(root, @height) }
-
-// Takes over the caller's ownership of link and block, and returns the link's replacement.
-fn Forest.with_block(edit self, link: Link, level: Level, address: Address, block: Link) -> Link {
-  decreases level
-
-  if level == 0 {
-    @blocks.release(link)
-    return block
+// Makes the branches above an address the tree's own, and returns the lowest, as a subtree.
+fn Forest.open_leaf(edit self, edit tree: WorkingTree, address: Address) -> WorkingTree {
+  tree.root = @own_branch(tree)
+  var parent = copy tree
+  for level in reverse 2..=@height {
+    slot = slot_of(address, level)
+    child = @subtree(parent, slot)
+    root = @own_branch(child)
+    @branches[parent.root][slot] = root
+    parent = WorkingTree { ..child, root }
   }
 
-  branch = @unshare(link, level)
-  slot = slot_of(address, level)
-  child = @with_block(@branches[branch].children[slot], level - 1, address, block)
-  @branches[branch].children[slot] = child
-  if child == hole { @prune(branch, level) } else { branch }
+  parent
 }
 
-// Takes over the caller's ownership of link, which begins at origin, and returns its replacement.
+fn Forest.subtree(self, tree: WorkingTree, slot: Int) -> WorkingTree {
+  WorkingTree { base: @branches[tree.base][slot], root: @branches[tree.root][slot] }
+}
+
+// Returns a branch that's equal to a subtree's root and isn't shared, and so may be edited.
+fn Forest.own_branch(edit self, tree: WorkingTree) -> Link {
+  is_shared = tree.root == tree.base or tree.root == hole
+  link = if is_shared { @copy_branch(tree.root) } else { tree.root }
+  @is_stale[link] = true
+  link
+}
+
+fn Forest.copy_branch(edit self, original: Link) -> Link {
+  if @free.pop() is some(link) {
+    @branches[link] = @branches[original]
+    return link
+  }
+
+  link = u32.of(@branches.size) else panic("a forest holds fewer than 2^32 branches")
+  @branches.push(@branches[original])
+  @digests.push(pool.hole_digest)
+  @is_stale.push(true)
+  link
+}
+
+// Puts a block in a leaf that open_leaf returned, and takes over the caller's ownership of it.
+fn Forest.place(edit self, leaf: WorkingTree, address: Address, block: PhysicalAddress) {
+  slot = slot_of(address, 1)
+  current = @subtree(leaf, slot)
+  if current.root != current.base { @blocks.release(current.root) }
+
+  // A block that's back where the base has it is covered by the base's ownership.
+  if block == current.base { @blocks.release(block) }
+  @branches[leaf.root][slot] = block
+}
+
+fn Forest.place_all(edit self, edit tree: WorkingTree, start: Address, mappings: [Mapping]) {
+  var leaf = WorkingTree {}, leaf_number = -1
+  for mapping in mappings {
+    address = start + mapping.offset
+    if address / fanout != leaf_number {
+      (leaf, leaf_number) = (@open_leaf(edit tree, address), address / fanout)
+    }
+
+    @place(leaf, address, mapping.block)
+  }
+}
+
+// Returns the replacement for the root of a subtree that begins at origin.
 fn Forest.without_range(
   edit self,
-  link: Link,
+  tree: WorkingTree,
   level: Level,
   origin: Int,
   start: Int,
@@ -178,21 +243,28 @@ fn Forest.without_range(
 ) -> Link {
   decreases level
 
-  if link == hole { return hole }
-  if start <= origin and origin + span(level) <= end {
-    @release(link, level)
+  if tree.root == hole { return hole }
+  if level == 0 {
+    if tree.root != tree.base { @blocks.release(tree.root) }
     return hole
   }
 
-  branch = @unshare(link, level)
-  (first, last) = slots_within(origin, level, start, end)
-  for slot in first..=last {
-    child = @branches[branch].children[slot]
-    rest = @without_range(child, level - 1, origin + slot * span(level - 1), start, end)
-    @branches[branch].children[slot] = rest
+  if start <= origin and origin + span(level) <= end {
+    @discard_branch(tree.root, tree.base, hole, level)
+    return hole
   }
 
-  @prune(branch, level)
+  branch = @own_branch(tree)
+  (first, last) = slots_within(origin, level, start, end)
+  for slot in first..=last {
+    child = @subtree(WorkingTree { ..tree, root: branch }, slot)
+    rest = @without_range(child, level - 1, origin + slot * span(level - 1), start, end)
+    @branches[branch][slot] = rest
+  }
+
+  if @branches[branch] != empty_branch { return branch }
+  @free.push(branch)
+  hole
 }
 
 fn Forest.collect(
@@ -213,7 +285,7 @@ fn Forest.collect(
 
   (first, last) = slots_within(origin, level, start, end)
   for slot in first..=last {
-    child = @branches[link].children[slot]
+    child = @branches[link][slot]
     @collect(child, level - 1, origin + slot * span(level - 1), start, end, edit found)
   }
 }
@@ -221,10 +293,10 @@ fn Forest.collect(
 fn Forest.seal_branch(edit self, link: Link, level: Level) {
   decreases level
 
-  if level == 0 or @branches[link].digest is not none { return }
+  if level == 0 or not @is_stale[link] { return }
 
   var hash = sha256.Sha256.new()
-  children = @branches[link].children
+  children = @branches[link]
   for slot, child in children {
     if child == hole { continue }
     @seal_branch(child, level - 1)
@@ -232,59 +304,41 @@ fn Forest.seal_branch(edit self, link: Link, level: Level) {
     hash.add(@digest(child, level - 1))
   }
 
-  @branches[link].digest = hash.digest()
+  @digests[link] = hash.digest()
+  @is_stale[link] = false
 }
 
-// Trades the caller's share of a branch for an equal branch that it alone owns, and so may edit.
-fn Forest.unshare(edit self, link: Link, level: Level) -> Link {
+fn Forest.discard_branch(edit self, link: Link, previous: Link, next: Link, level: Level) {
   require level > 0
-
-  if @branches[link].owners == 1 {
-    @branches[link].digest = none
-    return link
-  }
-
-  children = @branches[link].children
-  for child in children { @retain(child, level - 1) }
-  @release(link, level)
-  @add_branch(Branch { children, digest: none, owners: 1 })
-}
-
-fn Forest.add_branch(edit self, take branch: Branch) -> Link {
-  if @free.pop() is some(link) {
-    @branches[link] = branch
-    return link
-  }
-
-  link = u32.of(@branches.size) else panic("a forest holds fewer than 2^32 branches")
-  @branches.push(branch)
-  link
-}
-
-// Turns a branch into a hole if it has no children left.
-fn Forest.prune(edit self, branch: Link, level: Level) -> Link {
-  if @branches[branch].children.any(child => child != hole) { return branch }
-  @release(branch, level)
-  hole
-}
-
-fn Forest.retain(edit self, link: Link, level: Level) {
-  if link == hole { return }
-  if level == 0 { @blocks.retain(link) } else { @branches[link].owners += 1 }
-}
-
-fn Forest.release(edit self, link: Link, level: Level) {
   decreases level
 
-  if link == hole { return }
-  if level == 0 { return @blocks.release(link) }
-  if @branches[link].owners == 0 {
-    panic("a branch was released more often than it was retained")
+  if link == previous or link == next { return }
+
+  // A hole frees nothing, but it may be all that kept two series of versions apart.
+  if link == hole and (previous == hole or next == hole) { return }
+
+  (children, before, after) = (@branches[link], @branches[previous], @branches[next])
+  var own_slots = differing_slots(children, before) & differing_slots(children, after)
+  while own_slots != 0 {
+    slot = own_slots.trailing_zeros()
+    own_slots &= own_slots - 1
+    if level > 1 {
+      @discard_branch(children[slot], before[slot], after[slot], level - 1)
+    } else {
+      @blocks.release(children[slot])
+      if before[slot] == after[slot] { @blocks.release(after[slot]) }
+    }
   }
 
-  @branches[link].owners -= 1
-  if @branches[link].owners > 0 { return }
-  children = @branches[link].children
-  for child in children { @release(child, level - 1) }
-  @free.push(link)
+  if link != hole { @free.push(link) }
+}
+
+// Returns a bit for each slot, which is set if the two branches have different children there.
+pub fn differing_slots(one: Branch, other: Branch) -> u32 {
+  var slots: u32 = 0
+  for slot in 0..fanout {
+    slots |= if one[slot] != other[slot] { u32(1) << slot } else { 0 }
+  }
+
+  slots
 }

@@ -3,15 +3,17 @@ import ./changes { Change }
 import ./diff
 import ./geometry { Address, Geometry, RangeError }
 import ./snapshot { Snapshot }
-import ./tree { Forest, Link, hole }
+import ./tree { Forest, Link, WorkingTree, hole }
 
 pub type Volume {
   pub readonly name: Text,
   forest: Forest,
-  live: Link = hole,
-  roots: Map<Snapshot, Link> = Map(),
+  live: WorkingTree = WorkingTree {},
+  kept: List<Version> = [],  // Oldest first. The last one's root is the live tree's base.
   last_generation: Size = 0,
 }
+
+type Version { snapshot: Snapshot, root: Link }
 
 // The changes are in order of address. branches_opened measures the work that finding them took.
 pub data Comparison { changes: List<Change>, branches_opened: Int }
@@ -62,7 +64,7 @@ pub fn Volume.move(edit self, from: Int, to: Int, count: Int) fails RangeError {
 
 // Fills a buffer of whole blocks with the volume's current bytes.
 pub fn Volume.read(self, start: Int, edit buffer: [u8]) fails RangeError {
-  @forest.read(@live, start, edit buffer)
+  @forest.read(@live.root, start, edit buffer)
 }
 
 // Fills a buffer of whole blocks with the bytes that the volume had at a snapshot.
@@ -75,26 +77,28 @@ pub fn Volume.read_snapshot(self, snapshot: Snapshot, start: Int, edit buffer: [
 pub fn Volume.take_snapshot(edit self) -> Snapshot {
   claim result.generation == old @last_generation + 1 and @last_generation == result.generation
 
-  tree_digest = @forest.seal(@live)
-  root = @forest.share(@live)
+  tree_digest = @forest.seal(@live.root)
   @last_generation += 1
   taken = Snapshot.of(@name, @forest.geometry, @last_generation, tree_digest)
-  @roots[taken] = root
+  @kept.push(Version { snapshot: taken, root: @live.root })
+  @live.base = @live.root
   taken
 }
 
 // Frees the blocks that only this snapshot uses. Keep the one that the receiver exposes, since
 // it's the base of the next transfer.
 pub fn Volume.drop_snapshot(edit self, snapshot: Snapshot) fails UnknownSnapshot {
-  root = @root_of(snapshot)
-  @roots.swap_remove(snapshot)
-  @forest.discard(root)
+  if snapshot == @blank_snapshot() { return }
+  index = @index_of(snapshot) else fail UnknownSnapshot { generation: snapshot.generation }
+  root = @kept.remove(index).root
+  previous = if index == 0 { hole } else { @kept[index - 1].root }
+  next = if index == @kept.size { @live.root } else { @kept[index].root }
+  if index == @kept.size { @live.base = previous }
+  @forest.discard(root, previous, next)
 }
 
 // The snapshots that were taken and not dropped, oldest first.
-pub fn Volume.snapshots(self) -> List<Snapshot> {
-  @roots.keys().sorted_by(snapshot => snapshot.generation)
-}
+pub fn Volume.snapshots(self) -> List<Snapshot> { @kept.map(version => version.snapshot) }
 
 // The volume as it began. It takes no space, so it's always there, even after it's dropped.
 pub fn Volume.blank_snapshot(self) -> Snapshot { Snapshot.blank(@name, @forest.geometry) }
@@ -114,7 +118,14 @@ internal fn Volume.block_bytes(self, snapshot: Snapshot, address: Address) -> [u
 }
 
 fn Volume.root_of(self, snapshot: Snapshot) -> Link fails UnknownSnapshot {
-  if @roots.get(snapshot) is some(root) { return root }
+  if @index_of(snapshot) is some(index) { return @kept[index].root }
   if snapshot != @blank_snapshot() { fail UnknownSnapshot { generation: snapshot.generation } }
   hole
+}
+
+fn Volume.index_of(self, snapshot: Snapshot) -> Size? {
+  // Every packet asks this, and nearly always about the newest snapshot.
+  if @kept.last() is some(newest) and newest.snapshot == snapshot { return @kept.size - 1 }
+  index = @kept.partition_point(version => version.snapshot.generation < snapshot.generation)
+  if index < @kept.size and @kept[index].snapshot == snapshot { index } else { none }
 }

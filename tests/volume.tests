@@ -1,3 +1,4 @@
+import random
 import remap { Geometry, Snapshot, UnknownSnapshot, Volume }
 import ./model { Edits, Model, apply, new_buffer, shape }
 
@@ -73,4 +74,30 @@ test "an edit that reaches outside the volume is refused whole" {
   expect volume.move(1098, 1099, 2) fails :outside_volume
   expect volume.move(1099, 0, 2) fails :outside_volume
   expect volume.take_snapshot().digest == before.digest
+}
+
+test "a volume holds exactly the blocks that it or a snapshot can read" (seed: u32) {
+  var volume = Volume.new("land", shape), rng = random.new(seed), buffer = new_buffer()
+  for step in 1..=40 {
+    (here, there) = (rng.below(3) * 500 + rng.below(3), rng.below(3) * 500 + rng.below(3))
+    kept = volume.snapshots()
+    match rng.below(8) {
+      0 => volume.write(here, model.bytes_of([u8(3 * step), u8(3 * step + 1)]))
+      1 => volume.punch(min(here, there), (here - there).abs())
+      2 | 3 => _ = volume.take_snapshot()
+      4 => if rng.choice(kept) is some(snapshot) { volume.drop_snapshot(snapshot) }
+      else => volume.move(here, there, rng.between(1, 3))
+    }
+  }
+
+  // No two writes were alike, so each value is one block.
+  var values = Set.of([u8(0)])
+  volume.read(0, edit buffer)
+  values.extend(buffer)
+  for snapshot in volume.snapshots() {
+    volume.read_snapshot(snapshot, 0, edit buffer)
+    values.extend(buffer)
+  }
+
+  expect volume.blocks_in_use() == values.size - 1
 }
