@@ -18,7 +18,7 @@ const most_batch_blocks = 4096
 pub type Pool {
   block_size: BlockSize,
   contents: List<u8>,
-  digests: List<Digest>,
+  pub readonly digests: List<Digest>,
   owners: List<Int>,
   free: List<PhysicalAddress> = [],
   unhashed: List<PhysicalAddress> = [],  // It may list a block twice, or one that's been freed.

@@ -8,9 +8,8 @@
 // shares a branch with any other, it shares it with a neighbor, and branches need no counts. Blocks
 // do move, and have one owner for each unbroken series of versions that has them at one address.
 // Copying a branch therefore doesn't touch what's below it.
-import sha256
 import ./geometry { Address, BlockCount, Geometry }
-import ./hashing { Digest }
+import ./hashing { Digest, hash_group, lanes }
 import ./pool { PhysicalAddress, Pool }
 
 const slot_bits = 5
@@ -28,6 +27,9 @@ pub const hole: Link = pool.zero_block
 pub type Branch = [Link; fanout]
 
 const empty_branch: Branch = [hole; fanout]
+
+// What a child adds to the bytes that its branch's digest is taken of.
+const entry_size = 1 + 32
 
 // The last tree in the line, which is the only one that can be edited. The one before it is base.
 pub data WorkingTree { base: Link = hole, root: Link = hole }
@@ -153,7 +155,7 @@ pub fn Forest.move(
 // Hashes the branches that were edited since the last call, and returns the whole tree's digest.
 pub fn Forest.seal(edit self, root: Link) -> Digest {
   @blocks.hash_new_blocks()
-  @seal_branch(root, @height)
+  if @is_stale[root] { @seal_level([root], @height) }
   @digest(root, @height)
 }
 
@@ -290,22 +292,59 @@ fn Forest.collect(
   }
 }
 
-fn Forest.seal_branch(edit self, link: Link, level: Level) {
+// Hashes some stale branches of one level, after the stale ones below them.
+fn Forest.seal_level(edit self, links: [Link], level: Level) {
+  require level > 0
   decreases level
 
-  if level == 0 or not @is_stale[link] { return }
+  if level > 1 {
+    var below = List<Link>()
+    for index, link in links {
+      @branches.prefetch(links.get(index + 8) else hole)
+      for child in @branches[link] {
+        if @is_stale[child] { below.push(child) }
+      }
+    }
 
-  var hash = sha256.Sha256.new()
-  children = @branches[link]
-  for slot, child in children {
-    if child == hole { continue }
-    @seal_branch(child, level - 1)
-    hash.add([u8(slot)])
-    hash.add(@digest(child, level - 1))
+    @seal_level(below, level - 1)
   }
 
-  @digests[link] = hash.digest()
-  @is_stale[link] = false
+  var digests = List.filled(links.size, pool.hole_digest)
+  digests.parallel_chunks(lanes, (start, edit group) => {
+    child_digests = if level == 1 { @blocks.digests[..] } else { @digests[..] }
+    @hash_branches(links[start..start + group.size], child_digests, edit group)
+  })
+
+  for index, link in links {
+    @digests[link] = digests[index]
+    @is_stale[link] = false
+  }
+}
+
+// A branch's digest is that of each child's slot and digest in turn, leaving out the holes.
+fn Forest.hash_branches(self, links: [Link], child_digests: [Digest], edit digests: [Digest]) {
+  for link in links { @branches.prefetch(link) }
+  for link in links {
+    for child in @branches[link] { child_digests.prefetch(child) }
+  }
+
+  var bytes = List.filled(links.size * fanout * entry_size, u8(0)), bounds = [0; lanes + 1]
+  for index, link in links {
+    var end = bounds[index]
+    for slot, child in @branches[link] {
+      if child == hole { continue }
+      bytes[end] = u8(slot)
+      bytes[end + 1..end + entry_size].copy_from(child_digests[child])
+      end += entry_size
+    }
+
+    bounds[index + 1] = end
+  }
+
+  hash_group(
+    List.filled_by(links.size, index => bytes[bounds[index]..bounds[index + 1]]),
+    edit digests,
+  )
 }
 
 fn Forest.discard_branch(edit self, link: Link, previous: Link, next: Link, level: Level) {
