@@ -3,6 +3,7 @@
 // A block is never changed while it has an owner, so any number of snapshots can share it.
 import ./geometry { BlockSize }
 import ./hashing { Digest, hash_group, lanes }
+import ./memory
 
 // Where a block is stored. It only has a meaning in the pool that it came from.
 pub type PhysicalAddress = u32
@@ -43,7 +44,7 @@ pub fn Pool.digest(self, block: PhysicalAddress) -> read Digest { @digests[block
 pub fn Pool.add(edit self, bytes: [u8]) -> PhysicalAddress {
   require bytes.size == @block_size
 
-  if bytes == @bytes(zero_block) { return zero_block }
+  if memory.is_zero(bytes) { return zero_block }
   block = @store(bytes)
   @unhashed.push(block)
   if @unhashed.size % lanes == 0

@@ -10,6 +10,7 @@
 // Copying a branch therefore doesn't touch what's below it.
 import ./geometry { Address, BlockCount, Geometry }
 import ./hashing { Digest, hash_group, lanes }
+import ./memory
 import ./pool { PhysicalAddress, Pool }
 
 const slot_bits = 5
@@ -27,6 +28,9 @@ pub const hole: Link = pool.zero_block
 pub type Branch = [Link; fanout]
 
 const empty_branch: Branch = [hole; fanout]
+
+// How many bytes of a large read one core takes at a time.
+const share_size = 64 << 10
 
 // What a child adds to the bytes that its branch's digest is taken of.
 const entry_size = 1 + 32
@@ -65,8 +69,8 @@ fn slot_of(address: Address, level: Level) -> Int {
 fn slots_within(origin: Int, level: Level, start: Int, end: Int) -> (Int, Int) {
   require level > 0
 
-  child_span = span(level - 1)
-  (max(start - origin, 0) / child_span, min((end - 1 - origin) / child_span, fanout - 1))
+  shift = slot_bits * (level - 1)
+  (max(start - origin, 0) >> shift, min((end - 1 - origin) >> shift, fanout - 1))
 }
 
 pub fn Forest.new(geometry: Geometry) -> Forest {
@@ -95,10 +99,23 @@ fn Forest.leaf_at(self, root: Link, address: Address) -> Link {
 // Fills a buffer with the blocks that begin at start.
 pub fn Forest.read(self, root: Link, start: Int, edit buffer: [u8]) {
   size = @geometry.block_size
-  for index in 0..@geometry.blocks_covered(start, buffer.size) {
-    block = @block_at(root, start + index)
-    buffer[index * size..(index + 1) * size].copy_from(@blocks.bytes(block))
+  _ = @geometry.blocks_covered(start, buffer.size)
+  share = share_size.round_up(size)
+  if buffer.size < 8 * share { return @copy_out(root, start, edit buffer) }
+  buffer.parallel_chunks(share, (at, edit part) => @copy_out(root, start + at / size, edit part))
+}
+
+fn Forest.copy_out(self, root: Link, start: Address, edit out: [u8]) {
+  size = @geometry.block_size
+  var filled = 0
+  for mapping in @mappings(root, start, out.size / size) {
+    at = mapping.offset * size
+    if filled < at { memory.clear(edit out[filled..at]) }
+    out[at..at + size].copy_from(@blocks.bytes(mapping.block))
+    filled = at + size
   }
+
+  memory.clear(edit out[filled..])
 }
 
 // Stores one block in a tree. Other trees are unaffected.
@@ -278,17 +295,19 @@ fn Forest.collect(
   end: Int,
   edit found: List<Mapping>,
 ) {
+  require level > 0
   decreases level
-
-  if link == hole { return }
-  if level == 0 {
-    return found.push(Mapping { offset: origin - start, block: link })
-  }
 
   (first, last) = slots_within(origin, level, start, end)
   for slot in first..=last {
     child = @branches[link][slot]
-    @collect(child, level - 1, origin + slot * span(level - 1), start, end, edit found)
+    if child == hole { continue }
+    child_origin = origin + slot * span(level - 1)
+    if level == 1 {
+      found.push(Mapping { offset: child_origin - start, block: child })
+    } else {
+      @collect(child, level - 1, child_origin, start, end, edit found)
+    }
   }
 }
 

@@ -101,3 +101,19 @@ test "a volume holds exactly the blocks that it or a snapshot can read" (seed: u
 
   expect volume.blocks_in_use() == values.size - 1
 }
+
+test "a read that's shared among cores has every block and every hole" {
+  size = each(1000, 4096, 70_000)
+  count = 1_500_000 / size
+  var volume = Volume.new("land", Geometry { block_size: size, block_count: count + 3 })
+  var rng = random.new(1), expected = List.filled(count * size, u8(0))
+  for _ in 0..count / 8 {
+    (at, bytes) = (rng.below(count - 2), rng.bytes(rng.between(1, 3) * size))
+    volume.write(3 + at, bytes)
+    expected[at * size..at * size + bytes.size].copy_from(bytes)
+  }
+
+  var buffer = List.filled(expected.size, u8(each(0, 0xee)))
+  volume.read(3, edit buffer)
+  expect buffer == expected
+}
