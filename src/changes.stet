@@ -1,8 +1,8 @@
 // Turns the differences between two trees into runs of writes, holes and references.
 import ./diff { Difference }
 import ./geometry { Address, BlockCount }
-import ./hashing { Digest }
 import ./pool { Pool, zero_block }
+import ./references { References }
 
 // Where the receiver gets a run's blocks.
 pub type Action =
@@ -20,65 +20,41 @@ pub fn Change.end(self) -> Int { @start + @count }
 //
 // A block that moved has left its old address, so that address is one of the differences too, and
 // no shared branch has to be searched for it. Blocks are matched by digest, which also finds those
-// that a file system moved by reading and rewriting them.
-pub fn from_differences(blocks: Pool, differences: [Difference]) -> List<Change> {
+// that a file system moved by reading and rewriting them. The seed is for References.
+pub fn from_differences(blocks: Pool, differences: [Difference], seed: u64) -> List<Change> {
   require every i in 1..differences.size { differences[i - 1].address < differences[i].address }
 
   // No difference is left out, and a block that moved is only ever sent as a reference.
   claim every difference in differences { is_covered(result, difference.address) }
-  claim every difference in differences {
+  tested claim every difference in differences {
     if has_moved(blocks, differences, difference) { is_only_moved(result, difference.address) }
   }
 
-  var references = departures(blocks, differences), changes = List<Change>()
+  var references = References.new(differences, seed), changes = List<Change>()
   for index, difference in differences {
-    invariant knows_departures(references, blocks, differences)
+    if difference.before == zero_block { continue }
+    _ = references.find_or_add(blocks, differences, index, :before)
+  }
+
+  for index, difference in differences {
     invariant every change in changes {
       index > 0 and change.start + change.count <= differences[index - 1].address + 1
     }
 
     invariant every i in 0..index { differences[i].address <= differences[index - 1].address }
     invariant every i in 0..index { is_covered(changes, differences[i].address) }
-    invariant every i in 0..index {
-      if has_moved(blocks, differences, differences[i]) {
-        is_only_moved(changes, differences[i].address)
-      }
+
+    // A block is only written if there's no reference to it, and from then on there is one.
+    action: Action = if difference.after == zero_block {
+      :hole
+    } else {
+      references.find_or_add(blocks, differences, index, :after) else :write
     }
 
-    action = action_for(blocks, difference, edit references)
     append(edit changes, difference.address, action)
   }
 
   changes
-}
-
-// Returns a reference to each block of the base that's no longer where it was.
-fn departures(blocks: Pool, differences: [Difference]) -> Map<Digest, Action> {
-  claim knows_departures(result, blocks, differences)
-
-  var references = Map<Digest, Action>()
-  for index, difference in differences {
-    invariant every _, reference in references { reference is :move(_) }
-    invariant knows_departures(references, blocks, differences[..index])
-
-    if difference.before == zero_block { continue }
-    _ = references.get_or_insert(blocks.digest(difference.before), :move(difference.address))
-  }
-
-  references
-}
-
-// A block is only written if there's no reference to it, and from then on there is one.
-fn action_for(
-  blocks: Pool,
-  difference: Difference,
-  edit references: Map<Digest, Action>,
-) -> Action {
-  if difference.after == zero_block { return :hole }
-  digest = blocks.digest(difference.after)
-  if references.get(digest) is some(reference) { return reference }
-  references[digest] = :repeat(difference.address)
-  :write
 }
 
 fn append(edit changes: List<Change>, address: Address, action: Action) {
@@ -130,17 +106,5 @@ spec fn is_covered(changes: [Change], address: Int) -> Bool {
 spec fn is_only_moved(changes: [Change], address: Int) -> Bool {
   every change in changes {
     if covers(change, address) { change.action is :move(_) }
-  }
-}
-
-spec fn knows_departures(
-  references: Map<Digest, Action>,
-  blocks: Pool,
-  differences: [Difference],
-) -> Bool {
-  every difference in differences {
-    if difference.before != zero_block {
-      references.get(blocks.digest(difference.before)) is some(:move(_))
-    }
   }
 }

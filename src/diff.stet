@@ -1,7 +1,7 @@
 // Walks two sealed trees together, and finds the addresses at which their bytes differ.
 import ./geometry { Address }
 import ./pool { PhysicalAddress }
-import ./tree { Forest, Level, Link, fanout, span }
+import ./tree { Forest, Level, Link, differing_slots, hole, span }
 
 pub data Difference { address: Address, before: PhysicalAddress, after: PhysicalAddress }
 
@@ -9,37 +9,66 @@ pub data Difference { address: Address, before: PhysicalAddress, after: Physical
 // walk looked inside, and so measures its work.
 pub data Diff { differences: List<Difference> = [], branches_opened: Int = 0 }
 
+// How many pairs ahead the walk asks for what it's about to read.
+const lookahead = 16
+
+// The walk goes a level at a time, so that it knows which branches and digests it will need next.
+// Above level 0, a Difference is a pair of branches, and the address at which they begin.
 pub fn diff(forest: Forest, before: Link, after: Link) -> Diff {
-  var found = Diff {}
-  found.visit(forest, before, after, forest.height, 0)
-  found
+  var pairs: List<Difference> = [Difference { address: 0, before, after }], branches_opened = 0
+  for level in reverse 1..=forest.height {
+    var below = List<Difference>()
+    for index, pair in pairs {
+      if pairs.get(index + lookahead) is some(later) {
+        forest.prefetch(later.before, level)
+        forest.prefetch(later.after, level)
+      }
+
+      if not differs(forest, pair, level) { continue }
+      branches_opened += 1
+      descend(forest, pair, level, edit below)
+    }
+
+    pairs = below
+  }
+
+  var kept = 0
+  for index in 0..pairs.size {
+    if pairs.get(index + lookahead) is some(later) {
+      forest.prefetch(later.before, 0)
+      forest.prefetch(later.after, 0)
+    }
+
+    if not differs(forest, pairs[index], 0) { continue }
+    pairs[kept] = pairs[index]
+    kept += 1
+  }
+
+  pairs.truncate(kept)
+  Diff { differences: pairs, branches_opened }
 }
 
-fn Diff.visit(edit self, forest: Forest, before: Link, after: Link, level: Level, origin: Int) {
-  decreases 2 * level + 1
-
-  if before == after { return }
+inline fn differs(forest: Forest, pair: Difference, level: Level) -> Bool {
+  if pair.before == pair.after { return false }
+  if pair.before == hole or pair.after == hole { return true }
 
   // Edits that were undone leave two separate links with the same bytes below them.
-  if forest.digest(before, level) == forest.digest(after, level) { return }
-
-  if level == 0 {
-    @differences.push(Difference { address: origin, before, after })
-  } else {
-    @descend(forest, before, after, level, origin)
-  }
+  forest.digest(pair.before, level) != forest.digest(pair.after, level)
 }
 
-fn Diff.descend(edit self, forest: Forest, before: Link, after: Link, level: Level, origin: Int) {
+// Adds the pairs of children that two branches don't share.
+fn descend(forest: Forest, pair: Difference, level: Level, edit below: List<Difference>) {
   require level > 0
-  decreases 2 * level
 
   // A shared branch is never descended.
-  proved require before != after
+  proved require pair.before != pair.after
 
-  @branches_opened += 1
-  (left, right) = (forest.children(before), forest.children(after))
-  for slot in 0..fanout {
-    @visit(forest, left[slot], right[slot], level - 1, origin + slot * span(level - 1))
+  (left, right) = (forest.children(pair.before), forest.children(pair.after))
+  var slots = differing_slots(left, right)
+  while slots != 0 {
+    slot = slots.trailing_zeros()
+    slots &= slots - 1
+    address = pair.address + slot * span(level - 1)
+    below.push(Difference { address, before: left[slot], after: right[slot] })
   }
 }

@@ -182,6 +182,13 @@ pub fn Forest.digest(self, link: Link, level: Level) -> Digest {
   @digests[link]
 }
 
+// Says that a link's digest and children will be read soon.
+pub inline fn Forest.prefetch(self, link: Link, level: Level) {
+  if level == 0 { return @blocks.digests.prefetch(link) }
+  @digests.prefetch(link)
+  @branches.prefetch(link)
+}
+
 // Takes a tree out of the line, and frees whatever no other tree uses. It has to be given the trees
 // on either side of it, or a hole where there is none.
 pub fn Forest.discard(edit self, root: Link, previous: Link, next: Link) {

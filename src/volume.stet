@@ -106,8 +106,9 @@ pub fn Volume.blank_snapshot(self) -> Snapshot { Snapshot.blank(@name, @forest.g
 // Finds the writes, holes and moves that turn one snapshot into another.
 pub fn Volume.compare(self, base: Snapshot, target: Snapshot) -> Comparison fails UnknownSnapshot {
   found = diff.diff(@forest, @root_of(base), @root_of(target))
+  seed = base.digest.load_le64(0) +% target.digest.load_le64(8)
   Comparison {
-    changes: changes.from_differences(@forest.blocks, found.differences),
+    changes: changes.from_differences(@forest.blocks, found.differences, seed),
     branches_opened: found.branches_opened,
   }
 }
