@@ -11,9 +11,14 @@ pub type Volume {
   live: WorkingTree = WorkingTree {},
   kept: List<Version> = [],  // Oldest first. The last one's root is the live tree's base.
   last_generation: Size = 0,
+  newest_step: Step? = none,
 }
 
 type Version { snapshot: Snapshot, root: Link }
+
+// How the newest snapshot differs from the one before it. That's what nearly every transfer sends,
+// and what each new sender of an interrupted one would otherwise have to work out again.
+type Step { base: Snapshot, target: Snapshot, comparison: Comparison }
 
 // The changes are in order of address. branches_opened measures the work that finding them took.
 pub data Comparison { changes: List<Change>, branches_opened: Int }
@@ -80,7 +85,11 @@ pub fn Volume.take_snapshot(edit self) -> Snapshot {
   tree_digest = @forest.seal(@live.root)
   @last_generation += 1
   taken = Snapshot.of(@name, @forest.geometry, @last_generation, tree_digest)
-  @kept.push(Version { snapshot: taken, root: @live.root })
+  previous = Version { snapshot: @kept.last()?.snapshot else @blank_snapshot(), root: @live.base }
+  newest = Version { snapshot: taken, root: @live.root }
+  comparison = @compare_versions(previous, newest)
+  @newest_step = Step { base: previous.snapshot, target: taken, comparison }
+  @kept.push(newest)
   @live.base = @live.root
   taken
 }
@@ -105,8 +114,18 @@ pub fn Volume.blank_snapshot(self) -> Snapshot { Snapshot.blank(@name, @forest.g
 
 // Finds the writes, holes and moves that turn one snapshot into another.
 pub fn Volume.compare(self, base: Snapshot, target: Snapshot) -> Comparison fails UnknownSnapshot {
-  found = diff.diff(@forest, @root_of(base), @root_of(target))
-  seed = base.digest.load_le64(0) +% target.digest.load_le64(8)
+  before = Version { snapshot: base, root: @root_of(base) }
+  after = Version { snapshot: target, root: @root_of(target) }
+  if @newest_step is some(step) and step.base == base and step.target == target {
+    return step.comparison
+  }
+
+  @compare_versions(before, after)
+}
+
+fn Volume.compare_versions(self, base: Version, target: Version) -> Comparison {
+  found = diff.diff(@forest, base.root, target.root)
+  seed = base.snapshot.digest.load_le64(0) +% target.snapshot.digest.load_le64(8)
   Comparison {
     changes: changes.from_differences(@forest.blocks, found.differences, seed),
     branches_opened: found.branches_opened,

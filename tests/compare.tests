@@ -1,4 +1,4 @@
-import remap { Change, Comparison, Geometry, Volume }
+import remap { Change, Comparison, Geometry, UnknownSnapshot, Volume }
 import ./model { Edits, Model, apply, shape }
 
 // Compares two volumes of one-byte blocks, in which a dot is a hole.
@@ -92,4 +92,24 @@ test "only the branches above a changed block are opened" (first: Edits, second:
   changed = changed_addresses(before, after)
   above = [32, 1024, 32_768].sum(span => Set.of(changed.map(address => address / span)).size)
   expect comparison.branches_opened == above
+}
+
+test "a comparison is the same after later snapshots, and fails after a drop" (
+  first: Edits,
+  second: Edits,
+) {
+  var volume = Volume.new("land", shape), live = Model {}
+  apply(first, edit volume, edit live)
+  base = volume.take_snapshot()
+  apply(second, edit volume, edit live)
+  target = volume.take_snapshot()
+  (forward, backward) = (volume.compare(base, target), volume.compare(target, base))
+
+  var later = copy volume
+  _ = later.take_snapshot()
+  expect later.compare(base, target) == forward and later.compare(target, base) == backward
+
+  dropped = each(base, target)
+  volume.drop_snapshot(dropped)
+  expect volume.compare(base, target) fails UnknownSnapshot { .. }
 }
