@@ -10,9 +10,10 @@ import ./tree { Forest, Link, WorkingTree }
 pub type Draft {
   pub readonly tree: WorkingTree,
   pub readonly bytes_received: Size = 0,
-  unparsed: List<u8> = [],  // The beginning of a head or a block whose rest is still to come.
+  unparsed: List<u8> = [],  // The beginning of a head whose rest is still to come.
   previous_end: Address = 0,
   blocks_due: BlockCount = 0,  // How many of the blocks before previous_end are still to come.
+  block_filled: Size = 0,      // How many bytes of the first of those have come.
 }
 
 // No sender would write these bytes for this base.
@@ -25,33 +26,45 @@ pub fn Draft.new(base: Link) -> Draft { Draft { tree: WorkingTree { base, root: 
 pub fn Draft.feed(edit self, edit forest: Forest, bytes: [u8]) fails InvalidStream {
   claim if succeeds { @bytes_received == old @bytes_received + bytes.size }
 
-  var input = replace(edit @unparsed, []), used = 0
-  input.extend(bytes)
-  while @apply_piece(edit forest, input[used..]) is some(size) { used += size }
-  if used > 0 { input.remove_range(0, used) }
-  @unparsed = input
+  var used = 0
+  while used < bytes.size {
+    used += if @blocks_due > 0 {
+      @feed_block(edit forest, bytes[used..])
+    } else {
+      @feed_head(edit forest, bytes[used..])
+    }
+  }
+
   @bytes_received += bytes.size
 }
 
 pub fn Draft.is_between_records(self) -> Bool { @blocks_due == 0 and @unparsed.is_empty() }
 
-// Applies the block or the head that input begins with, and returns its size. Returns none if it
-// hasn't all arrived.
-fn Draft.apply_piece(edit self, edit forest: Forest, input: [u8]) -> Size? fails InvalidStream {
-  if @blocks_due > 0 {
-    block = try input.slice(0, forest.geometry.block_size)
-    forest.write(edit @tree, @previous_end - @blocks_due, block)
+// Takes as much of input as belongs to the next block, and returns how much that was.
+fn Draft.feed_block(edit self, edit forest: Forest, input: [u8]) -> Size {
+  part = input.first_items(forest.geometry.block_size - @block_filled)
+  forest.write_part(edit @tree, @previous_end - @blocks_due, @block_filled, part)
+  @block_filled += part.size
+  if @block_filled == forest.geometry.block_size {
+    @block_filled = 0
     @blocks_due -= 1
-    return block.size
   }
 
-  (change, size) = records.decode_head(input, @previous_end, forest.geometry) catch error {
+  part.size
+}
+
+// The same for the next head, which is applied once all of it has arrived.
+fn Draft.feed_head(edit self, edit forest: Forest, input: [u8]) -> Size fails InvalidStream {
+  earlier = @unparsed.size
+  @unparsed.extend(input.first_items(records.longest_head))
+  (change, size) = records.decode_head(@unparsed, @previous_end, forest.geometry) catch error {
     match error {
-      :incomplete => return none
+      :incomplete => return @unparsed.size - earlier
       :invalid => fail InvalidStream {}
     }
   }
 
+  @unparsed.clear()
   @previous_end = change.end()
   match change.action {
     :write => @blocks_due = change.count
@@ -60,7 +73,7 @@ fn Draft.apply_piece(edit self, edit forest: Forest, input: [u8]) -> Size? fails
     :repeat(source) => @follow_reference(edit forest, @tree.root, source, change)
   }
 
-  size
+  size - earlier
 }
 
 // Maps a change's addresses to the blocks that a tree has at source.

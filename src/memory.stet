@@ -31,3 +31,8 @@ pub simd fn is_zero(bytes: [u8]) -> Bool {
 pub fn clear(edit bytes: [u8]) {
   if not is_zero(bytes) { bytes.fill(0) }
 }
+
+// Asks for bytes to be brought into the cache, or for the first of them if there are many.
+pub inline fn prefetch(bytes: [u8]) {
+  for at in 0..min(bytes.size, 4096) by 64 { bytes.prefetch(at) }
+}

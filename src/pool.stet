@@ -22,6 +22,8 @@ pub type Pool {
   pub readonly digests: List<Digest>,
   owners: List<Int>,
   free: List<PhysicalAddress> = [],
+  // Where the next block is put together, if it's been chosen.
+  spare: PhysicalAddress = zero_block,
   unhashed: List<PhysicalAddress> = [],  // It may list a block twice, or one that's been freed.
 }
 
@@ -29,7 +31,7 @@ pub fn Pool.new(block_size: BlockSize) -> Pool {
   Pool { block_size, contents: List.filled(block_size, u8(0)), digests: [hole_digest], owners: [0] }
 }
 
-pub fn Pool.blocks_in_use(self) -> Int { @owners.size - 1 - @free.size }
+pub fn Pool.blocks_in_use(self) -> Int { @owners.size - 1 - @free.size - Int(@spare != zero_block) }
 
 pub fn Pool.bytes(self, block: PhysicalAddress) -> [u8] {
   start = Int(block) * @block_size
@@ -39,13 +41,36 @@ pub fn Pool.bytes(self, block: PhysicalAddress) -> [u8] {
 // A new block has no digest until `hash_new_blocks` is next called.
 pub fn Pool.digest(self, block: PhysicalAddress) -> read Digest { @digests[block] }
 
-// Stores a block, and makes the caller its owner. Zeros always become a hole, so that volumes
-// with the same bytes have the same digests.
-pub fn Pool.add(edit self, bytes: [u8]) -> PhysicalAddress {
-  require bytes.size == @block_size
+// Says that a block is about to be compared with another, and released.
+pub fn Pool.prefetch(self, block: PhysicalAddress) {
+  @contents.prefetch(Int(block) * @block_size)
+  @owners.prefetch(block)
+}
 
-  if memory.is_zero(bytes) { return zero_block }
-  block = @store(bytes)
+// Copies a part of the next block straight to where it will be stored.
+pub fn Pool.fill_spare(edit self, offset: Size, bytes: [u8]) {
+  require offset + bytes.size <= @block_size
+
+  if @spare == zero_block { @spare = @free.pop() else @grow() }
+
+  // The block after this one is unlikely to be cached, so the same part of it is asked for now.
+  if @free.last() is some(following) {
+    memory.prefetch(@bytes(following)[offset..offset + bytes.size])
+    @owners.prefetch(following)
+  }
+
+  start = Int(@spare) * @block_size + offset
+  @contents[start..start + bytes.size].copy_from(bytes)
+}
+
+pub fn Pool.spare_bytes(self) -> [u8] { @bytes(@spare) }
+
+// Stores the block that fill_spare has put together, and makes the caller its owner. Zeros always
+// become a hole, so that volumes with the same bytes have the same digests.
+pub fn Pool.add_spare(edit self) -> PhysicalAddress {
+  if memory.is_zero(@spare_bytes()) { return zero_block }
+  block = replace(edit @spare, zero_block)
+  @owners[block] = 1
   @unhashed.push(block)
   if @unhashed.size % lanes == 0
       and (@unhashed.size * @block_size >= batch_bytes or @unhashed.size == most_batch_blocks) {
@@ -55,18 +80,11 @@ pub fn Pool.add(edit self, bytes: [u8]) -> PhysicalAddress {
   block
 }
 
-fn Pool.store(edit self, bytes: [u8]) -> PhysicalAddress {
-  if @free.pop() is some(block) {
-    start = Int(block) * @block_size
-    @contents[start..start + @block_size].copy_from(bytes)
-    @owners[block] = 1
-    return block
-  }
-
+fn Pool.grow(edit self) -> PhysicalAddress {
   block = u32.of(@owners.size) else panic("a pool holds fewer than 2^32 blocks")
-  @contents.extend(bytes)
+  @contents.grow_by(@block_size, 0)
   @digests.push(hole_digest)
-  @owners.push(1)
+  @owners.push(0)
   block
 }
 

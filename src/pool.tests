@@ -1,5 +1,10 @@
 import sha256
 
+fn Pool.add(edit self, bytes: [u8]) -> PhysicalAddress {
+  @fill_spare(0, bytes)
+  @add_spare()
+}
+
 test "a block keeps its place until its last owner lets go" {
   var pool = Pool.new(4)
   first = pool.add("fiji")
@@ -22,4 +27,16 @@ test "zeros take no space" {
   pool.release(block)
   expect block == zero_block and pool.blocks_in_use() == 0
   expect pool.bytes(block) == [0, 0, 0, 0]
+}
+
+test "a block that's being put together isn't in use yet, and isn't disturbed by a release" {
+  var pool = Pool.new(4)
+  first = pool.add("fiji")
+  pool.fill_spare(0, "ni")
+  expect pool.blocks_in_use() == 1
+
+  pool.release(first)
+  pool.fill_spare(2, "ue")
+  second = pool.add_spare()
+  expect pool.bytes(second) == "niue".bytes and pool.blocks_in_use() == 1
 }

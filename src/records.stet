@@ -11,6 +11,8 @@ const hole_code = 'h'
 const move_code = 'm'
 const repeat_code = 'r'
 
+pub const longest_head = 1 + 3 * leb128.max_size
+
 pub type HeadError = incomplete | invalid
 
 pub fn encode_head(change: Change, previous_end: Address) -> List<u8> {

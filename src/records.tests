@@ -26,3 +26,13 @@ test "a head that makes no sense for the volume is invalid" {
   expect decode_head(['x', 0, 1], 10, small) fails :invalid
   expect decode_head(concat(["w", List.filled(11, u8(0xff))]), 10, small) fails :invalid
 }
+
+test "no head needs more than longest_head bytes to be judged" {
+  padded_zero = concat([List.filled(each(8, 9, 10, 40), u8(0x80)), [0]])
+  padded_one = concat([[0x81], padded_zero[1..]])
+  head = concat(["m", padded_zero, padded_one, padded_zero])
+  _ = decode_head(head.first_items(longest_head), 0, small) catch error {
+    expect error is :invalid
+    return
+  }
+}

@@ -1,9 +1,14 @@
+fn add(edit blocks: Pool, byte: Int) -> PhysicalAddress {
+  blocks.fill_spare(0, [u8(byte)])
+  blocks.add_spare()
+}
+
 test "blocks are told apart and found again, even if they all want the same slot" {
   var blocks = Pool.new(1)
   differences = List.filled_by(100, address => Difference {
     address,
-    before: blocks.add([u8(1 + address % 40)]),
-    after: blocks.add([u8(31 + address % 50)]),
+    before: add(edit blocks, 1 + address % 40),
+    after: add(edit blocks, 31 + address % 50),
   })
 
   blocks.hash_new_blocks()

@@ -120,10 +120,27 @@ fn Forest.copy_out(self, root: Link, start: Address, edit out: [u8]) {
 
 // Stores one block in a tree. Other trees are unaffected.
 pub fn Forest.write(edit self, edit tree: WorkingTree, address: Address, bytes: [u8]) {
-  require address < @geometry.block_count, bytes.size == @geometry.block_size
+  require bytes.size == @geometry.block_size
 
-  if bytes == @blocks.bytes(@block_at(tree.root, address)) { return }
-  block = @blocks.add(bytes)
+  @write_part(edit tree, address, 0, bytes)
+}
+
+// Takes one block's bytes in order, a part at a time. The tree only changes with the last part.
+pub fn Forest.write_part(
+  edit self,
+  edit tree: WorkingTree,
+  address: Address,
+  offset: Size,
+  bytes: [u8],
+) {
+  require address < @geometry.block_count, offset + bytes.size <= @geometry.block_size
+
+  if offset == 0 { @blocks.prefetch(@block_at(tree.root, address)) }
+  @blocks.fill_spare(offset, bytes)
+  if offset + bytes.size < @geometry.block_size { return }
+
+  if @blocks.spare_bytes() == @blocks.bytes(@block_at(tree.root, address)) { return }
+  block = @blocks.add_spare()
   if block == hole { return @punch(edit tree, address, 1) }
   @place(@open_leaf(edit tree, address), address, block)
 }
