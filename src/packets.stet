@@ -13,6 +13,9 @@ const report_code = 'R'
 
 const checksum_size = 4
 
+// The most that a chunk's packet can take, apart from its bytes.
+pub const longest_frame = 1 + 8 + leb128.max_size + checksum_size
+
 // An offer is never split, and may take this many bytes.
 pub type PacketSize = Int where it >= 96
 
@@ -40,8 +43,10 @@ pub fn Offer.encode(self) -> List<u8> {
 pub fn Offer.tag(self) -> u64 { sha256.sha256(@encode()).load_le64(0) }
 
 // Returns a chunk's packet up to its bytes. Append those, and finish it with `with_checksum`.
-pub fn begin_chunk(tag: u64, offset: Size) -> List<u8> {
-  var packet: List<u8> = [chunk_code]
+pub fn begin_chunk(tag: u64, offset: Size, capacity: Size = 0) -> List<u8> {
+  var packet = List<u8>()
+  packet.reserve_exact(capacity)
+  packet.push(chunk_code)
   packet.put_le64(tag)
   leb128.put(edit packet, u64(offset))
   packet

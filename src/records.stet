@@ -15,14 +15,13 @@ pub const longest_head = 1 + 3 * leb128.max_size
 
 pub type HeadError = incomplete | invalid
 
-pub fn encode_head(change: Change, previous_end: Address) -> List<u8> {
+pub fn put_head(edit out: List<u8>, change: Change, previous_end: Address) {
   require previous_end <= change.start
 
-  var head: List<u8> = [code_of(change.action)]
-  leb128.put(edit head, u64(change.start - previous_end))
-  leb128.put(edit head, u64(change.count))
-  if change.action is :move(source) | :repeat(source) { leb128.put(edit head, u64(source)) }
-  head
+  out.push(code_of(change.action))
+  leb128.put(edit out, u64(change.start - previous_end))
+  leb128.put(edit out, u64(change.count))
+  if change.action is :move(source) | :repeat(source) { leb128.put(edit out, u64(source)) }
 }
 
 fn code_of(action: Action) -> u8 {

@@ -1,6 +1,14 @@
 const largest = Geometry { block_size: 4096, block_count: 1 << 60 }
 const small = Geometry { block_size: 4096, block_count: 100 }
 
+fn encode_head(change: Change, previous_end: Address) -> List<u8> {
+  require previous_end <= change.start
+
+  var head = List<u8>()
+  put_head(edit head, change, previous_end)
+  head
+}
+
 expect encode_head(Change { start: 310, count: 2, action: :move(7) }, 10) == ['m', 0xac, 2, 2, 7]
 
 test "a head reads back, and no part of one does" {

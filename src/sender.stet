@@ -70,7 +70,8 @@ pub fn Sender.next_packet(edit self, volume: Volume, max_size: PacketSize) -> Li
     }
     :chunk(offset) => {
       if offset == @stream_size() { return none }
-      var packet = packets.begin_chunk(@tag, offset)
+      capacity = min(max_size, @stream_size() - offset + packets.longest_frame)
+      var packet = packets.begin_chunk(@tag, offset, capacity)
       size = min(packets.room_left(packet, max_size), @stream_size() - offset)
       @stream.read(volume, offset, offset + size, edit packet)
       @position = :chunk(offset + size)

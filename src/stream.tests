@@ -13,7 +13,8 @@ fn sample() -> (Volume, Stream) {
 }
 
 test "any part of a stream can be read by itself" {
-  (volume, stream) = sample()
+  (volume, unread) = sample()
+  var stream = unread
   expected = concat([['m', 0, 2, 5], ['h', 3, 2], ['w', 3, 2], "guamapia", ['r', 0, 1, 10]])
   expect stream.offer.size == expected.size
   for start in 0..=expected.size {
@@ -26,8 +27,8 @@ test "any part of a stream can be read by itself" {
 }
 
 test "a stream whose target was dropped fails, and doesn't send the blocks that replaced it" {
-  (original, stream) = sample()
-  var volume = original, out = List<u8>()
+  (original, unread) = sample()
+  var volume = original, stream = unread, out = List<u8>()
   volume.drop_snapshot(stream.offer.target)
   volume.write(10, "mine")
   expect stream.read(volume, 0, stream.offer.size, edit out) fails UnknownSnapshot { generation: 2 }

@@ -132,13 +132,17 @@ fn Volume.compare_versions(self, base: Version, target: Version) -> Comparison {
   }
 }
 
-internal fn Volume.block_bytes(self, snapshot: Snapshot, address: Address) -> [u8]
-    fails UnknownSnapshot {
-  @forest.blocks.bytes(@forest.block_at(@root_of(snapshot), address))
+internal fn Volume.block_bytes(self, root: Link, address: Address) -> [u8] {
+  @forest.blocks.bytes(@forest.block_at(root, address))
+}
+
+// Returns the tree of a snapshot that was taken and hasn't been dropped.
+internal fn Volume.kept_root(self, snapshot: Snapshot) -> Link? {
+  @kept[try @index_of(snapshot)].root
 }
 
 fn Volume.root_of(self, snapshot: Snapshot) -> Link fails UnknownSnapshot {
-  if @index_of(snapshot) is some(index) { return @kept[index].root }
+  if @kept_root(snapshot) is some(root) { return root }
   if snapshot != @blank_snapshot() { fail UnknownSnapshot { generation: snapshot.generation } }
   hole
 }

@@ -145,3 +145,18 @@ test "a volume with no blocks replicates too" {
   _ = deliver(edit sender, volume, edit standby)
   expect sender.is_finished() and standby.exposed == target and standby.geometry() == empty
 }
+
+test "a sender can carry on from another volume that stores the same snapshot elsewhere" {
+  (volume, first) = filled_volume()
+  var twin = Volume.new("land", shape), block = List.filled(512, u8(0))
+  for address in reverse 0..50 {
+    volume.read(address, edit block)
+    twin.write(address, block)
+  }
+
+  expect twin.take_snapshot() == first
+  var standby = Receiver.new("land", shape), sender = Sender.new(volume, first, standby.report())
+  _ = deliver(edit sender, volume, edit standby, limit: 70)
+  _ = deliver(edit sender, twin, edit standby)
+  expect sender.is_finished() and standby.exposed == first
+}
