@@ -12,9 +12,9 @@ pub type PhysicalAddress = u32
 pub const zero_block: PhysicalAddress = 0
 pub const hole_digest: Digest = [0; 32]
 
-// New blocks are hashed in batches, which fill every lane of every core while they're still cached.
-const batch_bytes = 2 << 20
-const most_batch_blocks = 4096
+// New blocks are hashed in batches, which are large because waking the other cores can be slow.
+const batch_bytes = 64 << 20
+const most_batch_blocks = 1 << 14
 
 pub type Pool {
   block_size: BlockSize,
