@@ -4,6 +4,7 @@
 import ./geometry { BlockSize }
 import ./hashing { Digest, hash_group, lanes }
 import ./memory
+import ./slabs { Slabs }
 
 // Where a block is stored. It only has a meaning in the pool that it came from.
 pub type PhysicalAddress = u32
@@ -18,7 +19,7 @@ const most_batch_blocks = 1 << 14
 
 pub type Pool {
   block_size: BlockSize,
-  contents: List<u8>,
+  contents: Slabs,
   pub readonly digests: List<Digest>,
   owners: List<Int>,
   free: List<PhysicalAddress> = [],
@@ -28,22 +29,21 @@ pub type Pool {
 }
 
 pub fn Pool.new(block_size: BlockSize) -> Pool {
-  Pool { block_size, contents: List.filled(block_size, u8(0)), digests: [hole_digest], owners: [0] }
+  var contents = Slabs.new(block_size)
+  contents.grow()
+  Pool { block_size, contents, digests: [hole_digest], owners: [0] }
 }
 
 pub fn Pool.blocks_in_use(self) -> Int { @owners.size - 1 - @free.size - Int(@spare != zero_block) }
 
-pub fn Pool.bytes(self, block: PhysicalAddress) -> [u8] {
-  start = Int(block) * @block_size
-  @contents[start..start + @block_size]
-}
+pub inline fn Pool.bytes(self, block: PhysicalAddress) -> [u8] { @contents.block(block) }
 
 // A new block has no digest until `hash_new_blocks` is next called.
 pub fn Pool.digest(self, block: PhysicalAddress) -> read Digest { @digests[block] }
 
 // Says that a block is about to be compared with another, and released.
 pub fn Pool.prefetch(self, block: PhysicalAddress) {
-  @contents.prefetch(Int(block) * @block_size)
+  @bytes(block).prefetch(0)
   @owners.prefetch(block)
 }
 
@@ -54,13 +54,11 @@ pub fn Pool.fill_spare(edit self, offset: Size, bytes: [u8]) {
   if @spare == zero_block { @spare = @free.pop() else @grow() }
 
   // The block after this one is unlikely to be cached, so the same part of it is asked for now.
-  if @free.last() is some(following) {
-    memory.prefetch(@bytes(following)[offset..offset + bytes.size])
-    @owners.prefetch(following)
-  }
+  following = @free.last() else @spare.saturating_add(1)
+  @contents.prefetch(following, offset, bytes.size)
+  @owners.prefetch(following)
 
-  start = Int(@spare) * @block_size + offset
-  @contents[start..start + bytes.size].copy_from(bytes)
+  @contents.block(@spare)[offset..offset + bytes.size].copy_from(bytes)
 }
 
 pub fn Pool.spare_bytes(self) -> [u8] { @bytes(@spare) }
@@ -82,7 +80,7 @@ pub fn Pool.add_spare(edit self) -> PhysicalAddress {
 
 fn Pool.grow(edit self) -> PhysicalAddress {
   block = u32.of(@owners.size) else panic("a pool holds fewer than 2^32 blocks")
-  @contents.grow_by(@block_size, 0)
+  @contents.grow()
   @digests.push(hole_digest)
   @owners.push(0)
   block
