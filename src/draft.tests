@@ -44,3 +44,13 @@ test "a reference to a hole is invalid, and so is an unknown record" {
   head = each(concat([['m', 0, 2, 2]]), concat([['r', 5, 1, 4]]), concat([['?', 0, 1]]))
   expect draft.feed(edit forest, head) fails InvalidStream {}
 }
+
+test "a block that arrives as zeros, or as what was there, takes no space" {
+  (original, base) = forest_with_base()
+  var forest = original, draft = Draft.new(base)
+  for chunk in concat([['w', 0, 4], "aa\0\0xx\0\0"]).chunks(each(1, 2, 11)) {
+    draft.feed(edit forest, chunk)
+  }
+
+  expect text_of(forest, draft.tree.root) == "aa..xx......" and forest.blocks.blocks_in_use() == 4
+}

@@ -17,6 +17,8 @@ pub const hole_digest: Digest = [0; 32]
 const batch_bytes = 64 << 20
 const most_batch_blocks = 1 << 14
 
+const long_copy = 2048
+
 pub type Pool {
   block_size: BlockSize,
   contents: Slabs,
@@ -53,9 +55,10 @@ pub fn Pool.fill_spare(edit self, offset: Size, bytes: [u8]) {
 
   if @spare == zero_block { @spare = @free.pop() else @grow() }
 
-  // The block after this one is unlikely to be cached, so the same part of it is asked for now.
+  // The block after this one is unlikely to be cached, so the same part of it is asked for now. A
+  // long copy fetches its own lines, and only needs the first.
   following = @free.last() else @spare.saturating_add(1)
-  @contents.prefetch(following, offset, bytes.size)
+  @contents.prefetch(following, offset, if bytes.size < long_copy { bytes.size } else { 1 })
   @owners.prefetch(following)
 
   @contents.block(@spare)[offset..offset + bytes.size].copy_from(bytes)

@@ -120,9 +120,10 @@ fn Forest.copy_out(self, root: Link, start: Address, edit out: [u8]) {
 
 // Stores one block in a tree. Other trees are unaffected.
 pub fn Forest.write(edit self, edit tree: WorkingTree, address: Address, bytes: [u8]) {
-  require bytes.size == @geometry.block_size
+  require address < @geometry.block_count, bytes.size == @geometry.block_size
 
-  @write_part(edit tree, address, 0, bytes)
+  if not memory.is_zero(bytes) { return @write_part(edit tree, address, 0, bytes) }
+  if @block_at(tree.root, address) != hole { @punch(edit tree, address, 1) }
 }
 
 // Takes one block's bytes in order, a part at a time. The tree only changes with the last part.
