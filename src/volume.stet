@@ -9,12 +9,16 @@ pub type Volume {
   pub readonly name: Text,
   forest: Forest,
   live: WorkingTree = WorkingTree {},
-  kept: List<Version> = [],  // Oldest first. The last one's root is the live tree's base.
+  kept: Map<Size, Kept> = Map(),  // By generation.
+  newest: Size? = none,           // The last of those, whose root is the live tree's base.
   last_generation: Size = 0,
   newest_step: Step? = none,
 }
 
 type Version { snapshot: Snapshot, root: Link }
+
+// A snapshot, and the generations of the ones that are kept on either side of it.
+type Kept { version: Version, previous: Size?, next: Size? = none }
 
 // How the newest snapshot differs from the one before it. That's what nearly every transfer sends,
 // and what each new sender of an interrupted one would otherwise have to work out again.
@@ -85,11 +89,13 @@ pub fn Volume.take_snapshot(edit self) -> Snapshot {
   tree_digest = @forest.seal(@live.root)
   @last_generation += 1
   taken = Snapshot.of(@name, @forest.geometry, @last_generation, tree_digest)
-  previous = Version { snapshot: @kept.last()?.snapshot else @blank_snapshot(), root: @live.base }
-  newest = Version { snapshot: taken, root: @live.root }
-  comparison = @compare_versions(previous, newest)
+  (previous, version) = (@version_or_blank(@newest), Version { snapshot: taken, root: @live.root })
+  comparison = @compare_versions(previous, version)
   @newest_step = Step { base: previous.snapshot, target: taken, comparison }
-  @kept.push(newest)
+
+  @kept[taken.generation] = Kept { version, previous: @newest }
+  if @newest is some(generation) { @kept[generation].next = taken.generation }
+  @newest = taken.generation
   @live.base = @live.root
   taken
 }
@@ -97,17 +103,23 @@ pub fn Volume.take_snapshot(edit self) -> Snapshot {
 // Frees the blocks that only this snapshot uses. Keep the one that the receiver exposes, since
 // it's the base of the next transfer.
 pub fn Volume.drop_snapshot(edit self, snapshot: Snapshot) fails UnknownSnapshot {
-  if snapshot == @blank_snapshot() { return }
-  index = @index_of(snapshot) else fail UnknownSnapshot { generation: snapshot.generation }
-  root = @kept.remove(index).root
-  previous = if index == 0 { hole } else { @kept[index - 1].root }
-  next = if index == @kept.size { @live.root } else { @kept[index].root }
-  if index == @kept.size { @live.base = previous }
-  @forest.discard(root, previous, next)
+  root = @root_of(snapshot)
+  Kept { previous, next, .. } = @kept.swap_remove(snapshot.generation) else return
+  previous_root = if previous is some(generation) { @kept[generation].version.root } else { hole }
+  if previous is some(generation) { @kept[generation].next = next }
+  if next is some(generation) {
+    @kept[generation].previous = previous
+    @forest.discard(root, previous_root, @kept[generation].version.root)
+  } else {
+    (@newest, @live.base) = (previous, previous_root)
+    @forest.discard(root, previous_root, @live.root)
+  }
 }
 
 // The snapshots that were taken and not dropped, oldest first.
-pub fn Volume.snapshots(self) -> List<Snapshot> { @kept.map(version => version.snapshot) }
+pub fn Volume.snapshots(self) -> List<Snapshot> {
+  @kept.map((_, kept) => kept.version.snapshot).sorted_by(snapshot => snapshot.generation)
+}
 
 // The volume as it began. It takes no space, so it's always there, even after it's dropped.
 pub fn Volume.blank_snapshot(self) -> Snapshot { Snapshot.blank(@name, @forest.geometry) }
@@ -138,7 +150,8 @@ internal fn Volume.block_bytes(self, root: Link, address: Address) -> [u8] {
 
 // Returns the tree of a snapshot that was taken and hasn't been dropped.
 internal fn Volume.kept_root(self, snapshot: Snapshot) -> Link? {
-  @kept[try @index_of(snapshot)].root
+  kept = try @kept.get(snapshot.generation)
+  if kept.version.snapshot == snapshot { kept.version.root } else { none }
 }
 
 fn Volume.root_of(self, snapshot: Snapshot) -> Link fails UnknownSnapshot {
@@ -147,9 +160,7 @@ fn Volume.root_of(self, snapshot: Snapshot) -> Link fails UnknownSnapshot {
   hole
 }
 
-fn Volume.index_of(self, snapshot: Snapshot) -> Size? {
-  // Every packet asks this, and nearly always about the newest snapshot.
-  if @kept.last() is some(newest) and newest.snapshot == snapshot { return @kept.size - 1 }
-  index = @kept.partition_point(version => version.snapshot.generation < snapshot.generation)
-  if index < @kept.size and @kept[index].snapshot == snapshot { index } else { none }
+fn Volume.version_or_blank(self, generation: Size?) -> Version {
+  if generation is some(kept) { return @kept[kept].version }
+  Version { snapshot: @blank_snapshot(), root: hole }
 }
