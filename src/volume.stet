@@ -89,9 +89,8 @@ pub fn Volume.take_snapshot(edit self) -> Snapshot {
   tree_digest = @forest.seal(@live.root)
   @last_generation += 1
   taken = Snapshot.of(@name, @forest.geometry, @last_generation, tree_digest)
-  (previous, version) = (@version_or_blank(@newest), Version { snapshot: taken, root: @live.root })
-  comparison = @compare_versions(previous, version)
-  @newest_step = Step { base: previous.snapshot, target: taken, comparison }
+  version = Version { snapshot: taken, root: @live.root }
+  @newest_step = @step_to(version)
 
   @kept[taken.generation] = Kept { version, previous: @newest }
   if @newest is some(generation) { @kept[generation].next = taken.generation }
@@ -160,7 +159,14 @@ fn Volume.root_of(self, snapshot: Snapshot) -> Link fails UnknownSnapshot {
   hole
 }
 
-fn Volume.version_or_blank(self, generation: Size?) -> Version {
-  if generation is some(kept) { return @kept[kept].version }
-  Version { snapshot: @blank_snapshot(), root: hole }
+// Returns none if the last snapshot was dropped, since comparing with an earlier one could take far
+// more work than the edits that were made since.
+fn Volume.step_to(self, target: Version) -> Step? {
+  base = if target.snapshot.generation == 1 {
+    Version { snapshot: @blank_snapshot(), root: hole }
+  } else {
+    (try @kept.get(target.snapshot.generation - 1)).version
+  }
+
+  Step { base: base.snapshot, target: target.snapshot, comparison: @compare_versions(base, target) }
 }
