@@ -5,6 +5,7 @@ writes, the holes, and references to the blocks that moved. The receiver builds 
 beside the old one, at its own physical addresses, and switches when all of it has arrived.
 
 Both ends keep their blocks in memory. The package does no input or output: you carry the packets.
+Hashing and large reads use every core. Set `STET_CORES` to limit that.
 
 ## Using it
 Add it with `stet add DIR pacific/remap`, where DIR is this folder.
@@ -62,8 +63,7 @@ use a link that's authenticated. src/packets.stet and src/records.stet describe 
   later generation.
 - A packet that's reported as a duplicate, early, stray or damaged changes nothing.
 - A comparison never descends a branch that both snapshots share.
-- Every difference that the walk found is covered by a change. If its block has left some address
-  of the base, that change is a move, and so carries no data.
+- Every difference that the walk found is covered by a change.
 - A sender that accepts a report of progress on its stream resumes at exactly that byte.
 - The decoders of packets and records never panic, and a record that they accept lies inside the
   volume.
@@ -74,17 +74,38 @@ from its own blocks, and refuses the snapshot unless that matches the sender's.
 **Only tested,** against a plain list of blocks and over a simulated bad link with several senders:
 that the standby's bytes equal the sender's at every step; that snapshots keep their bytes and free
 their space; that the walk finds every difference, and opens only the branches above one; that a
-move names the right source; and that packets read back and transfers finish. The indexes into the
-trees and the block pool are checked at run time.
+block that moved is sent as a reference, and names the right source; and that packets read back and
+transfers finish. So are the vector code for SHA-256 and for spotting zeros, and the comparison that
+a volume keeps of its newest snapshot. tests/plain.tests works out digests, changes and packets in
+the plainest way, and the package has to match it byte for byte. The indexes into the trees and the
+block pool are checked at run time.
 
 ## Speed
-`stet build bench/main.stet -o tmp/bench && tmp/bench 4096` writes 4 GiB to a 1 TiB volume of 4 KiB
-blocks. One core of an x86-64 server gave these times, with packets of 1,400 bytes.
+These times are from four cores of a shared x86-64 server with AVX-512. Both benchmarks use a 1 TiB
+volume of 4 KiB blocks, and packets of 1,400 bytes.
 
-| Change | Branches opened | Bytes sent | Comparing | Sending and receiving |
+`stet build bench/load.stet -o tmp/load && tmp/load` writes 2 GiB, copies it to a blank standby, and
+then replicates 200 more snapshots over a link that drops out. It sends 6.8 GB. Both ends together
+peak at 5.2 GB of memory, nearly all of which is the blocks themselves.
+
+| Stage | Time |
+|-|-:|
+| Writing, punching and moving | 1.1 s |
+| Taking, comparing and dropping snapshots | 0.7 s |
+| Sending and receiving | 2.4 s |
+| Reading the data back from both ends | 0.4 s |
+| Reading all 1 TiB of the standby, which is nearly all holes | 5.4 s |
+
+The first four add up to 4.7 s. They take 7.3 s without AVX-512, 7.9 s on one core, and 19 s on one
+core without AVX-512.
+
+`stet build bench/main.stet -o tmp/bench && tmp/bench 4096` writes 4 GiB, and times single changes.
+Taking a snapshot compares it with the one before, so a sender between those two starts at once.
+
+| Change | Branches opened | Bytes sent | Snapshot and comparison | Sending and receiving |
 |-|-:|-:|-:|-:|
-| The first copy | 33,827 | 4,350,709,452 | 0.17 s | 9 s |
-| One write | 6 | 4,218 | 6 µs | 25 µs |
-| 10,000 scattered writes | 9,708 | 41,325,007 | 5 ms | 0.1 s |
-| Every block shifted | 33,827 | 95 | 0.25 s | 0.1 s |
-| Every block shuffled | 33,827 | 6,350,606 | 0.4 s | 0.6 s |
+| The first copy | 33,827 | 4,350,709,452 | 27 ms | 1.1 s |
+| One write | 6 | 4,218 | 21 µs | 19 µs |
+| 10,000 scattered writes | 9,708 | 41,325,007 | 5 ms | 28 ms |
+| Every block shifted | 33,827 | 95 | 60 ms | 14 ms |
+| Every block shuffled | 33,827 | 6,350,606 | 0.13 s | 0.29 s |
