@@ -2,7 +2,6 @@
 //
 // One message's rounds each wait for the last, so even the processor's SHA instructions are slow on
 // it. With AVX-512, sixteen side by side go three times as fast.
-import arrays
 import sha256
 import cpu/simd512
 
@@ -52,7 +51,8 @@ pub fn hash_group(messages: [[u8]], edit digests: [Digest]) {
     shared_chunks = min(shared_chunks, message.size / chunk_size)
   }
 
-  var state = arrays.map(initial_state, word => [word; lanes])
+  var state = [[u32(0); lanes]; 8]
+  for word in 0..8 { state[word].fill(initial_state[word]) }
   compress(edit state, inputs, shared_chunks)
 
   // From here on, the messages run into their padding, and end at different chunks.
