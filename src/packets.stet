@@ -17,7 +17,8 @@ const checksum_size = 4
 pub const longest_frame = 1 + 8 + leb128.max_size + checksum_size
 
 // An offer is never split, and may take this many bytes.
-pub type PacketSize = Int where it >= 96
+const smallest_limit = 96
+pub type PacketSize = Int where it >= smallest_limit
 
 // Announces a stream of size bytes, which turns base into target.
 pub data Offer { base: Snapshot, target: Snapshot, size: Size }
@@ -32,6 +33,9 @@ pub data Report { exposed: Snapshot, building: Progress? }
 pub data Progress { target: Snapshot, bytes_received: Size }
 
 pub fn Offer.encode(self) -> List<u8> {
+  claim result == checksummed(offer_bytes(self))
+  claim result.size <= smallest_limit
+
   var packet: List<u8> = [offer_code]
   put_snapshot(edit packet, @base)
   put_snapshot(edit packet, @target)
@@ -44,6 +48,9 @@ pub fn Offer.tag(self) -> u64 { sha256.sha256(@encode()).load_le64(0) }
 
 // Returns a chunk's packet up to its bytes. Append those, and finish it with `with_checksum`.
 pub fn begin_chunk(tag: u64, offset: Size, capacity: Size = 0) -> List<u8> {
+  claim result == chunk_start(tag, offset)
+  claim result.size + checksum_size <= longest_frame
+
   var packet = List<u8>()
   packet.reserve_exact(capacity)
   packet.push(chunk_code)
@@ -58,6 +65,8 @@ pub fn room_left(packet: [u8], max_size: PacketSize) -> Int {
 }
 
 pub fn with_checksum(take packet: List<u8>) -> List<u8> {
+  claim result == checksummed(packet)
+
   packet.put_le32(crc.crc32c(0, packet))
   packet
 }
@@ -71,6 +80,8 @@ pub fn decode(packet: [u8]) -> Packet? {
 }
 
 pub fn Report.encode(self) -> List<u8> {
+  claim result == checksummed(report_bytes(self))
+
   var packet: List<u8> = [report_code]
   put_snapshot(edit packet, @exposed)
   if @building is some(progress) {
@@ -90,12 +101,28 @@ pub fn Report.decode(packet: [u8]) -> Report? {
 }
 
 fn checked_body(packet: [u8]) -> [u8]? {
+  claim every body: List<u8> {
+    if packet == checksummed(body) { result == body }
+  }
+
   if packet.size < checksum_size { return none }
   body = packet[..packet.size - checksum_size]
   if packet.load_le32(body.size) == crc.crc32c(0, body) { body } else { none }
 }
 
 fn read_packet(edit input: Cursor) -> Packet? {
+  claim every offer: Offer {
+    if old input.rest == offer_bytes(offer) {
+      succeeds and result is some(:offer(found)) and found == offer
+    }
+  }
+
+  claim every chunk: Chunk {
+    if old input.rest == chunk_start(chunk.tag, chunk.offset) + chunk.bytes {
+      succeeds and result is some(:chunk(found)) and found == chunk
+    }
+  }
+
   match input.u8() {
     packets.offer_code => {
       base = read_snapshot(edit input)
@@ -113,6 +140,10 @@ fn read_packet(edit input: Cursor) -> Packet? {
 }
 
 fn read_report(edit input: Cursor) -> Report? {
+  claim every report: Report {
+    if old input.rest == report_bytes(report) { succeeds and result == report }
+  }
+
   if input.u8() != report_code { return none }
   exposed = read_snapshot(edit input)
   if input.is_at_end() { return Report { exposed, building: none } }
@@ -123,13 +154,59 @@ fn read_report(edit input: Cursor) -> Report? {
 }
 
 fn put_snapshot(edit packet: List<u8>, snapshot: Snapshot) {
+  claim packet == old packet + snapshot_bytes(snapshot)
+
   leb128.put(edit packet, u64(snapshot.generation))
   packet.extend(snapshot.digest)
 }
 
 fn read_snapshot(edit input: Cursor) -> Snapshot {
+  claim every snapshot: Snapshot {
+    if (old input.rest).starts_with(snapshot_bytes(snapshot)) {
+      succeeds and result == snapshot and old input.rest == snapshot_bytes(snapshot) + input.rest
+    }
+  }
+
   generation = input.varint_size()
   var digest = [u8(0); 32]
   digest.copy_from(input.bytes(digest.size))
   Snapshot { generation, digest }
+}
+
+// Each kind of packet reads back as it was written.
+pub proof fn offer_reads_back(offer: Offer) {
+  claim decode(offer.encode()) is some(:offer(found)) and found == offer
+}
+
+pub proof fn chunk_reads_back(packet: [u8], chunk: Chunk) {
+  require packet == checksummed(chunk_start(chunk.tag, chunk.offset) + chunk.bytes)
+  claim decode(packet) is some(:chunk(found)) and found == chunk
+}
+
+pub proof fn report_reads_back(report: Report) { claim Report.decode(report.encode()) == report }
+
+pub spec fn checksummed(body: [u8]) -> List<u8> {
+  sum = crc.crc32c_of(0, body)
+  body + [u8.wrap(sum), u8.wrap(sum >> 8), u8.wrap(sum >> 16), u8.wrap(sum >> 24)]
+}
+
+spec fn snapshot_bytes(snapshot: Snapshot) -> List<u8> {
+  leb128.encoding(snapshot.generation) + snapshot.digest
+}
+
+spec fn offer_bytes(offer: Offer) -> List<u8> {
+  [offer_code]
+    + snapshot_bytes(offer.base)
+    + snapshot_bytes(offer.target)
+    + leb128.encoding(offer.size)
+}
+
+pub spec fn chunk_start(tag: u64, offset: Size) -> List<u8> {
+  [chunk_code] + tag.le_bytes() + leb128.encoding(offset)
+}
+
+spec fn report_bytes(report: Report) -> List<u8> {
+  start = [report_code] + snapshot_bytes(report.exposed)
+  progress = report.building else return start
+  start + snapshot_bytes(progress.target) + leb128.encoding(progress.bytes_received)
 }

@@ -17,6 +17,8 @@ pub type HeadError = incomplete | invalid
 
 pub fn put_head(edit out: List<u8>, change: Change, previous_end: Address) {
   require previous_end <= change.start
+  claim out == old out + head_bytes(change, previous_end)
+  claim out.size <= old out.size + longest_head
 
   out.push(code_of(change.action))
   leb128.put(edit out, u64(change.start - previous_end))
@@ -40,16 +42,23 @@ pub fn decode_head(bytes: [u8], previous_end: Address, geometry: Geometry) -> (C
 
   // No stream can make the receiver reach outside the volume, or go back over a finished range.
   claim if succeeds {
-    (change, size) = result
-    1 <= size <= bytes.size
-      and previous_end <= change.start
-      and 0 < change.count
-      and change.start + change.count <= geometry.block_count
-      and match change.action {
-        :write | :hole => true
-        :move(source) => source + change.count <= geometry.block_count
-        :repeat(source) => source + change.count <= change.start
-      }
+    1 <= result.1 <= bytes.size and is_allowed(result.0, previous_end, geometry)
+  }
+
+  // Any such head reads back as it was written, whatever follows it.
+  claim every change: Change {
+    if is_allowed(change, previous_end, geometry)
+        and bytes.starts_with(head_bytes(change, previous_end)) {
+      succeeds and result.0 == change and result.1 == head_bytes(change, previous_end).size
+    }
+  }
+
+  // One that's cut short by the end of a packet is waited for, and not refused or misread.
+  claim every change: Change {
+    if is_allowed(change, previous_end, geometry)
+        and is_cut_short(bytes, head_bytes(change, previous_end)) {
+      fails :incomplete
+    }
   }
 
   var input = cursor.new(bytes)
@@ -72,10 +81,46 @@ pub fn decode_head(bytes: [u8], previous_end: Address, geometry: Geometry) -> (C
 fn read_number(edit input: Cursor, limit: Int) -> Int fails HeadError {
   claim if succeeds { 0 <= result <= limit }
   claim input.remaining() <= (old input).remaining()
+  claim every number in 0..=limit {
+    if (old input.rest).starts_with(leb128.encoding(number)) {
+      succeeds and result == number and old input.rest == leb128.encoding(number) + input.rest
+    }
+  }
+
+  claim every number in 0..=limit {
+    if is_cut_short(old input.rest, leb128.encoding(number)) { fails :incomplete }
+  }
 
   number = input.varint() catch error {
     fail if error.kind is :truncated { HeadError.incomplete } else { HeadError.invalid }
   }
 
   if Int.of(number) is some(fitting) and fitting <= limit { fitting } else { fail :invalid }
+}
+
+spec fn is_allowed(change: Change, previous_end: Address, geometry: Geometry) -> Bool {
+  previous_end <= change.start
+    and 0 < change.count
+    and change.start + change.count <= geometry.block_count
+    and match change.action {
+      :write | :hole => true
+      :move(source) => source + change.count <= geometry.block_count
+      :repeat(source) => source + change.count <= change.start
+    }
+}
+
+spec fn head_bytes(change: Change, previous_end: Address) -> List<u8> {
+  require previous_end <= change.start
+
+  range = leb128.encoding(change.start - previous_end) + leb128.encoding(change.count)
+  match change.action {
+    :write => [write_code] + range
+    :hole => [hole_code] + range
+    :move(source) => [move_code] + range + leb128.encoding(source)
+    :repeat(source) => [repeat_code] + range + leb128.encoding(source)
+  }
+}
+
+spec fn is_cut_short(bytes: [u8], whole: [u8]) -> Bool {
+  bytes.size < whole.size and bytes == whole[..bytes.size]
 }

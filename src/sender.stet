@@ -1,7 +1,7 @@
 // Cuts one stream into packets, and carries on from wherever the receiver says that it is.
 //
 // Nothing here has to be saved. A new Sender picks up a transfer from the receiver's report.
-import ./packets { PacketSize, Report }
+import ./packets { Chunk, PacketSize, Report }
 import ./refusal { Refusal }
 import ./snapshot { Snapshot }
 import ./stream { Stream }
@@ -62,6 +62,27 @@ pub fn Sender.resume(edit self, report: Report) fails Refusal {
 // volume may take writes between calls, but has to keep the target.
 pub fn Sender.next_packet(edit self, volume: Volume, max_size: PacketSize) -> List<u8>?
     fails UnknownSnapshot {
+  claim if succeeds and result is some(packet) { packet.size <= max_size }
+
+  // What's sent reads back as the offer, or as a chunk that goes on from where the last one ended.
+  claim if succeeds and result is some(packet) {
+    match old @position {
+      :finished => false
+      :offer => packets.decode(packet) is some(:offer(offer))
+        and offer == @stream.offer
+        and @position == :chunk(0)
+      :chunk(offset) => packets.decode(packet) is some(:chunk(chunk))
+        and chunk.tag == @tag
+        and chunk.offset == offset
+        and chunk.bytes.size > 0
+        and @position is :chunk(next)
+        and next == offset + chunk.bytes.size
+    }
+  }
+
+  // It only runs out at the stream's end.
+  claim if succeeds and result is none { @is_finished() or @position == :chunk(@stream_size()) }
+
   match @position {
     :finished => none
     :offer => {
@@ -75,7 +96,10 @@ pub fn Sender.next_packet(edit self, volume: Volume, max_size: PacketSize) -> Li
       size = min(packets.room_left(packet, max_size), @stream_size() - offset)
       @stream.read(volume, offset, offset + size, edit packet)
       @position = :chunk(offset + size)
-      packets.with_checksum(packet)
+      spec chunk = Chunk { tag: @tag, offset, bytes: packet[packet.size - size..] }
+      finished = packets.with_checksum(packet)
+      proof packets.chunk_reads_back(finished, chunk)
+      finished
     }
   }
 }

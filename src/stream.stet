@@ -46,10 +46,17 @@ pub fn Stream.new(volume: Volume, base: Snapshot, target: Snapshot) -> Stream
 pub fn Stream.read(edit self, volume: Volume, start: Size, end: Size, edit out: List<u8>)
     fails UnknownSnapshot {
   require start <= end <= @offer.size
+  claim @offer == old @offer
+  claim if succeeds {
+    out.size == old out.size + end - start and out[..old out.size] == old out
+  }
 
   root = volume.kept_root(@offer.target)
   var offset = start
   while offset < end {
+    invariant offset <= end and out.size == old out.size + offset - start
+    invariant out[..old out.size] == old out
+
     @reading = @record_at(offset, guess: @reading)
     piece = @piece_at(volume, root, @index[@reading], offset).first_items(end - offset)
     out.extend(piece)
