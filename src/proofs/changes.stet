@@ -1,0 +1,142 @@
+// A plain way to work out the changes, and why they're right.
+part of changes
+
+// The changes for the first count edits.
+pub spec fn plain_changes(edits: [Edit], count: Int) -> List<Change> {
+  if not (0 < count <= edits.size) { return [] }
+  appended(plain_changes(edits, count - 1), edits[count - 1].address, action_for(edits, count - 1))
+}
+
+spec fn appended(changes: [Change], address: Address, action: Action) -> List<Change> {
+  opaque
+
+  if changes.last() is some(run)
+      and run.count < max_block_count
+      and address == run.start + run.count
+      and is_shifted(run.action, run.count, action) {
+    return changes.with_item_at(changes.size - 1, Change { ..run, count: run.count + 1 })
+  }
+
+  changes + [Change { start: address, count: 1, action }]
+}
+
+// Whether a run's action amounts to this one for the block at an offset in it.
+spec fn is_shifted(run: Action, offset: Int, action: Action) -> Bool {
+  match run {
+    :write | :hole => action == run
+    :move(source) => action is :move(next) and next == source + offset
+    :repeat(source) => action is :repeat(next) and next == source + offset
+  }
+}
+
+spec fn action_for(edits: [Edit], index: Int) -> Action {
+  require 0 <= index < edits.size
+
+  digest = edits[index].after else return :hole
+  reference(edits, digest, index) else :write
+}
+
+// The first place that a block left, or else where it first arrived in the first count edits.
+spec fn reference(edits: [Edit], digest: Digest, count: Int) -> Action? {
+  if not (0 < count <= edits.size) { return departure(edits, digest, edits.size) }
+  if reference(edits, digest, count - 1) is some(earlier) { return earlier }
+  if edits[count - 1].after == digest { :repeat(edits[count - 1].address) } else { none }
+}
+
+// The first place that a block left, in the first count edits.
+spec fn departure(edits: [Edit], digest: Digest, count: Int) -> Action? {
+  if not (0 < count <= edits.size) { return none }
+  if departure(edits, digest, count - 1) is some(earlier) { return earlier }
+  if edits[count - 1].before == digest { :move(edits[count - 1].address) } else { none }
+}
+
+proof fn departure_is_right(edits: [Edit], digest: Digest, count: Int) {
+  require 0 <= count <= edits.size
+  claim match departure(edits, digest, count) {
+    none => every i in 0..count { edits[i].before != digest }
+    some(:move(source)) => any other in edits { other.address == source and other.before == digest }
+    else => false
+  }
+
+  if count > 0 { departure_is_right(edits, digest, count - 1) }
+}
+
+proof fn reference_is_right(edits: [Edit], digest: Digest, count: Int) {
+  require 0 <= count <= edits.size
+  claim match reference(edits, digest, count) {
+    none => every other in edits { other.before != digest }
+    some(:move(source)) => any other in edits { other.address == source and other.before == digest }
+    some(:repeat(source)) => (every other in edits { other.before != digest })
+      and any other in edits { other.address == source and other.after == digest }
+    else => false
+  }
+
+  if count > 0 {
+    reference_is_right(edits, digest, count - 1)
+  } else {
+    departure_is_right(edits, digest, edits.size)
+  }
+}
+
+pub proof fn plain_changes_are_right(edits: [Edit], count: Int) {
+  require 0 <= count <= edits.size
+  claim are_right(edits, plain_changes(edits, count))
+  claim every i in 0..count { is_covered(plain_changes(edits, count), edits[i].address) }
+
+  if count == 0 { return }
+  plain_changes_are_right(edits, count - 1)
+  arrival = edits[count - 1]
+  action = action_for(edits, count - 1)
+  if arrival.after is some(digest) { reference_is_right(edits, digest, count - 1) }
+  prove is_right(edits, arrival, action, 0)
+  appending_is_right(edits, plain_changes(edits, count - 1), count - 1, action)
+  appending_covers(plain_changes(edits, count - 1), arrival.address, action)
+}
+
+proof fn appending_is_right(edits: [Edit], changes: [Change], index: Int, action: Action) {
+  require 0 <= index < edits.size,
+    are_right(edits, changes),
+    is_right(edits, edits[index], action, 0)
+  claim are_right(edits, appended(changes, edits[index].address, action))
+
+  unfold appended(changes, edits[index].address, action)
+  if changes.last() is some(run) and is_shifted(run.action, run.count, action) {
+    prove is_right(edits, edits[index], run.action, run.count)
+  }
+}
+
+proof fn appending_covers(changes: [Change], address: Address, action: Action) {
+  claim is_covered(appended(changes, address, action), address)
+  claim every other: Int {
+    if is_covered(changes, other) { is_covered(appended(changes, address, action), other) }
+  }
+
+  unfold appended(changes, address, action)
+}
+
+proof fn moved_blocks_are_references(blocks: Pool, differences: [Difference], changes: [Change]) {
+  require every i in 1..differences.size { differences[i - 1].address < differences[i].address }
+  require are_right(edits_of(blocks, differences), changes)
+  claim every difference in differences {
+    if has_moved(blocks, differences, difference) { is_only_moved(changes, difference.address) }
+  }
+
+  edits = edits_of(blocks, differences)
+  prove every j in 0..differences.size {
+    every i in 0..j { differences[i].address < differences[j].address }
+  }
+
+  prove every j, difference in differences {
+    if has_moved(blocks, differences, difference) { is_only_moved(changes, difference.address) }
+  } by {
+    digest = blocks.digests.get(difference.after) else pool.hole_digest
+    prove edits[j].after == digest
+    prove every i, other in differences { edits[i].before == digest_of(blocks, other.before) }
+    prove any other in edits { other.before == digest }
+    prove every change in changes {
+      if covers(change, difference.address) { change.action is :move(_) }
+    } by {
+      prove is_right(edits, edits[j], change.action, difference.address - change.start)
+    }
+  }
+}
