@@ -2,6 +2,8 @@
 //
 // One message's rounds each wait for the last, so even the processor's SHA instructions are slow on
 // it. With AVX-512, sixteen side by side go three times as fast.
+part proofs/hashing
+
 import sha256
 import cpu/simd512
 
@@ -37,39 +39,123 @@ const round_constants: [u32; 64] = [
 pub fn hash_group(messages: [[u8]], edit digests: [Digest]) {
   require messages.size <= lanes, digests.size == messages.size
   tested claim every i in 0..messages.size { digests[i] == sha256.sha256(messages[i]) }
+  claim if is_standard() {
+    every i in 0..messages.size { digests[i] == sha256.sha256_of(messages[i]) }
+  }
 
   longest = messages.map(message => padded_chunks(message.size)).max() else 0
   if messages.sum(message => padded_chunks(message.size)) <= fewest_lanes * longest {
-    for i, message in messages { digests[i] = sha256.sha256(message) }
+    for i, message in messages {
+      invariant every done in 0..i { digests[done] == sha256.sha256_of(messages[done]) }
+
+      digests[i] = sha256.sha256(message)
+    }
+
     return
   }
+
+  hash_in_lanes(messages, longest, edit digests)
+}
+
+inline fn hash_in_lanes(messages: [[u8]], longest: Size, edit digests: [Digest]) {
+  proved require 0 < messages.size <= lanes, digests.size == messages.size
+  proved require every message in messages { padded_chunks(message.size) <= longest }
+  claim every i in 0..messages.size { digests[i] == plain_sha256(messages[i]) }
 
   // A spare lane repeats the first message.
   var inputs = [messages[0]; lanes], shared_chunks = longest
   for lane, message in messages {
+    invariant 0 <= shared_chunks <= longest
+    invariant every done in 0..lane {
+      inputs[done] == messages[done] and shared_chunks * chunk_size <= messages[done].size
+    }
+
     inputs[lane] = message
     shared_chunks = min(shared_chunks, message.size / chunk_size)
   }
 
   var state = [[u32(0); lanes]; 8]
-  for word in 0..8 { state[word].fill(initial_state[word]) }
+  for word in 0..8 {
+    invariant every done in 0..word {
+      every lane in 0..lanes { state[done][lane] == initial_state[done] }
+    }
+
+    state[word].fill(initial_state[word])
+  }
+
+  prove every lane in 0..lanes { lane_of(state, lane) == first_words() }
   compress(edit state, inputs, shared_chunks)
+  prove every lane in 0..messages.size {
+    lane_of(state, lane) == state_after(messages[lane], shared_chunks)
+  } by {
+    whole_chunks_need_no_padding(messages[lane], shared_chunks)
+  }
 
   // From here on, the messages run into their padding, and end at different chunks.
   var padded = [u8(0); lanes * chunk_size]
   for chunk in shared_chunks..longest {
-    for lane, message in messages {
-      copy_padded(message, chunk, edit padded.chunk(lane, chunk_size))
+    invariant every lane in 0..messages.size {
+      lane_of(state, lane) == state_after(messages[lane], chunk)
     }
 
-    var chunks = [messages[0]; lanes]
-    for lane in 0..lanes { chunks[lane] = padded.chunk(lane, chunk_size) }
-    compress(edit state, chunks, 1)
+    invariant every lane in 0..messages.size {
+      if padded_chunks(messages[lane].size) <= chunk {
+        digests[lane] == plain_sha256(messages[lane])
+      }
+    }
+
+    compress_padded(edit state, messages, chunk, edit padded)
     for lane, message in messages {
+      invariant every other in 0..messages.size {
+        if padded_chunks(messages[other].size) <= if other < lane { chunk + 1 } else { chunk } {
+          digests[other] == plain_sha256(messages[other])
+        }
+      }
+
       if chunk + 1 != padded_chunks(message.size) { continue }
-      for word in 0..8 { digests[lane].store_be32(4 * word, state[word][lane]) }
+      store_digest(state, lane, edit digests[lane])
     }
   }
+}
+
+// Adds one chunk of each padded message to its lane's state.
+inline fn compress_padded(
+  edit state: State,
+  messages: [[u8]],
+  chunk: Size,
+  edit padded: [u8; lanes * chunk_size],
+) {
+  proved require 0 < messages.size <= lanes
+  claim every lane in 0..messages.size {
+    lane_of(state, lane)
+      == compressed(lane_of(old state, lane), padded_chunk(messages[lane], chunk))
+  }
+
+  for lane, message in messages {
+    invariant every done in 0..lane {
+      padded[done * chunk_size..(done + 1) * chunk_size] == padded_chunk(messages[done], chunk)
+    }
+
+    copy_padded(message, chunk, edit padded.chunk(lane, chunk_size))
+  }
+
+  var chunks = [messages[0]; lanes]
+  for lane in 0..lanes {
+    invariant every done in 0..lane {
+      chunks[done] == padded[done * chunk_size..(done + 1) * chunk_size]
+    }
+
+    chunks[lane] = padded.chunk(lane, chunk_size)
+  }
+
+  compress(edit state, chunks, 1)
+}
+
+inline fn store_digest(state: State, lane: Size, edit digest: Digest) {
+  proved require lane < lanes
+  claim digest == digest_bytes(lane_of(state, lane))
+
+  for word in 0..8 { digest.store_be32(4 * word, state[word][lane]) }
 }
 
 // A message is padded with 0x80 and zeros, and ends with its length in eight bytes.
@@ -77,6 +163,7 @@ fn padded_chunks(size: Size) -> Size { (size + 8) / chunk_size + 1 }
 
 fn copy_padded(message: [u8], chunk: Size, edit out: [u8]) {
   require out.size == chunk_size
+  claim out == padded_chunk(message, chunk)
 
   start = chunk * chunk_size
   if start + chunk_size <= message.size { return out.copy_from(message[start..start + chunk_size]) }
@@ -94,32 +181,108 @@ fn copy_padded(message: [u8], chunk: Size, edit out: [u8]) {
 
 // Adds the first count chunks of each input to its lane's state.
 simd fn compress(edit state: State, inputs: [[u8]; lanes], count: Size) {
+  claim every lane in 0..lanes {
+    lane_of(state, lane) == absorbed(lane_of(old state, lane), inputs[lane], count)
+  }
+
   simd512.enable()
   for chunk in 0..count {
+    invariant every lane in 0..lanes {
+      lane_of(state, lane) == absorbed(lane_of(old state, lane), inputs[lane], chunk)
+    }
+
     start = chunk * chunk_size
     var words = [[u32(0); lanes]; 16]
     for lane in 0..lanes {
+      invariant every done in 0..lane { start + chunk_size <= inputs[done].size }
+      invariant every done in 0..lane {
+        every word in 0..16 {
+          words[done][word] == schedule(chunk_of(inputs[done], chunk), word)
+        }
+      }
+
       bytes = inputs[lane][start..start + chunk_size]
       inputs[lane].prefetch(start + 3 * chunk_size)
-      for word in 0..16 { words[lane][word] = bytes.load_be32(4 * word) }
+      spec earlier = words
+      for word in 0..16 {
+        invariant every done in 0..lane { words[done] == earlier[done] }
+        invariant every done in 0..word {
+          words[lane][done] == schedule(chunk_of(inputs[lane], chunk), done)
+        }
+
+        proof unfold schedule(bytes, word)
+        words[lane][word] = bytes.load_be32(4 * word)
+      }
     }
 
-    // Four perfect shuffles transpose the rows, so that each holds the same word of every lane.
-    words = shuffled(shuffled(shuffled(shuffled(words))))
-
-    var working = copy state
-    for round in 0..64 {
-      if round >= 16 { extend_schedule(edit words, round) }
-      run_round(edit working, words[round % 16], round)
-    }
-
-    for word in 0..8 {
-      for lane in 0..lanes { state[word][lane] = state[word][lane] +% working[word][lane] }
-    }
+    words = transposed(words)
+    spec chunks = range_list(0, lanes).map(lane => chunk_of(inputs[lane], chunk))
+    add_rounds(edit state, edit words, proof_only(chunks))
   }
 }
 
+// Runs all the rounds of one chunk, whose words are in rows, and adds their result to the state.
+inline fn add_rounds(edit state: State, edit words: [Row; 16], chunks: ProofOnly<List<List<u8>>>) {
+  proved require chunks.size == lanes
+  proved require every lane in 0..lanes {
+    every word in 0..16 { words[word][lane] == schedule(chunks[lane], word) }
+  }
+
+  claim every lane in 0..lanes {
+    lane_of(state, lane) == compressed(lane_of(old state, lane), chunks[lane])
+  }
+
+  var working = copy state
+  for round in 0..64 {
+    invariant every lane in 0..lanes { has_schedule(words, lane, chunks[lane], max(round, 16)) }
+    invariant every lane in 0..lanes {
+      rotated_lane(working, lane, round) == after_rounds(lane_of(state, lane), chunks[lane], round)
+    }
+
+    if round >= 16 {
+      spec earlier = words
+      extend_schedule(edit words, round)
+      prove every lane in 0..lanes { has_schedule(words, lane, chunks[lane], round + 1) } by {
+        schedule_is_extended(earlier, words, lane, chunks[lane], round)
+      }
+    }
+
+    prove every lane in 0..lanes { words[round % 16][lane] == schedule(chunks[lane], round) }
+    run_round(edit working, words[round % 16], round)
+  }
+
+  for word in 0..8 {
+    invariant every row in 0..8 {
+      every lane in 0..lanes {
+        state[row][lane]
+          == if row < word {
+            (old state)[row][lane] +% working[row][lane]
+          } else {
+            (old state)[row][lane]
+          }
+      }
+    }
+
+    for lane in 0..lanes { state[word][lane] = state[word][lane] +% working[word][lane] }
+  }
+}
+
+// Four perfect shuffles transpose the rows, so that each holds the same word of every lane.
+inline fn transposed(rows: [Row; 16]) -> [Row; 16] {
+  claim every row in 0..16 {
+    every k in 0..lanes { result[row][k] == rows[k][row] }
+  }
+
+  shuffled(shuffled(shuffled(shuffled(rows))))
+}
+
 inline fn shuffled(rows: [Row; 16]) -> [Row; 16] {
+  claim every row in 0..16 {
+    every k in 0..lanes {
+      result[row][k] == rows[8 * (k % 2) + row / 2][8 * (row % 2) + k / 2]
+    }
+  }
+
   var result = [[u32(0); lanes]; 16]
   for row in 0..16 {
     half = 8 * (row % 2)
@@ -137,7 +300,14 @@ inline fn shuffled(rows: [Row; 16]) -> [Row; 16] {
 
 // Only the schedule's last sixteen words are kept, so each new one replaces the oldest.
 inline fn extend_schedule(edit words: [Row; 16], round: Size) {
+  claim every lane in 0..lanes { is_extended(old words, words, lane, round) }
+
   for lane in 0..lanes {
+    invariant every done in 0..lane { is_extended(old words, words, done, round) }
+    invariant every row in 0..16 {
+      every later in lane..lanes { words[row][later] == (old words)[row][later] }
+    }
+
     (x, y) = (words[(round + 1) % 16][lane], words[(round + 14) % 16][lane])
     sigma0 = x.rotate_right(7) ^ x.rotate_right(18) ^ (x >> 3)
     sigma1 = y.rotate_right(17) ^ y.rotate_right(19) ^ (y >> 10)
@@ -149,9 +319,22 @@ inline fn extend_schedule(edit words: [Row; 16], round: Size) {
 // The eight variables stay where they are, and it's their names that shift by one in each round.
 inline fn run_round(edit working: State, words: Row, round: Size) {
   require round < 64
+  claim every lane in 0..lanes {
+    rotated_lane(working, lane, round + 1)
+      == after_round(rotated_lane(old working, lane, round), round_constants[round], words[lane])
+  }
 
   first = 64 - round
   for lane in 0..lanes {
+    invariant every done in 0..lane {
+      rotated_lane(working, done, round + 1)
+        == after_round(rotated_lane(old working, done, round), round_constants[round], words[done])
+    }
+
+    invariant every row in 0..8 {
+      every later in lane..lanes { working[row][later] == (old working)[row][later] }
+    }
+
     a = working[first % 8][lane]
     b = working[(first + 1) % 8][lane]
     c = working[(first + 2) % 8][lane]
@@ -165,7 +348,32 @@ inline fn run_round(edit working: State, words: Row, round: Size) {
     choice = g ^ (e & (f ^ g))
     majority = (a & b) | (c & (a | b))
     mixed = h +% (round_constants[round] +% words[lane]) +% choice +% sum1
+    spec before = working
+    spec next = after_round(Words { a, b, c, d, e, f, g, h }, round_constants[round], words[lane])
+    prove next == Words {
+      a: mixed +% (majority +% sum0),
+      b: a,
+      c: b,
+      d: c,
+      e: d +% mixed,
+      f: e,
+      g: f,
+      h: g,
+    } by {
+      unfold after_round(Words { a, b, c, d, e, f, g, h }, round_constants[round], words[lane])
+      prove choice == (e & f) ^ (~e & g) and majority == (a & b) ^ (a & c) ^ (b & c) by bits
+    }
+
     working[(first + 3) % 8][lane] = d +% mixed
     working[(first + 7) % 8][lane] = mixed +% (majority +% sum0)
+    prove rotated_lane(old working, lane, round) == Words { a, b, c, d, e, f, g, h }
+    prove rotated_lane(working, lane, round + 1) == next by { cases round % 8 }
+    prove every row in 0..8 {
+      every other in 0..lanes { other == lane or working[row][other] == before[row][other] }
+    }
+
+    prove every done in 0..lane {
+      rotated_lane(working, done, round + 1) == rotated_lane(before, done, round + 1)
+    }
   }
 }
