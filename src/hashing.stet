@@ -35,13 +35,16 @@ const round_constants: [u32; 64] = [
   0x748f82ee, 0x78a5636f, 0x84c87814, 0x8cc70208, 0x90befffa, 0xa4506ceb, 0xbef9a3f7, 0xc67178f2,
 ]
 
+// Every proof about a digest goes through this, and so rests on is_standard.
+pub spec fn is_digest_of(digest: Digest, message: [u8]) -> Bool {
+  not is_standard() or digest == sha256.sha256_of(message)
+}
+
 // Sets each digest to that of its message. This is fastest if the messages are equally long.
 pub fn hash_group(messages: [[u8]], edit digests: [Digest]) {
   require messages.size <= lanes, digests.size == messages.size
   tested claim every i in 0..messages.size { digests[i] == sha256.sha256(messages[i]) }
-  claim if is_standard() {
-    every i in 0..messages.size { digests[i] == sha256.sha256_of(messages[i]) }
-  }
+  claim every i in 0..messages.size { is_digest_of(digests[i], messages[i]) }
 
   longest = messages.map(message => padded_chunks(message.size)).max() else 0
   if messages.sum(message => padded_chunks(message.size)) <= fewest_lanes * longest {

@@ -3,7 +3,7 @@ test "blocks keep their bytes as slabs are added" {
   for index in 0..20 {
     slabs.grow()
     expect slabs.block(u32(index)) == [0, 0, 0]
-    slabs.block(u32(index)).fill(u8(index))
+    slabs.write(u32(index), 0, [u8(index); 3])
   }
 
   for index in 0..20 { expect slabs.block(u32(index)) == [u8(index); 3] }
