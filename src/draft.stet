@@ -24,10 +24,14 @@ pub fn Draft.new(base: Link) -> Draft { Draft { tree: WorkingTree { base, root: 
 
 // Applies the stream's next bytes. After a failure, the draft is only good for discarding.
 pub fn Draft.feed(edit self, edit forest: Forest, bytes: [u8]) fails InvalidStream {
+  proved require forest.is_working(@tree)
+  claim forest.is_working(@tree)
   claim if succeeds { @bytes_received == old @bytes_received + bytes.size }
 
   var used = 0
   while used < bytes.size {
+    invariant forest.is_working(@tree)
+
     used += if @blocks_due > 0 {
       @feed_block(edit forest, bytes[used..])
     } else {
@@ -42,6 +46,9 @@ pub fn Draft.is_between_records(self) -> Bool { @blocks_due == 0 and @unparsed.i
 
 // Takes as much of input as belongs to the next block, and returns how much that was.
 fn Draft.feed_block(edit self, edit forest: Forest, input: [u8]) -> Size {
+  proved require forest.is_working(@tree)
+  claim forest.is_working(@tree)
+
   part = input.first_items(forest.geometry.block_size - @block_filled)
   forest.write_part(edit @tree, @previous_end - @blocks_due, @block_filled, part)
   @block_filled += part.size
@@ -55,6 +62,9 @@ fn Draft.feed_block(edit self, edit forest: Forest, input: [u8]) -> Size {
 
 // The same for the next head, which is applied once all of it has arrived.
 fn Draft.feed_head(edit self, edit forest: Forest, input: [u8]) -> Size fails InvalidStream {
+  proved require forest.is_working(@tree)
+  claim forest.is_working(@tree)
+
   earlier = @unparsed.size
   @unparsed.extend(input.first_items(records.longest_head))
   (change, size) = records.decode_head(@unparsed, @previous_end, forest.geometry) catch error {
@@ -84,6 +94,9 @@ fn Draft.follow_reference(
   source: Address,
   change: Change,
 ) fails InvalidStream {
+  proved require forest.is_working(@tree)
+  claim forest.is_working(@tree)
+
   mappings = forest.mappings(root, source, change.count)
 
   // A hole is never sent as a reference.

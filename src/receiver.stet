@@ -19,6 +19,14 @@ pub type Receiver {
     transfer.offer.base == @exposed and transfer.offer.target.generation > @exposed.generation
   }
 
+  // The exposed tree is the only one that's kept, and only a draft is ever edited.
+  claim @forest.earlier.size == 2 and @root == @forest.root_of(@forest.earlier[1])
+  claim if @transfer is some(transfer) {
+    @forest.is_working(transfer.draft.tree)
+  } else {
+    @forest.working == @forest.earlier[1]
+  }
+
 type Transfer { offer: Offer, tag: u64, draft: Draft }
 
 // What became of a packet. The last four are what an unreliable link brings, and change nothing.
@@ -32,7 +40,9 @@ pub type Outcome =
 
 // Returns a receiver that exposes the blank snapshot of the volume with this name and geometry.
 pub fn Receiver.new(name: Str, geometry: Geometry) -> Receiver {
-  Receiver { name, exposed: Snapshot.blank(name, geometry), forest: Forest.new(geometry) }
+  var forest = Forest.new(geometry)
+  forest.keep()
+  Receiver { name, exposed: Snapshot.blank(name, geometry), forest }
 }
 
 pub fn Receiver.geometry(self) -> Geometry { @forest.geometry }
@@ -87,7 +97,7 @@ pub fn Receiver.receive(edit self, packet: [u8]) -> Outcome fails Refusal {
         @exposed == old @transfer?.offer.target
       }
   } else {
-    @exposed == old @exposed and @root == old @root
+    @exposed == old @exposed and @root == old @root and @forest.earlier == old @forest.earlier
   }
 
   // Trouble on the link costs no progress, and an accepted chunk counts up to its last byte.
@@ -109,7 +119,7 @@ pub fn Receiver.receive(edit self, packet: [u8]) -> Outcome fails Refusal {
 // Gives up the unfinished snapshot, if there is one, and frees its blocks.
 pub fn Receiver.abandon(edit self) {
   if @transfer.take() is some(transfer) {
-    @forest.discard(transfer.draft.tree.root, previous: @root, next: hole)
+    @forest.discard(transfer.draft.tree.root, previous: @root, next: hole, position: proof_only(2))
   }
 }
 
@@ -151,7 +161,8 @@ fn Receiver.publish_if_complete(edit self) -> Outcome fails Refusal {
   built = Snapshot.of(@name, @forest.geometry, target.generation, tree_digest)
   if built != target { @reject(:wrong_digest) }
 
-  @forest.discard(@root, previous: hole, next: root)
+  @forest.discard(@root, previous: hole, next: root, position: proof_only(1))
+  @forest.keep()
   @root = root
   @exposed = built
   @transfer = none

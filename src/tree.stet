@@ -8,8 +8,11 @@
 // shares a branch with any other, it shares it with a neighbor, and branches need no counts. Blocks
 // do move, and have one owner for each unbroken series of versions that has them at one address.
 // Copying a branch therefore doesn't touch what's below it.
+part proofs/sharing
+
 import ./geometry { Address, BlockCount, Geometry }
 import ./hashing { Digest, hash_group, lanes }
+import ./image { Image, Place, ancestor, most_places }
 import ./memory
 import ./pool { PhysicalAddress, Pool }
 
@@ -53,6 +56,62 @@ pub type Forest {
   digests: List<Digest> = [pool.hole_digest],
   is_stale: List<Bool> = [false],
   free: List<Link> = [],
+
+  // For proofs: the trees that were kept, after a blank one, and then the one that's being edited.
+  pub readonly earlier: ProofOnly<List<Image>> = proof_only([image.blank()]),
+  pub readonly working: ProofOnly<Image> = proof_only(image.blank()),
+  places: ProofOnly<List<Place>> = proof_only([Place { level: 0, index: 0 }]),
+}
+  claim @height > 0 and @geometry.block_count <= span(@height) and @earlier.first() == image.blank()
+
+  // Each tree is what its image says, and shares a branch only with an unbroken run of neighbors.
+  // No tree has a branch that's free.
+  claim @sharing().is_sound()
+
+// Code can't compare a proof-only field, so this leaves them out.
+pub Forest is Equal {
+  fn equals(self, other: Forest) -> Bool {
+    @geometry == other.geometry
+      and @blocks == other.blocks
+      and @branches == other.branches
+      and @digests == other.digests
+      and @is_stale == other.is_stale
+      and @free == other.free
+  }
+}
+
+// Whether these are the roots of the tree that's being edited and of the one before it.
+pub spec fn Forest.is_working(self, tree: WorkingTree) -> Bool {
+  @is_at(tree, Place { level: @height, index: 0 })
+}
+
+pub spec fn Forest.root_of(self, tree: Image) -> Link { tree.link(@height, 0) }
+
+// The tree at a position in the line. There's a blank one after the last.
+pub spec fn Forest.tree_at(self, position: Int) -> Image {
+  if position == @earlier.size { @working } else { @earlier.get(position) else image.blank() }
+}
+
+spec fn Forest.base(self) -> Image { @earlier.last() else image.blank() }
+
+spec fn Forest.is_at(self, tree: WorkingTree, place: Place) -> Bool {
+  place.is_valid() and tree.root == @working.at(place) and tree.base == @base().at(place)
+}
+
+// Whether the working tree has a branch at this place that may be edited.
+spec fn Forest.is_open(self, level: Int, index: Int) -> Bool {
+  @working.link(level, index) != hole and @working.link(level, index) != @base().link(level, index)
+}
+
+// Whether the link at a place is kept in this slot of an open branch. The root's parent is a hole.
+spec fn Forest.hangs_from(self, parent: Link, slot: Int, place: Place) -> Bool {
+  if place.level >= @height {
+    return place.level == @height and place.index == 0 and parent == hole
+  }
+
+  parent == @working.link(place.level + 1, place.index / 32)
+    and slot == place.index % 32
+    and @is_open(place.level + 1, place.index / 32)
 }
 
 // How many addresses a link at this level covers.
@@ -68,15 +127,22 @@ fn slot_of(address: Address, level: Level) -> Int {
 // origin.
 fn slots_within(origin: Int, level: Level, start: Int, end: Int) -> (Int, Int) {
   require level > 0
+  claim result.0 >= 0 and result.1 < fanout
 
   shift = slot_bits * (level - 1)
   (max(start - origin, 0) >> shift, min((end - 1 - origin) >> shift, fanout - 1))
 }
 
 pub fn Forest.new(geometry: Geometry) -> Forest {
+  claim result.geometry == geometry
+    and result.earlier == [image.blank()]
+    and result.working == image.blank()
+
   var height: Level = 1
   while span(height) < geometry.block_count { height += 1 }
-  Forest { geometry, height, blocks: Pool.new(geometry.block_size) }
+  forest = Forest { geometry, height, blocks: Pool.new(geometry.block_size) }
+  proof forest.sharing().starts_sound()
+  forest
 }
 
 pub fn Forest.branches_in_use(self) -> Int { @branches.size - 1 - @free.size }
@@ -121,6 +187,8 @@ fn Forest.copy_out(self, root: Link, start: Address, edit out: [u8]) {
 // Stores one block in a tree. Other trees are unaffected.
 pub fn Forest.write(edit self, edit tree: WorkingTree, address: Address, bytes: [u8]) {
   require address < @geometry.block_count, bytes.size == @geometry.block_size
+  proved require @is_working(tree)
+  claim @is_working(tree)
 
   if not memory.is_zero(bytes) { return @write_part(edit tree, address, 0, bytes) }
   if @block_at(tree.root, address) != hole { @punch(edit tree, address, 1) }
@@ -135,6 +203,8 @@ pub fn Forest.write_part(
   bytes: [u8],
 ) {
   require address < @geometry.block_count, offset + bytes.size <= @geometry.block_size
+  proved require @is_working(tree)
+  claim @is_working(tree)
 
   if offset == 0 { @blocks.prefetch(@block_at(tree.root, address)) }
   @blocks.fill_spare(offset, bytes)
@@ -143,15 +213,17 @@ pub fn Forest.write_part(
   if @blocks.spare_bytes() == @blocks.bytes(@block_at(tree.root, address)) { return }
   block = @blocks.add_spare()
   if block == hole { return @punch(edit tree, address, 1) }
-  @place(@open_leaf(edit tree, address), address, block)
+  @place_in(@open_leaf(edit tree, address), address, block)
 }
 
 // Turns a range into holes.
 pub fn Forest.punch(edit self, edit tree: WorkingTree, start: Address, count: BlockCount) {
   require @geometry.contains(start, count)
+  proved require @is_working(tree)
+  claim @is_working(tree)
 
   if count > 0 {
-    tree.root = @without_range(tree, @height, 0, start, start + count)
+    tree.root = @without_range(tree, hole, 0, @height, 0, start, start + count, proof_only(0))
   }
 }
 
@@ -166,6 +238,9 @@ pub fn Forest.mappings(self, root: Link, start: Address, count: BlockCount) -> L
 
 // Points a tree at blocks that are already stored, without touching their bytes.
 pub fn Forest.map(edit self, edit tree: WorkingTree, start: Address, mappings: [Mapping]) {
+  proved require @is_working(tree)
+  claim @is_working(tree)
+
   for mapping in mappings { @blocks.retain(mapping.block) }
   @place_all(edit tree, start, mappings)
 }
@@ -179,6 +254,8 @@ pub fn Forest.move(
   count: BlockCount,
 ) {
   require @geometry.contains(from, count), @geometry.contains(to, count)
+  proved require @is_working(tree)
+  claim @is_working(tree)
 
   moving = @mappings(tree.root, from, count)
   for mapping in moving { @blocks.retain(mapping.block) }
@@ -209,40 +286,129 @@ pub inline fn Forest.prefetch(self, link: Link, level: Level) {
 
 // Takes a tree out of the line, and frees whatever no other tree uses. It has to be given the trees
 // on either side of it, or a hole where there is none.
-pub fn Forest.discard(edit self, root: Link, previous: Link, next: Link) {
-  @discard_branch(root, previous, next, @height)
+pub fn Forest.discard(edit self, root: Link, previous: Link, next: Link, position: ProofOnly<Int>) {
+  proved require 0 < position <= @earlier.size
+  proved require root == @root_of(@tree_at(position))
+  proved require previous == @root_of(@tree_at(position - 1))
+  proved require next == @root_of(@tree_at(position + 1))
+
+  // Every other tree stays as it is. If the working tree goes, it starts again from its base.
+  claim if position < old @earlier.size {
+    @earlier == (old @earlier).without(position) and @working == old @working
+  } else {
+    @earlier == old @earlier and @working == (old @earlier)[position - 1]
+  }
+
+  spec before = @sharing()
+  proof before.has_neighbors(position)
+  discard_branch(
+    @branches,
+    edit @blocks,
+    edit @free,
+    root,
+    previous,
+    next,
+    @height,
+    proof_only(Going { around: neighbors_at(before.line, position), height: @height }),
+    proof_only(0),
+  )
+  @working = proof_only(if position < @earlier.size { @working } else { @earlier[position - 1] })
+  @earlier =
+    proof_only(if position < @earlier.size { @earlier.without(position) } else { @earlier })
+  proof discarding_is_sound(before, @sharing(), position)
+}
+
+// Tells proofs that the working tree is being kept, and is the base of any later edit.
+pub inline fn Forest.keep(edit self) {
+  claim @earlier == old @earlier + [@working]
+
+  spec before = @sharing()
+  @earlier = proof_only(@earlier + [@working])
+  proof keeping_is_sound(before, @sharing())
 }
 
 // Makes the branches above an address the tree's own, and returns the lowest, as a subtree.
 fn Forest.open_leaf(edit self, edit tree: WorkingTree, address: Address) -> WorkingTree {
-  tree.root = @own_branch(tree)
+  require address < @geometry.block_count
+  proved require @is_working(tree)
+  claim @is_working(tree)
+  claim @is_at(result, Place { level: 1, index: address / 32 }) and @is_open(1, address / 32)
+
+  proof slots_lead_to(address, @height)
+  tree.root = @own_branch(tree, hole, 0, proof_only(Place { level: @height, index: 0 }))
   var parent = copy tree
-  for level in reverse 2..=@height {
-    slot = slot_of(address, level)
-    child = @subtree(parent, slot)
-    root = @own_branch(child)
-    @branches[parent.root][slot] = root
-    parent = WorkingTree { ..child, root }
+  for level in reverse 1..@height {
+    invariant @is_working(tree) and @is_open(level, ancestor(0, address, level))
+    invariant @is_at(parent, Place { level, index: ancestor(0, address, level) })
+
+    slot = slot_of(address, level + 1)
+    spec place = Place { level, index: ancestor(0, address, level) }
+    proof slots_lead_to(address, level + 1)
+    child = @subtree(parent, slot, proof_only(place))
+    parent = WorkingTree { ..child, root: @own_branch(child, parent.root, slot, proof_only(place)) }
   }
 
   parent
 }
 
-fn Forest.subtree(self, tree: WorkingTree, slot: Int) -> WorkingTree {
+// Returns the children in one slot, which are at this place.
+fn Forest.subtree(self, tree: WorkingTree, slot: Int, place: ProofOnly<Place>) -> WorkingTree {
+  spec above = Place { level: place.level + 1, index: place.index / 32 }
+
+  proved require 0 <= place.level < @height
+    and place.index >= 0
+    and slot == place.index % 32
+    and @is_at(tree, above)
+  claim @is_at(result, place)
+
+  proof {
+    @sharing().has_neighbors(@earlier.size)
+    children_are_linked(@working, @branches, @height, above.level, above.index)
+    children_are_linked(@base(), @branches, @height, above.level, above.index)
+  }
+
   WorkingTree { base: @branches[tree.base][slot], root: @branches[tree.root][slot] }
 }
 
-// Returns a branch that's equal to a subtree's root and isn't shared, and so may be edited.
-fn Forest.own_branch(edit self, tree: WorkingTree) -> Link {
-  is_shared = tree.root == tree.base or tree.root == hole
-  link = if is_shared { @copy_branch(tree.root) } else { tree.root }
+// Returns a branch that's equal to a subtree's root and isn't shared, and so may be edited. If
+// that's a copy, it takes the original's slot in the parent.
+fn Forest.own_branch(
+  edit self,
+  tree: WorkingTree,
+  parent: Link,
+  slot: Int,
+  place: ProofOnly<Place>,
+) -> Link {
+  proved require place.level > 0 and @is_at(tree, place) and @hangs_from(parent, slot, place)
+  claim @working.at(place) == result and @is_open(place.level, place.index)
+  claim @working == old @working or @working == (old @working).with_link(place, result)
+
+  if tree.root != tree.base and tree.root != hole {
+    @is_stale[tree.root] = true
+    return tree.root
+  }
+
+  link = @copy_branch(tree.root, place)
+  spec before = @sharing()
+  prove link != tree.base by { unfold has_no_branch(@base(), link) }
   @is_stale[link] = true
+  if parent != hole { @branches[parent][slot] = link }
+  @working = proof_only(@working.with_link(place, link))
+  proof linking_is_sound(before, @sharing(), place, link)
   link
 }
 
-fn Forest.copy_branch(edit self, original: Link) -> Link {
+fn Forest.copy_branch(edit self, original: Link, place: ProofOnly<Place>) -> Link {
+  claim result != hole and is_unused(@earlier + [@working], result)
+  claim every link in @free { link != result }
+  claim @places.get(result) == place and @branches.get(result) == @branches.get(original)
+
+  spec before = @sharing()
+  proof before.has_images()
   if @free.pop() is some(link) {
     @branches[link] = @branches[original]
+    @places = proof_only(@places.with_item_at(link, place))
+    proof copying_is_sound(before, @sharing(), link)
     return link
   }
 
@@ -250,65 +416,151 @@ fn Forest.copy_branch(edit self, original: Link) -> Link {
   @branches.push(@branches[original])
   @digests.push(pool.hole_digest)
   @is_stale.push(true)
+  @places = proof_only(@places + [place])
+  proof copying_is_sound(before, @sharing(), link)
   link
 }
 
 // Puts a block in a leaf that open_leaf returned, and takes over the caller's ownership of it.
-fn Forest.place(edit self, leaf: WorkingTree, address: Address, block: PhysicalAddress) {
+inline fn Forest.place_in(edit self, leaf: WorkingTree, address: Address, block: PhysicalAddress) {
+  proved require @is_at(leaf, Place { level: 1, index: address / 32 }) and @is_open(1, address / 32)
+  claim @working == (old @working).with_link(Place { level: 0, index: address }, block)
+
   slot = slot_of(address, 1)
-  current = @subtree(leaf, slot)
+  current = @subtree(leaf, slot, proof_only(Place { level: 0, index: address }))
+  @place(current, leaf.root, slot, block, proof_only(address))
+}
+
+// Replaces the block in one slot of a leaf.
+fn Forest.place(
+  edit self,
+  current: WorkingTree,
+  leaf: Link,
+  slot: Int,
+  block: PhysicalAddress,
+  address: ProofOnly<Int>,
+) {
+  spec place = Place { level: 0, index: address }
+
+  proved require @is_at(current, place) and @hangs_from(leaf, slot, place)
+  claim @working == (old @working).with_link(place, block)
+
+  spec before = @sharing()
   if current.root != current.base { @blocks.release(current.root) }
 
   // A block that's back where the base has it is covered by the base's ownership.
   if block == current.base { @blocks.release(block) }
-  @branches[leaf.root][slot] = block
+  @branches[leaf][slot] = block
+  @working = proof_only(@working.with_link(place, block))
+  proof linking_is_sound(before, @sharing(), place, block)
 }
 
 fn Forest.place_all(edit self, edit tree: WorkingTree, start: Address, mappings: [Mapping]) {
+  proved require @is_working(tree)
+  claim @is_working(tree)
+
   var leaf = WorkingTree {}, leaf_number = -1
   for mapping in mappings {
+    invariant @is_working(tree)
+    invariant leaf_number == -1
+      or (@is_at(leaf, Place { level: 1, index: leaf_number }) and @is_open(1, leaf_number))
+
     address = start + mapping.offset
     if address / fanout != leaf_number {
       (leaf, leaf_number) = (@open_leaf(edit tree, address), address / fanout)
     }
 
-    @place(leaf, address, mapping.block)
+    @place_in(leaf, address, mapping.block)
   }
 }
 
-// Returns the replacement for the root of a subtree that begins at origin.
+// Punches a subtree that begins at origin, and returns its new root, which its parent has too.
 fn Forest.without_range(
   edit self,
   tree: WorkingTree,
+  parent: Link,
+  parent_slot: Int,
   level: Level,
   origin: Int,
   start: Int,
   end: Int,
+  index: ProofOnly<Int>,
 ) -> Link {
+  spec place = Place { level, index }
+
   decreases level
+  proved require @is_at(tree, place) and @hangs_from(parent, parent_slot, place)
+  claim @working.at(place) == result and is_same_above(old @working, @working, level)
 
   if tree.root == hole { return hole }
   if level == 0 {
-    if tree.root != tree.base { @blocks.release(tree.root) }
+    @place(tree, parent, parent_slot, hole, index)
     return hole
   }
 
   if start <= origin and origin + span(level) <= end {
-    @discard_branch(tree.root, tree.base, hole, level)
+    @cut(tree, parent, parent_slot, level, index)
     return hole
   }
 
-  branch = @own_branch(tree)
+  owned = WorkingTree { ..tree, root: @own_branch(tree, parent, parent_slot, proof_only(place)) }
   (first, last) = slots_within(origin, level, start, end)
-  for slot in first..=last {
-    child = @subtree(WorkingTree { ..tree, root: branch }, slot)
-    rest = @without_range(child, level - 1, origin + slot * span(level - 1), start, end)
-    @branches[branch][slot] = rest
+  proof image.widths(level)
+  for slot in first..last + 1 {
+    invariant @is_at(owned, place)
+      and @is_open(level, index)
+      and @hangs_from(parent, parent_slot, place)
+    invariant is_same_above(old @working, @working, level)
+
+    child = @subtree(owned, slot, proof_only(Place { level: level - 1, index: 32 * index + slot }))
+    child_origin = origin + slot * span(level - 1)
+    _ = @without_range(
+      child,
+      owned.root,
+      slot,
+      level - 1,
+      child_origin,
+      start,
+      end,
+      proof_only(32 * index + slot),
+    )
   }
 
-  if @branches[branch] != empty_branch { return branch }
-  @free.push(branch)
+  if @branches[owned.root] != empty_branch { return owned.root }
+  @cut(owned, parent, parent_slot, level, index)
   hole
+}
+
+// Takes a whole subtree out of the working tree, and frees whatever its base doesn't share.
+fn Forest.cut(
+  edit self,
+  tree: WorkingTree,
+  parent: Link,
+  slot: Int,
+  level: Level,
+  index: ProofOnly<Int>,
+) {
+  spec place = Place { level, index }
+
+  proved require level > 0 and @is_at(tree, place) and @hangs_from(parent, slot, place)
+  claim @working == (old @working).cut_at(place)
+
+  spec before = @sharing()
+  proof before.has_neighbors(@earlier.size)
+  discard_branch(
+    @branches,
+    edit @blocks,
+    edit @free,
+    tree.root,
+    tree.base,
+    hole,
+    level,
+    proof_only(Going { around: neighbors_at(before.line, @earlier.size), height: @height }),
+    index,
+  )
+  if parent != hole { @branches[parent][slot] = hole }
+  @working = proof_only(@working.cut_at(place))
+  proof cutting_is_sound(before, @sharing(), place)
 }
 
 fn Forest.collect(
@@ -391,37 +643,120 @@ fn Forest.hash_branches(self, links: [Link], child_digests: [Digest], edit diges
   )
 }
 
-fn Forest.discard_branch(edit self, link: Link, previous: Link, next: Link, level: Level) {
+// Frees what's at and below a link, apart from what the links on either side of it have too.
+fn discard_branch(
+  branches: [Branch],
+  edit blocks: Pool,
+  edit free: List<Link>,
+  link: Link,
+  previous: Link,
+  next: Link,
+  level: Level,
+  going: ProofOnly<Going>,
+  index: ProofOnly<Int>,
+) {
+  spec around = going.around
+
   require level > 0
   decreases level
+  proved require level <= going.height
+    and 0 <= index < image.width(level)
+    and around.are_images_of(branches, going.height)
+  proved require link == around.tree.link(level, index)
+    and previous == around.previous.link(level, index)
+    and next == around.next.link(level, index)
+  claim free == old free + around.freed(level, index, index + 1)
+
+  proof {
+    unfold around.freed(level, index, index + 1)
+    unfold around.freed(level, index, index)
+    unfold around.freed(level - 1, 32 * index, 32 * index)
+  }
 
   if link == previous or link == next { return }
 
   // A hole frees nothing, but it may be all that kept two series of versions apart.
-  if link == hole and (previous == hole or next == hole) { return }
-
-  (children, before, after) = (@branches[link], @branches[previous], @branches[next])
+  (children, before, after) = (branches[link], branches[previous], branches[next])
   var own_slots = differing_slots(children, before) & differing_slots(children, after)
+  spec first = 32 * index
+  spec var done = 0
+  proof {
+    children_are_linked(around.tree, branches, going.height, level, index)
+    children_are_linked(around.previous, branches, going.height, level, index)
+    children_are_linked(around.next, branches, going.height, level, index)
+    common_bits(differing_slots(children, before), differing_slots(children, after))
+  }
+
   while own_slots != 0 {
-    slot = own_slots.trailing_zeros()
-    own_slots &= own_slots - 1
+    invariant 0 <= done <= fanout
+      and free == old free + around.freed(level - 1, first, first + done)
+    invariant every slot in 0..fanout {
+      has_bit32(own_slots, slot) == (slot >= done and not around.is_shared(level - 1, first + slot))
+    }
+
+    spec slots = own_slots
+    slot = take_lowest(edit own_slots)
+    prove every child in first + done..first + slot { around.is_shared(level - 1, child) } by {
+      prove not has_bit32(slots, child - first)
+    }
+
+    proof around.shared_places_free_nothing(level - 1, first, first + done, first + slot)
+    proof around.freed_one_more(level - 1, first, first + slot)
+    spec done = slot + 1
     if level > 1 {
-      @discard_branch(children[slot], before[slot], after[slot], level - 1)
+      discard_branch(
+        branches,
+        edit blocks,
+        edit free,
+        children[slot],
+        before[slot],
+        after[slot],
+        level - 1,
+        going,
+        proof_only(first + slot),
+      )
     } else {
-      @blocks.release(children[slot])
-      if before[slot] == after[slot] { @blocks.release(after[slot]) }
+      proof unfold around.freed(0, first + slot, first + slot + 1)
+      blocks.release(children[slot])
+      if before[slot] == after[slot] { blocks.release(after[slot]) }
     }
   }
 
-  if link != hole { @free.push(link) }
+  prove every child in first + done..first + fanout { around.is_shared(level - 1, child) } by {
+    prove not has_bit32(own_slots, child - first)
+  }
+
+  proof around.shared_places_free_nothing(level - 1, first, first + done, first + fanout)
+  if link != hole { free.push(link) }
 }
 
 // Returns a bit for each slot, which is set if the two branches have different children there.
 pub fn differing_slots(one: Branch, other: Branch) -> u32 {
+  claim every slot in 0..fanout { has_bit32(result, slot) == (one[slot] != other[slot]) }
+
   var slots: u32 = 0
   for slot in 0..fanout {
+    invariant every each in 0..fanout {
+      has_bit32(slots, each) == (each < slot and one[each] != other[each])
+    }
+
+    proof set_bit_if32(slots, slot, one[slot] != other[slot])
     slots |= if one[slot] != other[slot] { u32(1) << slot } else { 0 }
   }
 
   slots
+}
+
+// Clears the lowest bit that's set, and returns its slot.
+pub inline fn take_lowest(edit slots: u32) -> Int {
+  proved require slots != 0
+  claim has_bit32(old slots, result)
+  claim every slot in 0..32 { slot >= result or not has_bit32(old slots, slot) }
+  claim every slot in 0..32 {
+    has_bit32(slots, slot) == (slot > result and has_bit32(old slots, slot))
+  }
+
+  slot = slots.trailing_zeros()
+  slots &= slots - 1
+  slot
 }

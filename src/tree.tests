@@ -26,9 +26,9 @@ test "a write to a shared tree copies only the branches on its path" {
   expect forest.branches_in_use() == 67 + 3 and forest.blocks.blocks_in_use() == 2048 + 2
   expect forest.byte_at(earlier, 1500) == 'a' and forest.byte_at(tree.root, 1500) == 'b'
 
-  forest.discard(earlier, previous: hole, next: tree.root)
+  forest.discard(earlier, previous: hole, next: tree.root, position: proof_only(0))
   expect forest.branches_in_use() == 67 and forest.blocks.blocks_in_use() == 2048
-  forest.discard(tree.root, previous: hole, next: hole)
+  forest.discard(tree.root, previous: hole, next: hole, position: proof_only(0))
   expect forest.branches_in_use() == 0 and forest.blocks.blocks_in_use() == 0
 }
 
@@ -115,7 +115,12 @@ test "a block that moves away and back is freed once, whichever version goes fir
     expect forest.blocks.blocks_in_use() == 1
     expect line.all(root => forest.byte_at(root, 5) + forest.byte_at(root, away) == 'a')
     root = line.remove(pick)
-    forest.discard(root, previous: line.get(pick - 1) else hole, next: line.get(pick) else hole)
+    forest.discard(
+      root,
+      previous: line.get(pick - 1) else hole,
+      next: line.get(pick) else hole,
+      position: proof_only(0),
+    )
   }
 
   expect forest.branches_in_use() == 0 and forest.blocks.blocks_in_use() == 0

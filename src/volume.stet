@@ -2,6 +2,7 @@
 import ./changes { Change }
 import ./diff
 import ./geometry { Address, Geometry, RangeError }
+import ./image { Image }
 import ./snapshot { Snapshot }
 import ./tree { Forest, Link, WorkingTree, hole }
 
@@ -13,7 +14,30 @@ pub type Volume {
   newest: Size? = none,           // The last of those, whose root is the live tree's base.
   last_generation: Size = 0,
   newest_step: Step? = none,
+  generations: ProofOnly<List<Size>> = proof_only([]),  // Those that are kept, in order.
 }
+  claim @forest.is_working(@live) and @forest.earlier.size == @generations.size + 1
+  claim @generations.size <= @last_generation
+  claim is_increasing(@generations)
+    and every generation in @generations { 0 < generation <= @last_generation }
+
+  // Each snapshot knows its own tree, and the trees on either side of it.
+  claim @newest == @generations.last()
+  claim is_chained(@kept, @generations)
+  claim every index, generation in @generations {
+    @kept.get(generation) is some(kept)
+      and kept.version.snapshot.generation == generation
+      and kept.version.root == @forest.root_of(@forest.earlier[index + 1])
+  }
+
+  // A snapshot never changes for as long as it's kept.
+  claim every pub method {
+    every snapshot: Snapshot {
+      if (old self).kept_root(snapshot) is not none and @kept_root(snapshot) is not none {
+        @image_of(snapshot) == (old self).image_of(snapshot)
+      }
+    }
+  }
 
 type Version { snapshot: Snapshot, root: Link }
 
@@ -50,6 +74,8 @@ pub fn Volume.write(edit self, start: Int, bytes: [u8]) fails RangeError {
 
   size = @forest.geometry.block_size
   for index in 0..@forest.geometry.blocks_covered(start, bytes.size) {
+    invariant @forest.is_working(@live)
+
     @forest.write(edit @live, start + index, bytes[index * size..(index + 1) * size])
   }
 }
@@ -96,22 +122,54 @@ pub fn Volume.take_snapshot(edit self) -> Snapshot {
   if @newest is some(generation) { @kept[generation].next = taken.generation }
   @newest = taken.generation
   @live.base = @live.root
+  @forest.keep()
+  @generations = proof_only(@generations + [taken.generation])
   taken
 }
 
 // Frees the blocks that only this snapshot uses. Keep the one that the receiver exposes, since
 // it's the base of the next transfer.
 pub fn Volume.drop_snapshot(edit self, snapshot: Snapshot) fails UnknownSnapshot {
+  claim every other: Snapshot {
+    if other != snapshot { @kept_root(other) == (old self).kept_root(other) }
+  }
+
   root = @root_of(snapshot)
-  Kept { previous, next, .. } = @kept.swap_remove(snapshot.generation) else return
+  Kept { previous, next, .. } = @kept.get(snapshot.generation) else return
+  spec index = @generations.find(snapshot.generation) else 0
+  prove @generations[index] == snapshot.generation
+  prove previous == @generations.get(index - 1) and next == @generations.get(index + 1)
   previous_root = if previous is some(generation) { @kept[generation].version.root } else { hole }
-  if previous is some(generation) { @kept[generation].next = next }
-  if next is some(generation) {
-    @kept[generation].previous = previous
-    @forest.discard(root, previous_root, @kept[generation].version.root)
-  } else {
-    (@newest, @live.base) = (previous, previous_root)
-    @forest.discard(root, previous_root, @live.root)
+  next_root = if next is some(generation) { @kept[generation].version.root } else { @live.root }
+  if next is none { (@newest, @live.base) = (previous, previous_root) }
+  @forest.discard(root, previous_root, next_root, proof_only(index + 1))
+  unchain(edit @kept, snapshot.generation, @generations, proof_only(index))
+  @generations = proof_only(@generations.without(index))
+}
+
+// Removes the snapshot at this index in the generations, and joins its two neighbors.
+fn unchain(
+  edit kept: Map<Size, Kept>,
+  generation: Size,
+  generations: ProofOnly<List<Size>>,
+  index: ProofOnly<Int>,
+) {
+  proved require generations.get(index) == generation
+    and is_increasing(generations)
+    and is_chained(kept, generations)
+  claim is_chained(kept, generations.without(index)) and not kept.has(generation)
+  claim every other: Size {
+    other == generation or kept.get(other)?.version == (old kept).get(other)?.version
+  }
+
+  Kept { previous, next, .. } = kept.swap_remove(generation) else return
+  if previous is some(earlier) { kept[earlier].next = next }
+  if next is some(later) { kept[later].previous = previous }
+  prove every at, other in generations {
+    at == index
+      or kept.get(other) is some(entry)
+        and entry.previous == generations.get(if at == index + 1 { at - 2 } else { at - 1 })
+        and entry.next == generations.get(if at == index - 1 { at + 2 } else { at + 1 })
   }
 }
 
@@ -169,4 +227,25 @@ fn Volume.step_to(self, target: Version) -> Step? {
   }
 
   Step { base: base.snapshot, target: target.snapshot, comparison: @compare_versions(base, target) }
+}
+
+// The image of a snapshot that's kept, or of the blank one.
+internal spec fn Volume.image_of(self, snapshot: Snapshot) -> Image {
+  index = @generations.find(snapshot.generation) else return image.blank()
+  @forest.tree_at(index + 1)
+}
+
+spec fn is_increasing(generations: [Size]) -> Bool {
+  every j in 0..generations.size {
+    every i in 0..j { generations[i] < generations[j] }
+  }
+}
+
+spec fn is_chained(kept: Map<Size, Kept>, generations: [Size]) -> Bool {
+  (every generation, _ in kept { generations.has(generation) })
+    and every index, generation in generations {
+      kept.get(generation) is some(entry)
+        and entry.previous == generations.get(index - 1)
+        and entry.next == generations.get(index + 1)
+    }
 }

@@ -1,0 +1,123 @@
+// How proofs see one version of a tree: as a table of the link that it has at each place.
+//
+// An image is a plain value, so unlike a tree it can't be changed through something that it shares.
+import ./tree { Link, hole }
+
+// The place at one level that covers the addresses from index * span(level) on.
+pub data Place { level: Int, index: Int }
+
+pub const most_places = 1 << 60
+
+pub spec data Image { links: List<List<Link>> }
+
+pub spec fn Image.link(self, level: Int, index: Int) -> Link {
+  opaque
+
+  claim is_in_table(level, index) or result == hole
+
+  if not is_in_table(level, index) { return hole }
+  (@links.get(level) else []).get(index) else hole
+}
+
+pub spec fn Image.at(self, place: Place) -> Link { @link(place.level, place.index) }
+
+pub spec fn is_in_table(level: Int, index: Int) -> Bool {
+  0 <= level <= 12 and 0 <= index < most_places
+}
+
+pub spec fn blank() -> Image {
+  opaque
+
+  Image { links: [] }
+}
+
+pub spec fn Image.with_link(self, place: Place, link: Link) -> Image {
+  opaque
+
+  links = range_list(0, 13).map(level => range_list(0, most_places).map(index => {
+    if level == place.level and index == place.index { link } else { @link(level, index) }
+  }))
+
+  Image { ..self, links }
+}
+
+// The image with holes at a place and everywhere below it.
+pub spec fn Image.cut_at(self, place: Place) -> Image {
+  opaque
+
+  links = range_list(0, 13).map(level => range_list(0, most_places).map(index => {
+    if is_under(level, index, place) { hole } else { @link(level, index) }
+  }))
+
+  Image { ..self, links }
+}
+
+pub spec fn is_under(level: Int, index: Int, place: Place) -> Bool {
+  level <= place.level and ancestor(level, index, place.level) == place.index
+}
+
+// The index of the place at level top that's above another.
+pub spec fn ancestor(level: Int, index: Int, top: Int) -> Int {
+  decreases top - level
+  claim if index >= 0 { 0 <= result <= index }
+
+  if level >= top { index } else { ancestor(level + 1, index / 32, top) }
+}
+
+// How many places the tallest tree has at a level.
+pub spec fn width(level: Int) -> Int {
+  opaque
+
+  claim 1 <= result <= most_places
+
+  if 0 <= level <= 12 { 1 << (60 - 5 * level) } else { 1 }
+}
+
+pub spec fn Place.is_valid(self) -> Bool { 0 <= @level <= 12 and 0 <= @index < width(@level) }
+
+pub proof fn blank_links(level: Int, index: Int) {
+  about blank().link(level, index)
+  claim blank().link(level, index) == hole
+
+  unfold blank()
+  unfold blank().link(level, index)
+}
+
+pub proof fn links_after_write(image: Image, place: Place, link: Link, level: Int, index: Int) {
+  about image.with_link(place, link).link(level, index)
+  claim image.with_link(place, link).link(level, index)
+    == if level == place.level and index == place.index and is_in_table(level, index) {
+      link
+    } else {
+      image.link(level, index)
+    }
+
+  unfold image.with_link(place, link)
+  unfold image.with_link(place, link).link(level, index)
+}
+
+pub proof fn links_after_cut(image: Image, place: Place, level: Int, index: Int) {
+  about image.cut_at(place).link(level, index)
+  claim image.cut_at(place).link(level, index)
+    == if is_under(level, index, place) { hole } else { image.link(level, index) }
+
+  unfold image.cut_at(place)
+  unfold image.cut_at(place).link(level, index)
+}
+
+pub proof fn ancestors_parent(level: Int, index: Int, top: Int) {
+  require level < top
+  decreases top - level
+  claim ancestor(level, index, top) == ancestor(level, index, top - 1) / 32
+
+  if level + 1 < top { ancestors_parent(level + 1, index / 32, top) }
+}
+
+pub proof fn widths(level: Int) {
+  require 0 < level <= 12
+  claim width(level - 1) == 32 * width(level)
+
+  unfold width(level)
+  unfold width(level - 1)
+  cases level
+}
