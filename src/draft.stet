@@ -24,13 +24,13 @@ pub fn Draft.new(base: Link) -> Draft { Draft { tree: WorkingTree { base, root: 
 
 // Applies the stream's next bytes. After a failure, the draft is only good for discarding.
 pub fn Draft.feed(edit self, edit forest: Forest, bytes: [u8]) fails InvalidStream {
-  proved require forest.is_working(@tree)
-  claim forest.is_working(@tree)
+  proved require forest.is_working(@tree) and forest.held == []
+  claim forest.is_working(@tree) and forest.held == []
   claim if succeeds { @bytes_received == old @bytes_received + bytes.size }
 
   var used = 0
   while used < bytes.size {
-    invariant forest.is_working(@tree)
+    invariant forest.is_working(@tree) and forest.held == []
 
     used += if @blocks_due > 0 {
       @feed_block(edit forest, bytes[used..])
@@ -46,8 +46,8 @@ pub fn Draft.is_between_records(self) -> Bool { @blocks_due == 0 and @unparsed.i
 
 // Takes as much of input as belongs to the next block, and returns how much that was.
 fn Draft.feed_block(edit self, edit forest: Forest, input: [u8]) -> Size {
-  proved require forest.is_working(@tree)
-  claim forest.is_working(@tree)
+  proved require forest.is_working(@tree) and forest.held == []
+  claim forest.is_working(@tree) and forest.held == []
 
   part = input.first_items(forest.geometry.block_size - @block_filled)
   forest.write_part(edit @tree, @previous_end - @blocks_due, @block_filled, part)
@@ -62,8 +62,8 @@ fn Draft.feed_block(edit self, edit forest: Forest, input: [u8]) -> Size {
 
 // The same for the next head, which is applied once all of it has arrived.
 fn Draft.feed_head(edit self, edit forest: Forest, input: [u8]) -> Size fails InvalidStream {
-  proved require forest.is_working(@tree)
-  claim forest.is_working(@tree)
+  proved require forest.is_working(@tree) and forest.held == []
+  claim forest.is_working(@tree) and forest.held == []
 
   earlier = @unparsed.size
   @unparsed.extend(input.first_items(records.longest_head))
@@ -94,8 +94,8 @@ fn Draft.follow_reference(
   source: Address,
   change: Change,
 ) fails InvalidStream {
-  proved require forest.is_working(@tree)
-  claim forest.is_working(@tree)
+  proved require forest.is_working(@tree) and forest.held == []
+  claim forest.is_working(@tree) and forest.held == []
 
   mappings = forest.mappings(root, source, change.count)
 

@@ -8,7 +8,7 @@ pub data Place { level: Int, index: Int }
 
 pub const most_places = 1 << 60
 
-pub spec data Image { links: List<List<Link>> }
+pub spec data Image { links: List<List<Link>>, blocks: List<List<u8>> = [] }
 
 pub spec fn Image.link(self, level: Int, index: Int) -> Link {
   opaque
@@ -20,6 +20,22 @@ pub spec fn Image.link(self, level: Int, index: Int) -> Link {
 }
 
 pub spec fn Image.at(self, place: Place) -> Link { @link(place.level, place.index) }
+
+// The bytes at an address that isn't a hole.
+pub spec fn Image.block(self, address: Int) -> List<u8> { @blocks.get(address) else [] }
+
+pub spec fn Image.with_bytes(self, address: Int, bytes: [u8]) -> Image {
+  opaque
+
+  claim result.links == @links
+  claim every other in 0..most_places {
+    result.block(other) == if other == address { bytes } else { @block(other) }
+  }
+
+  blocks =
+    range_list(0, most_places).map(other => if other == address { bytes } else { @block(other) })
+  Image { ..self, blocks }
+}
 
 pub spec fn is_in_table(level: Int, index: Int) -> Bool {
   0 <= level <= 12 and 0 <= index < most_places
@@ -34,6 +50,8 @@ pub spec fn blank() -> Image {
 pub spec fn Image.with_link(self, place: Place, link: Link) -> Image {
   opaque
 
+  claim result.blocks == @blocks
+
   links = range_list(0, 13).map(level => range_list(0, most_places).map(index => {
     if level == place.level and index == place.index { link } else { @link(level, index) }
   }))
@@ -44,6 +62,8 @@ pub spec fn Image.with_link(self, place: Place, link: Link) -> Image {
 // The image with holes at a place and everywhere below it.
 pub spec fn Image.cut_at(self, place: Place) -> Image {
   opaque
+
+  claim result.blocks == @blocks
 
   links = range_list(0, 13).map(level => range_list(0, most_places).map(index => {
     if is_under(level, index, place) { hole } else { @link(level, index) }
@@ -62,6 +82,13 @@ pub spec fn ancestor(level: Int, index: Int, top: Int) -> Int {
   claim if index >= 0 { 0 <= result <= index }
 
   if level >= top { index } else { ancestor(level + 1, index / 32, top) }
+}
+
+// The first address that a place covers.
+pub spec fn origin_of(level: Int, index: Int) -> Int {
+  decreases level
+
+  if level <= 0 { index } else { origin_of(level - 1, 32 * index) }
 }
 
 // How many places the tallest tree has at a level.
@@ -120,4 +147,37 @@ pub proof fn widths(level: Int) {
   unfold width(level)
   unfold width(level - 1)
   cases level
+}
+
+pub proof fn links_after_bytes(image: Image, address: Int, bytes: [u8], level: Int, index: Int) {
+  about image.with_bytes(address, bytes).link(level, index)
+  claim image.with_bytes(address, bytes).link(level, index) == image.link(level, index)
+
+  unfold image.with_bytes(address, bytes).link(level, index)
+  unfold image.link(level, index)
+}
+
+pub proof fn place_covers(address: Int, level: Int, index: Int) {
+  require address >= 0, level >= 0
+  decreases level
+  claim (address >= origin_of(level, index)) == (ancestor(0, address, level) >= index)
+
+  if level > 0 {
+    place_covers(address, level - 1, 32 * index)
+    ancestors_parent(0, address, level)
+  }
+}
+
+pub proof fn origins_are_in_order(level: Int, from: Int, to: Int) {
+  require 0 <= level <= 12, 0 <= from <= to <= width(level)
+  decreases level
+  claim 0 <= origin_of(level, from) <= origin_of(level, to) <= most_places
+  claim origin_of(level, 0) == 0 and origin_of(level, width(level)) == most_places
+
+  if level == 0 {
+    unfold width(0)
+  } else {
+    widths(level)
+    origins_are_in_order(level - 1, 32 * from, 32 * to)
+  }
 }

@@ -20,7 +20,9 @@ pub type Receiver {
   }
 
   // The exposed tree is the only one that's kept, and only a draft is ever edited.
-  claim @forest.earlier.size == 2 and @root == @forest.root_of(@forest.earlier[1])
+  claim @forest.held == []
+    and @forest.earlier.size == 2
+    and @root == @forest.root_of(@forest.earlier[1])
   claim if @transfer is some(transfer) {
     @forest.is_working(transfer.draft.tree)
   } else {

@@ -8,7 +8,7 @@
 // shares a branch with any other, it shares it with a neighbor, and branches need no counts. Blocks
 // do move, and have one owner for each unbroken series of versions that has them at one address.
 // Copying a branch therefore doesn't touch what's below it.
-part proofs/sharing
+part proofs/owning, proofs/sharing
 
 import ./geometry { Address, BlockCount, Geometry }
 import ./hashing { Digest, hash_group, lanes }
@@ -61,12 +61,19 @@ pub type Forest {
   pub readonly earlier: ProofOnly<List<Image>> = proof_only([image.blank()]),
   pub readonly working: ProofOnly<Image> = proof_only(image.blank()),
   places: ProofOnly<List<Place>> = proof_only([Place { level: 0, index: 0 }]),
+
+  // The blocks that an edit owns and has yet to place, in the order that it will place them.
+  pub readonly held: ProofOnly<List<PhysicalAddress>> = proof_only([]),
 }
   claim @height > 0 and @geometry.block_count <= span(@height) and @earlier.first() == image.blank()
 
   // Each tree is what its image says, and shares a branch only with an unbroken run of neighbors.
   // No tree has a branch that's free.
   claim @sharing().is_sound()
+
+  // A block has one owner for each unbroken series of trees that has it at one address, and has the
+  // bytes that their images say.
+  claim @blocks.block_size == @geometry.block_size and is_owned(@blocks, @line(), @held)
 
 // Code can't compare a proof-only field, so this leaves them out.
 pub Forest is Equal {
@@ -91,6 +98,8 @@ pub spec fn Forest.root_of(self, tree: Image) -> Link { tree.link(@height, 0) }
 pub spec fn Forest.tree_at(self, position: Int) -> Image {
   if position == @earlier.size { @working } else { @earlier.get(position) else image.blank() }
 }
+
+spec fn Forest.line(self) -> List<Image> { @earlier + [@working] }
 
 spec fn Forest.base(self) -> Image { @earlier.last() else image.blank() }
 
@@ -135,6 +144,7 @@ fn slots_within(origin: Int, level: Level, start: Int, end: Int) -> (Int, Int) {
 
 pub fn Forest.new(geometry: Geometry) -> Forest {
   claim result.geometry == geometry
+    and result.held == []
     and result.earlier == [image.blank()]
     and result.working == image.blank()
 
@@ -142,6 +152,7 @@ pub fn Forest.new(geometry: Geometry) -> Forest {
   while span(height) < geometry.block_count { height += 1 }
   forest = Forest { geometry, height, blocks: Pool.new(geometry.block_size) }
   proof forest.sharing().starts_sound()
+  proof nothing_is_owned_at_first(forest.blocks)
   forest
 }
 
@@ -187,8 +198,8 @@ fn Forest.copy_out(self, root: Link, start: Address, edit out: [u8]) {
 // Stores one block in a tree. Other trees are unaffected.
 pub fn Forest.write(edit self, edit tree: WorkingTree, address: Address, bytes: [u8]) {
   require address < @geometry.block_count, bytes.size == @geometry.block_size
-  proved require @is_working(tree)
-  claim @is_working(tree)
+  proved require @is_working(tree) and @held == []
+  claim @is_working(tree) and @held == []
 
   if not memory.is_zero(bytes) { return @write_part(edit tree, address, 0, bytes) }
   if @block_at(tree.root, address) != hole { @punch(edit tree, address, 1) }
@@ -203,15 +214,20 @@ pub fn Forest.write_part(
   bytes: [u8],
 ) {
   require address < @geometry.block_count, offset + bytes.size <= @geometry.block_size
-  proved require @is_working(tree)
-  claim @is_working(tree)
+  proved require @is_working(tree) and @held == []
+  claim @is_working(tree) and @held == []
 
   if offset == 0 { @blocks.prefetch(@block_at(tree.root, address)) }
+  spec before = @blocks
   @blocks.fill_spare(offset, bytes)
+  proof owned_blocks_are_kept(before, @blocks, @line(), [], [])
   if offset + bytes.size < @geometry.block_size { return }
 
   if @blocks.spare_bytes() == @blocks.bytes(@block_at(tree.root, address)) { return }
+  spec filled = @blocks
   block = @blocks.add_spare()
+  @held = proof_only(if block == hole { [] } else { [block] })
+  proof owned_blocks_are_kept(filled, @blocks, @line(), [], @held)
   if block == hole { return @punch(edit tree, address, 1) }
   @place_in(@open_leaf(edit tree, address), address, block)
 }
@@ -220,7 +236,7 @@ pub fn Forest.write_part(
 pub fn Forest.punch(edit self, edit tree: WorkingTree, start: Address, count: BlockCount) {
   require @geometry.contains(start, count)
   proved require @is_working(tree)
-  claim @is_working(tree)
+  claim @is_working(tree) and @held == old @held
 
   if count > 0 {
     tree.root = @without_range(tree, hole, 0, @height, 0, start, start + count, proof_only(0))
@@ -238,10 +254,10 @@ pub fn Forest.mappings(self, root: Link, start: Address, count: BlockCount) -> L
 
 // Points a tree at blocks that are already stored, without touching their bytes.
 pub fn Forest.map(edit self, edit tree: WorkingTree, start: Address, mappings: [Mapping]) {
-  proved require @is_working(tree)
-  claim @is_working(tree)
+  proved require @is_working(tree) and @held == []
+  claim @is_working(tree) and @held == []
 
-  for mapping in mappings { @blocks.retain(mapping.block) }
+  @hold(mappings)
   @place_all(edit tree, start, mappings)
 }
 
@@ -254,19 +270,45 @@ pub fn Forest.move(
   count: BlockCount,
 ) {
   require @geometry.contains(from, count), @geometry.contains(to, count)
-  proved require @is_working(tree)
-  claim @is_working(tree)
+  proved require @is_working(tree) and @held == []
+  claim @is_working(tree) and @held == []
 
   moving = @mappings(tree.root, from, count)
-  for mapping in moving { @blocks.retain(mapping.block) }
+  @hold(moving)
   @punch(edit tree, from, count)
   @punch(edit tree, to, count)
   @place_all(edit tree, to, moving)
 }
 
+// Gives each block one more owner, which place_all takes over.
+fn Forest.hold(edit self, mappings: [Mapping]) {
+  proved require @held == []
+  claim @held == blocks_of(mappings)
+
+  for index, mapping in mappings {
+    invariant @blocks.has_same_blocks(old @blocks)
+    invariant every block: PhysicalAddress {
+      block == hole
+        or @blocks.owners_of(block)
+          == (old @blocks).owners_of(block) + blocks_of(mappings[..index]).count_of(block)
+    }
+
+    prove blocks_of(mappings[..index + 1]) == blocks_of(mappings[..index]) + blocks_of([mapping])
+    @blocks.retain(mapping.block)
+  }
+
+  @held = proof_only(blocks_of(mappings))
+  proof owned_blocks_are_kept(old @blocks, @blocks, @line(), [], @held)
+}
+
+spec fn blocks_of(mappings: [Mapping]) -> List<PhysicalAddress> {
+  mappings.flat_map(mapping => if mapping.block == hole { [] } else { [mapping.block] })
+}
+
 // Hashes the branches that were edited since the last call, and returns the whole tree's digest.
 pub fn Forest.seal(edit self, root: Link) -> Digest {
   @blocks.hash_new_blocks()
+  proof owned_blocks_are_kept(old @blocks, @blocks, @line(), @held, @held)
   if @is_stale[root] { @seal_level([root], @height) }
   @digest(root, @height)
 }
@@ -315,6 +357,8 @@ pub fn Forest.discard(edit self, root: Link, previous: Link, next: Link, positio
   @working = proof_only(if position < @earlier.size { @working } else { @earlier[position - 1] })
   @earlier =
     proof_only(if position < @earlier.size { @earlier.without(position) } else { @earlier })
+  proof discarding_keeps_owners(before, old @blocks, @blocks, @held, position)
+  prove @line() == line_without(before.line, position)
   proof discarding_is_sound(before, @sharing(), position)
 }
 
@@ -324,6 +368,7 @@ pub inline fn Forest.keep(edit self) {
 
   spec before = @sharing()
   @earlier = proof_only(@earlier + [@working])
+  proof keeping_keeps_owners(@blocks, before.line, @held)
   proof keeping_is_sound(before, @sharing())
 }
 
@@ -393,6 +438,7 @@ fn Forest.own_branch(
   prove link != tree.base by { unfold has_no_branch(@base(), link) }
   @is_stale[link] = true
   if parent != hole { @branches[parent][slot] = link }
+  proof copying_keeps_owners(@blocks, @earlier, @working, @held, place, link)
   @working = proof_only(@working.with_link(place, link))
   proof linking_is_sound(before, @sharing(), place, link)
   link
@@ -424,7 +470,10 @@ fn Forest.copy_branch(edit self, original: Link, place: ProofOnly<Place>) -> Lin
 // Puts a block in a leaf that open_leaf returned, and takes over the caller's ownership of it.
 inline fn Forest.place_in(edit self, leaf: WorkingTree, address: Address, block: PhysicalAddress) {
   proved require @is_at(leaf, Place { level: 1, index: address / 32 }) and @is_open(1, address / 32)
+  proved require block == hole or @held.first() == block
+  claim @held == if block == hole { old @held } else { (old @held)[1..] }
   claim @working == (old @working).with_link(Place { level: 0, index: address }, block)
+    .with_bytes(address, @blocks.bytes_of(block))
 
   slot = slot_of(address, 1)
   current = @subtree(leaf, slot, proof_only(Place { level: 0, index: address }))
@@ -443,7 +492,10 @@ fn Forest.place(
   spec place = Place { level: 0, index: address }
 
   proved require @is_at(current, place) and @hangs_from(leaf, slot, place)
-  claim @working == (old @working).with_link(place, block)
+  proved require block == hole or @held.first() == block
+  claim @held == if block == hole { old @held } else { (old @held)[1..] }
+  claim @working
+    == (old @working).with_link(place, block).with_bytes(address, @blocks.bytes_of(block))
 
   spec before = @sharing()
   if current.root != current.base { @blocks.release(current.root) }
@@ -451,16 +503,20 @@ fn Forest.place(
   // A block that's back where the base has it is covered by the base's ownership.
   if block == current.base { @blocks.release(block) }
   @branches[leaf][slot] = block
-  @working = proof_only(@working.with_link(place, block))
+  proof placing_keeps_owners(old @blocks, @blocks, @earlier, @working, @held, address, block)
+  @working =
+    proof_only(@working.with_link(place, block).with_bytes(address, @blocks.bytes_of(block)))
+  @held = proof_only(if block == hole { @held } else { @held[1..] })
   proof linking_is_sound(before, @sharing(), place, block)
 }
 
 fn Forest.place_all(edit self, edit tree: WorkingTree, start: Address, mappings: [Mapping]) {
-  proved require @is_working(tree)
-  claim @is_working(tree)
+  proved require @is_working(tree) and @held == blocks_of(mappings)
+  claim @is_working(tree) and @held == []
 
   var leaf = WorkingTree {}, leaf_number = -1
-  for mapping in mappings {
+  for index, mapping in mappings {
+    invariant @held == blocks_of(mappings[index..])
     invariant @is_working(tree)
     invariant leaf_number == -1
       or (@is_at(leaf, Place { level: 1, index: leaf_number }) and @is_open(1, leaf_number))
@@ -470,6 +526,7 @@ fn Forest.place_all(edit self, edit tree: WorkingTree, start: Address, mappings:
       (leaf, leaf_number) = (@open_leaf(edit tree, address), address / fanout)
     }
 
+    prove blocks_of(mappings[index..]) == blocks_of([mapping]) + blocks_of(mappings[index + 1..])
     @place_in(leaf, address, mapping.block)
   }
 }
@@ -490,6 +547,7 @@ fn Forest.without_range(
 
   decreases level
   proved require @is_at(tree, place) and @hangs_from(parent, parent_slot, place)
+  claim @held == old @held
   claim @working.at(place) == result and is_same_above(old @working, @working, level)
 
   if tree.root == hole { return hole }
@@ -510,6 +568,7 @@ fn Forest.without_range(
     invariant @is_at(owned, place)
       and @is_open(level, index)
       and @hangs_from(parent, parent_slot, place)
+    invariant @held == old @held
     invariant is_same_above(old @working, @working, level)
 
     child = @subtree(owned, slot, proof_only(Place { level: level - 1, index: 32 * index + slot }))
@@ -559,6 +618,7 @@ fn Forest.cut(
     index,
   )
   if parent != hole { @branches[parent][slot] = hole }
+  proof cutting_keeps_owners(old @blocks, @blocks, @earlier, @working, @held, place)
   @working = proof_only(@working.cut_at(place))
   proof cutting_is_sound(before, @sharing(), place)
 }
@@ -666,11 +726,15 @@ fn discard_branch(
     and previous == around.previous.link(level, index)
     and next == around.next.link(level, index)
   claim free == old free + around.freed(level, index, index + 1)
+  claim around.has_released(old blocks, blocks, level, index, index + 1)
 
   proof {
     unfold around.freed(level, index, index + 1)
     unfold around.freed(level, index, index)
     unfold around.freed(level - 1, 32 * index, 32 * index)
+    if around.is_shared(level, index) {
+      around.shared_places_lose_nothing(branches, going.height, level, index, index + 1)
+    }
   }
 
   if link == previous or link == next { return }
@@ -690,6 +754,7 @@ fn discard_branch(
   while own_slots != 0 {
     invariant 0 <= done <= fanout
       and free == old free + around.freed(level - 1, first, first + done)
+    invariant around.has_released(old blocks, blocks, level - 1, first, first + done)
     invariant every slot in 0..fanout {
       has_bit32(own_slots, slot) == (slot >= done and not around.is_shared(level - 1, first + slot))
     }
@@ -701,6 +766,13 @@ fn discard_branch(
     }
 
     proof around.shared_places_free_nothing(level - 1, first, first + done, first + slot)
+    proof around.shared_places_lose_nothing(
+      branches,
+      going.height,
+      level - 1,
+      first + done,
+      first + slot,
+    )
     proof around.freed_one_more(level - 1, first, first + slot)
     spec done = slot + 1
     if level > 1 {
@@ -717,6 +789,7 @@ fn discard_branch(
       )
     } else {
       proof unfold around.freed(0, first + slot, first + slot + 1)
+      proof around.one_place_loses(first + slot)
       blocks.release(children[slot])
       if before[slot] == after[slot] { blocks.release(after[slot]) }
     }
@@ -727,6 +800,13 @@ fn discard_branch(
   }
 
   proof around.shared_places_free_nothing(level - 1, first, first + done, first + fanout)
+  proof around.shared_places_lose_nothing(
+    branches,
+    going.height,
+    level - 1,
+    first + done,
+    first + fanout,
+  )
   if link != hole { free.push(link) }
 }
 

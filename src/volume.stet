@@ -16,7 +16,9 @@ pub type Volume {
   newest_step: Step? = none,
   generations: ProofOnly<List<Size>> = proof_only([]),  // Those that are kept, in order.
 }
-  claim @forest.is_working(@live) and @forest.earlier.size == @generations.size + 1
+  claim @forest.is_working(@live)
+    and @forest.held == []
+    and @forest.earlier.size == @generations.size + 1
   claim @generations.size <= @last_generation
   claim is_increasing(@generations)
     and every generation in @generations { 0 < generation <= @last_generation }
@@ -74,7 +76,7 @@ pub fn Volume.write(edit self, start: Int, bytes: [u8]) fails RangeError {
 
   size = @forest.geometry.block_size
   for index in 0..@forest.geometry.blocks_covered(start, bytes.size) {
-    invariant @forest.is_working(@live)
+    invariant @forest.is_working(@live) and @forest.held == []
 
     @forest.write(edit @live, start + index, bytes[index * size..(index + 1) * size])
   }

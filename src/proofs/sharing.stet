@@ -749,3 +749,30 @@ proof fn common_bits(one: u32, other: u32) {
     has_bit32(one & other, slot) == (has_bit32(one, slot) and has_bit32(other, slot))
   }
 }
+
+// Two trees that have the same link at a place have the same links everywhere below it.
+proof fn shared_link_shares_all(
+  one: Image,
+  other: Image,
+  branches: [Branch],
+  height: Int,
+  level: Int,
+  index: Int,
+  top: Int,
+) {
+  require is_image_of(one, branches, height),
+    is_image_of(other, branches, height),
+    0 <= level <= top <= height,
+    index >= 0
+  require one.link(top, ancestor(level, index, top)) == other.link(top, ancestor(level, index, top))
+  decreases top - level
+  claim one.link(level, index) == other.link(level, index)
+
+  if level < top and index < most_places {
+    shared_link_shares_all(one, other, branches, height, level + 1, index / 32, top)
+    prove is_linked(one, branches, level, index) by { unfold is_image_of(one, branches, height) }
+    prove is_linked(other, branches, level, index) by {
+      unfold is_image_of(other, branches, height)
+    }
+  }
+}
