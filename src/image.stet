@@ -1,6 +1,7 @@
 // How proofs see one version of a tree: as a table of the link that it has at each place.
 //
 // An image is a plain value, so unlike a tree it can't be changed through something that it shares.
+import sha256
 import ./tree { Link, hole }
 
 // The place at one level that covers the addresses from index * span(level) on.
@@ -70,6 +71,33 @@ pub spec fn Image.cut_at(self, place: Place) -> Image {
   }))
 
   Image { ..self, links }
+}
+
+// The digest of what's at a place, worked out afresh from the blocks' bytes.
+pub spec fn Image.digest(self, level: Int, index: Int) -> List<u8> {
+  if @link(level, index) == hole {
+    repeated_byte(0, 32)
+  } else {
+    sha256.sha256_of(@message(level, index))
+  }
+}
+
+// What that's the digest of.
+pub spec fn Image.message(self, level: Int, index: Int) -> List<u8> {
+  if level <= 0 { @block(index) } else { @entries(level - 1, 32 * index, 32) }
+}
+
+// The slot and the digest of each of count places that isn't a hole.
+pub spec fn Image.entries(self, level: Int, start: Int, count: Int) -> List<u8> {
+  opaque
+
+  decreases (level, count)
+
+  if level < 0 or not (0 < count <= 32) { return [] }
+  index = start + count - 1
+  if @link(level, index) == hole { return @entries(level, start, count - 1) }
+  message = if level == 0 { @block(index) } else { @entries(level - 1, 32 * index, 32) }
+  @entries(level, start, count - 1) + [u8(count - 1)] + sha256.sha256_of(message)
 }
 
 pub spec fn is_under(level: Int, index: Int, place: Place) -> Bool {
@@ -180,4 +208,21 @@ pub proof fn origins_are_in_order(level: Int, from: Int, to: Int) {
     widths(level)
     origins_are_in_order(level - 1, 32 * from, 32 * to)
   }
+}
+
+pub proof fn Image.one_more_entry(self, level: Int, start: Int, count: Int) {
+  spec index = start + count - 1
+
+  require level >= 0, 0 < count <= 32
+
+  claim @entries(level, start, 0) == []
+  claim @entries(level, start, count)
+    == if @link(level, index) == hole {
+      @entries(level, start, count - 1)
+    } else {
+      @entries(level, start, count - 1) + [u8(count - 1)] + @digest(level, index)
+    }
+
+  unfold @entries(level, start, 0)
+  unfold @entries(level, start, count)
 }

@@ -2,6 +2,7 @@
 // once all of it has arrived and its digest is right.
 import ./draft { Draft }
 import ./geometry { Geometry, RangeError }
+import ./image { Image }
 import ./packets { Chunk, Offer, Progress, Report }
 import ./refusal { Refusal }
 import ./snapshot { Snapshot }
@@ -19,6 +20,9 @@ pub type Receiver {
     transfer.offer.base == @exposed and transfer.offer.target.generation > @exposed.generation
   }
 
+  // The exposed snapshot's digest is that of the bytes that are there now.
+  claim tree.is_named(@image(), @forest.height, @exposed, @name, @forest.geometry)
+
   // The exposed tree is the only one that's kept, and only a draft is ever edited.
   claim @forest.held == []
     and @forest.earlier.size == 2
@@ -28,6 +32,13 @@ pub type Receiver {
   } else {
     @forest.working == @forest.earlier[1]
   }
+
+  // Those bytes stay as they are until the next snapshot is published.
+  claim every pub method {
+    @image() == (old self).image() or @exposed.generation > old @exposed.generation
+  }
+
+internal spec fn Receiver.image(self) -> Image { @forest.tree_at(1) }
 
 type Transfer { offer: Offer, tag: u64, draft: Draft }
 
@@ -87,19 +98,14 @@ pub fn Receiver.receive(edit self, packet: [u8]) -> Outcome fails Refusal {
   // The receiver only ever switches forward, to a tree that has the digest it was promised.
   claim if succeeds and result is :published {
     @exposed.generation > old @exposed.generation
-      and @exposed == Snapshot.of(
-        @name,
-        @forest.geometry,
-        @exposed.generation,
-        @forest.digest(@root, @forest.height),
-      )
+      and @has_its_digest()
       and if packets.decode(packet) is some(:offer(offer)) {
         @exposed == offer.target
       } else {
         @exposed == old @transfer?.offer.target
       }
   } else {
-    @exposed == old @exposed and @root == old @root and @forest.earlier == old @forest.earlier
+    @shows_the_same(old self)
   }
 
   // Trouble on the link costs no progress, and an accepted chunk counts up to its last byte.
@@ -120,6 +126,8 @@ pub fn Receiver.receive(edit self, packet: [u8]) -> Outcome fails Refusal {
 
 // Gives up the unfinished snapshot, if there is one, and frees its blocks.
 pub fn Receiver.abandon(edit self) {
+  claim @transfer is none and @shows_the_same(old self)
+
   if @transfer.take() is some(transfer) {
     @forest.discard(transfer.draft.tree.root, previous: @root, next: hole, position: proof_only(2))
   }
@@ -153,6 +161,21 @@ fn Receiver.receive_chunk(edit self, chunk: Chunk) -> Outcome fails Refusal {
 }
 
 fn Receiver.publish_if_complete(edit self) -> Outcome fails Refusal {
+  claim never fails :wrong_base
+  claim if old @transfer is some(transfer) and transfer.draft.bytes_received < transfer.offer.size {
+    succeeds and result is :accepted
+  }
+
+  claim if succeeds {
+    (result is :accepted and identical(self, old self)) or result is :published
+  }
+
+  claim if succeeds and result is :published {
+    @has_its_digest() and @exposed == old @transfer?.offer.target
+  } else {
+    @shows_the_same(old self)
+  }
+
   transfer = @transfer else panic("only called during a transfer")
   if transfer.draft.bytes_received < transfer.offer.size { return :accepted }
   if not transfer.draft.is_between_records() { @reject(:invalid) }
@@ -163,8 +186,9 @@ fn Receiver.publish_if_complete(edit self) -> Outcome fails Refusal {
   built = Snapshot.of(@name, @forest.geometry, target.generation, tree_digest)
   if built != target { @reject(:wrong_digest) }
 
-  @forest.discard(@root, previous: hole, next: root, position: proof_only(1))
+  prove tree.is_named(@forest.working, @forest.height, built, @name, @forest.geometry)
   @forest.keep()
+  @forest.discard(@root, previous: hole, next: root, position: proof_only(1))
   @root = root
   @exposed = built
   @transfer = none
@@ -172,6 +196,16 @@ fn Receiver.publish_if_complete(edit self) -> Outcome fails Refusal {
 }
 
 fn Receiver.reject(edit self, reason: Refusal) -> never fails Refusal {
+  claim (fails :wrong_base) == (reason is :wrong_base) and @shows_the_same(old self)
+
   @abandon()
   fail reason
+}
+
+spec fn Receiver.shows_the_same(self, earlier: Receiver) -> Bool {
+  @exposed == earlier.exposed and @root == earlier.root and @image() == earlier.image()
+}
+
+spec fn Receiver.has_its_digest(self) -> Bool {
+  @exposed.is_of(@name, @forest.geometry, @forest.stored_digest(@root, @forest.height))
 }

@@ -8,13 +8,14 @@
 // shares a branch with any other, it shares it with a neighbor, and branches need no counts. Blocks
 // do move, and have one owner for each unbroken series of versions that has them at one address.
 // Copying a branch therefore doesn't touch what's below it.
-part proofs/owning, proofs/sharing
+part proofs/owning, proofs/sealing, proofs/sharing
 
 import ./geometry { Address, BlockCount, Geometry }
-import ./hashing { Digest, hash_group, lanes }
+import ./hashing { Digest, hash_group, is_digest_of, is_standard, lanes }
 import ./image { Image, Place, ancestor, most_places }
 import ./memory
 import ./pool { PhysicalAddress, Pool }
+import ./snapshot { Snapshot }
 
 const slot_bits = 5
 pub const fanout = 1 << slot_bits
@@ -75,6 +76,11 @@ pub type Forest {
   // bytes that their images say.
   claim @blocks.block_size == @geometry.block_size and is_owned(@blocks, @line(), @held)
 
+  // A digest that isn't stale is that of the bytes below it, and no kept tree has a stale one.
+  claim @digests.size == @branches.size
+    and @is_stale.size == @branches.size
+    and @sealing().is_sound()
+
 // Code can't compare a proof-only field, so this leaves them out.
 pub Forest is Equal {
   fn equals(self, other: Forest) -> Bool {
@@ -94,6 +100,19 @@ pub spec fn Forest.is_working(self, tree: WorkingTree) -> Bool {
 
 pub spec fn Forest.root_of(self, tree: Image) -> Link { tree.link(@height, 0) }
 
+// Whether a snapshot's digest is the one that hashing all of a tree's bytes afresh would give.
+pub spec fn is_named(
+  tree: Image,
+  height: Int,
+  snapshot: Snapshot,
+  name: Str,
+  geometry: Geometry,
+) -> Bool {
+  opaque
+
+  not is_standard() or snapshot.is_of(name, geometry, tree.digest(height, 0))
+}
+
 // The tree at a position in the line. There's a blank one after the last.
 pub spec fn Forest.tree_at(self, position: Int) -> Image {
   if position == @earlier.size { @working } else { @earlier.get(position) else image.blank() }
@@ -109,7 +128,16 @@ spec fn Forest.is_at(self, tree: WorkingTree, place: Place) -> Bool {
 
 // Whether the working tree has a branch at this place that may be edited.
 spec fn Forest.is_open(self, level: Int, index: Int) -> Bool {
-  @working.link(level, index) != hole and @working.link(level, index) != @base().link(level, index)
+  link = @working.link(level, index)
+  link != hole and link != @base().link(level, index) and is_marked(@is_stale, link)
+}
+
+pub spec fn Forest.is_sealed(self) -> Bool {
+  not is_marked(@is_stale, @root_of(@working)) and is_hashed(@working, @blocks)
+}
+
+spec fn keeps_marks(before: [Bool], after: [Bool]) -> Bool {
+  every link: Link { is_marked(after, link) or not is_marked(before, link) }
 }
 
 // Whether the link at a place is kept in this slot of an open branch. The root's parent is a hole.
@@ -145,6 +173,7 @@ fn slots_within(origin: Int, level: Level, start: Int, end: Int) -> (Int, Int) {
 pub fn Forest.new(geometry: Geometry) -> Forest {
   claim result.geometry == geometry
     and result.held == []
+    and result.is_sealed()
     and result.earlier == [image.blank()]
     and result.working == image.blank()
 
@@ -152,6 +181,7 @@ pub fn Forest.new(geometry: Geometry) -> Forest {
   while span(height) < geometry.block_count { height += 1 }
   forest = Forest { geometry, height, blocks: Pool.new(geometry.block_size) }
   proof forest.sharing().starts_sound()
+  proof forest.sealing().starts_sound()
   proof nothing_is_owned_at_first(forest.blocks)
   forest
 }
@@ -307,16 +337,51 @@ spec fn blocks_of(mappings: [Mapping]) -> List<PhysicalAddress> {
 
 // Hashes the branches that were edited since the last call, and returns the whole tree's digest.
 pub fn Forest.seal(edit self, root: Link) -> Digest {
+  proved require root == @root_of(@working)
+  claim @is_sealed() and result == @stored_digest(root, @height)
+  claim if is_standard() { result == @working.digest(@height, 0) }
+
   @blocks.hash_new_blocks()
   proof owned_blocks_are_kept(old @blocks, @blocks, @line(), @held, @held)
-  if @is_stale[root] { @seal_level([root], @height) }
+  prove is_hashed(@working, @blocks) by {
+    prove every address in 0..most_places {
+      @working.link(0, address) == hole or @blocks.is_hashed(@working.link(0, address))
+    } by {
+      mapped_block_is_owned(@blocks, @line(), @held, @earlier.size, address)
+    }
+
+    unfold is_hashed(@working, @blocks)
+  }
+
+  if @is_stale[root] {
+    prove is_due(@sealing(), @places, root, @height) by {
+      @sharing().has_images()
+      prove is_placed(@line()[@earlier.size], @places)
+      unfold is_placed(@working, @places)
+      unfold @sealing().is_sound()
+    }
+
+    @seal_level([root], @height)
+  }
+
+  proof {
+    unfold @sealing().is_sound()
+    unfold is_current(@working, @digests, @is_stale)
+  }
+
   @digest(root, @height)
 }
 
 pub fn Forest.digest(self, link: Link, level: Level) -> Digest {
+  claim result == @stored_digest(link, level)
+
   if level == 0 { return @blocks.digest(link) }
   if @is_stale[link] { panic("only a sealed tree has digests") }
   @digests[link]
+}
+
+pub spec fn Forest.stored_digest(self, link: Link, level: Int) -> Digest {
+  (if level == 0 { @blocks.digests.get(link) } else { @digests.get(link) }) else pool.hole_digest
 }
 
 // Says that a link's digest and children will be read soon.
@@ -341,6 +406,7 @@ pub fn Forest.discard(edit self, root: Link, previous: Link, next: Link, positio
     @earlier == old @earlier and @working == (old @earlier)[position - 1]
   }
 
+  spec sealing = @sealing()
   spec before = @sharing()
   proof before.has_neighbors(position)
   discard_branch(
@@ -359,14 +425,18 @@ pub fn Forest.discard(edit self, root: Link, previous: Link, next: Link, positio
     proof_only(if position < @earlier.size { @earlier.without(position) } else { @earlier })
   proof discarding_keeps_owners(before, old @blocks, @blocks, @held, position)
   prove @line() == line_without(before.line, position)
+  proof discarding_keeps_digests(sealing, @sealing(), position)
   proof discarding_is_sound(before, @sharing(), position)
 }
 
 // Tells proofs that the working tree is being kept, and is the base of any later edit.
 pub inline fn Forest.keep(edit self) {
+  proved require @is_sealed()
   claim @earlier == old @earlier + [@working]
 
   spec before = @sharing()
+  proof before.has_neighbors(@earlier.size)
+  proof keeping_keeps_digests(@sealing(), @branches)
   @earlier = proof_only(@earlier + [@working])
   proof keeping_keeps_owners(@blocks, before.line, @held)
   proof keeping_is_sound(before, @sharing())
@@ -425,31 +495,38 @@ fn Forest.own_branch(
   place: ProofOnly<Place>,
 ) -> Link {
   proved require place.level > 0 and @is_at(tree, place) and @hangs_from(parent, slot, place)
+  claim keeps_marks(old @is_stale, @is_stale)
   claim @working.at(place) == result and @is_open(place.level, place.index)
   claim @working == old @working or @working == (old @working).with_link(place, result)
 
   if tree.root != tree.base and tree.root != hole {
+    spec unmarked = @sealing()
     @is_stale[tree.root] = true
+    proof marking_keeps_digests(unmarked, @sealing(), @sharing(), place, tree.root)
     return tree.root
   }
 
   link = @copy_branch(tree.root, place)
   spec before = @sharing()
+  spec sealing = @sealing()
   prove link != tree.base by { unfold has_no_branch(@base(), link) }
   @is_stale[link] = true
   if parent != hole { @branches[parent][slot] = link }
   proof copying_keeps_owners(@blocks, @earlier, @working, @held, place, link)
   @working = proof_only(@working.with_link(place, link))
   proof linking_is_sound(before, @sharing(), place, link)
+  proof marking_keeps_digests(sealing, @sealing(), @sharing(), place, link)
   link
 }
 
 fn Forest.copy_branch(edit self, original: Link, place: ProofOnly<Place>) -> Link {
+  claim keeps_marks(old @is_stale, @is_stale)
   claim result != hole and is_unused(@earlier + [@working], result)
   claim every link in @free { link != result }
   claim @places.get(result) == place and @branches.get(result) == @branches.get(original)
 
   spec before = @sharing()
+  spec sealing = @sealing()
   proof before.has_images()
   if @free.pop() is some(link) {
     @branches[link] = @branches[original]
@@ -464,6 +541,7 @@ fn Forest.copy_branch(edit self, original: Link, place: ProofOnly<Place>) -> Lin
   @is_stale.push(true)
   @places = proof_only(@places + [place])
   proof copying_is_sound(before, @sharing(), link)
+  proof growing_keeps_digests(sealing, @sealing(), @sharing(), link)
   link
 }
 
@@ -498,6 +576,7 @@ fn Forest.place(
     == (old @working).with_link(place, block).with_bytes(address, @blocks.bytes_of(block))
 
   spec before = @sharing()
+  spec sealing = @sealing()
   if current.root != current.base { @blocks.release(current.root) }
 
   // A block that's back where the base has it is covered by the base's ownership.
@@ -508,6 +587,7 @@ fn Forest.place(
     proof_only(@working.with_link(place, block).with_bytes(address, @blocks.bytes_of(block)))
   @held = proof_only(if block == hole { @held } else { @held[1..] })
   proof linking_is_sound(before, @sharing(), place, block)
+  proof placing_keeps_digests(sealing, @sharing(), address, block, @blocks.bytes_of(block))
 }
 
 fn Forest.place_all(edit self, edit tree: WorkingTree, start: Address, mappings: [Mapping]) {
@@ -547,7 +627,7 @@ fn Forest.without_range(
 
   decreases level
   proved require @is_at(tree, place) and @hangs_from(parent, parent_slot, place)
-  claim @held == old @held
+  claim @held == old @held and keeps_marks(old @is_stale, @is_stale)
   claim @working.at(place) == result and is_same_above(old @working, @working, level)
 
   if tree.root == hole { return hole }
@@ -568,7 +648,7 @@ fn Forest.without_range(
     invariant @is_at(owned, place)
       and @is_open(level, index)
       and @hangs_from(parent, parent_slot, place)
-    invariant @held == old @held
+    invariant @held == old @held and keeps_marks(old @is_stale, @is_stale)
     invariant is_same_above(old @working, @working, level)
 
     child = @subtree(owned, slot, proof_only(Place { level: level - 1, index: 32 * index + slot }))
@@ -605,6 +685,7 @@ fn Forest.cut(
   claim @working == (old @working).cut_at(place)
 
   spec before = @sharing()
+  spec sealing = @sealing()
   proof before.has_neighbors(@earlier.size)
   discard_branch(
     @branches,
@@ -621,6 +702,7 @@ fn Forest.cut(
   proof cutting_keeps_owners(old @blocks, @blocks, @earlier, @working, @held, place)
   @working = proof_only(@working.cut_at(place))
   proof cutting_is_sound(before, @sharing(), place)
+  proof cutting_keeps_digests(sealing, @sharing(), place)
 }
 
 fn Forest.collect(
@@ -652,33 +734,107 @@ fn Forest.collect(
 fn Forest.seal_level(edit self, links: [Link], level: Level) {
   require level > 0
   decreases level
-
-  if level > 1 {
-    var below = List<Link>()
-    for index, link in links {
-      @branches.prefetch(links.get(index + 8) else hole)
-      for child in @branches[link] {
-        if @is_stale[child] { below.push(child) }
-      }
-    }
-
-    @seal_level(below, level - 1)
+  proved require level <= @height and is_hashed(@working, @blocks)
+  proved require every link in links { is_due(@sealing(), @places, link, level) }
+  claim every link in links { not is_marked(@is_stale, link) }
+  claim keeps_marks(@is_stale, old @is_stale)
+  claim every link: Link {
+    is_marked(@is_stale, link) == is_marked(old @is_stale, link)
+      or @places.get(link) is some(place) and place.level <= level
   }
 
+  if level > 1 {
+    @seal_level(@stale_children(links, proof_only(level)), level - 1)
+  }
+
+  digests = @fresh_digests(links, level)
+
+  spec before = @sealing()
+  proof @sharing().has_images()
+  prove is_placed(@line()[@earlier.size], @places)
+  for index, link in links {
+    invariant @digests.size == @branches.size and @is_stale.size == @branches.size
+    invariant seals_some(before, @sealing(), @places, level)
+    invariant every done in 0..index { not is_marked(@is_stale, links[done]) }
+
+    @digests[link] = digests[index]
+    @is_stale[link] = false
+  }
+
+  proof sealing_keeps_digests(before, @sealing(), @places, level)
+}
+
+inline fn Forest.stale_children(self, links: [Link], level: ProofOnly<Level>) -> List<Link> {
+  proved require 1 < level <= @height
+    and every link in links { is_due(@sealing(), @places, link, level) }
+  claim every child in result { is_due(@sealing(), @places, child, level - 1) }
+  claim every link in links { @has_listed(result, link, fanout) }
+
+  var below = List<Link>()
+  for index, link in links {
+    invariant every child in below { is_due(@sealing(), @places, child, level - 1) }
+    invariant every done in 0..index { @has_listed(below, links[done], fanout) }
+
+    @branches.prefetch(links.get(index + 8) else hole)
+    proof @stale_child_is_due(link, level)
+    for slot, child in @branches[link] {
+      invariant every other in below { is_due(@sealing(), @places, other, level - 1) }
+      invariant every done in 0..index { @has_listed(below, links[done], fanout) }
+      invariant @has_listed(below, link, slot)
+
+      if @is_stale[child] { below.push(child) }
+    }
+  }
+
+  below
+}
+
+// Whether a list has the stale children in a branch's first count slots.
+spec fn Forest.has_listed(self, list: [Link], link: Link, count: Int) -> Bool {
+  @branches.get(link) is some(children) and every slot in 0..min(count, fanout) {
+    not is_marked(@is_stale, children[slot]) or list.has(children[slot])
+  }
+}
+
+// Hashes branches whose children all have their digests.
+inline fn Forest.fresh_digests(self, links: [Link], level: Level) -> List<Digest> {
+  proved require 1 <= level <= @height and is_hashed(@working, @blocks)
+  proved require every link in links {
+    is_due(@sealing(), @places, link, level) and (level == 1 or @has_listed([], link, fanout))
+  }
+
+  claim result.size == links.size
+  claim every index, link in links { is_done(@sealing(), @places, link, result[index]) }
+
   var digests = List.filled(links.size, pool.hole_digest)
+  spec stored = if level == 1 { @blocks.digests } else { @digests }
   digests.parallel_chunks(lanes, (start, edit group) => {
+    invariant every done in 0..min(start, links.size) {
+      is_digest_of(digests[done], @stored_message(links[done], stored))
+    }
+
     child_digests = if level == 1 { @blocks.digests[..] } else { @digests[..] }
     @hash_branches(links[start..start + group.size], child_digests, edit group)
   })
 
-  for index, link in links {
-    @digests[link] = digests[index]
-    @is_stale[link] = false
+  prove every index, link in links { is_done(@sealing(), @places, link, digests[index]) } by {
+    @hash_is_fresh(link, level, digests[index])
   }
+
+  digests
+}
+
+spec fn Forest.stored_message(self, link: Link, child_digests: [Digest]) -> List<u8> {
+  stored_entries(@branches.get(link) else empty_branch, child_digests, fanout)
 }
 
 // A branch's digest is that of each child's slot and digest in turn, leaving out the holes.
 fn Forest.hash_branches(self, links: [Link], child_digests: [Digest], edit digests: [Digest]) {
+  claim digests.size == links.size
+  claim every index, link in links {
+    is_digest_of(digests[index], @stored_message(link, child_digests))
+  }
+
   for link in links { @branches.prefetch(link) }
   for link in links {
     for child in @branches[link] { child_digests.prefetch(child) }
@@ -686,8 +842,19 @@ fn Forest.hash_branches(self, links: [Link], child_digests: [Digest], edit diges
 
   var bytes = List.filled(links.size * fanout * entry_size, u8(0)), bounds = [0; lanes + 1]
   for index, link in links {
+    invariant index <= lanes and 0 <= bounds[index] <= index * fanout * entry_size
+    invariant every done in 0..index { 0 <= bounds[done] <= bounds[done + 1] <= bounds[index] }
+    invariant every done in 0..index {
+      bytes[bounds[done]..bounds[done + 1]] == @stored_message(links[done], child_digests)
+    }
+
     var end = bounds[index]
+    spec before = bytes
     for slot, child in @branches[link] {
+      invariant bounds[index] <= end <= bounds[index] + slot * entry_size
+      invariant bytes[..bounds[index]] == before[..bounds[index]]
+      invariant bytes[bounds[index]..end] == stored_entries(@branches[link], child_digests, slot)
+
       if child == hole { continue }
       bytes[end] = u8(slot)
       bytes[end + 1..end + entry_size].copy_from(child_digests[child])

@@ -32,6 +32,18 @@ pub type Volume {
       and kept.version.root == @forest.root_of(@forest.earlier[index + 1])
   }
 
+  // Each snapshot's digest is that of the bytes that its tree has now.
+  claim every index, generation in @generations {
+    @kept.get(generation) is some(kept)
+      and tree.is_named(
+        @forest.tree_at(index + 1),
+        @forest.height,
+        kept.version.snapshot,
+        @name,
+        @forest.geometry,
+      )
+  }
+
   // A snapshot never changes for as long as it's kept.
   claim every pub method {
     every snapshot: Snapshot {
@@ -117,6 +129,7 @@ pub fn Volume.take_snapshot(edit self) -> Snapshot {
   tree_digest = @forest.seal(@live.root)
   @last_generation += 1
   taken = Snapshot.of(@name, @forest.geometry, @last_generation, tree_digest)
+  prove tree.is_named(@forest.working, @forest.height, taken, @name, @forest.geometry)
   version = Version { snapshot: taken, root: @live.root }
   @newest_step = @step_to(version)
 

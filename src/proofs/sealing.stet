@@ -1,0 +1,583 @@
+// Why a digest that isn't marked as stale is that of the bytes that are below it now.
+part of tree
+
+spec data Sealing {
+  height: Int,
+  digests: List<Digest>,
+  is_stale: List<Bool>,
+  earlier: List<Image>,
+  working: Image,
+}
+
+spec fn Forest.sealing(self) -> Sealing {
+  Sealing {
+    height: @height,
+    digests: @digests,
+    is_stale: @is_stale,
+    earlier: @earlier,
+    working: @working,
+  }
+}
+
+spec fn Sealing.is_sound(self) -> Bool {
+  opaque
+
+  @digests.first() == pool.hole_digest
+    and not is_marked(@is_stale, hole)
+    and (every tree in @earlier {
+      is_unmarked(tree, @is_stale) and is_current(tree, @digests, @is_stale)
+    })
+    and is_current(@working, @digests, @is_stale)
+    and is_marked_upward(@working, @is_stale, @height)
+}
+
+spec fn is_marked(is_stale: [Bool], link: Link) -> Bool { is_stale.get(link) else false }
+
+spec fn is_unmarked(tree: Image, is_stale: [Bool]) -> Bool {
+  opaque
+
+  every level in 1..=12 {
+    every index in 0..most_places { not is_marked(is_stale, tree.link(level, index)) }
+  }
+}
+
+spec fn is_current(tree: Image, digests: [Digest], is_stale: [Bool]) -> Bool {
+  opaque
+
+  every level in 1..=12 {
+    every index in 0..most_places {
+      link = tree.link(level, index)
+      link == hole or is_marked(is_stale, link) or has_digest(tree, digests, level, index)
+    }
+  }
+}
+
+spec fn has_digest(tree: Image, digests: [Digest], level: Int, index: Int) -> Bool {
+  digests.get(tree.link(level, index)) is some(digest)
+    and is_digest_of(digest, tree.message(level, index))
+}
+
+// A stale branch's parent is stale too, so sealing finds it from the root.
+spec fn is_marked_upward(tree: Image, is_stale: [Bool], height: Int) -> Bool {
+  opaque
+
+  every level in 1..height {
+    every index in 0..most_places {
+      not is_marked(is_stale, tree.link(level, index))
+        or is_marked(is_stale, tree.link(level + 1, index / 32))
+    }
+  }
+}
+
+// ## Editing
+
+spec fn is_untouched(before: Sealing, after: Sealing, level: Int, index: Int) -> Bool {
+  link = after.working.link(level, index)
+  link == before.working.link(level, index)
+    and if level == 0 {
+      after.working.block(index) == before.working.block(index)
+    } else {
+      is_marked(after.is_stale, link) == is_marked(before.is_stale, link)
+    }
+}
+
+// Whether each branch that changed is marked, and so is the parent of anything that did.
+spec fn marks_its_changes(before: Sealing, after: Sealing) -> Bool {
+  every level in 0..=12 {
+    every index in 0..most_places {
+      is_untouched(before, after, level, index) or is_noted(after, level, index)
+    }
+  }
+}
+
+spec fn is_noted(after: Sealing, level: Int, index: Int) -> Bool {
+  (link, parent) = (after.working.link(level, index), after.working.link(level + 1, index / 32))
+  (level == 0 or link == hole or is_marked(after.is_stale, link))
+    and (level >= after.height
+      or is_marked(after.is_stale, parent)
+      or (link == hole and parent == hole))
+}
+
+// Nothing has changed below a branch that isn't marked.
+proof fn unmarked_is_unchanged(
+  before: Sealing,
+  after: Sealing,
+  level: Int,
+  index: Int,
+  count: Int,
+) {
+  spec link = after.working.link(level, index)
+
+  require marks_its_changes(before, after),
+    is_marked_upward(after.working, after.is_stale, after.height)
+  require 1 <= level <= after.height <= 12,
+    index >= 0,
+    0 <= count <= 32,
+    link != hole,
+    not is_marked(after.is_stale, link)
+  decreases (level, count)
+
+  claim after.working.entries(level - 1, 32 * index, count)
+    == before.working.entries(level - 1, 32 * index, count)
+
+  after.working.one_more_entry(level - 1, 32 * index, max(count, 1))
+  before.working.one_more_entry(level - 1, 32 * index, max(count, 1))
+  if count == 0 { return }
+  unmarked_is_unchanged(before, after, level, index, count - 1)
+  child = 32 * index + count - 1
+  if child >= most_places { return }
+  prove child / 32 == index and is_untouched(before, after, level - 1, child)
+  if level > 1 and after.working.link(level - 1, child) != hole {
+    unfold is_marked_upward(after.working, after.is_stale, after.height)
+    unmarked_is_unchanged(before, after, level - 1, child, 32)
+  }
+}
+
+proof fn editing_keeps_digests(before: Sealing, after: Sealing, sharing: Sharing, fresh: Link) {
+  require before.is_sound(), after.height == before.height, after.earlier == before.earlier
+  require sharing.is_sound(), sharing.height == after.height, sharing.line.last() == after.working
+  require before.digests.is_prefix_of(after.digests), marks_its_changes(before, after)
+  require every link: Link {
+    (link == fresh and link != hole)
+      or is_marked(after.is_stale, link) == is_marked(before.is_stale, link)
+  }
+
+  require fresh == hole or is_unused(before.earlier, fresh)
+  claim after.is_sound()
+
+  (was, now, height) = (before.working, after.working, after.height)
+  unfold before.is_sound()
+  sharing.has_images()
+  prove height <= 12 by { unfold sharing.is_sound() }
+  prove is_image_of(now, sharing.branches, height)
+  prove every level in 1..height {
+    every index in 0..most_places {
+      not is_marked(after.is_stale, now.link(level, index))
+        or is_marked(after.is_stale, now.link(level + 1, index / 32))
+    }
+  } by {
+    unfold is_marked_upward(was, before.is_stale, height)
+    prove is_linked(now, sharing.branches, level, index) by {
+      unfold is_image_of(now, sharing.branches, height)
+    }
+
+    prove is_untouched(before, after, level, index) or is_noted(after, level, index)
+    prove is_untouched(before, after, level + 1, index / 32)
+      or is_noted(after, level + 1, index / 32)
+  }
+
+  prove is_marked_upward(now, after.is_stale, height) by {
+    unfold is_marked_upward(now, after.is_stale, height)
+  }
+
+  prove every level in 1..=12 {
+    every index in 0..most_places {
+      now.link(level, index) == hole
+        or is_marked(after.is_stale, now.link(level, index))
+        or has_digest(now, after.digests, level, index)
+    }
+  } by {
+    prove level <= height by { unfold is_image_of(now, sharing.branches, height) }
+    prove is_untouched(before, after, level, index)
+    prove has_digest(was, before.digests, level, index) by {
+      unfold is_current(was, before.digests, before.is_stale)
+    }
+
+    unmarked_is_unchanged(before, after, level, index, 32)
+  }
+
+  prove is_current(now, after.digests, after.is_stale) by {
+    unfold is_current(now, after.digests, after.is_stale)
+  }
+
+  prove every tree in after.earlier {
+    is_unmarked(tree, after.is_stale) and is_current(tree, after.digests, after.is_stale)
+  } by {
+    other_digests_are_harmless(tree, before, after)
+  }
+
+  unfold after.is_sound()
+}
+
+proof fn other_digests_are_harmless(tree: Image, before: Sealing, after: Sealing) {
+  require is_unmarked(tree, before.is_stale), is_current(tree, before.digests, before.is_stale)
+  require every link: Link {
+    is_marked(before.is_stale, link)
+      or has_no_branch(tree, link)
+      or (not is_marked(after.is_stale, link)
+        and (link >= before.digests.size or after.digests.get(link) == before.digests.get(link)))
+  }
+
+  claim is_unmarked(tree, after.is_stale) and is_current(tree, after.digests, after.is_stale)
+
+  unfold is_unmarked(tree, before.is_stale)
+  unfold is_current(tree, before.digests, before.is_stale)
+  prove every level in 1..=12 {
+    every index in 0..most_places { not has_no_branch(tree, tree.link(level, index)) }
+  } by {
+    unfold has_no_branch(tree, tree.link(level, index))
+  }
+
+  prove is_unmarked(tree, after.is_stale) by { unfold is_unmarked(tree, after.is_stale) }
+  unfold is_current(tree, after.digests, after.is_stale)
+}
+
+// Whether a place is the root's, or its parent is marked.
+spec fn Sealing.is_under_mark(self, place: Place) -> Bool {
+  place.is_valid()
+    and (place.level >= @height
+      or is_marked(@is_stale, @working.link(place.level + 1, place.index / 32)))
+}
+
+proof fn marking_keeps_digests(
+  before: Sealing,
+  after: Sealing,
+  sharing: Sharing,
+  place: Place,
+  link: Link,
+) {
+  require before.is_sound(),
+    before.is_under_mark(place),
+    place.level > 0,
+    link != hole,
+    link < before.is_stale.size
+  require after == Sealing {
+    ..before,
+    is_stale: before.is_stale.with_item_at(link, true),
+    working: after.working,
+  }
+
+  require after.working.at(place) == link,
+    after.working == before.working or after.working == before.working.with_link(place, link)
+  require sharing.is_sound(),
+    sharing.height == after.height,
+    sharing.line == after.earlier + [after.working]
+  require after.earlier.last() is some(base) and base.at(place) != link
+  claim after.is_sound()
+
+  sharing.has_images()
+  sharing.own_branch_is_alone(after.earlier.size, place.level, place.index)
+  prove is_placed(after.working, sharing.places)
+  prove every level in 0..=12 {
+    every index in 0..most_places {
+      is_untouched(before, after, level, index) or is_noted(after, level, index)
+    }
+  } by {
+    unfold is_placed(after.working, sharing.places)
+  }
+
+  prove every position, tree in before.earlier {
+    tree == sharing.line[position] and has_no_branch(tree, link)
+  }
+
+  editing_keeps_digests(before, after, sharing, link)
+}
+
+proof fn growing_keeps_digests(before: Sealing, after: Sealing, sharing: Sharing, link: Link) {
+  require before.is_sound(), link == before.is_stale.size, link != hole
+  require after == Sealing {
+    ..before,
+    is_stale: before.is_stale + [true],
+    digests: before.digests + [pool.hole_digest],
+  }
+
+  require sharing.is_sound(),
+    sharing.height == after.height,
+    sharing.line == after.earlier + [after.working],
+    is_unused(sharing.line, link)
+  claim after.is_sound()
+
+  prove has_no_branch(sharing.line[after.earlier.size], link)
+
+  unfold has_no_branch(after.working, link)
+  prove every level in 0..=12 {
+    every index in 0..most_places { is_untouched(before, after, level, index) }
+  }
+
+  prove every position, tree in before.earlier {
+    tree == sharing.line[position] and has_no_branch(tree, link)
+  }
+
+  editing_keeps_digests(before, after, sharing, link)
+}
+
+proof fn placing_keeps_digests(
+  before: Sealing,
+  sharing: Sharing,
+  address: Address,
+  block: Link,
+  bytes: [u8],
+) {
+  spec place = Place { level: 0, index: address }
+  spec after = Sealing {
+    ..before,
+    working: before.working.with_link(place, block).with_bytes(address, bytes),
+  }
+
+  require before.is_sound(), before.is_under_mark(place)
+  require sharing.is_sound(), sharing.height == after.height, sharing.line.last() == after.working
+
+  claim after.is_sound()
+
+  prove every level in 0..=12 {
+    every index in 0..most_places {
+      is_untouched(before, after, level, index) or is_noted(after, level, index)
+    }
+  }
+
+  editing_keeps_digests(before, after, sharing, hole)
+}
+
+proof fn cutting_keeps_digests(before: Sealing, sharing: Sharing, place: Place) {
+  spec after = Sealing { ..before, working: before.working.cut_at(place) }
+
+  require before.is_sound(), before.is_under_mark(place)
+  require sharing.is_sound(), sharing.height == after.height, sharing.line.last() == after.working
+
+  claim after.is_sound()
+
+  prove every level in 0..=12 {
+    every index in 0..most_places {
+      is_untouched(before, after, level, index) or is_noted(after, level, index)
+    }
+  } by {
+    prove image.is_under(level, index, place)
+    prove level == place.level or image.is_under(level + 1, index / 32, place)
+  }
+
+  editing_keeps_digests(before, after, sharing, hole)
+}
+
+// ## Sealing
+
+// What's hashed for the first count slots of a branch, going by its children's stored digests.
+spec fn stored_entries(children: Branch, digests: [Digest], count: Int) -> List<u8> {
+  claim result.size <= entry_size * max(count, 0)
+
+  if not (0 < count <= fanout) { return [] }
+  if children[count - 1] == hole { return stored_entries(children, digests, count - 1) }
+  stored_entries(children, digests, count - 1)
+    + [u8(count - 1)]
+    + (digests.get(children[count - 1]) else pool.hole_digest)
+}
+
+proof fn stored_entries_are_fresh(
+  tree: Image,
+  children: Branch,
+  digests: [Digest],
+  level: Int,
+  start: Int,
+  count: Int,
+) {
+  require is_standard(), level >= 0, 0 <= count <= fanout
+  require every slot in 0..fanout {
+    children[slot] == tree.link(level, start + slot)
+      and (children[slot] == hole or has_digest(tree, digests, level, start + slot))
+  }
+
+  claim stored_entries(children, digests, count) == tree.entries(level, start, count)
+
+  tree.one_more_entry(level, start, max(count, 1))
+  if count > 0 {
+    stored_entries_are_fresh(tree, children, digests, level, start, count - 1)
+    prove children[count - 1] == tree.link(level, start + count - 1)
+  }
+}
+
+// Whether a link is a stale branch of the working tree, at this level.
+spec fn is_due(sealing: Sealing, places: [Place], link: Link, level: Int) -> Bool {
+  is_marked(sealing.is_stale, link)
+    and places.get(link) is some(place)
+    and place.level == level
+    and place.is_valid()
+    and sealing.working.at(place) == link
+}
+
+// Whether its children aren't stale, and this is its digest.
+spec fn is_done(sealing: Sealing, places: [Place], link: Link, digest: Digest) -> Bool {
+  places.get(link) is some(place)
+    and is_digest_of(digest, sealing.working.message(place.level, place.index))
+    and (place.level == 1 or every child in 32 * place.index..32 * place.index + 32 {
+      not is_marked(sealing.is_stale, sealing.working.link(place.level - 1, child))
+    })
+}
+
+proof fn Forest.stale_child_is_due(self, link: Link, level: Level) {
+  require 1 < level <= @height, is_due(@sealing(), @places, link, level)
+  claim link < @branches.size
+  claim every child in @branches[link] {
+    not is_marked(@is_stale, child) or is_due(@sealing(), @places, child, level - 1)
+  }
+
+  index = @places[link].index
+  @sharing().has_images()
+  prove @working == @line()[@earlier.size] and is_placed(@working, @places)
+  children_are_linked(@working, @branches, @height, level, index)
+  prove not is_marked(@is_stale, hole) by { unfold @sealing().is_sound() }
+  prove every slot, child in @branches[link] {
+    not is_marked(@is_stale, child) or is_due(@sealing(), @places, child, level - 1)
+  } by {
+    prove child == @working.link(level - 1, 32 * index + slot)
+    unfold is_placed(@working, @places)
+  }
+}
+
+proof fn Forest.hash_is_fresh(self, link: Link, level: Level, digest: Digest) {
+  spec child_digests = if level == 1 { @blocks.digests } else { @digests }
+
+  require 1 <= level <= @height, is_due(@sealing(), @places, link, level), link < @branches.size
+  require is_hashed(@working, @blocks),
+    level == 1 or every child in @branches[link] { not is_marked(@is_stale, child) }
+  require is_digest_of(digest, stored_entries(@branches[link], child_digests, fanout))
+
+  claim is_done(@sealing(), @places, link, digest)
+
+  (index, children) = (@places[link].index, @branches[link])
+  @sharing().has_images()
+  prove @working == @line()[@earlier.size]
+  children_are_linked(@working, @branches, @height, level, index)
+  prove every slot in 0..fanout {
+    children[slot] == @working.link(level - 1, 32 * index + slot)
+  }
+
+  prove every slot in 0..fanout {
+    children[slot] == hole or has_digest(@working, child_digests, level - 1, 32 * index + slot)
+  } by {
+    if level == 1 {
+      unfold is_hashed(@working, @blocks)
+      mapped_block_is_owned(@blocks, @line(), @held, @earlier.size, 32 * index + slot)
+    } else {
+      unfold @sealing().is_sound()
+      unfold is_current(@working, @digests, @is_stale)
+    }
+  }
+
+  if is_standard() {
+    stored_entries_are_fresh(@working, children, child_digests, level - 1, 32 * index, fanout)
+  }
+}
+
+// Whether all that's changed is that some branches of one level were given their digests.
+spec fn seals_some(before: Sealing, after: Sealing, places: [Place], level: Int) -> Bool {
+  after == Sealing { ..before, digests: after.digests, is_stale: after.is_stale }
+    and after.digests.size == before.digests.size
+    and every link: Link {
+      (is_marked(after.is_stale, link) == is_marked(before.is_stale, link)
+          and after.digests.get(link) == before.digests.get(link))
+        or (is_due(before, places, link, level)
+          and not is_marked(after.is_stale, link)
+          and after.digests.get(link) is some(digest)
+          and is_done(before, places, link, digest))
+    }
+}
+
+proof fn sealing_keeps_digests(before: Sealing, after: Sealing, places: [Place], level: Int) {
+  require before.is_sound(),
+    seals_some(before, after, places, level),
+    is_placed(before.working, places),
+    before.height <= 12
+  claim after.is_sound()
+
+  tree = before.working
+  unfold before.is_sound()
+  unfold is_placed(tree, places)
+  prove is_current(tree, after.digests, after.is_stale) by {
+    unfold is_current(tree, before.digests, before.is_stale)
+    unfold is_current(tree, after.digests, after.is_stale)
+  }
+
+  prove every at in 1..before.height {
+    every index in 0..most_places {
+      not is_marked(after.is_stale, tree.link(at, index))
+        or is_marked(after.is_stale, tree.link(at + 1, index / 32))
+    }
+  } by {
+    unfold is_marked_upward(tree, before.is_stale, before.height)
+    parent = tree.link(at + 1, index / 32)
+    prove is_marked(before.is_stale, tree.link(at, index)) and is_marked(before.is_stale, parent)
+    prove is_done(before, places, parent, after.digests[parent])
+  }
+
+  prove is_marked_upward(tree, after.is_stale, after.height) by {
+    unfold is_marked_upward(tree, after.is_stale, after.height)
+  }
+
+  prove every kept in after.earlier {
+    is_unmarked(kept, after.is_stale) and is_current(kept, after.digests, after.is_stale)
+  } by {
+    other_digests_are_harmless(kept, before, after)
+  }
+
+  unfold after.is_sound()
+}
+
+// ## Keeping and discarding
+
+proof fn marks_reach_the_root(tree: Image, is_stale: [Bool], height: Int, level: Int, index: Int) {
+  require is_marked_upward(tree, is_stale, height), 1 <= level <= height, 0 <= index < most_places
+  require is_marked(is_stale, tree.link(level, index))
+  decreases height - level
+  claim is_marked(is_stale, tree.link(height, ancestor(level, index, height)))
+
+  unfold is_marked_upward(tree, is_stale, height)
+  if level < height {
+    marks_reach_the_root(tree, is_stale, height, level + 1, index / 32)
+  }
+}
+
+proof fn keeping_keeps_digests(before: Sealing, branches: [Branch]) {
+  spec after = Sealing { ..before, earlier: before.earlier + [before.working] }
+
+  require before.is_sound(),
+    is_image_of(before.working, branches, before.height),
+    1 <= before.height <= 12
+  require not is_marked(before.is_stale, before.working.link(before.height, 0))
+
+  claim after.is_sound()
+
+  tree = before.working
+  unfold before.is_sound()
+  prove every level in 1..=12 {
+    every index in 0..most_places { not is_marked(before.is_stale, tree.link(level, index)) }
+  } by {
+    unfold is_image_of(tree, branches, before.height)
+    marks_reach_the_root(tree, before.is_stale, before.height, level, index)
+  }
+
+  unfold is_unmarked(tree, before.is_stale)
+  unfold after.is_sound()
+}
+
+proof fn discarding_keeps_digests(before: Sealing, after: Sealing, position: Int) {
+  require before.is_sound(), 0 < position <= before.earlier.size, before.height <= 12
+  require after
+    == if position < before.earlier.size {
+      Sealing { ..before, earlier: before.earlier.without(position) }
+    } else {
+      Sealing { ..before, working: before.earlier[position - 1] }
+    }
+
+  claim after.is_sound()
+
+  unfold before.is_sound()
+  if position == before.earlier.size {
+    prove is_unmarked(after.working, after.is_stale)
+    unfold is_unmarked(after.working, after.is_stale)
+    unfold is_marked_upward(after.working, after.is_stale, after.height)
+  }
+
+  unfold after.is_sound()
+}
+
+proof fn Sealing.starts_sound(self) {
+  require @digests == [pool.hole_digest],
+    @is_stale == [false],
+    @earlier == [image.blank()],
+    @working == image.blank()
+  claim @is_sound()
+
+  unfold is_unmarked(@working, @is_stale)
+  unfold is_current(@working, @digests, @is_stale)
+  unfold is_marked_upward(@working, @is_stale, @height)
+  unfold @is_sound()
+}
