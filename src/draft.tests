@@ -9,7 +9,7 @@ fn forest_with_base() -> (Forest, Link) {
 
 fn text_of(forest: Forest, root: Link) -> Text {
   var buffer = [u8(0); 12]
-  forest.read(root, 0, edit buffer)
+  forest.read(root, 0, edit buffer, position: proof_only(0))
   buffer.replace([0], ".").utf8_lossy()
 }
 

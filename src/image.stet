@@ -73,6 +73,21 @@ pub spec fn Image.cut_at(self, place: Place) -> Image {
   Image { ..self, links }
 }
 
+// What reading count blocks of this size gives.
+pub spec fn Image.bytes(self, start: Int, count: Int, size: Size) -> List<u8> {
+  decreases count
+
+  if count <= 0 {
+    []
+  } else {
+    @bytes(start, count - 1, size) + @bytes_at(start + count - 1, size)
+  }
+}
+
+pub spec fn Image.bytes_at(self, address: Int, size: Size) -> List<u8> {
+  if @link(0, address) == hole { repeated_byte(0, size) } else { @block(address) }
+}
+
 // The digest of what's at a place, worked out afresh from the blocks' bytes.
 pub spec fn Image.digest(self, level: Int, index: Int) -> List<u8> {
   if @link(level, index) == hole {

@@ -65,7 +65,12 @@ pub fn Receiver.blocks_in_use(self) -> Int { @forest.blocks.blocks_in_use() }
 
 // Fills a buffer of whole blocks from the exposed snapshot, beginning at block number start.
 pub fn Receiver.read(self, start: Int, edit buffer: [u8]) fails RangeError {
-  @forest.read(@root, start, edit buffer)
+  spec size = @geometry().block_size
+
+  claim succeeds == (@geometry().blocks_covered(start, buffer.size) succeeds)
+  claim if succeeds { buffer == @image().bytes(start, buffer.size / size, size) }
+
+  @forest.read(@root, start, edit buffer, proof_only(1))
 }
 
 pub fn Receiver.report(self) -> Report {

@@ -46,7 +46,7 @@ test "zeros leave no empty branch behind, even at the end of the largest volume"
   last = (1 << 60) - 1
   forest.write(edit tree, last, "z")
   var buffer = [u8(9); 2]
-  forest.read(tree.root, last - 1, edit buffer)
+  forest.read(tree.root, last - 1, edit buffer, position: proof_only(0))
   expect buffer == [0, 'z'] and forest.branches_in_use() == 12
 
   forest.write(edit tree, last, [0])
@@ -69,7 +69,7 @@ test "a move may overlap its source in either direction" {
 
   forest.move(edit tree, 29, to, 4)
   var buffer = [u8(9); 6]
-  forest.read(tree.root, 28, edit buffer)
+  forest.read(tree.root, 28, edit buffer, position: proof_only(0))
   expect buffer.replace([0], ".") == expected.bytes
   expect forest.block_at(tree.root, to) == first_block and forest.blocks.blocks_in_use() == 3
 }

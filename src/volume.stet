@@ -113,13 +113,20 @@ pub fn Volume.move(edit self, from: Int, to: Int, count: Int) fails RangeError {
 
 // Fills a buffer of whole blocks with the volume's current bytes.
 pub fn Volume.read(self, start: Int, edit buffer: [u8]) fails RangeError {
-  @forest.read(@live.root, start, edit buffer)
+  @forest.read(@live.root, start, edit buffer, proof_only(@generations.size + 1))
 }
 
 // Fills a buffer of whole blocks with the bytes that the volume had at a snapshot.
 pub fn Volume.read_snapshot(self, snapshot: Snapshot, start: Int, edit buffer: [u8])
     fails RangeError | UnknownSnapshot {
-  @forest.read(@root_of(snapshot), start, edit buffer)
+  spec size = @geometry().block_size
+
+  claim succeeds == (@has(snapshot) and @geometry().blocks_covered(start, buffer.size) succeeds)
+  claim if succeeds {
+    buffer == @image_of(snapshot).bytes(start, buffer.size / size, size)
+  }
+
+  @forest.read(@root_of(snapshot), start, edit buffer, proof_only(@position_of(snapshot)))
 }
 
 // Keeps the volume's current bytes until the snapshot is dropped. This copies no blocks.
@@ -227,6 +234,9 @@ internal fn Volume.kept_root(self, snapshot: Snapshot) -> Link? {
 }
 
 fn Volume.root_of(self, snapshot: Snapshot) -> Link fails UnknownSnapshot {
+  claim succeeds == @has(snapshot)
+  claim if succeeds { result == @forest.root_of(@image_of(snapshot)) }
+
   if @kept_root(snapshot) is some(root) { return root }
   if snapshot != @blank_snapshot() { fail UnknownSnapshot { generation: snapshot.generation } }
   hole
@@ -246,8 +256,19 @@ fn Volume.step_to(self, target: Version) -> Step? {
 
 // The image of a snapshot that's kept, or of the blank one.
 internal spec fn Volume.image_of(self, snapshot: Snapshot) -> Image {
-  index = @generations.find(snapshot.generation) else return image.blank()
-  @forest.tree_at(index + 1)
+  @forest.tree_at(@position_of(snapshot))
+}
+
+internal spec fn Volume.has(self, snapshot: Snapshot) -> Bool {
+  @kept_root(snapshot) is not none
+    or (snapshot.generation == 0 and snapshot.is_of(@name, @geometry(), repeated_byte(0, 32)))
+}
+
+// Where a snapshot's tree is in the forest's line.
+spec fn Volume.position_of(self, snapshot: Snapshot) -> Int {
+  claim 0 <= result <= @generations.size
+
+  (@generations.find(snapshot.generation) else -1) + 1
 }
 
 spec fn is_increasing(generations: [Size]) -> Bool {
