@@ -119,7 +119,7 @@ spec fn is_only_moved(changes: [Change], address: Int) -> Bool {
 }
 
 // A difference, with digests in place of physical addresses. A hole has none.
-pub spec data Edit { address: Address, before: Digest?, after: Digest? }
+pub spec data Edit { address: Address, before: List<u8>?, after: List<u8>? }
 
 pub spec fn edits_of(blocks: Pool, differences: [Difference]) -> List<Edit> {
   differences.map(each => Edit {
@@ -129,7 +129,7 @@ pub spec fn edits_of(blocks: Pool, differences: [Difference]) -> List<Edit> {
   })
 }
 
-pub spec fn digest_of(blocks: Pool, block: u32) -> Digest? {
+pub spec fn digest_of(blocks: Pool, block: u32) -> List<u8>? {
   if block == zero_block { none } else { some(blocks.digests.get(block) else pool.hole_digest) }
 }
 

@@ -7,6 +7,10 @@ fn sealed_copy(edit forest: Forest, edit tree: WorkingTree) -> Link {
   tree.root
 }
 
+fn compare(forest: Forest, before: Link, after: Link) -> Diff {
+  diff(forest, before, after, proof_only(Positions { before: 1, after: 2 }))
+}
+
 fn Diff.addresses(self) -> List<Int> { @differences.map(difference => Int(difference.address)) }
 
 test "one changed block costs one path, however full the volume is" {
@@ -16,9 +20,9 @@ test "one changed block costs one path, however full the volume is" {
   forest.write(edit tree, 777, "b")
   after = sealed_copy(edit forest, edit tree)
 
-  found = diff(forest, before, after)
+  found = compare(forest, before, after)
   expect found.addresses() == [777] and found.branches_opened == 3
-  expect diff(forest, after, after) == Diff {}
+  expect compare(forest, after, after) == Diff {}
 }
 
 test "an edit that was undone costs nothing" {
@@ -28,7 +32,7 @@ test "an edit that was undone costs nothing" {
   forest.write(edit tree, 5, "b")
   forest.write(edit tree, 5, "a")
   after = sealed_copy(edit forest, edit tree)
-  expect before != after and diff(forest, before, after) == Diff {}
+  expect before != after and compare(forest, before, after) == Diff {}
 }
 
 test "a write and a hole are found at the two ends of the largest volume" {
@@ -39,7 +43,7 @@ test "a write and a hole are found at the two ends of the largest volume" {
   forest.move(edit tree, 0, last, 1)
   after = sealed_copy(edit forest, edit tree)
 
-  found = diff(forest, before, after)
+  found = compare(forest, before, after)
   block = forest.block_at(before, 0)
   expect found.branches_opened == 1 + 2 * 11
   expect found.differences == [

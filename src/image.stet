@@ -241,3 +241,14 @@ pub proof fn Image.one_more_entry(self, level: Int, start: Int, count: Int) {
   unfold @entries(level, start, 0)
   unfold @entries(level, start, count)
 }
+
+pub proof fn origin_is_product(level: Int, index: Int) {
+  require 0 <= level <= 12
+  decreases level
+  claim origin_of(level, index) == index * (1 << (5 * level))
+
+  if level > 0 {
+    origin_is_product(level - 1, 32 * index)
+    cases level
+  }
+}

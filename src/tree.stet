@@ -189,7 +189,15 @@ pub fn Forest.new(geometry: Geometry) -> Forest {
 
 pub fn Forest.branches_in_use(self) -> Int { @branches.size - 1 - @free.size }
 
-pub fn Forest.children(self, branch: Link) -> read Branch { @branches[branch] }
+pub fn Forest.children(self, branch: Link) -> read Branch {
+  claim result == @children_of(branch)
+
+  @branches[branch]
+}
+
+pub spec fn Forest.children_of(self, branch: Link) -> Branch {
+  @branches.get(branch) else empty_branch
+}
 
 pub fn Forest.block_at(self, root: Link, address: Address) -> PhysicalAddress {
   require address < @geometry.block_count

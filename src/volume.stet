@@ -1,7 +1,9 @@
 // The sending side's volume: one tree that takes writes, and the snapshots that were taken of it.
 import ./changes { Change }
-import ./diff
+import ./comparison
+import ./diff { Positions, Walk }
 import ./geometry { Address, Geometry, RangeError }
+import ./hashing { is_standard }
 import ./image { Image }
 import ./snapshot { Snapshot }
 import ./tree { Forest, Link, WorkingTree, hole }
@@ -42,6 +44,11 @@ pub type Volume {
         @name,
         @forest.geometry,
       )
+  }
+
+  // The comparison that's kept is the one that a fresh walk would give.
+  claim if @newest_step is some(step) and @has(step.base) and @has(step.target) {
+    step.comparison.is_of(@walk(step.base, step.target))
   }
 
   // A snapshot never changes for as long as it's kept.
@@ -138,7 +145,7 @@ pub fn Volume.take_snapshot(edit self) -> Snapshot {
   taken = Snapshot.of(@name, @forest.geometry, @last_generation, tree_digest)
   prove tree.is_named(@forest.working, @forest.height, taken, @name, @forest.geometry)
   version = Version { snapshot: taken, root: @live.root }
-  @newest_step = @step_to(version)
+  @newest_step = none
 
   @kept[taken.generation] = Kept { version, previous: @newest }
   if @newest is some(generation) { @kept[generation].next = taken.generation }
@@ -146,6 +153,8 @@ pub fn Volume.take_snapshot(edit self) -> Snapshot {
   @live.base = @live.root
   @forest.keep()
   @generations = proof_only(@generations + [taken.generation])
+
+  @newest_step = @step_to(version)
   taken
 }
 
@@ -167,6 +176,20 @@ pub fn Volume.drop_snapshot(edit self, snapshot: Snapshot) fails UnknownSnapshot
   @forest.discard(root, previous_root, next_root, proof_only(index + 1))
   unchain(edit @kept, snapshot.generation, @generations, proof_only(index))
   @generations = proof_only(@generations.without(index))
+  prove every at, generation in @generations {
+    was = if at < index { at } else { at + 1 }
+    generation == (old @generations)[was]
+      and @kept.get(generation)?.version == (old @kept).get(generation)?.version
+      and @forest.tree_at(at + 1) == (old @forest).tree_at(was + 1)
+  }
+
+  prove every generation: Size {
+    generation == snapshot.generation
+      or @forest.tree_at(position_in(@generations, generation))
+        == (old @forest).tree_at(position_in(old @generations, generation))
+  } by {
+    others_close_up(old @generations, index, generation)
+  }
 }
 
 // Removes the snapshot at this index in the generations, and joins its two neighbors.
@@ -205,6 +228,9 @@ pub fn Volume.blank_snapshot(self) -> Snapshot { Snapshot.blank(@name, @forest.g
 
 // Finds the writes, holes and moves that turn one snapshot into another.
 pub fn Volume.compare(self, base: Snapshot, target: Snapshot) -> Comparison fails UnknownSnapshot {
+  claim succeeds == (@has(base) and @has(target))
+  claim if succeeds { result.is_of(@walk(base, target)) }
+
   before = Version { snapshot: base, root: @root_of(base) }
   after = Version { snapshot: target, root: @root_of(target) }
   if @newest_step is some(step) and step.base == base and step.target == target {
@@ -215,7 +241,17 @@ pub fn Volume.compare(self, base: Snapshot, target: Snapshot) -> Comparison fail
 }
 
 fn Volume.compare_versions(self, base: Version, target: Version) -> Comparison {
-  found = diff.diff(@forest, base.root, target.root)
+  spec positions = Positions {
+    before: @position_of(base.snapshot),
+    after: @position_of(target.snapshot),
+  }
+
+  proved require base.root == @forest.root_of(@image_of(base.snapshot))
+  proved require target.root == @forest.root_of(@image_of(target.snapshot))
+  claim result.is_of(@walk(base.snapshot, target.snapshot))
+
+  found = diff.diff(@forest, base.root, target.root, proof_only(positions))
+  proof comparison.stored_edits_are_fresh(@forest, positions, found.differences)
   seed = base.snapshot.digest.load_le64(0) +% target.snapshot.digest.load_le64(8)
   Comparison {
     changes: changes.from_differences(@forest.blocks, found.differences, seed),
@@ -245,6 +281,9 @@ fn Volume.root_of(self, snapshot: Snapshot) -> Link fails UnknownSnapshot {
 // Returns none if the last snapshot was dropped, since comparing with an earlier one could take far
 // more work than the edits that were made since.
 fn Volume.step_to(self, target: Version) -> Step? {
+  proved require target.root == @forest.root_of(@image_of(target.snapshot))
+  claim if result is some(step) { step.comparison.is_of(@walk(step.base, step.target)) }
+
   base = if target.snapshot.generation == 1 {
     Version { snapshot: @blank_snapshot(), root: hole }
   } else {
@@ -264,11 +303,37 @@ internal spec fn Volume.has(self, snapshot: Snapshot) -> Bool {
     or (snapshot.generation == 0 and snapshot.is_of(@name, @geometry(), repeated_byte(0, 32)))
 }
 
+internal spec fn Volume.walk(self, base: Snapshot, target: Snapshot) -> Walk {
+  Walk { before: @image_of(base), after: @image_of(target), height: @forest.height }
+}
+
+// This allows only one comparison for any two images.
+spec fn Comparison.is_of(self, walk: Walk) -> Bool {
+  not is_standard()
+    or (@changes == comparison.plain_changes(walk) and @branches_opened == walk.opened_above(0))
+}
+
 // Where a snapshot's tree is in the forest's line.
 spec fn Volume.position_of(self, snapshot: Snapshot) -> Int {
-  claim 0 <= result <= @generations.size
+  position_in(@generations, snapshot.generation)
+}
 
-  (@generations.find(snapshot.generation) else -1) + 1
+spec fn position_in(generations: [Size], generation: Size) -> Int {
+  claim 0 <= result <= generations.size
+
+  (generations.find(generation) else -1) + 1
+}
+
+proof fn others_close_up(generations: [Size], index: Int, generation: Size) {
+  spec position = position_in(generations, generation)
+
+  require 0 <= index < generations.size,
+    generations[index] != generation,
+    is_increasing(generations)
+
+  claim position != index + 1
+  claim position_in(generations.without(index), generation)
+    == if position <= index { position } else { position - 1 }
 }
 
 spec fn is_increasing(generations: [Size]) -> Bool {

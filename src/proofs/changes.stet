@@ -37,20 +37,20 @@ spec fn action_for(edits: [Edit], index: Int) -> Action {
 }
 
 // The first place that a block left, or else where it first arrived in the first count edits.
-spec fn reference(edits: [Edit], digest: Digest, count: Int) -> Action? {
+spec fn reference(edits: [Edit], digest: [u8], count: Int) -> Action? {
   if not (0 < count <= edits.size) { return departure(edits, digest, edits.size) }
   if reference(edits, digest, count - 1) is some(earlier) { return earlier }
   if edits[count - 1].after == digest { :repeat(edits[count - 1].address) } else { none }
 }
 
 // The first place that a block left, in the first count edits.
-spec fn departure(edits: [Edit], digest: Digest, count: Int) -> Action? {
+spec fn departure(edits: [Edit], digest: [u8], count: Int) -> Action? {
   if not (0 < count <= edits.size) { return none }
   if departure(edits, digest, count - 1) is some(earlier) { return earlier }
   if edits[count - 1].before == digest { :move(edits[count - 1].address) } else { none }
 }
 
-proof fn departure_is_right(edits: [Edit], digest: Digest, count: Int) {
+proof fn departure_is_right(edits: [Edit], digest: [u8], count: Int) {
   require 0 <= count <= edits.size
   claim match departure(edits, digest, count) {
     none => every i in 0..count { edits[i].before != digest }
@@ -61,7 +61,7 @@ proof fn departure_is_right(edits: [Edit], digest: Digest, count: Int) {
   if count > 0 { departure_is_right(edits, digest, count - 1) }
 }
 
-proof fn reference_is_right(edits: [Edit], digest: Digest, count: Int) {
+proof fn reference_is_right(edits: [Edit], digest: [u8], count: Int) {
   require 0 <= count <= edits.size
   claim match reference(edits, digest, count) {
     none => every other in edits { other.before != digest }

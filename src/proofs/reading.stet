@@ -199,3 +199,18 @@ proof fn multiples_add_up(one: Int, other: Int, size: Int) {
   claim (one + other) % size == 0 and (one + other) / size == one / size + other / size
   claim -one % size == 0
 }
+
+pub proof fn Forest.children_follow_image(self, position: Int, level: Level, index: Int) {
+  spec tree = @tree_at(position)
+
+  require 0 <= position <= @earlier.size, 0 < level <= @height, 0 <= index < image.width(level)
+
+  claim 32 * index + 32 <= image.width(level - 1)
+  claim every slot in 0..fanout {
+    @children_of(tree.link(level, index))[slot] == tree.link(level - 1, 32 * index + slot)
+  }
+
+  @sharing().has_images()
+  prove tree == @line()[position]
+  children_are_linked(tree, @branches, @height, level, index)
+}

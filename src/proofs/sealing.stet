@@ -581,3 +581,26 @@ proof fn Sealing.starts_sound(self) {
   unfold is_marked_upward(@working, @is_stale, @height)
   unfold @is_sound()
 }
+
+// Every digest in a kept tree is the one that hashing its bytes afresh would give.
+pub proof fn Forest.kept_digest_is_fresh(self, position: Int, level: Level, index: Int) {
+  spec tree = @tree_at(position)
+
+  require 0 <= position < @earlier.size, is_standard(), tree.link(level, index) != hole
+
+  claim @stored_digest(tree.link(level, index), level) == tree.digest(level, index)
+
+  prove tree == @line()[position]
+  if level == 0 {
+    prove is_hashed(tree, @blocks) by { unfold is_owned(@blocks, @line(), @held) }
+    unfold is_hashed(tree, @blocks)
+    mapped_block_is_owned(@blocks, @line(), @held, position, index)
+  } else {
+    prove is_unmarked(tree, @is_stale) and is_current(tree, @digests, @is_stale) by {
+      unfold @sealing().is_sound()
+    }
+
+    unfold is_unmarked(tree, @is_stale)
+    unfold is_current(tree, @digests, @is_stale)
+  }
+}
