@@ -71,6 +71,7 @@ pub fn from_differences(blocks: Pool, differences: [Difference], seed: u64) -> L
     append(edit changes, difference.address, action)
   }
 
+  proof edits_are_in_order(blocks, differences)
   proof plain_changes_are_right(edits, edits.size)
   proof moved_blocks_are_references(blocks, differences, changes)
   changes
@@ -151,10 +152,18 @@ pub spec fn is_right(edits: [Edit], arrival: Edit, action: Action, offset: Int) 
   match action {
     :hole => false
     :write => not has_left
+      and every other in edits { other.address >= arrival.address or other.after != digest }
     :move(source) => any other in edits {
       other.address == source + offset and other.before == digest
     }
     :repeat(source) => not has_left
+      and source + offset < arrival.address
       and any other in edits { other.address == source + offset and other.after == digest }
+  }
+}
+
+pub spec fn are_in_order(edits: [Edit]) -> Bool {
+  every j in 0..edits.size {
+    every i in 0..j { edits[i].address < edits[j].address }
   }
 }

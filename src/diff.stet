@@ -1,6 +1,7 @@
 // Walks two sealed trees together, and finds the addresses at which their bytes differ.
 part proofs/diff
 
+import ./collisions
 import ./geometry { Address }
 import ./hashing { is_standard }
 import ./image { Image }

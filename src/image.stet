@@ -115,6 +115,33 @@ pub spec fn Image.entries(self, level: Int, start: Int, count: Int) -> List<u8> 
   @entries(level, start, count - 1) + [u8(count - 1)] + sha256.sha256_of(message)
 }
 
+// Nothing is below a hole, and only a hole stands for zeros.
+pub spec fn Image.is_well_formed(self, height: Int, block_size: Size) -> Bool {
+  (every level in 0..height {
+    every index in 0..most_places {
+      @link(level + 1, index / 32) != hole or @link(level, index) == hole
+    }
+  })
+    and every address in 0..most_places {
+      @link(0, address) == hole or @block(address) != repeated_byte(0, block_size)
+    }
+}
+
+// Two images of one forest have the same links and bytes below any link that they share.
+pub spec fn Image.shares_with(self, other: Image, height: Int) -> Bool {
+  (every level in 0..height {
+    every index in 0..most_places {
+      @link(level + 1, index / 32) != other.link(level + 1, index / 32)
+        or @link(level, index) == other.link(level, index)
+    }
+  })
+    and every address in 0..most_places {
+      @link(0, address) == hole
+        or @link(0, address) != other.link(0, address)
+        or @block(address) == other.block(address)
+    }
+}
+
 pub spec fn is_under(level: Int, index: Int, place: Place) -> Bool {
   level <= place.level and ancestor(level, index, place.level) == place.index
 }

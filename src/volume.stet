@@ -231,6 +231,17 @@ pub fn Volume.compare(self, base: Snapshot, target: Snapshot) -> Comparison fail
   claim succeeds == (@has(base) and @has(target))
   claim if succeeds { result.is_of(@walk(base, target)) }
 
+  // The changes cover just what differs, a reference's source has the right bytes, and a block that
+  // moved is never sent as data.
+  claim if succeeds and is_standard() and not comparison.may_collide(@walk(base, target)) {
+    comparison.are_right(result.changes, @walk(base, target), @geometry())
+  }
+
+  proof comparison.plain_changes_are_right(@forest, Positions {
+    before: @position_of(base),
+    after: @position_of(target),
+  })
+
   before = Version { snapshot: base, root: @root_of(base) }
   after = Version { snapshot: target, root: @root_of(target) }
   if @newest_step is some(step) and step.base == base and step.target == target {

@@ -62,12 +62,15 @@ proof fn departure_is_right(edits: [Edit], digest: [u8], count: Int) {
 }
 
 proof fn reference_is_right(edits: [Edit], digest: [u8], count: Int) {
+  spec has_left = any other in edits { other.before == digest }
+
   require 0 <= count <= edits.size
+
   claim match reference(edits, digest, count) {
-    none => every other in edits { other.before != digest }
+    none => not has_left and every i in 0..count { edits[i].after != digest }
     some(:move(source)) => any other in edits { other.address == source and other.before == digest }
-    some(:repeat(source)) => (every other in edits { other.before != digest })
-      and any other in edits { other.address == source and other.after == digest }
+    some(:repeat(source)) => not has_left
+      and any i in 0..count { edits[i].address == source and edits[i].after == digest }
     else => false
   }
 
@@ -78,8 +81,17 @@ proof fn reference_is_right(edits: [Edit], digest: [u8], count: Int) {
   }
 }
 
+proof fn edits_are_in_order(blocks: Pool, differences: [Difference]) {
+  require every i in 1..differences.size { differences[i - 1].address < differences[i].address }
+  claim are_in_order(edits_of(blocks, differences))
+
+  prove every j in 0..differences.size {
+    every i in 0..j { differences[i].address < differences[j].address }
+  }
+}
+
 pub proof fn plain_changes_are_right(edits: [Edit], count: Int) {
-  require 0 <= count <= edits.size
+  require 0 <= count <= edits.size, are_in_order(edits)
   claim are_right(edits, plain_changes(edits, count))
   claim every i in 0..count { is_covered(plain_changes(edits, count), edits[i].address) }
 

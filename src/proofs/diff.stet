@@ -208,3 +208,178 @@ proof fn descent_lists_children(
     unshared_pairs_match(forest, positions, pair, level, places[at], fanout)
   }
 }
+
+// ## What the walk finds
+
+pub spec fn is_increasing(places: [Int]) -> Bool {
+  every j in 0..places.size {
+    every i in 0..j { places[i] < places[j] }
+  }
+}
+
+proof fn joined_are_increasing(one: [Int], other: [Int]) {
+  require is_increasing(one),
+    is_increasing(other),
+    every early in one {
+      every late in other { early < late }
+    }
+
+  claim is_increasing(one + other)
+}
+
+proof fn Walk.unshared_has_all(self, level: Int, start: Int, count: Int) {
+  spec found = @unshared(level, start, count)
+
+  require count >= 0
+
+  claim is_increasing(found) and every index in found { start <= index < start + count }
+  claim every index in start..start + count {
+    @before.link(level, index) == @after.link(level, index) or found.has(index)
+  }
+
+  unfold @unshared(level, start, count)
+  if count > 0 { @unshared_has_all(level, start, count - 1) }
+}
+
+proof fn Walk.children_are_in_order(self, level: Int, places: [Int], count: Int) {
+  spec found = @children(level, places, count)
+
+  require is_increasing(places), 0 <= count <= places.size
+
+  claim is_increasing(found)
+    and every index in found { count > 0 and index < 32 * places[count - 1] + 32 }
+
+  if count == 0 { return }
+  @children_are_in_order(level, places, count - 1)
+  @unshared_has_all(level - 1, 32 * places[count - 1], fanout)
+  joined_are_increasing(
+    @children(level, places, count - 1),
+    @unshared(level - 1, 32 * places[count - 1], fanout),
+  )
+}
+
+proof fn Walk.children_have_all(self, level: Int, places: [Int], count: Int, child: Int) {
+  require 0 <= count <= places.size, child >= 0, any at in 0..count { places[at] == child / 32 }
+  require @differs_at(level, child / 32),
+    @before.link(level - 1, child) != @after.link(level - 1, child)
+  claim @children(level, places, count).has(child)
+
+  if places[count - 1] == child / 32 {
+    @unshared_has_all(level - 1, 32 * places[count - 1], fanout)
+    prove @unshared(level - 1, 32 * places[count - 1], fanout).has(child)
+  } else {
+    @children_have_all(level, places, count - 1, child)
+  }
+}
+
+proof fn Walk.differing_has_all(self, level: Int, places: [Int], count: Int) {
+  spec found = @differing(level, places, count)
+
+  require is_increasing(places), 0 <= count <= places.size
+
+  claim is_increasing(found) and every index in found {
+    @differs_at(level, index) and count > 0 and index <= places[count - 1]
+  }
+
+  claim every at in 0..count { not @differs_at(level, places[at]) or found.has(places[at]) }
+
+  if count > 0 { @differing_has_all(level, places, count - 1) }
+}
+
+proof fn Walk.visits_are_in_order(self, level: Int) {
+  decreases @height - level
+  claim is_increasing(@visits(level))
+
+  if level < @height {
+    @visits_are_in_order(level + 1)
+    @children_are_in_order(level + 1, @visits(level + 1), @visits(level + 1).size)
+  }
+}
+
+// Whether these are two trees of one forest, with no collision between them.
+pub spec fn Walk.is_fair(self, size: Size) -> Bool {
+  opaque
+
+  0 < @height <= 12
+    and @before.is_well_formed(@height, size)
+    and @after.is_well_formed(@height, size)
+    and @before.shares_with(@after, @height)
+    and not collisions.has_collision(@before, @after)
+}
+
+proof fn Walk.difference_shows(self, size: Size, address: Int, level: Int) {
+  spec index = image.ancestor(0, address, level)
+
+  require @is_fair(size), 0 <= level <= @height, 0 <= address < image.most_places
+  require @before.bytes_at(address, size) != @after.bytes_at(address, size)
+  decreases level
+
+  claim @differs_at(level, index) and @before.link(level, index) != @after.link(level, index)
+
+  unfold @is_fair(size)
+  if level > 0 {
+    @difference_shows(size, address, level - 1)
+    image.ancestors_parent(0, address, level)
+  }
+
+  collisions.difference_reaches_digests(@before, @after, @height, size, address, level)
+  unfold @differs_at(level, index)
+}
+
+proof fn Walk.difference_is_visited(self, size: Size, address: Int, level: Int) {
+  require @is_fair(size),
+    0 <= level <= @height,
+    0 <= address < image.most_places,
+    image.ancestor(0, address, @height) == 0
+  require @before.bytes_at(address, size) != @after.bytes_at(address, size)
+  decreases @height - level
+  claim @visits(level).has(image.ancestor(0, address, level))
+
+  if level < @height {
+    @difference_is_visited(size, address, level + 1)
+    @difference_shows(size, address, level)
+    @difference_shows(size, address, level + 1)
+    image.ancestors_parent(0, address, level + 1)
+    @children_have_all(
+      level + 1,
+      @visits(level + 1),
+      @visits(level + 1).size,
+      image.ancestor(0, address, level),
+    )
+  }
+}
+
+// The walk finds every address whose bytes differ.
+pub proof fn Walk.finds_difference(self, size: Size, address: Int) {
+  require @is_fair(size), 0 <= address < image.most_places, image.ancestor(0, address, @height) == 0
+  require @before.bytes_at(address, size) != @after.bytes_at(address, size)
+  claim @found().has(address)
+
+  prove @height > 0 by { unfold @is_fair(size) }
+
+  @difference_is_visited(size, address, 0)
+  @difference_shows(size, address, 0)
+  @visits_are_in_order(0)
+  @differing_has_all(0, @visits(0), @visits(0).size)
+}
+
+// It finds no others, and lists them in order.
+pub proof fn Walk.finds_only_differences(self, size: Size) {
+  require @is_fair(size)
+  claim is_increasing(@found())
+  claim every address in @found() {
+    0 <= address < image.most_places
+      and @before.bytes_at(address, size) != @after.bytes_at(address, size)
+  }
+
+  @visits_are_in_order(0)
+  @differing_has_all(0, @visits(0), @visits(0).size)
+  unfold @is_fair(size)
+  prove every address in @found() {
+    0 <= address < image.most_places
+      and @before.bytes_at(address, size) != @after.bytes_at(address, size)
+  } by {
+    prove @differs_at(0, address)
+    unfold @differs_at(0, address)
+  }
+}

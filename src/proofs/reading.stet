@@ -214,3 +214,48 @@ pub proof fn Forest.children_follow_image(self, position: Int, level: Level, ind
   prove tree == @line()[position]
   children_are_linked(tree, @branches, @height, level, index)
 }
+
+pub proof fn Forest.trees_share(self, position: Int, other: Int) {
+  require 0 <= position <= @earlier.size, 0 <= other <= @earlier.size
+  claim @tree_at(position).shares_with(@tree_at(other), @height)
+
+  (one, two) = (@tree_at(position), @tree_at(other))
+  @sharing().has_images()
+  prove one == @line()[position] and two == @line()[other]
+  prove every level in 0..@height {
+    every index in 0..most_places {
+      is_linked(one, @branches, level, index) and is_linked(two, @branches, level, index)
+    }
+  } by {
+    unfold is_image_of(one, @branches, @height)
+    unfold is_image_of(two, @branches, @height)
+  }
+
+  prove every address in 0..most_places {
+    one.link(0, address) == hole
+      or one.link(0, address) != two.link(0, address)
+      or one.block(address) == two.block(address)
+  } by {
+    mapped_block_is_owned(@blocks, @line(), @held, position, address)
+    mapped_block_is_owned(@blocks, @line(), @held, other, address)
+  }
+}
+
+pub proof fn Forest.tree_is_well_formed(self, position: Int) {
+  spec tree = @tree_at(position)
+
+  require 0 <= position <= @earlier.size
+
+  claim tree.is_well_formed(@height, @geometry.block_size)
+  claim every address in 0..@geometry.block_count { ancestor(0, address, @height) == 0 } by {
+    slots_lead_to(address, @height)
+  }
+
+  @trees_share(position, 0)
+  prove every address in 0..most_places {
+    tree.link(0, address) == hole or tree.block(address) != repeated_byte(0, @geometry.block_size)
+  } by {
+    prove tree == @line()[position]
+    mapped_block_is_owned(@blocks, @line(), @held, position, address)
+  }
+}

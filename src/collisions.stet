@@ -1,0 +1,126 @@
+// What digests say about bytes. Nobody can prove that SHA-256 has no collision, since it has many,
+// so a proof that goes from digests to bytes supposes that these two trees don't happen to hold
+// one.
+import sha256
+import ./image { Image, ancestor, most_places }
+import ./tree { hole }
+
+// Whether two trees have the same digest at some place, for different messages or for a hole and a
+// message.
+pub spec fn has_collision(one: Image, other: Image) -> Bool {
+  opaque
+
+  any level in 0..=12 {
+    any index in 0..most_places { collides_at(one, other, level, index) }
+  }
+}
+
+spec fn collides_at(one: Image, other: Image, level: Int, index: Int) -> Bool {
+  (is_hole, is_other_hole) = (one.link(level, index) == hole, other.link(level, index) == hole)
+  one.digest(level, index) == other.digest(level, index)
+    and (is_hole != is_other_hole
+      or (not is_hole and one.message(level, index) != other.message(level, index)))
+}
+
+// Whether a block of one tree has the same digest as a different block anywhere in another.
+pub spec fn has_colliding_blocks(one: Image, other: Image) -> Bool {
+  opaque
+
+  any here in 0..most_places {
+    any there in 0..most_places { blocks_collide(one, other, here, there) }
+  }
+}
+
+spec fn blocks_collide(one: Image, other: Image, here: Int, there: Int) -> Bool {
+  one.link(0, here) != hole
+    and other.link(0, there) != hole
+    and one.block(here) != other.block(there)
+    and sha256.sha256_of(one.block(here)) == sha256.sha256_of(other.block(there))
+}
+
+pub proof fn same_digest_is_same_block(one: Image, other: Image, here: Int, there: Int) {
+  require not has_colliding_blocks(one, other),
+    one.link(0, here) != hole,
+    other.link(0, there) != hole
+  claim (one.digest(0, here) == other.digest(0, there)) == (one.block(here) == other.block(there))
+
+  unfold has_colliding_blocks(one, other)
+  prove not blocks_collide(one, other, here, there)
+}
+
+// A byte that differs makes every digest above it differ.
+pub proof fn difference_reaches_digests(
+  one: Image,
+  other: Image,
+  height: Int,
+  size: Size,
+  address: Int,
+  level: Int,
+) {
+  spec index = ancestor(0, address, level)
+
+  require one.is_well_formed(height, size),
+    other.is_well_formed(height, size),
+    not has_collision(one, other)
+  require 0 <= level <= height <= 12,
+    0 <= address < most_places,
+    one.bytes_at(address, size) != other.bytes_at(address, size)
+  decreases level
+
+  claim one.digest(level, index) != other.digest(level, index)
+
+  prove not collides_at(one, other, level, index) by { unfold has_collision(one, other) }
+  if level > 0 {
+    difference_reaches_digests(one, other, height, size, address, level - 1)
+    image.ancestors_parent(0, address, level)
+    child = ancestor(0, address, level - 1)
+    prove one.link(level - 1, child) != hole or other.link(level - 1, child) != hole
+    prove one.link(level, index) != hole or other.link(level, index) != hole
+    if one.message(level, index) == other.message(level, index) {
+      same_entries_are_same_digests(one, other, level - 1, 32 * index, 32)
+    }
+  }
+}
+
+proof fn same_entries_are_same_digests(
+  one: Image,
+  other: Image,
+  level: Int,
+  start: Int,
+  count: Int,
+) {
+  require level >= 0,
+    0 <= count <= 32,
+    one.entries(level, start, count) == other.entries(level, start, count)
+  claim every index in start..start + count {
+    one.digest(level, index) == other.digest(level, index)
+  }
+
+  if count == 0 { return }
+  one.one_more_entry(level, start, count)
+  other.one_more_entry(level, start, count)
+  last_slot_is_in_range(one, level, start, count - 1)
+  last_slot_is_in_range(other, level, start, count - 1)
+  (all, last) = (one.entries(level, start, count), start + count - 1)
+  prove (one.link(level, last) != hole) == (all.size >= 33 and all[all.size - 33] == count - 1)
+  prove (other.link(level, last) != hole) == (all.size >= 33 and all[all.size - 33] == count - 1)
+  if one.link(level, last) != hole {
+    prove one.digest(level, last) == all[all.size - 32..]
+      and other.digest(level, last) == all[all.size - 32..]
+    prove one.entries(level, start, count - 1) == all[..all.size - 33]
+      and other.entries(level, start, count - 1) == all[..all.size - 33]
+  }
+
+  same_entries_are_same_digests(one, other, level, start, count - 1)
+}
+
+proof fn last_slot_is_in_range(tree: Image, level: Int, start: Int, count: Int) {
+  spec entries = tree.entries(level, start, count)
+
+  require level >= 0, 0 <= count <= 32
+
+  claim entries.size == 0 or (entries.size >= 33 and entries[entries.size - 33] < count)
+
+  tree.one_more_entry(level, start, max(count, 1))
+  if count > 0 { last_slot_is_in_range(tree, level, start, count - 1) }
+}
