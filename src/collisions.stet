@@ -124,3 +124,31 @@ proof fn last_slot_is_in_range(tree: Image, level: Int, start: Int, count: Int) 
   tree.one_more_entry(level, start, max(count, 1))
   if count > 0 { last_slot_is_in_range(tree, level, start, count - 1) }
 }
+
+// Two trees with the same digest have the same bytes, wherever each of them is stored.
+pub proof fn same_digest_is_same_bytes(
+  one: Image,
+  other: Image,
+  height: Int,
+  size: Size,
+  start: Int,
+  count: Int,
+) {
+  require one.is_well_formed(height, size),
+    other.is_well_formed(height, size),
+    not has_collision(one, other)
+  require 0 <= height <= 12,
+    one.digest(height, 0) == other.digest(height, 0),
+    0 <= start,
+    start + count <= most_places
+  require every address in start..start + count { ancestor(0, address, height) == 0 }
+  decreases count
+  claim one.bytes(start, count, size) == other.bytes(start, count, size)
+
+  if count <= 0 { return }
+  same_digest_is_same_bytes(one, other, height, size, start, count - 1)
+  last = start + count - 1
+  if one.bytes_at(last, size) != other.bytes_at(last, size) {
+    difference_reaches_digests(one, other, height, size, last, height)
+  }
+}

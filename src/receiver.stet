@@ -214,3 +214,9 @@ spec fn Receiver.shows_the_same(self, earlier: Receiver) -> Bool {
 spec fn Receiver.has_its_digest(self) -> Bool {
   @exposed.is_of(@name, @forest.geometry, @forest.stored_digest(@root, @forest.height))
 }
+
+internal proof fn Receiver.image_is_named(self) {
+  claim tree.is_tree_of(@image(), @exposed, @name, @geometry())
+
+  @forest.named_tree_is_tree_of(1, @exposed, @name)
+}

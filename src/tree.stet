@@ -66,7 +66,8 @@ pub type Forest {
   // The blocks that an edit owns and has yet to place, in the order that it will place them.
   pub readonly held: ProofOnly<List<PhysicalAddress>> = proof_only([]),
 }
-  claim @height > 0 and @geometry.block_count <= span(@height) and @earlier.first() == image.blank()
+  claim @height > 0 and @geometry.block_count <= span(@height) and is_low_enough(@height, @geometry)
+  claim @earlier.first() == image.blank()
 
   // Each tree is what its image says, and shares a branch only with an unbroken run of neighbors.
   // No tree has a branch that's free.
@@ -179,7 +180,13 @@ pub fn Forest.new(geometry: Geometry) -> Forest {
     and result.working == image.blank()
 
   var height: Level = 1
-  while span(height) < geometry.block_count { height += 1 }
+  while span(height) < geometry.block_count {
+    invariant height > 0 and (height == 1 or geometry.block_count > span(height - 1))
+
+    height += 1
+  }
+
+  proof unfold is_low_enough(height, geometry)
   forest = Forest { geometry, height, blocks: Pool.new(geometry.block_size) }
   proof forest.sharing().starts_sound()
   proof forest.sealing().starts_sound()
@@ -316,7 +323,8 @@ pub fn Forest.write_part(
   @held = proof_only(if block == hole { [] } else { [block] })
   proof owned_blocks_are_kept(filled, @blocks, @line(), [], @held)
   if block == hole { return @punch(edit tree, address, 1) }
-  @place_in(@open_leaf(edit tree, address), address, block)
+  leaf = @open_leaf(edit tree, address)
+  @place_in(leaf, address, block)
 }
 
 // Turns a range into holes.
@@ -611,8 +619,7 @@ inline fn Forest.place_in(edit self, leaf: WorkingTree, address: Address, block:
   proved require @is_at(leaf, Place { level: 1, index: address / 32 }) and @is_open(1, address / 32)
   proved require block == hole or @held.first() == block
   claim @held == if block == hole { old @held } else { (old @held)[1..] }
-  claim @working == (old @working).with_link(Place { level: 0, index: address }, block)
-    .with_bytes(address, @blocks.bytes_of(block))
+  claim is_same_above(old @working, @working, 0)
 
   slot = slot_of(address, 1)
   current = @subtree(leaf, slot, proof_only(Place { level: 0, index: address }))

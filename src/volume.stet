@@ -120,6 +120,12 @@ pub fn Volume.move(edit self, from: Int, to: Int, count: Int) fails RangeError {
 
 // Fills a buffer of whole blocks with the volume's current bytes.
 pub fn Volume.read(self, start: Int, edit buffer: [u8]) fails RangeError {
+  spec size = @geometry().block_size
+
+  claim if succeeds {
+    buffer == @forest.working.bytes(start, buffer.size / size, size)
+  }
+
   @forest.read(@live.root, start, edit buffer, proof_only(@generations.size + 1))
 }
 
@@ -139,6 +145,10 @@ pub fn Volume.read_snapshot(self, snapshot: Snapshot, start: Int, edit buffer: [
 // Keeps the volume's current bytes until the snapshot is dropped. This copies no blocks.
 pub fn Volume.take_snapshot(edit self) -> Snapshot {
   claim result.generation == old @last_generation + 1 and @last_generation == result.generation
+
+  // It has the volume's present bytes, and every other snapshot is still there.
+  claim @has(result) and @image_of(result) == old @forest.working
+  claim every other: Snapshot { @has(other) or not (old self).has(other) }
 
   tree_digest = @forest.seal(@live.root)
   @last_generation += 1
@@ -360,4 +370,12 @@ spec fn is_chained(kept: Map<Size, Kept>, generations: [Size]) -> Bool {
         and entry.previous == generations.get(index - 1)
         and entry.next == generations.get(index + 1)
     }
+}
+
+internal proof fn Volume.image_is_named(self, snapshot: Snapshot) {
+  require @has(snapshot)
+  claim tree.is_tree_of(@image_of(snapshot), snapshot, @name, @geometry())
+
+  unfold tree.is_named(@image_of(snapshot), @forest.height, snapshot, @name, @geometry())
+  @forest.named_tree_is_tree_of(@position_of(snapshot), snapshot, @name)
 }

@@ -259,3 +259,44 @@ pub proof fn Forest.tree_is_well_formed(self, position: Int) {
     mapped_block_is_owned(@blocks, @line(), @held, position, address)
   }
 }
+
+spec fn is_low_enough(height: Level, geometry: Geometry) -> Bool {
+  opaque
+
+  height <= 1 or geometry.block_count > span(height - 1)
+}
+
+// The height of a volume's trees, which is the same at both ends.
+pub spec fn height_for(geometry: Geometry) -> Int {
+  opaque
+
+  claim 1 <= result <= 12
+
+  1 + [1, 2, 3, 4, 5, 6, 7, 8, 9, 10, 11].count(height => geometry.block_count > 1 << (5 * height))
+}
+
+// Whether an image is a whole tree of this volume, and has the snapshot's digest.
+pub spec fn is_tree_of(tree: Image, snapshot: Snapshot, name: Str, geometry: Geometry) -> Bool {
+  height = height_for(geometry)
+  is_named(tree, height, snapshot, name, geometry)
+    and tree.is_well_formed(height, geometry.block_size)
+    and every address in 0..geometry.block_count { ancestor(0, address, height) == 0 }
+}
+
+pub proof fn Forest.named_tree_is_tree_of(self, position: Int, snapshot: Snapshot, name: Str) {
+  require 0 <= position <= @earlier.size,
+    is_named(@tree_at(position), @height, snapshot, name, @geometry)
+  claim is_tree_of(@tree_at(position), snapshot, name, @geometry)
+
+  height_is_fixed(@geometry, @height)
+  @tree_is_well_formed(position)
+}
+
+proof fn height_is_fixed(geometry: Geometry, height: Level) {
+  require height > 0, geometry.block_count <= span(height), is_low_enough(height, geometry)
+  claim height == height_for(geometry)
+
+  unfold is_low_enough(height, geometry)
+  unfold height_for(geometry)
+  cases height
+}
