@@ -35,6 +35,7 @@ pub type Pool {
 
   // A block has an owner exactly if it isn't the first, the spare or a free one.
   claim is_accounted_for(@owners, @free, @spare)
+  claim @owners.count(count => count == 0) == 1 + @free.size + Int(@spare != zero_block)
 
   // Only the first block stands for zeros.
   claim has_zeros_first(@contents.blocks, @owners, @block_size)
@@ -51,7 +52,11 @@ pub fn Pool.new(block_size: BlockSize) -> Pool {
   Pool { block_size, contents, digests: [hole_digest], owners: [0] }
 }
 
-pub fn Pool.blocks_in_use(self) -> Int { @owners.size - 1 - @free.size - Int(@spare != zero_block) }
+pub fn Pool.blocks_in_use(self) -> Int {
+  claim result == @owners.size - @owners.count(count => count == 0)
+
+  @owners.size - 1 - @free.size - Int(@spare != zero_block)
+}
 
 pub inline fn Pool.bytes(self, block: PhysicalAddress) -> [u8] {
   claim if block == zero_block or @owners_of(block) > 0 { result == @bytes_of(block) }
@@ -117,6 +122,12 @@ pub fn Pool.add_spare(edit self) -> PhysicalAddress {
 fn Pool.choose_spare(edit self) {
   proved require @spare == zero_block
   claim @has_spare() and @keeps_blocks(old self)
+
+  // The pool only grows when every block in it has an owner.
+  claim if @owners.size > old @owners.size {
+    every block in 1..old @owners.size { @owners[block] > 0 }
+  }
+
   claim every block: PhysicalAddress { @owners_of(block) == (old self).owners_of(block) }
 
   if @free.pop() is some(block) {

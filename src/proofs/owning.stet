@@ -556,3 +556,12 @@ proof fn nothing_is_owned_at_first(blocks: Pool) {
   prove is_owned(blocks, [image.blank()], []) by { unfold is_owned(blocks, [image.blank()], []) }
   keeping_keeps_owners(blocks, [image.blank()], [])
 }
+
+// Between edits, a block has an owner exactly if some tree has it. So nothing leaks.
+pub proof fn Forest.owns_just_what_it_uses(self, block: PhysicalAddress) {
+  require @held == [], block != hole
+  claim (@blocks.owners_of(block) > 0) == any tree in @line() { has_block(tree, block) }
+
+  unfold is_owned(@blocks, @line(), @held)
+  series_is_use(@line(), @line().size, block)
+}
