@@ -18,3 +18,15 @@ test "so do messages of different lengths" (shortest: u8, spread: u8, seed: u32)
     List.filled_by(lanes, _ => rng.bytes(Int(shortest) + rng.between(0, spread)))
   )
 }
+
+// The proofs about digests suppose is_standard, and only a comparison with std can test that.
+test "so do long messages, whose length takes three bytes of the padding" {
+  var rng = random.new(2)
+  expect_standard_digests(List.filled_by(lanes, lane => rng.bytes(8192 + 67 * lane)))
+}
+
+test "so does a message of every length up to three chunks" {
+  var rng = random.new(3)
+  shortest = lanes * each(0..12)
+  expect_standard_digests(List.filled_by(lanes, lane => rng.bytes(shortest + lane)))
+}

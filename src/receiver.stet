@@ -122,6 +122,15 @@ pub fn Receiver.receive(edit self, packet: [u8]) -> Outcome fails Refusal {
     @transfer?.draft.bytes_received == chunk.offset + chunk.bytes.size
   }
 
+  // A chunk that has the first missing byte is never put aside, however much of it is old.
+  claim if succeeds
+      and packets.decode(packet) is some(:chunk(chunk))
+      and old @transfer is some(transfer)
+      and chunk.tag == transfer.tag
+      and chunk.offset <= transfer.draft.bytes_received < chunk.offset + chunk.bytes.size {
+    result is :accepted | :published
+  }
+
   decoded = packets.decode(packet) else return :damaged
   match decoded {
     :offer(offer) => @receive_offer(offer)

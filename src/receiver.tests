@@ -90,6 +90,16 @@ test "only a newer target replaces an unfinished one" {
   expect receiver.text() == "guam"
 }
 
+test "an offer of the same target with another size starts the stream over" {
+  (start, offer) = midway()
+  var receiver = start
+  stream = concat([['w', 0, 1], "ni", ['w', 0, 1], "ue"])
+  longer = Offer { ..offer, size: stream.size }
+  expect receiver.receive(longer.encode()) == :accepted and receiver.blocks_in_use() == 2
+  expect receiver.receive(offer.chunk(5, "ue")) == :stray
+  expect receiver.receive(longer.chunk(0, stream)) == :published and receiver.text() == "niue"
+}
+
 test "damage that gets past the checksum is never exposed, and the stream can start over" {
   (start, offer) = midway()
   var receiver = start

@@ -38,6 +38,15 @@ pub fn Sender.resume(edit self, report: Report) fails Refusal {
     @position == :chunk(progress.bytes_received)
   }
 
+  // It accepts any report of progress on its own stream.
+  claim if report.exposed == @stream.offer.base
+      and report.building is some(progress)
+      and progress.target == @stream.offer.target
+      and progress.target.generation > report.exposed.generation
+      and progress.bytes_received <= @stream.offer.size {
+    succeeds
+  }
+
   // Only the receiver's word ends a transfer.
   claim @is_finished() == ((old self).is_finished() or report.exposed == @stream.offer.target)
 

@@ -594,6 +594,9 @@ fn Forest.copy_branch(edit self, original: Link, place: ProofOnly<Place>) -> Lin
   claim every link in @free { link != result }
   claim @places.get(result) == place and @branches.get(result) == @branches.get(original)
 
+  // A free branch is used again before the forest grows.
+  claim @branches.size == old @branches.size or old @free == []
+
   spec before = @sharing()
   spec sealing = @sealing()
   proof before.has_images()
