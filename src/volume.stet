@@ -51,6 +51,11 @@ pub type Volume {
     step.comparison.is_of(@walk(step.base, step.target))
   }
 
+  // A snapshot is only lost by being dropped.
+  claim every pub method except [drop_snapshot] {
+    every snapshot: Snapshot { @has(snapshot) or not (old self).has(snapshot) }
+  }
+
   // A snapshot never changes for as long as it's kept.
   claim every pub method {
     every snapshot: Snapshot {
@@ -146,9 +151,9 @@ pub fn Volume.read_snapshot(self, snapshot: Snapshot, start: Int, edit buffer: [
 pub fn Volume.take_snapshot(edit self) -> Snapshot {
   claim result.generation == old @last_generation + 1 and @last_generation == result.generation
 
-  // It has the volume's present bytes, and every other snapshot is still there.
+  // It has the volume's present bytes, which it leaves as they are.
   claim @has(result) and @image_of(result) == old @forest.working
-  claim every other: Snapshot { @has(other) or not (old self).has(other) }
+  claim @forest.working == old @forest.working
 
   tree_digest = @forest.seal(@live.root)
   @last_generation += 1
@@ -171,6 +176,8 @@ pub fn Volume.take_snapshot(edit self) -> Snapshot {
 // Frees the blocks that only this snapshot uses. Keep the one that the receiver exposes, since
 // it's the base of the next transfer.
 pub fn Volume.drop_snapshot(edit self, snapshot: Snapshot) fails UnknownSnapshot {
+  // The live volume and the other snapshots stay.
+  claim @forest.working == old @forest.working
   claim every other: Snapshot {
     if other != snapshot { @kept_root(other) == (old self).kept_root(other) }
   }
