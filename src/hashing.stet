@@ -60,6 +60,7 @@ pub fn hash_group(messages: [[u8]], edit digests: [Digest]) {
   hash_in_lanes(messages, longest, edit digests)
 }
 
+// The longest message has this many chunks.
 inline fn hash_in_lanes(messages: [[u8]], longest: Size, edit digests: [Digest]) {
   proved require 0 < messages.size <= lanes, digests.size == messages.size
   proved require every message in messages { padded_chunks(message.size) <= longest }

@@ -185,6 +185,8 @@ pub proof fn chunk_reads_back(packet: [u8], chunk: Chunk) {
 
 pub proof fn report_reads_back(report: Report) { claim Report.decode(report.encode()) == report }
 
+// ## The format, for proofs
+
 pub spec fn checksummed(body: [u8]) -> List<u8> {
   sum = crc.crc32c_of(0, body)
   body + [u8.wrap(sum), u8.wrap(sum >> 8), u8.wrap(sum >> 16), u8.wrap(sum >> 24)]

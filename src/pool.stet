@@ -203,6 +203,8 @@ pub fn Pool.release(edit self, block: PhysicalAddress) {
   if @owners[block] == 0 { @free.push(block) }
 }
 
+// ## The words of the claims
+
 pub spec fn Pool.owners_of(self, block: PhysicalAddress) -> Int {
   claim result >= 0 and (block != zero_block or result == 0)
 

@@ -98,6 +98,7 @@ fn read_number(edit input: Cursor, limit: Int) -> Int fails HeadError {
   if Int.of(number) is some(fitting) and fitting <= limit { fitting } else { fail :invalid }
 }
 
+// Whether a change lies inside the volume, after the last one, and has a source that it may have.
 spec fn is_allowed(change: Change, previous_end: Address, geometry: Geometry) -> Bool {
   previous_end <= change.start
     and 0 < change.count

@@ -8,6 +8,9 @@
 // shares a branch with any other, it shares it with a neighbor, and branches need no counts. Blocks
 // do move, and have one owner for each unbroken series of versions that has them at one address.
 // Copying a branch therefore doesn't touch what's below it.
+//
+// A ProofOnly field or parameter is left out of the build. `stet doc src/tree.stet --code` prints
+// this file without its proofs.
 part proofs/owning, proofs/reading, proofs/sealing, proofs/sharing
 
 import ./geometry { Address, BlockCount, Geometry, RangeError }
@@ -61,6 +64,8 @@ pub type Forest {
   // For proofs: the trees that were kept, after a blank one, and then the one that's being edited.
   pub readonly earlier: ProofOnly<List<Image>> = proof_only([image.blank()]),
   pub readonly working: ProofOnly<Image> = proof_only(image.blank()),
+
+  // Where each branch is, or last was.
   places: ProofOnly<List<Place>> = proof_only([Place { level: 0, index: 0 }]),
 
   // The blocks that an edit owns and has yet to place, in the order that it will place them.
@@ -92,64 +97,6 @@ pub Forest is Equal {
       and @is_stale == other.is_stale
       and @free == other.free
   }
-}
-
-// Whether these are the roots of the tree that's being edited and of the one before it.
-pub spec fn Forest.is_working(self, tree: WorkingTree) -> Bool {
-  @is_at(tree, Place { level: @height, index: 0 })
-}
-
-pub spec fn Forest.root_of(self, tree: Image) -> Link { tree.link(@height, 0) }
-
-// Whether a snapshot's digest is the one that hashing all of a tree's bytes afresh would give.
-pub spec fn is_named(
-  tree: Image,
-  height: Int,
-  snapshot: Snapshot,
-  name: Str,
-  geometry: Geometry,
-) -> Bool {
-  opaque
-
-  not is_standard() or snapshot.is_of(name, geometry, tree.digest(height, 0))
-}
-
-// The tree at a position in the line. There's a blank one after the last.
-pub spec fn Forest.tree_at(self, position: Int) -> Image {
-  if position == @earlier.size { @working } else { @earlier.get(position) else image.blank() }
-}
-
-spec fn Forest.line(self) -> List<Image> { @earlier + [@working] }
-
-spec fn Forest.base(self) -> Image { @earlier.last() else image.blank() }
-
-spec fn Forest.is_at(self, tree: WorkingTree, place: Place) -> Bool {
-  place.is_valid() and tree.root == @working.at(place) and tree.base == @base().at(place)
-}
-
-// Whether the working tree has a branch at this place that may be edited.
-spec fn Forest.is_open(self, level: Int, index: Int) -> Bool {
-  link = @working.link(level, index)
-  link != hole and link != @base().link(level, index) and is_marked(@is_stale, link)
-}
-
-pub spec fn Forest.is_sealed(self) -> Bool {
-  not is_marked(@is_stale, @root_of(@working)) and is_hashed(@working, @blocks)
-}
-
-spec fn keeps_marks(before: [Bool], after: [Bool]) -> Bool {
-  every link: Link { is_marked(after, link) or not is_marked(before, link) }
-}
-
-// Whether the link at a place is kept in this slot of an open branch. The root's parent is a hole.
-spec fn Forest.hangs_from(self, parent: Link, slot: Int, place: Place) -> Bool {
-  if place.level >= @height {
-    return place.level == @height and place.index == 0 and parent == hole
-  }
-
-  parent == @working.link(place.level + 1, place.index / 32)
-    and slot == place.index % 32
-    and @is_open(place.level + 1, place.index / 32)
 }
 
 // How many addresses a link at this level covers.
@@ -200,10 +147,6 @@ pub fn Forest.children(self, branch: Link) -> read Branch {
   claim result == @children_of(branch)
 
   @branches[branch]
-}
-
-pub spec fn Forest.children_of(self, branch: Link) -> Branch {
-  @branches.get(branch) else empty_branch
 }
 
 pub fn Forest.block_at(self, root: Link, address: Address) -> PhysicalAddress {
@@ -400,10 +343,6 @@ fn Forest.hold(edit self, mappings: [Mapping]) {
   proof owned_blocks_are_kept(old @blocks, @blocks, @line(), [], @held)
 }
 
-spec fn blocks_of(mappings: [Mapping]) -> List<PhysicalAddress> {
-  mappings.flat_map(mapping => if mapping.block == hole { [] } else { [mapping.block] })
-}
-
 // Hashes the branches that were edited since the last call, and returns the whole tree's digest.
 pub fn Forest.seal(edit self, root: Link) -> Digest {
   proved require root == @root_of(@working)
@@ -449,10 +388,6 @@ pub fn Forest.digest(self, link: Link, level: Level) -> Digest {
   @digests[link]
 }
 
-pub spec fn Forest.stored_digest(self, link: Link, level: Int) -> Digest {
-  (if level == 0 { @blocks.digests.get(link) } else { @digests.get(link) }) else pool.hole_digest
-}
-
 // Says that a link's digest and children will be read soon.
 pub inline fn Forest.prefetch(self, link: Link, level: Level) {
   if level == 0 { return @blocks.digests.prefetch(link) }
@@ -486,7 +421,7 @@ pub fn Forest.discard(edit self, root: Link, previous: Link, next: Link, positio
     previous,
     next,
     @height,
-    proof_only(Going { around: neighbors_at(before.line, position), height: @height }),
+    proof_only(before.going(position)),
     proof_only(0),
   )
   @working = proof_only(if position < @earlier.size { @working } else { @earlier[position - 1] })
@@ -766,7 +701,7 @@ fn Forest.cut(
     tree.base,
     hole,
     level,
-    proof_only(Going { around: neighbors_at(before.line, @earlier.size), height: @height }),
+    proof_only(before.going(@earlier.size)),
     index,
   )
   if parent != hole { @branches[parent][slot] = hole }
@@ -887,13 +822,6 @@ inline fn Forest.stale_children(self, links: [Link], level: ProofOnly<Level>) ->
   below
 }
 
-// Whether a list has the stale children in a branch's first count slots.
-spec fn Forest.has_listed(self, list: [Link], link: Link, count: Int) -> Bool {
-  @branches.get(link) is some(children) and every slot in 0..min(count, fanout) {
-    not is_marked(@is_stale, children[slot]) or list.has(children[slot])
-  }
-}
-
 // Hashes branches whose children all have their digests.
 inline fn Forest.fresh_digests(self, links: [Link], level: Level) -> List<Digest> {
   proved require 1 <= level <= @height and is_hashed(@working, @blocks)
@@ -920,10 +848,6 @@ inline fn Forest.fresh_digests(self, links: [Link], level: Level) -> List<Digest
   }
 
   digests
-}
-
-spec fn Forest.stored_message(self, link: Link, child_digests: [Digest]) -> List<u8> {
-  stored_entries(@branches.get(link) else empty_branch, child_digests, fanout)
 }
 
 // A branch's digest is that of each child's slot and digest in turn, leaving out the holes.
@@ -984,61 +908,27 @@ fn discard_branch(
 
   require level > 0
   decreases level
-  proved require level <= going.height
-    and 0 <= index < image.width(level)
-    and around.are_images_of(branches, going.height)
-  proved require link == around.tree.link(level, index)
-    and previous == around.previous.link(level, index)
-    and next == around.next.link(level, index)
+  proved require going.branches == branches and going.is_at(level, index, previous, link, next)
   claim free == old free + around.freed(level, index, index + 1)
   claim around.has_released(old blocks, blocks, level, index, index + 1)
 
-  proof {
-    unfold around.freed(level, index, index + 1)
-    unfold around.freed(level, index, index)
-    unfold around.freed(level - 1, 32 * index, 32 * index)
-    if around.is_shared(level, index) {
-      around.shared_places_lose_nothing(branches, going.height, level, index, index + 1)
-    }
-  }
-
+  proof going.opens(level, index, previous, link, next)
   if link == previous or link == next { return }
 
   // A hole frees nothing, but it may be all that kept two series of versions apart.
   (children, before, after) = (branches[link], branches[previous], branches[next])
   var own_slots = differing_slots(children, before) & differing_slots(children, after)
+  proof common_bits(differing_slots(children, before), differing_slots(children, after))
   spec first = 32 * index
   spec var done = 0
-  proof {
-    children_are_linked(around.tree, branches, going.height, level, index)
-    children_are_linked(around.previous, branches, going.height, level, index)
-    children_are_linked(around.next, branches, going.height, level, index)
-    common_bits(differing_slots(children, before), differing_slots(children, after))
-  }
-
   while own_slots != 0 {
-    invariant 0 <= done <= fanout
-      and free == old free + around.freed(level - 1, first, first + done)
+    invariant 0 <= done <= fanout and around.are_left(own_slots, level - 1, first, done)
+    invariant free == old free + around.freed(level - 1, first, first + done)
     invariant around.has_released(old blocks, blocks, level - 1, first, first + done)
-    invariant every slot in 0..fanout {
-      has_bit32(own_slots, slot) == (slot >= done and not around.is_shared(level - 1, first + slot))
-    }
 
     spec slots = own_slots
     slot = take_lowest(edit own_slots)
-    prove every child in first + done..first + slot { around.is_shared(level - 1, child) } by {
-      prove not has_bit32(slots, child - first)
-    }
-
-    proof around.shared_places_free_nothing(level - 1, first, first + done, first + slot)
-    proof around.shared_places_lose_nothing(
-      branches,
-      going.height,
-      level - 1,
-      first + done,
-      first + slot,
-    )
-    proof around.freed_one_more(level - 1, first, first + slot)
+    proof going.skips(slots, level - 1, first, done, slot)
     spec done = slot + 1
     if level > 1 {
       discard_branch(
@@ -1053,25 +943,13 @@ fn discard_branch(
         proof_only(first + slot),
       )
     } else {
-      proof unfold around.freed(0, first + slot, first + slot + 1)
       proof around.one_place_loses(first + slot)
       blocks.release(children[slot])
       if before[slot] == after[slot] { blocks.release(after[slot]) }
     }
   }
 
-  prove every child in first + done..first + fanout { around.is_shared(level - 1, child) } by {
-    prove not has_bit32(own_slots, child - first)
-  }
-
-  proof around.shared_places_free_nothing(level - 1, first, first + done, first + fanout)
-  proof around.shared_places_lose_nothing(
-    branches,
-    going.height,
-    level - 1,
-    first + done,
-    first + fanout,
-  )
+  proof going.skips(own_slots, level - 1, first, done, fanout)
   if link != hole { free.push(link) }
 }
 
@@ -1104,4 +982,43 @@ pub inline fn take_lowest(edit slots: u32) -> Int {
   slot = slots.trailing_zeros()
   slots &= slots - 1
   slot
+}
+
+// ## The words of the claims
+
+// The tree at a position in the line. There's a blank one after the last.
+pub spec fn Forest.tree_at(self, position: Int) -> Image {
+  if position == @earlier.size { @working } else { @earlier.get(position) else image.blank() }
+}
+
+pub spec fn Forest.root_of(self, tree: Image) -> Link { tree.link(@height, 0) }
+
+// Whether these are the roots of the tree that's being edited and of the one before it.
+pub spec fn Forest.is_working(self, tree: WorkingTree) -> Bool {
+  @is_at(tree, Place { level: @height, index: 0 })
+}
+
+pub spec fn Forest.is_sealed(self) -> Bool {
+  not is_marked(@is_stale, @root_of(@working)) and is_hashed(@working, @blocks)
+}
+
+pub spec fn Forest.children_of(self, branch: Link) -> Branch {
+  @branches.get(branch) else empty_branch
+}
+
+pub spec fn Forest.stored_digest(self, link: Link, level: Int) -> Digest {
+  (if level == 0 { @blocks.digests.get(link) } else { @digests.get(link) }) else pool.hole_digest
+}
+
+// Whether a snapshot's digest is the one that hashing all of a tree's bytes afresh would give.
+pub spec fn is_named(
+  tree: Image,
+  height: Int,
+  snapshot: Snapshot,
+  name: Str,
+  geometry: Geometry,
+) -> Bool {
+  opaque
+
+  not is_standard() or snapshot.is_of(name, geometry, tree.digest(height, 0))
 }

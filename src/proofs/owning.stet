@@ -175,6 +175,10 @@ proof fn mapped_block_is_owned(
 
 // ## Changing the pool
 
+spec fn blocks_of(mappings: [Mapping]) -> List<PhysicalAddress> {
+  mappings.flat_map(mapping => if mapping.block == hole { [] } else { [mapping.block] })
+}
+
 proof fn owned_blocks_are_kept(
   before: Pool,
   after: Pool,
@@ -564,4 +568,98 @@ pub proof fn Forest.owns_just_what_it_uses(self, block: PhysicalAddress) {
 
   unfold is_owned(@blocks, @line(), @held)
   series_is_use(@line(), @line().size, block)
+}
+
+// ## The steps of discard_branch
+
+spec data Going { around: Neighbors, branches: List<Branch>, height: Int }
+
+spec fn Sharing.going(self, position: Int) -> Going {
+  require 0 < position < @line.size
+
+  Going { around: neighbors_at(@line, position), branches: @branches, height: @height }
+}
+
+// Whether these are the three trees' links at a place.
+spec fn Going.is_at(self, level: Int, index: Int, previous: Link, link: Link, next: Link) -> Bool {
+  @around.are_images_of(@branches, @height)
+    and level <= @height
+    and 0 <= index < image.width(level)
+    and previous == @around.previous.link(level, index)
+    and link == @around.tree.link(level, index)
+    and next == @around.next.link(level, index)
+}
+
+// Whether the bits are those of the unshared slots that aren't done yet.
+spec fn Neighbors.are_left(self, slots: u32, level: Int, first: Int, done: Int) -> Bool {
+  every slot in 0..fanout {
+    has_bit32(slots, slot) == (slot >= done and not @is_shared(level, first + slot))
+  }
+}
+
+proof fn Going.opens(self, level: Level, index: Int, previous: Link, link: Link, next: Link) {
+  spec first = 32 * index
+
+  require level > 0, @is_at(level, index, previous, link, next)
+
+  claim max(link, max(previous, next)) < @branches.size and first + fanout <= image.width(level - 1)
+  claim every slot in 0..fanout {
+    @is_at(
+      level - 1,
+      first + slot,
+      @branches[previous][slot],
+      @branches[link][slot],
+      @branches[next][slot],
+    )
+  }
+
+  claim @around.freed(level - 1, first, first) == []
+  claim if @around.is_shared(level, index) {
+    @around.freed(level, index, index + 1) == [] and every block: PhysicalAddress {
+      @around.lost(block, level, index + 1) == @around.lost(block, level, index)
+    }
+  } else {
+    @around.freed(level, index, index + 1)
+      == @around.freed(level - 1, first, first + fanout) + if link == hole { [] } else { [link] }
+  }
+
+  children_are_linked(@around.tree, @branches, @height, level, index)
+  children_are_linked(@around.previous, @branches, @height, level, index)
+  children_are_linked(@around.next, @branches, @height, level, index)
+  unfold @around.freed(level, index, index + 1)
+  unfold @around.freed(level, index, index)
+  unfold @around.freed(level - 1, first, first)
+  if @around.is_shared(level, index) {
+    @around.shared_places_lose_nothing(@branches, @height, level, index, index + 1)
+  }
+}
+
+// The slots from done up to the next bit are shared, so there's nothing to do for them.
+proof fn Going.skips(self, slots: u32, level: Int, first: Int, done: Int, slot: Int) {
+  spec at = first + slot
+
+  require @around.are_images_of(@branches, @height),
+    0 <= level <= @height,
+    0 <= first,
+    first + fanout <= image.width(level)
+  require 0 <= done <= slot <= fanout,
+    @around.are_left(slots, level, first, done),
+    every lower in 0..slot { not has_bit32(slots, lower) }
+
+  claim @around.freed(level, first, at) == @around.freed(level, first, first + done)
+  claim @around.freed(level, first, at + 1)
+    == @around.freed(level, first, at) + @around.freed(level, at, at + 1)
+  claim level > 0 or @around.freed(level, at, at + 1) == []
+  claim every block: PhysicalAddress {
+    @around.lost(block, level, at) == @around.lost(block, level, first + done)
+  }
+
+  prove every index in first + done..at { @around.is_shared(level, index) } by {
+    prove not has_bit32(slots, index - first)
+  }
+
+  @around.shared_places_free_nothing(level, first, first + done, at)
+  @around.shared_places_lose_nothing(@branches, @height, level, first + done, at)
+  @around.freed_one_more(level, first, at)
+  unfold @around.freed(level, at, at + 1)
 }

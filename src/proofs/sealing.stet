@@ -71,6 +71,10 @@ spec fn is_marked_upward(tree: Image, is_stale: [Bool], height: Int) -> Bool {
 
 // ## Editing
 
+spec fn keeps_marks(before: [Bool], after: [Bool]) -> Bool {
+  every link: Link { is_marked(after, link) or not is_marked(before, link) }
+}
+
 spec fn is_untouched(before: Sealing, after: Sealing, level: Int, index: Int) -> Bool {
   link = after.working.link(level, index)
   link == before.working.link(level, index)
@@ -349,6 +353,17 @@ proof fn cutting_keeps_digests(before: Sealing, sharing: Sharing, place: Place) 
 }
 
 // ## Sealing
+
+// Whether a list has the stale children in a branch's first count slots.
+spec fn Forest.has_listed(self, list: [Link], link: Link, count: Int) -> Bool {
+  @branches.get(link) is some(children) and every slot in 0..min(count, fanout) {
+    not is_marked(@is_stale, children[slot]) or list.has(children[slot])
+  }
+}
+
+spec fn Forest.stored_message(self, link: Link, child_digests: [Digest]) -> List<u8> {
+  stored_entries(@branches.get(link) else empty_branch, child_digests, fanout)
+}
 
 // What's hashed for the first count slots of a branch, going by its children's stored digests.
 spec fn stored_entries(children: Branch, digests: [Digest], count: Int) -> List<u8> {

@@ -201,6 +201,31 @@ proof fn Sharing.own_branch_is_alone(self, position: Int, level: Int, index: Int
 
 // ## Editing
 
+spec fn Forest.line(self) -> List<Image> { @earlier + [@working] }
+
+spec fn Forest.base(self) -> Image { @earlier.last() else image.blank() }
+
+spec fn Forest.is_at(self, tree: WorkingTree, place: Place) -> Bool {
+  place.is_valid() and tree.root == @working.at(place) and tree.base == @base().at(place)
+}
+
+// Whether the working tree has a branch at this place that may be edited.
+spec fn Forest.is_open(self, level: Int, index: Int) -> Bool {
+  link = @working.link(level, index)
+  link != hole and link != @base().link(level, index) and is_marked(@is_stale, link)
+}
+
+// Whether the link at a place is kept in this slot of an open branch. The root's parent is a hole.
+spec fn Forest.hangs_from(self, parent: Link, slot: Int, place: Place) -> Bool {
+  if place.level >= @height {
+    return place.level == @height and place.index == 0 and parent == hole
+  }
+
+  parent == @working.link(place.level + 1, place.index / 32)
+    and slot == place.index % 32
+    and @is_open(place.level + 1, place.index / 32)
+}
+
 // An image stays right when a branch that it doesn't have is changed.
 proof fn other_branch_is_harmless(
   tree: Image,
@@ -735,8 +760,6 @@ proof fn Sharing.starts_sound(self) {
   unfold is_shared_by_neighbors(@line)
   unfold @is_sound()
 }
-
-spec data Going { around: Neighbors, height: Int }
 
 spec fn is_same_above(one: Image, other: Image, bottom: Int) -> Bool {
   every level in bottom + 1..=12 {
