@@ -43,9 +43,6 @@ pub proof fn same_digest_is_same_block(one: Image, other: Image, here: Int, ther
     one.link(0, here) != hole,
     other.link(0, there) != hole
   claim (one.digest(0, here) == other.digest(0, there)) == (one.block(here) == other.block(there))
-
-  unfold has_colliding_blocks(one, other)
-  prove not blocks_collide(one, other, here, there)
 }
 
 // A byte that differs makes every digest above it differ.
@@ -69,13 +66,9 @@ pub proof fn difference_reaches_digests(
 
   claim one.digest(level, index) != other.digest(level, index)
 
-  prove not collides_at(one, other, level, index) by { unfold has_collision(one, other) }
   if level > 0 {
     difference_reaches_digests(one, other, height, size, address, level - 1)
     image.ancestors_parent(0, address, level)
-    child = ancestor(0, address, level - 1)
-    prove one.link(level - 1, child) != hole or other.link(level - 1, child) != hole
-    prove one.link(level, index) != hole or other.link(level, index) != hole
     if one.message(level, index) == other.message(level, index) {
       same_entries_are_same_digests(one, other, level - 1, 32 * index, 32)
     }
@@ -97,20 +90,12 @@ proof fn same_entries_are_same_digests(
   }
 
   if count == 0 { return }
+
+  // Entries are all one size and begin with their slot, so the last one says whether the last slot
+  // is a hole.
   one.one_more_entry(level, start, count)
   other.one_more_entry(level, start, count)
   last_slot_is_in_range(one, level, start, count - 1)
-  last_slot_is_in_range(other, level, start, count - 1)
-  (all, last) = (one.entries(level, start, count), start + count - 1)
-  prove (one.link(level, last) != hole) == (all.size >= 33 and all[all.size - 33] == count - 1)
-  prove (other.link(level, last) != hole) == (all.size >= 33 and all[all.size - 33] == count - 1)
-  if one.link(level, last) != hole {
-    prove one.digest(level, last) == all[all.size - 32..]
-      and other.digest(level, last) == all[all.size - 32..]
-    prove one.entries(level, start, count - 1) == all[..all.size - 33]
-      and other.entries(level, start, count - 1) == all[..all.size - 33]
-  }
-
   same_entries_are_same_digests(one, other, level, start, count - 1)
 }
 
@@ -121,7 +106,6 @@ proof fn last_slot_is_in_range(tree: Image, level: Int, start: Int, count: Int) 
 
   claim entries.size == 0 or (entries.size >= 33 and entries[entries.size - 33] < count)
 
-  tree.one_more_entry(level, start, max(count, 1))
   if count > 0 { last_slot_is_in_range(tree, level, start, count - 1) }
 }
 

@@ -95,7 +95,6 @@ pub proof fn stored_edits_are_fresh(
   if not is_standard() { return }
   (stored, fresh) = (changes.edits_of(forest.blocks, differences), edits_of(walk))
   prove every at in 0..differences.size { stored[at] == fresh[at] } by {
-    prove walk.is_pair(differences[at], 0, walk.found()[at])
     if differences[at].before != hole {
       forest.kept_digest_is_fresh(positions.before, 0, walk.found()[at])
     }
@@ -104,9 +103,6 @@ pub proof fn stored_edits_are_fresh(
       forest.kept_digest_is_fresh(positions.after, 0, walk.found()[at])
     }
   }
-
-  prove stored == fresh
-  unfold plain_changes(walk)
 }
 
 // Whether the edits are those of just the addresses whose bytes differ.
@@ -129,12 +125,10 @@ proof fn edits_are_differences(walk: Walk, geometry: Geometry) {
 
   (edits, found) = (edits_of(walk), walk.found())
   walk.finds_only_differences(geometry.block_size)
-  prove every at in 0..found.size { edits[at].address == found[at] }
   prove every address in 0..geometry.block_count {
     not has_changed(walk, geometry, address) or any each in edits { each.address == address }
   } by {
     walk.finds_difference(geometry.block_size, address)
-    if found.find(address) is some(at) { prove edits[at].address == address }
   }
 }
 
@@ -157,21 +151,18 @@ proof fn right_digests_are_right_bytes(
 
   claim is_right(walk, geometry, edits[at].address, action, offset)
 
-  address = edits[at].address
   if action is :hole { return }
-  prove walk.after.link(0, address) != hole and edits[at].after == walk.after.digest(0, address)
+
+  // Matching went by digest, and with no collision, the same digest means the same bytes.
   if action is :move(source) {
-    prove digest_at(walk.before, source + offset) == edits[at].after
-    collisions.same_digest_is_same_block(walk.before, walk.after, source + offset, address)
+    collisions.same_digest_is_same_block(
+      walk.before,
+      walk.after,
+      source + offset,
+      edits[at].address,
+    )
   } else if action is :repeat(source) {
-    prove digest_at(walk.after, source + offset) == edits[at].after
-    collisions.same_digest_is_same_block(walk.after, walk.after, source + offset, address)
-  } else {
-    prove every other in 0..geometry.block_count {
-      not has_changed(walk, geometry, other)
-        or (digest_at(walk.before, other) != edits[at].after
-          and (other >= address or digest_at(walk.after, other) != edits[at].after))
-    }
+    collisions.same_digest_is_same_block(walk.after, walk.after, source + offset, edits[at].address)
   }
 }
 
@@ -188,11 +179,9 @@ pub proof fn plain_changes_are_right(forest: Forest, positions: Positions) {
   forest.tree_is_well_formed(positions.after)
   prove walk.is_fair(geometry.block_size) by {
     forest.trees_share(positions.before, positions.after)
-    unfold walk.is_fair(geometry.block_size)
   }
 
   edits_are_differences(walk, geometry)
-  unfold plain_changes(walk)
   changes.plain_changes_are_right(edits, edits.size)
   prove every change in found {
     every offset in 0..change.count {
@@ -207,6 +196,4 @@ pub proof fn plain_changes_are_right(forest: Forest, positions: Positions) {
       right_digests_are_right_bytes(walk, geometry, edits, at, change.action, offset)
     }
   }
-
-  unfold are_right(found, walk, geometry)
 }

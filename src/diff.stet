@@ -35,7 +35,6 @@ pub fn diff(forest: Forest, before: Link, after: Link, positions: ProofOnly<Posi
   }
 
   var pairs: List<Difference> = [Difference { address: 0, before, after }], branches_opened = 0
-  proof image.origins_are_in_order(forest.height, 0, 0)
   for lower in reverse 0..forest.height {
     invariant if is_standard() {
       walk.has_pairs(pairs, lower, walk.visits(lower))
@@ -84,7 +83,6 @@ pub fn diff(forest: Forest, before: Link, after: Link, positions: ProofOnly<Posi
       forest.prefetch(later.after, 0)
     }
 
-    proof digests_tell(forest, positions, pairs[index], 0, walk.visits(0).get(index) else 0)
     if not differs(forest, pairs[index], 0) { continue }
     pairs[kept] = pairs[index]
     kept += 1

@@ -30,8 +30,6 @@ pub fn Draft.feed(edit self, edit forest: Forest, bytes: [u8]) fails InvalidStre
 
   var used = 0
   while used < bytes.size {
-    invariant forest.is_working(@tree) and forest.held == []
-
     used += if @blocks_due > 0 {
       @feed_block(edit forest, bytes[used..])
     } else {

@@ -48,11 +48,7 @@ pub fn hash_group(messages: [[u8]], edit digests: [Digest]) {
 
   longest = messages.map(message => padded_chunks(message.size)).max() else 0
   if messages.sum(message => padded_chunks(message.size)) <= fewest_lanes * longest {
-    for i, message in messages {
-      invariant every done in 0..i { digests[done] == sha256.sha256_of(messages[done]) }
-
-      digests[i] = sha256.sha256(message)
-    }
+    for i, message in messages { digests[i] = sha256.sha256(message) }
 
     return
   }
@@ -69,25 +65,13 @@ inline fn hash_in_lanes(messages: [[u8]], longest: Size, edit digests: [Digest])
   // A spare lane repeats the first message.
   var inputs = [messages[0]; lanes], shared_chunks = longest
   for lane, message in messages {
-    invariant 0 <= shared_chunks <= longest
-    invariant every done in 0..lane {
-      inputs[done] == messages[done] and shared_chunks * chunk_size <= messages[done].size
-    }
-
     inputs[lane] = message
     shared_chunks = min(shared_chunks, message.size / chunk_size)
   }
 
   var state = [[u32(0); lanes]; 8]
-  for word in 0..8 {
-    invariant every done in 0..word {
-      every lane in 0..lanes { state[done][lane] == initial_state[done] }
-    }
+  for word in 0..8 { state[word].fill(initial_state[word]) }
 
-    state[word].fill(initial_state[word])
-  }
-
-  prove every lane in 0..lanes { lane_of(state, lane) == first_words() }
   compress(edit state, inputs, shared_chunks)
   prove every lane in 0..messages.size {
     lane_of(state, lane) == state_after(messages[lane], shared_chunks)
@@ -110,12 +94,6 @@ inline fn hash_in_lanes(messages: [[u8]], longest: Size, edit digests: [Digest])
 
     compress_padded(edit state, messages, chunk, edit padded)
     for lane, message in messages {
-      invariant every other in 0..messages.size {
-        if padded_chunks(messages[other].size) <= if other < lane { chunk + 1 } else { chunk } {
-          digests[other] == plain_sha256(messages[other])
-        }
-      }
-
       if chunk + 1 != padded_chunks(message.size) { continue }
       store_digest(state, lane, edit digests[lane])
     }
@@ -144,13 +122,7 @@ inline fn compress_padded(
   }
 
   var chunks = [messages[0]; lanes]
-  for lane in 0..lanes {
-    invariant every done in 0..lane {
-      chunks[done] == padded[done * chunk_size..(done + 1) * chunk_size]
-    }
-
-    chunks[lane] = padded.chunk(lane, chunk_size)
-  }
+  for lane in 0..lanes { chunks[lane] = padded.chunk(lane, chunk_size) }
 
   compress(edit state, chunks, 1)
 }
@@ -191,14 +163,9 @@ simd fn compress(edit state: State, inputs: [[u8]; lanes], count: Size) {
 
   simd512.enable()
   for chunk in 0..count {
-    invariant every lane in 0..lanes {
-      lane_of(state, lane) == absorbed(lane_of(old state, lane), inputs[lane], chunk)
-    }
-
     start = chunk * chunk_size
     var words = [[u32(0); lanes]; 16]
     for lane in 0..lanes {
-      invariant every done in 0..lane { start + chunk_size <= inputs[done].size }
       invariant every done in 0..lane {
         every word in 0..16 {
           words[done][word] == schedule(chunk_of(inputs[done], chunk), word)
@@ -207,16 +174,7 @@ simd fn compress(edit state: State, inputs: [[u8]; lanes], count: Size) {
 
       bytes = inputs[lane][start..start + chunk_size]
       inputs[lane].prefetch(start + 3 * chunk_size)
-      spec earlier = words
-      for word in 0..16 {
-        invariant every done in 0..lane { words[done] == earlier[done] }
-        invariant every done in 0..word {
-          words[lane][done] == schedule(chunk_of(inputs[lane], chunk), done)
-        }
-
-        proof unfold schedule(bytes, word)
-        words[lane][word] = bytes.load_be32(4 * word)
-      }
+      for word in 0..16 { words[lane][word] = bytes.load_be32(4 * word) }
     }
 
     words = transposed(words)
@@ -364,17 +322,13 @@ inline fn run_round(edit working: State, words: Row, round: Size) {
       g: f,
       h: g,
     } by {
-      unfold after_round(Words { a, b, c, d, e, f, g, h }, round_constants[round], words[lane])
       prove choice == (e & f) ^ (~e & g) and majority == (a & b) ^ (a & c) ^ (b & c) by bits
     }
 
     working[(first + 3) % 8][lane] = d +% mixed
     working[(first + 7) % 8][lane] = mixed +% (majority +% sum0)
     prove rotated_lane(old working, lane, round) == Words { a, b, c, d, e, f, g, h }
-    prove rotated_lane(working, lane, round + 1) == next by { cases round % 8 }
-    prove every row in 0..8 {
-      every other in 0..lanes { other == lane or working[row][other] == before[row][other] }
-    }
+    prove rotated_lane(working, lane, round + 1) == next
 
     prove every done in 0..lane {
       rotated_lane(working, done, round + 1) == rotated_lane(before, done, round + 1)

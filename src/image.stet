@@ -175,9 +175,6 @@ pub spec fn Place.is_valid(self) -> Bool { 0 <= @level <= 12 and 0 <= @index < w
 pub proof fn blank_links(level: Int, index: Int) {
   about blank().link(level, index)
   claim blank().link(level, index) == hole
-
-  unfold blank()
-  unfold blank().link(level, index)
 }
 
 pub proof fn links_after_write(image: Image, place: Place, link: Link, level: Int, index: Int) {
@@ -188,18 +185,12 @@ pub proof fn links_after_write(image: Image, place: Place, link: Link, level: In
     } else {
       image.link(level, index)
     }
-
-  unfold image.with_link(place, link)
-  unfold image.with_link(place, link).link(level, index)
 }
 
 pub proof fn links_after_cut(image: Image, place: Place, level: Int, index: Int) {
   about image.cut_at(place).link(level, index)
   claim image.cut_at(place).link(level, index)
     == if is_under(level, index, place) { hole } else { image.link(level, index) }
-
-  unfold image.cut_at(place)
-  unfold image.cut_at(place).link(level, index)
 }
 
 pub proof fn ancestors_parent(level: Int, index: Int, top: Int) {
@@ -213,18 +204,11 @@ pub proof fn ancestors_parent(level: Int, index: Int, top: Int) {
 pub proof fn widths(level: Int) {
   require 0 < level <= 12
   claim width(level - 1) == 32 * width(level)
-
-  unfold width(level)
-  unfold width(level - 1)
-  cases level
 }
 
 pub proof fn links_after_bytes(image: Image, address: Int, bytes: [u8], level: Int, index: Int) {
   about image.with_bytes(address, bytes).link(level, index)
   claim image.with_bytes(address, bytes).link(level, index) == image.link(level, index)
-
-  unfold image.with_bytes(address, bytes).link(level, index)
-  unfold image.link(level, index)
 }
 
 pub proof fn place_covers(address: Int, level: Int, index: Int) {
@@ -244,12 +228,7 @@ pub proof fn origins_are_in_order(level: Int, from: Int, to: Int) {
   claim 0 <= origin_of(level, from) <= origin_of(level, to) <= most_places
   claim origin_of(level, 0) == 0 and origin_of(level, width(level)) == most_places
 
-  if level == 0 {
-    unfold width(0)
-  } else {
-    widths(level)
-    origins_are_in_order(level - 1, 32 * from, 32 * to)
-  }
+  if level == 0 {} else { origins_are_in_order(level - 1, 32 * from, 32 * to) }
 }
 
 pub proof fn Image.one_more_entry(self, level: Int, start: Int, count: Int) {
@@ -264,9 +243,6 @@ pub proof fn Image.one_more_entry(self, level: Int, start: Int, count: Int) {
     } else {
       @entries(level, start, count - 1) + [u8(count - 1)] + @digest(level, index)
     }
-
-  unfold @entries(level, start, 0)
-  unfold @entries(level, start, count)
 }
 
 pub proof fn origin_is_product(level: Int, index: Int) {
@@ -274,8 +250,5 @@ pub proof fn origin_is_product(level: Int, index: Int) {
   decreases level
   claim origin_of(level, index) == index * (1 << (5 * level))
 
-  if level > 0 {
-    origin_is_product(level - 1, 32 * index)
-    cases level
-  }
+  if level > 0 { origin_is_product(level - 1, 32 * index) }
 }

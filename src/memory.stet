@@ -12,21 +12,12 @@ pub simd fn is_zero(bytes: [u8]) -> Bool {
 
   var at = 0
   while at + stride <= bytes.size {
-    invariant every i in 0..at { bytes[i] == 0 }
-
     part = bytes[at..at + stride]
     var seen = [u32(0); 16], bits: u32 = 0
     for line in 0..stride / 64 {
       invariant every lane in 0..16 { (seen[lane] == 0) == is_zero_lane(part, lane, line) }
 
-      for lane in 0..16 {
-        invariant every other in 0..16 {
-          (seen[other] == 0)
-            == is_zero_lane(part, other, if other < lane { line + 1 } else { line })
-        }
-
-        seen[lane] |= part.load_le32(64 * line + 4 * lane)
-      }
+      for lane in 0..16 { seen[lane] |= part.load_le32(64 * line + 4 * lane) }
     }
 
     for lane in 0..16 {
@@ -51,20 +42,6 @@ spec fn is_zero_lane(part: [u8], lane: Int, lines: Int) -> Bool {
     or (is_zero_lane(part, lane, lines - 1) and part.load_le32(64 * (lines - 1) + 4 * lane) == 0)
 }
 
-proof fn lane_bytes(part: [u8], lane: Int, lines: Int) {
-  require part.size == stride, 0 <= lane < 16, 0 <= lines <= stride / 64
-  claim is_zero_lane(part, lane, lines)
-    == every i in 0..64 * lines { i % 64 / 4 != lane or part[i] == 0 }
-
-  if lines > 0 {
-    lane_bytes(part, lane, lines - 1)
-    at = 64 * (lines - 1) + 4 * lane
-    prove (part.load_le32(at) == 0)
-      == (part[at] == 0 and part[at + 1] == 0 and part[at + 2] == 0 and part[at + 3] == 0)
-    prove every i in 64 * (lines - 1)..64 * lines { (i % 64 / 4 == lane) == (at <= i < at + 4) }
-  }
-}
-
 proof fn lanes_cover_all(part: [u8]) {
   require part.size == stride
   claim (every lane in 0..16 { is_zero_lane(part, lane, stride / 64) })
@@ -72,13 +49,9 @@ proof fn lanes_cover_all(part: [u8]) {
 
   prove every lane in 0..16 {
     is_zero_lane(part, lane, 16) or any byte in part { byte != 0 }
-  } by {
-    lane_bytes(part, lane, 16)
   }
 
-  prove every i in 0..stride { part[i] == 0 or not is_zero_lane(part, i % 64 / 4, 16) } by {
-    lane_bytes(part, i % 64 / 4, 16)
-  }
+  prove every i in 0..stride { part[i] == 0 or not is_zero_lane(part, i % 64 / 4, 16) }
 }
 
 // A buffer that's used to read a sparse volume is mostly zeros already. Looking is quicker than

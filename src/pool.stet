@@ -160,14 +160,8 @@ pub fn Pool.hash_new_blocks(edit self) {
   })
 
   for index, block in @unhashed {
-    invariant @digests.size == @owners.size and @digests[0] == hole_digest
     invariant every i in 0..index {
       is_digest_of(@digests[@unhashed[i]], @contents.blocks[@unhashed[i]])
-    }
-
-    invariant every other in 0..@owners.size {
-      @digests[other] == (old @digests)[other]
-        or is_digest_of(@digests[other], @contents.blocks[other])
     }
 
     @digests[block] = digests[index]

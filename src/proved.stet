@@ -71,7 +71,5 @@ proof fn same_snapshot_is_same_bytes(
 
   if may_collide(one, other, name, geometry) { return }
   height = tree.height_for(geometry)
-  unfold tree.is_named(one, height, named, name, geometry)
-  unfold tree.is_named(other, height, named, name, geometry)
   collisions.same_digest_is_same_bytes(one, other, height, size, start, count)
 }

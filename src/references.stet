@@ -72,7 +72,6 @@ pub inline fn References.find_or_add(
   var at = @first_slot(digest)
   spec first = at
   while @slots[at] != 0 {
-    invariant 0 <= at
     invariant every slot in 0..@slots.size {
       if is_passed(first, at, slot) { @slots[slot] != 0 and @places.get(digest) != slot }
     }
@@ -86,7 +85,6 @@ pub inline fn References.find_or_add(
       }
     }
 
-    prove @places.get(digest) != at
     at = if at + 1 == @slots.size { 0 } else { at + 1 }
   }
 

@@ -37,7 +37,6 @@ pub fn Slabs.new(block_size: BlockSize) -> Slabs {
 pub inline fn Slabs.block(self, index: u32) -> [u8] {
   claim if index < @blocks.size { result == @blocks[index] and result.size == @block_size }
 
-  proof block_is_in_place(@slabs, @blocks, @block_size, @slab_bits, index)
   start = @start_of(index)
   @slabs[Int(index) >> @slab_bits][start..start + @block_size]
 }
@@ -56,16 +55,6 @@ pub inline fn Slabs.write(edit self, index: u32, offset: Size, bytes: [u8]) {
   @slabs[Int(index) >> @slab_bits][start..start + bytes.size].copy_from(bytes)
   @blocks =
     proof_only(@blocks.with_item_at(index, was[..offset] + bytes + was[offset + bytes.size..]))
-  proof write_stays_in_block(
-    old @slabs,
-    @slabs,
-    old @blocks,
-    @block_size,
-    @slab_bits,
-    index,
-    offset,
-    bytes,
-  )
 }
 
 // Says that a part of a block will be needed soon. The block needn't have been added yet.
@@ -100,8 +89,6 @@ fn new_slab(size: Size) -> List<u8> {
 
   var bytes = List.filled(size, u8(0))
   bytes.parallel_chunks(huge_page_size, (_, edit pages) => {
-    invariant every byte in bytes { byte == 0 }
-
     for at in 0..pages.size by page_size { pages[at] = 0 }
   })
 

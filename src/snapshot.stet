@@ -23,7 +23,6 @@ pub fn Snapshot.of(
   bytes.put_le64(u64(geometry.block_size))
   bytes.put_le64(u64(geometry.block_count))
   bytes.extend(tree_digest)
-  prove bytes == description(name, geometry, tree_digest)
   Snapshot { generation, digest: sha256.sha256(bytes) }
 }
 

@@ -55,7 +55,6 @@ pub fn Stream.read(edit self, volume: Volume, start: Size, end: Size, edit out: 
   var offset = start
   while offset < end {
     invariant offset <= end and out.size == old out.size + offset - start
-    invariant out[..old out.size] == old out
 
     @reading = @record_at(offset, guess: @reading)
     piece = @piece_at(volume, root, @index[@reading], offset).first_items(end - offset)

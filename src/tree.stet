@@ -127,16 +127,9 @@ pub fn Forest.new(geometry: Geometry) -> Forest {
     and result.working == image.blank()
 
   var height: Level = 1
-  while span(height) < geometry.block_count {
-    invariant height > 0 and (height == 1 or geometry.block_count > span(height - 1))
+  while span(height) < geometry.block_count { height += 1 }
 
-    height += 1
-  }
-
-  proof unfold is_low_enough(height, geometry)
   forest = Forest { geometry, height, blocks: Pool.new(geometry.block_size) }
-  proof forest.sharing().starts_sound()
-  proof forest.sealing().starts_sound()
   proof nothing_is_owned_at_first(forest.blocks)
   forest
 }
@@ -161,11 +154,7 @@ fn Forest.leaf_at(self, root: Link, address: Address) -> Link {
   claim @descent(result, 1, address) == @descent(root, @height, address)
 
   var link = root
-  for level in reverse 1..@height {
-    invariant @descent(link, level, address) == @descent(root, @height, address)
-
-    link = @branches[link][slot_of(address, level + 1)]
-  }
+  for level in reverse 1..@height { link = @branches[link][slot_of(address, level + 1)] }
 
   link
 }
@@ -190,8 +179,6 @@ pub fn Forest.read(self, root: Link, start: Int, edit buffer: [u8], position: Pr
     invariant min(at, total) % size == 0
     invariant buffer[..min(at, total)] == tree.bytes(start, min(at, total) / size, size)
 
-    proof multiples_add_up(at, share, size)
-    proof multiples_add_up(total, -at, size)
     proof multiples_add_up(at, part.size, size)
     proof bytes_join(tree, start, at / size, part.size / size, size)
     @copy_out(root, start + at / size, edit part, position)
@@ -216,7 +203,6 @@ fn Forest.copy_out(self, root: Link, start: Address, edit out: [u8], position: P
 
     at = mapping.offset * size
     proof {
-      prove is_next(tree, mappings, start, index, count)
       holes_are_zeros(tree, start, end_of(mappings, index), mapping.offset, size)
       mapped_block_is_owned(@blocks, @line(), @held, position, start + mapping.offset)
     }
@@ -227,7 +213,6 @@ fn Forest.copy_out(self, root: Link, start: Address, edit out: [u8], position: P
     filled = at + size
   }
 
-  prove is_next(tree, mappings, start, mappings.size, count)
   proof holes_are_zeros(tree, start, end_of(mappings, mappings.size), count, size)
   memory.clear(edit out[filled..])
 }
@@ -327,15 +312,9 @@ fn Forest.hold(edit self, mappings: [Mapping]) {
   proved require @held == []
   claim @held == blocks_of(mappings)
 
-  for index, mapping in mappings {
+  for mapping in mappings {
     invariant @blocks.has_same_blocks(old @blocks)
-    invariant every block: PhysicalAddress {
-      block == hole
-        or @blocks.owners_of(block)
-          == (old @blocks).owners_of(block) + blocks_of(mappings[..index]).count_of(block)
-    }
 
-    prove blocks_of(mappings[..index + 1]) == blocks_of(mappings[..index]) + blocks_of([mapping])
     @blocks.retain(mapping.block)
   }
 
@@ -357,24 +336,14 @@ pub fn Forest.seal(edit self, root: Link) -> Digest {
     } by {
       mapped_block_is_owned(@blocks, @line(), @held, @earlier.size, address)
     }
-
-    unfold is_hashed(@working, @blocks)
   }
 
   if @is_stale[root] {
     prove is_due(@sealing(), @places, root, @height) by {
-      @sharing().has_images()
       prove is_placed(@line()[@earlier.size], @places)
-      unfold is_placed(@working, @places)
-      unfold @sealing().is_sound()
     }
 
     @seal_level([root], @height)
-  }
-
-  proof {
-    unfold @sealing().is_sound()
-    unfold is_current(@working, @digests, @is_stale)
   }
 
   @digest(root, @height)
@@ -412,7 +381,6 @@ pub fn Forest.discard(edit self, root: Link, previous: Link, next: Link, positio
 
   spec sealing = @sealing()
   spec before = @sharing()
-  proof before.has_neighbors(position)
   discard_branch(
     @branches,
     edit @blocks,
@@ -428,7 +396,6 @@ pub fn Forest.discard(edit self, root: Link, previous: Link, next: Link, positio
   @earlier =
     proof_only(if position < @earlier.size { @earlier.without(position) } else { @earlier })
   proof discarding_keeps_owners(before, old @blocks, @blocks, @held, position)
-  prove @line() == line_without(before.line, position)
   proof discarding_keeps_digests(sealing, @sealing(), position)
   proof discarding_is_sound(before, @sharing(), position)
 }
@@ -439,7 +406,6 @@ pub inline fn Forest.keep(edit self) {
   claim @earlier == old @earlier + [@working]
 
   spec before = @sharing()
-  proof before.has_neighbors(@earlier.size)
   proof keeping_keeps_digests(@sealing(), @branches)
   @earlier = proof_only(@earlier + [@working])
   proof keeping_keeps_owners(@blocks, before.line, @held)
@@ -483,7 +449,6 @@ fn Forest.subtree(self, tree: WorkingTree, slot: Int, place: ProofOnly<Place>) -
   proof {
     @sharing().has_neighbors(@earlier.size)
     children_are_linked(@working, @branches, @height, above.level, above.index)
-    children_are_linked(@base(), @branches, @height, above.level, above.index)
   }
 
   WorkingTree { base: @branches[tree.base][slot], root: @branches[tree.root][slot] }
@@ -534,7 +499,6 @@ fn Forest.copy_branch(edit self, original: Link, place: ProofOnly<Place>) -> Lin
 
   spec before = @sharing()
   spec sealing = @sealing()
-  proof before.has_images()
   if @free.pop() is some(link) {
     @branches[link] = @branches[original]
     @places = proof_only(@places.with_item_at(link, place))
@@ -603,7 +567,6 @@ fn Forest.place_all(edit self, edit tree: WorkingTree, start: Address, mappings:
   var leaf = WorkingTree {}, leaf_number = -1
   for index, mapping in mappings {
     invariant @held == blocks_of(mappings[index..])
-    invariant @is_working(tree)
     invariant leaf_number == -1
       or (@is_at(leaf, Place { level: 1, index: leaf_number }) and @is_open(1, leaf_number))
 
@@ -612,7 +575,6 @@ fn Forest.place_all(edit self, edit tree: WorkingTree, start: Address, mappings:
       (leaf, leaf_number) = (@open_leaf(edit tree, address), address / fanout)
     }
 
-    prove blocks_of(mappings[index..]) == blocks_of([mapping]) + blocks_of(mappings[index + 1..])
     @place_in(leaf, address, mapping.block)
   }
 }
@@ -740,10 +702,8 @@ fn Forest.collect(
     child_origin = origin + slot * span(level - 1)
     proof @child_is_subtree(root, link, level, origin, slot)
     prove child_origin < end
-        and start < child_origin + span(level - 1)
-        and origin + (slot + 1) * span(level - 1) == child_origin + span(level - 1) by {
-      cases level
-    }
+      and start < child_origin + span(level - 1)
+      and origin + (slot + 1) * span(level - 1) == child_origin + span(level - 1)
 
     if child == hole {
       proof @hole_lists_nothing(
@@ -805,9 +765,6 @@ inline fn Forest.stale_children(self, links: [Link], level: ProofOnly<Level>) ->
 
   var below = List<Link>()
   for index, link in links {
-    invariant every child in below { is_due(@sealing(), @places, child, level - 1) }
-    invariant every done in 0..index { @has_listed(below, links[done], fanout) }
-
     @branches.prefetch(links.get(index + 8) else hole)
     proof @stale_child_is_due(link, level)
     for slot, child in @branches[link] {
@@ -871,10 +828,7 @@ fn Forest.hash_branches(self, links: [Link], child_digests: [Digest], edit diges
     }
 
     var end = bounds[index]
-    spec before = bytes
     for slot, child in @branches[link] {
-      invariant bounds[index] <= end <= bounds[index] + slot * entry_size
-      invariant bytes[..bounds[index]] == before[..bounds[index]]
       invariant bytes[bounds[index]..end] == stored_entries(@branches[link], child_digests, slot)
 
       if child == hole { continue }
@@ -918,7 +872,6 @@ fn discard_branch(
   // A hole frees nothing, but it may be all that kept two series of versions apart.
   (children, before, after) = (branches[link], branches[previous], branches[next])
   var own_slots = differing_slots(children, before) & differing_slots(children, after)
-  proof common_bits(differing_slots(children, before), differing_slots(children, after))
   spec first = 32 * index
   spec var done = 0
   while own_slots != 0 {
@@ -959,11 +912,6 @@ pub fn differing_slots(one: Branch, other: Branch) -> u32 {
 
   var slots: u32 = 0
   for slot in 0..fanout {
-    invariant every each in 0..fanout {
-      has_bit32(slots, each) == (each < slot and one[each] != other[each])
-    }
-
-    proof set_bit_if32(slots, slot, one[slot] != other[slot])
     slots |= if one[slot] != other[slot] { u32(1) << slot } else { 0 }
   }
 

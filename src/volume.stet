@@ -100,8 +100,6 @@ pub fn Volume.write(edit self, start: Int, bytes: [u8]) fails RangeError {
 
   size = @forest.geometry.block_size
   for index in 0..@forest.geometry.blocks_covered(start, bytes.size) {
-    invariant @forest.is_working(@live) and @forest.held == []
-
     @forest.write(edit @live, start + index, bytes[index * size..(index + 1) * size])
   }
 }
@@ -383,6 +381,5 @@ internal proof fn Volume.image_is_named(self, snapshot: Snapshot) {
   require @has(snapshot)
   claim tree.is_tree_of(@image_of(snapshot), snapshot, @name, @geometry())
 
-  unfold tree.is_named(@image_of(snapshot), @forest.height, snapshot, @name, @geometry())
   @forest.named_tree_is_tree_of(@position_of(snapshot), snapshot, @name)
 }

@@ -84,10 +84,6 @@ proof fn reference_is_right(edits: [Edit], digest: [u8], count: Int) {
 proof fn edits_are_in_order(blocks: Pool, differences: [Difference]) {
   require every i in 1..differences.size { differences[i - 1].address < differences[i].address }
   claim are_in_order(edits_of(blocks, differences))
-
-  prove every j in 0..differences.size {
-    every i in 0..j { differences[i].address < differences[j].address }
-  }
 }
 
 pub proof fn plain_changes_are_right(edits: [Edit], count: Int) {
@@ -98,32 +94,7 @@ pub proof fn plain_changes_are_right(edits: [Edit], count: Int) {
   if count == 0 { return }
   plain_changes_are_right(edits, count - 1)
   arrival = edits[count - 1]
-  action = action_for(edits, count - 1)
   if arrival.after is some(digest) { reference_is_right(edits, digest, count - 1) }
-  prove is_right(edits, arrival, action, 0)
-  appending_is_right(edits, plain_changes(edits, count - 1), count - 1, action)
-  appending_covers(plain_changes(edits, count - 1), arrival.address, action)
-}
-
-proof fn appending_is_right(edits: [Edit], changes: [Change], index: Int, action: Action) {
-  require 0 <= index < edits.size,
-    are_right(edits, changes),
-    is_right(edits, edits[index], action, 0)
-  claim are_right(edits, appended(changes, edits[index].address, action))
-
-  unfold appended(changes, edits[index].address, action)
-  if changes.last() is some(run) and is_shifted(run.action, run.count, action) {
-    prove is_right(edits, edits[index], run.action, run.count)
-  }
-}
-
-proof fn appending_covers(changes: [Change], address: Address, action: Action) {
-  claim is_covered(appended(changes, address, action), address)
-  claim every other: Int {
-    if is_covered(changes, other) { is_covered(appended(changes, address, action), other) }
-  }
-
-  unfold appended(changes, address, action)
 }
 
 proof fn moved_blocks_are_references(blocks: Pool, differences: [Difference], changes: [Change]) {
@@ -141,10 +112,6 @@ proof fn moved_blocks_are_references(blocks: Pool, differences: [Difference], ch
   prove every j, difference in differences {
     if has_moved(blocks, differences, difference) { is_only_moved(changes, difference.address) }
   } by {
-    digest = blocks.digests.get(difference.after) else pool.hole_digest
-    prove edits[j].after == digest
-    prove every i, other in differences { edits[i].before == digest_of(blocks, other.before) }
-    prove any other in edits { other.before == digest }
     prove every change in changes {
       if covers(change, difference.address) { change.action is :move(_) }
     } by {

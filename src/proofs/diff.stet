@@ -102,7 +102,6 @@ proof fn digests_tell(
     seems_to_differ(forest, pair, level) == walk.differs_at(level, index)
   }
 
-  unfold walk.differs_at(level, index)
   if is_standard() and pair.before != hole and pair.after != hole {
     forest.kept_digest_is_fresh(positions.before, level, index)
     forest.kept_digest_is_fresh(positions.after, level, index)
@@ -161,21 +160,13 @@ proof fn unshared_pairs_match(
     walk.unshared(level - 1, 32 * index, count),
   )
 
-  unfold walk.unshared(level - 1, 32 * index, count)
   if count == 0 { return }
   unshared_pairs_match(forest, positions, pair, level, index, count - 1)
   forest.children_follow_image(positions.before, level, index)
   forest.children_follow_image(positions.after, level, index)
   child = 32 * index + count - 1
   image.origin_is_product(level - 1, 32 * index)
-  image.origin_is_product(level - 1, child)
   image.origins_are_in_order(level - 1, child, child)
-  prove image.origin_of(level - 1, child) == pair.address + (count - 1) * span(level - 1) by {
-    cases level
-  }
-
-  prove forest.children_of(pair.before)[count - 1] == walk.before.link(level - 1, child)
-  prove forest.children_of(pair.after)[count - 1] == walk.after.link(level - 1, child)
 }
 
 proof fn descent_lists_children(
@@ -217,16 +208,6 @@ pub spec fn is_increasing(places: [Int]) -> Bool {
   }
 }
 
-proof fn joined_are_increasing(one: [Int], other: [Int]) {
-  require is_increasing(one),
-    is_increasing(other),
-    every early in one {
-      every late in other { early < late }
-    }
-
-  claim is_increasing(one + other)
-}
-
 proof fn Walk.unshared_has_all(self, level: Int, start: Int, count: Int) {
   spec found = @unshared(level, start, count)
 
@@ -237,7 +218,6 @@ proof fn Walk.unshared_has_all(self, level: Int, start: Int, count: Int) {
     @before.link(level, index) == @after.link(level, index) or found.has(index)
   }
 
-  unfold @unshared(level, start, count)
   if count > 0 { @unshared_has_all(level, start, count - 1) }
 }
 
@@ -252,10 +232,6 @@ proof fn Walk.children_are_in_order(self, level: Int, places: [Int], count: Int)
   if count == 0 { return }
   @children_are_in_order(level, places, count - 1)
   @unshared_has_all(level - 1, 32 * places[count - 1], fanout)
-  joined_are_increasing(
-    @children(level, places, count - 1),
-    @unshared(level - 1, 32 * places[count - 1], fanout),
-  )
 }
 
 proof fn Walk.children_have_all(self, level: Int, places: [Int], count: Int, child: Int) {
@@ -264,12 +240,7 @@ proof fn Walk.children_have_all(self, level: Int, places: [Int], count: Int, chi
     @before.link(level - 1, child) != @after.link(level - 1, child)
   claim @children(level, places, count).has(child)
 
-  if places[count - 1] == child / 32 {
-    @unshared_has_all(level - 1, 32 * places[count - 1], fanout)
-    prove @unshared(level - 1, 32 * places[count - 1], fanout).has(child)
-  } else {
-    @children_have_all(level, places, count - 1, child)
-  }
+  if places[count - 1] == child / 32 {} else { @children_have_all(level, places, count - 1, child) }
 }
 
 proof fn Walk.differing_has_all(self, level: Int, places: [Int], count: Int) {
@@ -316,14 +287,12 @@ proof fn Walk.difference_shows(self, size: Size, address: Int, level: Int) {
 
   claim @differs_at(level, index) and @before.link(level, index) != @after.link(level, index)
 
-  unfold @is_fair(size)
   if level > 0 {
     @difference_shows(size, address, level - 1)
     image.ancestors_parent(0, address, level)
   }
 
   collisions.difference_reaches_digests(@before, @after, @height, size, address, level)
-  unfold @differs_at(level, index)
 }
 
 proof fn Walk.difference_is_visited(self, size: Size, address: Int, level: Int) {
@@ -337,7 +306,6 @@ proof fn Walk.difference_is_visited(self, size: Size, address: Int, level: Int) 
 
   if level < @height {
     @difference_is_visited(size, address, level + 1)
-    @difference_shows(size, address, level)
     @difference_shows(size, address, level + 1)
     image.ancestors_parent(0, address, level + 1)
     @children_have_all(
@@ -355,10 +323,7 @@ pub proof fn Walk.finds_difference(self, size: Size, address: Int) {
   require @before.bytes_at(address, size) != @after.bytes_at(address, size)
   claim @found().has(address)
 
-  prove @height > 0 by { unfold @is_fair(size) }
-
   @difference_is_visited(size, address, 0)
-  @difference_shows(size, address, 0)
   @visits_are_in_order(0)
   @differing_has_all(0, @visits(0), @visits(0).size)
 }
@@ -374,12 +339,4 @@ pub proof fn Walk.finds_only_differences(self, size: Size) {
 
   @visits_are_in_order(0)
   @differing_has_all(0, @visits(0), @visits(0).size)
-  unfold @is_fair(size)
-  prove every address in @found() {
-    0 <= address < image.most_places
-      and @before.bytes_at(address, size) != @after.bytes_at(address, size)
-  } by {
-    prove @differs_at(0, address)
-    unfold @differs_at(0, address)
-  }
 }

@@ -178,22 +178,11 @@ proof fn schedule_is_extended(
   require 0 <= lane < lanes, round >= 16
   require has_schedule(before, lane, chunk, round), is_extended(before, after, lane, round)
   claim has_schedule(after, lane, chunk, round + 1)
-
-  unfold schedule(chunk, round)
-  prove before[round % 16][lane] == schedule(chunk, round - 16)
-  prove before[(round + 1) % 16][lane] == schedule(chunk, round - 15)
-  prove before[(round + 9) % 16][lane] == schedule(chunk, round - 7)
-  prove before[(round + 14) % 16][lane] == schedule(chunk, round - 2)
 }
 
 proof fn whole_chunks_need_no_padding(message: [u8], count: Int) {
   require 0 <= count, 64 * count <= message.size
   claim absorbed(first_words(), message, count) == state_after(message, count)
 
-  if count > 0 {
-    whole_chunks_need_no_padding(message, count - 1)
-    prove chunk_of(message, count - 1) == padded_chunk(message, count - 1) by {
-      unfold padded_chunk(message, count - 1)
-    }
-  }
+  if count > 0 { whole_chunks_need_no_padding(message, count - 1) }
 }

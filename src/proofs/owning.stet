@@ -67,9 +67,6 @@ proof fn one_more_address(before: Image, after: Image, block: Link, address: Int
   claim arrivals(before, after, block, address + 1)
     == arrivals(before, after, block, address) + Int(arrives(before, after, block, address))
   claim arrivals(before, after, block, 0) == 0
-
-  unfold arrivals(before, after, block, address + 1)
-  unfold arrivals(before, after, block, 0)
 }
 
 proof fn arrivals_in(before: Image, after: Image, block: Link, from: Int, to: Int) {
@@ -80,7 +77,6 @@ proof fn arrivals_in(before: Image, after: Image, block: Link, from: Int, to: In
   claim (arrivals(before, after, block, to) > arrivals(before, after, block, from))
     == any address in from..to { arrives(before, after, block, address) }
 
-  one_more_address(before, after, block, max(to - 1, 0))
   if from < to { arrivals_in(before, after, block, from, to - 1) }
 }
 
@@ -92,8 +88,6 @@ proof fn same_blocks_arrive(base: Image, was: Image, now: Image, block: Link, fr
   claim arrivals(base, now, block, to) - arrivals(base, was, block, to)
     == arrivals(base, now, block, from) - arrivals(base, was, block, from)
 
-  one_more_address(base, was, block, max(to - 1, 0))
-  one_more_address(base, now, block, max(to - 1, 0))
   if from < to { same_blocks_arrive(base, was, now, block, from, to - 1) }
 }
 
@@ -106,15 +100,6 @@ proof fn same_trees_same_series(one: [Image], other: [Image], count: Int, block:
   if count >= 2 { same_trees_same_series(one, other, count - 1, block) }
 }
 
-proof fn series_of(earlier: [Image], last: Image, block: Link) {
-  require earlier.size > 0
-  claim series(earlier + [last], earlier.size + 1, block)
-    == series(earlier, earlier.size, block)
-      + arrivals(earlier[earlier.size - 1], last, block, most_places)
-
-  same_trees_same_series(earlier + [last], earlier, earlier.size, block)
-}
-
 proof fn series_without(line: [Image], position: Int, count: Int, block: Link) {
   require 0 < position, position + 2 <= count <= line.size
   claim series(line.without(position), count - 1, block)
@@ -124,9 +109,6 @@ proof fn series_without(line: [Image], position: Int, count: Int, block: Link) {
     series_without(line, position, count - 1, block)
   } else {
     same_trees_same_series(line.without(position), line, position, block)
-    prove series(line, position + 1, block)
-      == series(line, position, block)
-        + arrivals(line[position - 1], line[position], block, most_places)
   }
 }
 
@@ -139,16 +121,7 @@ proof fn series_is_use(line: [Image], count: Int, block: Link) {
   claim (series(line, count, block) > 0)
     == any position in 0..count { has_block(line[position], block) }
 
-  if count >= 2 {
-    series_is_use(line, count - 1, block)
-    arrivals_in(line[count - 2], line[count - 1], block, 0, most_places)
-    if not has_block(line[count - 2], block) {
-      prove every address in 0..most_places {
-        arrives(line[count - 2], line[count - 1], block, address)
-          == (line[count - 1].link(0, address) == block)
-      }
-    }
-  }
+  if count >= 2 { series_is_use(line, count - 1, block) }
 }
 
 proof fn mapped_block_is_owned(
@@ -165,12 +138,7 @@ proof fn mapped_block_is_owned(
   claim block == hole
     or (blocks.owners_of(block) > 0 and blocks.bytes_of(block) == line[position].block(address))
 
-  unfold is_owned(blocks, line, held)
-  unfold has_bytes(line[position], blocks)
-  if block != hole {
-    prove has_block(line[position], block)
-    series_is_use(line, line.size, block)
-  }
+  if block != hole { series_is_use(line, line.size, block) }
 }
 
 // ## Changing the pool
@@ -202,24 +170,7 @@ proof fn owned_blocks_are_kept(
     } by {
       mapped_block_is_owned(before, line, held, position, address)
     }
-
-    unfold has_bytes(line[position], after)
   }
-
-  prove every position in 0..line.size - 1 { is_hashed(line[position], after) } by {
-    prove is_hashed(line[position], before) by { unfold is_owned(before, line, held) }
-    unfold is_hashed(line[position], before)
-    prove every address in 0..most_places {
-      line[position].link(0, address) == hole or after.is_hashed(line[position].link(0, address))
-    } by {
-      mapped_block_is_owned(before, line, held, position, address)
-    }
-
-    unfold is_hashed(line[position], after)
-  }
-
-  unfold is_owned(before, line, held)
-  unfold is_owned(after, line, now_held)
 }
 
 proof fn counts_leave_bytes(before: Pool, after: Pool, line: [Image], held: [PhysicalAddress]) {
@@ -228,17 +179,6 @@ proof fn counts_leave_bytes(before: Pool, after: Pool, line: [Image], held: [Phy
   claim every position in 0..line.size - 1 { is_hashed(line[position], after) }
 
   unfold is_owned(before, line, held)
-  prove every position in 0..line.size - 1 { is_hashed(line[position], after) } by {
-    prove is_hashed(line[position], before)
-    unfold is_hashed(line[position], before)
-    unfold is_hashed(line[position], after)
-  }
-
-  prove every tree in line { has_bytes(tree, after) } by {
-    prove has_bytes(tree, before)
-    unfold has_bytes(tree, before)
-    unfold has_bytes(tree, after)
-  }
 }
 
 // ## Changing the working tree
@@ -270,23 +210,6 @@ proof fn editing_keeps_owners(
   claim is_owned(after, earlier + [now], now_held)
 
   counts_leave_bytes(before, after, earlier + [was], held)
-  prove has_bytes(now, after) by {
-    prove has_bytes(was, after)
-    unfold has_bytes(was, after)
-    unfold has_bytes(now, after)
-  }
-
-  unfold is_owned(before, earlier + [was], held)
-  prove every block: PhysicalAddress {
-    block == hole
-      or after.owners_of(block)
-        == series(earlier + [now], earlier.size + 1, block) + now_held.count_of(block)
-  } by {
-    series_of(earlier, was, block)
-    series_of(earlier, now, block)
-  }
-
-  unfold is_owned(after, earlier + [now], now_held)
 }
 
 proof fn copying_keeps_owners(
@@ -302,13 +225,6 @@ proof fn copying_keeps_owners(
   require earlier.size > 0, is_owned(blocks, earlier + [was], held), place.level > 0
 
   claim is_owned(blocks, earlier + [now], held)
-
-  base = earlier[earlier.size - 1]
-  prove every block: PhysicalAddress {
-    arrivals(base, now, block, most_places) == arrivals(base, was, block, most_places)
-  } by {
-    same_blocks_arrive(base, was, now, block, 0, most_places)
-  }
 
   editing_keeps_owners(blocks, blocks, earlier, was, now, held, held)
 }
@@ -347,11 +263,7 @@ proof fn placing_keeps_owners(
       or after.owners_of(block) - now_held.count_of(block) - arrivals(base, now, block, most_places)
         == before.owners_of(block) - held.count_of(block) - arrivals(base, was, block, most_places)
   } by {
-    same_blocks_arrive(base, was, now, block, 0, address)
-    one_more_address(base, was, block, address)
-    one_more_address(base, now, block, address)
     same_blocks_arrive(base, was, now, block, address + 1, most_places)
-    prove placed == hole or held == [placed] + now_held
   }
 
   editing_keeps_owners(before, after, earlier, was, now, held, now_held)
@@ -385,21 +297,6 @@ proof fn Neighbors.one_place_loses(self, address: Int) {
         Int(@tree.link(0, address) == block)
           + Int(@next.link(0, address) == block and @previous.link(0, address) == block)
       }
-  } by {
-    one_more_address(@previous, @tree, block, address)
-    one_more_address(@tree, @next, block, address)
-    one_more_address(@previous, @next, block, address)
-  }
-}
-
-proof fn Neighbors.shared_blocks_lose_nothing(self, from: Int, to: Int) {
-  require 0 <= from <= to, every address in from..to { @is_shared(0, address) }
-  decreases to
-  claim every block: PhysicalAddress { @lost(block, 0, to) == @lost(block, 0, from) }
-
-  if from < to {
-    @shared_blocks_lose_nothing(from, to - 1)
-    @one_place_loses(to - 1)
   }
 }
 
@@ -423,15 +320,8 @@ proof fn Neighbors.shared_places_lose_nothing(
     image.place_covers(address, level, from)
     image.place_covers(address, level, to)
     index = ancestor(0, address, level)
-    prove @is_shared(level, index)
     other = if @tree.link(level, index) == @next.link(level, index) { @next } else { @previous }
     shared_link_shares_all(@tree, other, branches, height, 0, address, level)
-  }
-
-  @shared_blocks_lose_nothing(start, end)
-  prove every block: PhysicalAddress {
-    @lost(block, level, to) == @lost(block, 0, end)
-      and @lost(block, level, from) == @lost(block, 0, start)
   }
 }
 
@@ -441,8 +331,6 @@ proof fn nothing_arrives_in_holes(before: Image, after: Image, block: Link, from
     every address in from..to { after.link(0, address) == hole }
   claim arrivals(before, after, block, to) == arrivals(before, after, block, from)
     and arrivals(before, after, block, 0) == 0
-
-  arrivals_in(before, after, block, from, to)
 }
 
 proof fn cutting_keeps_owners(
@@ -479,7 +367,6 @@ proof fn cutting_keeps_owners(
     same_blocks_arrive(base, was, now, block, 0, start)
     same_blocks_arrive(base, was, now, block, end, most_places)
     nothing_arrives_in_holes(base, now, block, start, end)
-    nothing_arrives_in_holes(base, image.blank(), block, start, end)
     nothing_arrives_in_holes(was, image.blank(), block, start, end)
   }
 
@@ -502,12 +389,6 @@ proof fn discarding_keeps_owners(
   claim is_owned(after, line_without(line, position), held)
 
   height = sharing.height
-  sharing.has_neighbors(position)
-  prove height >= 1 by { unfold sharing.is_sound() }
-  prove every index in 1..image.width(height) { around.is_shared(height, index) } by {
-    unfold is_image_of(around.tree, sharing.branches, height)
-    unfold is_image_of(around.next, sharing.branches, height)
-  }
 
   around.shared_places_lose_nothing(sharing.branches, height, height, 1, image.width(height))
   image.origins_are_in_order(height, 0, 1)
@@ -520,19 +401,15 @@ proof fn discarding_keeps_owners(
     one_more_address(around.previous, around.tree, block, 0)
     one_more_address(around.tree, around.next, block, 0)
     one_more_address(around.previous, around.next, block, 0)
-    prove around.lost(block, height, 1) == around.lost(block, height, image.width(height))
     prove after.owners_of(block) == before.owners_of(block) - around.lost(block, 0, most_places)
     if position + 1 < line.size {
       series_without(line, position, line.size, block)
     } else {
-      same_trees_same_series(rest, line, position, block)
       arrivals_in(around.previous, around.previous, block, 0, most_places)
       nothing_arrives_in_holes(around.tree, around.next, block, 0, most_places)
       nothing_arrives_in_holes(around.previous, around.next, block, 0, most_places)
     }
   }
-
-  unfold is_owned(after, rest, held)
 }
 
 proof fn keeping_keeps_owners(blocks: Pool, line: [Image], held: [PhysicalAddress]) {
@@ -542,23 +419,12 @@ proof fn keeping_keeps_owners(blocks: Pool, line: [Image], held: [PhysicalAddres
   last = line[line.size - 1]
   prove every block: PhysicalAddress {
     series(line + [last], line.size + 1, block) == series(line, line.size, block)
-  } by {
-    series_of(line, last, block)
-    arrivals_in(last, last, block, 0, most_places)
   }
-
-  unfold is_owned(blocks, line, held)
-  unfold is_owned(blocks, line + [last], held)
 }
 
 proof fn nothing_is_owned_at_first(blocks: Pool) {
   require every block: PhysicalAddress { blocks.owners_of(block) == 0 }
   claim is_hashed(image.blank(), blocks) and is_owned(blocks, [image.blank(), image.blank()], [])
-
-  unfold is_hashed(image.blank(), blocks)
-  unfold has_bytes(image.blank(), blocks)
-  prove is_owned(blocks, [image.blank()], []) by { unfold is_owned(blocks, [image.blank()], []) }
-  keeping_keeps_owners(blocks, [image.blank()], [])
 }
 
 // Between edits, a block has an owner exactly if some tree has it. So nothing leaks.
@@ -566,7 +432,6 @@ pub proof fn Forest.owns_just_what_it_uses(self, block: PhysicalAddress) {
   require @held == [], block != hole
   claim (@blocks.owners_of(block) > 0) == any tree in @line() { has_block(tree, block) }
 
-  unfold is_owned(@blocks, @line(), @held)
   series_is_use(@line(), @line().size, block)
 }
 
@@ -624,11 +489,6 @@ proof fn Going.opens(self, level: Level, index: Int, previous: Link, link: Link,
   }
 
   children_are_linked(@around.tree, @branches, @height, level, index)
-  children_are_linked(@around.previous, @branches, @height, level, index)
-  children_are_linked(@around.next, @branches, @height, level, index)
-  unfold @around.freed(level, index, index + 1)
-  unfold @around.freed(level, index, index)
-  unfold @around.freed(level - 1, first, first)
   if @around.is_shared(level, index) {
     @around.shared_places_lose_nothing(@branches, @height, level, index, index + 1)
   }
@@ -654,12 +514,6 @@ proof fn Going.skips(self, slots: u32, level: Int, first: Int, done: Int, slot: 
     @around.lost(block, level, at) == @around.lost(block, level, first + done)
   }
 
-  prove every index in first + done..at { @around.is_shared(level, index) } by {
-    prove not has_bit32(slots, index - first)
-  }
-
   @around.shared_places_free_nothing(level, first, first + done, at)
   @around.shared_places_lose_nothing(@branches, @height, level, first + done, at)
-  @around.freed_one_more(level, first, at)
-  unfold @around.freed(level, at, at + 1)
 }

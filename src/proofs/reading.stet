@@ -42,8 +42,6 @@ proof fn slots_cover_range(origin: Int, level: Level, start: Int, end: Int) {
     and start < origin + (first + 1) * span(level - 1)
     and origin + last * span(level - 1) < end
     and min(origin + (last + 1) * span(level - 1), end) == min(origin + span(level), end)
-
-  cases level
 }
 
 proof fn Forest.child_is_subtree(
@@ -63,23 +61,14 @@ proof fn Forest.child_is_subtree(
 
   claim @is_subtree(root, @branches[link][slot], level - 1, child_origin)
 
-  prove origin <= child_origin
-      and child_origin + span(level - 1) <= origin + span(level)
-      and child_origin % span(level - 1) == 0 by {
-    cases level
-  }
-
   prove every address in child_origin..child_origin + span(level - 1) {
     slot_of(address, level) == slot
-  } by {
-    cases level
   }
 }
 
 proof fn Forest.hole_is_all_holes(self, level: Level, address: Address) {
   claim @descent(hole, level, address) == hole
 
-  @sharing().has_images()
   if level > 0 { @hole_is_all_holes(level - 1, address) }
 }
 
@@ -101,7 +90,6 @@ proof fn Forest.hole_lists_nothing(
   if from < to {
     @hole_lists_nothing(root, level, origin, start, from, to - 1)
     @hole_is_all_holes(level, to - 1)
-    prove @descent(root, @height, to - 1) == hole
   }
 }
 
@@ -113,8 +101,6 @@ proof fn Forest.descent_follows_image(self, tree: Image, level: Level, address: 
   if level > 0 {
     @descent_follows_image(tree, level - 1, address)
     slots_lead_to(address, level)
-    unfold is_image_of(tree, @branches, @height)
-    prove is_linked(tree, @branches, level - 1, ancestor(0, address, level - 1))
   }
 }
 
@@ -129,8 +115,6 @@ pub proof fn Forest.descent_finds_block(self, position: Int, address: Address) {
     and @blocks.bytes_of(block) == tree.bytes_at(address, @geometry.block_size)
   claim block == hole or @blocks.owners_of(block) > 0
 
-  @sharing().has_images()
-  prove tree == @line()[position]
   slots_lead_to(address, @height)
   @descent_follows_image(tree, @height, address)
   mapped_block_is_owned(@blocks, @line(), @held, position, address)
@@ -168,10 +152,6 @@ proof fn Forest.listing_has_all(self, position: Int, start: Int, count: Int) {
   if count == 0 { return }
   @listing_has_all(position, start, count - 1)
   @descent_finds_block(position, start + count - 1)
-  fewer = @listing(@root_of(tree), start, count - 1)
-  prove every index in 0..mappings.size + 1 { is_next(tree, mappings, start, index, count) } by {
-    prove index > fewer.size or is_next(tree, fewer, start, index, count - 1)
-  }
 }
 
 proof fn holes_are_zeros(tree: Image, start: Int, from: Int, to: Int, size: Size) {
@@ -210,35 +190,14 @@ pub proof fn Forest.children_follow_image(self, position: Int, level: Level, ind
     @children_of(tree.link(level, index))[slot] == tree.link(level - 1, 32 * index + slot)
   }
 
-  @sharing().has_images()
   prove tree == @line()[position]
-  children_are_linked(tree, @branches, @height, level, index)
 }
 
 pub proof fn Forest.trees_share(self, position: Int, other: Int) {
   require 0 <= position <= @earlier.size, 0 <= other <= @earlier.size
   claim @tree_at(position).shares_with(@tree_at(other), @height)
 
-  (one, two) = (@tree_at(position), @tree_at(other))
   @sharing().has_images()
-  prove one == @line()[position] and two == @line()[other]
-  prove every level in 0..@height {
-    every index in 0..most_places {
-      is_linked(one, @branches, level, index) and is_linked(two, @branches, level, index)
-    }
-  } by {
-    unfold is_image_of(one, @branches, @height)
-    unfold is_image_of(two, @branches, @height)
-  }
-
-  prove every address in 0..most_places {
-    one.link(0, address) == hole
-      or one.link(0, address) != two.link(0, address)
-      or one.block(address) == two.block(address)
-  } by {
-    mapped_block_is_owned(@blocks, @line(), @held, position, address)
-    mapped_block_is_owned(@blocks, @line(), @held, other, address)
-  }
 }
 
 pub proof fn Forest.tree_is_well_formed(self, position: Int) {
@@ -247,15 +206,12 @@ pub proof fn Forest.tree_is_well_formed(self, position: Int) {
   require 0 <= position <= @earlier.size
 
   claim tree.is_well_formed(@height, @geometry.block_size)
-  claim every address in 0..@geometry.block_count { ancestor(0, address, @height) == 0 } by {
-    slots_lead_to(address, @height)
-  }
+  claim every address in 0..@geometry.block_count { ancestor(0, address, @height) == 0 }
 
   @trees_share(position, 0)
   prove every address in 0..most_places {
     tree.link(0, address) == hole or tree.block(address) != repeated_byte(0, @geometry.block_size)
   } by {
-    prove tree == @line()[position]
     mapped_block_is_owned(@blocks, @line(), @held, position, address)
   }
 }
@@ -295,8 +251,4 @@ pub proof fn Forest.named_tree_is_tree_of(self, position: Int, snapshot: Snapsho
 proof fn height_is_fixed(geometry: Geometry, height: Level) {
   require height > 0, geometry.block_count <= span(height), is_low_enough(height, geometry)
   claim height == height_for(geometry)
-
-  unfold is_low_enough(height, geometry)
-  unfold height_for(geometry)
-  cases height
 }

@@ -124,15 +124,11 @@ proof fn unmarked_is_unchanged(
   claim after.working.entries(level - 1, 32 * index, count)
     == before.working.entries(level - 1, 32 * index, count)
 
-  after.working.one_more_entry(level - 1, 32 * index, max(count, 1))
-  before.working.one_more_entry(level - 1, 32 * index, max(count, 1))
   if count == 0 { return }
   unmarked_is_unchanged(before, after, level, index, count - 1)
   child = 32 * index + count - 1
   if child >= most_places { return }
-  prove child / 32 == index and is_untouched(before, after, level - 1, child)
   if level > 1 and after.working.link(level - 1, child) != hole {
-    unfold is_marked_upward(after.working, after.is_stale, after.height)
     unmarked_is_unchanged(before, after, level - 1, child, 32)
   }
 }
@@ -150,29 +146,6 @@ proof fn editing_keeps_digests(before: Sealing, after: Sealing, sharing: Sharing
   claim after.is_sound()
 
   (was, now, height) = (before.working, after.working, after.height)
-  unfold before.is_sound()
-  sharing.has_images()
-  prove height <= 12 by { unfold sharing.is_sound() }
-  prove is_image_of(now, sharing.branches, height)
-  prove every level in 1..height {
-    every index in 0..most_places {
-      not is_marked(after.is_stale, now.link(level, index))
-        or is_marked(after.is_stale, now.link(level + 1, index / 32))
-    }
-  } by {
-    unfold is_marked_upward(was, before.is_stale, height)
-    prove is_linked(now, sharing.branches, level, index) by {
-      unfold is_image_of(now, sharing.branches, height)
-    }
-
-    prove is_untouched(before, after, level, index) or is_noted(after, level, index)
-    prove is_untouched(before, after, level + 1, index / 32)
-      or is_noted(after, level + 1, index / 32)
-  }
-
-  prove is_marked_upward(now, after.is_stale, height) by {
-    unfold is_marked_upward(now, after.is_stale, height)
-  }
 
   prove every level in 1..=12 {
     every index in 0..most_places {
@@ -181,49 +154,10 @@ proof fn editing_keeps_digests(before: Sealing, after: Sealing, sharing: Sharing
         or has_digest(now, after.digests, level, index)
     }
   } by {
-    prove level <= height by { unfold is_image_of(now, sharing.branches, height) }
-    prove is_untouched(before, after, level, index)
-    prove has_digest(was, before.digests, level, index) by {
-      unfold is_current(was, before.digests, before.is_stale)
-    }
+    prove has_digest(was, before.digests, level, index)
 
     unmarked_is_unchanged(before, after, level, index, 32)
   }
-
-  prove is_current(now, after.digests, after.is_stale) by {
-    unfold is_current(now, after.digests, after.is_stale)
-  }
-
-  prove every tree in after.earlier {
-    is_unmarked(tree, after.is_stale) and is_current(tree, after.digests, after.is_stale)
-  } by {
-    other_digests_are_harmless(tree, before, after)
-  }
-
-  unfold after.is_sound()
-}
-
-proof fn other_digests_are_harmless(tree: Image, before: Sealing, after: Sealing) {
-  require is_unmarked(tree, before.is_stale), is_current(tree, before.digests, before.is_stale)
-  require every link: Link {
-    is_marked(before.is_stale, link)
-      or has_no_branch(tree, link)
-      or (not is_marked(after.is_stale, link)
-        and (link >= before.digests.size or after.digests.get(link) == before.digests.get(link)))
-  }
-
-  claim is_unmarked(tree, after.is_stale) and is_current(tree, after.digests, after.is_stale)
-
-  unfold is_unmarked(tree, before.is_stale)
-  unfold is_current(tree, before.digests, before.is_stale)
-  prove every level in 1..=12 {
-    every index in 0..most_places { not has_no_branch(tree, tree.link(level, index)) }
-  } by {
-    unfold has_no_branch(tree, tree.link(level, index))
-  }
-
-  prove is_unmarked(tree, after.is_stale) by { unfold is_unmarked(tree, after.is_stale) }
-  unfold is_current(tree, after.digests, after.is_stale)
 }
 
 // Whether a place is the root's, or its parent is marked.
@@ -259,16 +193,8 @@ proof fn marking_keeps_digests(
   require after.earlier.last() is some(base) and base.at(place) != link
   claim after.is_sound()
 
-  sharing.has_images()
   sharing.own_branch_is_alone(after.earlier.size, place.level, place.index)
   prove is_placed(after.working, sharing.places)
-  prove every level in 0..=12 {
-    every index in 0..most_places {
-      is_untouched(before, after, level, index) or is_noted(after, level, index)
-    }
-  } by {
-    unfold is_placed(after.working, sharing.places)
-  }
 
   prove every position, tree in before.earlier {
     tree == sharing.line[position] and has_no_branch(tree, link)
@@ -290,19 +216,6 @@ proof fn growing_keeps_digests(before: Sealing, after: Sealing, sharing: Sharing
     sharing.line == after.earlier + [after.working],
     is_unused(sharing.line, link)
   claim after.is_sound()
-
-  prove has_no_branch(sharing.line[after.earlier.size], link)
-
-  unfold has_no_branch(after.working, link)
-  prove every level in 0..=12 {
-    every index in 0..most_places { is_untouched(before, after, level, index) }
-  }
-
-  prove every position, tree in before.earlier {
-    tree == sharing.line[position] and has_no_branch(tree, link)
-  }
-
-  editing_keeps_digests(before, after, sharing, link)
 }
 
 proof fn placing_keeps_digests(
@@ -323,12 +236,6 @@ proof fn placing_keeps_digests(
 
   claim after.is_sound()
 
-  prove every level in 0..=12 {
-    every index in 0..most_places {
-      is_untouched(before, after, level, index) or is_noted(after, level, index)
-    }
-  }
-
   editing_keeps_digests(before, after, sharing, hole)
 }
 
@@ -339,15 +246,6 @@ proof fn cutting_keeps_digests(before: Sealing, sharing: Sharing, place: Place) 
   require sharing.is_sound(), sharing.height == after.height, sharing.line.last() == after.working
 
   claim after.is_sound()
-
-  prove every level in 0..=12 {
-    every index in 0..most_places {
-      is_untouched(before, after, level, index) or is_noted(after, level, index)
-    }
-  } by {
-    prove image.is_under(level, index, place)
-    prove level == place.level or image.is_under(level + 1, index / 32, place)
-  }
 
   editing_keeps_digests(before, after, sharing, hole)
 }
@@ -392,10 +290,8 @@ proof fn stored_entries_are_fresh(
 
   claim stored_entries(children, digests, count) == tree.entries(level, start, count)
 
-  tree.one_more_entry(level, start, max(count, 1))
   if count > 0 {
     stored_entries_are_fresh(tree, children, digests, level, start, count - 1)
-    prove children[count - 1] == tree.link(level, start + count - 1)
   }
 }
 
@@ -425,16 +321,7 @@ proof fn Forest.stale_child_is_due(self, link: Link, level: Level) {
   }
 
   index = @places[link].index
-  @sharing().has_images()
-  prove @working == @line()[@earlier.size] and is_placed(@working, @places)
   children_are_linked(@working, @branches, @height, level, index)
-  prove not is_marked(@is_stale, hole) by { unfold @sealing().is_sound() }
-  prove every slot, child in @branches[link] {
-    not is_marked(@is_stale, child) or is_due(@sealing(), @places, child, level - 1)
-  } by {
-    prove child == @working.link(level - 1, 32 * index + slot)
-    unfold is_placed(@working, @places)
-  }
 }
 
 proof fn Forest.hash_is_fresh(self, link: Link, level: Level, digest: Digest) {
@@ -448,24 +335,7 @@ proof fn Forest.hash_is_fresh(self, link: Link, level: Level, digest: Digest) {
   claim is_done(@sealing(), @places, link, digest)
 
   (index, children) = (@places[link].index, @branches[link])
-  @sharing().has_images()
-  prove @working == @line()[@earlier.size]
   children_are_linked(@working, @branches, @height, level, index)
-  prove every slot in 0..fanout {
-    children[slot] == @working.link(level - 1, 32 * index + slot)
-  }
-
-  prove every slot in 0..fanout {
-    children[slot] == hole or has_digest(@working, child_digests, level - 1, 32 * index + slot)
-  } by {
-    if level == 1 {
-      unfold is_hashed(@working, @blocks)
-      mapped_block_is_owned(@blocks, @line(), @held, @earlier.size, 32 * index + slot)
-    } else {
-      unfold @sealing().is_sound()
-      unfold is_current(@working, @digests, @is_stale)
-    }
-  }
 
   if is_standard() {
     stored_entries_are_fresh(@working, children, child_digests, level - 1, 32 * index, fanout)
@@ -493,37 +363,9 @@ proof fn sealing_keeps_digests(before: Sealing, after: Sealing, places: [Place],
     before.height <= 12
   claim after.is_sound()
 
-  tree = before.working
-  unfold before.is_sound()
-  unfold is_placed(tree, places)
-  prove is_current(tree, after.digests, after.is_stale) by {
-    unfold is_current(tree, before.digests, before.is_stale)
-    unfold is_current(tree, after.digests, after.is_stale)
-  }
-
-  prove every at in 1..before.height {
-    every index in 0..most_places {
-      not is_marked(after.is_stale, tree.link(at, index))
-        or is_marked(after.is_stale, tree.link(at + 1, index / 32))
-    }
-  } by {
-    unfold is_marked_upward(tree, before.is_stale, before.height)
-    parent = tree.link(at + 1, index / 32)
-    prove is_marked(before.is_stale, tree.link(at, index)) and is_marked(before.is_stale, parent)
-    prove is_done(before, places, parent, after.digests[parent])
-  }
-
-  prove is_marked_upward(tree, after.is_stale, after.height) by {
-    unfold is_marked_upward(tree, after.is_stale, after.height)
-  }
-
   prove every kept in after.earlier {
     is_unmarked(kept, after.is_stale) and is_current(kept, after.digests, after.is_stale)
-  } by {
-    other_digests_are_harmless(kept, before, after)
   }
-
-  unfold after.is_sound()
 }
 
 // ## Keeping and discarding
@@ -534,7 +376,6 @@ proof fn marks_reach_the_root(tree: Image, is_stale: [Bool], height: Int, level:
   decreases height - level
   claim is_marked(is_stale, tree.link(height, ancestor(level, index, height)))
 
-  unfold is_marked_upward(tree, is_stale, height)
   if level < height {
     marks_reach_the_root(tree, is_stale, height, level + 1, index / 32)
   }
@@ -551,16 +392,11 @@ proof fn keeping_keeps_digests(before: Sealing, branches: [Branch]) {
   claim after.is_sound()
 
   tree = before.working
-  unfold before.is_sound()
   prove every level in 1..=12 {
     every index in 0..most_places { not is_marked(before.is_stale, tree.link(level, index)) }
   } by {
-    unfold is_image_of(tree, branches, before.height)
     marks_reach_the_root(tree, before.is_stale, before.height, level, index)
   }
-
-  unfold is_unmarked(tree, before.is_stale)
-  unfold after.is_sound()
 }
 
 proof fn discarding_keeps_digests(before: Sealing, after: Sealing, position: Int) {
@@ -573,28 +409,6 @@ proof fn discarding_keeps_digests(before: Sealing, after: Sealing, position: Int
     }
 
   claim after.is_sound()
-
-  unfold before.is_sound()
-  if position == before.earlier.size {
-    prove is_unmarked(after.working, after.is_stale)
-    unfold is_unmarked(after.working, after.is_stale)
-    unfold is_marked_upward(after.working, after.is_stale, after.height)
-  }
-
-  unfold after.is_sound()
-}
-
-proof fn Sealing.starts_sound(self) {
-  require @digests == [pool.hole_digest],
-    @is_stale == [false],
-    @earlier == [image.blank()],
-    @working == image.blank()
-  claim @is_sound()
-
-  unfold is_unmarked(@working, @is_stale)
-  unfold is_current(@working, @digests, @is_stale)
-  unfold is_marked_upward(@working, @is_stale, @height)
-  unfold @is_sound()
 }
 
 // Every digest in a kept tree is the one that hashing its bytes afresh would give.
@@ -605,17 +419,9 @@ pub proof fn Forest.kept_digest_is_fresh(self, position: Int, level: Level, inde
 
   claim @stored_digest(tree.link(level, index), level) == tree.digest(level, index)
 
-  prove tree == @line()[position]
   if level == 0 {
-    prove is_hashed(tree, @blocks) by { unfold is_owned(@blocks, @line(), @held) }
-    unfold is_hashed(tree, @blocks)
-    mapped_block_is_owned(@blocks, @line(), @held, position, index)
+    prove is_hashed(tree, @blocks)
   } else {
-    prove is_unmarked(tree, @is_stale) and is_current(tree, @digests, @is_stale) by {
-      unfold @sealing().is_sound()
-    }
-
-    unfold is_unmarked(tree, @is_stale)
-    unfold is_current(tree, @digests, @is_stale)
+    prove is_unmarked(tree, @is_stale) and is_current(tree, @digests, @is_stale)
   }
 }

@@ -120,14 +120,7 @@ proof fn children_are_linked(tree: Image, branches: [Branch], height: Int, level
     tree.link(level - 1, child) == branches[tree.link(level, index)][child - 32 * index]
   }
 
-  image.widths(level)
-  unfold is_image_of(tree, branches, height)
   prove is_linked(tree, branches, level - 1, 32 * index)
-  prove every child in 32 * index..32 * index + 32 {
-    is_linked(tree, branches, level - 1, child)
-      and child / 32 == index
-      and child % 32 == child - 32 * index
-  }
 }
 
 proof fn Sharing.has_images(self) {
@@ -139,8 +132,6 @@ proof fn Sharing.has_images(self) {
   claim every tree in @line {
     is_image_of(tree, @branches, @height) and is_placed(tree, @places)
   }
-
-  unfold @is_sound()
 }
 
 proof fn slots_lead_to(address: Address, level: Level) {
@@ -149,20 +140,6 @@ proof fn slots_lead_to(address: Address, level: Level) {
     == ancestor(0, address, level - 1) - 32 * ancestor(0, address, level)
   claim 0 <= slot_of(address, level) < 32
   claim if address < span(level) { ancestor(0, address, level) == 0 }
-
-  image.ancestors_parent(0, address, level)
-  ancestor_is_shift(address, level)
-  ancestor_is_shift(address, level - 1)
-}
-
-proof fn ancestor_is_shift(address: Address, level: Level) {
-  claim ancestor(0, address, level) == address >> (slot_bits * level)
-
-  if level > 0 {
-    ancestor_is_shift(address, level - 1)
-    image.ancestors_parent(0, address, level)
-    cases level
-  }
 }
 
 // A branch that a tree doesn't share with a neighbor is in no other tree.
@@ -178,25 +155,6 @@ proof fn Sharing.own_branch_is_alone(self, position: Int, level: Int, index: Int
   claim every other in @free { other != link }
 
   unfold @is_sound()
-  unfold is_shared_by_neighbors(@line)
-  unfold is_placed(@line[position], @places)
-  unfold has_no_branch(@line[position], link)
-  prove not has_no_branch(@line[position], link)
-  prove every other in 0..@line.size { other == position or has_no_branch(@line[other], link) } by {
-    unfold is_placed(@line[other], @places)
-    unfold has_no_branch(@line[other], link)
-    if other < position - 1 {
-      prove is_between(@line[other], @line[position - 1], @line[position])
-      unfold is_between(@line[other], @line[position - 1], @line[position])
-    }
-
-    if other > position + 1 {
-      prove is_between(@line[position], @line[position + 1], @line[other])
-      unfold is_between(@line[position], @line[position + 1], @line[other])
-    }
-
-    prove @line[other].link(level, index) != link
-  }
 }
 
 // ## Editing
@@ -238,15 +196,6 @@ proof fn other_branch_is_harmless(
   require after.size >= before.size
   require every other in 0..before.size { other == link or after[other] == before[other] }
   claim is_image_of(tree, after, height)
-
-  unfold is_image_of(tree, before, height)
-  unfold is_image_of(tree, after, height)
-  unfold has_no_branch(tree, link)
-  prove every level in 0..height {
-    every index in 0..most_places { is_linked(tree, after, level, index) }
-  } by {
-    prove is_linked(tree, before, level, index) and tree.link(level + 1, index / 32) != link
-  }
 }
 
 proof fn copying_is_sound(before: Sharing, after: Sharing, link: Link) {
@@ -268,25 +217,6 @@ proof fn copying_is_sound(before: Sharing, after: Sharing, link: Link) {
 
   claim after.is_sound() and link != hole and is_unused(after.line, link)
   claim every other in after.free { other != link }
-
-  unfold before.is_sound()
-  prove every tree in before.line { has_no_branch(tree, link) } by {
-    unfold is_placed(tree, before.places)
-    unfold has_no_branch(tree, link)
-  }
-
-  prove every tree in before.line { is_image_of(tree, after.branches, after.height) } by {
-    other_branch_is_harmless(tree, before.branches, after.branches, after.height, link)
-  }
-
-  prove every tree in before.line { is_placed(tree, after.places) } by {
-    prove has_no_branch(tree, link) and is_placed(tree, before.places)
-    unfold is_placed(tree, before.places)
-    unfold is_placed(tree, after.places)
-    unfold has_no_branch(tree, link)
-  }
-
-  unfold after.is_sound()
 }
 
 // Whether after is before with a new last tree, whose link at a place was written into its parent.
@@ -348,22 +278,8 @@ proof fn editing_is_sound(before: Sharing, after: Sharing, place: Place, fresh: 
   claim after.is_sound()
 
   unfold before.is_sound()
-  prove is_placed(now, after.places) by {
-    unfold is_placed(now, after.places)
-    unfold is_placed(was, before.places)
-    unfold only_adds(was, now, place, fresh)
-  }
 
   edit_keeps_images(before, after, place)
-  edit_keeps_neighbors(before.line, after.line, place, fresh)
-  prove every link in after.free { has_no_branch(now, link) } by {
-    prove has_no_branch(was, link)
-    unfold has_no_branch(was, link)
-    unfold has_no_branch(now, link)
-    unfold only_adds(was, now, place, fresh)
-  }
-
-  unfold after.is_sound()
 }
 
 // Whether the only branch that an image has gained is fresh, at one place.
@@ -398,7 +314,7 @@ proof fn edit_keeps_images(before: Sharing, after: Sharing, place: Place) {
   claim every tree in after.line { is_image_of(tree, after.branches, after.height) }
 
   before.has_images()
-  prove 1 <= before.height <= 12 by { unfold before.is_sound() }
+  prove 1 <= before.height <= 12
   parent = was.link(place.level + 1, place.index / 32)
   if place.level < before.height {
     before.own_branch_is_alone(last, place.level + 1, place.index / 32)
@@ -416,46 +332,6 @@ proof fn edit_keeps_images(before: Sharing, after: Sharing, place: Place) {
   }
 
   prove is_image_of(was, before.branches, before.height)
-  unfold is_image_of(was, before.branches, before.height)
-  prove every level in 0..after.height {
-    every index in 0..most_places { is_linked(now, after.branches, level, index) }
-  } by {
-    prove is_linked(was, before.branches, level, index)
-    prove level >= place.level or is_linked(now, before.branches, level, index)
-    if place.level < before.height {
-      unfold is_placed(now, before.places)
-      prove (now.link(level + 1, index / 32) == parent)
-        == (level == place.level and index / 32 == place.index / 32)
-    }
-  }
-
-  prove is_image_of(now, after.branches, after.height) by {
-    unfold is_image_of(now, after.branches, after.height)
-  }
-}
-
-proof fn edit_keeps_neighbors(before: [Image], after: [Image], place: Place, fresh: Link) {
-  spec last = before.size - 1
-
-  require before.size > 0, after.size == before.size, is_shared_by_neighbors(before)
-  require every position in 0..last { after[position] == before[position] }
-  require only_adds(before[last], after[last], place, fresh),
-    fresh == hole or is_unused(before, fresh)
-
-  claim is_shared_by_neighbors(after)
-
-  unfold is_shared_by_neighbors(before)
-  prove every middle in 0..last {
-    every first in 0..middle { is_between(before[first], before[middle], after[last]) }
-  } by {
-    prove is_between(before[first], before[middle], before[last])
-    unfold is_between(before[first], before[middle], before[last])
-    unfold is_between(before[first], before[middle], after[last])
-    prove fresh == hole or has_no_branch(before[first], fresh)
-    unfold has_no_branch(before[first], fresh)
-  }
-
-  unfold is_shared_by_neighbors(after)
 }
 
 // Putting a block at a place, or a fresh copy of the branch that's there.
@@ -475,23 +351,6 @@ proof fn linking_is_sound(before: Sharing, after: Sharing, place: Place, link: L
   }
 
   claim after.is_sound()
-
-  prove every level in 0..=12 {
-    every index in 0..most_places {
-      now.link(level, index) == was.with_link(place, link).link(level, index)
-    }
-  } by {
-    unfold now.link(level, index)
-    unfold was.with_link(place, link).link(level, index)
-  }
-
-  before.has_images()
-  prove every level in 0..place.level {
-    every index in 0..most_places { is_linked(now, before.branches, level, index) }
-  } by {
-    unfold is_image_of(was, before.branches, before.height)
-    prove is_linked(was, before.branches, level, index)
-  }
 
   editing_is_sound(before, after, place, if place.level > 0 { link } else { hole })
 }
@@ -532,20 +391,7 @@ proof fn Neighbors.shared_places_free_nothing(self, level: Int, start: Int, from
   decreases to - from
   claim @freed(level, start, to) == @freed(level, start, from)
 
-  unfold @freed(level, start, to)
-  unfold @freed(level, start, from)
   if from < to { @shared_places_free_nothing(level, start, from, to - 1) }
-}
-
-proof fn Neighbors.freed_one_more(self, level: Int, start: Int, index: Int) {
-  require start <= index
-  claim @freed(level, start, index + 1)
-    == @freed(level, start, index) + @freed(level, index, index + 1)
-
-  unfold @freed(level, start, index + 1)
-  unfold @freed(level, start, index)
-  unfold @freed(level, index, index + 1)
-  unfold @freed(level, index, index)
 }
 
 // Whether a branch is the tree's own, and is at or below a run of places at one level.
@@ -571,7 +417,6 @@ proof fn Neighbors.freed_are_own(self, places: [Place], level: Int, start: Int, 
   claim is_distinct(@freed(level, start, end))
   claim every link in @freed(level, start, end) { @is_own(places, link, level, start, end) }
 
-  unfold @freed(level, start, end)
   if level <= 0 or end <= start { return }
   @freed_are_own(places, level, start, end - 1)
   if @is_shared(level, end - 1) { return }
@@ -583,25 +428,6 @@ proof fn Neighbors.freed_are_own(self, places: [Place], level: Int, start: Int, 
   } by {
     image.ancestors_parent(places[link].level, places[link].index, level)
   }
-
-  top = @tree.link(level, end - 1)
-  prove if top != hole {
-    @is_own(places, top, level, end - 1, end) and places[top].level == level
-  } by {
-    unfold is_placed(@tree, places)
-  }
-
-  joined_are_distinct(earlier, below)
-  if top != hole { joined_are_distinct(earlier + below, [top]) }
-}
-
-proof fn joined_are_distinct(one: [Link], other: [Link]) {
-  require is_distinct(one), is_distinct(other)
-  require every link in one {
-    every later in other { link != later }
-  }
-
-  claim is_distinct(one + other)
 }
 
 // The tree at a position in the line, and its neighbors. There's a blank one after the last.
@@ -618,8 +444,6 @@ spec fn neighbors_at(line: [Image], position: Int) -> Neighbors {
 proof fn Sharing.has_neighbors(self, position: Int) {
   require @is_sound(), 0 < position < @line.size
   claim neighbors_at(@line, position).are_images_of(@branches, @height)
-
-  unfold @is_sound()
 }
 
 // What discarding frees is in no other tree, and isn't free already.
@@ -636,7 +460,6 @@ proof fn Sharing.freed_are_alone(self, position: Int, place: Place) {
   }
 
   around = neighbors_at(@line, position)
-  @has_images()
   around.freed_are_own(@places, place.level, place.index, place.index + 1)
   prove every link in freed {
     (every other in @free { other != link })
@@ -644,15 +467,6 @@ proof fn Sharing.freed_are_alone(self, position: Int, place: Place) {
   } by {
     @own_branch_is_alone(position, @places[link].level, @places[link].index)
   }
-
-  prove every link in freed { has_no_branch(@line[position].cut_at(place), link) } by {
-    prove around.is_own(@places, link, place.level, place.index, place.index + 1)
-    unfold has_no_branch(@line[position].cut_at(place), link)
-    unfold is_placed(@line[position], @places)
-  }
-
-  prove is_distinct(@free) by { unfold @is_sound() }
-  joined_are_distinct(@free, freed)
 }
 
 proof fn freeing_is_sound(before: Sharing, freed: [Link]) {
@@ -662,9 +476,6 @@ proof fn freeing_is_sound(before: Sharing, freed: [Link]) {
   }
 
   claim Sharing { ..before, free: before.free + freed }.is_sound()
-
-  unfold before.is_sound()
-  unfold Sharing { ..before, free: before.free + freed }.is_sound()
 }
 
 proof fn cutting_is_sound(before: Sharing, after: Sharing, place: Place) {
@@ -677,7 +488,6 @@ proof fn cutting_is_sound(before: Sharing, after: Sharing, place: Place) {
 
   claim after.is_sound()
 
-  before.has_images()
   prove every level in 0..place.level {
     every index in 0..most_places { is_linked(was.cut_at(place), before.branches, level, index) }
   } by {
@@ -712,20 +522,7 @@ proof fn discarding_is_sound(before: Sharing, after: Sharing, position: Int) {
 
   claim after.is_sound()
 
-  shorter = Sharing { ..before, line: before.line.without(position) }
-  prove shorter.is_sound() by {
-    unfold before.is_sound()
-    unfold is_shared_by_neighbors(before.line)
-    prove is_shared_by_neighbors(shorter.line) by { unfold is_shared_by_neighbors(shorter.line) }
-    unfold shorter.is_sound()
-  }
-
-  prove before.height <= 12 and before.height >= 1 by { unfold before.is_sound() }
   before.freed_are_alone(position, Place { level: before.height, index: 0 })
-  freeing_is_sound(shorter, freed)
-  if position + 1 == before.line.size {
-    keeping_is_sound(Sharing { ..shorter, free: before.free + freed }, after)
-  }
 }
 
 proof fn keeping_is_sound(before: Sharing, after: Sharing) {
@@ -736,40 +533,11 @@ proof fn keeping_is_sound(before: Sharing, after: Sharing) {
     after == Sharing { ..before, line: before.line + [before.line[last]] }
 
   claim after.is_sound()
-
-  unfold before.is_sound()
-  prove every tree in before.line { is_between(tree, before.line[last], before.line[last]) } by {
-    unfold is_between(tree, before.line[last], before.line[last])
-  }
-
-  prove is_shared_by_neighbors(after.line) by {
-    unfold is_shared_by_neighbors(before.line)
-    unfold is_shared_by_neighbors(after.line)
-  }
-
-  unfold after.is_sound()
-}
-
-proof fn Sharing.starts_sound(self) {
-  require 1 <= @height <= 12, @branches == [empty_branch], @free == [], @places.size == 1
-  require @line == [image.blank(), image.blank()]
-  claim @is_sound()
-
-  unfold is_image_of(image.blank(), @branches, @height)
-  unfold is_placed(image.blank(), @places)
-  unfold is_shared_by_neighbors(@line)
-  unfold @is_sound()
 }
 
 spec fn is_same_above(one: Image, other: Image, bottom: Int) -> Bool {
   every level in bottom + 1..=12 {
     every index in 0..most_places { one.link(level, index) == other.link(level, index) }
-  }
-}
-
-proof fn common_bits(one: u32, other: u32) {
-  claim every slot in 0..32 {
-    has_bit32(one & other, slot) == (has_bit32(one, slot) and has_bit32(other, slot))
   }
 }
 
@@ -793,9 +561,5 @@ proof fn shared_link_shares_all(
 
   if level < top and index < most_places {
     shared_link_shares_all(one, other, branches, height, level + 1, index / 32, top)
-    prove is_linked(one, branches, level, index) by { unfold is_image_of(one, branches, height) }
-    prove is_linked(other, branches, level, index) by {
-      unfold is_image_of(other, branches, height)
-    }
   }
 }
