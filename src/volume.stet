@@ -174,6 +174,8 @@ pub fn Volume.take_snapshot(edit self) -> Snapshot {
 // Frees the blocks that only this snapshot uses. Keep the one that the receiver exposes, since
 // it's the base of the next transfer.
 pub fn Volume.drop_snapshot(edit self, snapshot: Snapshot) fails UnknownSnapshot {
+  claim succeeds == (old self).has(snapshot) and @kept_root(snapshot) is none
+
   // The live volume and the other snapshots stay.
   claim @forest.working == old @forest.working
   claim every other: Snapshot {
