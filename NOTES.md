@@ -23,6 +23,7 @@
 - A block of zeros is a hole, however it was written.
 - A block counts as moved if its bytes left one address and turned up at another, even if that was
   done by reading and rewriting it.
+- Two blocks or trees with the same SHA-256 digest are taken to have the same bytes.
 - A new block that appears several times in one snapshot is sent once.
 - A base is the volume's name, geometry, generation and bytes together. Two snapshots with the same
   bytes are different bases, and so are two blank volumes with different names.

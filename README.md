@@ -57,28 +57,60 @@ aren't signed or encrypted, and a forged one can replace the standby's data or e
 use a link that's authenticated. src/packets.stet and src/records.stet describe the format.
 
 ## What's proved
-- An offer of a stream for a different base is refused and changes nothing. An idle receiver
-  accepts one that has the right base, a newer target and something to send.
-- The exposed snapshot's name and root only change when a packet is `published`, and only to a
-  later generation.
-- A packet that's reported as a duplicate, early, stray or damaged changes nothing.
-- A comparison never descends a branch that both snapshots share.
-- Every difference that the walk found is covered by a change.
-- A sender that accepts a report of progress on its stream resumes at exactly that byte.
-- The decoders of packets and records never panic, and a record that they accept lies inside the
-  volume.
+These hold for every call that returns. Only the decoders are proved never to panic, and the indexes
+into the trees and the block pool are checked at run time. Some proofs suppose one of two things:
+- **(S)** The plain SHA-256 in src/proofs/hashing.stet, written from FIPS 180-4, is the same function
+  as std's. The vector code is proved to equal the first, and small batches call the second. That the
+  two agree is only tested.
+- **(C)** The two snapshots in question hold no SHA-256 collision.
 
-**Checked on every transfer:** before it switches, the receiver works out a SHA-256 tree digest
-from its own blocks, and refuses the snapshot unless that matches the sender's.
+**The standby**
+- Reading it gives the same bytes as reading that snapshot of a volume with its name and geometry,
+  whatever packets it was given (S, C). That's because it refuses to switch unless the digests match,
+  which is checked on every transfer. That an honest stream passes the check is only tested.
+- Its snapshot and all of its bytes stay as they are until a packet is `published`, and then it only
+  goes to a later generation.
+- An offer of a stream for a different base is refused and changes nothing. An idle receiver accepts
+  one that has the right base, a newer target and something to send.
+- A packet that's reported as a duplicate, early, stray or damaged changes nothing, and a chunk of the
+  current stream that has the first missing byte is never reported so.
+
+**Snapshots**
+- A snapshot has the bytes that the volume had when it was taken, and reads that way until it's
+  dropped, whatever is written, moved or dropped meanwhile. Taking or dropping one leaves the live
+  volume's bytes alone.
+- A branch is only shared with an unbroken run of neighboring versions, and a block has one owner for
+  each series of versions that has it at one address. So nothing in use is freed or written over.
+- A block is in use only while some version has it, and a new one takes a free place if there's any.
+- At both ends, a snapshot's digest is the one that hashing its tree's present bytes afresh would
+  give, and so is every digest below it (S).
+
+**Comparisons**
+- A branch that both snapshots share is never descended.
+- The changes cover every address whose bytes differ, and no other (S, C).
+- A move or a repeat names a source with the right bytes, a repeat's source comes earlier, and a hole
+  stands for zeros (S, C).
+- A block that moved is never listed as a write, and a new one is only written once (S, C).
+- The comparison that's kept from `take_snapshot` is the one that a fresh walk would give (S).
+
+**Packets**
+- Offers, chunks, reports and records' heads read back as they were written, and a head that's cut
+  short is reported as incomplete. A head that's accepted lies inside the volume.
+- A sender's packet fits the limit that it was given, and each chunk begins where the last one ended.
+- A sender accepts any possible report of progress on its stream, and resumes at exactly that byte.
+
+src/proved.stet has the rule that spans both ends. The proofs see each tree as a table, which is in
+src/image.stet, and their lemmas are mostly in src/proofs/.
 
 **Only tested,** against a plain list of blocks and over a simulated bad link with several senders:
-that the standby's bytes equal the sender's at every step; that snapshots keep their bytes and free
-their space; that the walk finds every difference, and opens only the branches above one; that a
-block that moved is sent as a reference, and names the right source; and that packets read back and
-transfers finish. So are the vector code for SHA-256 and for spotting zeros, and the comparison that
-a volume keeps of its newest snapshot. tests/plain.tests works out digests, changes and packets in
-the plainest way, and the package has to match it byte for byte. The indexes into the trees and the
-block pool are checked at run time.
+- That `write`, `punch` and `move` make the change that was asked for in the live volume.
+- That a stream's bytes spell out its comparison, that the receiver builds the target from them, and
+  so that transfers finish. A slip there would stall the standby, but couldn't give it other bytes.
+- That equal bytes have equal digests, and that a walk opens only the branches above a difference.
+- That no unused branch is left unfreed, and that the checksum notices damage.
+
+tests/plain.tests works out digests, changes and packets in the plainest way, and the package has to
+match it byte for byte.
 
 ## Speed
 These times are from four cores of a shared x86-64 server with AVX-512. Both benchmarks use a 1 TiB
