@@ -24,7 +24,8 @@ fn main() {
   var sender = Sender.new(volume, target, standby.report())
   while not sender.is_finished() {
     while sender.next_packet(volume, 1200) is some(packet) {
-      _ = standby.receive(packet)  // It may be lost, repeated, late or damaged on the way.
+      // It may be lost, repeated, late or damaged on the way, and a late offer is refused.
+      _ = standby.receive(packet) catch reason { Log.line("refused: {reason}") }
     }
 
     sender.resume(standby.report())  // This goes back to the first byte that's missing.
@@ -50,11 +51,14 @@ fn main() {
 | `Receiver.report`, `Report.encode`, `Report.decode` | Say what's exposed and how much has arrived, as a packet for the way back. |
 | `Receiver.read`, `exposed`, `abandon` | Read the exposed snapshot, name it, and give up an unfinished one. |
 
-`receive` and `resume` fail with a `Refusal` if a stream can't go ahead. A link that delays packets
-can bring `wrong_base` or `busy` from an earlier transfer, so there, log a refusal and go on with a
-fresh report. The link has to keep packets apart, so put a length before each one on TCP. Packets
-aren't signed or encrypted, and a forged one can replace the standby's data or exhaust its memory, so
-use a link that's authenticated. src/packets.stet and src/records.stet describe the format.
+### On a real link
+- **Log a `Refusal` and go on.** A late or repeated offer or report brings `wrong_base` or `busy`,
+  even if it belongs to the transfer that just finished. If a fresh report is refused too, that
+  sender has been overtaken and will never finish, so make a new one from the report.
+- **Keep packets apart.** On TCP, put a length before each one. src/packets.stet and
+  src/records.stet describe the format.
+- **Authenticate the link.** Packets aren't signed or encrypted, and a forged one can replace the
+  standby's data or exhaust its memory.
 
 ## What's proved
 These hold for every call that returns. Only the decoders are proved never to panic, and the indexes
