@@ -1,5 +1,6 @@
 import random
 import remap { Geometry, Receiver, Sender, Snapshot, UnknownSnapshot, Volume }
+import ./advice
 
 const shape = Geometry { block_size: 512, block_count: 200 }
 const packet_size = 200
@@ -81,6 +82,22 @@ test "a transfer is unaffected by later writes, and by dropping its base" {
   volume.write(3, "b".repeat(512))
   _ = deliver(edit sender, volume, edit standby)
   expect sender.is_finished() and standby.exposed == second
+}
+
+test "a transfer that was given up may still arrive, and be the next one's base" {
+  (original, first) = filled_volume()
+  var volume = original, standby = Receiver.new("land", shape)
+  var given_up = Sender.new(volume, first, standby.report()), delayed = List<List<u8>>()
+  while given_up.next_packet(volume, packet_size) is some(packet) { delayed.push(packet) }
+
+  volume.write(3, "a".repeat(512))
+  second = volume.take_snapshot()
+  if advice.may_drop(first, standby.report()) { volume.drop_snapshot(first) }
+
+  for packet in delayed { _ = standby.receive(packet) }
+
+  expect standby.exposed == first
+  expect replicate(volume, second, edit standby) < 2 * 512
 }
 
 test "a sender has nothing to do if only the last report was lost" {
