@@ -2,7 +2,10 @@
 // directions.
 import random { Rng }
 import remap { Receiver, Report, Sender, Snapshot, Volume }
+import ./advice
 import ./model { Edits, Model, apply, new_buffer, shape }
+
+data Transfer { target: Snapshot, sender: Sender }
 
 type World {
   rng: Rng,
@@ -10,7 +13,7 @@ type World {
   standby: Receiver = Receiver.new("land", shape),
   live: Model = Model {},
   history: List<Model> = [Model {}],  // One for each generation.
-  senders: List<Sender> = [],
+  transfers: List<Transfer> = [],
   packets: List<List<u8>> = [],  // On their way to the standby.
   reports: List<List<u8>> = [],  // On their way back.
 }
@@ -38,13 +41,24 @@ fn World.take_snapshot(edit self, edits: Edits) -> Snapshot {
 
 // Earlier senders aren't told, and carry on.
 fn World.start_sender(edit self, target: Snapshot) {
-  @senders.push(Sender.new(@volume, target, @standby.report()))
+  @transfers.push(Transfer { target, sender: Sender.new(@volume, target, @standby.report()) })
+}
+
+// Drops all the other snapshots that may be dropped. Their senders stop, but their packets don't.
+fn World.drop_all_but(edit self, wanted: Snapshot) {
+  for snapshot in @volume.snapshots() {
+    if snapshot == wanted or not advice.may_drop(snapshot, @standby.report()) { continue }
+    @volume.drop_snapshot(snapshot)
+    @transfers.retain(transfer => transfer.target != snapshot)
+  }
 }
 
 fn World.send(edit self) {
-  index = if @rng.chance(0.3) { @rng.below(@senders.size) } else { @senders.size - 1 }
+  index = if @rng.chance(0.3) { @rng.below(@transfers.size) } else { @transfers.size - 1 }
   max_size = 96 + @rng.below(40)
-  if @senders[index].next_packet(@volume, max_size) is some(packet) { @packets.push(packet) }
+  if @transfers[index].sender.next_packet(@volume, max_size) is some(packet) {
+    @packets.push(packet)
+  }
 }
 
 fn World.deliver(edit self) {
@@ -69,8 +83,8 @@ fn World.answer(edit self) {
   @reports.push(@standby.report().encode())
   packet = arrival(edit @reports, edit @rng) else return
   report = Report.decode(packet) else return
-  for edit sender in @senders {
-    sender.resume(report) catch reason { expect reason is :wrong_base | :busy }
+  for edit transfer in @transfers {
+    transfer.sender.resume(report) catch reason { expect reason is :wrong_base | :busy }
   }
 }
 
@@ -99,7 +113,7 @@ fn World.catch_up(edit self, target: Snapshot) {
   panic("the standby never caught up")
 }
 
-data Round { edits: Edits, steps: u8, restarts: Bool }
+data Round { edits: Edits, steps: u8, restarts: Bool, drops: Bool }
 type Rounds = List<Round> where it.size <= 6
 
 test "the standby always has a whole snapshot, and catches up in the end" (
@@ -110,6 +124,7 @@ test "the standby always has a whole snapshot, and catches up in the end" (
   for round in rounds {
     target = world.take_snapshot(round.edits)
     world.start_sender(target)
+    if round.drops { world.drop_all_but(target) }
     for step in 0..Int(round.steps) {
       if round.restarts and step == round.steps / 2 { world.start_sender(target) }
       world.step()
