@@ -42,7 +42,7 @@ fn main() {
 | Call | What it does |
 |-|-|
 | `Volume.write`, `punch`, `move`, `read` | Edit and read the live volume, in whole blocks. |
-| `Volume.take_snapshot`, `read_snapshot`, `drop_snapshot`, `snapshots` | Keep versions. Don't drop the one that the standby exposes, since it's the next base. |
+| `Volume.take_snapshot`, `read_snapshot`, `drop_snapshot`, `snapshots` | Keep versions. The next section says which you mustn't drop. |
 | `Volume.compare(base, target)` | Lists the runs of writes, holes, moves and repeats, and says how many branches it opened. |
 | `Sender.new(volume, target, report)` | Starts a transfer, or picks up an interrupted one, whose target is in `report.building`. |
 | `Sender.next_packet(volume, max_size)` | Returns a packet. Any limit from 96 bytes up works, and it may change at any time. |
@@ -52,6 +52,9 @@ fn main() {
 | `Receiver.read`, `exposed`, `abandon` | Read the exposed snapshot, name it, and give up an unfinished one. |
 
 ### On a real link
+- **Keep every snapshot that you've begun to send until the standby reports a later generation.**
+  The one that it exposes is the next base, and a transfer that you gave up can still finish from
+  packets that were on their way. Without that base, the whole volume has to be sent again.
 - **Log a `Refusal` and go on.** A late or repeated offer or report brings `wrong_base` or `busy`,
   even if it belongs to the transfer that just finished. If a fresh report is refused too, that
   sender has been overtaken and will never finish, so make a new one from the report.

@@ -171,8 +171,8 @@ pub fn Volume.take_snapshot(edit self) -> Snapshot {
   taken
 }
 
-// Frees the blocks that only this snapshot uses. Keep the one that the receiver exposes, since
-// it's the base of the next transfer.
+// Frees the blocks that only this snapshot uses. Keep one that has been a sender's target until the
+// receiver reports a later generation, since it may be or become the base of the next transfer.
 pub fn Volume.drop_snapshot(edit self, snapshot: Snapshot) fails UnknownSnapshot {
   claim succeeds == (old self).has(snapshot) and @kept_root(snapshot) is none
 
