@@ -51,3 +51,7 @@ const fewest_packets = 1 + 159
 test "a link that loses nothing carries each packet once" {
   expect packets_to_copy(Link { delay: 10, report_every: 1 }) == fewest_packets
 }
+
+test "at any distance, only a lost packet costs more, and only a few round trips" (link: Link) {
+  expect packets_to_copy(link) <= fewest_packets + link.lost.size * 3 * link.round_trip()
+}
