@@ -46,7 +46,7 @@ fn main() {
 | `Volume.compare(base, target)` | Lists the runs of writes, holes, moves and repeats, and says how many branches it opened. |
 | `Sender.new(volume, target, report)` | Starts a transfer, or picks up an interrupted one, whose target is in `report.building`. |
 | `Sender.next_packet(volume, max_size)` | Returns a packet. Any limit from 96 bytes up works, and it may change at any time. |
-| `Sender.resume(report)` | Carries on from where the receiver is. On a lossy link, do this often: what follows a lost packet is sent again. |
+| `Sender.resume(report)` | Goes back to the first byte that the report lacks, or finishes if it exposes the target. |
 | `Receiver.receive(packet)` | Returns `accepted` or `published`, or else `duplicate`, `early`, `stray` or `damaged`, which change nothing. |
 | `Receiver.report`, `Report.encode`, `Report.decode` | Say what's exposed and how much has arrived, as a packet for the way back. |
 | `Receiver.read`, `exposed`, `abandon` | Read the exposed snapshot, name it, and give up an unfinished one. |
@@ -55,6 +55,9 @@ fn main() {
 - **Keep every snapshot that you've begun to send until the standby reports a later generation.**
   The one that it exposes is the next base, and a transfer that you gave up can still finish from
   packets that were on their way. Without that base, the whole volume has to be sent again.
+- **Only resume when the reports have stayed the same for longer than a round trip,** including
+  the time between reports, and then wait as long again. Whatever is still on its way is sent again,
+  so resuming on every report can multiply the traffic by the number of packets in flight.
 - **Log a `Refusal` and go on.** A late or repeated offer or report brings `wrong_base` or `busy`,
   even if it belongs to the transfer that just finished. If a fresh report is refused too, that
   sender has been overtaken and will never finish, so make a new one from the report.

@@ -27,8 +27,8 @@ pub fn Sender.stream_size(self) -> Size { @stream.offer.size }
 // Whether the receiver has reported that it exposes the target.
 pub fn Sender.is_finished(self) -> Bool { @position is :finished }
 
-// Goes on from the first byte that the receiver lacks. Call it after a break in the link, and
-// whenever next_packet has run out.
+// Goes on from the first byte that the report lacks, and so sends again whatever is on its way.
+// Call it when the reports have stayed the same for longer than a round trip.
 pub fn Sender.resume(edit self, report: Report) fails Refusal {
   // It neither skips nor repeats a byte that the report speaks of.
   claim if report.building is some(progress)

@@ -8,4 +8,4 @@ pub fn may_drop(snapshot: Snapshot, report: Report) -> Bool {
 
 // Whether to pass a report to `resume`. The reports have been the same for this long, counting from
 // the last such call, and a packet takes a round trip to show in one.
-pub fn should_resume(_stalled_for: Int, _round_trip: Int) -> Bool { true }
+pub fn should_resume(stalled_for: Int, round_trip: Int) -> Bool { stalled_for > round_trip }
