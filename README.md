@@ -84,6 +84,8 @@ into the trees and the block pool are checked at run time. Some proofs suppose o
   one that has the right base, a newer target and something to send.
 - A packet that's reported as a duplicate, early, stray or damaged changes nothing, and a chunk of the
   current stream that has the first missing byte is never reported so.
+- A late or repeated offer, or a chunk of another stream, costs an unfinished transfer nothing.
+- Its report says just what's exposed, what's being built and how many bytes of that have arrived.
 
 **Snapshots**
 - A snapshot has the bytes that the volume had when it was taken, and reads that way until it's
@@ -108,6 +110,7 @@ into the trees and the block pool are checked at run time. Some proofs suppose o
   short is reported as incomplete. A head that's accepted lies inside the volume.
 - A sender's packet fits the limit that it was given, and each chunk begins where the last one ended.
 - A sender accepts any possible report of progress on its stream, and resumes at exactly that byte.
+  A new sender begins there too.
 
 src/proved.stet has the rule that spans both ends. The proofs see each tree as a table, which is in
 src/image.stet, and their lemmas are mostly in src/proofs/.

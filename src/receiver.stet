@@ -74,6 +74,9 @@ pub fn Receiver.read(self, start: Int, edit buffer: [u8]) fails RangeError {
 }
 
 pub fn Receiver.report(self) -> Report {
+  claim result.exposed == @exposed and result.building?.target == @transfer?.offer.target
+  claim result.building?.bytes_received == @transfer?.draft.bytes_received
+
   building = @transfer.map(transfer => {
     Progress { target: transfer.offer.target, bytes_received: transfer.draft.bytes_received }
   })
@@ -120,6 +123,20 @@ pub fn Receiver.receive(edit self, packet: [u8]) -> Outcome fails Refusal {
 
   claim if succeeds and result is :accepted and packets.decode(packet) is some(:chunk(chunk)) {
     @transfer?.draft.bytes_received == chunk.offset + chunk.bytes.size
+  }
+
+  // Nor does a late or repeated offer. Only a newer target, or another stream for this one, does.
+  claim if packets.decode(packet) is some(:offer(offer)) and old @transfer is some(transfer) {
+    identical(self, old self)
+      or offer.target.generation > transfer.offer.target.generation
+      or (offer.target == transfer.offer.target and offer.size != transfer.offer.size)
+  }
+
+  // Nor does a chunk of another stream, or one that lacks the first missing byte.
+  claim if packets.decode(packet) is some(:chunk(chunk)) and old @transfer is some(transfer) {
+    identical(self, old self)
+      or (chunk.tag == transfer.tag
+        and chunk.offset <= transfer.draft.bytes_received < chunk.offset + chunk.bytes.size)
   }
 
   // A chunk that has the first missing byte is never put aside, however much of it is old.

@@ -15,6 +15,18 @@ type Position = offer | chunk(Size) | finished
 // Prepares to take the receiver that gave this report from the snapshot it exposes to target.
 pub fn Sender.new(volume: Volume, target: Snapshot, report: Report) -> Sender
     fails UnknownSnapshot | Refusal {
+  claim if succeeds {
+    result.stream.offer.base == report.exposed and result.stream.offer.target == target
+  }
+
+  // It picks up an interrupted transfer at the byte that the report speaks of.
+  claim if succeeds
+      and report.building is some(progress)
+      and progress.target == target
+      and report.exposed != target {
+    result.position == :chunk(progress.bytes_received)
+  }
+
   changes = Stream.new(volume, report.exposed, target)
   var sender = Sender { tag: changes.offer.tag(), stream: changes, position: :offer }
   sender.resume(report)

@@ -28,6 +28,8 @@ type Record { offset: Size, head_start: Size, head_end: Size, start: Address }
 
 pub fn Stream.new(volume: Volume, base: Snapshot, target: Snapshot) -> Stream
     fails UnknownSnapshot {
+  claim if succeeds { result.offer.base == base and result.offer.target == target }
+
   var heads = List<u8>(), index = List<Record>(), size = 0, previous_end = 0
   for change in volume.compare(base, target).changes {
     head_start = heads.size
