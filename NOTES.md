@@ -3,11 +3,20 @@
 ## Open questions
 - **Is a copy a move?** The spec only speaks of blocks that moved. If a block is copied and its
   original stays where it was, the original may lie in a shared branch, where nobody may look for
-  it. So such a copy is sent in full, once.
+  it. So such a copy is sent in full, once. So is a block that's moved and then written again at its
+  old address, or one that's copied in one transfer and has its original removed in the next. The
+  alternative is an index of every block's digest.
 - **Does the receiver have to survive its own restart?** The spec calls it simulated, so both ends
   keep their blocks in memory. A transfer outlives the link and the `Sender`, but not the `Receiver`.
 - **Is the link hostile, or only unreliable?** It's taken to be unreliable. Packets are checksummed,
-  but neither signed nor encrypted.
+  but neither signed nor encrypted. A forged stream of 158 bytes can make the standby take 700 MB,
+  and each few bytes more double that. The alternative is a key that both ends share.
+- **Should a volume refuse to drop a snapshot that the standby may need?** It doesn't know of its
+  standbys, so that's left to the caller, and a mistake costs a whole new copy. The alternative is
+  for a `Sender` to pin its base and target until they're released.
+- **Should a newer target replace an unfinished transfer?** It does, and the progress is lost. So a
+  caller that always sends its newest snapshot never finishes if a transfer takes longer than the
+  time between two. The alternative is to refuse it as `busy` until `abandon` is called.
 
 ## Rules that must always hold
 1. The standby always shows one complete snapshot, byte for byte the same as the sender's.

@@ -64,7 +64,7 @@ fn main() {
 - **Keep packets apart.** On TCP, put a length before each one. src/packets.stet and
   src/records.stet describe the format.
 - **Authenticate the link.** Packets aren't signed or encrypted, and a forged one can replace the
-  standby's data or exhaust its memory.
+  standby's data, exhaust its memory, or keep it `busy` until `abandon` is called.
 
 ## What's proved
 These hold for every call that returns. Only the decoders are proved never to panic, and the indexes
@@ -75,9 +75,10 @@ into the trees and the block pool are checked at run time. Some proofs suppose o
 - **(C)** The two snapshots in question hold no SHA-256 collision.
 
 **The standby**
-- Reading it gives the same bytes as reading that snapshot of a volume with its name and geometry,
+- If a volume with its name and geometry has the snapshot that it exposes, the two read the same,
   whatever packets it was given (S, C). That's because it refuses to switch unless the digests match,
-  which is checked on every transfer. That an honest stream passes the check is only tested.
+  which is checked on every transfer. That an honest stream passes the check is only tested, and
+  nothing shows who sent a stream.
 - Its snapshot and all of its bytes stay as they are until a packet is `published`, and then it only
   goes to a later generation.
 - An offer of a stream for a different base is refused and changes nothing. An idle receiver accepts
@@ -102,7 +103,8 @@ into the trees and the block pool are checked at run time. Some proofs suppose o
 - The changes cover every address whose bytes differ, and no other (S, C).
 - A move or a repeat names a source with the right bytes, a repeat's source comes earlier, and a hole
   stands for zeros (S, C).
-- A block that moved is never listed as a write, and a new one is only written once (S, C).
+- A block that moved is never listed as a write, and a new one is only written once (S, C). If its
+  old address has the same bytes as before, it counts as a copy, which is new.
 - The comparison that's kept from `take_snapshot` is the one that a fresh walk would give (S).
 
 **Packets**
@@ -121,6 +123,10 @@ src/image.stet, and their lemmas are mostly in src/proofs/.
   so that transfers finish. A slip there would stall the standby, but couldn't give it other bytes.
 - That equal bytes have equal digests, and that a walk opens only the branches above a difference.
 - That no unused branch is left unfreed, and that the checksum notices damage.
+- That the advice under "On a real link" keeps a base in common, and wastes little of the link.
+
+Nothing checks that a comparison's hash table is seeded from the two snapshots' digests. That changes
+no answer, but it's what keeps chosen blocks from making a comparison slow.
 
 tests/plain.tests works out digests, changes and packets in the plainest way, and the package has to
 match it byte for byte.
