@@ -52,7 +52,7 @@ fn main() {
 | `Receiver.read`, `exposed`, `abandon` | Read the exposed snapshot, name it, and give up an unfinished one. |
 
 ### On a real link
-- **Keep every snapshot that you've begun to send until the standby reports a later generation.**
+- **Keep every snapshot that you've begun to send until the standby exposes a later generation.**
   The one that it exposes is the next base, and a transfer that you gave up can still finish from
   packets that were on their way. Without that base, the whole volume has to be sent again.
 - **Only resume when the reports have stayed the same for longer than a round trip,** including

@@ -172,7 +172,7 @@ pub fn Volume.take_snapshot(edit self) -> Snapshot {
 }
 
 // Frees the blocks that only this snapshot uses. Keep one that has been a sender's target until the
-// receiver reports a later generation, since it may be or become the base of the next transfer.
+// receiver exposes a later generation, since it may be or become the base of the next transfer.
 pub fn Volume.drop_snapshot(edit self, snapshot: Snapshot) fails UnknownSnapshot {
   claim succeeds == (old self).has(snapshot) and @kept_root(snapshot) is none
 
