@@ -1,0 +1,151 @@
+// Snapshots are taken on a schedule, faster than the link can carry them, and each gets a sender.
+import remap { Geometry, Progress, Receiver, Report, Sender, Snapshot, Volume }
+
+const geometry = Geometry { block_size: 4096, block_count: 1 << 20 }
+const packet_size = 1400
+const first_copy_size = 2_048_004
+
+type Site {
+  volume: Volume = Volume.new("land", geometry),
+  standby: Receiver = Receiver.new("land", geometry),
+  blocks_written: Int = 0,
+  bytes_sent: Int = 0,
+  published: List<Int> = [],  // The generations that the standby has exposed.
+}
+
+// The volume has 500 different blocks, and no snapshot.
+fn Site.new() -> Site {
+  var site = Site {}
+  for address in 0..500 { site.rewrite(address) }
+  site
+}
+
+// Puts in bytes that no block has had.
+fn Site.rewrite(edit self, address: Int) {
+  @blocks_written += 1
+  var block = List.filled(geometry.block_size, u8('x'))
+  block.store_le64(0, u64(@blocks_written))
+  @volume.write(address, block)
+}
+
+fn Site.snapshot_after_rewriting(edit self, address: Int) -> Snapshot {
+  @rewrite(address)
+  @volume.take_snapshot()
+}
+
+fn Site.new_sender(self, target: Snapshot) -> Sender {
+  Sender.new(@volume, target, @standby.report())
+}
+
+// Delivers packets until the sender runs out or reaches the limit, and returns how many. Each has
+// to be one that the standby needs.
+fn Site.deliver(edit self, edit sender: Sender, limit: Int = 10_000) -> Int {
+  for count in 0..limit {
+    packet = sender.next_packet(@volume, packet_size) else return count
+    outcome = @standby.receive(packet)
+    expect outcome is :accepted | :published
+    if outcome is :published { @published.push(@standby.exposed.generation) }
+    @bytes_sent += packet.size
+  }
+
+  limit
+}
+
+fn Site.expect_standby_reads_as(self, snapshot: Snapshot) {
+  var sent = List.filled(501 * 4096, u8(1)), received = List.filled(501 * 4096, u8(2))
+  @volume.read_snapshot(snapshot, 0, edit sent)
+  @standby.read(0, edit received)
+  expect @standby.exposed == snapshot and received == sent
+}
+
+// The standby has about a quarter of the first snapshot when the second is taken.
+fn interrupted_copy() -> (Site, Snapshot, Snapshot) {
+  var site = Site.new()
+  first = site.volume.take_snapshot()
+  var sender = site.new_sender(first)
+  _ = site.deliver(edit sender, limit: 400)
+  expect site.standby.report().building == Progress { target: first, bytes_received: 552_229 }
+  second = site.snapshot_after_rewriting(7)
+  (site, first, second)
+}
+
+test "a sender finishes the unfinished snapshot, and then goes on to its target" {
+  (start, first, second) = interrupted_copy()
+  var site = start, sender = site.new_sender(second)
+  expect sender.stream_size() == first_copy_size
+
+  // A chunk's frame takes 16 bytes here, so all the rest of this one is new.
+  _ = site.deliver(edit sender, limit: 1)
+  expect site.standby.report().building
+    == Progress { target: first, bytes_received: 552_229 + packet_size - 16 }
+  expect site.deliver(edit sender) == 1080 and site.standby.exposed == first
+
+  sender.resume(site.standby.report())
+  expect not sender.is_finished() and sender.stream_size() == 4099
+  expect site.deliver(edit sender) == 4 and site.published == [1, 2]
+  expect not sender.is_finished()
+
+  sender.resume(site.standby.report())
+  expect sender.is_finished()
+  site.expect_standby_reads_as(second)
+}
+
+test "a sender never goes back to its first stream" {
+  (start, _, second) = interrupted_copy()
+  var site = start, sender = site.new_sender(second)
+  stale = site.standby.report()
+  _ = site.deliver(edit sender)
+  sender.resume(site.standby.report())
+  _ = site.deliver(edit sender, limit: 2)
+
+  expect sender.resume(stale) fails :wrong_base
+  expect site.deliver(edit sender) == 2 and site.published == [1, 2]
+}
+
+test "a sender goes straight to its target if the unfinished snapshot was dropped" {
+  (start, first, second) = interrupted_copy()
+  var site = start
+  site.volume.drop_snapshot(first)
+  var sender = site.new_sender(second)
+  _ = site.deliver(edit sender, limit: 1)
+  expect sender.stream_size() == first_copy_size
+  expect site.standby.report() == Report {
+    exposed: site.volume.blank_snapshot(),
+    building: Progress { target: second, bytes_received: 0 },
+  }
+
+  _ = site.deliver(edit sender)
+  expect site.published == [2]
+  site.expect_standby_reads_as(second)
+}
+
+test "a snapshot whose own stream never began is skipped" {
+  (start, _, second) = interrupted_copy()
+  var site = start, thrown_away = site.new_sender(second)
+  _ = site.deliver(edit thrown_away, limit: 100)
+  third = site.snapshot_after_rewriting(9)
+
+  var sender = site.new_sender(third)
+  expect site.deliver(edit sender) == 1081 - 100
+  sender.resume(site.standby.report())
+  expect sender.stream_size() == 8198
+  _ = site.deliver(edit sender)
+  expect site.published == [1, 3]
+  site.expect_standby_reads_as(third)
+}
+
+test "a first copy that takes four intervals catches up in the fourth" {
+  var site = Site.new()
+  for round in 1..=30 {
+    target = site.snapshot_after_rewriting(round)
+    var sender = site.new_sender(target), packets_left = 400
+    while packets_left > 0 and not sender.is_finished() {
+      packets_left -= site.deliver(edit sender, limit: packets_left)
+      sender.resume(site.standby.report())
+    }
+
+    expect site.standby.exposed == if round < 4 { site.volume.blank_snapshot() } else { target }
+  }
+
+  expect site.bytes_sent < 2_200_000
+}
