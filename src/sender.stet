@@ -27,6 +27,15 @@ pub fn Sender.new(volume: Volume, target: Snapshot, report: Report) -> Sender
     result.position == :chunk(progress.bytes_received)
   }
 
+  // It never throws away progress on a snapshot that the volume still has.
+  claim if succeeds
+      and report.building is some(progress)
+      and volume.kept_root(progress.target) is not none
+      and report.exposed != target {
+    result.stream.offer.target == progress.target
+      and result.position == :chunk(progress.bytes_received)
+  }
+
   changes = Stream.new(volume, report.exposed, target)
   var sender = Sender { tag: changes.offer.tag(), stream: changes, position: :offer }
   sender.resume(report)

@@ -1,5 +1,7 @@
 // Snapshots are taken on a schedule, faster than the link can carry them, and each gets a sender.
 import remap { Geometry, Progress, Receiver, Report, Sender, Snapshot, Volume }
+import ./advice
+import ./model { Edits, Model, apply, new_buffer, shape }
 
 const geometry = Geometry { block_size: 4096, block_count: 1 << 20 }
 const packet_size = 1400
@@ -148,4 +150,42 @@ test "a first copy that takes four intervals catches up in the fourth" {
   }
 
   expect site.bytes_sent < 2_200_000
+}
+
+// The time from one snapshot to the next, and how many packets the link carries in it.
+data Interval { edits: Edits, packets: PacketCount }
+type PacketCount = Int where 0 <= it <= 5
+type Intervals = List<Interval> where 1 <= it.size <= 8
+
+// Whether the standby got further with what it was building, or finished it.
+fn has_advanced(before: Report, after: Report) -> Bool {
+  was = before.building else return after != before
+  now = after.building else return after.exposed == was.target
+  now.target == was.target and now.bytes_received > was.bytes_received
+}
+
+test "on any schedule, every packet takes the standby further" (intervals: Intervals) {
+  var volume = Volume.new("land", shape), standby = Receiver.new("land", shape), live = Model {}
+  for index, interval in intervals {
+    apply(interval.edits, edit volume, edit live)
+    target = volume.take_snapshot()
+    var sender = Sender.new(volume, target, standby.report())
+    for _ in 0..if index == intervals.size - 1 { 1000 } else { interval.packets } {
+      before = standby.report()
+      packet = sender.next_packet(volume, 96) else break
+      _ = standby.receive(packet)
+      expect has_advanced(before, standby.report())
+
+      for snapshot in volume.snapshots() {
+        if advice.may_drop(snapshot, standby.report()) { volume.drop_snapshot(snapshot) }
+      }
+
+      sender.resume(standby.report())
+      expect sender.is_finished() == (standby.exposed == target)
+    }
+  }
+
+  var received = new_buffer()
+  standby.read(0, edit received)
+  expect standby.exposed.generation == intervals.size and received == live.bytes()
 }
