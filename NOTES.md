@@ -14,9 +14,6 @@
 - **Should a volume refuse to drop a snapshot that the standby may need?** It doesn't know of its
   standbys, so that's left to the caller, and a mistake costs a whole new copy. The alternative is
   for a `Sender` to pin its base and target until they're released.
-- **Should a newer target replace an unfinished transfer?** It does, and the progress is lost. So a
-  caller that always sends its newest snapshot never finishes if a transfer takes longer than the
-  time between two. The alternative is to refuse it as `busy` until `abandon` is called.
 
 ## Rules that must always hold
 1. The standby always shows one complete snapshot, byte for byte the same as the sender's.
@@ -27,6 +24,10 @@
 5. An interrupted transfer carries on from the last byte that arrived.
 6. A snapshot never changes, whatever is written, moved or dropped afterward.
 7. Space that no snapshot needs any more is used again.
+8. A new sender never throws away the progress that its report shows, unless the caller has dropped
+   that snapshot.
+9. A sender never says that it's finished before the standby has exposed the snapshot that was asked
+   for.
 
 ## Other rules
 - A block of zeros is a hole, however it was written.

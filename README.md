@@ -44,12 +44,22 @@ fn main() {
 | `Volume.write`, `punch`, `move`, `read` | Edit and read the live volume, in whole blocks. |
 | `Volume.take_snapshot`, `read_snapshot`, `drop_snapshot`, `snapshots` | Keep versions. The next section says which you mustn't drop. |
 | `Volume.compare(base, target)` | Lists the runs of writes, holes, moves and repeats, and says how many branches it opened. |
-| `Sender.new(volume, target, report)` | Starts a transfer, or picks up an interrupted one, whose target is in `report.building`. |
+| `Sender.new(volume, target, report)` | Starts a transfer, or picks up the interrupted one in `report.building`. |
 | `Sender.next_packet(volume, max_size)` | Returns a packet. Any limit from 96 bytes up works, and it may change at any time. |
 | `Sender.resume(report)` | Goes back to the first byte that the report lacks, or finishes if it exposes the target. |
+| `Sender.is_finished`, `stream_size` | Say whether a report has exposed your target, and how large the stream that's under way is. |
 | `Receiver.receive(packet)` | Returns `accepted` or `published`, or else `duplicate`, `early`, `stray` or `damaged`, which change nothing. |
 | `Receiver.report`, `Report.encode`, `Report.decode` | Say what's exposed and how much has arrived, as a packet for the way back. |
 | `Receiver.read`, `exposed`, `abandon` | Read the exposed snapshot, name it, and give up an unfinished one. |
+
+### Snapshots on a schedule
+You can make a sender for each new snapshot, even if the last one hasn't arrived. If the report shows
+the standby building an older snapshot that the volume still has, the sender first finishes that,
+from the reported byte, and runs out of packets. Once you resume it with a report that exposes that
+snapshot, it sends a second stream from there to your target, and never goes back to the first.
+
+If the volume no longer has the unfinished snapshot, the sender goes straight to your target, and
+its offer replaces the unfinished transfer.
 
 ### On a real link
 - **Keep every snapshot that you've begun to send until the standby exposes a later generation.**

@@ -1,4 +1,4 @@
-// Cuts one stream into packets, and carries on from wherever the receiver says that it is.
+// Cuts a stream into packets, and carries on from wherever the receiver says that it is.
 //
 // Nothing here has to be saved. A new Sender picks up a transfer from the receiver's report.
 import ./packets { Chunk, PacketSize, Report }
@@ -7,16 +7,25 @@ import ./snapshot { Snapshot }
 import ./stream { Stream }
 import ./volume { UnknownSnapshot, Volume }
 
-pub type Sender { stream: Stream, tag: u64, position: Position }
+pub type Sender {
+  stream: Stream,
+  tag: u64,
+  position: Position = :offer,
+
+  // While stream finishes an older snapshot, this is the one from there to the target. It's worked
+  // out at the start, so that it doesn't depend on its base being kept.
+  onward: Stream? = none,
+}
 
 // What's to be sent next.
 type Position = offer | chunk(Size) | finished
 
-// Prepares to take the receiver that gave this report from the snapshot it exposes to target.
+// Prepares to take the receiver that gave this report from the snapshot it exposes to target. If
+// it's building an older snapshot that the volume still has, that one is finished first.
 pub fn Sender.new(volume: Volume, target: Snapshot, report: Report) -> Sender
     fails UnknownSnapshot | Refusal {
   claim if succeeds {
-    result.stream.offer.base == report.exposed and result.stream.offer.target == target
+    result.stream.offer.base == report.exposed and result.target() == target
   }
 
   // It picks up an interrupted transfer at the byte that the report speaks of.
@@ -36,16 +45,29 @@ pub fn Sender.new(volume: Volume, target: Snapshot, report: Report) -> Sender
       and result.position == :chunk(progress.bytes_received)
   }
 
-  changes = Stream.new(volume, report.exposed, target)
-  var sender = Sender { tag: changes.offer.tag(), stream: changes, position: :offer }
+  first = if report.building?.target is some(unfinished)
+      and unfinished.generation < target.generation
+      and volume.kept_root(unfinished) is not none {
+    unfinished
+  } else {
+    target
+  }
+
+  var sender = Sender.of(Stream.new(volume, report.exposed, first))
+  if first != target { sender.onward = Stream.new(volume, first, target) }
   sender.resume(report)
   sender
 }
 
-// The stream's size in bytes, which a report's bytes_received counts toward.
+fn Sender.of(take stream: Stream) -> Sender { Sender { tag: stream.offer.tag(), stream } }
+
+// The snapshot that the caller asked for.
+fn Sender.target(self) -> Snapshot { @onward?.offer.target else @stream.offer.target }
+
+// The size in bytes of the stream that's under way, which a report's bytes_received counts toward.
 pub fn Sender.stream_size(self) -> Size { @stream.offer.size }
 
-// Whether the receiver has reported that it exposes the target.
+// Whether the receiver has reported that it exposes the target that the caller asked for.
 pub fn Sender.is_finished(self) -> Bool { @position is :finished }
 
 // Goes on from the first byte that the report lacks, and so sends again whatever is on its way.
@@ -69,14 +91,18 @@ pub fn Sender.resume(edit self, report: Report) fails Refusal {
   }
 
   // Only the receiver's word ends a transfer.
-  claim @is_finished() == ((old self).is_finished() or report.exposed == @stream.offer.target)
+  claim @is_finished() == ((old self).is_finished() or report.exposed == @target())
 
-  offer = @stream.offer
-  if @is_finished() or report.exposed == offer.target {
+  if @is_finished() or report.exposed == @target() {
     @position = :finished
     return
   }
 
+  if report.exposed == @stream.offer.target and @onward.take() is some(onward) {
+    self = Sender.of(onward)
+  }
+
+  offer = @stream.offer
   objection = refusal.of_stream(report.exposed, report.building?.target, offer.base, offer.target)
   if objection is some(reason) { fail reason }
 
@@ -88,8 +114,8 @@ pub fn Sender.resume(edit self, report: Report) fails Refusal {
   }
 }
 
-// Returns the next packet, of at most max_size bytes, or none if everything has been sent. The
-// volume may take writes between calls, but has to keep the target.
+// Returns the next packet, of at most max_size bytes, or none if all of the stream that's under way
+// has been sent. The volume may take writes between calls, but has to keep that stream's target.
 pub fn Sender.next_packet(edit self, volume: Volume, max_size: PacketSize) -> List<u8>?
     fails UnknownSnapshot {
   claim if succeeds and result is some(packet) { packet.size <= max_size }
