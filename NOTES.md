@@ -24,8 +24,8 @@
 5. An interrupted transfer carries on from the last byte that arrived.
 6. A snapshot never changes, whatever is written, moved or dropped afterward.
 7. Space that no snapshot needs any more is used again.
-8. A new sender never throws away the progress that its report shows, unless the caller has dropped
-   that snapshot.
+8. A new sender never throws away the progress that its report shows, unless the caller has asked
+   for that or has dropped that snapshot.
 9. A sender never says that it's finished before the standby has exposed the snapshot that was asked
    for.
 

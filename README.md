@@ -45,6 +45,7 @@ fn main() {
 | `Volume.take_snapshot`, `read_snapshot`, `drop_snapshot`, `snapshots` | Keep versions. The next section says which you mustn't drop. |
 | `Volume.compare(base, target)` | Lists the runs of writes, holes, moves and repeats, and says how many branches it opened. |
 | `Sender.new(volume, target, report)` | Starts a transfer, or picks up the interrupted one in `report.building`. |
+| `Sender.straight_to(volume, target, report)` | The same, but gives up an unfinished transfer of an older snapshot. |
 | `Sender.next_packet(volume, max_size)` | Returns a packet. Any limit from 96 bytes up works, and it may change at any time. |
 | `Sender.resume(report)` | Goes back to the first byte that the report lacks, or finishes if it exposes the target. |
 | `Sender.is_finished`, `stream_size` | Say whether a report has exposed your target, and how large the stream that's under way is. |
@@ -59,7 +60,8 @@ from the reported byte, and runs out of packets. Once you resume it with a repor
 snapshot, it sends a second stream from there to your target, and never goes back to the first.
 
 If the volume no longer has the unfinished snapshot, the sender goes straight to your target, and
-its offer replaces the unfinished transfer.
+its offer replaces the unfinished transfer. If you know that the snapshot isn't worth finishing, ask
+for that with `Sender.straight_to`. That's safer than dropping it, since it may still arrive.
 
 ### On a real link
 - **Keep every snapshot that you've begun to send until the standby exposes a later generation.**

@@ -45,16 +45,37 @@ pub fn Sender.new(volume: Volume, target: Snapshot, report: Report) -> Sender
       and result.position == :chunk(progress.bytes_received)
   }
 
-  first = if report.building?.target is some(unfinished)
+  if report.building?.target is some(unfinished)
       and unfinished.generation < target.generation
       and volume.kept_root(unfinished) is not none {
-    unfinished
-  } else {
-    target
+    var sender = Sender.of(Stream.new(volume, report.exposed, unfinished))
+    sender.onward = Stream.new(volume, unfinished, target)
+    sender.resume(report)
+    return sender
   }
 
-  var sender = Sender.of(Stream.new(volume, report.exposed, first))
-  if first != target { sender.onward = Stream.new(volume, first, target) }
+  Sender.straight_to(volume, target, report)
+}
+
+// Like `new`, for a caller who knows that an older, unfinished snapshot isn't worth finishing. This
+// sender's offer replaces that transfer, whose progress is lost.
+pub fn Sender.straight_to(volume: Volume, target: Snapshot, report: Report) -> Sender
+    fails UnknownSnapshot | Refusal {
+  claim if succeeds {
+    result.stream.offer.base == report.exposed
+      and result.stream.offer.target == target
+      and result.target() == target
+  }
+
+  // Progress on the target itself is still kept.
+  claim if succeeds
+      and report.building is some(progress)
+      and progress.target == target
+      and report.exposed != target {
+    result.position == :chunk(progress.bytes_received)
+  }
+
+  var sender = Sender.of(Stream.new(volume, report.exposed, target))
   sender.resume(report)
   sender
 }

@@ -121,6 +121,30 @@ test "a sender goes straight to its target if the unfinished snapshot was droppe
   site.expect_standby_reads_as(second)
 }
 
+fn packets_of(take sender: Sender, volume: Volume) -> List<List<u8>> {
+  var packets = List<List<u8>>()
+  while sender.next_packet(volume, packet_size) is some(packet) { packets.push(packet) }
+  packets
+}
+
+test "a caller can ask for the same packets without dropping the unfinished snapshot" {
+  (start, first, second) = interrupted_copy()
+  var site = start, without_first = copy site.volume
+  without_first.drop_snapshot(first)
+  var sender = Sender.straight_to(site.volume, second, site.standby.report())
+  expect packets_of(sender, site.volume)
+    == packets_of(Sender.new(without_first, second, site.standby.report()), without_first)
+
+  _ = site.deliver(edit sender)
+  expect site.published == [2] and site.volume.snapshots() == [first, second]
+}
+
+test "going straight to a target keeps the progress on that target" {
+  (start, first, _) = interrupted_copy()
+  var site = start, sender = Sender.straight_to(site.volume, first, site.standby.report())
+  expect site.deliver(edit sender) == 1081 and site.published == [1]
+}
+
 test "a snapshot whose own stream never began is skipped" {
   (start, _, second) = interrupted_copy()
   var site = start, thrown_away = site.new_sender(second)
