@@ -64,15 +64,17 @@ its offer replaces the unfinished transfer. If you know that the snapshot isn't 
 for that with `Sender.straight_to`. That's safer than dropping it, since it may still arrive.
 
 ### On a real link
-- **Keep every snapshot that you've begun to send until the standby exposes a later generation.**
-  The one that it exposes is the next base, and a transfer that you gave up can still finish from
-  packets that were on their way. Without that base, the whole volume has to be sent again.
+- **Keep every snapshot that you've made a sender for until the standby exposes a later generation.**
+  The one that it exposes is the next base, a newer sender needs the unfinished one to finish it, and
+  a transfer that you gave up can still finish from packets that were on their way. Without a base,
+  the whole volume has to be sent again.
 - **Only resume when the reports have stayed the same for longer than a round trip,** including
   the time between reports, and then wait as long again. Whatever is still on its way is sent again,
   so resuming on every report can multiply the traffic by the number of packets in flight.
 - **Log a `Refusal` and go on.** A late or repeated offer or report brings `wrong_base` or `busy`,
   even if it belongs to the transfer that just finished. If a fresh report is refused too, that
-  sender has been overtaken and will never finish, so make a new one from the report.
+  sender has been overtaken and will never finish, so make a new one from the report. Do the same if
+  `next_packet` fails with `UnknownSnapshot` for the older snapshot that a sender was finishing.
 - **Keep packets apart.** On TCP, put a length before each one. src/packets.stet and
   src/records.stet describe the format.
 - **Authenticate the link.** Packets aren't signed or encrypted, and a forged one can replace the

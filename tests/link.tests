@@ -1,11 +1,12 @@
 // Several senders share a link that loses, repeats, reorders and damages packets in both
 // directions.
 import random { Rng }
-import remap { Receiver, Report, Sender, Snapshot, Volume }
+import remap { Receiver, Report, Sender, Snapshot, UnknownSnapshot, Volume }
 import ./advice
 import ./model { Edits, Model, apply, new_buffer, shape }
 
-data Transfer { target: Snapshot, sender: Sender }
+// unfinished is what the standby was building when the sender was made, if that's to be finished.
+data Transfer { target: Snapshot, unfinished: Snapshot?, sender: Sender }
 
 type World {
   rng: Rng,
@@ -41,7 +42,15 @@ fn World.take_snapshot(edit self, edits: Edits) -> Snapshot {
 
 // Earlier senders aren't told, and carry on.
 fn World.start_sender(edit self, target: Snapshot) {
-  @transfers.push(Transfer { target, sender: Sender.new(@volume, target, @standby.report()) })
+  report = @standby.report()
+  @transfers.push(
+    if @rng.chance(0.3) {
+      Transfer { target, unfinished: none, sender: Sender.straight_to(@volume, target, report) }
+    } else {
+      unfinished = report.building?.target
+      Transfer { target, unfinished, sender: Sender.new(@volume, target, report) }
+    }
+  )
 }
 
 // Drops all the other snapshots that may be dropped. Their senders stop, but their packets don't.
@@ -56,9 +65,14 @@ fn World.drop_all_but(edit self, wanted: Snapshot) {
 fn World.send(edit self) {
   index = if @rng.chance(0.3) { @rng.below(@transfers.size) } else { @transfers.size - 1 }
   max_size = 96 + @rng.below(40)
-  if @transfers[index].sender.next_packet(@volume, max_size) is some(packet) {
-    @packets.push(packet)
+  next = @transfers[index].sender.next_packet(@volume, max_size) catch UnknownSnapshot(dropped) {
+    // It was still finishing a snapshot that another sender has since taken the standby past.
+    expect @transfers[index].unfinished?.generation == dropped.generation
+    expect dropped.generation < @standby.exposed.generation
+    return
   }
+
+  if next is some(packet) { @packets.push(packet) }
 }
 
 fn World.deliver(edit self) {
@@ -84,7 +98,9 @@ fn World.answer(edit self) {
   packet = arrival(edit @reports, edit @rng) else return
   report = Report.decode(packet) else return
   for edit transfer in @transfers {
+    was_finished = transfer.sender.is_finished()
     transfer.sender.resume(report) catch reason { expect reason is :wrong_base | :busy }
+    expect transfer.sender.is_finished() == (was_finished or report.exposed == transfer.target)
   }
 }
 

@@ -1,5 +1,5 @@
 // Snapshots are taken on a schedule, faster than the link can carry them, and each gets a sender.
-import remap { Geometry, Progress, Receiver, Report, Sender, Snapshot, Volume }
+import remap { Geometry, Progress, Receiver, Report, Sender, Snapshot, UnknownSnapshot, Volume }
 import ./advice
 import ./model { Edits, Model, apply, new_buffer, shape }
 
@@ -174,6 +174,79 @@ test "a first copy that takes four intervals catches up in the fourth" {
   }
 
   expect site.bytes_sent < 2_200_000
+}
+
+test "only that very snapshot is finished first, and not another of its generation" {
+  (site, first, second) = interrupted_copy()
+  var other = copy first
+  other.digest[0] ^= 1
+  building = Progress { target: other, bytes_received: 552_229 }
+  report = Report { exposed: site.standby.exposed, building }
+  expect packets_of(Sender.new(site.volume, second, report), site.volume)
+    == packets_of(Sender.straight_to(site.volume, second, report), site.volume)
+}
+
+test "a sender that can't reach its target says so at once" {
+  (start, first, second) = interrupted_copy()
+  var site = start
+  building = Progress { target: first, bytes_received: first_copy_size + 1 }
+  report = Report { exposed: site.standby.exposed, building }
+  expect Sender.new(site.volume, second, report) fails :invalid
+
+  site.volume.drop_snapshot(second)
+  expect site.new_sender(second) fails UnknownSnapshot { generation: 2 }
+}
+
+test "the first stream starts over if the standby abandons it" {
+  (start, _, second) = interrupted_copy()
+  var site = start, sender = site.new_sender(second)
+  site.standby.abandon()
+  sender.resume(site.standby.report())
+  expect site.deliver(edit sender) == 400 + 1081 and site.published == [1]
+}
+
+test "the first stream fails if its snapshot is dropped, and a new sender goes on without it" {
+  (start, first, second) = interrupted_copy()
+  var site = start, sender = site.new_sender(second)
+  site.volume.drop_snapshot(first)
+  expect site.deliver(edit sender) fails UnknownSnapshot { generation: 1 }
+
+  sender = site.new_sender(second)
+  _ = site.deliver(edit sender)
+  expect site.published == [2]
+}
+
+test "the second stream is unaffected by dropping its base" {
+  (start, first, second) = interrupted_copy()
+  var site = start, sender = site.new_sender(second)
+  _ = site.deliver(edit sender)
+  site.volume.drop_snapshot(first)
+  sender.resume(site.standby.report())
+  _ = site.deliver(edit sender)
+  site.expect_standby_reads_as(second)
+}
+
+test "a sender takes up its second stream where another has left it" {
+  (start, _, second) = interrupted_copy()
+  var site = start, idle = site.new_sender(second), other = site.new_sender(second)
+  _ = site.deliver(edit other)
+  other.resume(site.standby.report())
+  _ = site.deliver(edit other, limit: 2)
+
+  idle.resume(site.standby.report())
+  expect site.deliver(edit idle) == 2 and site.published == [1, 2]
+}
+
+test "a sender on its first stream is finished if another gets to its target" {
+  (start, _, second) = interrupted_copy()
+  var site = start, idle = site.new_sender(second)
+  var other = Sender.straight_to(site.volume, second, site.standby.report())
+  _ = site.deliver(edit other, limit: 2)
+  expect idle.resume(site.standby.report()) fails :busy
+
+  _ = site.deliver(edit other)
+  idle.resume(site.standby.report())
+  expect idle.is_finished() and site.deliver(edit idle) == 0
 }
 
 // The time from one snapshot to the next, and how many packets the link carries in it.
