@@ -126,7 +126,12 @@ into the trees and the block pool are checked at run time. Some proofs suppose o
   short is reported as incomplete. A head that's accepted lies inside the volume.
 - A sender's packet fits the limit that it was given, and each chunk begins where the last one ended.
 - A sender accepts any possible report of progress on its stream, and resumes at exactly that byte.
-  A new sender begins there too.
+  A new sender begins there too, even if the progress is on an older snapshot than its target, so
+  long as the volume has that snapshot and you didn't call `straight_to`. That `Sender.new` accepts
+  such a report at all is only tested.
+- A sender is finished just when it has been given a report that exposes the target you asked for.
+- It only leaves an older snapshot's stream when a report exposes that snapshot. It then goes on from
+  there to the target, and never goes back.
 
 src/proved.stet has the rule that spans both ends. The proofs see each tree as a table, which is in
 src/image.stet, and their lemmas are mostly in src/proofs/.
@@ -138,6 +143,7 @@ src/image.stet, and their lemmas are mostly in src/proofs/.
 - That equal bytes have equal digests, and that a walk opens only the branches above a difference.
 - That no unused branch is left unfreed, and that the checksum notices damage.
 - That the advice under "On a real link" keeps a base in common, and wastes little of the link.
+- That a standby catches up when snapshots come faster than the link can carry them.
 
 Nothing checks that a comparison's hash table is seeded from the two snapshots' digests. That changes
 no answer, but it's what keeps chosen blocks from making a comparison slow.

@@ -16,6 +16,12 @@ pub type Sender {
   // out at the start, so that it doesn't depend on its base being kept.
   onward: Stream? = none,
 }
+  claim if @onward is some(onward) { onward.offer.base == @stream.offer.target }
+
+  // The target never changes, and a sender never goes back from the stream that leads to it.
+  claim every pub method {
+    @target() == (old self).target() and (old @onward is not none or @has_the_streams_of(old self))
+  }
 
 // What's to be sent next.
 type Position = offer | chunk(Size) | finished
@@ -28,6 +34,8 @@ pub fn Sender.new(volume: Volume, target: Snapshot, report: Report) -> Sender
     result.stream.offer.base == report.exposed and result.target() == target
   }
 
+  claim if succeeds { result.is_finished() == (report.exposed == target) }
+
   // It picks up an interrupted transfer at the byte that the report speaks of.
   claim if succeeds
       and report.building is some(progress)
@@ -39,6 +47,7 @@ pub fn Sender.new(volume: Volume, target: Snapshot, report: Report) -> Sender
   // It never throws away progress on a snapshot that the volume still has.
   claim if succeeds
       and report.building is some(progress)
+      and progress.target.generation > report.exposed.generation
       and volume.kept_root(progress.target) is not none
       and report.exposed != target {
     result.stream.offer.target == progress.target
@@ -46,7 +55,7 @@ pub fn Sender.new(volume: Volume, target: Snapshot, report: Report) -> Sender
   }
 
   if report.building?.target is some(unfinished)
-      and unfinished.generation < target.generation
+      and report.exposed.generation < unfinished.generation < target.generation
       and volume.kept_root(unfinished) is not none {
     var sender = Sender.of(Stream.new(volume, report.exposed, unfinished))
     sender.onward = Stream.new(volume, unfinished, target)
@@ -66,6 +75,8 @@ pub fn Sender.straight_to(volume: Volume, target: Snapshot, report: Report) -> S
       and result.stream.offer.target == target
       and result.target() == target
   }
+
+  claim if succeeds { result.is_finished() == (report.exposed == target) }
 
   // Progress on the target itself is still kept.
   claim if succeeds
@@ -114,6 +125,15 @@ pub fn Sender.resume(edit self, report: Report) fails Refusal {
   // Only the receiver's word ends a transfer.
   claim @is_finished() == ((old self).is_finished() or report.exposed == @target())
 
+  // It leaves the first stream for the second just when a report shows that the first has arrived.
+  claim if old @onward is some(onward)
+      and report.exposed == old @stream.offer.target
+      and not @is_finished() {
+    @stream.offer == onward.offer and @onward is none
+  } else {
+    @has_the_streams_of(old self)
+  }
+
   if @is_finished() or report.exposed == @target() {
     @position = :finished
     return
@@ -140,6 +160,7 @@ pub fn Sender.resume(edit self, report: Report) fails Refusal {
 pub fn Sender.next_packet(edit self, volume: Volume, max_size: PacketSize) -> List<u8>?
     fails UnknownSnapshot {
   claim if succeeds and result is some(packet) { packet.size <= max_size }
+  claim @has_the_streams_of(old self) and @is_finished() == (old self).is_finished()
 
   // What's sent reads back as the offer, or as a chunk that goes on from where the last one ended.
   claim if succeeds and result is some(packet) {
@@ -179,4 +200,10 @@ pub fn Sender.next_packet(edit self, volume: Volume, max_size: PacketSize) -> Li
       finished
     }
   }
+}
+
+spec fn Sender.has_the_streams_of(self, earlier: Sender) -> Bool {
+  @stream.offer == earlier.stream.offer
+    and @tag == earlier.tag
+    and @onward?.offer == earlier.onward?.offer
 }

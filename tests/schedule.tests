@@ -186,6 +186,14 @@ test "only that very snapshot is finished first, and not another of its generati
     == packets_of(Sender.straight_to(site.volume, second, report), site.volume)
 }
 
+test "progress on a snapshot that's no newer than the exposed one is ignored" {
+  (start, first, second) = interrupted_copy()
+  var site = start
+  third = site.snapshot_after_rewriting(9)
+  building = Progress { target: each(first, second), bytes_received: 1 }
+  expect Sender.new(site.volume, third, Report { exposed: second, building }).stream_size() == 4099
+}
+
 test "a sender that can't reach its target says so at once" {
   (start, first, second) = interrupted_copy()
   var site = start
