@@ -20,7 +20,7 @@
 2. A stream that was meant for a different base is refused, and changes nothing.
 3. A block that only moved crosses the link as a reference, and never as data.
 4. A comparison never descends a branch that both snapshots share, so its work follows the amount
-   of change and not the size of the volume.
+   of change and not the size of the volume. That holds whoever chose the blocks.
 5. An interrupted transfer carries on from the last byte that arrived.
 6. A snapshot never changes, whatever is written, moved or dropped afterward.
 7. Space that no snapshot needs any more is used again.

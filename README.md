@@ -145,8 +145,8 @@ src/image.stet, and their lemmas are mostly in src/proofs/.
 - That the advice under "On a real link" keeps a base in common, and wastes little of the link.
 - That a standby catches up when snapshots come faster than the link can carry them.
 
-Nothing checks that a comparison's hash table is seeded from the two snapshots' digests. That changes
-no answer, but it's what keeps chosen blocks from making a comparison slow.
+It's also only tested that chosen blocks can't make a comparison slow. Its hash table is seeded from
+both snapshots' digests, and src/volume.tests counts the slots that it looks at.
 
 tests/plain.tests works out digests, changes and packets in the plainest way, and the package has to
 match it byte for byte.

@@ -19,27 +19,32 @@ pub data Change { start: Address, count: BlockCount, action: Action }
 // The address just after the run.
 pub fn Change.end(self) -> Int { @start + @count }
 
+// The changes, and how many slots of References it took to find them.
+pub data Matching { changes: List<Change>, probes: Int }
+
 // Takes differences in order of address, and returns changes in that order.
 //
 // A block that moved has left its old address, so that address is one of the differences too, and
 // no shared branch has to be searched for it. Blocks are matched by digest, which also finds those
 // that a file system moved by reading and rewriting them. The seed is for References.
-pub fn from_differences(blocks: Pool, differences: [Difference], seed: u64) -> List<Change> {
+pub fn from_differences(blocks: Pool, differences: [Difference], seed: u64) -> Matching {
   spec edits = edits_of(blocks, differences)
 
   require every i in 1..differences.size { differences[i - 1].address < differences[i].address }
 
   // No difference is left out, and a block that moved is only ever sent as a reference.
-  claim every difference in differences { is_covered(result, difference.address) }
+  claim every difference in differences { is_covered(result.changes, difference.address) }
   claim every difference in differences {
-    if has_moved(blocks, differences, difference) { is_only_moved(result, difference.address) }
+    if has_moved(blocks, differences, difference) {
+      is_only_moved(result.changes, difference.address)
+    }
   }
 
   // Only differences are covered, and each reference names a block with the right digest.
-  claim are_right(edits, result)
+  claim are_right(edits, result.changes)
 
-  // Nothing but the addresses and the digests has a say in the result.
-  claim result == plain_changes(edits, edits.size)
+  // Nothing but the addresses and the digests has a say in the changes.
+  claim result.changes == plain_changes(edits, edits.size)
 
   var references = References.new(differences, seed), changes = List<Change>()
   for index, difference in differences {
@@ -74,7 +79,7 @@ pub fn from_differences(blocks: Pool, differences: [Difference], seed: u64) -> L
   proof edits_are_in_order(blocks, differences)
   proof plain_changes_are_right(edits, edits.size)
   proof moved_blocks_are_references(blocks, differences, changes)
-  changes
+  Matching { changes, probes: references.probes }
 }
 
 fn append(edit changes: List<Change>, address: Address, action: Action) {

@@ -21,6 +21,9 @@ pub type References {
   slots: List<u64>,
   multiplier: u64,
 
+  // How many slots its searches have looked at, which measures their work.
+  pub readonly probes: Int = 0,
+
   // The slot that each digest was put in.
   places: ProofOnly<SpecMap<Digest, Int>> = proof_only(SpecMap()),
 }
@@ -71,6 +74,7 @@ pub inline fn References.find_or_add(
   tag = tag_of(digest)
   var at = @first_slot(digest)
   spec first = at
+  @probes += 1
   while @slots[at] != 0 {
     invariant every slot in 0..@slots.size {
       if is_passed(first, at, slot) { @slots[slot] != 0 and @places.get(digest) != slot }
@@ -86,6 +90,7 @@ pub inline fn References.find_or_add(
     }
 
     at = if at + 1 == @slots.size { 0 } else { at + 1 }
+    @probes += 1
   }
 
   prove not @places.has(digest)

@@ -15,8 +15,11 @@ pub type Volume {
   kept: Map<Size, Kept> = Map(),  // By generation.
   newest: Size? = none,           // The last of those, whose root is the live tree's base.
   last_generation: Size = 0,
-  newest_step: Step? = none,
   generations: ProofOnly<List<Size>> = proof_only([]),  // Those that are kept, in order.
+
+  // How the newest snapshot differs from the one before it. That's what nearly every transfer
+  // sends, and what each new sender of an interrupted one would otherwise have to work out again.
+  newest_step: Step? = none,
 }
   claim @forest.is_working(@live)
     and @forest.held == []
@@ -70,9 +73,8 @@ type Version { snapshot: Snapshot, root: Link }
 // A snapshot, and the generations of the ones that are kept on either side of it.
 type Kept { version: Version, previous: Size?, next: Size? = none }
 
-// How the newest snapshot differs from the one before it. That's what nearly every transfer sends,
-// and what each new sender of an interrupted one would otherwise have to work out again.
-type Step { base: Snapshot, target: Snapshot, comparison: Comparison }
+// How two snapshots differ. probes is the hash table's share of the work, which only tests read.
+type Step { base: Snapshot, target: Snapshot, comparison: Comparison, probes: Int }
 
 // The changes are in order of address. branches_opened measures the work that finding them took.
 pub data Comparison { changes: List<Change>, branches_opened: Int }
@@ -265,10 +267,10 @@ pub fn Volume.compare(self, base: Snapshot, target: Snapshot) -> Comparison fail
     return step.comparison
   }
 
-  @compare_versions(before, after)
+  @compare_versions(before, after).comparison
 }
 
-fn Volume.compare_versions(self, base: Version, target: Version) -> Comparison {
+fn Volume.compare_versions(self, base: Version, target: Version) -> Step {
   spec positions = Positions {
     before: @position_of(base.snapshot),
     after: @position_of(target.snapshot),
@@ -276,14 +278,20 @@ fn Volume.compare_versions(self, base: Version, target: Version) -> Comparison {
 
   proved require base.root == @forest.root_of(@image_of(base.snapshot))
   proved require target.root == @forest.root_of(@image_of(target.snapshot))
-  claim result.is_of(@walk(base.snapshot, target.snapshot))
+  claim result.base == base.snapshot and result.target == target.snapshot
+  claim result.comparison.is_of(@walk(base.snapshot, target.snapshot))
 
   found = diff.diff(@forest, base.root, target.root, proof_only(positions))
   proof comparison.stored_edits_are_fresh(@forest, positions, found.differences)
+
+  // Choosing the blocks on either side changes the seed, so nobody can choose them to suit it.
   seed = base.snapshot.digest.load_le64(0) +% target.snapshot.digest.load_le64(8)
-  Comparison {
-    changes: changes.from_differences(@forest.blocks, found.differences, seed),
-    branches_opened: found.branches_opened,
+  matching = changes.from_differences(@forest.blocks, found.differences, seed)
+  Step {
+    base: base.snapshot,
+    target: target.snapshot,
+    comparison: Comparison { changes: matching.changes, branches_opened: found.branches_opened },
+    probes: matching.probes,
   }
 }
 
@@ -318,7 +326,7 @@ fn Volume.step_to(self, target: Version) -> Step? {
     (try @kept.get(target.snapshot.generation - 1)).version
   }
 
-  Step { base: base.snapshot, target: target.snapshot, comparison: @compare_versions(base, target) }
+  @compare_versions(base, target)
 }
 
 // The image of a snapshot that's kept, or of the blank one.
