@@ -1,19 +1,7 @@
 # Notes
 
 ## Open questions
-- **Is a copy a move?** The spec only speaks of blocks that moved. If a block is copied and its
-  original stays where it was, the original may lie in a shared branch, where nobody may look for
-  it. So such a copy is sent in full, once. So is a block that's moved and then written again at its
-  old address, or one that's copied in one transfer and has its original removed in the next. The
-  alternative is an index of every block's digest.
-- **Does the receiver have to survive its own restart?** The spec calls it simulated, so both ends
-  keep their blocks in memory. A transfer outlives the link and the `Sender`, but not the `Receiver`.
-- **Is the link hostile, or only unreliable?** It's taken to be unreliable. Packets are checksummed,
-  but neither signed nor encrypted. A forged stream of 158 bytes can make the standby take 700 MB,
-  and each few bytes more double that. The alternative is a key that both ends share.
-- **Should a volume refuse to drop a snapshot that the standby may need?** It doesn't know of its
-  standbys, so that's left to the caller, and a mistake costs a whole new copy. The alternative is
-  for a `Sender` to pin its base and target until they're released.
+None.
 
 ## Rules that must always hold
 1. The standby always shows one complete snapshot, byte for byte the same as the sender's.
@@ -33,13 +21,25 @@
 - A block of zeros is a hole, however it was written.
 - A block counts as moved if its bytes left one address and turned up at another, even if that was
   done by reading and rewriting it.
+- A copy whose original stays isn't a move, and is sent in full. So is a block that's moved and then
+  written again at its old address, or one that's copied in one transfer and has its original removed
+  in the next.
 - Two blocks or trees with the same SHA-256 digest are taken to have the same bytes.
 - A new block that appears several times in one snapshot is sent once.
 - A base is the volume's name, geometry, generation and bytes together. Two snapshots with the same
   bytes are different bases, and so are two blank volumes with different names.
 - A receiver never goes back to an earlier generation. It may skip generations.
-- An offer of a newer target replaces an unfinished transfer. Any other target is refused as `busy`.
+- A receiver lets an offer of a newer target replace an unfinished transfer, and refuses any other
+  target as `busy`. It's the sender that holds such an offer back.
+- A sender only finishes the older snapshot in the report that it was made from. Its offer replaces
+  an older transfer that began later, or that this report was too old to show.
+- A sender on its first stream is finished if a report exposes its target, whoever sent that.
+- A sender's second stream doesn't need its base to be kept, but each stream needs its own target.
+- Both ends keep everything in memory. A transfer outlives the link and the `Sender`, but not the
+  `Receiver`.
+- The link is unreliable, and not hostile. Authenticating it is the caller's job.
 - A stream that proves invalid, or builds the wrong digest, loses its progress and starts over.
+- A volume doesn't pin snapshots for its standbys. Keeping them is the caller's job.
 - If the sender has dropped the snapshot that a receiver exposes, there's no base in common.
   `Sender.new` fails, and it takes a new `Receiver` to start again from blank.
 - A volume has up to 2^60 blocks of 1 byte to 1 GiB. Each end can store up to 2^32 - 1 of them at
