@@ -42,12 +42,12 @@ fn main() {
 | Call | What it does |
 |-|-|
 | `Volume.write`, `punch`, `move`, `read` | Edit and read the live volume, in whole blocks. |
-| `Volume.take_snapshot`, `read_snapshot`, `drop_snapshot`, `snapshots` | Keep versions. The next section says which you mustn't drop. |
+| `Volume.take_snapshot`, `read_snapshot`, `drop_snapshot`, `snapshots` | Keep versions. "On a real link" says which you mustn't drop. |
 | `Volume.compare(base, target)` | Lists the runs of writes, holes, moves and repeats, and says how many branches it opened. |
 | `Sender.new(volume, target, report)` | Starts a transfer, or picks up the interrupted one in `report.building`. |
 | `Sender.straight_to(volume, target, report)` | The same, but gives up an unfinished transfer of an older snapshot. |
 | `Sender.next_packet(volume, max_size)` | Returns a packet. Any limit from 96 bytes up works, and it may change at any time. |
-| `Sender.resume(report)` | Goes back to the first byte that the report lacks, or finishes if it exposes the target. |
+| `Sender.resume(report)` | Goes back to the first byte that the report lacks, goes on to a second stream, or finishes if it exposes the target. |
 | `Sender.is_finished`, `stream_size` | Say whether a report has exposed your target, and how large the stream that's under way is. |
 | `Receiver.receive(packet)` | Returns `accepted` or `published`, or else `duplicate`, `early`, `stray` or `damaged`, which change nothing. |
 | `Receiver.report`, `Report.encode`, `Report.decode` | Say what's exposed and how much has arrived, as a packet for the way back. |
@@ -143,7 +143,7 @@ src/image.stet, and their lemmas are mostly in src/proofs/.
 - That equal bytes have equal digests, and that a walk opens only the branches above a difference.
 - That no unused branch is left unfreed, and that the checksum notices damage.
 - That the advice under "On a real link" keeps a base in common, and wastes little of the link.
-- That a standby catches up when snapshots come faster than the link can carry them.
+- That a standby catches up even if a copy takes longer than the time between two snapshots.
 
 It's also only tested that chosen blocks can't make a comparison slow. Its hash table is seeded from
 both snapshots' digests, and src/volume.tests counts the slots that it looks at.
