@@ -28,6 +28,7 @@ pub type Action = changes.Action
 pub type Sender = sender.Sender
 pub type PacketSize = packets.PacketSize
 pub type Receiver = receiver.Receiver
+pub type Window = packets.Window
 pub type Outcome = receiver.Outcome
 pub type Report = packets.Report
 pub type Progress = packets.Progress

@@ -20,6 +20,10 @@ pub const longest_frame = 1 + 8 + leb128.max_size + checksum_size
 const smallest_limit = 96
 pub type PacketSize = Int where it >= smallest_limit
 
+// How far past the first missing byte a receiver keeps what comes early, in bytes.
+pub type Window = Int where it >= 1
+pub const default_window = 16 << 20
+
 // Announces a stream of size bytes, which turns base into target.
 pub data Offer { base: Snapshot, target: Snapshot, size: Size }
 

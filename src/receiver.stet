@@ -1,9 +1,10 @@
 // The standby copy. It exposes one complete snapshot, and switches to the next in a single step
 // once all of it has arrived and its digest is right.
-import ./draft { Draft }
+import ./draft { Draft, InvalidStream }
 import ./geometry { Geometry, RangeError }
+import ./held { Held }
 import ./image { Image }
-import ./packets { Chunk, Offer, Progress, Report }
+import ./packets { Chunk, Offer, Progress, Report, Window }
 import ./refusal { Refusal }
 import ./snapshot { Snapshot }
 import ./tree { Forest, Link, hole }
@@ -11,6 +12,7 @@ import ./tree { Forest, Link, hole }
 pub type Receiver {
   pub readonly name: Text,
   pub readonly exposed: Snapshot,
+  pub readonly window: Window,
   forest: Forest,
   root: Link = hole,
   transfer: Transfer? = none,
@@ -40,22 +42,27 @@ pub type Receiver {
 
 internal spec fn Receiver.image(self) -> Image { @forest.tree_at(1) }
 
-type Transfer { offer: Offer, tag: u64, draft: Draft }
+type Transfer { offer: Offer, tag: u64, draft: Draft, held: Held = Held.new() }
 
 // What became of a packet. The last four are what an unreliable link brings, and change nothing.
 pub type Outcome =
   | accepted
   | published  // It completed the stream, and the new snapshot is now exposed.
+  | held       // An earlier part of the stream is missing, and this one is kept until that comes.
   | duplicate
-  | early  // An earlier part of the stream is missing.
+  | early  // An earlier part is missing, and this one ends past the window or the stream.
   | stray  // It belongs to no stream that's under way.
   | damaged
 
 // Returns a receiver that exposes the blank snapshot of the volume with this name and geometry.
-pub fn Receiver.new(name: Str, geometry: Geometry) -> Receiver {
+pub fn Receiver.new(
+  name: Str,
+  geometry: Geometry,
+  window: Window = packets.default_window,
+) -> Receiver {
   var forest = Forest.new(geometry)
   forest.keep()
-  Receiver { name, exposed: Snapshot.blank(name, geometry), forest }
+  Receiver { name, exposed: Snapshot.blank(name, geometry), window, forest }
 }
 
 pub fn Receiver.geometry(self) -> Geometry { @forest.geometry }
@@ -116,13 +123,13 @@ pub fn Receiver.receive(edit self, packet: [u8]) -> Outcome fails Refusal {
     @shows_the_same(old self)
   }
 
-  // Trouble on the link costs no progress, and an accepted chunk counts up to its last byte.
+  // Trouble on the link costs no progress, and an accepted chunk counts at least to its last byte.
   claim if succeeds and result is :duplicate | :early | :stray | :damaged {
     identical(self, old self)
   }
 
   claim if succeeds and result is :accepted and packets.decode(packet) is some(:chunk(chunk)) {
-    @transfer?.draft.bytes_received == chunk.offset + chunk.bytes.size
+    @transfer is some(transfer) and transfer.draft.bytes_received >= chunk.offset + chunk.bytes.size
   }
 
   // Nor does a late or repeated offer. Only a newer target, or another stream for this one, does.
@@ -135,6 +142,11 @@ pub fn Receiver.receive(edit self, packet: [u8]) -> Outcome fails Refusal {
   // Nor does a chunk of another stream, or one that lacks the first missing byte.
   claim if packets.decode(packet) is some(:chunk(chunk)) and old @transfer is some(transfer) {
     identical(self, old self)
+      or (chunk.tag == transfer.tag
+        and succeeds
+        and result is :held
+        and @transfer?.offer == transfer.offer
+        and identical(@transfer?.draft, some(transfer.draft)))
       or (chunk.tag == transfer.tag
         and chunk.offset <= transfer.draft.bytes_received < chunk.offset + chunk.bytes.size)
   }
@@ -180,15 +192,29 @@ fn Receiver.receive_chunk(edit self, chunk: Chunk) -> Outcome fails Refusal {
 
   received = transfer.draft.bytes_received
   end = chunk.offset + chunk.bytes.size
-  if chunk.offset > received { return :early }
+  if chunk.offset > received {
+    if end > transfer.offer.size or end - received > @window { return :early }
+    return if transfer.held.add(chunk.offset, chunk.bytes) { :held } else { :duplicate }
+  }
+
   if end <= received { return :duplicate }
   if end > transfer.offer.size { @reject(:invalid) }
 
-  transfer.draft.feed(edit @forest, chunk.bytes[received - chunk.offset..]) catch _ {
-    @reject(:invalid)
-  }
-
+  transfer.feed(edit @forest, chunk.bytes[received - chunk.offset..]) catch _ { @reject(:invalid) }
   @publish_if_complete()
+}
+
+// Applies the stream's next bytes, and then the held ones that follow them without a gap.
+fn Transfer.feed(edit self, edit forest: Forest, bytes: [u8]) fails InvalidStream {
+  proved require forest.is_working(@draft.tree) and forest.held == []
+  claim forest.is_working(@draft.tree) and forest.held == []
+
+  @draft.feed(edit forest, bytes)
+  while @held.take_reached(@draft.bytes_received) is some(piece) {
+    if piece.range.end > @draft.bytes_received {
+      @draft.feed(edit forest, piece.bytes[@draft.bytes_received - piece.range.start..])
+    }
+  }
 }
 
 fn Receiver.publish_if_complete(edit self) -> Outcome fails Refusal {

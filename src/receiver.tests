@@ -27,8 +27,8 @@ fn Receiver.text(self) -> Text {
 }
 
 // Returns a receiver that exposes "fiji" as generation 1, and has half of "niue" as generation 3.
-fn midway() -> (Receiver, Offer) {
-  var receiver = Receiver.new("land", shape)
+fn midway(window: Window = 100) -> (Receiver, Offer) {
+  var receiver = Receiver.new("land", shape, window)
   first = offer_of(receiver.exposed, "fiji", 1)
   _ = receiver.receive(first.encode())
   _ = receiver.receive(first.chunk(0, stream_of("fiji")))
@@ -52,7 +52,7 @@ test "the old snapshot is exposed until the last byte arrives, and is then freed
 }
 
 test "what a bad link brings changes nothing" {
-  (start, offer) = midway()
+  (start, offer) = midway(window: 1)
   var receiver = copy start
   expect receiver.receive(offer.encode()) == :duplicate
   expect receiver.receive(offer.chunk(3, "ni")) == :duplicate
@@ -60,6 +60,62 @@ test "what a bad link brings changes nothing" {
   expect receiver.receive(offer_of(offer.base, "guam", 2).chunk(5, "am")) == :stray
   expect receiver.receive(offer.chunk(5, "ue")[1..]) == :damaged
   expect receiver == start
+}
+
+test "an early chunk is held, and follows the one that fills the gap" {
+  (start, offer) = midway(window: each(2, Int.max_value()))
+  var receiver = start
+  expect receiver.receive(offer.chunk(6, "e")) == :held and receiver.text() == "fiji"
+  expect receiver.receive(offer.chunk(5, "u")) == :published and receiver.text() == "niue"
+}
+
+test "an early chunk changes nothing if it has no new byte, or runs past the stream" {
+  (start, offer) = midway()
+  var receiver = start
+  _ = receiver.receive(offer.chunk(6, "e"))
+  holding = copy receiver
+  expect receiver.receive(offer.chunk(6, each("e", "E", ""))) == :duplicate
+  expect receiver.receive(offer.chunk(each(6, 7, Size.largest()), "e!")) == :early
+  expect receiver.receive(offer.encode()) == :duplicate
+  expect receiver == holding
+}
+
+test "a chunk with the first missing byte is taken whole, over any held bytes" {
+  (start, offer) = midway()
+  var receiver = start
+  expect receiver.receive(offer.chunk(6, "E")) == :held
+  expect receiver.receive(offer.chunk(5, "ue")) == :published and receiver.text() == "niue"
+}
+
+type Ending = published | replaced | abandoned | invalid | wrong_digest
+
+test "held bytes go with their transfer, however it ends" {
+  (start, offer) = midway()
+  var receiver = start
+  expect receiver.receive(offer.chunk(6, "!")) == :held
+  match each(Ending.all) {
+    :published => expect receiver.receive(offer.chunk(5, "ue")) == :published
+    :replaced => {}
+    :abandoned => receiver.abandon()
+    :invalid => expect receiver.receive(offer.chunk(5, "ue!")) fails :invalid
+    :wrong_digest => expect receiver.receive(offer.chunk(5, "u")) fails :wrong_digest
+  }
+
+  next = offer_of(receiver.exposed, "guam", 4)
+  expect receiver.receive(next.encode()) == :accepted
+  expect receiver.receive(offer.chunk(6, "!")) == :stray
+  expect receiver.receive(next.chunk(0, stream_of("gua"))) == :accepted
+  expect receiver.receive(next.chunk(6, "m")) == :published and receiver.text() == "guam"
+}
+
+test "held bytes that can't be read are invalid once they're reached" {
+  (start, first) = midway()
+  var receiver = start
+  offer = offer_of(first.base, "guam", 4)
+  expect receiver.receive(offer.encode()) == :accepted
+  expect receiver.receive(offer.chunk(1, [9, 9])) == :held
+  expect receiver.receive(offer.chunk(0, "w")) fails :invalid
+  expect receiver.report().building is none and receiver.blocks_in_use() == 2
 }
 
 test "a stream for a different base is refused, and costs the current one nothing" {

@@ -86,7 +86,7 @@ fn World.deliver(edit self) {
 
   match outcome {
     :published => expect @standby.exposed.generation > before.exposed.generation
-    :accepted => expect @standby.exposed == before.exposed
+    :accepted | :held => expect @standby.exposed == before.exposed
     :duplicate | :early | :stray | :damaged => expect @standby.report() == before
   }
 
