@@ -5,6 +5,7 @@ pub module
 import ./src/changes
 import ./src/geometry
 import ./src/packets
+import ./src/ranges
 import ./src/receiver
 import ./src/refusal
 import ./src/sender
@@ -32,4 +33,6 @@ pub type Window = packets.Window
 pub type Outcome = receiver.Outcome
 pub type Report = packets.Report
 pub type Progress = packets.Progress
+pub type ByteRange = ranges.ByteRange
+pub type ReportSize = packets.ReportSize
 pub type Refusal = refusal.Refusal

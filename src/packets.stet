@@ -1,15 +1,23 @@
 // What crosses the link. Each packet is a byte for its kind, its fields, and a CRC-32C of both.
 // Sizes and generations are varints, and a snapshot is its generation and then its digest.
+//
+// A report has the exposed snapshot and the window. During a transfer it goes on with the target,
+// the count of bytes received, each held range as the gap before it and its size, and a byte that's
+// 1 if the ranges were cut short.
 import crc
 import cursor { Cursor }
 import leb128
 import sha256
+import ./ranges { ByteRange }
 import ./snapshot { Snapshot }
 
 // A later format has to use other codes, so that neither end misreads the other's packets.
 const offer_code = 'O'
 const chunk_code = 'C'
-const report_code = 'R'
+const report_code = 'G'
+
+// A report from before there were windows, which has no ranges either. It's read, but not written.
+const first_report_code = 'R'
 
 const checksum_size = 4
 
@@ -19,6 +27,9 @@ pub const longest_frame = 1 + 8 + leb128.max_size + checksum_size
 // An offer is never split, and may take this many bytes.
 const smallest_limit = 96
 pub type PacketSize = Int where it >= smallest_limit
+
+// This leaves room for at least one range in any report.
+pub type ReportSize = Int where it >= 160
 
 // How far past the first missing byte a receiver keeps what comes early, in bytes.
 pub type Window = Int where it >= 1
@@ -33,8 +44,20 @@ pub data Chunk { tag: u64, offset: Size, bytes: [u8] }
 pub type Packet = offer(Offer) | chunk(Chunk)
 
 // The receiver's answer, which is all that a sender needs in order to start or to resume.
-pub data Report { exposed: Snapshot, building: Progress? }
-pub data Progress { target: Snapshot, bytes_received: Size }
+pub data Report { exposed: Snapshot, building: Progress?, window: Window = default_window }
+
+pub data Progress {
+  target: Snapshot,
+  bytes_received: Size,        // Up to the first byte that's missing.
+  held: List<ByteRange> = [],  // In order, with a gap before each.
+  is_cut_short: Bool = false,  // Whether more is held, past the last range.
+} where has_gaps(bytes_received, held), not is_cut_short or not held.is_empty()
+
+fn has_gaps(bytes_received: Size, held: [ByteRange]) -> Bool {
+  every index in 0..held.size {
+    held[index].start > if index == 0 { bytes_received } else { held[index - 1].end }
+  }
+}
 
 pub fn Offer.encode(self) -> List<u8> {
   claim result == checksummed(offer_bytes(self))
@@ -83,14 +106,18 @@ pub fn decode(packet: [u8]) -> Packet? {
   read_packet(edit input) catch _ { none }
 }
 
-pub fn Report.encode(self) -> List<u8> {
-  claim result == checksummed(report_bytes(self))
+// If the held ranges don't all fit in max_size bytes, the packet has the earliest ones.
+pub fn Report.encode(self, max_size: ReportSize = Int.max_value()) -> List<u8> {
+  claim result.size <= max_size
 
   var packet: List<u8> = [report_code]
   put_snapshot(edit packet, @exposed)
+  leb128.put(edit packet, u64(@window))
   if @building is some(progress) {
     put_snapshot(edit packet, progress.target)
     leb128.put(edit packet, u64(progress.bytes_received))
+    count = put_ranges(edit packet, progress, limit: max_size - 1 - checksum_size)
+    packet.push(u8(progress.is_cut_short or count < progress.held.size))
   }
 
   with_checksum(packet)
@@ -148,13 +175,62 @@ fn read_report(edit input: Cursor) -> Report? {
     if old input.rest == report_bytes(report) { succeeds and result == report }
   }
 
-  if input.u8() != report_code { return none }
+  code = input.u8()
+  if code == first_report_code { return read_first_report(edit input) }
+  if code != report_code { return none }
+
+  exposed = read_snapshot(edit input)
+  window = try Window.of(try Int.of(input.varint()))
+  if input.is_at_end() { return Report { exposed, building: none, window } }
+  Report { exposed, building: try read_progress(edit input), window }
+}
+
+fn read_progress(edit input: Cursor) -> Progress? {
+  target = read_snapshot(edit input)
+  bytes_received = input.varint_size()
+  var held = List<ByteRange>()
+  while input.remaining() > 1 {
+    held.push(try read_range(edit input, held.last()?.end else bytes_received))
+  }
+
+  match input.u8() {
+    0 => Progress { target, bytes_received, held }
+    1 if not held.is_empty() => Progress { target, bytes_received, held, is_cut_short: true }
+    else => none
+  }
+}
+
+fn read_first_report(edit input: Cursor) -> Report? {
   exposed = read_snapshot(edit input)
   if input.is_at_end() { return Report { exposed, building: none } }
 
   target = read_snapshot(edit input)
   building = Progress { target, bytes_received: input.varint_size() }
   if input.is_at_end() { Report { exposed, building } } else { none }
+}
+
+// Appends held ranges for as long as the packet stays within limit, and returns how many.
+fn put_ranges(edit packet: List<u8>, progress: Progress, limit: Int) -> Size {
+  var previous_end = progress.bytes_received
+  for count, range in progress.held {
+    size_before = packet.size
+    leb128.put(edit packet, u64(range.start - previous_end))
+    leb128.put(edit packet, u64(range.end - range.start))
+    if packet.size > limit {
+      packet.truncate(size_before)
+      return count
+    }
+
+    previous_end = range.end
+  }
+
+  progress.held.size
+}
+
+fn read_range(edit input: Cursor, previous_end: Size) -> ByteRange? {
+  start = previous_end + input.varint_size()
+  end = start + input.varint_size()
+  if previous_end < start < end <= Size.largest() { ByteRange { start, end } } else { none }
 }
 
 fn put_snapshot(edit packet: List<u8>, snapshot: Snapshot) {

@@ -85,10 +85,14 @@ pub fn Receiver.report(self) -> Report {
   claim result.building?.bytes_received == @transfer?.draft.bytes_received
 
   building = @transfer.map(transfer => {
-    Progress { target: transfer.offer.target, bytes_received: transfer.draft.bytes_received }
+    Progress {
+      target: transfer.offer.target,
+      bytes_received: transfer.draft.bytes_received,
+      held: transfer.held.offsets.list(),
+    }
   })
 
-  Report { exposed: @exposed, building }
+  Report { exposed: @exposed, building, window: @window }
 }
 
 // Takes one packet from the link. A failure leaves the exposed snapshot as it was. After :invalid

@@ -27,7 +27,7 @@ fn Receiver.text(self) -> Text {
 }
 
 // Returns a receiver that exposes "fiji" as generation 1, and has half of "niue" as generation 3.
-fn midway(window: Window = 100) -> (Receiver, Offer) {
+fn midway(window: Window = packets.default_window) -> (Receiver, Offer) {
   var receiver = Receiver.new("land", shape, window)
   first = offer_of(receiver.exposed, "fiji", 1)
   _ = receiver.receive(first.encode())

@@ -1,0 +1,92 @@
+// A standby keeps what comes early, and reports the gaps.
+import remap { ByteRange, Geometry, Outcome, Progress, Receiver, Report, Sender, Volume }
+import ./site { Site, chunk_like, read_chunk }
+
+test "early chunks are held and reported, and follow the one that fills their gap" {
+  var site = Site.new()
+  expect site.packets.size == 1481
+  expect site.deliver([0, 1, 3, 4, 6]) == [:accepted, :accepted, :held, :held, :held]
+  expect site.shown() == (1386, [(2771, 5541), (6926, 8311)])
+  expect site.deliver([3]) == [:duplicate]
+
+  stream = site.packets[1..=3].flat_map(packet => copy read_chunk(packet).1)
+  expect site.standby.receive(chunk_like(site.packets[1], 2000, stream[2000..3000])) == :held
+  expect site.shown() == (1386, [(2000, 5541), (6926, 8311)])
+
+  expect site.deliver([2]) == [:accepted] and site.shown() == (5541, [(6926, 8311)])
+  site.expect_standby_reads_as(site.volume.blank_snapshot())
+}
+
+test "a chunk is only held if it ends within the window" {
+  var site = Site.new(window: 9696)
+  expect site.deliver([0, 2, 7, 8, 1, 8]) == [:accepted, :held, :held, :early, :accepted, :held]
+  expect site.shown() == (2771, [(8311, 11_081)])
+}
+
+test "a report gives the window, which is 16 MiB by default" {
+  geometry = Geometry { block_size: 1, block_count: 1 }
+  expect Receiver.new("land", geometry).report().window == 16_777_216
+  expect Receiver.new("land", geometry, window: 1).report().window == 1
+  expect remap.Window.of(0) is none
+}
+
+// The standby's rules, with a flag for each byte of the stream that has come.
+data PlainStandby { window: Int, has: List<Bool> }
+
+fn PlainStandby.first_missing(self) -> Int { @has.find(false) else @has.size }
+
+fn PlainStandby.receive(edit self, start: Int, end: Int) -> Outcome {
+  missing = @first_missing()
+  if missing == @has.size { return :stray }
+  if start > missing and end > missing + @window { return :early }
+  if @has[start..end].all(flag => flag) { return :duplicate }
+
+  @has[start..end].fill(true)
+  if start > missing { :held } else if @has.has(false) { :accepted } else { :published }
+}
+
+fn PlainStandby.held(self) -> List<ByteRange> {
+  var held = List<ByteRange>()
+  for at in @first_missing() + 1..@has.size {
+    if @has[at] and not @has[at - 1] { held.push(ByteRange { start: at, end: at + 1 }) }
+    if @has[at] { held[held.size - 1].end = at + 1 }
+  }
+
+  held
+}
+
+const stream_size = 33
+type Offset = Int where 0 <= it <= stream_size
+type Length = Int where 0 <= it <= 9
+
+test "a standby agrees with a flag for each byte, however chunks overlap" (
+  window: Offset,
+  chunks: List<(Offset, Length)>,
+) {
+  geometry = Geometry { block_size: 4, block_count: 9 }
+  var volume = Volume.new("land", geometry), standby = Receiver.new("land", geometry, window + 1)
+  volume.write(0, "fijiniue")
+  volume.write(3, "guamapia")
+  volume.write(8, "suva")
+  volume.write(7, "niue")
+  target = volume.take_snapshot()
+  var sender = Sender.new(volume, target, standby.report())
+  _ = standby.receive(sender.next_packet(volume, 96) else panic("the offer comes first"))
+  whole = sender.next_packet(volume, 96) else panic("one chunk has the stream")
+  stream = read_chunk(whole).1
+  expect stream.size == stream_size
+
+  // The chunks are followed by every byte alone, so that the transfer always ends.
+  var plain = PlainStandby { window: window + 1, has: List.filled(stream_size, false) }
+  for (start, length) in chunks + List.filled_by(stream_size, at => (Offset(at), Length(1))) {
+    end = min(start + length, stream_size)
+    expect standby.receive(chunk_like(whole, start, stream[start..end]))
+      == plain.receive(start, end)
+    if standby.exposed == target { continue }
+
+    progress = Progress { target, bytes_received: plain.first_missing(), held: plain.held() }
+    expect standby.report().building == progress
+  }
+
+  expect standby.report() == Report { exposed: target, building: none, window: window + 1 }
+}

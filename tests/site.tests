@@ -1,0 +1,71 @@
+// A volume of 500 different blocks, its first snapshot and a new standby. In packets of 1,400
+// bytes, that snapshot's stream is an offer and 1,480 chunks.
+import crc
+import cursor
+import leb128
+import remap { ByteRange, Geometry, Outcome, Progress, Receiver, Sender, Snapshot, Volume, Window }
+
+const geometry = Geometry { block_size: 4096, block_count: 1 << 20 }
+pub const packet_size = 1400
+
+pub data Site {
+  volume: Volume,
+  standby: Receiver,
+  first: Snapshot,
+  packets: List<List<u8>>,  // The offer is number 0, and then come the chunks from 1.
+}
+
+pub fn Site.new(window: Window = 16 << 20) -> Site {
+  var volume = Volume.new("land", geometry), packets = List<List<u8>>()
+  for address in 0..500 { volume.write(address, block(address)) }
+  first = volume.take_snapshot()
+  standby = Receiver.new("land", geometry, window)
+  var sender = Sender.new(volume, first, standby.report())
+  while sender.next_packet(volume, packet_size) is some(packet) { packets.push(packet) }
+  Site { volume, standby, first, packets }
+}
+
+fn block(number: Int) -> List<u8> {
+  var bytes = List.filled(geometry.block_size, u8('x'))
+  bytes.store_le64(0, u64(number))
+  bytes
+}
+
+pub fn Site.snapshot_after_rewriting(edit self, address: Int) -> Snapshot {
+  @volume.write(address, block(500 + address))
+  @volume.take_snapshot()
+}
+
+// Delivers the first stream's packets with these numbers.
+pub fn Site.deliver(edit self, numbers: [Int]) -> List<Outcome> {
+  numbers.map(number => @standby.receive(@packets[number]))
+}
+
+// How many bytes the standby reports as received, and where each of its ranges starts and ends.
+pub fn Site.shown(self) -> (Int, List<(Int, Int)>) {
+  progress = @standby.report().building else panic("nothing is being built")
+  (progress.bytes_received, progress.held.map(range => (Int(range.start), Int(range.end))))
+}
+
+pub fn Site.expect_standby_reads_as(self, snapshot: Snapshot) {
+  var sent = List.filled(501 * 4096, u8(1)), received = List.filled(501 * 4096, u8(2))
+  @volume.read_snapshot(snapshot, 0, edit sent)
+  @standby.read(0, edit received)
+  expect @standby.exposed == snapshot and received == sent
+}
+
+// Returns the offset and the bytes in a chunk's packet.
+pub fn read_chunk(packet: [u8]) -> (Int, [u8]) {
+  var input = cursor.new(packet[..packet.size - 4])
+  expect input.bytes(9)[0] == 'C'
+  offset = input.varint_size()
+  (offset, input.rest)
+}
+
+// Returns a packet of the same stream as this chunk.
+pub fn chunk_like(packet: [u8], offset: Int, bytes: [u8]) -> List<u8> {
+  var body = copy packet[..9]
+  leb128.put(edit body, u64(offset))
+  body.extend(bytes)
+  concat([body, crc.crc32c(0, body).le_bytes()])
+}
