@@ -1,7 +1,7 @@
 // Cuts a stream into packets, and carries on from wherever the receiver says that it is.
 //
 // Nothing here has to be saved. A new Sender picks up a transfer from the receiver's report.
-import ./packets { Chunk, PacketSize, Report }
+import ./packets { Chunk, Offer, PacketSize, Report }
 import ./refusal { Refusal }
 import ./snapshot { Snapshot }
 import ./stream { Stream }
@@ -125,8 +125,12 @@ pub fn Sender.resume(edit self, report: Report) fails Refusal {
   // Only the receiver's word ends a transfer.
   claim @is_finished() == ((old self).is_finished() or report.exposed == @target())
 
-  // It leaves the first stream for the second just when a report shows that the first has arrived.
-  claim if old @onward is some(onward)
+  // A report that's refused changes nothing.
+  claim if fails { identical(self, old self) }
+
+  // It leaves the first stream just when it accepts a report which shows that that one has arrived.
+  claim if succeeds
+      and old @onward is some(onward)
       and report.exposed == old @stream.offer.target
       and not @is_finished() {
     @stream.offer == onward.offer and @onward is none
@@ -139,20 +143,25 @@ pub fn Sender.resume(edit self, report: Report) fails Refusal {
     return
   }
 
-  if report.exposed == @stream.offer.target and @onward.take() is some(onward) {
-    self = Sender.of(onward)
-  }
-
-  offer = @stream.offer
-  objection = refusal.of_stream(report.exposed, report.building?.target, offer.base, offer.target)
-  if objection is some(reason) { fail reason }
+  has_arrived = report.exposed == @stream.offer.target
+  offer = if has_arrived and @onward is some(onward) { onward.offer } else { @stream.offer }
+  if objection(report, offer) is some(reason) { fail reason }
+  if has_arrived and @onward.take() is some(onward) { self = Sender.of(onward) }
 
   if report.building is some(progress) and progress.target == offer.target {
-    if progress.bytes_received > offer.size { fail Refusal.invalid }
     @position = :chunk(progress.bytes_received)
   } else {
     @position = :offer
   }
+}
+
+// Says why a sender can't go on from this report with this stream.
+fn objection(report: Report, offer: Offer) -> Refusal? {
+  reason = refusal.of_stream(report.exposed, report.building?.target, offer.base, offer.target)
+  if reason is not none { return reason }
+
+  progress = try report.building
+  if progress.target == offer.target and progress.bytes_received > offer.size { :invalid } else { none }
 }
 
 // Returns the next packet, of at most max_size bytes, or none if all of the stream that's under way

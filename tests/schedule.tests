@@ -257,6 +257,16 @@ test "a sender on its first stream is finished if another gets to its target" {
   expect idle.is_finished() and site.deliver(edit idle) == 0
 }
 
+test "a refused report doesn't move a sender on to its second stream" {
+  (start, first, second) = interrupted_copy()
+  var site = start, sender = site.new_sender(second)
+  third = site.snapshot_after_rewriting(9)
+  (target, reason) = each((third, remap.Refusal.busy), (second, remap.Refusal.invalid))
+  report = Report { exposed: first, building: Progress { target, bytes_received: 4100 } }
+  expect sender.resume(report) fails found and found == reason
+  expect sender.stream_size() == first_copy_size and site.deliver(edit sender) == 1081
+}
+
 // The time from one snapshot to the next, and how many packets the link carries in it.
 data Interval { edits: Edits, packets: PacketCount }
 type PacketCount = Int where 0 <= it <= 5
