@@ -59,6 +59,26 @@ fn has_gaps(bytes_received: Size, held: [ByteRange]) -> Bool {
   }
 }
 
+// Returns the first run of bytes from start up to end that have neither arrived nor are held.
+internal fn Progress.first_gap(self, start: Size, end: Size) -> ByteRange? {
+  var from = max(start, @bytes_received), next = @held.partition_point(range => range.end <= from)
+  if @held.get(next) is some(range) and range.start <= from {
+    from = range.end
+    next += 1
+  }
+
+  if from >= end { return none }
+  ByteRange { start: from, end: min(@held.get(next)?.start else end, end) }
+}
+
+// Whether this byte of the stream has arrived or is held.
+internal spec fn Progress.shows(self, offset: Int) -> Bool {
+  offset < @bytes_received or any range in @held { range.start <= offset < range.end }
+}
+
+// Where the last byte that has arrived or is held ends.
+internal fn Progress.end(self) -> Size { @held.last()?.end else @bytes_received }
+
 pub fn Offer.encode(self) -> List<u8> {
   claim result == checksummed(offer_bytes(self))
   claim result.size <= smallest_limit

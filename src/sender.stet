@@ -1,7 +1,8 @@
 // Cuts a stream into packets, and carries on from wherever the receiver says that it is.
 //
 // Nothing here has to be saved. A new Sender picks up a transfer from the receiver's report.
-import ./packets { Chunk, Offer, PacketSize, Report }
+import ./packets { Chunk, Offer, PacketSize, Progress, Report }
+import ./ranges { ByteRange }
 import ./refusal { Refusal }
 import ./snapshot { Snapshot }
 import ./stream { Stream }
@@ -11,6 +12,7 @@ pub type Sender {
   stream: Stream,
   tag: u64,
   position: Position = :offer,
+  progress: Progress,  // What the latest report shows of this stream, which may be nothing.
 
   // While stream finishes an older snapshot, this is the one from there to the target. It's worked
   // out at the start, so that it doesn't depend on its base being kept.
@@ -91,7 +93,11 @@ pub fn Sender.straight_to(volume: Volume, target: Snapshot, report: Report) -> S
   sender
 }
 
-fn Sender.of(take stream: Stream) -> Sender { Sender { tag: stream.offer.tag(), stream } }
+fn Sender.of(take stream: Stream) -> Sender {
+  Sender { tag: stream.offer.tag(), progress: no_progress(stream.offer), stream }
+}
+
+fn no_progress(offer: Offer) -> Progress { Progress { target: offer.target, bytes_received: 0 } }
 
 // The snapshot that the caller asked for.
 fn Sender.target(self) -> Snapshot { @onward?.offer.target else @stream.offer.target }
@@ -102,8 +108,9 @@ pub fn Sender.stream_size(self) -> Size { @stream.offer.size }
 // Whether the receiver has reported that it exposes the target that the caller asked for.
 pub fn Sender.is_finished(self) -> Bool { @position is :finished }
 
-// Goes on from the first byte that the report lacks, and so sends again whatever is on its way.
-// Call it when the reports have stayed the same for longer than a round trip.
+// Goes on from the first byte that the report lacks, and so sends again whatever is on its way,
+// but not the ranges that it shows as held. Call it when the reports have stayed the same for
+// longer than a round trip.
 pub fn Sender.resume(edit self, report: Report) fails Refusal {
   // It neither skips nor repeats a byte that the report speaks of.
   claim if report.building is some(progress)
@@ -118,7 +125,7 @@ pub fn Sender.resume(edit self, report: Report) fails Refusal {
       and report.building is some(progress)
       and progress.target == @stream.offer.target
       and progress.target.generation > report.exposed.generation
-      and progress.bytes_received <= @stream.offer.size {
+      and progress.end() <= @stream.offer.size {
     succeeds
   }
 
@@ -150,8 +157,10 @@ pub fn Sender.resume(edit self, report: Report) fails Refusal {
 
   if report.building is some(progress) and progress.target == offer.target {
     @position = :chunk(progress.bytes_received)
+    @progress = progress
   } else {
     @position = :offer
+    @progress = no_progress(offer)
   }
 }
 
@@ -161,7 +170,7 @@ fn objection(report: Report, offer: Offer) -> Refusal? {
   if reason is not none { return reason }
 
   progress = try report.building
-  if progress.target == offer.target and progress.bytes_received > offer.size { :invalid } else { none }
+  if progress.target == offer.target and progress.end() > offer.size { :invalid } else { none }
 }
 
 // Returns the next packet, of at most max_size bytes, or none if all of the stream that's under way
@@ -171,7 +180,8 @@ pub fn Sender.next_packet(edit self, volume: Volume, max_size: PacketSize) -> Li
   claim if succeeds and result is some(packet) { packet.size <= max_size }
   claim @has_the_streams_of(old self) and @is_finished() == (old self).is_finished()
 
-  // What's sent reads back as the offer, or as a chunk that goes on from where the last one ended.
+  // What's sent reads back as the offer, or as a chunk that goes on from where the last one ended,
+  // past only what the report shows.
   claim if succeeds and result is some(packet) {
     match old @position {
       :finished => false
@@ -180,15 +190,20 @@ pub fn Sender.next_packet(edit self, volume: Volume, max_size: PacketSize) -> Li
         and @position == :chunk(0)
       :chunk(offset) => packets.decode(packet) is some(:chunk(chunk))
         and chunk.tag == @tag
-        and chunk.offset == offset
+        and chunk.offset >= offset
+        and (every skipped in offset..chunk.offset { @progress.shows(skipped) })
         and chunk.bytes.size > 0
         and @position is :chunk(next)
-        and next == offset + chunk.bytes.size
+        and next == chunk.offset + chunk.bytes.size
     }
   }
 
-  // It only runs out at the stream's end.
-  claim if succeeds and result is none { @is_finished() or @position == :chunk(@stream_size()) }
+  // It only runs out once the report shows all the rest of the stream.
+  claim if succeeds and result is none {
+    @is_finished()
+      or (@position is :chunk(offset)
+        and every rest in offset..@stream_size() { @progress.shows(rest) })
+  }
 
   match @position {
     :finished => none
@@ -197,18 +212,29 @@ pub fn Sender.next_packet(edit self, volume: Volume, max_size: PacketSize) -> Li
       @stream.offer.encode()
     }
     :chunk(offset) => {
-      if offset == @stream_size() { return none }
-      capacity = min(max_size, @stream_size() - offset + packets.longest_frame)
-      var packet = packets.begin_chunk(@tag, offset, capacity)
-      size = min(packets.room_left(packet, max_size), @stream_size() - offset)
-      @stream.read(volume, offset, offset + size, edit packet)
-      @position = :chunk(offset + size)
-      spec chunk = Chunk { tag: @tag, offset, bytes: packet[packet.size - size..] }
-      finished = packets.with_checksum(packet)
-      proof packets.chunk_reads_back(finished, chunk)
-      finished
+      (packet, end) = @chunk_in(volume, try @progress.first_gap(offset, @stream_size()), max_size)
+      @position = :chunk(end)
+      packet
     }
   }
+}
+
+// Returns a chunk with as many of a range's first bytes as fit, and where those end.
+fn Sender.chunk_in(
+  edit self,
+  volume: Volume,
+  range: ByteRange,
+  max_size: PacketSize,
+) -> (List<u8>, Size) fails UnknownSnapshot {
+  offset = range.start
+  capacity = min(max_size, range.end - offset + packets.longest_frame)
+  var packet = packets.begin_chunk(@tag, offset, capacity)
+  size = min(packets.room_left(packet, max_size), range.end - offset)
+  @stream.read(volume, offset, offset + size, edit packet)
+  spec chunk = Chunk { tag: @tag, offset, bytes: packet[packet.size - size..] }
+  finished = packets.with_checksum(packet)
+  proof packets.chunk_reads_back(finished, chunk)
+  (finished, offset + size)
 }
 
 spec fn Sender.has_the_streams_of(self, earlier: Sender) -> Bool {

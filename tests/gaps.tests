@@ -1,6 +1,6 @@
-// A standby keeps what comes early, and reports the gaps.
+// A standby keeps what comes early, and reports the gaps, which are all that a sender fills.
 import remap { ByteRange, Geometry, Outcome, Progress, Receiver, Report, Sender, Volume }
-import ./site { Site, chunk_like, read_chunk }
+import ./site { Site, chunk_like, numbers, packet_size, read_chunk, span }
 
 test "early chunks are held and reported, and follow the one that fills their gap" {
   var site = Site.new()
@@ -28,6 +28,72 @@ test "a report gives the window, which is 16 MiB by default" {
   expect Receiver.new("land", geometry).report().window == 16_777_216
   expect Receiver.new("land", geometry, window: 1).report().window == 1
   expect remap.Window.of(0) is none
+}
+
+fn packets_of(edit sender: Sender, volume: Volume, max_size: Int = packet_size) -> List<List<u8>> {
+  var packets = List<List<u8>>()
+  while sender.next_packet(volume, max_size) is some(packet) { packets.push(packet) }
+  packets
+}
+
+test "a sender skips the held ranges, whether it's new or resumed" {
+  var site = Site.new(), sender = Sender.new(site.volume, site.first, site.standby.report())
+  _ = site.deliver([0, 1, 3, 4, 6])
+  if each(false, true) {
+    sender = Sender.new(site.volume, site.first, site.standby.report())
+  } else {
+    sender.resume(site.standby.report())
+  }
+
+  expect packets_of(edit sender, site.volume, max_size: 1000)[..5].map(packet => span(packet))
+    == [(1386, 2371), (2371, 2771), (5541, 6526), (6526, 6926), (8311, 9296)]
+}
+
+test "a sender without a patience ignores the window, and only skips what its last report shows" {
+  var site = Site.new(window: 10_000)
+  var sender = Sender.new(site.volume, site.first, site.standby.report())
+  idle = site.standby.report()
+  _ = site.deliver([0, 3])
+  sender.resume(site.standby.report())
+  expect packets_of(edit sender, site.volume) == site.packets[1..3] + site.packets[4..]
+
+  sender.resume(idle)
+  expect packets_of(edit sender, site.volume) == site.packets
+}
+
+test "it runs out early if the stream's end is held, but not if the report was cut short" {
+  var site = Site.new()
+  _ = site.deliver(numbers(0, 1481, step: 2))
+  var sender = Sender.new(site.volume, site.first, site.standby.report())
+  expect packets_of(edit sender, site.volume) == numbers(1, 1481, step: 2).map(n => site.packets[n])
+
+  // This has room for 20 ranges.
+  sender.resume(Report.decode(site.standby.report().encode(160)) else panic("it reads back"))
+  expect packets_of(edit sender, site.volume)
+    == (numbers(1, 41, step: 2) + numbers(41, 1481)).map(n => site.packets[n])
+}
+
+test "ranges of another stream aren't skipped" {
+  var site = Site.new()
+  _ = site.deliver([0, 3, 4])
+  second = site.snapshot_after_rewriting(0)
+  var sender = Sender.straight_to(site.volume, second, site.standby.report())
+  packets = packets_of(edit sender, site.volume)
+  for packet in packets {
+    expect site.standby.receive(packet) is :accepted | :published
+  }
+
+  site.expect_standby_reads_as(second)
+}
+
+test "a report of a range past the stream's end is invalid" {
+  site = Site.new()
+  held: List<ByteRange> = [ByteRange { start: 5, end: 2_048_005 }]
+  building = Progress { target: site.first, bytes_received: 0, held }
+  expect Sender.new(site.volume, site.first, Report {
+    ..site.standby.report(),
+    building,
+  }) fails :invalid
 }
 
 // The standby's rules, with a flag for each byte of the stream that has come.

@@ -69,3 +69,13 @@ pub fn chunk_like(packet: [u8], offset: Int, bytes: [u8]) -> List<u8> {
   body.extend(bytes)
   concat([body, crc.crc32c(0, body).le_bytes()])
 }
+
+// The bytes that a chunk has, from its first up to its end.
+pub fn span(packet: [u8]) -> (Int, Int) {
+  (offset, bytes) = read_chunk(packet)
+  (offset, offset + bytes.size)
+}
+
+pub fn numbers(start: Int, end: Int, step: Int = 1) -> List<Int> {
+  List.filled_by((end - start).ceil_div(step), index => start + index * step)
+}
