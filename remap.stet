@@ -10,6 +10,7 @@ import ./src/receiver
 import ./src/refusal
 import ./src/sender
 import ./src/snapshot
+import ./src/timed_sender
 import ./src/volume
 
 pub type Address = geometry.Address
@@ -27,6 +28,8 @@ pub type Change = changes.Change
 pub type Action = changes.Action
 
 pub type Sender = sender.Sender
+pub type TimedSender = timed_sender.TimedSender
+pub type Patience = timed_sender.Patience
 pub type PacketSize = packets.PacketSize
 pub type Receiver = receiver.Receiver
 pub type Window = packets.Window

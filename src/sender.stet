@@ -12,7 +12,9 @@ pub type Sender {
   stream: Stream,
   tag: u64,
   position: Position = :offer,
-  progress: Progress,  // What the latest report shows of this stream, which may be nothing.
+
+  // What the latest report shows of this stream, which may be nothing.
+  internal readonly progress: Progress,
 
   // While stream finishes an older snapshot, this is the one from there to the target. It's worked
   // out at the start, so that it doesn't depend on its base being kept.
@@ -101,6 +103,11 @@ fn no_progress(offer: Offer) -> Progress { Progress { target: offer.target, byte
 
 // The snapshot that the caller asked for.
 fn Sender.target(self) -> Snapshot { @onward?.offer.target else @stream.offer.target }
+
+internal fn Sender.offer(self) -> Offer { @stream.offer }
+
+// Whether the latest report lacks the offer, and `next_packet` hasn't been called since.
+internal fn Sender.is_at_offer(self) -> Bool { @position is :offer }
 
 // The size in bytes of the stream that's under way, which a report's bytes_received counts toward.
 pub fn Sender.stream_size(self) -> Size { @stream.offer.size }
@@ -220,7 +227,7 @@ pub fn Sender.next_packet(edit self, volume: Volume, max_size: PacketSize) -> Li
 }
 
 // Returns a chunk with as many of a range's first bytes as fit, and where those end.
-fn Sender.chunk_in(
+internal fn Sender.chunk_in(
   edit self,
   volume: Volume,
   range: ByteRange,

@@ -1,0 +1,164 @@
+// A timed sender sends again just what a report lacks after a patience.
+import remap { Progress, Refusal, Report, Snapshot, TimedSender, UnknownSnapshot }
+import ./site { Site, numbers, packet_size, span }
+
+fn Site.timed_sender(self, target: Snapshot, patience: Int = 100) -> TimedSender {
+  TimedSender.new(@volume, target, @standby.report(), patience)
+}
+
+// Returns all that the sender has to send at this time.
+fn Site.drain(self, edit sender: TimedSender, now: Int) -> List<List<u8>> {
+  var packets = List<List<u8>>()
+  while sender.next_packet(@volume, packet_size, now) is some(packet) { packets.push(packet) }
+  packets
+}
+
+// The same, after a fresh report.
+fn Site.answer(self, edit sender: TimedSender, now: Int) -> List<List<u8>> {
+  sender.take_report(@standby.report(), now)
+  @drain(edit sender, now)
+}
+
+fn Site.numbered(self, wanted: [Int]) -> List<List<u8>> { wanted.map(number => @packets[number]) }
+
+fn Site.carry(edit self, packets: [List<u8>]) {
+  for packet in packets { _ = @standby.receive(packet) }
+}
+
+test "it fills an older snapshot's gaps, and then goes on to its target" {
+  var site = Site.new()
+  _ = site.deliver([0, 1, 3, 4, 6])
+  second = site.snapshot_after_rewriting(7)
+  var sender = site.timed_sender(second)
+  wanted = [2, 5] + numbers(7, 1481)
+  expect site.drain(edit sender, now: 0) == site.numbered(wanted)
+  expect site.deliver(wanted).last() == :published and site.standby.exposed == site.first
+
+  // No time has passed, but the first stream's bytes aren't the second's.
+  onward = site.answer(edit sender, now: 0)
+  expect not sender.is_finished() and sender.stream_size() == 4099
+  expect onward.map(packet => packet[0]) == "OCCC".bytes
+
+  site.carry(onward)
+  expect site.answer(edit sender, now: 0) == [] and sender.is_finished()
+  site.expect_standby_reads_as(second)
+}
+
+test "it stays within the window, and sends a lost chunk again once in each patience" {
+  var site = Site.new(window: 10_000), sender = site.timed_sender(site.first)
+  sent = site.drain(edit sender, now: 0)
+  expect sent[..8] == site.packets[..8] and sent[8..].map(p => span(p)) == [(9696, 10_000)]
+  site.carry(sent[..2] + sent[3..])
+
+  further = site.answer(edit sender, now: 99)
+  expect further.map(packet => span(packet)) == [(10_000, 11_385), (11_385, 11_386)]
+  site.carry(further)
+
+  expect site.answer(edit sender, now: 100) == site.numbered([2])
+  expect site.answer(edit sender, now: 199) == []
+  expect site.answer(edit sender, now: 200) == site.numbered([2])
+}
+
+test "reports that are cut short cost nothing but time" {
+  var site = Site.new(), sender = site.timed_sender(site.first), again = List<List<u8>>()
+  expect site.drain(edit sender, now: 0) == site.packets
+  _ = site.deliver(numbers(0, 1481, step: 2))
+  expect site.shown().1.size == 740
+
+  for now in 100..10_000 by 100 {
+    packet = site.standby.report().encode(160)
+    report = Report.decode(packet) else panic("it reads back")
+    expect packet.size <= 160 and (now > 100 or report.building?.is_cut_short == true)
+    sender.take_report(report, now)
+    sent = site.drain(edit sender, now)
+    site.carry(sent)
+    again.append(sent)
+  }
+
+  expect sender.is_finished() and again == site.numbered(numbers(1, 1481, step: 2))
+}
+
+test "past a cut, it still sends the bytes that it skipped before" {
+  var site = Site.new()
+  _ = site.deliver([0, 3, 6])
+  var sender = site.timed_sender(site.first)
+  _ = site.drain(edit sender, now: 0)
+
+  full = site.standby.report().building else panic("it's building")
+  building = Progress { ..full, held: full.held[..1], is_cut_short: true }
+  sender.take_report(Report { ..site.standby.report(), building }, now: 100)
+  expect site.drain(edit sender, now: 100) == site.numbered([1, 2, 6])
+}
+
+test "it starts over if the standby does, and another stream gets none of what was held" {
+  var site = Site.new(), sender = site.timed_sender(site.first)
+  _ = site.drain(edit sender, now: 0)
+  _ = site.deliver([0, 3, 4])
+  expect site.answer(edit sender, now: 50) == []
+
+  site.standby.abandon()
+  expect site.standby.report().building is none
+  expect site.answer(edit sender, now: 100) == site.packets
+  expect site.deliver([0, 3, 4]) == [:accepted, :held, :held]
+
+  second = site.snapshot_after_rewriting(0)
+  var straight = TimedSender.straight_to(site.volume, second, site.standby.report(), 100)
+  sent = site.drain(edit straight, now: 100)
+  site.carry(sent[..3])
+  expect site.shown() == (2771, []) and site.deliver([3]) == [:stray]
+
+  site.carry(sent[3..])
+  site.expect_standby_reads_as(second)
+}
+
+test "a late report that shows less is believed, but not about what's on its way" {
+  var site = Site.new(), sender = site.timed_sender(site.first)
+  stale = site.standby.report()
+  _ = site.drain(edit sender, now: 0)
+  _ = site.deliver(numbers(0, 1480))
+  expect site.answer(edit sender, now: 10) == []
+
+  sender.take_report(stale, now: 99)
+  expect site.drain(edit sender, now: 500) == []
+  sender.take_report(stale, now: 500)
+  expect site.drain(edit sender, now: 500) == site.packets
+}
+
+test "a refused report changes nothing, and ends no flight" {
+  var site = Site.new()
+  _ = site.deliver([0, 1])
+  second = site.snapshot_after_rewriting(7)
+  third = site.snapshot_after_rewriting(9)
+  var sender = site.timed_sender(second)
+  _ = site.drain(edit sender, now: 0)
+
+  blank = site.standby.exposed
+  (exposed, target, reason) = each(
+    (third, third, Refusal.wrong_base),
+    (blank, third, Refusal.busy),
+    (blank, site.first, Refusal.invalid),
+    (site.first, third, Refusal.busy),
+    (site.first, second, Refusal.invalid),
+  )
+  report = Report { exposed, building: Progress { target, bytes_received: 1 << 40 }, window: 1 }
+  expect sender.take_report(report, now: 100) fails found and found == reason
+  expect sender.stream_size() == 2_048_004 and site.answer(edit sender, now: 99) == []
+  expect site.answer(edit sender, now: 100) == site.packets[2..]
+}
+
+test "times, patiences and windows may be as large as an Int" {
+  (least, most) = (Int.min_value(), Int.max_value())
+  var site = Site.new(window: most), sender = site.timed_sender(site.first, patience: most)
+  expect site.drain(edit sender, now: least) == site.packets
+  _ = site.deliver([0, 1])
+  expect site.answer(edit sender, now: -2) == []
+  expect site.answer(edit sender, now: each(-1, most)) == site.packets[2..]
+}
+
+test "it fails if its target was dropped, and counts nothing as sent" {
+  var site = Site.new(), sender = site.timed_sender(site.first), without = copy site.volume
+  without.drop_snapshot(site.first)
+  expect sender.next_packet(without, packet_size, now: 0) == site.packets[0]
+  expect sender.next_packet(without, packet_size, now: 0) fails UnknownSnapshot { generation: 1 }
+  expect site.drain(edit sender, now: 0) == site.packets[1..]
+}
