@@ -1,22 +1,51 @@
 // Several senders share a link that loses, repeats, reorders and damages packets in both
 // directions.
 import random { Rng }
-import remap { Receiver, Report, Sender, Snapshot, UnknownSnapshot, Volume }
+import remap { Receiver, Report, Sender, Snapshot, TimedSender, UnknownSnapshot, Volume }
 import ./advice
 import ./model { Edits, Model, apply, new_buffer, shape }
 
 // unfinished is what the standby was building when the sender was made, if that's to be finished.
-data Transfer { target: Snapshot, unfinished: Snapshot?, sender: Sender }
+data Transfer { target: Snapshot, unfinished: Snapshot?, sender: AnySender }
+
+type AnySender = untimed(Sender) | timed(TimedSender)
+
+fn AnySender.next_packet(edit self, volume: Volume, max_size: Int, now: Int) -> List<u8>? {
+  match edit self {
+    :untimed(sender) => sender.next_packet(volume, max_size)
+    :timed(sender) => sender.next_packet(volume, max_size, now)
+  }
+}
+
+fn AnySender.take_report(edit self, report: Report, now: Int) {
+  match edit self {
+    :untimed(sender) => sender.resume(report)
+    :timed(sender) => sender.take_report(report, now)
+  }
+}
+
+fn AnySender.is_finished(self) -> Bool {
+  match self {
+    :untimed(sender) => sender.is_finished()
+    :timed(sender) => sender.is_finished()
+  }
+}
 
 type World {
   rng: Rng,
   volume: Volume = Volume.new("land", shape),
-  standby: Receiver = Receiver.new("land", shape),
+  standby: Receiver,
+  now: Int = 0,
   live: Model = Model {},
   history: List<Model> = [Model {}],  // One for each generation.
   transfers: List<Transfer> = [],
   packets: List<List<u8>> = [],  // On their way to the standby.
   reports: List<List<u8>> = [],  // On their way back.
+}
+
+fn World.new(seed: u32) -> World {
+  var rng = random.new(seed)
+  World { standby: Receiver.new("land", shape, window: 64 << rng.below(8)), rng }
 }
 
 // Returns what the link delivers next, if anything.
@@ -43,14 +72,16 @@ fn World.take_snapshot(edit self, edits: Edits) -> Snapshot {
 // Earlier senders aren't told, and carry on.
 fn World.start_sender(edit self, target: Snapshot) {
   report = @standby.report()
-  @transfers.push(
-    if @rng.chance(0.3) {
-      Transfer { target, unfinished: none, sender: Sender.straight_to(@volume, target, report) }
-    } else {
-      unfinished = report.building?.target
-      Transfer { target, unfinished, sender: Sender.new(@volume, target, report) }
-    }
-  )
+  (is_straight, is_timed, patience) = (@rng.chance(0.3), @rng.chance(0.5), @rng.below(60))
+  sender: AnySender = match (is_straight, is_timed) {
+    (false, false) => :untimed(Sender.new(@volume, target, report))
+    (true, false) => :untimed(Sender.straight_to(@volume, target, report))
+    (false, true) => :timed(TimedSender.new(@volume, target, report, patience))
+    (true, true) => :timed(TimedSender.straight_to(@volume, target, report, patience))
+  }
+
+  unfinished = if is_straight { none } else { report.building?.target }
+  @transfers.push(Transfer { target, unfinished, sender })
 }
 
 // Drops all the other snapshots that may be dropped. Their senders stop, but their packets don't.
@@ -65,7 +96,9 @@ fn World.drop_all_but(edit self, wanted: Snapshot) {
 fn World.send(edit self) {
   index = if @rng.chance(0.3) { @rng.below(@transfers.size) } else { @transfers.size - 1 }
   max_size = 96 + @rng.below(40)
-  next = @transfers[index].sender.next_packet(@volume, max_size) catch UnknownSnapshot(dropped) {
+  next = @transfers[index].sender.next_packet(
+    @volume, max_size, @now,
+  ) catch UnknownSnapshot(dropped) {
     // It was still finishing a snapshot that another sender has since taken the standby past.
     expect @transfers[index].unfinished?.generation == dropped.generation
     expect dropped.generation < @standby.exposed.generation
@@ -91,6 +124,20 @@ fn World.deliver(edit self) {
   }
 
   if outcome is :published | :accepted { @expect_complete_snapshot() }
+  expect_nothing_lost(before, @standby.report())
+}
+
+// While a transfer lasts, a range is only ever joined to others or counted as received.
+fn expect_nothing_lost(before: Report, after: Report) {
+  now = after.building else return
+  expect now.held.all(range => range.end <= now.bytes_received + after.window)
+
+  was = before.building else return
+  if was.target != now.target { return }
+  for range in was.held {
+    expect range.end <= now.bytes_received
+      or now.held.any(joined => joined.start <= range.start and range.end <= joined.end)
+  }
 }
 
 fn World.answer(edit self) {
@@ -99,12 +146,13 @@ fn World.answer(edit self) {
   report = Report.decode(packet) else return
   for edit transfer in @transfers {
     was_finished = transfer.sender.is_finished()
-    transfer.sender.resume(report) catch reason { expect reason is :wrong_base | :busy }
+    transfer.sender.take_report(report, @now) catch reason { expect reason is :wrong_base | :busy }
     expect transfer.sender.is_finished() == (was_finished or report.exposed == transfer.target)
   }
 }
 
 fn World.step(edit self) {
+  @now += 1
   match @rng.below(8) {
     0..=2 => @send()
     3..=6 => @deliver()
@@ -136,7 +184,7 @@ test "the standby always has a whole snapshot, and catches up in the end" (
   rounds: Rounds,
   seed: u32,
 ) {
-  var world = World { rng: random.new(seed) }
+  var world = World.new(seed)
   for round in rounds {
     target = world.take_snapshot(round.edits)
     world.start_sender(target)
@@ -159,7 +207,7 @@ test "the standby always has a whole snapshot, and catches up in the end" (
 }
 
 test "a long stream gets through while the volume keeps changing" {
-  var world = World { rng: random.new(each(0..8)) }
+  var world = World.new(u32(each(0..8)))
   for _ in 0..5 {
     start = world.rng.below(600)
     blocks = world.rng.bytes(500)

@@ -1,0 +1,57 @@
+// A timed sender on a link that carries one packet a tick, and takes 268 ticks each way.
+import remap { Report, TimedSender }
+import ./site { Site, packet_size }
+
+const delay = 268
+const report_every = 20
+const patience = 560
+
+type Trouble = nothing | loses_every(Int) | delays_every(Int)
+data Copied { packets: Int, published_at: Int }
+
+fn copy_across(trouble: Trouble) -> Copied {
+  var site = Site.new(), sent = 0, published_at: Int? = none
+  var sender = TimedSender.new(site.volume, site.first, site.standby.report(), patience)
+
+  // By the tick that they arrive.
+  var packets = Map<Int, List<List<u8>>>(), reports = Map<Int, List<u8>>()
+  for tick in 0..10_000 {
+    for packet in packets.swap_remove(tick) else [] {
+      outcome = site.standby.receive(packet)
+      expect outcome is :accepted | :held | :published
+      if outcome is :published { published_at = tick }
+    }
+
+    if tick % report_every == 0 { reports[tick + delay] = site.standby.report().encode() }
+    if reports.swap_remove(tick) is some(packet) {
+      sender.take_report(Report.decode(packet) else panic("it isn't damaged"), tick)
+    }
+
+    if sender.is_finished() {
+      site.expect_standby_reads_as(site.first)
+      return Copied { packets: sent, published_at: published_at else panic("it was published") }
+    }
+
+    packet = sender.next_packet(site.volume, packet_size, tick) else continue
+    sent += 1
+    if trouble is :loses_every(period) and sent % period == 0 { continue }
+    extra = if trouble is :delays_every(period) and sent % period == 0 { 3 } else { 0 }
+    packets.get_or_insert(tick + delay + extra, []).push(packet)
+  }
+
+  panic("the transfer never finished")
+}
+
+test "a link that loses nothing is kept full, and carries each packet once" {
+  expect copy_across(:nothing) == Copied { packets: 1481, published_at: 1480 + delay }
+}
+
+test "one lost packet costs one packet" {
+  (period, packets, deadline) = each((100, 1495, 2300), (20, 1558, 2700))
+  copied = copy_across(:loses_every(period))
+  expect copied.packets == packets and copied.published_at < deadline
+}
+
+test "packets that are a little out of order cost nothing" {
+  expect copy_across(:delays_every(4)).packets == 1481
+}
