@@ -4,17 +4,44 @@ import sorted { SortedMap }
 // The bytes from start up to end, which is left out.
 pub data ByteRange { start: Size, end: Size } where start < end
 
-// Ranges that touch are joined, so the cost of a call follows the logarithm of the number of gaps.
-pub type RangeSet { by_end: SortedMap<Int, ByteRange> = SortedMap.new() }
+internal spec fn ByteRange.has(self, offset: Int) -> Bool { @start <= offset < @end }
 
-pub fn RangeSet.new() -> RangeSet { RangeSet {} }
+// Ranges that touch are joined, so the cost of a call follows the logarithm of the number of gaps.
+pub type RangeSet { by_end: ByEnd = SortedMap.new() }
+  claim is_joined(@by_end)
+
+type ByEnd = SortedMap<Int, ByteRange>
+
+pub fn RangeSet.new() -> RangeSet {
+  claim every offset: Int { not result.has(offset) }
+
+  RangeSet {}
+}
+
+pub spec fn RangeSet.has(self, offset: Int) -> Bool { covers(@by_end, offset) }
 
 // The ranges, in order.
-pub fn RangeSet.list(self) -> List<ByteRange> { @by_end.values() }
+pub fn RangeSet.list(self) -> List<ByteRange> {
+  claim every offset: Int {
+    @has(offset) == any range in result { range.has(offset) }
+  }
+
+  @by_end.values()
+}
 
 pub fn RangeSet.add(edit self, range: ByteRange) {
+  claim every offset: Int {
+    @has(offset) == ((old self).has(offset) or range.has(offset))
+  }
+
   var joined = range
   while first_ending_after(@by_end, joined.start - 1) is some(other) and other.start <= joined.end {
+    invariant is_joined(@by_end)
+    invariant every offset: Int {
+      (covers(@by_end, offset) or joined.has(offset))
+        == ((old self).has(offset) or range.has(offset))
+    }
+
     _ = @by_end.remove(other.end)
     joined = ByteRange { start: min(joined.start, other.start), end: max(joined.end, other.end) }
   }
@@ -23,7 +50,20 @@ pub fn RangeSet.add(edit self, range: ByteRange) {
 }
 
 pub fn RangeSet.remove(edit self, range: ByteRange) {
+  claim every offset: Int {
+    @has(offset) == ((old self).has(offset) and not range.has(offset))
+  }
+
   while first_ending_after(@by_end, range.start) is some(other) and other.start < range.end {
+    invariant is_joined(@by_end)
+    invariant every offset: Int {
+      if covers(@by_end, offset) {
+        (old self).has(offset)
+      } else {
+        range.has(offset) or not (old self).has(offset)
+      }
+    }
+
     if range.end < other.end {
       _ = @by_end.put(other.end, ByteRange { start: range.end, end: other.end })
     } else {
@@ -38,6 +78,14 @@ pub fn RangeSet.remove(edit self, range: ByteRange) {
 
 // Returns the first run of bytes from start up to end that aren't in the set.
 pub fn RangeSet.first_gap(self, start: Size, end: Size) -> ByteRange? {
+  claim every offset in start..(result?.start else end) { @has(offset) }
+  claim if result is some(gap) {
+    start <= gap.start
+      and gap.end <= end
+      and (every offset in gap.start..gap.end { not @has(offset) })
+      and (gap.end == end or @has(gap.end))
+  }
+
   var from = start, next = first_ending_after(@by_end, start)
   if next is some(range) and range.start <= start {
     from = range.end
@@ -48,7 +96,29 @@ pub fn RangeSet.first_gap(self, start: Size, end: Size) -> ByteRange? {
   ByteRange { start: from, end: min(next?.start else end, end) }
 }
 
-fn first_ending_after(by_end: SortedMap<Int, ByteRange>, offset: Int) -> ByteRange? {
+fn first_ending_after(by_end: ByEnd, offset: Int) -> ByteRange? {
+  proved require is_joined(by_end)
+  claim if result is some(range) {
+    range.end > offset
+      and sorted.has_entry(by_end.entries(), sorted.Entry { key: Int(range.end), value: range })
+  }
+
+  claim every entry in by_end.entries() {
+    entry.key <= offset or (result is some(range) and range.end <= entry.key)
+  }
+
   var later = by_end.iter().greater_than(offset)
   later.next()?.value
+}
+
+spec fn is_joined(by_end: ByEnd) -> Bool {
+  by_end.is_valid()
+    and (every entry in by_end.entries() { entry.key == entry.value.end })
+    and every one in by_end.entries() {
+      every other in by_end.entries() { one.key >= other.key or one.key < other.value.start }
+    }
+}
+
+spec fn covers(by_end: ByEnd, offset: Int) -> Bool {
+  any entry in by_end.entries() { entry.value.has(offset) }
 }

@@ -22,6 +22,13 @@ pub type Receiver {
     transfer.offer.base == @exposed and transfer.offer.target.generation > @exposed.generation
   }
 
+  // Whatever is held lies after the first missing byte, inside both the stream and the window.
+  claim if @transfer is some(transfer) {
+    every offset: Int {
+      if transfer.has_held(offset) { transfer.may_hold(offset, @window) }
+    }
+  }
+
   // The exposed snapshot's digest is that of the bytes that are there now.
   claim tree.is_named(@image(), @forest.height, @exposed, @name, @forest.geometry)
 
@@ -83,6 +90,12 @@ pub fn Receiver.read(self, start: Int, edit buffer: [u8]) fails RangeError {
 pub fn Receiver.report(self) -> Report {
   claim result.exposed == @exposed and result.building?.target == @transfer?.offer.target
   claim result.building?.bytes_received == @transfer?.draft.bytes_received
+  claim result.window == @window
+  claim if result.building is some(progress) and @transfer is some(transfer) {
+    not progress.is_cut_short and every offset: Int {
+      transfer.has_held(offset) == any range in progress.held { range.has(offset) }
+    }
+  }
 
   building = @transfer.map(transfer => {
     Progress {
@@ -127,13 +140,18 @@ pub fn Receiver.receive(edit self, packet: [u8]) -> Outcome fails Refusal {
     @shows_the_same(old self)
   }
 
-  // Trouble on the link costs no progress, and an accepted chunk counts at least to its last byte.
+  // Trouble on the link costs no progress, and an accepted chunk counts up to its last byte, and
+  // then over only bytes that were held.
   claim if succeeds and result is :duplicate | :early | :stray | :damaged {
     identical(self, old self)
   }
 
   claim if succeeds and result is :accepted and packets.decode(packet) is some(:chunk(chunk)) {
-    @transfer is some(transfer) and transfer.draft.bytes_received >= chunk.offset + chunk.bytes.size
+    end = chunk.offset + chunk.bytes.size
+    old @transfer is some(before)
+      and @transfer is some(after)
+      and after.draft.bytes_received >= end
+      and every offset in end..after.draft.bytes_received { before.has_held(offset) }
   }
 
   // Nor does a late or repeated offer. Only a newer target, or another stream for this one, does.
@@ -162,6 +180,36 @@ pub fn Receiver.receive(edit self, packet: [u8]) -> Outcome fails Refusal {
       and chunk.tag == transfer.tag
       and chunk.offset <= transfer.draft.bytes_received < chunk.offset + chunk.bytes.size {
     result is :accepted | :published
+  }
+
+  // An early chunk is kept just if it ends within the stream and the window.
+  claim if packets.decode(packet) is some(:chunk(chunk))
+      and old @transfer is some(transfer)
+      and chunk.tag == transfer.tag
+      and chunk.offset > transfer.draft.bytes_received {
+    end = chunk.offset + chunk.bytes.size
+    succeeds
+      and if end > min(transfer.offer.size, transfer.draft.bytes_received + @window) {
+        result is :early
+      } else if every offset in chunk.offset..end { transfer.has_held(offset) } {
+        result is :duplicate
+      } else {
+        result is :held and @transfer is some(after) and every offset in chunk.offset..end {
+          transfer.has_held(offset) or after.held.holds(offset, chunk.bytes[offset - chunk.offset])
+        }
+      }
+  }
+
+  // While a transfer lasts, each byte that it holds stays as it is until it's counted as received.
+  claim if old @transfer is some(before)
+      and @transfer is some(after)
+      and after.offer == before.offer {
+    after.follows(before)
+  }
+
+  // A new transfer begins with nothing.
+  claim if @transfer is some(after) and after.offer != old @transfer?.offer {
+    after.draft.bytes_received == 0 and every offset: Int { not after.has_held(offset) }
   }
 
   decoded = packets.decode(packet) else return :damaged
@@ -211,10 +259,38 @@ fn Receiver.receive_chunk(edit self, chunk: Chunk) -> Outcome fails Refusal {
 // Applies the stream's next bytes, and then the held ones that follow them without a gap.
 fn Transfer.feed(edit self, edit forest: Forest, bytes: [u8]) fails InvalidStream {
   proved require forest.is_working(@draft.tree) and forest.held == []
+  proved require every offset: Int {
+    if @has_held(offset) { offset > @draft.bytes_received }
+  }
+
   claim forest.is_working(@draft.tree) and forest.held == []
+  claim @offer == old @offer and @tag == old @tag
+  claim @draft.bytes_received >= old @draft.bytes_received
+  claim every offset: Int {
+    if @has_held(offset) {
+      (old self).has_held(offset) and offset > @draft.bytes_received
+    }
+  }
+
+  claim if succeeds {
+    end = old @draft.bytes_received + bytes.size
+    @draft.bytes_received >= end
+      and @follows(old self)
+      and every offset in end..@draft.bytes_received { (old self).has_held(offset) }
+  }
 
   @draft.feed(edit forest, bytes)
   while @held.take_reached(@draft.bytes_received) is some(piece) {
+    invariant forest.is_working(@draft.tree) and forest.held == []
+    invariant @draft.bytes_received >= old @draft.bytes_received + bytes.size and @follows(old self)
+    invariant every offset: Int {
+      if @has_held(offset) { (old self).has_held(offset) }
+    }
+
+    invariant every offset in old @draft.bytes_received + bytes.size..@draft.bytes_received {
+      (old self).has_held(offset)
+    }
+
     if piece.range.end > @draft.bytes_received {
       @draft.feed(edit forest, piece.bytes[@draft.bytes_received - piece.range.start..])
     }
@@ -223,6 +299,7 @@ fn Transfer.feed(edit self, edit forest: Forest, bytes: [u8]) fails InvalidStrea
 
 fn Receiver.publish_if_complete(edit self) -> Outcome fails Refusal {
   claim never fails :wrong_base
+  claim (succeeds and result is :accepted) or @transfer is none
   claim if old @transfer is some(transfer) and transfer.draft.bytes_received < transfer.offer.size {
     succeeds and result is :accepted
   }
@@ -261,6 +338,32 @@ fn Receiver.reject(edit self, reason: Refusal) -> never fails Refusal {
 
   @abandon()
   fail reason
+}
+
+// A receiver never stores more early bytes than its window.
+pub proof fn holds_at_most_its_window(receiver: Receiver) {
+  claim if receiver.transfer is some(transfer) { transfer.held.size() <= receiver.window }
+
+  if receiver.transfer is some(transfer) {
+    transfer.held.fits(transfer.draft.bytes_received, receiver.window)
+  }
+}
+
+spec fn Transfer.has_held(self, offset: Int) -> Bool { @held.offsets.has(offset) }
+
+spec fn Transfer.may_hold(self, offset: Int, window: Window) -> Bool {
+  @draft.bytes_received < offset < min(@offer.size, @draft.bytes_received + window)
+}
+
+// Whether this has lost none of what an earlier state of it had received or held.
+spec fn Transfer.follows(self, earlier: Transfer) -> Bool {
+  @draft.bytes_received >= earlier.draft.bytes_received and every offset: Int {
+    every byte: u8 {
+      if earlier.held.holds(offset, byte) {
+        offset < @draft.bytes_received or @held.holds(offset, byte)
+      }
+    }
+  }
 }
 
 spec fn Receiver.shows_the_same(self, earlier: Receiver) -> Bool {
