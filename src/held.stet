@@ -161,7 +161,9 @@ pub proof fn Held.fits(self, start: Int, room: Int) {
   entries = @pieces.entries()
   prove every later in 0..entries.size {
     every index in 0..later { entries[index].key < entries[later].key }
-  } by { unfold sorted.is_ascending(entries) }
+  } by {
+    unfold sorted.is_ascending(entries)
+  }
 
   pieces_fit(entries, start, end)
 }

@@ -51,7 +51,7 @@ pub data Progress {
   bytes_received: Size,        // Up to the first byte that's missing.
   held: List<ByteRange> = [],  // In order, with a gap before each.
   is_cut_short: Bool = false,  // Whether more is held, past the last range.
-} where has_gaps(bytes_received, held), not is_cut_short or not held.is_empty()
+} where held.is_empty() or has_gaps(bytes_received, held), not is_cut_short or not held.is_empty()
 
 fn has_gaps(bytes_received: Size, held: [ByteRange]) -> Bool {
   every index in 0..held.size {
@@ -61,6 +61,15 @@ fn has_gaps(bytes_received: Size, held: [ByteRange]) -> Bool {
 
 // Returns the first run of bytes from start up to end that have neither arrived nor are held.
 internal fn Progress.first_gap(self, start: Size, end: Size) -> ByteRange? {
+  claim every offset in start..(result?.start else end) { @shows(offset) }
+  claim if result is some(gap) {
+    start <= gap.start
+      and gap.end <= end
+      and (every offset in gap.start..gap.end { not @shows(offset) })
+      and (gap.end == end or @shows(gap.end))
+  }
+
+  proof @ranges_are_in_order()
   var from = max(start, @bytes_received), next = @held.partition_point(range => range.end <= from)
   if @held.get(next) is some(range) and range.start <= from {
     from = range.end
@@ -78,6 +87,25 @@ internal spec fn Progress.shows(self, offset: Int) -> Bool {
 
 // Where the last byte that has arrived or is held ends.
 internal fn Progress.end(self) -> Size { @held.last()?.end else @bytes_received }
+
+internal proof fn Progress.ranges_are_in_order(self) {
+  claim every later in 0..@held.size {
+    @bytes_received < @held[later].start
+      and every index in 0..later { @held[index].end < @held[later].start }
+  }
+
+  gaps_give_order(@bytes_received, @held, @held.size)
+}
+
+proof fn gaps_give_order(bytes_received: Size, held: List<ByteRange>, count: Int) {
+  require 0 <= count <= held.size, has_gaps(bytes_received, held)
+  claim every later in 0..count {
+    bytes_received < held[later].start
+      and every index in 0..later { held[index].end < held[later].start }
+  }
+
+  if count > 0 { gaps_give_order(bytes_received, held, count - 1) }
+}
 
 pub fn Offer.encode(self) -> List<u8> {
   claim result == checksummed(offer_bytes(self))
@@ -129,6 +157,10 @@ pub fn decode(packet: [u8]) -> Packet? {
 // If the held ranges don't all fit in max_size bytes, the packet has the earliest ones.
 pub fn Report.encode(self, max_size: ReportSize = Int.max_value()) -> List<u8> {
   claim result.size <= max_size
+  claim any count: Size { result == checksummed(report_bytes(@cut_to(count))) }
+  claim if report_bytes(self).size + checksum_size <= max_size {
+    result == checksummed(report_bytes(self))
+  }
 
   var packet: List<u8> = [report_code]
   put_snapshot(edit packet, @exposed)
@@ -138,6 +170,9 @@ pub fn Report.encode(self, max_size: ReportSize = Int.max_value()) -> List<u8> {
     leb128.put(edit packet, u64(progress.bytes_received))
     count = put_ranges(edit packet, progress, limit: max_size - 1 - checksum_size)
     packet.push(u8(progress.is_cut_short or count < progress.held.size))
+    prove packet == report_bytes(@cut_to(count))
+  } else {
+    prove packet == report_bytes(@cut_to(0))
   }
 
   with_checksum(packet)
@@ -206,18 +241,18 @@ fn read_report(edit input: Cursor) -> Report? {
 }
 
 fn read_progress(edit input: Cursor) -> Progress? {
-  target = read_snapshot(edit input)
-  bytes_received = input.varint_size()
-  var held = List<ByteRange>()
-  while input.remaining() > 1 {
-    held.push(try read_range(edit input, held.last()?.end else bytes_received))
+  claim every progress: Progress {
+    if old input.rest == progress_bytes(progress) { succeeds and result == progress }
   }
 
-  match input.u8() {
-    0 => Progress { target, bytes_received, held }
-    1 if not held.is_empty() => Progress { target, bytes_received, held, is_cut_short: true }
-    else => none
-  }
+  target = read_snapshot(edit input)
+  bytes_received = input.varint_size()
+  held = try read_ranges(edit input, bytes_received)
+  last = input.u8()
+  if last > 1 or (last == 1 and held.is_empty()) { return none }
+
+  // allow(slow-guard): It's one more pass over the ranges that were just read.
+  Progress { target, bytes_received, held, is_cut_short: last == 1 }
 }
 
 fn read_first_report(edit input: Cursor) -> Report? {
@@ -231,8 +266,22 @@ fn read_first_report(edit input: Cursor) -> Report? {
 
 // Appends held ranges for as long as the packet stays within limit, and returns how many.
 fn put_ranges(edit packet: List<u8>, progress: Progress, limit: Int) -> Size {
+  spec received = progress.bytes_received
+  spec held = progress.held
+
+  proved require packet.size <= limit
+  claim result <= held.size and packet == old packet + ranges_bytes(received, held[..result])
+  claim packet.size <= limit
+  claim if old packet.size + ranges_bytes(received, held).size <= limit { result == held.size }
+  claim if old packet.size + 2 * leb128.max_size <= limit { result >= min(1, held.size) }
+
   var previous_end = progress.bytes_received
   for count, range in progress.held {
+    invariant previous_end == (held[..count].last()?.end else received)
+    invariant packet.size <= limit and packet == old packet + ranges_bytes(received, held[..count])
+
+    proof ranges_split(received, held[..count + 1], count)
+    proof ranges_split(received, held, count + 1)
     size_before = packet.size
     leb128.put(edit packet, u64(range.start - previous_end))
     leb128.put(edit packet, u64(range.end - range.start))
@@ -247,7 +296,45 @@ fn put_ranges(edit packet: List<u8>, progress: Progress, limit: Int) -> Size {
   progress.held.size
 }
 
+// Reads ranges until only the report's last byte is left.
+fn read_ranges(edit input: Cursor, bytes_received: Size) -> List<ByteRange>? {
+  claim if succeeds and result is some(held) { has_gaps(bytes_received, held) }
+  claim every progress: Progress {
+    if progress.bytes_received == bytes_received and old input.rest == ending_bytes(progress, 0) {
+      succeeds and result == progress.held and input.rest == [u8(progress.is_cut_short)]
+    }
+  }
+
+  var held = List<ByteRange>()
+  while input.remaining() > 1 {
+    invariant has_gaps(bytes_received, held)
+    invariant held.size + input.remaining() <= (old input).remaining()
+    invariant every progress: Progress {
+      if progress.bytes_received == bytes_received and old input.rest == ending_bytes(progress, 0) {
+        held.size <= progress.held.size
+          and held == progress.held[..held.size]
+          and input.rest == ending_bytes(progress, held.size)
+      }
+    }
+
+    held.push(try read_range(edit input, held.last()?.end else bytes_received))
+  }
+
+  held
+}
+
 fn read_range(edit input: Cursor, previous_end: Size) -> ByteRange? {
+  claim if succeeds { input.remaining() < (old input).remaining() }
+  claim if succeeds and result is some(range) { previous_end < range.start }
+  claim every range: ByteRange {
+    if previous_end < range.start
+        and (old input.rest).starts_with(range_bytes(previous_end, range)) {
+      succeeds
+        and result == range
+        and old input.rest == range_bytes(previous_end, range) + input.rest
+    }
+  }
+
   start = previous_end + input.varint_size()
   end = start + input.varint_size()
   if previous_end < start < end <= Size.largest() { ByteRange { start, end } } else { none }
@@ -285,6 +372,13 @@ pub proof fn chunk_reads_back(packet: [u8], chunk: Chunk) {
 
 pub proof fn report_reads_back(report: Report) { claim Report.decode(report.encode()) == report }
 
+// A limit leaves out only the last ranges, and never all of them, and the report then says so.
+pub proof fn limited_report_reads_back(report: Report, max_size: ReportSize) {
+  claim if report.encode(max_size) returns packet {
+    any count: Size { Report.decode(packet) == report.cut_to(count) }
+  }
+}
+
 // ## The format, for proofs
 
 pub spec fn checksummed(body: [u8]) -> List<u8> {
@@ -308,7 +402,53 @@ pub spec fn chunk_start(tag: u64, offset: Size) -> List<u8> {
 }
 
 spec fn report_bytes(report: Report) -> List<u8> {
-  start = [report_code] + snapshot_bytes(report.exposed)
+  start = [report_code] + snapshot_bytes(report.exposed) + leb128.encoding(report.window)
   progress = report.building else return start
-  start + snapshot_bytes(progress.target) + leb128.encoding(progress.bytes_received)
+  start + progress_bytes(progress)
+}
+
+spec fn progress_bytes(progress: Progress) -> List<u8> {
+  snapshot_bytes(progress.target)
+    + leb128.encoding(progress.bytes_received)
+    + ending_bytes(progress, 0)
+}
+
+// What's left of a report after this many of its ranges.
+spec fn ending_bytes(progress: Progress, count: Int) -> List<u8> {
+  require 0 <= count <= progress.held.size
+
+  previous_end = progress.held[..count].last()?.end else progress.bytes_received
+  ranges_bytes(previous_end, progress.held[count..]) + [u8(progress.is_cut_short)]
+}
+
+spec fn ranges_bytes(previous_end: Size, held: [ByteRange]) -> List<u8> {
+  claim result.size <= 2 * leb128.max_size * held.size
+
+  first = held.first() else return []
+  range_bytes(previous_end, first) + ranges_bytes(first.end, held[1..])
+}
+
+spec fn range_bytes(previous_end: Size, range: ByteRange) -> List<u8> {
+  claim 2 <= result.size <= 2 * leb128.max_size
+
+  leb128.encoding((range.start - previous_end).abs()) + leb128.encoding(range.end - range.start)
+}
+
+proof fn ranges_split(previous_end: Size, held: [ByteRange], count: Int) {
+  require 0 <= count <= held.size
+  claim ranges_bytes(previous_end, held)
+    == ranges_bytes(previous_end, held[..count])
+      + ranges_bytes(held[..count].last()?.end else previous_end, held[count..])
+
+  if count > 0 { ranges_split(held[0].end, held[1..], count - 1) }
+}
+
+// The report with only its first ranges, if count leaves some but not all.
+spec fn Report.cut_to(self, count: Size) -> Report {
+  progress = @building else return self
+  if not 0 < count < progress.held.size { return self }
+  Report {
+    ..self,
+    building: Progress { ..progress, held: progress.held[..count], is_cut_short: true },
+  }
 }

@@ -21,6 +21,7 @@ pub type Sender {
   onward: Stream? = none,
 }
   claim if @onward is some(onward) { onward.offer.base == @stream.offer.target }
+  claim @progress.end() <= @stream.offer.size
 
   // The target never changes, and a sender never goes back from the stream that leads to it.
   claim every pub method {
@@ -39,6 +40,7 @@ pub fn Sender.new(volume: Volume, target: Snapshot, report: Report) -> Sender
   }
 
   claim if succeeds { result.is_finished() == (report.exposed == target) }
+  claim if succeeds { result.is_finished() or result.goes_by(report) }
 
   // It picks up an interrupted transfer at the byte that the report speaks of.
   claim if succeeds
@@ -81,6 +83,7 @@ pub fn Sender.straight_to(volume: Volume, target: Snapshot, report: Report) -> S
   }
 
   claim if succeeds { result.is_finished() == (report.exposed == target) }
+  claim if succeeds { result.is_finished() or result.goes_by(report) }
 
   // Progress on the target itself is still kept.
   claim if succeeds
@@ -126,6 +129,8 @@ pub fn Sender.resume(edit self, report: Report) fails Refusal {
       and not @is_finished() {
     @position == :chunk(progress.bytes_received)
   }
+
+  claim if succeeds { @is_finished() or @goes_by(report) }
 
   // It accepts any report of progress on its own stream.
   claim if report.exposed == @stream.offer.base
@@ -205,6 +210,12 @@ pub fn Sender.next_packet(edit self, volume: Volume, max_size: PacketSize) -> Li
     }
   }
 
+  // It never sends a byte that its latest report shows.
+  claim @progress == old @progress
+  claim if succeeds and result is some(packet) and packets.decode(packet) is some(:chunk(chunk)) {
+    every sent in chunk.offset..chunk.offset + chunk.bytes.size { not @progress.shows(sent) }
+  }
+
   // It only runs out once the report shows all the rest of the stream.
   claim if succeeds and result is none {
     @is_finished()
@@ -233,6 +244,17 @@ internal fn Sender.chunk_in(
   range: ByteRange,
   max_size: PacketSize,
 ) -> (List<u8>, Size) fails UnknownSnapshot {
+  proved require range.end <= @stream_size()
+  claim @has_the_streams_of(old self) and @position == old @position and @progress == old @progress
+  claim if succeeds {
+    result.0.size <= max_size
+      and range.start < result.1 <= range.end
+      and packets.decode(result.0) is some(:chunk(chunk))
+      and chunk.tag == @tag
+      and chunk.offset == range.start
+      and chunk.offset + chunk.bytes.size == result.1
+  }
+
   offset = range.start
   capacity = min(max_size, range.end - offset + packets.longest_frame)
   var packet = packets.begin_chunk(@tag, offset, capacity)
@@ -242,6 +264,15 @@ internal fn Sender.chunk_in(
   finished = packets.with_checksum(packet)
   proof packets.chunk_reads_back(finished, chunk)
   (finished, offset + size)
+}
+
+// Whether it knows just what this report shows of its stream.
+internal spec fn Sender.goes_by(self, report: Report) -> Bool {
+  if report.building is some(progress) and progress.target == @offer().target {
+    @progress == progress and not @is_at_offer()
+  } else {
+    @progress.bytes_received == 0 and @progress.held == [] and @is_at_offer()
+  }
 }
 
 spec fn Sender.has_the_streams_of(self, earlier: Sender) -> Bool {
