@@ -79,15 +79,9 @@ fn Held.insert(edit self, take piece: Piece) {
   }
 
   range = piece.range
-  prove every entry in @pieces.entries() {
-    entry.value.range.end <= range.start or range.end <= entry.value.range.start
-  } by {
-    prove not (entry.value.range.has(max(range.start, entry.key))
-        and range.has(max(range.start, entry.key))) by {
-      prove if entry.value.range.has(max(range.start, entry.key)) {
-        @offsets.has(max(range.start, entry.key))
-      }
-    }
+  prove every entry in @pieces.entries() { entry.value.range.is_apart_from(range) } by {
+    common = max(entry.key, range.start)
+    prove if entry.value.range.has(common) { @offsets.has(common) }
   }
 
   @offsets.add(range)

@@ -6,6 +6,10 @@ pub data ByteRange { start: Size, end: Size } where start < end
 
 internal spec fn ByteRange.has(self, offset: Int) -> Bool { @start <= offset < @end }
 
+internal spec fn ByteRange.is_apart_from(self, other: ByteRange) -> Bool {
+  @end <= other.start or other.end <= @start
+}
+
 // Ranges that touch are joined, so the cost of a call follows the logarithm of the number of gaps.
 pub type RangeSet { by_end: ByEnd = SortedMap.new() }
   claim is_joined(@by_end)

@@ -105,7 +105,7 @@ fn Sender.of(take stream: Stream) -> Sender {
 fn no_progress(offer: Offer) -> Progress { Progress { target: offer.target, bytes_received: 0 } }
 
 // The snapshot that the caller asked for.
-fn Sender.target(self) -> Snapshot { @onward?.offer.target else @stream.offer.target }
+internal fn Sender.target(self) -> Snapshot { @onward?.offer.target else @stream.offer.target }
 
 internal fn Sender.offer(self) -> Offer { @stream.offer }
 

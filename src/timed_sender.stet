@@ -19,6 +19,8 @@ pub type TimedSender {
   history: History = History {},
   next: Size = 0,  // Nothing before this byte is due until the next report.
 }
+  claim @history.is_no_later_than(@time)
+  claim every offset in 0..@next { not @is_due(offset) }
 
 // What has been sent of the stream that's under way. A byte stays on its way even once a report
 // shows it, since a report that comes later may show less.
@@ -28,6 +30,8 @@ type History {
   on_the_way: RangeSet = RangeSet.new(),  // Their bytes.
   sent: RangeSet = RangeSet.new(),        // Every byte that has ever been sent.
 }
+  claim is_queue_of(@flights.items(), @on_the_way)
+  claim every offset: Int { @sent.has(offset) or not @on_the_way.has(offset) }
 
 type Flight { range: ByteRange, sent_at: Int }
 
@@ -38,6 +42,8 @@ pub fn TimedSender.new(
   report: Report,
   patience: Patience,
 ) -> TimedSender fails UnknownSnapshot | Refusal {
+  claim if succeeds { result.goes_by(report) and result.history.is_blank() }
+
   TimedSender { sender: Sender.new(volume, target, report), patience, window: report.window }
 }
 
@@ -48,6 +54,8 @@ pub fn TimedSender.straight_to(
   report: Report,
   patience: Patience,
 ) -> TimedSender fails UnknownSnapshot | Refusal {
+  claim if succeeds { result.goes_by(report) and result.history.is_blank() }
+
   TimedSender {
     sender: Sender.straight_to(volume, target, report),
     patience,
@@ -65,6 +73,17 @@ pub fn TimedSender.is_finished(self) -> Bool { @sender.is_finished() }
 // more.
 pub fn TimedSender.take_report(edit self, report: Report, now: Int) fails Refusal {
   require now >= @time
+  claim if succeeds { @goes_by(report) } else { identical(self, old self) }
+  claim @is_finished() == ((old self).is_finished() or report.exposed == @sender.target())
+
+  // What stays on its way is just what was sent less than a patience ago, in this same stream.
+  claim if succeeds {
+    if @sender.offer() == (old self).sender.offer() {
+      @history.keeps_what_is_after(old @history, now - @patience)
+    } else {
+      @history.is_blank()
+    }
+  }
 
   offer = @sender.offer()
   @sender.resume(report)
@@ -82,6 +101,55 @@ pub fn TimedSender.next_packet(
   now: Int,
 ) -> List<u8>? fails UnknownSnapshot {
   require now >= @time
+  claim @sender.progress == old @sender.progress and @window == old @window
+  claim @sender.offer() == (old self).sender.offer()
+    and @sender.is_at_offer() == (old self).sender.is_at_offer()
+  claim @is_finished() == (old self).is_finished()
+
+  // It sends the offer if that's due, and otherwise the lowest bytes that are, and only those.
+  claim if succeeds and result is some(packet) {
+    packet.size <= max_size
+      and not @is_finished()
+      and if (old self).is_offer_due() {
+        packets.decode(packet) is some(:offer(offer))
+          and offer == @sender.offer()
+          and @history.offered_at == now
+      } else {
+        packets.decode(packet) is some(:chunk(chunk))
+          and chunk.bytes.size > 0
+          and (every offset in 0..chunk.offset { not (old self).is_due(offset) })
+          and (every offset in chunk.offset..chunk.offset + chunk.bytes.size {
+            (old self).is_due(offset)
+          })
+          and @history.flights.last() is some(flight)
+          and flight.range.start == chunk.offset
+          and flight.range.end == chunk.offset + chunk.bytes.size
+          and flight.sent_at == now
+          and @history.flights.items() == old @history.flights.items() + [flight]
+      }
+  }
+
+  // Nothing else counts as sent, and no flight ends here.
+  claim @history.offered_at == old @history.offered_at or (old self).is_offer_due()
+  claim if succeeds and result is not none and not (old self).is_offer_due() {
+    @history.flights.last() is some(flight) and every offset: Int {
+      @history.sent.has(offset) == ((old self).history.sent.has(offset) or flight.range.has(offset))
+    }
+  } else {
+    @history.flights.items() == old @history.flights.items()
+      and identical(@history.sent, old @history.sent)
+  }
+
+  claim if succeeds and result is none {
+    @is_finished() or (not @is_offer_due() and every offset: Size { not @is_due(offset) })
+  }
+
+  // It never sends a byte that its latest report shows, or one that the standby has no room for.
+  claim if succeeds and result is some(packet) and packets.decode(packet) is some(:chunk(chunk)) {
+    end = chunk.offset + chunk.bytes.size
+    end <= @sender.progress.bytes_received + @window
+      and every offset in chunk.offset..end { not @sender.progress.shows(offset) }
+  }
 
   @time = now
   if @is_finished() { return none }
@@ -99,9 +167,21 @@ pub fn TimedSender.next_packet(
 
 // Returns the lowest run of bytes that's due, and moves next past the gaps that have none.
 fn TimedSender.find_due(edit self) -> ByteRange? {
+  claim identical(self, TimedSender { ..old self, next: @next })
+  claim if result is some(due) {
+    due.end <= @stream_size()
+      and (every offset in 0..due.start { not @is_due(offset) })
+      and every offset in due.start..due.end { @is_due(offset) }
+  } else {
+    every offset: Size { not @is_due(offset) }
+  }
+
   progress = @sender.progress
+  proof progress.ranges_are_in_order()
   limit = progress.bytes_received + min(@window, @stream_size() - progress.bytes_received)
   while progress.first_gap(@next, limit) is some(gap) {
+    invariant every offset in 0..@next { not @is_due(offset) }
+
     // Past the end of a report that was cut short, there's no telling what was lost.
     is_unknown = progress.is_cut_short and gap.start >= progress.end()
     skipped = if is_unknown { @history.sent } else { @history.on_the_way }
@@ -113,6 +193,25 @@ fn TimedSender.find_due(edit self) -> ByteRange? {
 }
 
 fn History.add(edit self, flight: Flight) {
+  proved require @is_no_later_than(flight.sent_at)
+  proved require every offset in flight.range.start..flight.range.end {
+    not @on_the_way.has(offset)
+  }
+
+  claim @flights.items() == old @flights.items() + [flight] and @offered_at == old @offered_at
+  claim every offset: Int {
+    @sent.has(offset) == ((old self).sent.has(offset) or flight.range.has(offset))
+  }
+
+  claim every offset: Int {
+    @on_the_way.has(offset) == ((old self).on_the_way.has(offset) or flight.range.has(offset))
+  }
+
+  prove every other in @flights.items() { other.range.is_apart_from(flight.range) } by {
+    common = max(other.range.start, flight.range.start)
+    prove if other.range.has(common) { @on_the_way.has(common) }
+  }
+
   @flights.push_back(flight)
   @on_the_way.add(flight.range)
   @sent.add(flight.range)
@@ -120,8 +219,17 @@ fn History.add(edit self, flight: Flight) {
 
 // Ends the flight of whatever was sent at least a patience before now.
 fn History.expire(edit self, now: Int, patience: Patience) {
+  claim @keeps_what_is_after(old self, now - patience)
+
   if @offered_at is some(sent_at) and is_overdue(sent_at, now, patience) { @offered_at = none }
   while @flights.first() is some(oldest) and is_overdue(oldest.sent_at, now, patience) {
+    spec gone = old @flights.size - @flights.size
+
+    invariant is_queue_of(@flights.items(), @on_the_way)
+    invariant every offset: Int { @sent.has(offset) or not @on_the_way.has(offset) }
+    invariant gone >= 0 and @flights.items() == (old @flights.items())[gone..]
+    invariant every flight in (old @flights.items())[..gone] { flight.sent_at <= now - patience }
+
     @on_the_way.remove(oldest.range)
     @flights.pop_front()
   }
@@ -130,4 +238,60 @@ fn History.expire(edit self, now: Int, patience: Patience) {
 // Two times can be further apart than an Int can say.
 fn is_overdue(sent_at: Int, now: Int, patience: Patience) -> Bool {
   i128(now) - i128(sent_at) >= i128(patience)
+}
+
+// ## For proofs
+
+spec fn TimedSender.goes_by(self, report: Report) -> Bool {
+  @window == report.window and (@is_finished() or @sender.goes_by(report))
+}
+
+spec fn TimedSender.is_offer_due(self) -> Bool {
+  @sender.is_at_offer() and @history.offered_at is none
+}
+
+spec fn TimedSender.is_due(self, offset: Int) -> Bool {
+  progress = @sender.progress
+  offset < min(@stream_size(), progress.bytes_received + @window)
+    and not progress.shows(offset)
+    and not @history.on_the_way.has(offset)
+    and not (progress.is_cut_short and offset >= progress.end() and @history.sent.has(offset))
+}
+
+// Whether the flights are in order of time, have no byte in common, and add up to this set.
+spec fn is_queue_of(flights: [Flight], bytes: RangeSet) -> Bool {
+  (every offset: Int {
+    bytes.has(offset) == any flight in flights { flight.range.has(offset) }
+  })
+    and every later in 0..flights.size {
+      every index in 0..later {
+        (one, other) = (flights[index], flights[later])
+        one.sent_at <= other.sent_at and one.range.is_apart_from(other.range)
+      }
+    }
+}
+
+spec fn History.is_blank(self) -> Bool {
+  @offered_at is none and @flights.size == 0 and every offset: Int { not @sent.has(offset) }
+}
+
+spec fn History.is_no_later_than(self, time: Int) -> Bool {
+  every flight in @flights.items() { flight.sent_at <= time }
+}
+
+// Whether this is the earlier history, without the flights that began at this time or before it.
+spec fn History.keeps_what_is_after(self, earlier: History, time: Int) -> Bool {
+  gone = earlier.flights.size - @flights.size
+  gone >= 0
+    and @flights.items() == earlier.flights.items()[gone..]
+    and (every index, flight in earlier.flights.items() {
+      (index < gone) == (flight.sent_at <= time)
+    })
+    and @offered_at
+      == (if earlier.offered_at is some(sent_at) and sent_at > time {
+        earlier.offered_at
+      } else {
+        none
+      })
+    and identical(@sent, earlier.sent)
 }
