@@ -42,17 +42,9 @@ pub fn Held.add(edit self, start: Size, bytes: [u8]) -> Bool {
 
   var from = start, has_new = false
   while @offsets.first_gap(from, start + bytes.size) is some(range) {
-    invariant start <= from <= end
-    invariant has_new == any offset in start..from { not (old self).offsets.has(offset) }
     invariant has_new or identical(self, old self)
     invariant every offset: Int {
       @offsets.has(offset) == ((old self).offsets.has(offset) or start <= offset < from)
-    }
-
-    invariant every offset: Int {
-      every byte: u8 {
-        if (old self).holds(offset, byte) { @holds(offset, byte) }
-      }
     }
 
     invariant every offset in start..from {

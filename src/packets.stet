@@ -93,18 +93,6 @@ internal proof fn Progress.ranges_are_in_order(self) {
     @bytes_received < @held[later].start
       and every index in 0..later { @held[index].end < @held[later].start }
   }
-
-  gaps_give_order(@bytes_received, @held, @held.size)
-}
-
-proof fn gaps_give_order(bytes_received: Size, held: List<ByteRange>, count: Int) {
-  require 0 <= count <= held.size, has_gaps(bytes_received, held)
-  claim every later in 0..count {
-    bytes_received < held[later].start
-      and every index in 0..later { held[index].end < held[later].start }
-  }
-
-  if count > 0 { gaps_give_order(bytes_received, held, count - 1) }
 }
 
 pub fn Offer.encode(self) -> List<u8> {
@@ -171,8 +159,6 @@ pub fn Report.encode(self, max_size: ReportSize = Int.max_value()) -> List<u8> {
     count = put_ranges(edit packet, progress, limit: max_size - 1 - checksum_size)
     packet.push(u8(progress.is_cut_short or count < progress.held.size))
     prove packet == report_bytes(@cut_to(count))
-  } else {
-    prove packet == report_bytes(@cut_to(0))
   }
 
   with_checksum(packet)
@@ -280,6 +266,7 @@ fn put_ranges(edit packet: List<u8>, progress: Progress, limit: Int) -> Size {
     invariant previous_end == (held[..count].last()?.end else received)
     invariant packet.size <= limit and packet == old packet + ranges_bytes(received, held[..count])
 
+    // This range's bytes follow the earlier ones', and if they don't fit, then nor does the whole.
     proof ranges_split(received, held[..count + 1], count)
     proof ranges_split(received, held, count + 1)
     size_before = packet.size

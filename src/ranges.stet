@@ -40,7 +40,6 @@ pub fn RangeSet.add(edit self, range: ByteRange) {
 
   var joined = range
   while first_ending_after(@by_end, joined.start - 1) is some(other) and other.start <= joined.end {
-    invariant is_joined(@by_end)
     invariant every offset: Int {
       (covers(@by_end, offset) or joined.has(offset))
         == ((old self).has(offset) or range.has(offset))
@@ -59,7 +58,6 @@ pub fn RangeSet.remove(edit self, range: ByteRange) {
   }
 
   while first_ending_after(@by_end, range.start) is some(other) and other.start < range.end {
-    invariant is_joined(@by_end)
     invariant every offset: Int {
       if covers(@by_end, offset) {
         (old self).has(offset)

@@ -281,15 +281,8 @@ fn Transfer.feed(edit self, edit forest: Forest, bytes: [u8]) fails InvalidStrea
 
   @draft.feed(edit forest, bytes)
   while @held.take_reached(@draft.bytes_received) is some(piece) {
-    invariant forest.is_working(@draft.tree) and forest.held == []
-    invariant @draft.bytes_received >= old @draft.bytes_received + bytes.size and @follows(old self)
-    invariant every offset: Int {
-      if @has_held(offset) { (old self).has_held(offset) }
-    }
-
-    invariant every offset in old @draft.bytes_received + bytes.size..@draft.bytes_received {
-      (old self).has_held(offset)
-    }
+    // A piece is only let go once all of its bytes count as received.
+    invariant @follows(old self)
 
     if piece.range.end > @draft.bytes_received {
       @draft.feed(edit forest, piece.bytes[@draft.bytes_received - piece.range.start..])

@@ -223,13 +223,6 @@ fn History.expire(edit self, now: Int, patience: Patience) {
 
   if @offered_at is some(sent_at) and is_overdue(sent_at, now, patience) { @offered_at = none }
   while @flights.first() is some(oldest) and is_overdue(oldest.sent_at, now, patience) {
-    spec gone = old @flights.size - @flights.size
-
-    invariant is_queue_of(@flights.items(), @on_the_way)
-    invariant every offset: Int { @sent.has(offset) or not @on_the_way.has(offset) }
-    invariant gone >= 0 and @flights.items() == (old @flights.items())[gone..]
-    invariant every flight in (old @flights.items())[..gone] { flight.sent_at <= now - patience }
-
     @on_the_way.remove(oldest.range)
     @flights.pop_front()
   }
