@@ -37,6 +37,42 @@ fn main() {
 }
 ```
 
+That loop suits a link with a short round trip. On a long one, use a `TimedSender`. You hand it every
+report, however often or late those come, and it sends again only what the link lost. You give it
+the time, in any unit, as a whole number that never falls. The package reads no clock.
+
+```stet
+import pacific/remap { Geometry, Receiver, Report, TimedSender, Volume }
+
+fn main() {
+  geometry = Geometry { block_size: 4096, block_count: 1 << 20 }
+  var volume = Volume.new("land-registry", geometry)
+  var standby = Receiver.new("land-registry", geometry, window: 4 << 20)
+
+  volume.write(7, "deed".repeat(1024))
+  target = volume.take_snapshot()
+
+  var sender = TimedSender.new(volume, target, standby.report(), patience: 600), now = 0
+  while not sender.is_finished() {
+    now += 1  // On a real link, read a monotonic clock.
+
+    // If there's no packet, there won't be one until the next report.
+    if sender.next_packet(volume, 1200, now) is some(packet) {
+      _ = standby.receive(packet) catch reason { Log.line("refused: {reason}") }
+    }
+
+    // The standby has to keep reporting even if nothing arrives. A report may be lost or late too.
+    if now % 20 == 0 and Report.decode(standby.report().encode(1200)) is some(report) {
+      sender.take_report(report, now) catch reason { Log.line("refused: {reason}") }
+    }
+  }
+
+  var block = List.filled(4096, u8(0))
+  standby.read(7, edit block)
+  Console.print(block[..4].utf8_lossy())  // deed
+}
+```
+
 `stet run demo/main.stet` shows two days of changes crossing a link with outages.
 
 | Call | What it does |
@@ -46,18 +82,35 @@ fn main() {
 | `Volume.compare(base, target)` | Lists the runs of writes, holes, moves and repeats, and says how many branches it opened. |
 | `Sender.new(volume, target, report)` | Starts a transfer, or picks up the interrupted one in `report.building`. |
 | `Sender.straight_to(volume, target, report)` | The same, but gives up an unfinished transfer of an older snapshot. |
-| `Sender.next_packet(volume, max_size)` | Returns a packet. Any limit from 96 bytes up works, and it may change at any time. |
+| `Sender.next_packet(volume, max_size)` | Returns a packet, and skips the ranges that the report shows as held. Any limit from 96 bytes up works, and it may change at any time. |
 | `Sender.resume(report)` | Goes back to the first byte that the report lacks, goes on to a second stream, or finishes if it exposes the target. |
 | `Sender.is_finished`, `stream_size` | Say whether a report has exposed your target, and how large the stream that's under way is. |
-| `Receiver.receive(packet)` | Returns `accepted` or `published`, or else `duplicate`, `early`, `stray` or `damaged`, which change nothing. |
-| `Receiver.report`, `Report.encode`, `Report.decode` | Say what's exposed and how much has arrived, as a packet for the way back. |
+| `TimedSender.new(volume, target, report, patience)`, `straight_to`, `is_finished`, `stream_size` | The same as a `Sender`'s. |
+| `TimedSender.next_packet(volume, max_size, now)` | Returns what the latest report lacks and isn't on its way: the offer, and then the lowest bytes within the window. |
+| `TimedSender.take_report(report, now)` | Like `resume`, but whatever was sent less than a patience ago is still on its way, and isn't sent again. |
+| `Receiver.new(name, geometry, window)` | Makes a blank standby, which holds early chunks that end up to `window` bytes past the first missing one. The default is 16 MiB. |
+| `Receiver.receive(packet)` | Returns `accepted`, `held` or `published`, or else `duplicate`, `early`, `stray` or `damaged`, which change nothing. |
+| `Receiver.report` | Says what's exposed, the window, how many bytes have arrived without a gap, and which ranges are held. |
+| `Report.encode(max_size)`, `Report.decode` | Make it a packet for the way back. The limit is optional, from 160 bytes up. If the ranges don't fit, it has the earliest, and `is_cut_short`. |
 | `Receiver.read`, `exposed`, `abandon` | Read the exposed snapshot, name it, and give up an unfinished one. |
 
+### Choosing a patience and a window
+- **The patience is the longest round trip that you expect,** from handing a packet to the link until
+  you hand the sender a report that was made after it arrived. Count the time in queues at both ends.
+  If it's too short, packets that weren't lost are sent again. If it's too long, repairs come later.
+- **The window should be about three times what the link carries in one patience.** A timed sender
+  stops a window past the first missing byte, and a loss takes about two patiences to be repaired
+  and reported. A smaller window leaves the link idle, but wastes no packets. A larger one rides out
+  the loss of a repair too. The standby only uses memory for what it's holding.
+- **Give reports as much room as you can.** A range takes about 4 bytes. A timed sender only repairs
+  the gaps that it's shown, so reports that are cut short cost round trips.
+
 ### Snapshots on a schedule
-You can make a sender for each new snapshot, even if the last one hasn't arrived. If the report shows
-the standby building an older snapshot that the volume still has, the sender first finishes that,
-from the reported byte, and runs out of packets. Once you resume it with a report that exposes that
-snapshot, it sends a second stream from there to your target, and never goes back to the first.
+You can make a sender of either kind for each new snapshot, even if the last one hasn't arrived. If
+the report shows the standby building an older snapshot that the volume still has, the sender first
+finishes that, from the reported byte, and runs out of packets. Once it accepts a report that
+exposes that snapshot, it sends a second stream from there to your target, and never goes back to
+the first.
 
 If the volume no longer has the unfinished snapshot, the sender goes straight to your target, and
 its offer replaces the unfinished transfer. If you know that the snapshot isn't worth finishing, ask
@@ -68,13 +121,15 @@ for that with `Sender.straight_to`. That's safer than dropping it, since it may 
   The one that it exposes is the next base, a newer sender needs the unfinished one to finish it, and
   a transfer that you gave up can still finish from packets that were on their way. Without a base,
   the whole volume has to be sent again.
-- **Only resume when the reports have stayed the same for longer than a round trip,** including
-  the time between reports, and then wait as long again. Whatever is still on its way is sent again,
-  so resuming on every report can multiply the traffic by the number of packets in flight.
-- **Log a `Refusal` and go on.** A late or repeated offer or report brings `wrong_base` or `busy`,
-  even if it belongs to the transfer that just finished. If a fresh report is refused too, that
-  sender has been overtaken and will never finish, so make a new one from the report. Do the same if
-  `next_packet` fails with `UnknownSnapshot` for the older snapshot that a sender was finishing.
+- **Only resume a `Sender` when the reports have stayed the same for longer than a round trip,**
+  including the time between reports, and then wait as long again. Whatever is still on its way is
+  sent again, so resuming on every report can multiply the traffic by the number of packets in
+  flight.
+- **Log a `Refusal` and go on.** A report that's refused changes nothing. A late or repeated offer
+  or report brings `wrong_base` or `busy`, even if it belongs to the transfer that just finished. If
+  a fresh report is refused too, that sender has been overtaken and will never finish, so make a new
+  one from the report. Do the same if `next_packet` fails with `UnknownSnapshot` for the older
+  snapshot that a sender was finishing.
 - **Keep packets apart.** On TCP, put a length before each one. src/packets.stet and
   src/records.stet describe the format.
 - **Authenticate the link.** Packets aren't signed or encrypted, and a forged one can replace the
@@ -100,7 +155,13 @@ into the trees and the block pool are checked at run time. Some proofs suppose o
 - A packet that's reported as a duplicate, early, stray or damaged changes nothing, and a chunk of the
   current stream that has the first missing byte is never reported so.
 - A late or repeated offer, or a chunk of another stream, costs an unfinished transfer nothing.
-- Its report says just what's exposed, what's being built and how many bytes of that have arrived.
+- An early chunk of the current stream is kept just if it ends within the stream and the window, and
+  is a duplicate just if it has no new byte. The standby never stores more early bytes than its window.
+- While a transfer lasts, a held byte stays as it is until it's counted as received. A new transfer
+  begins with nothing held, so one stream's held bytes never reach another.
+  That the held bytes are then applied at the right place is only tested.
+- Its report says just what's exposed, what's being built, how many bytes of that have arrived, which
+  are held, and the window.
 
 **Snapshots**
 - A snapshot has the bytes that the volume had when it was taken, and reads that way until it's
@@ -124,14 +185,22 @@ into the trees and the block pool are checked at run time. Some proofs suppose o
 **Packets**
 - Offers, chunks, reports and records' heads read back as they were written, and a head that's cut
   short is reported as incomplete. A head that's accepted lies inside the volume.
-- A sender's packet fits the limit that it was given, and each chunk begins where the last one ended.
-- A sender accepts any possible report of progress on its stream, and resumes at exactly that byte.
+- A report fits the limit that it was given, and is whole if that fits. Otherwise it reads back with
+  its earliest ranges, at least one, and as cut short. That it has as many as fit is only tested.
+- A sender's packet fits the limit that it was given, and never has a byte that the last report it
+  accepted shows as arrived or held. A report that it refuses changes nothing.
+- Each of a `Sender`'s chunks begins where the last one ended, past only bytes that its report shows.
+- A `Sender` accepts any possible report of progress on its stream, and resumes at exactly that byte.
   A new sender begins there too, even if the progress is on an older snapshot than its target, so
   long as the volume has that snapshot and you didn't call `straight_to`. That `Sender.new` accepts
   such a report at all is only tested.
 - A sender is finished just when it has been given a report that exposes the target you asked for.
 - It only leaves an older snapshot's stream when a report exposes that snapshot. It then goes on from
   there to the target, and never goes back.
+- A timed sender sends the offer if that's due, and otherwise the lowest bytes that are, and only runs
+  out when none is. A byte is due if the latest report lacks it, it's within the window, it isn't on
+  its way, and it isn't one that was already sent and lies past the end of a report that was cut short.
+- What it sends is on its way just until it accepts a report a patience later, or changes streams.
 
 src/proved.stet has the rule that spans both ends. The proofs see each tree as a table, which is in
 src/image.stet, and their lemmas are mostly in src/proofs/.
@@ -143,17 +212,20 @@ src/image.stet, and their lemmas are mostly in src/proofs/.
 - That equal bytes have equal digests, and that a walk opens only the branches above a difference.
 - That no unused branch is left unfreed, and that the checksum notices damage.
 - That the advice under "On a real link" keeps a base in common, and wastes little of the link.
+- That one lost packet costs a timed sender one packet, and that the advice on a patience and a window
+  keeps the link full.
 - That a standby catches up even if a copy takes longer than the time between two snapshots.
 
 It's also only tested that chosen blocks can't make a comparison slow. Its hash table is seeded from
 both snapshots' digests, and src/volume.tests counts the slots that it looks at.
 
 tests/plain.tests works out digests, changes and packets in the plainest way, and the package has to
-match it byte for byte.
+match it byte for byte. tests/gaps.tests and tests/plain_timed.tests do the same for held chunks and
+for a timed sender's choices.
 
 ## Speed
-These times are from four cores of a shared x86-64 server with AVX-512. Both benchmarks use a 1 TiB
-volume of 4 KiB blocks, and packets of 1,400 bytes.
+These times are from four cores of a shared x86-64 server with AVX-512. The first two benchmarks use
+a 1 TiB volume of 4 KiB blocks, and packets of 1,400 bytes.
 
 `stet build bench/load.stet -o tmp/load && tmp/load` writes 2 GiB, copies it to a blank standby, and
 then replicates 200 more snapshots over a link that drops out. It sends 6.8 GB. Both ends together
@@ -180,3 +252,13 @@ Taking a snapshot compares it with the one before, so a sender between those two
 | 10,000 scattered writes | 9,708 | 41,325,007 | 5 ms | 28 ms |
 | Every block shifted | 33,827 | 95 | 60 ms | 14 ms |
 | Every block shuffled | 33,827 | 6,350,606 | 0.13 s | 0.29 s |
+
+`stet build bench/gaps.stet -o tmp/gaps && tmp/gaps` sends 16,000 blocks to a standby with a window of
+64 MiB. A timed sender's records of what it sent cost about 0.1 µs a packet.
+
+| Trial | Time |
+|-|-:|
+| Receiving the chunks in order | 23 ms |
+| Receiving them so that all but one are held | 60 ms |
+| Sending and receiving, with a `Sender` | 23 ms |
+| The same with a `TimedSender`, and a report every 20 packets | 28 ms |

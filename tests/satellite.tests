@@ -1,28 +1,28 @@
 // A timed sender on a link that carries one packet a tick, and takes 268 ticks each way.
 import remap { Report, TimedSender }
+import ./advice
 import ./site { Site, packet_size }
 
-const delay = 268
 const report_every = 20
-const patience = 560
 
 type Trouble = nothing | loses_every(Int) | delays_every(Int)
+data Link { delay: Int = 268, patience: Int = 560, window: Int = 16 << 20 }
 data Copied { packets: Int, published_at: Int }
 
-fn copy_across(trouble: Trouble) -> Copied {
-  var site = Site.new(), sent = 0, published_at: Int? = none
-  var sender = TimedSender.new(site.volume, site.first, site.standby.report(), patience)
+fn copy_across(trouble: Trouble, link: Link = Link {}) -> Copied {
+  var site = Site.new(link.window), sent = 0, published_at: Int? = none
+  var sender = TimedSender.new(site.volume, site.first, site.standby.report(), link.patience)
 
   // By the tick that they arrive.
   var packets = Map<Int, List<List<u8>>>(), reports = Map<Int, List<u8>>()
   for tick in 0..10_000 {
     for packet in packets.swap_remove(tick) else [] {
       outcome = site.standby.receive(packet)
-      expect outcome is :accepted | :held | :published
+      if link.patience >= 2 * link.delay { expect outcome is :accepted | :held | :published }
       if outcome is :published { published_at = tick }
     }
 
-    if tick % report_every == 0 { reports[tick + delay] = site.standby.report().encode() }
+    if tick % report_every == 0 { reports[tick + link.delay] = site.standby.report().encode() }
     if reports.swap_remove(tick) is some(packet) {
       sender.take_report(Report.decode(packet) else panic("it isn't damaged"), tick)
     }
@@ -36,14 +36,14 @@ fn copy_across(trouble: Trouble) -> Copied {
     sent += 1
     if trouble is :loses_every(period) and sent % period == 0 { continue }
     extra = if trouble is :delays_every(period) and sent % period == 0 { 3 } else { 0 }
-    packets.get_or_insert(tick + delay + extra, []).push(packet)
+    packets.get_or_insert(tick + link.delay + extra, []).push(packet)
   }
 
   panic("the transfer never finished")
 }
 
 test "a link that loses nothing is kept full, and carries each packet once" {
-  expect copy_across(:nothing) == Copied { packets: 1481, published_at: 1480 + delay }
+  expect copy_across(:nothing) == Copied { packets: 1481, published_at: 1480 + 268 }
 }
 
 test "one lost packet costs one packet" {
@@ -54,4 +54,19 @@ test "one lost packet costs one packet" {
 
 test "packets that are a little out of order cost nothing" {
   expect copy_across(:delays_every(4)).packets == 1481
+}
+
+test "a patience of one round trip is enough, and one that's shorter wastes packets" {
+  expect copy_across(:nothing, Link { patience: 2 * 268 }).packets == 1481
+  expect copy_across(:nothing, Link { patience: 2 * 268 - 1 }).packets > 1481
+}
+
+test "README's window keeps the link as full as any, and a smaller one only costs time" {
+  link = Link { delay: 40, patience: 80 }
+  window = advice.window_for(link.patience * packet_size)
+  copied = copy_across(:loses_every(150), Link { ..link, window })
+  expect copied == copy_across(:loses_every(150), link)
+
+  cramped = copy_across(:loses_every(150), Link { ..link, window: window / 3 })
+  expect cramped.published_at > copied.published_at
 }
