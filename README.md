@@ -100,7 +100,7 @@ fn main() {
   If it's too short, packets that weren't lost are sent again. If it's too long, repairs come later.
 - **The window should be about three times what the link carries in one patience.** A timed sender
   stops a window past the first missing byte, and a loss takes about two patiences to be repaired
-  and reported. A smaller window leaves the link idle, but wastes no packets. A larger one rides out
+  and reported. A smaller window leaves the link idle, but sends nothing twice. A larger one rides out
   the loss of a repair too. The standby only uses memory for what it's holding.
 - **Give reports as much room as you can.** A range takes about 4 bytes. A timed sender only repairs
   the gaps that it's shown, so reports that are cut short cost round trips.
@@ -158,8 +158,8 @@ into the trees and the block pool are checked at run time. Some proofs suppose o
 - An early chunk of the current stream is kept just if it ends within the stream and the window, and
   is a duplicate just if it has no new byte. The standby never stores more early bytes than its window.
 - While a transfer lasts, a held byte stays as it is until it's counted as received. A new transfer
-  begins with nothing held, so one stream's held bytes never reach another.
-  That the held bytes are then applied at the right place is only tested.
+  begins with nothing held, and a chunk with another stream's tag is never held. That held bytes are
+  applied at the right place is only tested.
 - Its report says just what's exposed, what's being built, how many bytes of that have arrived, which
   are held, and the window.
 
@@ -195,8 +195,8 @@ into the trees and the block pool are checked at run time. Some proofs suppose o
   long as the volume has that snapshot and you didn't call `straight_to`. That `Sender.new` accepts
   such a report at all is only tested.
 - A sender is finished just when it has been given a report that exposes the target you asked for.
-- It only leaves an older snapshot's stream when a report exposes that snapshot. It then goes on from
-  there to the target, and never goes back.
+- A `Sender` only leaves an older snapshot's stream when a report exposes that snapshot. It then goes
+  on from there to the target, and never goes back. A timed sender leaves that choice to a `Sender`.
 - A timed sender sends the offer if that's due, and otherwise the lowest bytes that are, and only runs
   out when none is. A byte is due if the latest report lacks it, it's within the window, it isn't on
   its way, and it isn't one that was already sent and lies past the end of a report that was cut short.

@@ -21,6 +21,9 @@ pub type TimedSender {
 }
   claim @history.is_no_later_than(@time)
   claim every offset in 0..@next { not @is_due(offset) }
+  claim every pub method {
+    @patience == old @patience and @sender.target() == (old self).sender.target()
+  }
 
 // What has been sent of the stream that's under way. A byte stays on its way even once a report
 // shows it, since a report that comes later may show less.
@@ -43,6 +46,20 @@ pub fn TimedSender.new(
   patience: Patience,
 ) -> TimedSender fails UnknownSnapshot | Refusal {
   claim if succeeds { result.goes_by(report) and result.history.is_blank() }
+  claim if succeeds {
+    result.patience == patience and result.sender.target() == target
+  }
+
+  claim if succeeds { result.is_finished() == (report.exposed == target) }
+
+  // It never throws away progress on a snapshot that the volume still has.
+  claim if succeeds
+      and report.building is some(progress)
+      and progress.target.generation > report.exposed.generation
+      and volume.kept_root(progress.target) is not none
+      and report.exposed != target {
+    result.sender.offer().target == progress.target
+  }
 
   TimedSender { sender: Sender.new(volume, target, report), patience, window: report.window }
 }
@@ -55,6 +72,11 @@ pub fn TimedSender.straight_to(
   patience: Patience,
 ) -> TimedSender fails UnknownSnapshot | Refusal {
   claim if succeeds { result.goes_by(report) and result.history.is_blank() }
+  claim if succeeds {
+    result.patience == patience and result.sender.target() == target
+  }
+
+  claim if succeeds { result.is_finished() == (report.exposed == target) }
 
   TimedSender {
     sender: Sender.straight_to(volume, target, report),
