@@ -1,10 +1,11 @@
 # Notes
 
 ## Open questions
-- The ticket says that a refused report changes nothing, and that a timed sender's refusals work as
-  any sender's do. So that now holds for both kinds. Before, a sender that was finishing an older
-  snapshot went on to its second stream if a report exposed that snapshot, even if it then refused
-  the report. Should a sender without a patience have kept doing that?
+- The ticket lets a window be set to any size at once, but rule 11 says that a standby neither holds
+  more than its window nor loses a held byte. Those clash if a held byte lies past the new window,
+  even if few are held, since the gaps before it can still fill. There rule 11 wins: the window only
+  shrinks as far as the end of the last held byte, and the caller is told so. Should the standby drop
+  those bytes instead? That would free memory at once, but they'd have to cross the link again.
 
 ## Rules that must always hold
 1. The standby always shows one complete snapshot, byte for byte the same as the sender's.
@@ -23,6 +24,9 @@
 11. A standby never holds more than its window of early bytes, and never loses one while its transfer
     lasts.
 12. Bytes held for one stream never become part of another.
+13. A report that's refused changes nothing, in either kind of sender.
+14. Changing the window never changes the exposed snapshot, or the count of bytes received.
+15. A report always gives the window that the standby is going by.
 
 ## Other rules
 - A block of zeros is a hole, however it was written.
@@ -46,6 +50,11 @@
   first missing byte. The digest decides whether the result is published.
 - An early chunk that runs past its stream's end is `early`. It's only `invalid` if it has the first
   missing byte.
+- A window stays until it's set again, even if its transfer is published, replaced or abandoned. One
+  that held bytes kept larger than was asked for doesn't shrink by itself once they're gone.
+- A chunk that was `early` isn't remembered, and has to come again even if the window has grown.
+- A timed sender goes by the window in the last report that it accepted, even if that's an older one.
+  What it has on its way stays on its way, even past a smaller window.
 - A report that shows bytes past the end of the sender's stream is refused as `invalid`, whether it
   shows them as arrived or as held.
 - A report's ranges, and whether it was cut short, only count for the stream that it shows being built.
