@@ -33,6 +33,9 @@ pub fn RangeSet.list(self) -> List<ByteRange> {
   @by_end.values()
 }
 
+// Where the last range ends, or none if the set is empty.
+pub fn RangeSet.end(self) -> Size? { @by_end.last()?.value.end }
+
 pub fn RangeSet.add(edit self, range: ByteRange) {
   claim every offset: Int {
     @has(offset) == ((old self).has(offset) or range.has(offset))

@@ -25,6 +25,7 @@ test "a set agrees with a flag for each byte" (steps: List<Step>) {
     if step.is_added { set.add(range) } else { set.remove(range) }
     flags[range.start..range.end].fill(step.is_added)
     expect set.list() == runs(flags, true, 0, size)
+    expect set.end() == runs(flags, true, 0, size).last()?.end
   }
 
   for start in 0..=size {

@@ -219,6 +219,18 @@ pub fn Receiver.receive(edit self, packet: [u8]) -> Outcome fails Refusal {
   }
 }
 
+// Changes the window at once, and returns the one that the receiver now has. That's the wanted one,
+// unless a held byte lies past it. No such byte is given up, so the window then ends with the last.
+pub fn Receiver.set_window(edit self, wanted: Window) -> Window {
+  @window = if @transfer is some(transfer) and transfer.held.offsets.end() is some(end) {
+    max(wanted, end - transfer.draft.bytes_received)
+  } else {
+    wanted
+  }
+
+  @window
+}
+
 // Gives up the unfinished snapshot, if there is one, and frees its blocks.
 pub fn Receiver.abandon(edit self) {
   claim @transfer is none and @shows_the_same(old self)

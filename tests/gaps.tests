@@ -111,6 +111,13 @@ fn PlainStandby.receive(edit self, start: Int, end: Int) -> Outcome {
   if start > missing { :held } else if @has.has(false) { :accepted } else { :published }
 }
 
+// A window grows a byte at a time from the wanted one, until nothing that has come lies past it.
+fn PlainStandby.set_window(edit self, wanted: Int) -> Int {
+  @window = wanted
+  while @has[min(@first_missing() + @window, @has.size)..].has(true) { @window += 1 }
+  @window
+}
+
 fn PlainStandby.held(self) -> List<ByteRange> {
   var held = List<ByteRange>()
   for at in @first_missing() + 1..@has.size {
@@ -125,9 +132,9 @@ const stream_size = 33
 type Offset = Int where 0 <= it <= stream_size
 type Length = Int where 0 <= it <= 9
 
-test "a standby agrees with a flag for each byte, however chunks overlap" (
+test "a standby agrees with a flag for each byte, however chunks overlap and windows change" (
   window: Offset,
-  chunks: List<(Offset, Length)>,
+  chunks: List<(Offset, Length, Offset?)>,
 ) {
   geometry = Geometry { block_size: 4, block_count: 9 }
   var volume = Volume.new("land", geometry), standby = Receiver.new("land", geometry, window + 1)
@@ -144,15 +151,20 @@ test "a standby agrees with a flag for each byte, however chunks overlap" (
 
   // The chunks are followed by every byte alone, so that the transfer always ends.
   var plain = PlainStandby { window: window + 1, has: List.filled(stream_size, false) }
-  for (start, length) in chunks + List.filled_by(stream_size, at => (Offset(at), Length(1))) {
+  bytes: List<(Offset, Length, Offset?)> = List.filled_by(stream_size, at => (at, 1, none))
+  for (start, length, new_window) in chunks + bytes {
+    if new_window is some(wanted) {
+      expect standby.set_window(wanted + 1) == plain.set_window(wanted + 1)
+    }
+
     end = min(start + length, stream_size)
     expect standby.receive(chunk_like(whole, start, stream[start..end]))
       == plain.receive(start, end)
     if standby.exposed == target { continue }
 
     progress = Progress { target, bytes_received: plain.first_missing(), held: plain.held() }
-    expect standby.report().building == progress
+    expect standby.report().building == progress and standby.report().window == plain.window
   }
 
-  expect standby.report() == Report { exposed: target, building: none, window: window + 1 }
+  expect standby.report() == Report { exposed: target, building: none, window: plain.window }
 }
