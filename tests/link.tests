@@ -1,5 +1,5 @@
 // Several senders share a link that loses, repeats, reorders and damages packets in both
-// directions.
+// directions. The standby's window changes as they go.
 import random { Rng }
 import remap { Receiver, Report, Sender, Snapshot, TimedSender, UnknownSnapshot, Volume }
 import ./advice
@@ -45,8 +45,10 @@ type World {
 
 fn World.new(seed: u32) -> World {
   var rng = random.new(seed)
-  World { standby: Receiver.new("land", shape, window: 64 << rng.below(8)), rng }
+  World { standby: Receiver.new("land", shape, window: any_window(edit rng)), rng }
 }
+
+fn any_window(edit rng: Rng) -> Int { 64 << rng.below(8) }
 
 // Returns what the link delivers next, if anything.
 fn arrival(edit in_flight: List<List<u8>>, edit rng: Rng) -> List<u8>? {
@@ -151,8 +153,16 @@ fn World.answer(edit self) {
   }
 }
 
+fn World.change_window(edit self) {
+  (before, wanted) = (@standby.report(), any_window(edit @rng))
+  window = @standby.set_window(wanted)
+  expect window >= wanted and @standby.report() == Report { ..before, window }
+  expect_nothing_lost(before, @standby.report())
+}
+
 fn World.step(edit self) {
   @now += 1
+  if @rng.chance(0.02) { @change_window() }
   match @rng.below(8) {
     0..=2 => @send()
     3..=6 => @deliver()

@@ -77,6 +77,7 @@ test "a timed sender sends just what the plain one does" (seed: u32) {
   for _ in 0..80 {
     now += rng.below(2)
     if rng.chance(0.02) { standby.abandon() }
+    if rng.chance(0.05) { _ = standby.set_window(1 + rng.below(600)) }
 
     // Another sender's chunks leave ranges that this one never sent.
     if rng.chance(0.3) {

@@ -1,21 +1,33 @@
 // A timed sender on a link that carries one packet a tick, and takes 268 ticks each way.
 import remap { Report, TimedSender }
 import ./advice
-import ./site { Site, packet_size }
+import ./site { Site, packet_size, read_chunk }
 
 const report_every = 20
 
 type Trouble = nothing | loses_every(Int) | delays_every(Int)
-data Link { delay: Int = 268, patience: Int = 560, window: Int = 16 << 20 }
+data NewWindow { tick: Int, size: Int }
+
+data Link {
+  delay: Int = 268,
+  patience: Int = 560,
+  window: Int = 16 << 20,
+  new_window: NewWindow? = none,
+}
+
 data Copied { packets: Int, published_at: Int }
 
 fn copy_across(trouble: Trouble, link: Link = Link {}) -> Copied {
-  var site = Site.new(link.window), sent = 0, published_at: Int? = none
+  var site = Site.new(link.window), sent = 0, bytes_sent = 0, published_at: Int? = none
   var sender = TimedSender.new(site.volume, site.first, site.standby.report(), link.patience)
 
   // By the tick that they arrive.
   var packets = Map<Int, List<List<u8>>>(), reports = Map<Int, List<u8>>()
   for tick in 0..10_000 {
+    if link.new_window is some(change) and tick == change.tick {
+      expect site.standby.set_window(change.size) == change.size
+    }
+
     for packet in packets.swap_remove(tick) else [] {
       outcome = site.standby.receive(packet)
       if link.patience >= 2 * link.delay { expect outcome is :accepted | :held | :published }
@@ -29,11 +41,16 @@ fn copy_across(trouble: Trouble, link: Link = Link {}) -> Copied {
 
     if sender.is_finished() {
       site.expect_standby_reads_as(site.first)
+      if trouble is :nothing and link.patience >= 2 * link.delay {
+        expect bytes_sent == sender.stream_size()
+      }
+
       return Copied { packets: sent, published_at: published_at else panic("it was published") }
     }
 
     packet = sender.next_packet(site.volume, packet_size, tick) else continue
     sent += 1
+    if packet[0] == 'C' { bytes_sent += read_chunk(packet).1.size }
     if trouble is :loses_every(period) and sent % period == 0 { continue }
     extra = if trouble is :delays_every(period) and sent % period == 0 { 3 } else { 0 }
     packets.get_or_insert(tick + link.delay + extra, []).push(packet)
@@ -69,4 +86,9 @@ test "README's window keeps the link as full as any, and a smaller one only cost
 
   cramped = copy_across(:loses_every(150), Link { ..link, window: window / 3 })
   expect cramped.published_at > copied.published_at
+}
+
+test "a window that grows in mid-transfer speeds up the same sender, which sends no byte twice" {
+  link = Link { window: 65_536, new_window: NewWindow { tick: 1000, size: 16 << 20 } }
+  expect copy_across(:nothing, link).published_at < 3000
 }

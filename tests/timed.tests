@@ -59,6 +59,47 @@ test "it stays within the window, and sends a lost chunk again once in each pati
   expect site.answer(edit sender, now: 200) == site.numbered([2])
 }
 
+// The bytes that these chunks have, which must follow one another.
+fn joined_span(chunks: [List<u8>]) -> (Int, Int) {
+  for index in 1..chunks.size { expect span(chunks[index]).0 == span(chunks[index - 1]).1 }
+  (span(chunks[0]).0, span(chunks[chunks.size - 1]).1)
+}
+
+test "it goes by the window in the last report that it was handed, even an older one" {
+  var site = Site.new(window: 10_000), sender = site.timed_sender(site.first)
+  sent = site.drain(edit sender, now: 0)
+  expect sent[0] == site.packets[0] and joined_span(sent[1..]) == (0, 10_000)
+  site.carry(sent[..1])
+
+  kept = site.standby.report()
+  expect site.standby.set_window(20_000) == 20_000
+  expect joined_span(site.answer(edit sender, now: 50)) == (10_000, 20_000)
+
+  sender.take_report(kept, now: 150)
+  expect joined_span(site.drain(edit sender, now: 150)) == (0, 10_000)
+}
+
+test "it only repairs what's within a smaller window, which outlasts an abandoned transfer" {
+  var site = Site.new(window: 20_000), sender = site.timed_sender(site.first)
+  sent = site.drain(edit sender, now: 0)
+  expect sent[0] == site.packets[0] and joined_span(sent[1..]) == (0, 20_000)
+  site.carry(sent[..2])
+
+  expect site.standby.set_window(5000) == 5000
+  expect joined_span(site.answer(edit sender, now: 100)) == (1386, 6386)
+
+  site.standby.abandon()
+  expect site.standby.report().window == 5000
+}
+
+test "what's on its way stays so while the window shrinks and grows again" {
+  var site = Site.new(window: 20_000), sender = site.timed_sender(site.first)
+  site.carry(site.drain(edit sender, now: 0)[..1])
+  expect site.standby.set_window(5000) == 5000 and site.answer(edit sender, now: 10) == []
+  expect site.standby.set_window(25_000) == 25_000
+  expect joined_span(site.answer(edit sender, now: 99)) == (20_000, 25_000)
+}
+
 test "reports that are cut short cost nothing but time" {
   var site = Site.new(), sender = site.timed_sender(site.first), again = List<List<u8>>()
   expect site.drain(edit sender, now: 0) == site.packets
