@@ -34,7 +34,15 @@ pub fn RangeSet.list(self) -> List<ByteRange> {
 }
 
 // Where the last range ends, or none if the set is empty.
-pub fn RangeSet.end(self) -> Size? { @by_end.last()?.value.end }
+pub fn RangeSet.end(self) -> Size? {
+  claim if result is some(end) {
+    @has(end - 1) and every offset: Int { offset < end or not @has(offset) }
+  } else {
+    every offset: Int { not @has(offset) }
+  }
+
+  @by_end.last()?.value.end
+}
 
 pub fn RangeSet.add(edit self, range: ByteRange) {
   claim every offset: Int {

@@ -47,6 +47,9 @@ pub type Receiver {
     @image() == (old self).image() or @exposed.generation > old @exposed.generation
   }
 
+  // The window stays until it's set again, whatever becomes of a transfer.
+  claim every pub method except [set_window] { @window == old @window }
+
 internal spec fn Receiver.image(self) -> Image { @forest.tree_at(1) }
 
 type Transfer { offer: Offer, tag: u64, draft: Draft, held: Held = Held.new() }
@@ -222,6 +225,16 @@ pub fn Receiver.receive(edit self, packet: [u8]) -> Outcome fails Refusal {
 // Changes the window at once, and returns the one that the receiver now has. That's the wanted one,
 // unless a held byte lies past it. No such byte is given up, so the window then ends with the last.
 pub fn Receiver.set_window(edit self, wanted: Window) -> Window {
+  // Nothing else changes, so no byte that's exposed, received or held is lost.
+  claim identical(self, Receiver { ..old self, window: result })
+  claim if wanted == old @window { identical(self, old self) }
+
+  // It's only larger than was wanted if its very last byte is held, so no smaller one would do.
+  claim result >= wanted
+  claim result == wanted
+    or (@transfer is some(transfer)
+      and transfer.has_held(transfer.draft.bytes_received + result - 1))
+
   @window = if @transfer is some(transfer) and transfer.held.offsets.end() is some(end) {
     max(wanted, end - transfer.draft.bytes_received)
   } else {
