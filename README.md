@@ -89,6 +89,7 @@ fn main() {
 | `TimedSender.next_packet(volume, max_size, now)` | Returns what the latest report lacks and isn't on its way: the offer, and then the lowest bytes within the window. |
 | `TimedSender.take_report(report, now)` | Like `resume`, but whatever was sent less than a patience ago is still on its way, and isn't sent again. |
 | `Receiver.new(name, geometry, window)` | Makes a blank standby, which holds early chunks that end up to `window` bytes past the first missing one. The default is 16 MiB. |
+| `Receiver.set_window(wanted)` | Changes the window at once, and returns the one that the standby now has. That's larger than `wanted` if a held byte lies past it. |
 | `Receiver.receive(packet)` | Returns `accepted`, `held` or `published`, or else `duplicate`, `early`, `stray` or `damaged`, which change nothing. |
 | `Receiver.report` | Says what's exposed, the window, how many bytes have arrived without a gap, and which ranges are held. |
 | `Report.encode(max_size)`, `Report.decode` | Make it a packet for the way back. The limit is optional, from 160 bytes up. If the ranges don't fit, it has the earliest, and `is_cut_short`. |
@@ -102,6 +103,13 @@ fn main() {
   stops a window past the first missing byte, and a loss takes about two patiences to be repaired
   and reported. A smaller window leaves the link idle, but sends nothing twice. A larger one rides out
   the loss of a repair too. The standby only uses memory for what it's holding.
+- **Change the window at any time** with `window = standby.set_window(wanted)`, even in mid-transfer.
+  It applies at once, and stays until you set it again. Keep the same sender: a timed one goes by its
+  latest report. A chunk that was `early` before the change has to come again.
+- **Look at what `set_window` returns when you shrink a window.** A standby never gives up a held
+  byte, so the window only shrinks as far as the last one, and doesn't go on shrinking by itself. Call
+  it again after each packet until it returns what you asked for, which it will once the gaps have
+  filled. If you need the memory at once, call `abandon` first, which loses the transfer's progress.
 - **Give reports as much room as you can.** A range takes about 4 bytes. A timed sender only repairs
   the gaps that it's shown, so reports that are cut short cost round trips.
 
@@ -162,6 +170,9 @@ into the trees and the block pool are checked at run time. Some proofs suppose o
   applied at the right place is only tested.
 - Its report says just what's exposed, what's being built, how many bytes of that have arrived, which
   are held, and the window.
+- Setting its window changes nothing else, and no other call changes the window. It becomes the one
+  that was asked for, or if a held byte lies past that, the smallest that has them all. The caller is
+  told which, and setting the one that it already has changes nothing.
 
 **Snapshots**
 - A snapshot has the bytes that the volume had when it was taken, and reads that way until it's
@@ -214,6 +225,7 @@ src/image.stet, and their lemmas are mostly in src/proofs/.
 - That the advice under "On a real link" keeps a base in common, and wastes little of the link.
 - That one lost packet costs a timed sender one packet, and that the advice on a patience and a window
   keeps the link full.
+- That setting a smaller window again after each packet gets there in the end.
 - That a standby catches up even if a copy takes longer than the time between two snapshots.
 
 It's also only tested that chosen blocks can't make a comparison slow. Its hash table is seeded from

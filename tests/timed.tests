@@ -100,6 +100,28 @@ test "what's on its way stays so while the window shrinks and grows again" {
   expect joined_span(site.answer(edit sender, now: 99)) == (20_000, 25_000)
 }
 
+test "a smaller window that's set again after each packet is reached, as README says" {
+  var site = Site.new(window: 100_000), sender = site.timed_sender(site.first)
+  var window = 100_000, count = 0
+  for now in 0..100_000 by 100 {
+    for packet in site.answer(edit sender, now) {
+      count += 1
+      if count % 7 == 0 { continue }
+      _ = site.standby.receive(packet)
+
+      // It's first asked for while the old window's last byte is held, and nothing past that is
+      // taken in until it's reached.
+      if now > 0 and window != 20_000 {
+        window = site.standby.set_window(20_000)
+        expect window == max(20_000, 100_000 - site.shown().0)
+      }
+    }
+  }
+
+  expect sender.is_finished() and site.standby.report().window == 20_000
+  site.expect_standby_reads_as(site.first)
+}
+
 test "reports that are cut short cost nothing but time" {
   var site = Site.new(), sender = site.timed_sender(site.first), again = List<List<u8>>()
   expect site.drain(edit sender, now: 0) == site.packets
