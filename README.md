@@ -144,8 +144,9 @@ for that with `Sender.straight_to`. That's safer than dropping it, since it may 
   standby's data, exhaust its memory, or keep it `busy` until `abandon` is called.
 
 ## What's proved
-These hold for every call that returns. Only the decoders are proved never to panic, and the indexes
-into the trees and the block pool are checked at run time. Some proofs suppose one of two things:
+These hold for every call that returns. None of them promises that a transfer finishes, which is only
+tested. Only the decoders are proved never to panic, and the indexes into the trees and the block pool
+are checked at run time. A rule that's marked (S) or (C) supposes this:
 - **(S)** The plain SHA-256 in src/proofs/hashing.stet, written from FIPS 180-4, is the same function
   as std's. The vector code is proved to equal the first, and small batches call the second. That the
   two agree is only tested.
@@ -162,12 +163,14 @@ into the trees and the block pool are checked at run time. Some proofs suppose o
   one that has the right base, a newer target and something to send.
 - A packet that's reported as a duplicate, early, stray or damaged changes nothing, and a chunk of the
   current stream that has the first missing byte is never reported so.
-- A late or repeated offer, or a chunk of another stream, costs an unfinished transfer nothing.
-- An early chunk of the current stream is kept just if it ends within the stream and the window, and
-  is a duplicate just if it has no new byte. The standby never stores more early bytes than its window.
+- An offer only replaces an unfinished transfer if it's for a newer snapshot, or for the same one with
+  a stream of another size. It may do so however late it arrives.
+- Each chunk names its stream by a tag, and one with another tag than the transfer's changes nothing.
+  That different streams get different tags is only tested.
+- A chunk that comes after a gap is held if it ends within the stream and the window, unless all of it
+  is held already. No other chunk is held, and the standby never holds more bytes than its window.
 - While a transfer lasts, a held byte stays as it is until it's counted as received. A new transfer
-  begins with nothing held, and a chunk with another stream's tag is never held. That held bytes are
-  applied at the right place is only tested.
+  begins with nothing held. That held bytes are applied at the right place is only tested.
 - Its report says just what's exposed, what's being built, how many bytes of that have arrived, which
   are held, and the window.
 - Setting its window changes nothing else, and no other call changes the window. It becomes the one
@@ -178,11 +181,9 @@ into the trees and the block pool are checked at run time. Some proofs suppose o
 - A snapshot has the bytes that the volume had when it was taken, and reads that way until it's
   dropped, whatever is written, moved or dropped meanwhile. Taking or dropping one leaves the live
   volume's bytes alone.
-- A branch is only shared with an unbroken run of neighboring versions, and a block has one owner for
-  each series of versions that has it at one address. So nothing in use is freed or written over.
-- A block is in use only while some version has it, and a new one takes a free place if there's any.
-- At both ends, a snapshot's digest is the one that hashing its tree's present bytes afresh would
-  give, and so is every digest below it (S).
+- Nothing that a snapshot or the live volume uses is freed or written over.
+- A block is freed once no version has it, and its place is used again before storage grows.
+- At both ends, a snapshot's stored digests are the ones that hashing its bytes afresh would give (S).
 
 **Comparisons**
 - A branch that both snapshots share is never descended.
@@ -198,19 +199,22 @@ into the trees and the block pool are checked at run time. Some proofs suppose o
   short is reported as incomplete. A head that's accepted lies inside the volume.
 - A report fits the limit that it was given, and is whole if that fits. Otherwise it reads back with
   its earliest ranges, at least one, and as cut short. That it has as many as fit is only tested.
+
+**Senders**
 - A sender's packet fits the limit that it was given, and never has a byte that the last report it
   accepted shows as arrived or held. A report that it refuses changes nothing.
-- Each of a `Sender`'s chunks begins where the last one ended, past only bytes that its report shows.
-- A `Sender` accepts any possible report of progress on its stream, and resumes at exactly that byte.
-  A new sender begins there too, even if the progress is on an older snapshot than its target, so
-  long as the volume has that snapshot and you didn't call `straight_to`. That `Sender.new` accepts
-  such a report at all is only tested.
+- A `Sender` sends its stream in order, and skips only the bytes that its report shows.
+- `Sender.resume` accepts any possible report of progress on its stream, and goes on from the first
+  missing byte.
+- A new sender begins at that byte too. It does so even if the progress is on an older snapshot than
+  its target, so long as the volume has that snapshot and you didn't call `straight_to`.
 - A sender is finished just when it has been given a report that exposes the target you asked for.
-- A `Sender` only leaves an older snapshot's stream when a report exposes that snapshot. It then goes
-  on from there to the target, and never goes back. A timed sender leaves that choice to a `Sender`.
-- A timed sender sends the offer if that's due, and otherwise the lowest bytes that are, and only runs
-  out when none is. A byte is due if the latest report lacks it, it's within the window, it isn't on
-  its way, and it isn't one that was already sent and lies past the end of a report that was cut short.
+- A sender only leaves an older snapshot's stream when a report exposes that snapshot. It then goes on
+  from there to the target, and never goes back. For a timed sender, that's only tested.
+- A timed sender sends the offer first, if its report lacks that and it isn't on its way. Then it sends
+  the lowest bytes that the report lacks, that are within the window and that aren't on their way,
+  until there are none. Past the end of a report that was cut short, it only sends bytes that it has
+  never sent.
 - What it sends is on its way just until it accepts a report a patience later, or changes streams.
 
 src/proved.stet has the rule that spans both ends. The proofs see each tree as a table, which is in
@@ -219,12 +223,16 @@ src/image.stet, and their lemmas are mostly in src/proofs/.
 **Only tested,** against a plain list of blocks and over a simulated bad link with several senders:
 - That `write`, `punch` and `move` make the change that was asked for in the live volume.
 - That a stream's bytes spell out its comparison, that the receiver builds the target from them, and
-  so that transfers finish. A slip there would stall the standby, but couldn't give it other bytes.
+  so that transfers finish. A slip there could stall the standby or waste the link, but couldn't give
+  the standby other bytes.
+- That senders fill their packets, and don't fail without reason.
+- That a sound report is accepted by a timed sender, or when a sender of either kind is made.
 - That equal bytes have equal digests, and that a walk opens only the branches above a difference.
 - That no unused branch is left unfreed, and that the checksum notices damage.
 - That the advice under "On a real link" keeps a base in common, and wastes little of the link.
-- That one lost packet costs a timed sender one packet, and that the advice on a patience and a window
-  keeps the link full.
+- That one lost chunk costs a timed sender one packet. A lost offer costs more, since the chunks that
+  follow it for about a patience have to be sent again.
+- That the advice on a patience and a window keeps the link full.
 - That setting a smaller window again after each packet gets there in the end.
 - That a standby catches up even if a copy takes longer than the time between two snapshots.
 
