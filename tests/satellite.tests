@@ -5,14 +5,27 @@ import ./site { Site, packet_size, read_chunk }
 
 const report_every = 20
 
-type Trouble = nothing | loses_every(Int) | delays_every(Int)
+type Trouble = nothing | loses_every(Int) | delays_every(Int) | fades(Fades)
 data NewWindow { tick: Int, size: Int }
+
+// In each period, the standby loses the packets that reach it for a while, and the reports that it
+// makes for a while.
+data Fades { period: Int, packets: Darkness, reports: Darkness }
+data Darkness { from: Int, ticks: Int }
+
+fn Darkness.has(self, tick: Int, period: Int) -> Bool { (tick - @from).floor_mod(period) < @ticks }
+
+fn dark_for_the_last(ticks: Int, period: Int) -> Trouble {
+  darkness = Darkness { from: period - ticks, ticks }
+  :fades(Fades { period, packets: darkness, reports: darkness })
+}
 
 data Link {
   delay: Int = 268,
   patience: Int = 560,
   window: Int = 16 << 20,
   new_window: NewWindow? = none,
+  deadline: Int = 10_000,  // The sender has to be finished before this tick.
 }
 
 data Copied { packets: Int, published_at: Int }
@@ -23,18 +36,26 @@ fn copy_across(trouble: Trouble, link: Link = Link {}) -> Copied {
 
   // By the tick that they arrive.
   var packets = Map<Int, List<List<u8>>>(), reports = Map<Int, List<u8>>()
-  for tick in 0..10_000 {
+  for tick in 0..link.deadline {
     if link.new_window is some(change) and tick == change.tick {
       expect site.standby.set_window(change.size) == change.size
     }
 
     for packet in packets.swap_remove(tick) else [] {
+      if trouble is :fades(fades) and fades.packets.has(tick, fades.period) { continue }
       outcome = site.standby.receive(packet)
-      if link.patience >= 2 * link.delay { expect outcome is :accepted | :held | :published }
       if outcome is :published { published_at = tick }
+
+      // Only a fade loses the offer, without which a chunk is stray.
+      if trouble is :fades(_) and outcome is :stray and published_at is none { continue }
+      if link.patience >= 2 * link.delay { expect outcome is :accepted | :held | :published }
     }
 
-    if tick % report_every == 0 { reports[tick + link.delay] = site.standby.report().encode() }
+    is_dark = trouble is :fades(fades) and fades.reports.has(tick, fades.period)
+    if tick % report_every == 0 and not is_dark {
+      reports[tick + link.delay] = site.standby.report().encode()
+    }
+
     if reports.swap_remove(tick) is some(packet) {
       sender.take_report(Report.decode(packet) else panic("it isn't damaged"), tick)
     }
@@ -91,4 +112,8 @@ test "README's window keeps the link as full as any, and a smaller one only cost
 test "a window that grows in mid-transfer speeds up the same sender, which sends no byte twice" {
   link = Link { window: 65_536, new_window: NewWindow { tick: 1000, size: 16 << 20 } }
   expect copy_across(:nothing, link).published_at < 3000
+}
+
+test "a copy gets through a link that's dark for 120 ticks in every 600" {
+  expect copy_across(dark_for_the_last(120, 600), Link { deadline: 15_000 }).packets < 3000
 }
