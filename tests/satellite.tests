@@ -1,9 +1,8 @@
 // A timed sender on a link that carries one packet a tick, and takes 268 ticks each way.
+import random
 import remap { Report, TimedSender }
 import ./advice
 import ./site { Site, packet_size, read_chunk }
-
-const report_every = 20
 
 type Trouble = nothing | loses_every(Int) | delays_every(Int) | fades(Fades)
 data NewWindow { tick: Int, size: Int }
@@ -21,7 +20,9 @@ fn dark_for_the_last(ticks: Int, period: Int) -> Trouble {
 }
 
 data Link {
+  blocks: Size = 500,
   delay: Int = 268,
+  report_every: Int = 20,
   patience: Int = 560,
   window: Int = 16 << 20,
   new_window: NewWindow? = none,
@@ -31,7 +32,7 @@ data Link {
 data Copied { packets: Int, published_at: Int }
 
 fn copy_across(trouble: Trouble, link: Link = Link {}) -> Copied {
-  var site = Site.new(link.window), sent = 0, bytes_sent = 0, published_at: Int? = none
+  var site = Site.new(link.window, link.blocks), sent = 0, bytes_sent = 0, published_at: Int? = none
   var sender = TimedSender.new(site.volume, site.first, site.standby.report(), link.patience)
 
   // By the tick that they arrive.
@@ -52,7 +53,7 @@ fn copy_across(trouble: Trouble, link: Link = Link {}) -> Copied {
     }
 
     is_dark = trouble is :fades(fades) and fades.reports.has(tick, fades.period)
-    if tick % report_every == 0 and not is_dark {
+    if tick % link.report_every == 0 and not is_dark {
       reports[tick + link.delay] = site.standby.report().encode()
     }
 
@@ -116,4 +117,24 @@ test "a window that grows in mid-transfer speeds up the same sender, which sends
 
 test "a copy gets through a link that's dark for 120 ticks in every 600" {
   expect copy_across(dark_for_the_last(120, 600), Link { deadline: 15_000 }).packets < 3000
+}
+
+test "a copy gets through fades of every period from 40 to 1,500 ticks" {
+  period = 20 * each(2..=75)
+  (dark, deadline) = each((period / 5, 100_000), (period / 2, 300_000))
+  _ = copy_across(dark_for_the_last(dark, period), Link { deadline })
+}
+
+// The period may be many patiences, and the two directions needn't fade together, or both at all.
+test "a copy gets through any regular fades that leave some time for each direction" (seed: u32) {
+  var rng = random.new(seed)
+  (delay, report_every) = (rng.between(1, 8), rng.between(1, 5))
+  patience = 2 * delay + rng.below(12)
+  period = if rng.chance(0.5) { rng.between(5, 200) } else { max(5, patience + rng.below(6)) }
+  packets = Darkness { from: rng.below(period), ticks: rng.between(period / 3, period * 4 / 5) }
+  reports = Darkness { from: rng.below(period), ticks: rng.between(0, period - report_every) }
+
+  window = 2000 << rng.below(5)
+  link = Link { blocks: 4, delay, report_every, patience, window, deadline: 1_000_000 }
+  _ = copy_across(:fades(Fades { period, packets, reports }), link)
 }

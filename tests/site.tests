@@ -11,18 +11,19 @@ pub const packet_size = 1400
 pub data Site {
   volume: Volume,
   standby: Receiver,
+  blocks: Size,
   first: Snapshot,
   packets: List<List<u8>>,  // The offer is number 0, and then come the chunks from 1.
 }
 
-pub fn Site.new(window: Window = 16 << 20) -> Site {
+pub fn Site.new(window: Window = 16 << 20, blocks: Size = 500) -> Site {
   var volume = Volume.new("land", geometry), packets = List<List<u8>>()
-  for address in 0..500 { volume.write(address, block(address)) }
+  for address in 0..blocks { volume.write(address, block(address)) }
   first = volume.take_snapshot()
   standby = Receiver.new("land", geometry, window)
   var sender = Sender.new(volume, first, standby.report())
   while sender.next_packet(volume, packet_size) is some(packet) { packets.push(packet) }
-  Site { volume, standby, first, packets }
+  Site { volume, standby, blocks, first, packets }
 }
 
 fn block(number: Int) -> List<u8> {
@@ -32,7 +33,7 @@ fn block(number: Int) -> List<u8> {
 }
 
 pub fn Site.snapshot_after_rewriting(edit self, address: Int) -> Snapshot {
-  @volume.write(address, block(500 + address))
+  @volume.write(address, block(@blocks + address))
   @volume.take_snapshot()
 }
 
@@ -48,7 +49,8 @@ pub fn Site.shown(self) -> (Int, List<(Int, Int)>) {
 }
 
 pub fn Site.expect_standby_reads_as(self, snapshot: Snapshot) {
-  var sent = List.filled(501 * 4096, u8(1)), received = List.filled(501 * 4096, u8(2))
+  size = (@blocks + 1) * geometry.block_size
+  var sent = List.filled(size, u8(1)), received = List.filled(size, u8(2))
   @volume.read_snapshot(snapshot, 0, edit sent)
   @standby.read(0, edit received)
   expect @standby.exposed == snapshot and received == sent
