@@ -13,7 +13,8 @@
 3. A block that only moved crosses the link as a reference, and never as data.
 4. A comparison never descends a branch that both snapshots share, so its work follows the amount
    of change and not the size of the volume. That holds whoever chose the blocks.
-5. An interrupted transfer carries on from the first byte that's missing.
+5. An interrupted transfer carries on from the first byte that's missing. With a timed sender it
+   finishes, even if the interruptions come at regular times.
 6. A snapshot never changes, whatever is written, moved or dropped afterward.
 7. Space that no snapshot needs any more is used again.
 8. A new sender never throws away the progress that its report shows, unless the caller has asked
@@ -59,8 +60,12 @@
   shows them as arrived or as held.
 - A report's ranges, and whether it was cut short, only count for the stream that it shows being built.
 - A sender without a patience sends everything past the last range of a report that was cut short.
-- A timed sender's second stream starts with nothing sent and nothing on its way.
-- A patience may be 0, and a time may be negative. A time that falls is the caller's bug, and panics.
+- A packet counts as lost if the report that ends its flight lacks any of it. Losses are counted for
+  each byte, so a change of packet size doesn't restart the count.
+- A timed sender has one wait at a time, and whatever has to wait while it lasts joins it.
+- A timed sender's second stream starts with nothing sent, on its way, lost or waiting.
+- A patience may be 0, and waits are then as long as for a patience of 1, so the time has to move.
+- A time may be negative. One that falls is the caller's bug, and panics.
 - A report from before there were windows still decodes, with the default window and no ranges. A
   sender from then can't decode today's reports, so upgrade the sender first.
 - Both ends keep everything in memory. A transfer outlives the link and the `Sender`, but not the

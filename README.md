@@ -56,7 +56,7 @@ fn main() {
   while not sender.is_finished() {
     now += 1  // On a real link, read a monotonic clock.
 
-    // If there's no packet, there won't be one until the next report.
+    // Ask again even if there was none last time, since a packet may come due between reports.
     if sender.next_packet(volume, 1200, now) is some(packet) {
       _ = standby.receive(packet) catch reason { Log.line("refused: {reason}") }
     }
@@ -86,7 +86,7 @@ fn main() {
 | `Sender.resume(report)` | Goes back to the first byte that the report lacks, goes on to a second stream, or finishes if it exposes the target. |
 | `Sender.is_finished`, `stream_size` | Say whether a report has exposed your target, and how large the stream that's under way is. |
 | `TimedSender.new(volume, target, report, patience)`, `straight_to`, `is_finished`, `stream_size` | The same as a `Sender`'s. |
-| `TimedSender.next_packet(volume, max_size, now)` | Returns what the latest report lacks and isn't on its way: the offer, and then the lowest bytes within the window. |
+| `TimedSender.next_packet(volume, max_size, now)` | Returns what the latest report lacks and is neither on its way nor waiting: the offer, and then the lowest bytes within the window. |
 | `TimedSender.take_report(report, now)` | Like `resume`, but whatever was sent less than a patience ago is still on its way, and isn't sent again. |
 | `Receiver.new(name, geometry, window)` | Makes a blank standby, which holds early chunks that end up to `window` bytes past the first missing one. The default is 16 MiB. |
 | `Receiver.set_window(wanted)` | Changes the window at once, and returns the one that the standby now has. That's larger than `wanted` if a held byte lies past it. |
@@ -94,6 +94,15 @@ fn main() {
 | `Receiver.report` | Says what's exposed, the window, how many bytes have arrived without a gap, and which ranges are held. |
 | `Report.encode(max_size)`, `Report.decode` | Make it a packet for the way back. The limit is optional, from 160 bytes up. If the ranges don't fit, it has the earliest, and `is_cut_short`. |
 | `Receiver.read`, `exposed`, `abandon` | Read the exposed snapshot, name it, and give up an unfinished one. |
+
+### When to ask for packets
+- **Keep asking a timed sender, even if it had no packet and no report has come since.** Repairs that
+  always left a patience apart could meet the same fade forever. So a packet that has been lost three
+  times in a row waits before it's sent again, and the wait may end between two reports. If you only
+  ask after a report, a link that fades regularly can stall.
+- **Those waits vary, and grow while the standby is stuck.** The first lasts up to one patience, the
+  second up to two, and so on, until a report shows that the first missing byte has moved on. Other
+  packets go meanwhile, unless it's the offer that waits. The same calls always give the same packets.
 
 ### Choosing a patience and a window
 - **The patience is the longest round trip that you expect,** from handing a packet to the link until
@@ -211,10 +220,11 @@ are checked at run time. A rule that's marked (S) or (C) supposes this:
 - A sender is finished just when it has been given a report that exposes the target you asked for.
 - A sender only leaves an older snapshot's stream when a report exposes that snapshot. It then goes on
   from there to the target, and never goes back. For a timed sender, that's only tested.
-- A timed sender sends the offer first, if its report lacks that and it isn't on its way. Then it sends
-  the lowest bytes that the report lacks, that are within the window and that aren't on their way,
-  until there are none. Past the end of a report that was cut short, it only sends bytes that it has
-  never sent.
+- A timed sender sends the offer first, if its report lacks that and it isn't on its way, and sends
+  nothing while that offer waits. Then it sends the lowest bytes that the report lacks, that are within
+  the window and that are neither on their way nor waiting, until there are none. Past the end of a
+  report that was cut short, it only sends bytes that it has never sent. What waits, and for how long,
+  is only tested.
 - What it sends is on its way just until it accepts a report a patience later, or changes streams.
 
 src/proved.stet has the rule that spans both ends. The proofs see each tree as a table, which is in
@@ -232,6 +242,7 @@ src/image.stet, and their lemmas are mostly in src/proofs/.
 - That the advice under "On a real link" keeps a base in common, and wastes little of the link.
 - That one lost chunk costs a timed sender one packet. A lost offer costs more, since the chunks that
   follow it for about a patience have to be sent again.
+- That a timed sender finishes on a link that fades regularly.
 - That the advice on a patience and a window keeps the link full.
 - That setting a smaller window again after each packet gets there in the end.
 - That a standby catches up even if a copy takes longer than the time between two snapshots.

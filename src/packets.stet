@@ -80,6 +80,11 @@ internal fn Progress.first_gap(self, start: Size, end: Size) -> ByteRange? {
   ByteRange { start: from, end: min(@held.get(next)?.start else end, end) }
 }
 
+// Whether any of these bytes is missing. A report that's cut short lacks none past its last range.
+internal fn Progress.lacks_any(self, range: ByteRange) -> Bool {
+  @first_gap(range.start, range.end) is some(gap) and not (@is_cut_short and gap.start >= @end())
+}
+
 // Whether this byte of the stream has arrived or is held.
 internal spec fn Progress.shows(self, offset: Int) -> Bool {
   offset < @bytes_received or any range in @held { range.start <= offset < range.end }

@@ -109,6 +109,19 @@ pub fn RangeSet.first_gap(self, start: Size, end: Size) -> ByteRange? {
   ByteRange { start: from, end: min(next?.start else end, end) }
 }
 
+// The parts of this range that are in the set, in order.
+pub fn RangeSet.within(self, range: ByteRange) -> List<ByteRange> {
+  var parts = List<ByteRange>(), from = range.start
+  while from < range.end
+      and first_ending_after(@by_end, from) is some(next)
+      and next.start < range.end {
+    parts.push(ByteRange { start: max(from, next.start), end: min(next.end, range.end) })
+    from = next.end
+  }
+
+  parts
+}
+
 fn first_ending_after(by_end: ByEnd, offset: Int) -> ByteRange? {
   proved require is_joined(by_end)
   claim if result is some(range) {

@@ -31,6 +31,9 @@ test "a set agrees with a flag for each byte" (steps: List<Step>) {
   for start in 0..=size {
     for end in 0..=size {
       expect set.first_gap(start, end) == runs(flags, false, start, end).first()
+      if start < end {
+        expect set.within(ByteRange { start, end }) == runs(flags, true, start, end)
+      }
     }
   }
 }

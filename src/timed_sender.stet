@@ -1,6 +1,7 @@
 // A sender that decides for itself what to send again, from the time of each packet and report.
 //
 // It wraps a Sender, which chooses the stream, refuses reports and knows what the latest one shows.
+import ./losses { Losses }
 import ./packets { PacketSize, Report, Window }
 import ./ranges { ByteRange, RangeSet }
 import ./refusal { Refusal }
@@ -17,10 +18,10 @@ pub type TimedSender {
   window: Window,               // The latest report's.
   time: Int = Int.min_value(),  // The latest that was given.
   history: History = History {},
-  next: Size = 0,  // Nothing before this byte is due until the next report.
+  next: Size = 0,  // Nothing before this byte is due until the next report, or the end of a wait.
 }
   claim @history.is_no_later_than(@time)
-  claim every offset in 0..@next { not @is_due(offset) }
+  claim every offset in 0..@next { not @is_due(offset, @time) }
   claim every pub method {
     @patience == old @patience and @sender.target() == (old self).sender.target()
   }
@@ -32,6 +33,7 @@ type History {
   flights: Deque<Flight> = Deque(),       // The chunks that are on their way, oldest first.
   on_the_way: RangeSet = RangeSet.new(),  // Their bytes.
   sent: RangeSet = RangeSet.new(),        // Every byte that has ever been sent.
+  losses: Losses = Losses.new(),
 }
   claim is_queue_of(@flights.items(), @on_the_way)
   claim every offset: Int { @sent.has(offset) or not @on_the_way.has(offset) }
@@ -92,7 +94,7 @@ pub fn TimedSender.stream_size(self) -> Size { @sender.stream_size() }
 pub fn TimedSender.is_finished(self) -> Bool { @sender.is_finished() }
 
 // Takes any report, however late. What it lacks is due again if that was sent a patience ago or
-// more.
+// more, though what keeps being lost has to wait first.
 pub fn TimedSender.take_report(edit self, report: Report, now: Int) fails Refusal {
   require now >= @time
   claim if succeeds { @goes_by(report) } else { identical(self, old self) }
@@ -107,15 +109,17 @@ pub fn TimedSender.take_report(edit self, report: Report, now: Int) fails Refusa
     }
   }
 
-  offer = @sender.offer()
+  (offer, received) = (@sender.offer(), @sender.progress.bytes_received)
   @sender.resume(report)
   if @sender.offer() != offer { @history = History {} }
-  @history.expire(now, @patience)
+  if @sender.progress.bytes_received > received { @history.losses.note_progress() }
+  @history.expire(@sender, now, @patience)
   (@window, @time, @next) = (report.window, now, 0)
 }
 
-// Returns the next packet, of at most max_size bytes, or none if nothing is due until the next
-// report. The volume may take writes between calls, but has to keep the stream's target.
+// Returns the next packet, of at most max_size bytes, or none if nothing is due now. Ask whenever
+// the link can take a packet, since one may come due between reports. The volume may take writes
+// between calls, but has to keep the stream's target.
 pub fn TimedSender.next_packet(
   edit self,
   volume: Volume,
@@ -136,12 +140,13 @@ pub fn TimedSender.next_packet(
         packets.decode(packet) is some(:offer(offer))
           and offer == @sender.offer()
           and @history.offered_at == now
+          and not (old self).history.losses.delays_offer(now)
       } else {
         packets.decode(packet) is some(:chunk(chunk))
           and chunk.bytes.size > 0
-          and (every offset in 0..chunk.offset { not (old self).is_due(offset) })
+          and (every offset in 0..chunk.offset { not (old self).is_due(offset, now) })
           and (every offset in chunk.offset..chunk.offset + chunk.bytes.size {
-            (old self).is_due(offset)
+            (old self).is_due(offset, now)
           })
           and @history.flights.last() is some(flight)
           and flight.range.start == chunk.offset
@@ -163,7 +168,12 @@ pub fn TimedSender.next_packet(
   }
 
   claim if succeeds and result is none {
-    @is_finished() or (not @is_offer_due() and every offset: Size { not @is_due(offset) })
+    @is_finished()
+      or if @is_offer_due() {
+        @history.losses.delays_offer(now)
+      } else {
+        every offset: Size { not @is_due(offset, now) }
+      }
   }
 
   // It never sends a byte that its latest report shows, or one that the standby has no room for.
@@ -173,9 +183,12 @@ pub fn TimedSender.next_packet(
       and every offset in chunk.offset..end { not @sender.progress.shows(offset) }
   }
 
+  if @history.losses.is_waiting(@time) and not @history.losses.is_waiting(now) { @next = 0 }
   @time = now
   if @is_finished() { return none }
   if @sender.is_at_offer() and @history.offered_at is none {
+    // The chunks wait with it, since they'd be stray without it.
+    if @history.losses.delays_offer(now) { return none }
     @history.offered_at = now
     return @sender.offer().encode()
   }
@@ -192,23 +205,27 @@ fn TimedSender.find_due(edit self) -> ByteRange? {
   claim identical(self, TimedSender { ..old self, next: @next })
   claim if result is some(due) {
     due.end <= @stream_size()
-      and (every offset in 0..due.start { not @is_due(offset) })
-      and every offset in due.start..due.end { @is_due(offset) }
+      and (every offset in 0..due.start { not @is_due(offset, @time) })
+      and every offset in due.start..due.end { @is_due(offset, @time) }
   } else {
-    every offset: Size { not @is_due(offset) }
+    every offset: Size { not @is_due(offset, @time) }
   }
 
   progress = @sender.progress
   proof progress.ranges_are_in_order()
   limit = progress.bytes_received + min(@window, @stream_size() - progress.bytes_received)
   while progress.first_gap(@next, limit) is some(gap) {
-    invariant every offset in 0..@next { not @is_due(offset) }
+    invariant every offset in 0..@next { not @is_due(offset, @time) }
 
     // Past the end of a report that was cut short, there's no telling what was lost.
     is_unknown = progress.is_cut_short and gap.start >= progress.end()
     skipped = if is_unknown { @history.sent } else { @history.on_the_way }
-    if skipped.first_gap(gap.start, gap.end) is some(due) { return due }
-    @next = gap.end
+    wanted = skipped.first_gap(gap.start, gap.end)
+    if wanted is some(range) and @history.losses.first_undelayed(range, @time) is some(due) {
+      return due
+    }
+
+    @next = wanted?.end else gap.end
   }
 
   none
@@ -239,12 +256,23 @@ fn History.add(edit self, flight: Flight) {
   @sent.add(flight.range)
 }
 
-// Ends the flight of whatever was sent at least a patience before now.
-fn History.expire(edit self, now: Int, patience: Patience) {
+// Ends the flight of whatever was sent at least a patience before now. It counts as lost if the
+// sender's latest report lacks any of it.
+fn History.expire(edit self, sender: Sender, now: Int, patience: Patience) {
   claim @keeps_what_is_after(old self, now - patience)
 
-  if @offered_at is some(sent_at) and is_overdue(sent_at, now, patience) { @offered_at = none }
+  if @offered_at is some(sent_at) and is_overdue(sent_at, now, patience) {
+    if sender.is_at_offer() { @losses.lose_offer(now, patience) } else { @losses.forget_offer() }
+    @offered_at = none
+  }
+
   while @flights.first() is some(oldest) and is_overdue(oldest.sent_at, now, patience) {
+    if sender.progress.lacks_any(oldest.range) {
+      @losses.lose_chunk(oldest.range, now, patience)
+    } else {
+      @losses.forget_chunk(oldest.range)
+    }
+
     @on_the_way.remove(oldest.range)
     @flights.pop_front()
   }
@@ -265,11 +293,12 @@ spec fn TimedSender.is_offer_due(self) -> Bool {
   @sender.is_at_offer() and @history.offered_at is none
 }
 
-spec fn TimedSender.is_due(self, offset: Int) -> Bool {
+spec fn TimedSender.is_due(self, offset: Int, now: Int) -> Bool {
   progress = @sender.progress
   offset < min(@stream_size(), progress.bytes_received + @window)
     and not progress.shows(offset)
     and not @history.on_the_way.has(offset)
+    and not @history.losses.delays(offset, now)
     and not (progress.is_cut_short and offset >= progress.end() and @history.sent.has(offset))
 }
 

@@ -1,57 +1,99 @@
 // The timed sender's rules in the plainest way, with the time that each byte was last sent. The
-// package has to send the same bytes, whatever is lost and whichever report comes next.
+// package has to send the same bytes, whatever is lost and whichever report comes next. The one
+// choice that it has is when to end the wait of what has been lost three times in a row.
 import random
 import remap { Geometry, Progress, Receiver, Report, TimedSender, Volume }
-import ./site { span }
+import ./site { numbers, span }
 
 const geometry = Geometry { block_size: 100, block_count: 4 }
 const stream_size = 403
 
-data Sending { time: Int, is_on_its_way: Bool = true }
+type Sent = nothing | offer | chunk((Int, Int))
+
+data Sending {
+  packet: Sent,
+  time: Int,
+  losses: Int,  // In a row.
+  is_on_its_way: Bool = true,
+  may_wait_until: Int = Int.min_value(),
+}
 
 type PlainSender {
   patience: Int,
   latest: Report,
   offer: Sending? = none,
   bytes: List<Sending?> = List.filled(stream_size, none),
+  waits: Int = 0,  // No more than this many have begun.
 }
 
 fn PlainSender.take_report(edit self, report: Report, now: Int) {
   @latest = report
-  land(edit @offer, now - @patience)
-  for edit byte in @bytes { land(edit byte, now - @patience) }
+  @offer = @landed(@offer, now)
+  @bytes = @bytes.map(byte => @landed(byte, now))
+  if (@bytes + [@offer]).any(byte => (byte?.losses else 0) >= 3) { @waits += 1 }
 }
 
-fn land(edit sending: Sending?, latest_time: Int) {
-  if edit sending is some(last) and last.time <= latest_time { last.is_on_its_way = false }
+fn PlainSender.landed(self, sending: Sending?, now: Int) -> Sending? {
+  last = try sending
+  if not last.is_on_its_way or last.time > now - @patience { return last }
+
+  is_lost = match last.packet {
+    :chunk((start, end)) => numbers(start, end).any(offset => lacks(@latest, offset))
+    else => @latest.building is none
+  }
+
+  losses = if is_lost { last.losses + 1 } else { 0 }
+  longest_wait = if losses >= 3 { (@waits + 1) * max(@patience, 1) } else { 0 }
+  Sending { ..last, losses, is_on_its_way: false, may_wait_until: now + longest_wait }
+}
+
+fn shows(report: Report, offset: Int) -> Bool {
+  progress = report.building else return false
+  offset < progress.bytes_received or progress.held.any(range => range.start <= offset < range.end)
+}
+
+fn lacks(report: Report, offset: Int) -> Bool {
+  progress = report.building else return true
+  not shows(report, offset)
+    and not (progress.is_cut_short and progress.held.all(range => range.end <= offset))
+}
+
+fn may_wait(sending: Sending?, now: Int) -> Bool {
+  sending is some(last) and now < last.may_wait_until
 }
 
 fn PlainSender.is_due(self, offset: Int) -> Bool {
   if offset >= stream_size or @bytes[offset]?.is_on_its_way == true { return false }
-  progress = @latest.building else return offset < @latest.window
-  progress.bytes_received <= offset < progress.bytes_received + @latest.window
-    and not progress.held.any(range => range.start <= offset < range.end)
-    and not (progress.is_cut_short
-      and progress.held.all(range => range.end <= offset)
-      and @bytes[offset] is not none)
+  offset < (@latest.building?.bytes_received else 0) + @latest.window
+    and if @bytes[offset] is none { not shows(@latest, offset) } else { lacks(@latest, offset) }
 }
 
-type Sent = nothing | offer | chunk((Int, Int))
+// Where something may wait, this goes by what the package chose to send.
+fn PlainSender.sends(self, offset: Int, now: Int, chosen: Sent) -> Bool {
+  @is_due(offset)
+    and (not may_wait(@bytes[offset], now)
+      or (chosen is :chunk((start, end)) and start <= offset < end))
+}
 
-fn PlainSender.next_packet(edit self, max_size: Int, now: Int) -> Sent {
+fn PlainSender.next_packet(edit self, max_size: Int, now: Int, chosen: Sent) -> Sent {
   if @latest.exposed.generation == 1 { return :nothing }
   if @latest.building is none and @offer?.is_on_its_way != true {
-    @offer = Sending { time: now }
+    if may_wait(@offer, now) and chosen is not :offer { return :nothing }
+    @offer = Sending { packet: :offer, time: now, losses: @offer?.losses else 0 }
     return :offer
   }
 
   for start in 0..stream_size {
-    if not @is_due(start) { continue }
+    if not @sends(start, now, chosen) { continue }
     frame = if start < 128 { 14 } else { 15 }
     var end = start
-    while end - start + frame < max_size and @is_due(end) { end += 1 }
-    for at in start..end { @bytes[at] = Sending { time: now } }
-    return :chunk((start, end))
+    while end - start + frame < max_size and @sends(end, now, chosen) { end += 1 }
+    packet: Sent = :chunk((start, end))
+    for edit byte in @bytes[start..end] {
+      byte = Sending { packet, time: now, losses: byte?.losses else 0 }
+    }
+
+    return packet
   }
 
   :nothing
@@ -110,7 +152,7 @@ test "a timed sender sends just what the plain one does" (seed: u32) {
       some(bytes) => if bytes[0] == 'O' { :offer } else { :chunk(span(bytes)) }
     }
 
-    expect sent == plain.next_packet(max_size, now)
+    expect sent == plain.next_packet(max_size, now, chosen: sent)
     if packet is some(bytes) and rng.chance(if sent is :offer { 0.8 } else { 0.4 }) {
       _ = standby.receive(bytes) catch reason { expect reason is :wrong_base }
     }

@@ -59,6 +59,59 @@ test "it stays within the window, and sends a lost chunk again once in each pati
   expect site.answer(edit sender, now: 200) == site.numbered([2])
 }
 
+// Asks for packets at each of these times, with a fresh report at every tenth. Returns the times at
+// which one packet was sent, which is always lost. All the others arrive.
+fn Site.keep_losing(edit self, edit sender: TimedSender, number: Int, times: [Int]) -> List<Int> {
+  var sent_at = List<Int>()
+  for now in times {
+    if now % 10 == 0 { sender.take_report(@standby.report(), now) }
+    for packet in @drain(edit sender, now) {
+      if packet == @packets[number] { sent_at.push(now) } else { @carry([packet]) }
+    }
+  }
+
+  sent_at
+}
+
+// How long each sending was put off, after the report that showed that the one before was lost.
+fn waits_between(times: [Int]) -> List<Int> {
+  numbers(1, times.size).map(index => times[index] - (times[index - 1] + 100).round_up(10))
+}
+
+test "a packet waits from its third loss in a row, and the nth time for up to n patiences" {
+  var site = Site.new(blocks: 2), sender = site.timed_sender(site.first)
+  var other_site = copy site, other = site.timed_sender(site.first)
+  number = each(0, 2)
+  times = site.keep_losing(edit sender, number, numbers(0, 20_000))
+  expect times[..3] == [0, 100, 200] and times.any(time => time % 10 != 0)
+
+  waits = waits_between(times[2..])
+  for index, wait in waits { expect 0 < wait <= (index + 1) * 100 }
+  expect waits.any(wait => wait > 500)
+
+  // The same calls give the same packets.
+  expect other_site.keep_losing(edit other, number, numbers(0, 20_000)) == times
+}
+
+test "waits are short again once the first missing byte has moved on" {
+  var site = Site.new(window: 1385, blocks: 2), sender = site.timed_sender(site.first)
+  _ = site.deliver([0, 1])
+  expect site.keep_losing(edit sender, 2, numbers(0, 100_000)).size > 30
+
+  _ = site.deliver([2])
+  times = site.keep_losing(edit sender, 3, numbers(100_000, 120_000))
+  expect times[..3] == [100_000, 100_100, 100_200]
+  for index, wait in waits_between(times[2..]) { expect wait <= (index + 1) * 100 }
+}
+
+test "what keeps being lost doesn't hold up another repair" {
+  var site = Site.new(blocks: 2), sender = site.timed_sender(site.first)
+  _ = site.keep_losing(edit sender, 2, numbers(0, 20_000))
+
+  site.standby.abandon()
+  expect site.answer(edit sender, now: 20_100) == site.packets[..2] + site.packets[3..]
+}
+
 // The bytes that these chunks have, which must follow one another.
 fn joined_span(chunks: [List<u8>]) -> (Int, Int) {
   for index in 1..chunks.size { expect span(chunks[index]).0 == span(chunks[index - 1]).1 }

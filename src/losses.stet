@@ -1,0 +1,74 @@
+// What a timed sender keeps losing, and how long that waits before it's sent again.
+//
+// Repairs that always left a patience apart could meet the same regular fade forever. So from its
+// third loss in a row, a packet waits for a time that's drawn from a fixed sequence of random
+// numbers. The range of those times has no cap, since a fade's period may be many patiences.
+import random { Rng }
+import ./ranges { ByteRange, RangeSet }
+import ./timed_sender { Patience }
+
+pub type Losses {
+  offer_losses: Size = 0,                 // In a row.
+  lost_once: RangeSet = RangeSet.new(),   // The bytes whose last sending was lost.
+  lost_twice: RangeSet = RangeSet.new(),  // Those whose last two were.
+  wait: Wait = Wait { until: Int.min_value() },
+  fruitless_waits: Size = 0,  // How many have begun since the first missing byte moved on.
+  rng: Rng = random.new(0),
+}
+
+// There's one wait at a time, and whatever has to wait while it lasts joins it.
+type Wait { until: i128, has_offer: Bool = false, bytes: RangeSet = RangeSet.new() }
+
+pub fn Losses.new() -> Losses { Losses {} }
+
+pub fn Losses.lose_offer(edit self, now: Int, patience: Patience) {
+  @offer_losses += 1
+  if @offer_losses >= 3 {
+    @start_waiting(now, patience)
+    @wait.has_offer = true
+  }
+}
+
+pub fn Losses.lose_chunk(edit self, chunk: ByteRange, now: Int, patience: Patience) {
+  for range in @lost_twice.within(chunk) {
+    @start_waiting(now, patience)
+    @wait.bytes.add(range)
+  }
+
+  for range in @lost_once.within(chunk) { @lost_twice.add(range) }
+  @lost_once.add(chunk)
+}
+
+pub fn Losses.forget_offer(edit self) { @offer_losses = 0 }
+
+pub fn Losses.forget_chunk(edit self, chunk: ByteRange) {
+  @lost_once.remove(chunk)
+  @lost_twice.remove(chunk)
+}
+
+// The first missing byte has moved on, so any wait ends, and the next is a short one again.
+pub fn Losses.note_progress(edit self) { (@wait.until, @fruitless_waits) = (Int.min_value(), 0) }
+
+// Begins a wait, unless one is under way. The nth that's fruitless lasts up to n patiences.
+fn Losses.start_waiting(edit self, now: Int, patience: Patience) {
+  if @is_waiting(now) { return }
+  @fruitless_waits += 1
+
+  // Even with a patience of 0, the waits have to differ.
+  step = max(patience, 1)
+  length = i128(@rng.below(@fruitless_waits)) * i128(step) + i128(1 + @rng.below(step))
+  @wait = Wait { until: i128(now) + length }
+}
+
+pub fn Losses.is_waiting(self, now: Int) -> Bool { i128(now) < @wait.until }
+
+pub fn Losses.delays_offer(self, now: Int) -> Bool { @is_waiting(now) and @wait.has_offer }
+
+// Returns the first run of bytes in this range that aren't waiting.
+pub fn Losses.first_undelayed(self, range: ByteRange, now: Int) -> ByteRange? {
+  if @is_waiting(now) { @wait.bytes.first_gap(range.start, range.end) } else { range }
+}
+
+pub spec fn Losses.delays(self, offset: Int, now: Int) -> Bool {
+  @is_waiting(now) and @wait.bytes.has(offset)
+}
