@@ -10,36 +10,9 @@ Hashing and large reads use every core. Set `STET_CORES` to limit that.
 ## Using it
 Add it with `stet add DIR pacific/remap`, where DIR is this folder.
 
-```stet
-import pacific/remap { Geometry, Receiver, Sender, Volume }
-
-fn main() {
-  geometry = Geometry { block_size: 4096, block_count: 1 << 20 }
-  var volume = Volume.new("land-registry", geometry)
-  var standby = Receiver.new("land-registry", geometry)
-
-  volume.write(7, "deed".repeat(1024))
-  target = volume.take_snapshot()
-
-  var sender = Sender.new(volume, target, standby.report())
-  while not sender.is_finished() {
-    while sender.next_packet(volume, 1200) is some(packet) {
-      // It may be lost, repeated, late or damaged on the way, and a late offer is refused.
-      _ = standby.receive(packet) catch reason { Log.line("refused: {reason}") }
-    }
-
-    sender.resume(standby.report())  // This goes back to the first byte that's missing.
-  }
-
-  var block = List.filled(4096, u8(0))
-  standby.read(7, edit block)
-  Console.print(block[..4].utf8_lossy())  // deed
-}
-```
-
-That loop suits a link with a short round trip. On a long one, use a `TimedSender`. You hand it every
-report, however often or late those come, and it sends again only what the link lost. You give it
-the time, in any unit, as a whole number that never falls. The package reads no clock.
+Hand a `TimedSender` every report, and it works out what to send again. You give it the time, in any
+unit, as a whole number that never falls. The package reads no clock. If the link loses little, this
+loop sends about one copy, however large that is.
 
 ```stet
 import pacific/remap { Geometry, Receiver, Report, TimedSender, Volume }
@@ -73,7 +46,8 @@ fn main() {
 }
 ```
 
-`stet run demo/main.stet` shows two days of changes crossing a link with outages.
+`stet run demo/main.stet` shows two days of changes crossing a link with outages, from a sender
+without a patience.
 
 | Call | What it does |
 |-|-|
@@ -122,6 +96,19 @@ fn main() {
 - **Give reports as much room as you can.** A range takes about 4 bytes. A timed sender only repairs
   the gaps that it's shown, so reports that are cut short cost round trips.
 
+### A sender without a patience
+A `Sender` takes no time. It gives the rest of its stream in order, and goes back when you call
+`resume` with a report. That suits a link that loses nothing until it breaks, such as TCP. On any
+other, use a `TimedSender`, for these reasons:
+- **It ignores the window.** After one lost packet, the standby throws away all that's more than a
+  window further on. If you take every packet before you resume, the waste grows with the square of
+  the size. At 1% loss and the default window, 64 MiB costs three copies, and 1 GiB over forty.
+- **`resume` sends again whatever is still on its way,** so resuming on every report can multiply the
+  traffic by the number of packets in flight. Only resume when the reports have stayed the same for
+  longer than a round trip, including the time between reports, and then wait as long again.
+- **It can stall for good, with no error, on a link that fades regularly.** If you resume at regular
+  times too, the same packets may meet a fade each time.
+
 ### Snapshots on a schedule
 You can make a sender of either kind for each new snapshot, even if the last one hasn't arrived. If
 the report shows the standby building an older snapshot that the volume still has, the sender first
@@ -138,10 +125,6 @@ for that with `Sender.straight_to`. That's safer than dropping it, since it may 
   The one that it exposes is the next base, a newer sender needs the unfinished one to finish it, and
   a transfer that you gave up can still finish from packets that were on their way. Without a base,
   the whole volume has to be sent again.
-- **Only resume a `Sender` when the reports have stayed the same for longer than a round trip,**
-  including the time between reports, and then wait as long again. Whatever is still on its way is
-  sent again, so resuming on every report can multiply the traffic by the number of packets in
-  flight.
 - **Log a `Refusal` and go on.** A report that's refused changes nothing. A late or repeated offer
   or report brings `wrong_base` or `busy`, even if it belongs to the transfer that just finished. If
   a fresh report is refused too, that sender has been overtaken and will never finish, so make a new
@@ -240,6 +223,7 @@ src/image.stet, and their lemmas are mostly in src/proofs/.
 - That equal bytes have equal digests, and that a walk opens only the branches above a difference.
 - That no unused branch is left unfreed, and that the checksum notices damage.
 - That the advice under "On a real link" keeps a base in common, and wastes little of the link.
+- That the example sends less than 1.1 copies at 1% loss, from 8 MiB to 1 GiB.
 - That one lost chunk costs a timed sender one packet. A lost offer costs more, since the chunks that
   follow it for about a patience have to be sent again.
 - That a timed sender finishes on a link that fades regularly.

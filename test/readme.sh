@@ -6,7 +6,8 @@ mkdir -p tmp
 work=$(mktemp -d tmp/readmeXXXXXX)
 trap 'rm -r "$work"' EXIT
 
-for example in 1 2; do
+count=$(grep -c '^```stet$' README.md)
+for example in $(seq "$count"); do
   awk -v wanted=$example '/^```/ { is_inside = $0 == "```stet" && ++count == wanted; next } is_inside' \
     README.md | sed \
     -e 's|pacific/remap|remap|' \
