@@ -4,7 +4,13 @@ import remap { Report, TimedSender }
 import ./advice
 import ./site { Site, packet_size, read_chunk }
 
-type Trouble = nothing | loses_every(Int) | delays_every(Int) | fades(Fades)
+type Trouble =
+  | nothing
+  | loses_every(Int)
+  | delays_every(Int)
+  | fades(Fades)
+  | repeats_reports(List<Int>)  // Each comes again this many ticks after it first did.
+
 data NewWindow { tick: Int, size: Int }
 
 // In each period, the standby loses the packets that reach it for a while, and the reports that it
@@ -36,7 +42,7 @@ fn copy_across(trouble: Trouble, link: Link = Link {}) -> Copied {
   var sender = TimedSender.new(site.volume, site.first, site.standby.report(), link.patience)
 
   // By the tick that they arrive.
-  var packets = Map<Int, List<List<u8>>>(), reports = Map<Int, List<u8>>()
+  var packets = Map<Int, List<List<u8>>>(), reports = Map<Int, List<List<u8>>>()
   for tick in 0..link.deadline {
     if link.new_window is some(change) and tick == change.tick {
       expect site.standby.set_window(change.size) == change.size
@@ -54,10 +60,13 @@ fn copy_across(trouble: Trouble, link: Link = Link {}) -> Copied {
 
     is_dark = trouble is :fades(fades) and fades.reports.has(tick, fades.period)
     if tick % link.report_every == 0 and not is_dark {
-      reports[tick + link.delay] = site.standby.report().encode()
+      repeats = if trouble is :repeats_reports(ticks) { ticks } else { [] }
+      for lateness in [0] + repeats {
+        reports.get_or_insert(tick + link.delay + lateness, []).push(site.standby.report().encode())
+      }
     }
 
-    if reports.swap_remove(tick) is some(packet) {
+    for packet in reports.swap_remove(tick) else [] {
       sender.take_report(Report.decode(packet) else panic("it isn't damaged"), tick)
     }
 
@@ -137,4 +146,9 @@ test "a copy gets through any regular fades that leave some time for each direct
   window = 2000 << rng.below(5)
   link = Link { blocks: 4, delay, report_every, patience, window, deadline: 1_000_000 }
   _ = copy_across(:fades(Fades { period, packets, reports }), link)
+}
+
+test "reports that come again, late, cost nothing" {
+  copied = copy_across(:repeats_reports([each(41, 1001)]))
+  expect copied == Copied { packets: 1481, published_at: 1748 }
 }
