@@ -152,3 +152,15 @@ test "reports that come again, late, cost nothing" {
   copied = copy_across(:repeats_reports([each(41, 1001)]))
   expect copied == Copied { packets: 1481, published_at: 1748 }
 }
+
+test "a link that loses nothing carries each byte once, however its reports are repeated" (
+  seed: u32,
+) {
+  var rng = random.new(seed)
+  (delay, report_every) = (rng.between(1, 12), rng.between(1, 5))
+  patience = 2 * delay + report_every + rng.below(5)
+  repeats = List.filled_by(rng.between(1, 4), _ => rng.below(4 * patience))
+
+  link = Link { blocks: 30, delay, report_every, patience, window: 4000 << rng.below(6) }
+  expect copy_across(:repeats_reports(repeats), link) == copy_across(:nothing, link)
+}
