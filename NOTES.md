@@ -28,6 +28,8 @@
 13. A report that's refused changes nothing, in either kind of sender.
 14. Changing the window never changes the exposed snapshot, or the count of bytes received.
 15. A report always gives the window that the standby is going by.
+16. A report that's ignored changes nothing, and an abandoned transfer still starts again.
+17. A caller who follows README.md sends about one copy over a link that loses little.
 
 ## Other rules
 - A block of zeros is a hole, however it was written.
@@ -54,8 +56,9 @@
 - A window stays until it's set again, even if its transfer is published, replaced or abandoned. One
   that held bytes kept larger than was asked for doesn't shrink by itself once they're gone.
 - A chunk that was `early` isn't remembered, and has to come again even if the window has grown.
-- A timed sender goes by the window in the last report that it accepted, even if that's an older one.
-  What it has on its way stays on its way, even past a smaller window.
+- A timed sender goes by the window in the last report that it accepted, even if that's an older one,
+  and not by one that it ignored. What it has on its way stays so, even past a smaller window.
+- A report that shows another snapshot being built lacks the offer, and so may be ignored.
 - A report that shows bytes past the end of the sender's stream is refused as `invalid`, whether it
   shows them as arrived or as held.
 - A report's ranges, and whether it was cut short, only count for the stream that it shows being built.

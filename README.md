@@ -61,7 +61,7 @@ without a patience.
 | `Sender.is_finished`, `stream_size` | Say whether a report has exposed your target, and how large the stream that's under way is. |
 | `TimedSender.new(volume, target, report, patience)`, `straight_to`, `is_finished`, `stream_size` | The same as a `Sender`'s. |
 | `TimedSender.next_packet(volume, max_size, now)` | Returns what the latest report lacks and is neither on its way nor waiting: the offer, and then the lowest bytes within the window. |
-| `TimedSender.take_report(report, now)` | Like `resume`, but whatever was sent less than a patience ago is still on its way, and isn't sent again. |
+| `TimedSender.take_report(report, now)` | Like `resume`, but whatever was sent less than a patience ago is still on its way, and isn't sent again. It may ignore a late report. |
 | `Receiver.new(name, geometry, window)` | Makes a blank standby, which holds early chunks that end up to `window` bytes past the first missing one. The default is 16 MiB. |
 | `Receiver.set_window(wanted)` | Changes the window at once, and returns the one that the standby now has. That's larger than `wanted` if a held byte lies past it. |
 | `Receiver.receive(packet)` | Returns `accepted`, `held` or `published`, or else `duplicate`, `early`, `stray` or `damaged`, which change nothing. |
@@ -78,10 +78,25 @@ without a patience.
   second up to two, and so on, until a report shows that the first missing byte has moved on. Other
   packets go meanwhile, unless it's the offer that waits. The same calls always give the same packets.
 
+### Late reports
+A report *goes backward* if it exposes the same snapshot as the sender's latest one, but lacks the
+offer or a byte that the latest shows. One that's cut short lacks nothing past its last range. A timed
+sender ignores such a report if it's handed less than a patience after the latest one was. That's no
+error, and changes nothing. Refusals come first, and the report that the sender was made from causes
+none to be ignored.
+
+A late report can look just like one from a standby that has abandoned the transfer, so this has limits:
+- **From a patience on, it's believed.** If no other report has been accepted for that long, a late one
+  makes the sender repeat all that it lacks, until a fresh one comes.
+- **An abandoned transfer starts again up to a patience later** than it otherwise would.
+- **A repeat of the latest report doesn't go backward.** If the fresh ones are being lost, it can make
+  the sender repeat what has arrived since.
+
 ### Choosing a patience and a window
 - **The patience is the longest round trip that you expect,** from handing a packet to the link until
-  you hand the sender a report that was made after it arrived. Count the time in queues at both ends.
-  If it's too short, packets that weren't lost are sent again. If it's too long, repairs come later.
+  you hand the sender a report that was made after it arrived. Count the time between reports, and
+  the time in queues at both ends. If it's too short, packets that weren't lost are sent again. If it's
+  too long, repairs come later.
 - **The window should be about three times what the link carries in one patience.** A timed sender
   stops a window past the first missing byte, and a loss takes about two patiences to be repaired
   and reported. A smaller window leaves the link idle, but sends nothing twice. A larger one rides out
@@ -208,6 +223,7 @@ are checked at run time. A rule that's marked (S) or (C) supposes this:
   the window and that are neither on their way nor waiting, until there are none. Past the end of a
   report that was cut short, it only sends bytes that it has never sent. What waits, and for how long,
   is only tested.
+- It ignores just the reports that "Late reports" says it does, and those change nothing.
 - What it sends is on its way just until it accepts a report a patience later, or changes streams.
 
 src/proved.stet has the rule that spans both ends. The proofs see each tree as a table, which is in

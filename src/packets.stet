@@ -80,14 +80,28 @@ internal fn Progress.first_gap(self, start: Size, end: Size) -> ByteRange? {
   ByteRange { start: from, end: min(@held.get(next)?.start else end, end) }
 }
 
-// Whether any of these bytes is missing. A report that's cut short lacks none past its last range.
+// Whether any of these bytes is known to be missing.
 internal fn Progress.lacks_any(self, range: ByteRange) -> Bool {
+  claim result == any offset in range.start..range.end { @lacks(offset) }
+
   @first_gap(range.start, range.end) is some(gap) and not (@is_cut_short and gap.start >= @end())
+}
+
+// Whether this lacks a byte that the other shows.
+internal fn Progress.is_behind(self, other: Progress) -> Bool {
+  claim result == any offset: Size { other.shows(offset) and @lacks(offset) }
+
+  @bytes_received < other.bytes_received or other.held.any(range => @lacks_any(range))
 }
 
 // Whether this byte of the stream has arrived or is held.
 internal spec fn Progress.shows(self, offset: Int) -> Bool {
   offset < @bytes_received or any range in @held { range.start <= offset < range.end }
+}
+
+// A report that's cut short lacks nothing past its last range.
+internal spec fn Progress.lacks(self, offset: Int) -> Bool {
+  not @shows(offset) and not (@is_cut_short and offset >= @end())
 }
 
 // Where the last byte that has arrived or is held ends.

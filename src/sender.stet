@@ -20,7 +20,11 @@ pub type Sender {
   // out at the start, so that it doesn't depend on its base being kept.
   onward: Stream? = none,
 }
-  claim if @onward is some(onward) { onward.offer.base == @stream.offer.target }
+  claim if @onward is some(onward) {
+    onward.offer.base == @stream.offer.target
+      and onward.offer.target.generation > onward.offer.base.generation
+  }
+
   claim @progress.end() <= @stream.offer.size
 
   // The target never changes, and a sender never goes back from the stream that leads to it.
@@ -176,6 +180,15 @@ pub fn Sender.resume(edit self, report: Report) fails Refusal {
   }
 }
 
+// Whether `resume` would accept this report, though it goes backward.
+internal fn Sender.would_go_backward(self, report: Report) -> Bool {
+  claim result == (@is_ahead_of(report) and not @objects_to(report))
+
+  if @position is not :chunk(_) or objection(report, @stream.offer) is not none { return false }
+  progress = report.building else return true
+  progress.target != @stream.offer.target or progress.is_behind(@progress)
+}
+
 // Says why a sender can't go on from this report with this stream.
 fn objection(report: Report, offer: Offer) -> Refusal? {
   reason = refusal.of_stream(report.exposed, report.building?.target, offer.base, offer.target)
@@ -273,6 +286,23 @@ internal spec fn Sender.goes_by(self, report: Report) -> Bool {
   } else {
     @progress.bytes_received == 0 and @progress.held == [] and @is_at_offer()
   }
+}
+
+// Whether this report goes backward: it exposes the same snapshot as the latest one, but lacks the
+// offer or a byte that the latest shows.
+internal spec fn Sender.is_ahead_of(self, report: Report) -> Bool {
+  not @is_finished()
+    and report.exposed == @offer().base
+    and not @is_at_offer()
+    and if report.building is some(progress) and progress.target == @offer().target {
+      any offset: Size { @progress.shows(offset) and progress.lacks(offset) }
+    } else {
+      true
+    }
+}
+
+internal spec fn Sender.objects_to(self, report: Report) -> Bool {
+  objection(report, @offer()) is not none
 }
 
 spec fn Sender.has_the_streams_of(self, earlier: Sender) -> Bool {

@@ -17,9 +17,11 @@ pub type TimedSender {
   patience: Patience,
   window: Window,               // The latest report's.
   time: Int = Int.min_value(),  // The latest that was given.
+  reported_at: Int? = none,     // When it was handed the latest report, unless it was made from it.
   history: History = History {},
   next: Size = 0,  // Nothing before this byte is due until the next report, or the end of a wait.
 }
+  claim @is_finished() or @sender.offer().base.generation < @sender.offer().target.generation
   claim @history.is_no_later_than(@time)
   claim every offset in 0..@next { not @is_due(offset, @time) }
   claim every pub method {
@@ -93,15 +95,29 @@ pub fn TimedSender.stream_size(self) -> Size { @sender.stream_size() }
 // Whether the receiver has reported that it exposes the target that the caller asked for.
 pub fn TimedSender.is_finished(self) -> Bool { @sender.is_finished() }
 
-// Takes any report, however late. What it lacks is due again if that was sent a patience ago or
-// more, though what keeps being lost has to wait first.
+// Takes any report. What it lacks is due again if that was sent a patience ago or more, though what
+// keeps being lost has to wait first.
+//
+// A report that goes backward may be late, or the standby may have abandoned the transfer. It's
+// ignored until a patience after the latest one, by when a newer one should have come if it's late.
 pub fn TimedSender.take_report(edit self, report: Report, now: Int) fails Refusal {
   require now >= @time
-  claim if succeeds { @goes_by(report) } else { identical(self, old self) }
+  spec is_suspect = old @reported_at is some(latest)
+    and now - latest < old @patience
+    and (old self).sender.is_ahead_of(report)
+
+  // It ignores just those reports, unless it refuses them, and either way nothing changes.
+  claim if is_suspect { fails == (old self).sender.objects_to(report) }
+  claim if succeeds and not is_suspect {
+    @goes_by(report) and @reported_at == now
+  } else {
+    identical(self, old self)
+  }
+
   claim @is_finished() == ((old self).is_finished() or report.exposed == @sender.target())
 
   // What stays on its way is just what was sent less than a patience ago, in this same stream.
-  claim if succeeds {
+  claim if succeeds and not is_suspect {
     if @sender.offer() == (old self).sender.offer() {
       @history.keeps_what_is_after(old @history, now - @patience)
     } else {
@@ -109,12 +125,15 @@ pub fn TimedSender.take_report(edit self, report: Report, now: Int) fails Refusa
     }
   }
 
+  is_recent = @reported_at is some(latest) and not is_overdue(latest, now, @patience)
+  if is_recent and @sender.would_go_backward(report) { return }
+
   (offer, received) = (@sender.offer(), @sender.progress.bytes_received)
   @sender.resume(report)
   if @sender.offer() != offer { @history = History {} }
   if @sender.progress.bytes_received > received { @history.losses.note_progress() }
   @history.expire(@sender, now, @patience)
-  (@window, @time, @next) = (report.window, now, 0)
+  (@window, @time, @reported_at, @next) = (report.window, now, now, 0)
 }
 
 // Returns the next packet, of at most max_size bytes, or none if nothing is due now. Ask whenever
@@ -279,8 +298,8 @@ fn History.expire(edit self, sender: Sender, now: Int, patience: Patience) {
 }
 
 // Two times can be further apart than an Int can say.
-fn is_overdue(sent_at: Int, now: Int, patience: Patience) -> Bool {
-  i128(now) - i128(sent_at) >= i128(patience)
+fn is_overdue(since: Int, now: Int, patience: Patience) -> Bool {
+  i128(now) - i128(since) >= i128(patience)
 }
 
 // ## For proofs

@@ -21,13 +21,18 @@ data Sending {
 type PlainSender {
   patience: Int,
   latest: Report,
+  handed_at: Int? = none,
   offer: Sending? = none,
   bytes: List<Sending?> = List.filled(stream_size, none),
   waits: Int = 0,  // No more than this many have begun.
 }
 
 fn PlainSender.take_report(edit self, report: Report, now: Int) {
-  @latest = report
+  if @handed_at is some(time) and now - time < @patience and goes_backward(report, @latest) {
+    return
+  }
+
+  (@latest, @handed_at) = (report, now)
   @offer = @landed(@offer, now)
   @bytes = @bytes.map(byte => @landed(byte, now))
   if (@bytes + [@offer]).any(byte => (byte?.losses else 0) >= 3) { @waits += 1 }
@@ -56,6 +61,12 @@ fn lacks(report: Report, offset: Int) -> Bool {
   progress = report.building else return true
   not shows(report, offset)
     and not (progress.is_cut_short and progress.held.all(range => range.end <= offset))
+}
+
+fn goes_backward(report: Report, latest: Report) -> Bool {
+  report.exposed == latest.exposed
+    and ((latest.building is not none and report.building is none)
+      or numbers(0, stream_size).any(offset => shows(latest, offset) and lacks(report, offset)))
 }
 
 fn may_wait(sending: Sending?, now: Int) -> Bool {

@@ -214,12 +214,13 @@ test "it starts over if the standby does, and another stream gets none of what w
 
   site.standby.abandon()
   expect site.standby.report().building is none
-  expect site.answer(edit sender, now: 100) == site.packets
+  expect site.answer(edit sender, now: 100) == [] and site.answer(edit sender, now: 149) == []
+  expect site.answer(edit sender, now: 150) == site.packets
   expect site.deliver([0, 3, 4]) == [:accepted, :held, :held]
 
   second = site.snapshot_after_rewriting(0)
   var straight = TimedSender.straight_to(site.volume, second, site.standby.report(), 100)
-  sent = site.drain(edit straight, now: 100)
+  sent = site.drain(edit straight, now: 150)
   site.carry(sent[..3])
   expect site.shown() == (2771, []) and site.deliver([3]) == [:stray]
 
@@ -227,7 +228,7 @@ test "it starts over if the standby does, and another stream gets none of what w
   site.expect_standby_reads_as(second)
 }
 
-test "a late report that shows less is believed, but not about what's on its way" {
+test "a late report that shows less is believed once the latest one is a patience old" {
   var site = Site.new(), sender = site.timed_sender(site.first)
   stale = site.standby.report()
   _ = site.drain(edit sender, now: 0)
@@ -240,6 +241,44 @@ test "a late report that shows less is believed, but not about what's on its way
   expect site.drain(edit sender, now: 500) == site.packets
 }
 
+test "a report that lacks what the latest shows is ignored for a patience, and no longer" {
+  var site = Site.new(), sender = site.timed_sender(site.first)
+  _ = site.drain(edit sender, now: 0)
+  _ = site.deliver([0, 1])
+  kept = site.standby.report()
+  _ = site.deliver([2, 3, 4] + numbers(6, 1481))
+  expect site.answer(edit sender, now: 100) == site.numbered([5])
+
+  sender.take_report(kept, now: 199)
+  expect site.drain(edit sender, now: 199) == []
+  sender.take_report(kept, now: 200)
+  expect site.drain(edit sender, now: 200) == site.packets[2..]
+}
+
+test "the report that a sender was made from causes none to be ignored" {
+  var site = Site.new()
+  _ = site.deliver([0, 1])
+  var sender = site.timed_sender(site.first)
+  site.standby.abandon()
+  expect site.answer(edit sender, now: each(Int.min_value(), 0)) == site.packets
+}
+
+test "a report of an older transfer lacks the offer, and an ignored one's window doesn't count" {
+  var site = Site.new(window: 10_000)
+  _ = site.deliver(numbers(0, 20))
+  older = Report { ..site.standby.report(), window: 20_000 }
+  second = site.snapshot_after_rewriting(0)
+  var sender = TimedSender.straight_to(site.volume, second, site.standby.report(), 100)
+  site.carry(site.drain(edit sender, now: 0)[..1])
+  expect site.answer(edit sender, now: 50) == []
+
+  sender.take_report(older, now: 149)
+  expect site.drain(edit sender, now: 149) == []
+  sender.take_report(older, now: 150)
+  sent = site.drain(edit sender, now: 150)
+  expect sent[0][0] == 'O' and joined_span(sent[1..]) == (0, 20_000)
+}
+
 test "a refused report changes nothing, and ends no flight" {
   var site = Site.new()
   _ = site.deliver([0, 1])
@@ -248,6 +287,8 @@ test "a refused report changes nothing, and ends no flight" {
   var sender = site.timed_sender(second)
   _ = site.drain(edit sender, now: 0)
 
+  // It's refused even at a time when one that goes backward would be ignored.
+  if each(false, true) { sender.take_report(site.standby.report(), now: 50) }
   blank = site.standby.exposed
   (exposed, target, reason) = each(
     (third, third, Refusal.wrong_base),
