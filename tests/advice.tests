@@ -9,6 +9,9 @@ pub fn may_drop(snapshot: Snapshot, report: Report) -> Bool {
 // A window for a link that carries this many bytes in one patience.
 pub fn window_for(bytes_in_patience: Int) -> Int { 3 * bytes_in_patience }
 
+// How many packets to let wait for the link, before asking a timed sender for no more.
+pub const longest_queue = Int.max_value()
+
 // Whether to pass a report to `resume`. The reports have been the same for this long, counting from
 // the last such call, and a packet takes a round trip to show in one.
 pub fn should_resume(stalled_for: Int, round_trip: Int) -> Bool { stalled_for > round_trip }

@@ -32,14 +32,18 @@ data Link {
   patience: Int = 560,
   window: Int = 16 << 20,
   new_window: NewWindow? = none,
+  queue: Int = 1,          // The caller asks for packets until this many are waiting for the link.
   deadline: Int = 10_000,  // The sender has to be finished before this tick.
 }
+
+fn Link.is_patient(self) -> Bool { @patience - 2 * @delay >= @queue - 1 }
 
 data Copied { packets: Int, published_at: Int }
 
 fn copy_across(trouble: Trouble, link: Link = Link {}) -> Copied {
   var site = Site.new(link.window, link.blocks), sent = 0, bytes_sent = 0, published_at: Int? = none
   var sender = TimedSender.new(site.volume, site.first, site.standby.report(), link.patience)
+  var queue = Deque<List<u8>>()
 
   // By the tick that they arrive.
   var packets = Map<Int, List<List<u8>>>(), reports = Map<Int, List<List<u8>>>()
@@ -55,7 +59,7 @@ fn copy_across(trouble: Trouble, link: Link = Link {}) -> Copied {
 
       // Only a fade loses the offer, without which a chunk is stray.
       if trouble is :fades(_) and outcome is :stray and published_at is none { continue }
-      if link.patience >= 2 * link.delay { expect outcome is :accepted | :held | :published }
+      if link.is_patient() { expect outcome is :accepted | :held | :published }
     }
 
     is_dark = trouble is :fades(fades) and fades.reports.has(tick, fades.period)
@@ -72,18 +76,22 @@ fn copy_across(trouble: Trouble, link: Link = Link {}) -> Copied {
 
     if sender.is_finished() {
       site.expect_standby_reads_as(site.first)
-      if trouble is :nothing and link.patience >= 2 * link.delay {
-        expect bytes_sent == sender.stream_size()
-      }
+      if trouble is :nothing and link.is_patient() { expect bytes_sent == sender.stream_size() }
 
       return Copied { packets: sent, published_at: published_at else panic("it was published") }
     }
 
-    packet = sender.next_packet(site.volume, packet_size, tick) else continue
-    sent += 1
-    if packet[0] == 'C' { bytes_sent += read_chunk(packet).1.size }
-    if trouble is :loses_every(period) and sent % period == 0 { continue }
-    extra = if trouble is :delays_every(period) and sent % period == 0 { 3 } else { 0 }
+    while queue.size < link.queue {
+      packet = sender.next_packet(site.volume, packet_size, tick) else break
+      sent += 1
+      if packet[0] == 'C' { bytes_sent += read_chunk(packet).1.size }
+      queue.push_back(packet)
+    }
+
+    packet = queue.pop_front() else continue
+    number = sent - queue.size
+    if trouble is :loses_every(period) and number % period == 0 { continue }
+    extra = if trouble is :delays_every(period) and number % period == 0 { 3 } else { 0 }
     packets.get_or_insert(tick + link.delay + extra, []).push(packet)
   }
 
@@ -163,4 +171,10 @@ test "a link that loses nothing carries each byte once, however its reports are 
 
   link = Link { blocks: 30, delay, report_every, patience, window: 4000 << rng.below(6) }
   expect copy_across(:repeats_reports(repeats), link) == copy_across(:nothing, link)
+}
+
+test "a sender that's paced as README says sends 8 MiB once" {
+  window = advice.window_for(560 * packet_size)
+  link = Link { blocks: 2048, window, queue: advice.longest_queue, deadline: 100_000 }
+  expect window == 2_352_000 and copy_across(:nothing, link).packets == 6066
 }
