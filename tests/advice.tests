@@ -6,6 +6,9 @@ pub fn may_drop(snapshot: Snapshot, report: Report) -> Bool {
   snapshot.generation < report.exposed.generation
 }
 
+// A patience for a link that takes this long there and back.
+pub fn patience_for(travel_time: Int, report_every: Int) -> Int { travel_time + report_every }
+
 // A window for a link that carries this many bytes in one patience.
 pub fn window_for(bytes_in_patience: Int) -> Int { 3 * bytes_in_patience }
 

@@ -178,3 +178,15 @@ test "a sender that's paced as README says sends 8 MiB once" {
   link = Link { blocks: 2048, window, queue: advice.longest_queue, deadline: 100_000 }
   expect window == 2_352_000 and copy_across(:nothing, link).packets == 6066
 }
+
+test "README's advice costs about one copy, on any link that loses little" (seed: u32) {
+  var rng = random.new(seed)
+  (delay, report_every) = (rng.between(1, 30), rng.between(1, 10))
+  patience = advice.patience_for(2 * delay, report_every)
+  window = advice.window_for(patience * packet_size)
+  link = Link { blocks: 100, delay, report_every, patience, window, queue: advice.longest_queue }
+
+  trouble: Trouble = if rng.chance(0.3) { :nothing } else { :loses_every(rng.between(50, 200)) }
+  fewest = 1 + 296
+  expect copy_across(trouble, link).packets < fewest * 11 / 10
+}
