@@ -29,7 +29,8 @@ fn main() {
   while not sender.is_finished() {
     now += 1  // On a real link, read a monotonic clock.
 
-    // Ask again even if there was none last time, since a packet may come due between reports.
+    // Ask for one packet each time that the link can take one, and don't queue up more. Ask even if
+    // there was none last time, since a packet may come due between reports.
     if sender.next_packet(volume, 1200, now) is some(packet) {
       _ = standby.receive(packet) catch reason { Log.line("refused: {reason}") }
     }
@@ -70,6 +71,13 @@ without a patience.
 | `Receiver.read`, `exposed`, `abandon` | Read the exposed snapshot, name it, and give up an unfinished one. |
 
 ### When to ask for packets
+- **Pace a timed sender: ask for one packet each time that the link's queue is empty.** If you can't
+  see the queue, ask no faster than the link's rate. The sender doesn't pace itself, and gives a whole
+  window at once if you let it.
+- **Time in a queue uses up the patience,** which runs from when `next_packet` returns a packet. One
+  that's still queued a patience later counts as lost, and is queued again. So if you let packets
+  queue, limit how many, and add the time that a full queue takes to the patience. With no limit, the
+  window that's advised below floods the link whatever the patience is.
 - **Keep asking a timed sender, even if it had no packet and no report has come since.** Repairs that
   always left a patience apart could meet the same fade forever. So a packet that has been lost three
   times in a row waits before it's sent again, and the wait may end between two reports. If you only
@@ -93,7 +101,7 @@ A late report can look just like one from a standby that has abandoned the trans
   the sender repeat what has arrived since.
 
 ### Choosing a patience and a window
-- **The patience is the longest round trip that you expect,** from handing a packet to the link until
+- **The patience is the longest round trip that you expect,** from taking a packet from the sender until
   you hand the sender a report that was made after it arrived. Count the time between reports, and
   the time in queues at both ends. If it's too short, packets that weren't lost are sent again. If it's
   too long, repairs come later.
@@ -243,7 +251,7 @@ src/image.stet, and their lemmas are mostly in src/proofs/.
 - That one lost chunk costs a timed sender one packet. A lost offer costs more, since the chunks that
   follow it for about a patience have to be sent again.
 - That a timed sender finishes on a link that fades regularly.
-- That the advice on a patience and a window keeps the link full.
+- That the advice on pacing, a patience and a window keeps the link full, and sends about one copy.
 - That setting a smaller window again after each packet gets there in the end.
 - That a standby catches up even if a copy takes longer than the time between two snapshots.
 

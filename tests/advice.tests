@@ -13,7 +13,7 @@ pub fn patience_for(travel_time: Int, report_every: Int) -> Int { travel_time + 
 pub fn window_for(bytes_in_patience: Int) -> Int { 3 * bytes_in_patience }
 
 // How many packets to let wait for the link, before asking a timed sender for no more.
-pub const longest_queue = Int.max_value()
+pub const longest_queue = 1
 
 // Whether to pass a report to `resume`. The reports have been the same for this long, counting from
 // the last such call, and a packet takes a round trip to show in one.

@@ -190,3 +190,8 @@ test "README's advice costs about one copy, on any link that loses little" (seed
   fewest = 1 + 296
   expect copy_across(trouble, link).packets < fewest * 11 / 10
 }
+
+test "a longer queue wastes packets, unless its time is added to the patience" {
+  expect copy_across(:nothing, Link { queue: 1000 }).packets > 1481
+  expect copy_across(:nothing, Link { queue: 1000, patience: 560 + 1000 }).packets == 1481
+}
