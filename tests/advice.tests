@@ -1,5 +1,5 @@
 // What README.md tells a caller to do. Tests follow it, so keep the two in step.
-import remap { Report, Snapshot }
+import remap { Receiver, Report, Snapshot }
 
 // Whether a snapshot that has been a sender's target may be dropped.
 pub fn may_drop(snapshot: Snapshot, report: Report) -> Bool {
@@ -18,3 +18,6 @@ pub const longest_queue = 1
 // Whether to pass a report to `resume`. The reports have been the same for this long, counting from
 // the last such call, and a packet takes a round trip to show in one.
 pub fn should_resume(stalled_for: Int, round_trip: Int) -> Bool { stalled_for > round_trip }
+
+// What to do before making a new sender, if one for the newest snapshot is refused as busy.
+pub fn get_past_busy(edit _standby: Receiver) {}

@@ -1,0 +1,40 @@
+// The sending side restarts in mid-transfer, and rebuilds its volume with other bytes.
+import remap { Refusal, Sender, Snapshot, TimedSender, Volume }
+import ./advice
+import ./site { Site, numbers, packet_size }
+
+// Replaces the volume with a new one, whose block 7 differs, and returns its first snapshot.
+fn Site.rebuild(edit self) -> Snapshot {
+  var bytes = List.filled(@blocks * 4096, u8(0))
+  @volume.read(0, edit bytes)
+  bytes[7 * 4096 + 100] += 1
+  @volume = Volume.new("land", @volume.geometry())
+  @volume.write(0, bytes)
+  @volume.take_snapshot()
+}
+
+// Delivers all that a new sender has to send, and returns how many packets that was.
+fn Site.send(edit self, target: Snapshot, is_timed: Bool) -> Int {
+  var packets = List<List<u8>>()
+  if is_timed {
+    var sender = TimedSender.new(@volume, target, @standby.report(), patience: 100)
+    while sender.next_packet(@volume, packet_size, now: 0) is some(packet) { packets.push(packet) }
+  } else {
+    var sender = Sender.new(@volume, target, @standby.report())
+    while sender.next_packet(@volume, packet_size) is some(packet) { packets.push(packet) }
+  }
+
+  for packet in packets { _ = @standby.receive(packet) }
+  packets.size
+}
+
+test "a volume that's rebuilt during its first copy is refused, and README gives a way on" {
+  var site = Site.new()
+  _ = site.deliver(numbers(0, 400))
+  (target, is_timed) = (site.rebuild(), each(false, true))
+  expect site.send(target, is_timed) fails Refusal.busy
+
+  advice.get_past_busy(edit site.standby)
+  expect site.send(target, is_timed) == 1481
+  site.expect_standby_reads_as(target)
+}
