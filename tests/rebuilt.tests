@@ -38,3 +38,38 @@ test "a volume that's rebuilt during its first copy is refused, and README gives
   expect site.send(target, is_timed) == 1481
   site.expect_standby_reads_as(target)
 }
+
+type Few = Int where 0 <= it <= 2
+type Cut = Int where 1 <= it <= 6
+
+// Both volumes begin with some snapshots that the standby has been sent, and then go their own
+// ways.
+test "README gets the standby to the newest snapshot, wherever the sending side restarted" (
+  in_common: Few,
+  forgotten: Few,
+  since: Few,
+  delivered: Cut,
+  is_timed: Bool,
+) {
+  var site = Site.new(blocks: 2)
+  for _ in 0..in_common { _ = site.send(site.volume.take_snapshot(), is_timed) }
+  rebuilt = copy site.volume
+
+  for _ in 0..forgotten { _ = site.volume.take_snapshot() }
+  site.volume.write(0, "lost".repeat(1024) + "gone".repeat(1024))
+  unfinished = site.volume.take_snapshot()
+  var before = Sender.new(site.volume, unfinished, site.standby.report())
+  for _ in 0..delivered {
+    _ = site.standby.receive(before.next_packet(site.volume, packet_size) else panic("it has more"))
+  }
+
+  site.volume = rebuilt
+  for _ in 0..since { _ = site.volume.take_snapshot() }
+  newest = site.snapshot_after_rewriting(0)
+  _ = site.send(newest, is_timed) catch Refusal.busy {
+    advice.get_past_busy(edit site.standby)
+    site.send(newest, is_timed)
+  }
+
+  site.expect_standby_reads_as(newest)
+}
