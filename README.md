@@ -151,12 +151,27 @@ for that with `Sender.straight_to`. That's safer than dropping it, since it may 
 - **Log a `Refusal` and go on.** A report that's refused changes nothing. A late or repeated offer
   or report brings `wrong_base` or `busy`, even if it belongs to the transfer that just finished. If
   a fresh report is refused too, that sender has been overtaken and will never finish, so make a new
-  one from the report. Do the same if `next_packet` fails with `UnknownSnapshot` for the older
-  snapshot that a sender was finishing.
+  one from the report, for your newest snapshot. Do the same if `next_packet` fails with
+  `UnknownSnapshot` for the older snapshot that a sender was finishing. If the new one is refused too,
+  see "After the sending side restarts".
 - **Keep packets apart.** On TCP, put a length before each one. src/packets.stet and
   src/records.stet describe the format.
 - **Authenticate the link.** Packets aren't signed or encrypted, and a forged one can replace the
   standby's data, exhaust its memory, or keep it `busy` until `abandon` is called.
+
+### After the sending side restarts
+A rebuilt volume counts its generations from the start again. If a sender for its newest snapshot is
+refused as `busy`, the standby is still building one from before the restart, which this volume can't
+finish. Another sender won't help, and nor will `straight_to`. There are two ways on, and **both lose
+all of the unfinished transfer's progress,** so during a first copy the whole volume is sent again.
+- **Call `abandon` on the standby, and make a new sender from a report that's made after that.** First
+  let the old sender's packets drain from the link, since a late offer would make it `busy` again.
+- **If you can't reach the standby to do that,** take snapshots until one has a higher generation than
+  the target in `report.building`, and make a sender for it. Its offer replaces the old transfer.
+
+If making a sender fails with `UnknownSnapshot` instead, the volume doesn't have the snapshot that the
+standby exposes, with the same bytes and generation. There's then no base in common, and it takes a new
+`Receiver` and a full copy.
 
 ## What's proved
 These hold for every call that returns. None of them promises that a transfer finishes, which is only
@@ -247,6 +262,7 @@ src/image.stet, and their lemmas are mostly in src/proofs/.
 - That equal bytes have equal digests, and that a walk opens only the branches above a difference.
 - That no unused branch is left unfreed, and that the checksum notices damage.
 - That the advice under "On a real link" keeps a base in common, and wastes little of the link.
+- That both ways past `busy` work after a restart.
 - That the example sends less than 1.1 copies at 1% loss, from 8 MiB to 1 GiB.
 - That one lost chunk costs a timed sender one packet. A lost offer costs more, since the chunks that
   follow it for about a patience have to be sent again.

@@ -1,5 +1,5 @@
 // What README.md tells a caller to do. Tests follow it, so keep the two in step.
-import remap { Receiver, Report, Snapshot }
+import remap { Receiver, Report, Snapshot, Volume }
 
 // Whether a snapshot that has been a sender's target may be dropped.
 pub fn may_drop(snapshot: Snapshot, report: Report) -> Bool {
@@ -20,4 +20,12 @@ pub const longest_queue = 1
 pub fn should_resume(stalled_for: Int, round_trip: Int) -> Bool { stalled_for > round_trip }
 
 // What to do before making a new sender, if one for the newest snapshot is refused as busy.
-pub fn get_past_busy(edit _standby: Receiver) {}
+pub fn get_past_busy(edit standby: Receiver) { standby.abandon() }
+
+// The other way past, from the sending side alone. Returns the snapshot to make a new sender for.
+pub fn overtake(edit volume: Volume, report: Report) -> Snapshot {
+  loop {
+    snapshot = volume.take_snapshot()
+    if snapshot.generation > (report.building?.target.generation else 0) { return snapshot }
+  }
+}

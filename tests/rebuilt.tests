@@ -39,6 +39,19 @@ test "a volume that's rebuilt during its first copy is refused, and README gives
   site.expect_standby_reads_as(target)
 }
 
+test "a later snapshot gets past too, even if the old sender's offer comes late" {
+  var site = Site.new()
+  _ = site.deliver(numbers(0, 400))
+  _ = site.rebuild()
+  site.standby.abandon()
+  expect site.deliver([0]) == [:accepted]
+
+  target = advice.overtake(edit site.volume, site.standby.report())
+  expect target.generation == 2 and site.send(target, each(false, true)) == 1481
+  expect site.deliver([0]) fails Refusal.wrong_base
+  site.expect_standby_reads_as(target)
+}
+
 type Few = Int where 0 <= it <= 2
 type Cut = Int where 1 <= it <= 6
 
@@ -50,6 +63,7 @@ test "README gets the standby to the newest snapshot, wherever the sending side 
   since: Few,
   delivered: Cut,
   is_timed: Bool,
+  can_reach_standby: Bool,
 ) {
   var site = Site.new(blocks: 2)
   for _ in 0..in_common { _ = site.send(site.volume.take_snapshot(), is_timed) }
@@ -65,9 +79,14 @@ test "README gets the standby to the newest snapshot, wherever the sending side 
 
   site.volume = rebuilt
   for _ in 0..since { _ = site.volume.take_snapshot() }
-  newest = site.snapshot_after_rewriting(0)
+  var newest = site.snapshot_after_rewriting(0)
   _ = site.send(newest, is_timed) catch Refusal.busy {
-    advice.get_past_busy(edit site.standby)
+    if can_reach_standby {
+      advice.get_past_busy(edit site.standby)
+    } else {
+      newest = advice.overtake(edit site.volume, site.standby.report())
+    }
+
     site.send(newest, is_timed)
   }
 
