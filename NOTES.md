@@ -1,11 +1,7 @@
 # Notes
 
 ## Open questions
-- The ticket lets a window be set to any size at once, but rule 11 says that a standby neither holds
-  more than its window nor loses a held byte. Those clash if a held byte lies past the new window,
-  even if few are held, since the gaps before it can still fill. There rule 11 wins: the window only
-  shrinks as far as the end of the last held byte, and the caller is told so. Should the standby drop
-  those bytes instead? That would free memory at once, but they'd have to cross the link again.
+None.
 
 ## Rules that must always hold
 1. The standby always shows one complete snapshot, byte for byte the same as the sender's.
@@ -23,7 +19,7 @@
    for.
 10. A sender never sends a byte that its latest report shows as arrived or held.
 11. A standby never holds more than its window of early bytes, and never loses one while its transfer
-    lasts.
+    lasts, even to shrink its window.
 12. Bytes held for one stream never become part of another.
 13. A report that's refused changes nothing, in either kind of sender.
 14. Changing the window never changes the exposed snapshot, or the count of bytes received.
@@ -70,7 +66,7 @@
 - A patience may be 0, and waits are then as long as for a patience of 1, so the time has to move.
 - A time may be negative. One that falls is the caller's bug, and panics.
 - A report from before there were windows still decodes, with the default window and no ranges. A
-  sender from then can't decode today's reports, so upgrade the sender first.
+  sender from then can't decode today's reports.
 - Both ends keep everything in memory. A transfer outlives the link and the `Sender`, but not the
   `Receiver`.
 - The link is unreliable, and not hostile. Authenticating it is the caller's job.

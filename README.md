@@ -54,7 +54,7 @@ without a patience.
 |-|-|
 | `Volume.write`, `punch`, `move`, `read` | Edit and read the live volume, in whole blocks. |
 | `Volume.take_snapshot`, `read_snapshot`, `drop_snapshot`, `snapshots` | Keep versions. "On a real link" says which you mustn't drop. |
-| `Volume.compare(base, target)` | Lists the runs of writes, holes, moves and repeats, and says how many branches it opened. |
+| `Volume.compare(base, target)` | Lists the runs of writes, holes, moves and repeats, and says how many branches it opened. A copy whose original stays is a write, even if a later snapshot removes the original. |
 | `Sender.new(volume, target, report)` | Starts a transfer, or picks up the interrupted one in `report.building`. |
 | `Sender.straight_to(volume, target, report)` | The same, but gives up an unfinished transfer of an older snapshot. |
 | `Sender.next_packet(volume, max_size)` | Returns a packet, and skips the ranges that the report shows as held. Any limit from 96 bytes up works, and it may change at any time. |
@@ -94,7 +94,7 @@ error, and changes nothing. Refusals come first, and the report that the sender 
 none to be ignored.
 
 A late report can look just like one from a standby that has abandoned the transfer, so this has limits:
-- **From a patience on, it's believed.** If no other report has been accepted for that long, a late one
+- **From a patience on, it's believed.** If no report has been accepted for that long, a late one
   makes the sender repeat all that it lacks, until a fresh one comes.
 - **An abandoned transfer starts again up to a patience later** than it otherwise would.
 - **A repeat of the latest report doesn't go backward.** If the fresh ones are being lost, it can make
@@ -108,19 +108,21 @@ A late report can look just like one from a standby that has abandoned the trans
 - **The window should be about three times what the link carries in one patience.** A timed sender
   stops a window past the first missing byte, and a loss takes about two patiences to be repaired
   and reported. A smaller window leaves the link idle, but sends nothing twice. A larger one rides out
-  the loss of a repair too. The standby only uses memory for what it's holding.
+  the loss of a repair too. A window only takes memory for what's held in it.
 - **Change the window at any time** with `window = standby.set_window(wanted)`, even in mid-transfer.
   It applies at once, and stays until you set it again. Keep the same sender: a timed one goes by its
   latest report. A chunk that was `early` before the change has to come again.
 - **Look at what `set_window` returns when you shrink a window.** A standby never gives up a held
   byte, so the window only shrinks as far as the last one, and doesn't go on shrinking by itself. Call
   it again after each packet until it returns what you asked for, which it will once the gaps have
-  filled. If you need the memory at once, call `abandon` first, which loses the transfer's progress.
+  filled. If you can't wait, call `abandon` first, which loses the transfer's progress. The held bytes'
+  memory may take some seconds to go back to the system, and that of blocks that had arrived is kept
+  for later blocks.
 - **Give reports as much room as you can.** A range takes about 4 bytes. A timed sender only repairs
   the gaps that it's shown, so reports that are cut short cost round trips.
 
 ### A sender without a patience
-A `Sender` takes no time. It gives the rest of its stream in order, and goes back when you call
+A `Sender` isn't told the time. It gives the rest of its stream in order, and goes back when you call
 `resume` with a report. That suits a link that loses nothing until it breaks, such as TCP. On any
 other, use a `TimedSender`, for these reasons:
 - **It ignores the window.** After one lost packet, the standby throws away all that's more than a
@@ -137,11 +139,15 @@ You can make a sender of either kind for each new snapshot, even if the last one
 the report shows the standby building an older snapshot that the volume still has, the sender first
 finishes that, from the reported byte, and runs out of packets. Once it accepts a report that
 exposes that snapshot, it sends a second stream from there to your target, and never goes back to
-the first.
+the first. A new sender doesn't know what the last one has on its way, and sends that again, so leave
+many round trips between them.
 
 If the volume no longer has the unfinished snapshot, the sender goes straight to your target, and
 its offer replaces the unfinished transfer. If you know that the snapshot isn't worth finishing, ask
 for that with `Sender.straight_to`. That's safer than dropping it, since it may still arrive.
+Calling `abandon` on the standby isn't enough, because a sender that's finishing that snapshot sends it
+again from its start. And if a sender that goes straight to a newer snapshot has sent its offer, that
+replaces an older transfer however late it arrives, and however far that has got.
 
 ### On a real link
 - **Keep every snapshot that you've made a sender for until the standby exposes a later generation.**
@@ -154,6 +160,10 @@ for that with `Sender.straight_to`. That's safer than dropping it, since it may 
   one from the report, for your newest snapshot. Do the same if `next_packet` fails with
   `UnknownSnapshot` for the older snapshot that a sender was finishing. If the new one is refused too,
   see "After the sending side restarts".
+- **A lost chunk costs a timed sender one packet, but a lost offer costs more.** The standby can't use
+  the chunks that follow it for about a patience, so those are sent again too.
+- **Upgrade the sender first, and the standby soon after.** One from before there were windows holds no
+  early chunks, so a timed sender wastes a lossy link on it: about 18 copies at 1% loss.
 - **Keep packets apart.** On TCP, put a length before each one. src/packets.stet and
   src/records.stet describe the format.
 - **Authenticate the link.** Packets aren't signed or encrypted, and a forged one can replace the
@@ -264,8 +274,8 @@ src/image.stet, and their lemmas are mostly in src/proofs/.
 - That the advice under "On a real link" keeps a base in common, and wastes little of the link.
 - That both ways past `busy` work after a restart.
 - That the example sends less than 1.1 copies at 1% loss, from 8 MiB to 1 GiB.
-- That one lost chunk costs a timed sender one packet. A lost offer costs more, since the chunks that
-  follow it for about a patience have to be sent again.
+- That one lost chunk costs a timed sender one packet, and repeated reports cost it none on a link
+  that loses nothing.
 - That a timed sender finishes on a link that fades regularly.
 - That the advice on pacing, a patience and a window keeps the link full, and sends about one copy.
 - That setting a smaller window again after each packet gets there in the end.
