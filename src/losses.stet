@@ -22,6 +22,9 @@ type Wait { until: i128, has_offer: Bool = false, bytes: RangeSet = RangeSet.new
 pub fn Losses.new() -> Losses { Losses {} }
 
 pub fn Losses.lose_offer(edit self, now: Int, patience: Patience) {
+  claim @offer_strikes(now) <= (old self).offer_strikes(now) + 1
+  claim every offset: Int { @strikes(offset, now) == (old self).strikes(offset, now) }
+
   @offer_losses += 1
   if @offer_losses >= 3 {
     @start_waiting(now, patience)
@@ -30,6 +33,11 @@ pub fn Losses.lose_offer(edit self, now: Int, patience: Patience) {
 }
 
 pub fn Losses.lose_chunk(edit self, chunk: ByteRange, now: Int, patience: Patience) {
+  claim @offer_strikes(now) == (old self).offer_strikes(now)
+  claim every offset: Int {
+    @strikes(offset, now) <= (old self).strikes(offset, now) + Int(chunk.has(offset))
+  }
+
   for range in @lost_twice.within(chunk) {
     @start_waiting(now, patience)
     @wait.bytes.add(range)
@@ -71,4 +79,14 @@ pub fn Losses.first_undelayed(self, range: ByteRange, now: Int) -> ByteRange? {
 
 pub spec fn Losses.delays(self, offset: Int, now: Int) -> Bool {
   @is_waiting(now) and @wait.bytes.has(offset)
+}
+
+// How near a byte is to waiting: its losses in a row up to 2, or 3 if it's waiting.
+pub spec fn Losses.strikes(self, offset: Int, now: Int) -> Int {
+  if @delays(offset, now) { return 3 }
+  if @lost_twice.has(offset) { 2 } else { Int(@lost_once.has(offset)) }
+}
+
+pub spec fn Losses.offer_strikes(self, now: Int) -> Int {
+  if @delays_offer(now) { 3 } else { min(@offer_losses, 2) }
 }

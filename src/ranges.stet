@@ -111,6 +111,10 @@ pub fn RangeSet.first_gap(self, start: Size, end: Size) -> ByteRange? {
 
 // The parts of this range that are in the set, in order.
 pub fn RangeSet.within(self, range: ByteRange) -> List<ByteRange> {
+  claim every part in result {
+    every offset in part.start..part.end { @has(offset) and range.has(offset) }
+  }
+
   var parts = List<ByteRange>(), from = range.start
   while from < range.end
       and first_ending_after(@by_end, from) is some(next)

@@ -125,14 +125,21 @@ pub fn TimedSender.take_report(edit self, report: Report, now: Int) fails Refusa
     }
   }
 
+  // Nothing waits until three of its flights have ended.
+  claim @history.has_at_most_one_more_strike(old @history, now)
+
   is_recent = @reported_at is some(latest) and not is_overdue(latest, now, @patience)
   if is_recent and @sender.would_go_backward(report) { return }
 
   (offer, received) = (@sender.offer(), @sender.progress.bytes_received)
   @sender.resume(report)
-  if @sender.offer() != offer { @history = History {} }
-  if @sender.progress.bytes_received > received { @history.losses.note_progress() }
-  @history.expire(@sender, now, @patience)
+  if @sender.offer() == offer {
+    if @sender.progress.bytes_received > received { @history.losses.note_progress() }
+    @history.expire(@sender, now, @patience)
+  } else {
+    @history = History {}
+  }
+
   (@window, @time, @reported_at, @next) = (report.window, now, now, 0)
 }
 
@@ -176,6 +183,7 @@ pub fn TimedSender.next_packet(
   }
 
   // Nothing else counts as sent, and no flight ends here.
+  claim identical(@history.losses, old @history.losses)
   claim @history.offered_at == old @history.offered_at or (old self).is_offer_due()
   claim if succeeds and result is not none and not (old self).is_offer_due() {
     @history.flights.last() is some(flight) and every offset: Int {
@@ -257,6 +265,7 @@ fn History.add(edit self, flight: Flight) {
   }
 
   claim @flights.items() == old @flights.items() + [flight] and @offered_at == old @offered_at
+  claim identical(@losses, old @losses)
   claim every offset: Int {
     @sent.has(offset) == ((old self).sent.has(offset) or flight.range.has(offset))
   }
@@ -279,6 +288,7 @@ fn History.add(edit self, flight: Flight) {
 // sender's latest report lacks any of it.
 fn History.expire(edit self, sender: Sender, now: Int, patience: Patience) {
   claim @keeps_what_is_after(old self, now - patience)
+  claim @has_at_most_one_more_strike(old self, now)
 
   if @offered_at is some(sent_at) and is_overdue(sent_at, now, patience) {
     if sender.is_at_offer() { @losses.lose_offer(now, patience) } else { @losses.forget_offer() }
@@ -335,7 +345,21 @@ spec fn is_queue_of(flights: [Flight], bytes: RangeSet) -> Bool {
 }
 
 spec fn History.is_blank(self) -> Bool {
-  @offered_at is none and @flights.size == 0 and every offset: Int { not @sent.has(offset) }
+  @offered_at is none
+    and @flights.size == 0
+    and identical(@losses, Losses.new())
+    and every offset: Int { not @sent.has(offset) }
+}
+
+// Whether only what has ceased to be on its way has come nearer to waiting, and by just one step.
+spec fn History.has_at_most_one_more_strike(self, earlier: History, now: Int) -> Bool {
+  @losses.offer_strikes(now)
+      <= earlier.losses.offer_strikes(now)
+        + Int(earlier.offered_at is not none and @offered_at is none)
+    and every offset: Int {
+      has_landed = earlier.on_the_way.has(offset) and not @on_the_way.has(offset)
+      @losses.strikes(offset, now) <= earlier.losses.strikes(offset, now) + Int(has_landed)
+    }
 }
 
 spec fn History.is_no_later_than(self, time: Int) -> Bool {
