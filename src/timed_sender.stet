@@ -99,7 +99,7 @@ pub fn TimedSender.is_finished(self) -> Bool { @sender.is_finished() }
 // keeps being lost has to wait first.
 //
 // A report that goes backward may be late, or the standby may have abandoned the transfer. It's
-// ignored until a patience after the latest one, by when a newer one should have come if it's late.
+// ignored until a patience after the latest one, which gives a fresh report time to tell which.
 pub fn TimedSender.take_report(edit self, report: Report, now: Int) fails Refusal {
   require now >= @time
   spec is_suspect = old @reported_at is some(latest)
@@ -210,6 +210,7 @@ pub fn TimedSender.next_packet(
       and every offset in chunk.offset..end { not @sender.progress.shows(offset) }
   }
 
+  // Once a wait has ended, its bytes are due, though the search has gone past them.
   if @history.losses.is_waiting(@time) and not @history.losses.is_waiting(now) { @next = 0 }
   @time = now
   if @is_finished() { return none }
