@@ -255,9 +255,9 @@ are checked at run time. A rule that's marked (S) or (C) supposes this:
   nothing while that offer waits. Then it sends the lowest bytes that the report lacks, that are within
   the window and that are neither on their way nor waiting, until there are none. Past the end of a
   report that was cut short, it only sends bytes that it has never sent.
-- Neither a byte nor the offer waits until it has been sent three times, and is no longer on its way.
-  That those were all lost, and how long it then waits, are only tested.
-- It ignores just the reports that "Late reports" says it does, and those change nothing.
+- A byte or the offer only waits once it has been sent three times or more. That those sendings were
+  lost, and how long it then waits, are only tested.
+- A timed sender ignores just the reports that "Late reports" says it does, and those change nothing.
 - What it sends is on its way just until it accepts a report a patience later, or changes streams.
 
 src/proved.stet has the rule that spans both ends. The proofs see each tree as a table, which is in

@@ -28,6 +28,8 @@ pub type TimedSender {
     @patience == old @patience and @sender.target() == (old self).sender.target()
   }
 
+  claim every pub method except [take_report] { @reported_at == old @reported_at }
+
 // What has been sent of the stream that's under way. A byte stays on its way even once a report
 // shows it, since a report that comes later may show less.
 type History {
@@ -51,7 +53,7 @@ pub fn TimedSender.new(
 ) -> TimedSender fails UnknownSnapshot | Refusal {
   claim if succeeds { result.goes_by(report) and result.history.is_blank() }
   claim if succeeds {
-    result.patience == patience and result.sender.target() == target
+    result.patience == patience and result.sender.target() == target and result.reported_at is none
   }
 
   claim if succeeds { result.is_finished() == (report.exposed == target) }
@@ -77,7 +79,7 @@ pub fn TimedSender.straight_to(
 ) -> TimedSender fails UnknownSnapshot | Refusal {
   claim if succeeds { result.goes_by(report) and result.history.is_blank() }
   claim if succeeds {
-    result.patience == patience and result.sender.target() == target
+    result.patience == patience and result.sender.target() == target and result.reported_at is none
   }
 
   claim if succeeds { result.is_finished() == (report.exposed == target) }
