@@ -6,6 +6,7 @@ import ./site { Site, packet_size, read_chunk }
 
 type Trouble =
   | nothing
+  | loses_only(Int)  // By number, where the offer is 0.
   | loses_every(Int)
   | delays_every(Int)
   | fades(Fades)
@@ -57,8 +58,11 @@ fn copy_across(trouble: Trouble, link: Link = Link {}) -> Copied {
       outcome = site.standby.receive(packet)
       if outcome is :published { published_at = tick }
 
-      // Only a fade loses the offer, without which a chunk is stray.
-      if trouble is :fades(_) and outcome is :stray and published_at is none { continue }
+      // Only these lose the offer, without which a chunk is stray.
+      if trouble is :fades(_) | :loses_only(0) and outcome is :stray and published_at is none {
+        continue
+      }
+
       if link.is_patient() { expect outcome is :accepted | :held | :published }
     }
 
@@ -90,6 +94,7 @@ fn copy_across(trouble: Trouble, link: Link = Link {}) -> Copied {
 
     packet = queue.pop_front() else continue
     number = sent - queue.size
+    if trouble is :loses_only(lost) and number == lost + 1 { continue }
     if trouble is :loses_every(period) and number % period == 0 { continue }
     extra = if trouble is :delays_every(period) and number % period == 0 { 3 } else { 0 }
     packets.get_or_insert(tick + link.delay + extra, []).push(packet)
@@ -106,6 +111,11 @@ test "one lost packet costs one packet" {
   (period, packets, deadline) = each((100, 1495, 2300), (20, 1558, 2700))
   copied = copy_across(:loses_every(period))
   expect copied.packets == packets and copied.published_at < deadline
+}
+
+test "a lost offer costs a patience of packets, and a lost chunk costs one" {
+  expect copy_across(:loses_only(0)) == Copied { packets: 2049, published_at: 2316 }
+  expect copy_across(:loses_only(1)) == Copied { packets: 1482, published_at: 1749 }
 }
 
 test "packets that are a little out of order cost nothing" {
@@ -132,8 +142,9 @@ test "a window that grows in mid-transfer speeds up the same sender, which sends
   expect copy_across(:nothing, link).published_at < 3000
 }
 
-test "a copy gets through a link that's dark for 120 ticks in every 600" {
-  expect copy_across(dark_for_the_last(120, 600), Link { deadline: 15_000 }).packets < 3000
+test "a copy gets through a link that's dark for 120 or 300 ticks in every 600" {
+  expect copy_across(dark_for_the_last(120, 600)) == Copied { packets: 1953, published_at: 3825 }
+  expect copy_across(dark_for_the_last(300, 600)) == Copied { packets: 2809, published_at: 3897 }
 }
 
 test "a copy gets through fades of every period from 40 to 1,500 ticks" {

@@ -1,5 +1,5 @@
 // A timed sender sends again just what a report lacks after a patience.
-import remap { Progress, Refusal, Report, Snapshot, TimedSender, UnknownSnapshot }
+import remap { Change, Progress, Refusal, Report, Snapshot, TimedSender, UnknownSnapshot }
 import ./site { Site, numbers, packet_size, span }
 
 fn Site.timed_sender(self, target: Snapshot, patience: Int = 100) -> TimedSender {
@@ -41,6 +41,30 @@ test "it fills an older snapshot's gaps, and then goes on to its target" {
 
   site.carry(onward)
   expect site.answer(edit sender, now: 0) == [] and sender.is_finished()
+  site.expect_standby_reads_as(second)
+}
+
+test "it sends an abandoned older snapshot from its start, unless it goes straight to its target" {
+  var site = Site.new()
+  _ = site.deliver(numbers(0, 400))
+  site.volume.punch(1, 499)
+  second = site.volume.take_snapshot()
+  var sender = site.timed_sender(second)
+  var straight = TimedSender.straight_to(site.volume, second, site.standby.report(), 100)
+  site.standby.abandon()
+  expect site.answer(edit straight, now: 0).size == 4
+
+  var sent = 0, published = List<Int>()
+  for now in [0, 100, 200] {
+    for packet in site.answer(edit sender, now) {
+      sent += 1
+      if site.standby.receive(packet) is :published {
+        published.push(site.standby.exposed.generation)
+      }
+    }
+  }
+
+  expect sender.is_finished() and sent == 1483 and published == [1, 2]
   site.expect_standby_reads_as(second)
 }
 
@@ -91,6 +115,23 @@ test "a packet waits from its third loss in a row, and the nth time for up to n 
 
   // The same calls give the same packets.
   expect other_site.keep_losing(edit other, number, numbers(0, 20_000)) == times
+}
+
+test "the waits come from a fixed sequence" {
+  var site = Site.new(), sender = site.timed_sender(site.first)
+  expect site.keep_losing(edit sender, 2, numbers(0, 2000))
+    == [0, 100, 200, 375, 522, 930, 1184, 1782, 1897]
+}
+
+test "with a patience of 0, the time has to move before a third repair goes" {
+  var site = Site.new(), sender = site.timed_sender(site.first, patience: 0)
+  expect site.answer(edit sender, now: 0) == site.packets
+  _ = site.deliver([0, 1] + numbers(3, 1481))
+  for count in [1, 1, 0, 0] {
+    expect site.answer(edit sender, now: 0) == site.numbered(List.filled(count, 2))
+  }
+
+  expect site.answer(edit sender, now: 1) == site.numbered([2])
 }
 
 test "waits are short again once the first missing byte has moved on" {
@@ -318,4 +359,46 @@ test "it fails if its target was dropped, and counts nothing as sent" {
   expect sender.next_packet(without, packet_size, now: 0) == site.packets[0]
   expect sender.next_packet(without, packet_size, now: 0) fails UnknownSnapshot { generation: 1 }
   expect site.drain(edit sender, now: 0) == site.packets[1..]
+}
+
+// The standby exposes the first snapshot. The second has block 0's bytes at address 1,000 as well,
+// and the third has them only there.
+fn copied_and_then_punched() -> (Site, Snapshot, Snapshot) {
+  var site = Site.new(), block = List.filled(4096, u8(0))
+  _ = site.deliver(numbers(0, 1481))
+  site.volume.read(0, edit block)
+  site.volume.write(1000, block)
+  second = site.volume.take_snapshot()
+  site.volume.punch(0, 1)
+  third = site.volume.take_snapshot()
+  (site, second, third)
+}
+
+test "a copy whose original goes later is only a move if one stream has both changes" {
+  (site, second, third) = copied_and_then_punched()
+  hole = Change { start: 0, count: 1, action: :hole }
+  expect site.volume.compare(site.first, second).changes
+    == [Change { start: 1000, count: 1, action: :write }]
+  expect site.timed_sender(second).stream_size() == 4100
+  expect site.volume.compare(second, third).changes == [hole]
+
+  expect site.volume.compare(site.first, third).changes
+    == [hole, Change { start: 1000, count: 1, action: :move(0) }]
+  expect site.timed_sender(third).stream_size() == 8
+}
+
+test "it can't be made if the snapshot that the standby exposes was dropped" {
+  (start, _, third) = copied_and_then_punched()
+  var site = copy start
+  site.volume.drop_snapshot(site.first)
+  expect site.timed_sender(third) fails UnknownSnapshot { generation: 1 }
+  expect TimedSender.straight_to(
+    site.volume,
+    third,
+    site.standby.report(),
+    100,
+  ) fails UnknownSnapshot { generation: 1 }
+
+  site.volume = start.volume
+  site.expect_standby_reads_as(site.first)
 }
