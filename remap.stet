@@ -12,6 +12,7 @@ import ./src/sender
 import ./src/snapshot
 import ./src/timed_sender
 import ./src/volume
+import ./src/progress
 
 pub type Address = geometry.Address
 pub type BlockCount = geometry.BlockCount
@@ -35,7 +36,7 @@ pub type Receiver = receiver.Receiver
 pub type Window = packets.Window
 pub type Outcome = receiver.Outcome
 pub type Report = packets.Report
-pub type Progress = packets.Progress
+pub type Progress = progress.Progress
 pub type ByteRange = ranges.ByteRange
 pub type ReportSize = packets.ReportSize
 pub type Refusal = refusal.Refusal

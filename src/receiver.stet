@@ -4,7 +4,8 @@ import ./draft { Draft, InvalidStream }
 import ./geometry { Geometry, RangeError }
 import ./held { Held }
 import ./image { Image }
-import ./packets { Chunk, Offer, Progress, Report, Window }
+import ./packets { Chunk, Offer, Report, Window }
+import ./progress { Progress }
 import ./refusal { Refusal }
 import ./snapshot { Snapshot }
 import ./tree { Forest, Link, hole }

@@ -1,7 +1,8 @@
 // Cuts a stream into packets, and carries on from wherever the receiver says that it is.
 //
 // Nothing here has to be saved. A new Sender picks up a transfer from the receiver's report.
-import ./packets { Chunk, Offer, PacketSize, Progress, Report }
+import ./packets { Chunk, Offer, PacketSize, Report }
+import ./progress { Progress }
 import ./ranges { ByteRange }
 import ./refusal { Refusal }
 import ./snapshot { Snapshot }
