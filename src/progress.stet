@@ -40,7 +40,12 @@ internal fn Progress.first_gap(self, start: Size, end: Size) -> ByteRange? {
 internal fn Progress.lacks_any(self, range: ByteRange) -> Bool {
   claim result == any offset in range.start..range.end { @lacks(offset) }
 
-  @first_gap(range.start, range.end) is some(gap) and not (@is_cut_short and gap.start >= @end())
+  @first_gap(range.start, range.end) is some(gap) and not @leaves_unknown(gap.start)
+}
+
+// Past the last range of a report that was cut short, there's no telling what has arrived.
+internal fn Progress.leaves_unknown(self, offset: Size) -> Bool {
+  @is_cut_short and offset >= @end()
 }
 
 // Whether this lacks a byte that the other shows.

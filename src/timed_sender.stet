@@ -247,9 +247,8 @@ fn TimedSender.find_due(edit self) -> ByteRange? {
   while progress.first_gap(@next, limit) is some(gap) {
     invariant every offset in 0..@next { not @is_due(offset, @time) }
 
-    // Past the end of a report that was cut short, there's no telling what was lost.
-    is_unknown = progress.is_cut_short and gap.start >= progress.end()
-    skipped = if is_unknown { @history.sent } else { @history.on_the_way }
+    // Only what's known to be missing is sent again.
+    skipped = if progress.leaves_unknown(gap.start) { @history.sent } else { @history.on_the_way }
     wanted = skipped.first_gap(gap.start, gap.end)
     if wanted is some(range) and @history.losses.first_undelayed(range, @time) is some(due) {
       return due
@@ -331,7 +330,7 @@ spec fn TimedSender.is_due(self, offset: Int, now: Int) -> Bool {
     and not progress.shows(offset)
     and not @history.on_the_way.has(offset)
     and not @history.losses.delays(offset, now)
-    and not (progress.is_cut_short and offset >= progress.end() and @history.sent.has(offset))
+    and (progress.lacks(offset) or not @history.sent.has(offset))
 }
 
 // Whether the flights are in order of time, have no byte in common, and add up to this set.
