@@ -12,6 +12,7 @@ import ./src/sender
 import ./src/snapshot
 import ./src/timed_sender
 import ./src/volume
+import ./src/patience
 import ./src/progress
 
 pub type Address = geometry.Address
@@ -30,7 +31,7 @@ pub type Action = changes.Action
 
 pub type Sender = sender.Sender
 pub type TimedSender = timed_sender.TimedSender
-pub type Patience = timed_sender.Patience
+pub type Patience = patience.Patience
 pub type PacketSize = packets.PacketSize
 pub type Receiver = receiver.Receiver
 pub type Window = packets.Window

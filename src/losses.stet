@@ -4,13 +4,17 @@
 // third loss in a row, a packet waits for a time that's drawn from a fixed sequence of random
 // numbers. The range of those times has no cap, since a fade's period may be many patiences.
 import random { Rng }
+import ./patience { Patience }
 import ./ranges { ByteRange, RangeSet }
-import ./timed_sender { Patience }
+
+// This many losses in a row, of the offer or of a byte, are repaired without a wait.
+const prompt_repairs = 2
 
 pub type Losses {
-  offer_losses: Size = 0,                 // In a row.
-  lost_once: RangeSet = RangeSet.new(),   // The bytes whose last sending was lost.
-  lost_twice: RangeSet = RangeSet.new(),  // Those whose last two were.
+  offer_losses: Size = 0,  // In a row.
+
+  // Set n has the bytes that have been lost more than n times in a row.
+  lost_more_than: [RangeSet; prompt_repairs] = [RangeSet.new(); prompt_repairs],
   wait: Wait = Wait { until: Int.min_value() },
   fruitless_waits: Size = 0,  // How many have begun since the first missing byte moved on.
   rng: Rng = random.new(0),
@@ -26,7 +30,7 @@ pub fn Losses.lose_offer(edit self, now: Int, patience: Patience) {
   claim every offset: Int { @strikes(offset, now) == (old self).strikes(offset, now) }
 
   @offer_losses += 1
-  if @offer_losses >= 3 {
+  if @offer_losses > prompt_repairs {
     @start_waiting(now, patience)
     @wait.has_offer = true
   }
@@ -38,20 +42,22 @@ pub fn Losses.lose_chunk(edit self, chunk: ByteRange, now: Int, patience: Patien
     @strikes(offset, now) <= (old self).strikes(offset, now) + Int(chunk.has(offset))
   }
 
-  for range in @lost_twice.within(chunk) {
+  for range in @lost_more_than[prompt_repairs - 1].within(chunk) {
     @start_waiting(now, patience)
     @wait.bytes.add(range)
   }
 
-  for range in @lost_once.within(chunk) { @lost_twice.add(range) }
-  @lost_once.add(chunk)
+  for count in reverse 1..prompt_repairs {
+    for range in @lost_more_than[count - 1].within(chunk) { @lost_more_than[count].add(range) }
+  }
+
+  @lost_more_than[0].add(chunk)
 }
 
 pub fn Losses.forget_offer(edit self) { @offer_losses = 0 }
 
 pub fn Losses.forget_chunk(edit self, chunk: ByteRange) {
-  @lost_once.remove(chunk)
-  @lost_twice.remove(chunk)
+  for edit bytes in @lost_more_than { bytes.remove(chunk) }
 }
 
 // The first missing byte has moved on, so any wait ends, and the next is a short one again.
@@ -81,10 +87,11 @@ pub spec fn Losses.delays(self, offset: Int, now: Int) -> Bool {
   @is_waiting(now) and @wait.bytes.has(offset)
 }
 
-// How near a byte is to waiting: its losses in a row up to 2, or 3 if it's waiting.
+// How near a byte is to waiting: its losses in a row up to 2, or 3 if it's waiting. These numbers
+// are the rule's own, so that a slip in prompt_repairs would fail the proofs.
 pub spec fn Losses.strikes(self, offset: Int, now: Int) -> Int {
   if @delays(offset, now) { return 3 }
-  if @lost_twice.has(offset) { 2 } else { Int(@lost_once.has(offset)) }
+  if @lost_more_than[1].has(offset) { 2 } else { Int(@lost_more_than[0].has(offset)) }
 }
 
 pub spec fn Losses.offer_strikes(self, now: Int) -> Int {

@@ -3,14 +3,12 @@
 // It wraps a Sender, which chooses the stream, refuses reports and knows what the latest one shows.
 import ./losses { Losses }
 import ./packets { PacketSize, Report, Window }
+import ./patience { Patience, is_overdue }
 import ./ranges { ByteRange, RangeSet }
 import ./refusal { Refusal }
 import ./sender { Sender }
 import ./snapshot { Snapshot }
 import ./volume { UnknownSnapshot, Volume }
-
-// The longest round trip that the caller expects, in the same unit as the times that they give.
-pub type Patience = Int where it >= 0
 
 pub type TimedSender {
   sender: Sender,
@@ -307,11 +305,6 @@ fn History.expire(edit self, sender: Sender, now: Int, patience: Patience) {
     @on_the_way.remove(oldest.range)
     @flights.pop_front()
   }
-}
-
-// Two times can be further apart than an Int can say.
-fn is_overdue(since: Int, now: Int, patience: Patience) -> Bool {
-  i128(now) - i128(since) >= i128(patience)
 }
 
 // ## For proofs
