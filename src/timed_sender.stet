@@ -1,32 +1,32 @@
 // A sender that decides for itself what to send again, from the time of each packet and report.
 //
-// It wraps a Sender, which chooses the stream, refuses reports and knows what the latest one shows.
+// Its route chooses the stream and refuses reports. What's due follows from the latest report, and
+// from the history of what has been sent.
+import ./latest_report { LatestReport }
 import ./losses { Losses }
-import ./packets { PacketSize, Report, Window }
+import ./packets { PacketSize, Report }
 import ./patience { Patience, is_overdue }
 import ./ranges { ByteRange, RangeSet }
 import ./refusal { Refusal }
-import ./sender { Sender }
+import ./route { Route }
 import ./snapshot { Snapshot }
 import ./volume { UnknownSnapshot, Volume }
 
 pub type TimedSender {
-  sender: Sender,
+  route: Route,
   patience: Patience,
-  window: Window,               // The latest report's.
-  time: Int = Int.min_value(),  // The latest that was given.
-  reported_at: Int? = none,     // When it was handed the latest report, unless it was made from it.
+  latest: LatestReport,
   history: History = History {},
+  time: Int = Int.min_value(),  // The last that was given.
   next: Size = 0,  // Nothing before this byte is due until the next report, or the end of a wait.
 }
-  claim @is_finished() or @sender.offer().base.generation < @sender.offer().target.generation
+  claim @is_finished() or @route.offer().base.generation < @route.offer().target.generation
+  claim @is_finished() or @latest.progress.end() <= @stream_size()
+  claim @latest.progress.target == @route.offer().target
   claim @history.is_no_later_than(@time)
   claim every offset in 0..@next { not @is_due(offset, @time) }
-  claim every pub method {
-    @patience == old @patience and @sender.target() == (old self).sender.target()
-  }
-
-  claim every pub method except [take_report] { @reported_at == old @reported_at }
+  claim every pub method { @patience == old @patience and @route.continues(old @route) }
+  claim every pub method except [take_report] { @latest == old @latest }
 
 // What has been sent of the stream that's under way. A byte stays on its way even once a report
 // shows it, since a report that comes later may show less.
@@ -49,23 +49,11 @@ pub fn TimedSender.new(
   report: Report,
   patience: Patience,
 ) -> TimedSender fails UnknownSnapshot | Refusal {
-  claim if succeeds { result.goes_by(report) and result.history.is_blank() }
-  claim if succeeds {
-    result.patience == patience and result.sender.target() == target and result.reported_at is none
-  }
+  claim if succeeds { result.is_made_from(report, target, patience) }
+  claim if succeeds { result.route.keeps_progress(report, volume) }
 
-  claim if succeeds { result.is_finished() == (report.exposed == target) }
-
-  // It never throws away progress on a snapshot that the volume still has.
-  claim if succeeds
-      and report.building is some(progress)
-      and progress.target.generation > report.exposed.generation
-      and volume.kept_root(progress.target) is not none
-      and report.exposed != target {
-    result.sender.offer().target == progress.target
-  }
-
-  TimedSender { sender: Sender.new(volume, target, report), patience, window: report.window }
+  route = Route.new(volume, target, report)
+  TimedSender { latest: LatestReport.new(report, route, handed_at: none), route, patience }
 }
 
 // Like `Sender.straight_to`, which gives up an older snapshot that's unfinished.
@@ -75,25 +63,18 @@ pub fn TimedSender.straight_to(
   report: Report,
   patience: Patience,
 ) -> TimedSender fails UnknownSnapshot | Refusal {
-  claim if succeeds { result.goes_by(report) and result.history.is_blank() }
-  claim if succeeds {
-    result.patience == patience and result.sender.target() == target and result.reported_at is none
-  }
+  claim if succeeds { result.is_made_from(report, target, patience) }
+  claim if succeeds { result.route.offer().target == target }
 
-  claim if succeeds { result.is_finished() == (report.exposed == target) }
-
-  TimedSender {
-    sender: Sender.straight_to(volume, target, report),
-    patience,
-    window: report.window,
-  }
+  route = Route.straight_to(volume, target, report)
+  TimedSender { latest: LatestReport.new(report, route, handed_at: none), route, patience }
 }
 
 // The size in bytes of the stream that's under way, which a report's bytes_received counts toward.
-pub fn TimedSender.stream_size(self) -> Size { @sender.stream_size() }
+pub fn TimedSender.stream_size(self) -> Size { @route.offer().size }
 
 // Whether the receiver has reported that it exposes the target that the caller asked for.
-pub fn TimedSender.is_finished(self) -> Bool { @sender.is_finished() }
+pub fn TimedSender.is_finished(self) -> Bool { @route.is_finished }
 
 // Takes any report. What it lacks is due again if that was sent a patience ago or more, though what
 // keeps being lost has to wait first.
@@ -102,23 +83,25 @@ pub fn TimedSender.is_finished(self) -> Bool { @sender.is_finished() }
 // ignored until a patience after the latest one, which gives a fresh report time to tell which.
 pub fn TimedSender.take_report(edit self, report: Report, now: Int) fails Refusal {
   require now >= @time
-  spec is_suspect = old @reported_at is some(latest)
-    and now - latest < old @patience
-    and (old self).sender.is_ahead_of(report)
+  spec is_suspect = old @latest.handed_at is some(handed_at)
+    and now - handed_at < old @patience
+    and (old self).is_ahead_of(report)
 
   // It ignores just those reports, unless it refuses them, and either way nothing changes.
-  claim if is_suspect { fails == (old self).sender.objects_to(report) }
+  claim if is_suspect { succeeds == (old @route).can_go_on_from(report) }
   claim if succeeds and not is_suspect {
-    @goes_by(report) and @reported_at == now
+    @latest.is_of(report, @route) and @latest.handed_at == now
   } else {
     identical(self, old self)
   }
 
-  claim @is_finished() == ((old self).is_finished() or report.exposed == @sender.target())
+  // Only the receiver's word ends a transfer, or its first stream.
+  claim @is_finished() == ((old self).is_finished() or report.exposed == @route.target())
+  claim if succeeds { @route.changes_streams_on_arrival(old @route, report) }
 
   // What stays on its way is just what was sent less than a patience ago, in this same stream.
   claim if succeeds and not is_suspect {
-    if @sender.offer() == (old self).sender.offer() {
+    if @route.offer() == (old @route).offer() {
       @history.keeps_what_is_after(old @history, now - @patience)
     } else {
       @history.is_blank()
@@ -128,19 +111,27 @@ pub fn TimedSender.take_report(edit self, report: Report, now: Int) fails Refusa
   // Nothing waits until three of its flights have ended.
   claim @history.has_at_most_one_more_strike(old @history, now)
 
-  is_recent = @reported_at is some(latest) and not is_overdue(latest, now, @patience)
-  if is_recent and @sender.would_go_backward(report) { return }
+  if @ignores(report, now) { return }
 
-  (offer, received) = (@sender.offer(), @sender.progress.bytes_received)
-  @sender.resume(report)
-  if @sender.offer() == offer {
-    if @sender.progress.bytes_received > received { @history.losses.note_progress() }
-    @history.expire(@sender, now, @patience)
+  (offer, received) = (@route.offer(), @latest.progress.bytes_received)
+  @route.follow(report)
+  @latest = LatestReport.new(report, @route, handed_at: now)
+  if @route.offer() == offer {
+    if @latest.progress.bytes_received > received { @history.losses.note_progress() }
+    @history.expire(@latest, now, @patience)
   } else {
     @history = History {}
   }
 
-  (@window, @time, @reported_at, @next) = (report.window, now, now, 0)
+  (@time, @next) = (now, 0)
+}
+
+// Only a report that the stream could go on from is ignored, so that refusals come first.
+fn TimedSender.ignores(self, report: Report, now: Int) -> Bool {
+  not @is_finished()
+    and @latest.is_recent(now, @patience)
+    and @route.can_go_on_from(report)
+    and @latest.is_ahead_of(report)
 }
 
 // Returns the next packet, of at most max_size bytes, or none if nothing is due now. Ask whenever
@@ -153,10 +144,7 @@ pub fn TimedSender.next_packet(
   now: Int,
 ) -> List<u8>? fails UnknownSnapshot {
   require now >= @time
-  claim @sender.progress == old @sender.progress and @window == old @window
-  claim @sender.offer() == (old self).sender.offer()
-    and @sender.is_at_offer() == (old self).sender.is_at_offer()
-  claim @is_finished() == (old self).is_finished()
+  claim @route.is_the_same_as(old @route)
 
   // It sends the offer if that's due, and otherwise the lowest bytes that are, and only those.
   claim if succeeds and result is some(packet) {
@@ -164,7 +152,7 @@ pub fn TimedSender.next_packet(
       and not @is_finished()
       and if (old self).is_offer_due() {
         packets.decode(packet) is some(:offer(offer))
-          and offer == @sender.offer()
+          and offer == @route.offer()
           and @history.offered_at == now
           and not (old self).history.losses.delays_offer(now)
       } else {
@@ -206,23 +194,23 @@ pub fn TimedSender.next_packet(
   // It never sends a byte that its latest report shows, or one that the standby has no room for.
   claim if succeeds and result is some(packet) and packets.decode(packet) is some(:chunk(chunk)) {
     end = chunk.offset + chunk.bytes.size
-    end <= @sender.progress.bytes_received + @window
-      and every offset in chunk.offset..end { not @sender.progress.shows(offset) }
+    end <= @latest.progress.bytes_received + @latest.window
+      and every offset in chunk.offset..end { not @latest.progress.shows(offset) }
   }
 
   // Once a wait has ended, its bytes are due, though the search has gone past them.
   if @history.losses.is_waiting(@time) and not @history.losses.is_waiting(now) { @next = 0 }
   @time = now
   if @is_finished() { return none }
-  if @sender.is_at_offer() and @history.offered_at is none {
+  if not @latest.has_offer and @history.offered_at is none {
     // The chunks wait with it, since they'd be stray without it.
     if @history.losses.delays_offer(now) { return none }
     @history.offered_at = now
-    return @sender.offer().encode()
+    return @route.offer().encode()
   }
 
   due = try @find_due()
-  (packet, end) = @sender.chunk_in(volume, due, max_size)
+  (packet, end) = @route.chunk_in(volume, due, max_size)
   @history.add(Flight { range: ByteRange { start: due.start, end }, sent_at: now })
   @next = end
   packet
@@ -230,6 +218,7 @@ pub fn TimedSender.next_packet(
 
 // Returns the lowest run of bytes that's due, and moves next past the gaps that have none.
 fn TimedSender.find_due(edit self) -> ByteRange? {
+  proved require not @is_finished()
   claim identical(self, TimedSender { ..old self, next: @next })
   claim if result is some(due) {
     due.end <= @stream_size()
@@ -239,9 +228,9 @@ fn TimedSender.find_due(edit self) -> ByteRange? {
     every offset: Size { not @is_due(offset, @time) }
   }
 
-  progress = @sender.progress
+  progress = @latest.progress
   proof progress.ranges_are_in_order()
-  limit = progress.bytes_received + min(@window, @stream_size() - progress.bytes_received)
+  limit = progress.bytes_received + min(@latest.window, @stream_size() - progress.bytes_received)
   while progress.first_gap(@next, limit) is some(gap) {
     invariant every offset in 0..@next { not @is_due(offset, @time) }
 
@@ -285,18 +274,18 @@ fn History.add(edit self, flight: Flight) {
 }
 
 // Ends the flight of whatever was sent at least a patience before now. It counts as lost if the
-// sender's latest report lacks any of it.
-fn History.expire(edit self, sender: Sender, now: Int, patience: Patience) {
+// latest report lacks any of it.
+fn History.expire(edit self, latest: LatestReport, now: Int, patience: Patience) {
   claim @keeps_what_is_after(old self, now - patience)
   claim @has_at_most_one_more_strike(old self, now)
 
   if @offered_at is some(sent_at) and is_overdue(sent_at, now, patience) {
-    if sender.is_at_offer() { @losses.lose_offer(now, patience) } else { @losses.forget_offer() }
+    if latest.has_offer { @losses.forget_offer() } else { @losses.lose_offer(now, patience) }
     @offered_at = none
   }
 
   while @flights.first() is some(oldest) and is_overdue(oldest.sent_at, now, patience) {
-    if sender.progress.lacks_any(oldest.range) {
+    if latest.progress.lacks_any(oldest.range) {
       @losses.lose_chunk(oldest.range, now, patience)
     } else {
       @losses.forget_chunk(oldest.range)
@@ -309,17 +298,40 @@ fn History.expire(edit self, sender: Sender, now: Int, patience: Patience) {
 
 // ## For proofs
 
-spec fn TimedSender.goes_by(self, report: Report) -> Bool {
-  @window == report.window and (@is_finished() or @sender.goes_by(report))
+// A new sender goes by its report, and has sent nothing.
+spec fn TimedSender.is_made_from(
+  self,
+  report: Report,
+  target: Snapshot,
+  patience: Patience,
+) -> Bool {
+  @route.leads_from(report, target)
+    and @latest.is_of(report, @route)
+    and @latest.handed_at is none
+    and @history.is_blank()
+    and @patience == patience
+}
+
+// Whether this report goes backward: it exposes the same snapshot as the latest one, but lacks the
+// offer or a byte that the latest shows.
+spec fn TimedSender.is_ahead_of(self, report: Report) -> Bool {
+  not @is_finished()
+    and report.exposed == @route.offer().base
+    and @latest.has_offer
+    and if report.building is some(progress) and progress.target == @route.offer().target {
+      any offset: Size { @latest.progress.shows(offset) and progress.lacks(offset) }
+    } else {
+      true
+    }
 }
 
 spec fn TimedSender.is_offer_due(self) -> Bool {
-  @sender.is_at_offer() and @history.offered_at is none
+  not @latest.has_offer and @history.offered_at is none
 }
 
 spec fn TimedSender.is_due(self, offset: Int, now: Int) -> Bool {
-  progress = @sender.progress
-  offset < min(@stream_size(), progress.bytes_received + @window)
+  progress = @latest.progress
+  offset < min(@stream_size(), progress.bytes_received + @latest.window)
     and not progress.shows(offset)
     and not @history.on_the_way.has(offset)
     and not @history.losses.delays(offset, now)
