@@ -1,6 +1,7 @@
 // A standby keeps what comes early, and reports the gaps, which are all that a sender fills.
 import remap { ByteRange, Geometry, Outcome, Progress, Receiver, Report, Sender, Volume }
-import ./site { Site, chunk_like, numbers, packet_size, read_chunk, span }
+import ./senders { drain }
+import ./site { Site, chunk_like, numbers, read_chunk, span }
 
 test "early chunks are held and reported, and follow the one that fills their gap" {
   var site = Site.new()
@@ -30,47 +31,41 @@ test "a report gives the window, which is 16 MiB by default" {
   expect remap.Window.of(0) is none
 }
 
-fn packets_of(edit sender: Sender, volume: Volume, max_size: Int = packet_size) -> List<List<u8>> {
-  var packets = List<List<u8>>()
-  while sender.next_packet(volume, max_size) is some(packet) { packets.push(packet) }
-  packets
-}
-
 test "a sender skips the held ranges, whether it's new or resumed" {
-  var site = Site.new(), sender = Sender.new(site.volume, site.first, site.standby.report())
+  var site = Site.new(), sender = site.new_sender(site.first)
   _ = site.deliver([0, 1, 3, 4, 6])
   if each(false, true) {
-    sender = Sender.new(site.volume, site.first, site.standby.report())
+    sender = site.new_sender(site.first)
   } else {
     sender.resume(site.standby.report())
   }
 
-  expect packets_of(edit sender, site.volume, max_size: 1000)[..5].map(packet => span(packet))
+  expect drain(edit sender, site.volume, max_size: 1000)[..5].map(packet => span(packet))
     == [(1386, 2371), (2371, 2771), (5541, 6526), (6526, 6926), (8311, 9296)]
 }
 
 test "a sender without a patience ignores the window, and only skips what its last report shows" {
   var site = Site.new(window: 10_000)
-  var sender = Sender.new(site.volume, site.first, site.standby.report())
+  var sender = site.new_sender(site.first)
   idle = site.standby.report()
   _ = site.deliver([0, 3])
   sender.resume(site.standby.report())
-  expect packets_of(edit sender, site.volume) == site.packets[1..3] + site.packets[4..]
+  expect drain(edit sender, site.volume) == site.packets[1..3] + site.packets[4..]
 
   sender.resume(idle)
-  expect packets_of(edit sender, site.volume) == site.packets
+  expect drain(edit sender, site.volume) == site.packets
 }
 
 test "it runs out early if the stream's end is held, but not if the report was cut short" {
   var site = Site.new()
   _ = site.deliver(numbers(0, 1481, step: 2))
-  var sender = Sender.new(site.volume, site.first, site.standby.report())
-  expect packets_of(edit sender, site.volume) == numbers(1, 1481, step: 2).map(n => site.packets[n])
+  var sender = site.new_sender(site.first)
+  expect drain(edit sender, site.volume) == site.numbered(numbers(1, 1481, step: 2))
 
   // This has room for 20 ranges.
   sender.resume(Report.decode(site.standby.report().encode(160)) else panic("it reads back"))
-  expect packets_of(edit sender, site.volume)
-    == (numbers(1, 41, step: 2) + numbers(41, 1481)).map(n => site.packets[n])
+  expect drain(edit sender, site.volume)
+    == site.numbered(numbers(1, 41, step: 2) + numbers(41, 1481))
 }
 
 test "ranges of another stream aren't skipped" {
@@ -78,11 +73,7 @@ test "ranges of another stream aren't skipped" {
   _ = site.deliver([0, 3, 4])
   second = site.snapshot_after_rewriting(0)
   var sender = Sender.straight_to(site.volume, second, site.standby.report())
-  packets = packets_of(edit sender, site.volume)
-  for packet in packets {
-    expect site.standby.receive(packet) is :accepted | :published
-  }
-
+  _ = site.send(edit sender)
   site.expect_standby_reads_as(second)
 }
 

@@ -1,35 +1,13 @@
 // Several senders share a link that loses, repeats, reorders and damages packets in both
 // directions. The standby's window changes as they go.
 import random { Rng }
-import remap { Receiver, Report, Sender, Snapshot, TimedSender, UnknownSnapshot, Volume }
+import remap { Receiver, Report, Snapshot, UnknownSnapshot, Volume }
 import ./advice
 import ./model { Edits, Model, apply, new_buffer, shape }
+import ./senders { AnySender, Kind }
 
 // unfinished is what the standby was building when the sender was made, if that's to be finished.
 data Transfer { target: Snapshot, unfinished: Snapshot?, sender: AnySender }
-
-type AnySender = untimed(Sender) | timed(TimedSender)
-
-fn AnySender.next_packet(edit self, volume: Volume, max_size: Int, now: Int) -> List<u8>? {
-  match edit self {
-    :untimed(sender) => sender.next_packet(volume, max_size)
-    :timed(sender) => sender.next_packet(volume, max_size, now)
-  }
-}
-
-fn AnySender.take_report(edit self, report: Report, now: Int) {
-  match edit self {
-    :untimed(sender) => sender.resume(report)
-    :timed(sender) => sender.take_report(report, now)
-  }
-}
-
-fn AnySender.is_finished(self) -> Bool {
-  match self {
-    :untimed(sender) => sender.is_finished()
-    :timed(sender) => sender.is_finished()
-  }
-}
 
 type World {
   rng: Rng,
@@ -74,14 +52,9 @@ fn World.take_snapshot(edit self, edits: Edits) -> Snapshot {
 // Earlier senders aren't told, and carry on.
 fn World.start_sender(edit self, target: Snapshot) {
   report = @standby.report()
-  (is_straight, is_timed, patience) = (@rng.chance(0.3), @rng.chance(0.5), @rng.below(60))
-  sender: AnySender = match (is_straight, is_timed) {
-    (false, false) => :untimed(Sender.new(@volume, target, report))
-    (true, false) => :untimed(Sender.straight_to(@volume, target, report))
-    (false, true) => :timed(TimedSender.new(@volume, target, report, patience))
-    (true, true) => :timed(TimedSender.straight_to(@volume, target, report, patience))
-  }
-
+  is_straight = @rng.chance(0.3)
+  kind: Kind = if @rng.chance(0.5) { :timed } else { :untimed }
+  sender = AnySender.new(kind, @volume, target, report, patience: @rng.below(60), is_straight)
   unfinished = if is_straight { none } else { report.building?.target }
   @transfers.push(Transfer { target, unfinished, sender })
 }
@@ -110,7 +83,7 @@ fn World.send(edit self) {
   if next is some(packet) { @packets.push(packet) }
 }
 
-fn World.deliver(edit self) {
+fn World.receive(edit self) {
   packet = arrival(edit @packets, edit @rng) else return
   before = @standby.report()
   outcome = @standby.receive(packet) catch reason {
@@ -165,7 +138,7 @@ fn World.step(edit self) {
   if @rng.chance(0.02) { @change_window() }
   match @rng.below(8) {
     0..=2 => @send()
-    3..=6 => @deliver()
+    3..=6 => @receive()
     else => @answer()
   }
 }

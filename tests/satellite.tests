@@ -2,7 +2,8 @@
 import random
 import remap { Report, TimedSender }
 import ./advice
-import ./site { Site, packet_size, read_chunk }
+import ./senders { packet_size }
+import ./site { Site, read_chunk }
 
 type Trouble =
   | nothing

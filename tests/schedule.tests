@@ -1,71 +1,18 @@
 // Snapshots are taken on a schedule, faster than the link can carry them, and each gets a sender.
-import remap { Geometry, Progress, Receiver, Report, Sender, Snapshot, UnknownSnapshot, Volume }
+import remap { Progress, Receiver, Report, Sender, Snapshot, UnknownSnapshot, Volume }
 import ./advice
 import ./model { Edits, Model, apply, new_buffer, shape }
+import ./senders { drain, packet_size }
+import ./site { Site }
 
-const geometry = Geometry { block_size: 4096, block_count: 1 << 20 }
-const packet_size = 1400
 const first_copy_size = 2_048_004
-
-type Site {
-  volume: Volume = Volume.new("land", geometry),
-  standby: Receiver = Receiver.new("land", geometry),
-  blocks_written: Int = 0,
-  bytes_sent: Int = 0,
-  published: List<Int> = [],  // The generations that the standby has exposed.
-}
-
-// The volume has 500 different blocks, and no snapshot.
-fn Site.new() -> Site {
-  var site = Site {}
-  for address in 0..500 { site.rewrite(address) }
-  site
-}
-
-// Puts in bytes that no block has had.
-fn Site.rewrite(edit self, address: Int) {
-  @blocks_written += 1
-  var block = List.filled(geometry.block_size, u8('x'))
-  block.store_le64(0, u64(@blocks_written))
-  @volume.write(address, block)
-}
-
-fn Site.snapshot_after_rewriting(edit self, address: Int) -> Snapshot {
-  @rewrite(address)
-  @volume.take_snapshot()
-}
-
-fn Site.new_sender(self, target: Snapshot) -> Sender {
-  Sender.new(@volume, target, @standby.report())
-}
-
-// Delivers packets until the sender runs out or reaches the limit, and returns how many. Each has
-// to be one that the standby needs.
-fn Site.deliver(edit self, edit sender: Sender, limit: Int = 10_000) -> Int {
-  for count in 0..limit {
-    packet = sender.next_packet(@volume, packet_size) else return count
-    outcome = @standby.receive(packet)
-    expect outcome is :accepted | :published
-    if outcome is :published { @published.push(@standby.exposed.generation) }
-    @bytes_sent += packet.size
-  }
-
-  limit
-}
-
-fn Site.expect_standby_reads_as(self, snapshot: Snapshot) {
-  var sent = List.filled(501 * 4096, u8(1)), received = List.filled(501 * 4096, u8(2))
-  @volume.read_snapshot(snapshot, 0, edit sent)
-  @standby.read(0, edit received)
-  expect @standby.exposed == snapshot and received == sent
-}
 
 // The standby has about a quarter of the first snapshot when the second is taken.
 fn interrupted_copy() -> (Site, Snapshot, Snapshot) {
   var site = Site.new()
-  first = site.volume.take_snapshot()
+  first = site.first
   var sender = site.new_sender(first)
-  _ = site.deliver(edit sender, limit: 400)
+  _ = site.send(edit sender, limit: 400)
   expect site.standby.report().building == Progress { target: first, bytes_received: 552_229 }
   second = site.snapshot_after_rewriting(7)
   (site, first, second)
@@ -77,14 +24,14 @@ test "a sender finishes the unfinished snapshot, and then goes on to its target"
   expect sender.stream_size() == first_copy_size
 
   // A chunk's frame takes 16 bytes here, so all the rest of this one is new.
-  _ = site.deliver(edit sender, limit: 1)
+  _ = site.send(edit sender, limit: 1)
   expect site.standby.report().building
     == Progress { target: first, bytes_received: 552_229 + packet_size - 16 }
-  expect site.deliver(edit sender) == 1080 and site.standby.exposed == first
+  expect site.send(edit sender) == 1080 and site.standby.exposed == first
 
   sender.resume(site.standby.report())
   expect not sender.is_finished() and sender.stream_size() == 4099
-  expect site.deliver(edit sender) == 4 and site.published == [1, 2]
+  expect site.send(edit sender) == 4 and site.published == [1, 2]
   expect not sender.is_finished()
 
   sender.resume(site.standby.report())
@@ -96,12 +43,12 @@ test "a sender never goes back to its first stream" {
   (start, _, second) = interrupted_copy()
   var site = start, sender = site.new_sender(second)
   stale = site.standby.report()
-  _ = site.deliver(edit sender)
+  _ = site.send(edit sender)
   sender.resume(site.standby.report())
-  _ = site.deliver(edit sender, limit: 2)
+  _ = site.send(edit sender, limit: 2)
 
   expect sender.resume(stale) fails :wrong_base
-  expect site.deliver(edit sender) == 2 and site.published == [1, 2]
+  expect site.send(edit sender) == 2 and site.published == [1, 2]
 }
 
 test "a sender goes straight to its target if the unfinished snapshot was dropped" {
@@ -109,22 +56,16 @@ test "a sender goes straight to its target if the unfinished snapshot was droppe
   var site = start
   site.volume.drop_snapshot(first)
   var sender = site.new_sender(second)
-  _ = site.deliver(edit sender, limit: 1)
+  _ = site.send(edit sender, limit: 1)
   expect sender.stream_size() == first_copy_size
   expect site.standby.report() == Report {
     exposed: site.volume.blank_snapshot(),
     building: Progress { target: second, bytes_received: 0 },
   }
 
-  _ = site.deliver(edit sender)
+  _ = site.send(edit sender)
   expect site.published == [2]
   site.expect_standby_reads_as(second)
-}
-
-fn packets_of(take sender: Sender, volume: Volume) -> List<List<u8>> {
-  var packets = List<List<u8>>()
-  while sender.next_packet(volume, packet_size) is some(packet) { packets.push(packet) }
-  packets
 }
 
 test "a caller can ask for the same packets without dropping the unfinished snapshot" {
@@ -132,30 +73,30 @@ test "a caller can ask for the same packets without dropping the unfinished snap
   var site = start, without_first = copy site.volume
   without_first.drop_snapshot(first)
   var sender = Sender.straight_to(site.volume, second, site.standby.report())
-  expect packets_of(sender, site.volume)
-    == packets_of(Sender.new(without_first, second, site.standby.report()), without_first)
+  var other = Sender.new(without_first, second, site.standby.report()), twin = copy sender
+  expect drain(edit twin, site.volume) == drain(edit other, without_first)
 
-  _ = site.deliver(edit sender)
+  _ = site.send(edit sender)
   expect site.published == [2] and site.volume.snapshots() == [first, second]
 }
 
 test "going straight to a target keeps the progress on that target" {
   (start, first, _) = interrupted_copy()
   var site = start, sender = Sender.straight_to(site.volume, first, site.standby.report())
-  expect site.deliver(edit sender) == 1081 and site.published == [1]
+  expect site.send(edit sender) == 1081 and site.published == [1]
 }
 
 test "a snapshot whose own stream never began is skipped" {
   (start, _, second) = interrupted_copy()
   var site = start, thrown_away = site.new_sender(second)
-  _ = site.deliver(edit thrown_away, limit: 100)
+  _ = site.send(edit thrown_away, limit: 100)
   third = site.snapshot_after_rewriting(9)
 
   var sender = site.new_sender(third)
-  expect site.deliver(edit sender) == 1081 - 100
+  expect site.send(edit sender) == 1081 - 100
   sender.resume(site.standby.report())
   expect sender.stream_size() == 8198
-  _ = site.deliver(edit sender)
+  _ = site.send(edit sender)
   expect site.published == [1, 3]
   site.expect_standby_reads_as(third)
 }
@@ -166,14 +107,14 @@ test "a first copy that takes four intervals catches up in the fourth" {
     target = site.snapshot_after_rewriting(round)
     var sender = site.new_sender(target), packets_left = 400
     while packets_left > 0 and not sender.is_finished() {
-      packets_left -= site.deliver(edit sender, limit: packets_left)
+      packets_left -= site.send(edit sender, limit: packets_left)
       sender.resume(site.standby.report())
     }
 
     expect site.standby.exposed == if round < 4 { site.volume.blank_snapshot() } else { target }
   }
 
-  expect site.bytes_sent < 2_200_000
+  expect site.bytes_carried < 2_200_000
 }
 
 test "only that very snapshot is finished first, and not another of its generation" {
@@ -182,8 +123,9 @@ test "only that very snapshot is finished first, and not another of its generati
   other.digest[0] ^= 1
   building = Progress { target: other, bytes_received: 552_229 }
   report = Report { exposed: site.standby.exposed, building }
-  expect packets_of(Sender.new(site.volume, second, report), site.volume)
-    == packets_of(Sender.straight_to(site.volume, second, report), site.volume)
+  var sender = Sender.new(site.volume, second, report)
+  var straight = Sender.straight_to(site.volume, second, report)
+  expect drain(edit sender, site.volume) == drain(edit straight, site.volume)
 }
 
 test "progress on a snapshot that's no newer than the exposed one is ignored" {
@@ -210,51 +152,51 @@ test "the first stream starts over if the standby abandons it" {
   var site = start, sender = site.new_sender(second)
   site.standby.abandon()
   sender.resume(site.standby.report())
-  expect site.deliver(edit sender) == 400 + 1081 and site.published == [1]
+  expect site.send(edit sender) == 400 + 1081 and site.published == [1]
 }
 
 test "the first stream fails if its snapshot is dropped, and a new sender goes on without it" {
   (start, first, second) = interrupted_copy()
   var site = start, sender = site.new_sender(second)
   site.volume.drop_snapshot(first)
-  expect site.deliver(edit sender) fails UnknownSnapshot { generation: 1 }
+  expect site.send(edit sender) fails UnknownSnapshot { generation: 1 }
 
   sender = site.new_sender(second)
-  _ = site.deliver(edit sender)
+  _ = site.send(edit sender)
   expect site.published == [2]
 }
 
 test "the second stream is unaffected by dropping its base" {
   (start, first, second) = interrupted_copy()
   var site = start, sender = site.new_sender(second)
-  _ = site.deliver(edit sender)
+  _ = site.send(edit sender)
   site.volume.drop_snapshot(first)
   sender.resume(site.standby.report())
-  _ = site.deliver(edit sender)
+  _ = site.send(edit sender)
   site.expect_standby_reads_as(second)
 }
 
 test "a sender takes up its second stream where another has left it" {
   (start, _, second) = interrupted_copy()
   var site = start, idle = site.new_sender(second), other = site.new_sender(second)
-  _ = site.deliver(edit other)
+  _ = site.send(edit other)
   other.resume(site.standby.report())
-  _ = site.deliver(edit other, limit: 2)
+  _ = site.send(edit other, limit: 2)
 
   idle.resume(site.standby.report())
-  expect site.deliver(edit idle) == 2 and site.published == [1, 2]
+  expect site.send(edit idle) == 2 and site.published == [1, 2]
 }
 
 test "a sender on its first stream is finished if another gets to its target" {
   (start, _, second) = interrupted_copy()
   var site = start, idle = site.new_sender(second)
   var other = Sender.straight_to(site.volume, second, site.standby.report())
-  _ = site.deliver(edit other, limit: 2)
+  _ = site.send(edit other, limit: 2)
   expect idle.resume(site.standby.report()) fails :busy
 
-  _ = site.deliver(edit other)
+  _ = site.send(edit other)
   idle.resume(site.standby.report())
-  expect idle.is_finished() and site.deliver(edit idle) == 0
+  expect idle.is_finished() and site.send(edit idle) == 0
 }
 
 test "a refused report doesn't move a sender on to its second stream" {
@@ -264,7 +206,7 @@ test "a refused report doesn't move a sender on to its second stream" {
   (target, reason) = each((third, remap.Refusal.busy), (second, remap.Refusal.invalid))
   report = Report { exposed: first, building: Progress { target, bytes_received: 4100 } }
   expect sender.resume(report) fails found and found == reason
-  expect sender.stream_size() == first_copy_size and site.deliver(edit sender) == 1081
+  expect sender.stream_size() == first_copy_size and site.send(edit sender) == 1081
 }
 
 // The time from one snapshot to the next, and how many packets the link carries in it.

@@ -4,25 +4,27 @@ import crc
 import cursor
 import leb128
 import remap { ByteRange, Geometry, Outcome, Progress, Receiver, Sender, Snapshot, Volume, Window }
+import ./senders { drain }
 
 const geometry = Geometry { block_size: 4096, block_count: 1 << 20 }
-pub const packet_size = 1400
 
 pub data Site {
   volume: Volume,
   standby: Receiver,
   blocks: Size,
   first: Snapshot,
-  packets: List<List<u8>>,  // The offer is number 0, and then come the chunks from 1.
+  packets: List<List<u8>>,    // The offer is number 0, and then come the chunks from 1.
+  published: List<Int> = [],  // The generations that the standby has exposed.
+  bytes_carried: Int = 0,
 }
 
 pub fn Site.new(window: Window = 16 << 20, blocks: Size = 500) -> Site {
-  var volume = Volume.new("land", geometry), packets = List<List<u8>>()
+  var volume = Volume.new("land", geometry)
   for address in 0..blocks { volume.write(address, block(address)) }
   first = volume.take_snapshot()
   standby = Receiver.new("land", geometry, window)
   var sender = Sender.new(volume, first, standby.report())
-  while sender.next_packet(volume, packet_size) is some(packet) { packets.push(packet) }
+  packets = drain(edit sender, volume)
   Site { volume, standby, blocks, first, packets }
 }
 
@@ -37,9 +39,37 @@ pub fn Site.snapshot_after_rewriting(edit self, address: Int) -> Snapshot {
   @volume.take_snapshot()
 }
 
-// Delivers the first stream's packets with these numbers.
-pub fn Site.deliver(edit self, numbers: [Int]) -> List<Outcome> {
-  numbers.map(number => @standby.receive(@packets[number]))
+// Hands these packets to the standby.
+pub fn Site.carry(edit self, packets: [List<u8>]) -> List<Outcome> {
+  var outcomes = List<Outcome>()
+  for packet in packets {
+    outcome = @standby.receive(packet)
+    if outcome is :published { @published.push(@standby.exposed.generation) }
+    @bytes_carried += packet.size
+    outcomes.push(outcome)
+  }
+
+  outcomes
+}
+
+// The first stream's packets with these numbers.
+pub fn Site.numbered(self, numbers: [Int]) -> List<List<u8>> {
+  numbers.map(number => @packets[number])
+}
+
+// Hands those to the standby.
+pub fn Site.deliver(edit self, numbers: [Int]) -> List<Outcome> { @carry(@numbered(numbers)) }
+
+// Carries a sender's packets until it runs out or reaches the limit, and returns how many. Each has
+// to be one that the standby needs.
+pub fn Site.send(edit self, edit sender: Sender, limit: Int = Int.max_value()) -> Int {
+  outcomes = @carry(drain(edit sender, @volume, limit: limit))
+  expect outcomes.all(outcome => outcome is :accepted | :published)
+  outcomes.size
+}
+
+pub fn Site.new_sender(self, target: Snapshot) -> Sender {
+  Sender.new(@volume, target, @standby.report())
 }
 
 // How many bytes the standby reports as received, and where each of its ranges starts and ends.

@@ -1,28 +1,16 @@
 // A timed sender sends again just what a report lacks after a patience.
 import remap { Change, Progress, Refusal, Report, Snapshot, TimedSender, UnknownSnapshot }
-import ./site { Site, numbers, packet_size, span }
+import ./senders { drain_at, packet_size }
+import ./site { Site, numbers, span }
 
 fn Site.timed_sender(self, target: Snapshot, patience: Int = 100) -> TimedSender {
   TimedSender.new(@volume, target, @standby.report(), patience)
 }
 
-// Returns all that the sender has to send at this time.
-fn Site.drain(self, edit sender: TimedSender, now: Int) -> List<List<u8>> {
-  var packets = List<List<u8>>()
-  while sender.next_packet(@volume, packet_size, now) is some(packet) { packets.push(packet) }
-  packets
-}
-
-// The same, after a fresh report.
+// Returns all that the sender has to send at this time, after a fresh report.
 fn Site.answer(self, edit sender: TimedSender, now: Int) -> List<List<u8>> {
   sender.take_report(@standby.report(), now)
-  @drain(edit sender, now)
-}
-
-fn Site.numbered(self, wanted: [Int]) -> List<List<u8>> { wanted.map(number => @packets[number]) }
-
-fn Site.carry(edit self, packets: [List<u8>]) {
-  for packet in packets { _ = @standby.receive(packet) }
+  drain_at(edit sender, @volume, now)
 }
 
 test "it fills an older snapshot's gaps, and then goes on to its target" {
@@ -31,7 +19,7 @@ test "it fills an older snapshot's gaps, and then goes on to its target" {
   second = site.snapshot_after_rewriting(7)
   var sender = site.timed_sender(second)
   wanted = [2, 5] + numbers(7, 1481)
-  expect site.drain(edit sender, now: 0) == site.numbered(wanted)
+  expect drain_at(edit sender, site.volume, now: 0) == site.numbered(wanted)
   expect site.deliver(wanted).last() == :published and site.standby.exposed == site.first
 
   // No time has passed, but the first stream's bytes aren't the second's.
@@ -39,7 +27,7 @@ test "it fills an older snapshot's gaps, and then goes on to its target" {
   expect not sender.is_finished() and sender.stream_size() == 4099
   expect onward.map(packet => packet[0]) == "OCCC".bytes
 
-  site.carry(onward)
+  _ = site.carry(onward)
   expect site.answer(edit sender, now: 0) == [] and sender.is_finished()
   site.expect_standby_reads_as(second)
 }
@@ -54,29 +42,21 @@ test "it sends an abandoned older snapshot from its start, unless it goes straig
   site.standby.abandon()
   expect site.answer(edit straight, now: 0).size == 4
 
-  var sent = 0, published = List<Int>()
-  for now in [0, 100, 200] {
-    for packet in site.answer(edit sender, now) {
-      sent += 1
-      if site.standby.receive(packet) is :published {
-        published.push(site.standby.exposed.generation)
-      }
-    }
-  }
-
-  expect sender.is_finished() and sent == 1483 and published == [1, 2]
+  var sent = 0
+  for now in [0, 100, 200] { sent += site.carry(site.answer(edit sender, now)).size }
+  expect sender.is_finished() and sent == 1483 and site.published == [1, 2]
   site.expect_standby_reads_as(second)
 }
 
 test "it stays within the window, and sends a lost chunk again once in each patience" {
   var site = Site.new(window: 10_000), sender = site.timed_sender(site.first)
-  sent = site.drain(edit sender, now: 0)
+  sent = drain_at(edit sender, site.volume, now: 0)
   expect sent[..8] == site.packets[..8] and sent[8..].map(p => span(p)) == [(9696, 10_000)]
-  site.carry(sent[..2] + sent[3..])
+  _ = site.carry(sent[..2] + sent[3..])
 
   further = site.answer(edit sender, now: 99)
   expect further.map(packet => span(packet)) == [(10_000, 11_385), (11_385, 11_386)]
-  site.carry(further)
+  _ = site.carry(further)
 
   expect site.answer(edit sender, now: 100) == site.numbered([2])
   expect site.answer(edit sender, now: 199) == []
@@ -89,8 +69,8 @@ fn Site.keep_losing(edit self, edit sender: TimedSender, number: Int, times: [In
   var sent_at = List<Int>()
   for now in times {
     if now % 10 == 0 { sender.take_report(@standby.report(), now) }
-    for packet in @drain(edit sender, now) {
-      if packet == @packets[number] { sent_at.push(now) } else { @carry([packet]) }
+    for packet in drain_at(edit sender, @volume, now) {
+      if packet == @packets[number] { sent_at.push(now) } else { _ = @carry([packet]) }
     }
   }
 
@@ -161,23 +141,23 @@ fn joined_span(chunks: [List<u8>]) -> (Int, Int) {
 
 test "it goes by the window in the last report that it was handed, even an older one" {
   var site = Site.new(window: 10_000), sender = site.timed_sender(site.first)
-  sent = site.drain(edit sender, now: 0)
+  sent = drain_at(edit sender, site.volume, now: 0)
   expect sent[0] == site.packets[0] and joined_span(sent[1..]) == (0, 10_000)
-  site.carry(sent[..1])
+  _ = site.carry(sent[..1])
 
   kept = site.standby.report()
   expect site.standby.set_window(20_000) == 20_000
   expect joined_span(site.answer(edit sender, now: 50)) == (10_000, 20_000)
 
   sender.take_report(kept, now: 150)
-  expect joined_span(site.drain(edit sender, now: 150)) == (0, 10_000)
+  expect joined_span(drain_at(edit sender, site.volume, now: 150)) == (0, 10_000)
 }
 
 test "it only repairs what's within a smaller window, which outlasts an abandoned transfer" {
   var site = Site.new(window: 20_000), sender = site.timed_sender(site.first)
-  sent = site.drain(edit sender, now: 0)
+  sent = drain_at(edit sender, site.volume, now: 0)
   expect sent[0] == site.packets[0] and joined_span(sent[1..]) == (0, 20_000)
-  site.carry(sent[..2])
+  _ = site.carry(sent[..2])
 
   expect site.standby.set_window(5000) == 5000
   expect joined_span(site.answer(edit sender, now: 100)) == (1386, 6386)
@@ -188,7 +168,7 @@ test "it only repairs what's within a smaller window, which outlasts an abandone
 
 test "what's on its way stays so while the window shrinks and grows again" {
   var site = Site.new(window: 20_000), sender = site.timed_sender(site.first)
-  site.carry(site.drain(edit sender, now: 0)[..1])
+  _ = site.carry(drain_at(edit sender, site.volume, now: 0)[..1])
   expect site.standby.set_window(5000) == 5000 and site.answer(edit sender, now: 10) == []
   expect site.standby.set_window(25_000) == 25_000
   expect joined_span(site.answer(edit sender, now: 99)) == (20_000, 25_000)
@@ -218,7 +198,7 @@ test "a smaller window that's set again after each packet is reached, as README 
 
 test "reports that are cut short cost nothing but time" {
   var site = Site.new(), sender = site.timed_sender(site.first), again = List<List<u8>>()
-  expect site.drain(edit sender, now: 0) == site.packets
+  expect drain_at(edit sender, site.volume, now: 0) == site.packets
   _ = site.deliver(numbers(0, 1481, step: 2))
   expect site.shown().1.size == 740
 
@@ -227,8 +207,8 @@ test "reports that are cut short cost nothing but time" {
     report = Report.decode(packet) else panic("it reads back")
     expect packet.size <= 160 and (now > 100 or report.building?.is_cut_short == true)
     sender.take_report(report, now)
-    sent = site.drain(edit sender, now)
-    site.carry(sent)
+    sent = drain_at(edit sender, site.volume, now)
+    _ = site.carry(sent)
     again.append(sent)
   }
 
@@ -239,17 +219,17 @@ test "past a cut, it still sends the bytes that it skipped before" {
   var site = Site.new()
   _ = site.deliver([0, 3, 6])
   var sender = site.timed_sender(site.first)
-  _ = site.drain(edit sender, now: 0)
+  _ = drain_at(edit sender, site.volume, now: 0)
 
   full = site.standby.report().building else panic("it's building")
   building = Progress { ..full, held: full.held[..1], is_cut_short: true }
   sender.take_report(Report { ..site.standby.report(), building }, now: 100)
-  expect site.drain(edit sender, now: 100) == site.numbered([1, 2, 6])
+  expect drain_at(edit sender, site.volume, now: 100) == site.numbered([1, 2, 6])
 }
 
 test "it starts over if the standby does, and another stream gets none of what was held" {
   var site = Site.new(), sender = site.timed_sender(site.first)
-  _ = site.drain(edit sender, now: 0)
+  _ = drain_at(edit sender, site.volume, now: 0)
   _ = site.deliver([0, 3, 4])
   expect site.answer(edit sender, now: 50) == []
 
@@ -261,39 +241,39 @@ test "it starts over if the standby does, and another stream gets none of what w
 
   second = site.snapshot_after_rewriting(0)
   var straight = TimedSender.straight_to(site.volume, second, site.standby.report(), 100)
-  sent = site.drain(edit straight, now: 150)
-  site.carry(sent[..3])
+  sent = drain_at(edit straight, site.volume, now: 150)
+  _ = site.carry(sent[..3])
   expect site.shown() == (2771, []) and site.deliver([3]) == [:stray]
 
-  site.carry(sent[3..])
+  _ = site.carry(sent[3..])
   site.expect_standby_reads_as(second)
 }
 
 test "a late report that shows less is believed once the latest one is a patience old" {
   var site = Site.new(), sender = site.timed_sender(site.first)
   stale = site.standby.report()
-  _ = site.drain(edit sender, now: 0)
+  _ = drain_at(edit sender, site.volume, now: 0)
   _ = site.deliver(numbers(0, 1480))
   expect site.answer(edit sender, now: 10) == []
 
   sender.take_report(stale, now: 99)
-  expect site.drain(edit sender, now: 500) == []
+  expect drain_at(edit sender, site.volume, now: 500) == []
   sender.take_report(stale, now: 500)
-  expect site.drain(edit sender, now: 500) == site.packets
+  expect drain_at(edit sender, site.volume, now: 500) == site.packets
 }
 
 test "a report that lacks what the latest shows is ignored for a patience, and no longer" {
   var site = Site.new(), sender = site.timed_sender(site.first)
-  _ = site.drain(edit sender, now: 0)
+  _ = drain_at(edit sender, site.volume, now: 0)
   _ = site.deliver([0, 1])
   kept = site.standby.report()
   _ = site.deliver([2, 3, 4] + numbers(6, 1481))
   expect site.answer(edit sender, now: 100) == site.numbered([5])
 
   sender.take_report(kept, now: 199)
-  expect site.drain(edit sender, now: 199) == []
+  expect drain_at(edit sender, site.volume, now: 199) == []
   sender.take_report(kept, now: 200)
-  expect site.drain(edit sender, now: 200) == site.packets[2..]
+  expect drain_at(edit sender, site.volume, now: 200) == site.packets[2..]
 }
 
 test "the report that a sender was made from causes none to be ignored" {
@@ -310,13 +290,13 @@ test "a report of an older transfer lacks the offer, and an ignored one's window
   older = Report { ..site.standby.report(), window: 20_000 }
   second = site.snapshot_after_rewriting(0)
   var sender = TimedSender.straight_to(site.volume, second, site.standby.report(), 100)
-  site.carry(site.drain(edit sender, now: 0)[..1])
+  _ = site.carry(drain_at(edit sender, site.volume, now: 0)[..1])
   expect site.answer(edit sender, now: 50) == []
 
   sender.take_report(older, now: 149)
-  expect site.drain(edit sender, now: 149) == []
+  expect drain_at(edit sender, site.volume, now: 149) == []
   sender.take_report(older, now: 150)
-  sent = site.drain(edit sender, now: 150)
+  sent = drain_at(edit sender, site.volume, now: 150)
   expect sent[0][0] == 'O' and joined_span(sent[1..]) == (0, 20_000)
 }
 
@@ -326,7 +306,7 @@ test "a refused report changes nothing, and ends no flight" {
   second = site.snapshot_after_rewriting(7)
   third = site.snapshot_after_rewriting(9)
   var sender = site.timed_sender(second)
-  _ = site.drain(edit sender, now: 0)
+  _ = drain_at(edit sender, site.volume, now: 0)
 
   // It's refused even at a time when one that goes backward would be ignored.
   if each(false, true) { sender.take_report(site.standby.report(), now: 50) }
@@ -347,7 +327,7 @@ test "a refused report changes nothing, and ends no flight" {
 test "times, patiences and windows may be as large as an Int" {
   (least, most) = (Int.min_value(), Int.max_value())
   var site = Site.new(window: most), sender = site.timed_sender(site.first, patience: most)
-  expect site.drain(edit sender, now: least) == site.packets
+  expect drain_at(edit sender, site.volume, now: least) == site.packets
   _ = site.deliver([0, 1])
   expect site.answer(edit sender, now: -2) == []
   expect site.answer(edit sender, now: each(-1, most)) == site.packets[2..]
@@ -358,7 +338,7 @@ test "it fails if its target was dropped, and counts nothing as sent" {
   without.drop_snapshot(site.first)
   expect sender.next_packet(without, packet_size, now: 0) == site.packets[0]
   expect sender.next_packet(without, packet_size, now: 0) fails UnknownSnapshot { generation: 1 }
-  expect site.drain(edit sender, now: 0) == site.packets[1..]
+  expect drain_at(edit sender, site.volume, now: 0) == site.packets[1..]
 }
 
 // The standby exposes the first snapshot. The second has block 0's bytes at address 1,000 as well,

@@ -1,6 +1,7 @@
 import random
 import remap { Geometry, Receiver, Sender, Snapshot, UnknownSnapshot, Volume }
 import ./advice
+import ./senders { drain }
 
 const shape = Geometry { block_size: 512, block_count: 200 }
 const packet_size = 200
@@ -13,23 +14,23 @@ fn filled_volume() -> (Volume, Snapshot) {
   (volume, first)
 }
 
-// Delivers at most limit packets, and returns how many bytes they had.
-fn deliver(edit sender: Sender, volume: Volume, edit standby: Receiver, limit: Int = 1000) -> Int {
-  var bytes_sent = 0
-  for _ in 0..limit {
-    packet = sender.next_packet(volume, packet_size) else break
-    expect packet.size <= packet_size
-    expect standby.receive(packet) is :accepted | :published
-    bytes_sent += packet.size
-  }
-
+// Carries at most limit packets to the standby, and then its report back. Returns how many bytes
+// the packets had.
+fn round_trip(
+  edit sender: Sender,
+  volume: Volume,
+  edit standby: Receiver,
+  limit: Int = 1000,
+) -> Int {
+  packets = drain(edit sender, volume, packet_size, limit)
+  for packet in packets { expect standby.receive(packet) is :accepted | :published }
   sender.resume(standby.report())
-  bytes_sent
+  packets.sum(packet => packet.size)
 }
 
 fn replicate(volume: Volume, target: Snapshot, edit standby: Receiver) -> Int {
   var sender = Sender.new(volume, target, standby.report())
-  bytes_sent = deliver(edit sender, volume, edit standby)
+  bytes_sent = round_trip(edit sender, volume, edit standby)
   expect sender.is_finished() and standby.exposed == target
 
   var sent = List.filled(200 * 512, u8(1)), received = List.filled(200 * 512, u8(2))
@@ -55,7 +56,7 @@ test "25 kB that moved cross the link in about a hundred bytes, and take no new 
 test "a new sender resumes at the first missing byte, with any size of packet" {
   (volume, first) = filled_volume()
   var standby = Receiver.new("land", shape), sender = Sender.new(volume, first, standby.report())
-  _ = deliver(edit sender, volume, edit standby, limit: each(1, 2, 70, 138))
+  _ = round_trip(edit sender, volume, edit standby, limit: each(1, 2, 70, 138))
   progress = standby.report().building else panic("the transfer was cut short")
   expect standby.exposed == volume.blank_snapshot() and not sender.is_finished()
 
@@ -75,20 +76,20 @@ test "a transfer is unaffected by later writes, and by dropping its base" {
   volume.move(10, 100, 5)
   second = volume.take_snapshot()
   var sender = Sender.new(volume, second, standby.report())
-  _ = deliver(edit sender, volume, edit standby, limit: 2)
+  _ = round_trip(edit sender, volume, edit standby, limit: 2)
 
   volume.drop_snapshot(first)
   volume.punch(0, 200)
   volume.write(3, "b".repeat(512))
-  _ = deliver(edit sender, volume, edit standby)
+  _ = round_trip(edit sender, volume, edit standby)
   expect sender.is_finished() and standby.exposed == second
 }
 
 test "a transfer that was given up may still arrive, and be the next one's base" {
   (original, first) = filled_volume()
   var volume = original, standby = Receiver.new("land", shape)
-  var given_up = Sender.new(volume, first, standby.report()), delayed = List<List<u8>>()
-  while given_up.next_packet(volume, packet_size) is some(packet) { delayed.push(packet) }
+  var given_up = Sender.new(volume, first, standby.report())
+  delayed = drain(edit given_up, volume, packet_size)
 
   volume.write(3, "a".repeat(512))
   second = volume.take_snapshot()
@@ -117,10 +118,10 @@ test "a sender gives up on a receiver that won't take its stream" {
   second = volume.take_snapshot()
   var overtaken = Sender.new(volume, first, standby.report())
   var sender = Sender.new(volume, second, standby.report())
-  _ = deliver(edit sender, volume, edit standby, limit: 2)
+  _ = round_trip(edit sender, volume, edit standby, limit: 2)
   expect overtaken.resume(standby.report()) fails :busy
 
-  _ = deliver(edit sender, volume, edit standby)
+  _ = round_trip(edit sender, volume, edit standby)
   expect overtaken.resume(standby.report()) fails :wrong_base
   expect Sender.new(volume, first, standby.report()) fails :not_newer
 
@@ -147,7 +148,7 @@ test "a block crosses the whole of the largest volume" {
 
   for (target, address) in [(first, last), (second, 0)] {
     var sender = Sender.new(volume, target, standby.report())
-    _ = deliver(edit sender, volume, edit standby)
+    _ = round_trip(edit sender, volume, edit standby)
     var received = List.filled(largest.block_size, u8(0))
     standby.read(address, edit received)
     expect standby.exposed == target and received == block and standby.blocks_in_use() == 1
@@ -159,7 +160,7 @@ test "a volume with no blocks replicates too" {
   var volume = Volume.new("land", empty), standby = Receiver.new("land", empty)
   target = volume.take_snapshot()
   var sender = Sender.new(volume, target, standby.report())
-  _ = deliver(edit sender, volume, edit standby)
+  _ = round_trip(edit sender, volume, edit standby)
   expect sender.is_finished() and standby.exposed == target and standby.geometry() == empty
 }
 
@@ -173,7 +174,7 @@ test "a sender can carry on from another volume that stores the same snapshot el
 
   expect twin.take_snapshot() == first
   var standby = Receiver.new("land", shape), sender = Sender.new(volume, first, standby.report())
-  _ = deliver(edit sender, volume, edit standby, limit: 70)
-  _ = deliver(edit sender, twin, edit standby)
+  _ = round_trip(edit sender, volume, edit standby, limit: 70)
+  _ = round_trip(edit sender, twin, edit standby)
   expect sender.is_finished() and standby.exposed == first
 }

@@ -1,6 +1,7 @@
 // A standby's window can be changed at any time, and costs it nothing that has arrived.
 import remap { Sender }
-import ./site { Site, numbers, packet_size }
+import ./senders { packet_size }
+import ./site { Site, numbers }
 
 test "a window that's set before any packet decides which chunks are held" {
   var site = Site.new()
