@@ -1,16 +1,14 @@
-// A narrow link to a distant standby. It carries one packet a tick, and many are on their way at
-// once, so every report is out of date when it arrives.
+// A sender without a patience copies a volume across a link with a long round trip. Its caller
+// resumes it as README.md advises.
 import random
-import remap { Geometry, Receiver, Report, Sender, Volume }
+import remap { Geometry, Receiver, Sender, Volume }
 import ./advice
+import ./traffic { Link, Traffic }
 
 const shape = Geometry { block_size: 64, block_count: 200 }
 const packet_size = 96
 
-type Ticks = Int where 1 <= it <= 25
-data Link { delay: Ticks, report_every: Ticks, lost: Set<u8> = Set() }  // Lost packets, by number.
-
-fn Link.round_trip(self) -> Int { 2 * @delay + @report_every }
+fn round_trip(link: Link) -> Int { 2 * link.delay + link.report_every }
 
 // Copies a full volume across the link, and returns how many packets that took.
 fn packets_to_copy(link: Link) -> Int {
@@ -18,31 +16,23 @@ fn packets_to_copy(link: Link) -> Int {
   volume.write(0, rng.bytes(shape.block_size * shape.block_count))
   target = volume.take_snapshot()
 
-  var latest = standby.report(), stalled_since = 0, sent = 0
+  var latest = standby.report(), stalled_since = 0, traffic = Traffic.new(link)
   var sender = Sender.new(volume, target, latest)
-  var packets = Map<Int, List<u8>>(), reports = Map<Int, Report>()  // By the tick that they arrive.
   for tick in 0..100_000 {
-    if sender.next_packet(volume, packet_size) is some(packet) {
-      is_lost = u8.of(sent) is some(number) and link.lost.has(number)
-      if not is_lost { packets[tick + link.delay] = packet }
-      sent += 1
+    for report in traffic.advance(edit standby) {
+      if report != latest { (latest, stalled_since) = (report, tick) }
+      if advice.should_resume(tick - stalled_since, round_trip(link)) {
+        sender.resume(report)
+        stalled_since = tick
+      }
     }
 
-    if packets.swap_remove(tick) is some(packet) {
-      _ = standby.receive(packet) catch reason { expect reason is :wrong_base }
-    }
-
-    if tick % link.report_every == 0 { reports[tick + link.delay] = standby.report() }
-    report = reports.swap_remove(tick) else continue
-    if report != latest { (latest, stalled_since) = (report, tick) }
-    if not advice.should_resume(tick - stalled_since, link.round_trip()) { continue }
-
-    sender.resume(report)
-    stalled_since = tick
-    if sender.is_finished() { return sent }
+    if sender.is_finished() { break }
+    if sender.next_packet(volume, packet_size) is some(packet) { traffic.send(packet) }
   }
 
-  panic("the transfer never finished")
+  expect sender.is_finished() and traffic.refusals.all(reason => reason is :wrong_base)
+  traffic.packets_sent
 }
 
 // The offer, and 12,804 bytes in chunks of 81 or 82.
@@ -52,6 +42,13 @@ test "a link that loses nothing carries each packet once" {
   expect packets_to_copy(Link { delay: 10, report_every: 1 }) == fewest_packets
 }
 
-test "at any distance, only a lost packet costs more, and only a few round trips" (link: Link) {
-  expect packets_to_copy(link) <= fewest_packets + link.lost.size * 3 * link.round_trip()
+type Ticks = Int where 1 <= it <= 25
+
+test "at any distance, only a lost packet costs more, and only a few round trips" (
+  delay: Ticks,
+  report_every: Ticks,
+  lost: Set<u8>,
+) {
+  link = Link { trouble: :loses(Set.of(lost.map(number => Int(number)))), delay, report_every }
+  expect packets_to_copy(link) <= fewest_packets + lost.size * 3 * round_trip(link)
 }

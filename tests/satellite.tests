@@ -1,36 +1,15 @@
-// A timed sender on a link that carries one packet a tick, and takes 268 ticks each way.
+// A timed sender copies a site's first snapshot across a link with a long round trip. Tests vary
+// the link's delay and trouble, and how the two ends are set up. By default it's a satellite link
+// that loses nothing, takes 268 ticks each way and has a report every 20, and the patience is 560.
 import random
-import remap { Report, TimedSender }
+import remap { TimedSender }
 import ./advice
 import ./senders { packet_size }
 import ./site { Site, read_chunk }
+import ./traffic { Darkness, Fades, Link, Traffic, Trouble }
 
-type Trouble =
-  | nothing
-  | loses_only(Int)  // By number, where the offer is 0.
-  | loses_every(Int)
-  | delays_every(Int)
-  | fades(Fades)
-  | repeats_reports(List<Int>)  // Each comes again this many ticks after it first did.
-
-data NewWindow { tick: Int, size: Int }
-
-// In each period, the standby loses the packets that reach it for a while, and the reports that it
-// makes for a while.
-data Fades { period: Int, packets: Darkness, reports: Darkness }
-data Darkness { from: Int, ticks: Int }
-
-fn Darkness.has(self, tick: Int, period: Int) -> Bool { (tick - @from).floor_mod(period) < @ticks }
-
-fn dark_for_the_last(ticks: Int, period: Int) -> Trouble {
-  darkness = Darkness { from: period - ticks, ticks }
-  :fades(Fades { period, packets: darkness, reports: darkness })
-}
-
-data Link {
+data Setup {
   blocks: Size = 500,
-  delay: Int = 268,
-  report_every: Int = 20,
   patience: Int = 560,
   window: Int = 16 << 20,
   new_window: NewWindow? = none,
@@ -38,109 +17,93 @@ data Link {
   deadline: Int = 10_000,  // The sender has to be finished before this tick.
 }
 
-fn Link.is_patient(self) -> Bool { @patience - 2 * @delay >= @queue - 1 }
-
+data NewWindow { tick: Int, size: Int }
 data Copied { packets: Int, published_at: Int }
 
-fn copy_across(trouble: Trouble, link: Link = Link {}) -> Copied {
-  var site = Site.new(link.window, link.blocks), sent = 0, bytes_sent = 0, published_at: Int? = none
-  var sender = TimedSender.new(site.volume, site.first, site.standby.report(), link.patience)
-  var queue = Deque<List<u8>>()
-
-  // By the tick that they arrive.
-  var packets = Map<Int, List<List<u8>>>(), reports = Map<Int, List<List<u8>>>()
-  for tick in 0..link.deadline {
-    if link.new_window is some(change) and tick == change.tick {
+fn copy_across(link: Link, setup: Setup = Setup {}) -> Copied {
+  var site = Site.new(setup.window, setup.blocks), traffic = Traffic.new(link), bytes_sent = 0
+  var sender = TimedSender.new(site.volume, site.first, site.standby.report(), setup.patience)
+  for tick in 0..setup.deadline {
+    if setup.new_window is some(change) and tick == change.tick {
       expect site.standby.set_window(change.size) == change.size
     }
 
-    for packet in packets.swap_remove(tick) else [] {
-      if trouble is :fades(fades) and fades.packets.has(tick, fades.period) { continue }
-      outcome = site.standby.receive(packet)
-      if outcome is :published { published_at = tick }
-
-      // Only these lose the offer, without which a chunk is stray.
-      if trouble is :fades(_) | :loses_only(0) and outcome is :stray and published_at is none {
-        continue
-      }
-
-      if link.is_patient() { expect outcome is :accepted | :held | :published }
-    }
-
-    is_dark = trouble is :fades(fades) and fades.reports.has(tick, fades.period)
-    if tick % link.report_every == 0 and not is_dark {
-      repeats = if trouble is :repeats_reports(ticks) { ticks } else { [] }
-      for lateness in [0] + repeats {
-        reports.get_or_insert(tick + link.delay + lateness, []).push(site.standby.report().encode())
-      }
-    }
-
-    for packet in reports.swap_remove(tick) else [] {
-      sender.take_report(Report.decode(packet) else panic("it isn't damaged"), tick)
-    }
-
-    if sender.is_finished() {
-      site.expect_standby_reads_as(site.first)
-      if trouble is :nothing and link.is_patient() { expect bytes_sent == sender.stream_size() }
-
-      return Copied { packets: sent, published_at: published_at else panic("it was published") }
-    }
-
-    while queue.size < link.queue {
+    for report in traffic.advance(edit site.standby) { sender.take_report(report, tick) }
+    if sender.is_finished() { break }
+    while traffic.queue.size < setup.queue {
       packet = sender.next_packet(site.volume, packet_size, tick) else break
-      sent += 1
       if packet[0] == 'C' { bytes_sent += read_chunk(packet).1.size }
-      queue.push_back(packet)
+      traffic.send(packet)
     }
-
-    packet = queue.pop_front() else continue
-    number = sent - queue.size
-    if trouble is :loses_only(lost) and number == lost + 1 { continue }
-    if trouble is :loses_every(period) and number % period == 0 { continue }
-    extra = if trouble is :delays_every(period) and number % period == 0 { 3 } else { 0 }
-    packets.get_or_insert(tick + link.delay + extra, []).push(packet)
   }
 
-  panic("the transfer never finished")
+  expect sender.is_finished() and traffic.refusals == []
+  site.expect_standby_reads_as(site.first)
+  if patience_covers_round_trip(link, setup) {
+    expect_no_needless_arrival(traffic, link.trouble)
+    if link.trouble is :nothing { expect bytes_sent == sender.stream_size() }
+  }
+
+  published_at = traffic.published_at else panic("it was published")
+  Copied { packets: traffic.packets_sent, published_at }
+}
+
+// If it does, a packet is only sent again if it was lost. The time in the queue counts too.
+fn patience_covers_round_trip(link: Link, setup: Setup) -> Bool {
+  setup.patience >= setup.queue - 1 + 2 * link.delay
+}
+
+// The standby needed every packet that reached it, apart from chunks whose offer was lost.
+fn expect_no_needless_arrival(traffic: Traffic, trouble: Trouble) {
+  may_lose_offer = trouble is :fades(_) or (trouble is :loses(lost) and lost.has(0))
+  expect traffic.outcomes.last() == :published
+  for outcome in traffic.outcomes {
+    expect outcome is :accepted | :held | :published or (outcome is :stray and may_lose_offer)
+  }
+}
+
+fn dark_for_the_last(ticks: Int, period: Int) -> Link {
+  darkness = Darkness { from: period - ticks, ticks }
+  Link { trouble: :fades(Fades { period, packets: darkness, reports: darkness }) }
 }
 
 test "a link that loses nothing is kept full, and carries each packet once" {
-  expect copy_across(:nothing) == Copied { packets: 1481, published_at: 1480 + 268 }
+  expect copy_across(Link {}) == Copied { packets: 1481, published_at: 1480 + 268 }
 }
 
 test "one lost packet costs one packet" {
   (period, packets, deadline) = each((100, 1495, 2300), (20, 1558, 2700))
-  copied = copy_across(:loses_every(period))
+  copied = copy_across(Link { trouble: :loses_every(period) })
   expect copied.packets == packets and copied.published_at < deadline
 }
 
 test "a lost offer costs a patience of packets, and a lost chunk costs one" {
-  expect copy_across(:loses_only(0)) == Copied { packets: 2049, published_at: 2316 }
-  expect copy_across(:loses_only(1)) == Copied { packets: 1482, published_at: 1749 }
+  (lost, packets, published_at) = each((0, 2049, 2316), (1, 1482, 1749))
+  expect copy_across(Link { trouble: :loses(Set.of([lost])) }) == Copied { packets, published_at }
 }
 
 test "packets that are a little out of order cost nothing" {
-  expect copy_across(:delays_every(4)).packets == 1481
+  expect copy_across(Link { trouble: :delays_every(4) }).packets == 1481
 }
 
 test "a patience of one round trip is enough, and one that's shorter wastes packets" {
-  expect copy_across(:nothing, Link { patience: 2 * 268 }).packets == 1481
-  expect copy_across(:nothing, Link { patience: 2 * 268 - 1 }).packets > 1481
+  expect copy_across(Link {}, Setup { patience: 2 * 268 }).packets == 1481
+  expect copy_across(Link {}, Setup { patience: 2 * 268 - 1 }).packets > 1481
 }
 
 test "README's window keeps the link as full as any, and a smaller one only costs time" {
-  link = Link { delay: 40, patience: 80 }
-  window = advice.window_for(link.patience * packet_size)
-  copied = copy_across(:loses_every(150), Link { ..link, window })
-  expect copied == copy_across(:loses_every(150), link)
+  (link, setup) = (Link { trouble: :loses_every(150), delay: 40 }, Setup { patience: 80 })
+  window = advice.window_for(setup.patience * packet_size)
+  copied = copy_across(link, Setup { ..setup, window })
+  expect copied == copy_across(link, setup)
 
-  cramped = copy_across(:loses_every(150), Link { ..link, window: window / 3 })
+  cramped = copy_across(link, Setup { ..setup, window: window / 3 })
   expect cramped.published_at > copied.published_at
 }
 
 test "a window that grows in mid-transfer speeds up the same sender, which sends no byte twice" {
-  link = Link { window: 65_536, new_window: NewWindow { tick: 1000, size: 16 << 20 } }
-  expect copy_across(:nothing, link).published_at < 3000
+  setup = Setup { window: 65_536, new_window: NewWindow { tick: 1000, size: 16 << 20 } }
+  expect copy_across(Link {}, setup).published_at < 3000
 }
 
 test "a copy gets through a link that's dark for 120 or 300 ticks in every 600" {
@@ -151,7 +114,7 @@ test "a copy gets through a link that's dark for 120 or 300 ticks in every 600" 
 test "a copy gets through fades of every period from 40 to 1,500 ticks" {
   period = 20 * each(2..=75)
   (dark, deadline) = each((period / 5, 100_000), (period / 2, 300_000))
-  _ = copy_across(dark_for_the_last(dark, period), Link { deadline })
+  _ = copy_across(dark_for_the_last(dark, period), Setup { deadline })
 }
 
 // The period may be many patiences, and the two directions needn't fade together, or both at all.
@@ -164,12 +127,12 @@ test "a copy gets through any regular fades that leave some time for each direct
   reports = Darkness { from: rng.below(period), ticks: rng.between(0, period - report_every) }
 
   window = 2000 << rng.below(5)
-  link = Link { blocks: 4, delay, report_every, patience, window, deadline: 1_000_000 }
-  _ = copy_across(:fades(Fades { period, packets, reports }), link)
+  link = Link { trouble: :fades(Fades { period, packets, reports }), delay, report_every }
+  _ = copy_across(link, Setup { blocks: 4, patience, window, deadline: 1_000_000 })
 }
 
 test "reports that come again, late, cost nothing" {
-  copied = copy_across(:repeats_reports([each(41, 1001)]))
+  copied = copy_across(Link { trouble: :repeats_reports([each(41, 1001)]) })
   expect copied == Copied { packets: 1481, published_at: 1748 }
 }
 
@@ -181,14 +144,16 @@ test "a link that loses nothing carries each byte once, however its reports are 
   patience = 2 * delay + report_every + rng.below(5)
   repeats = List.filled_by(rng.between(1, 4), _ => rng.below(4 * patience))
 
-  link = Link { blocks: 30, delay, report_every, patience, window: 4000 << rng.below(6) }
-  expect copy_across(:repeats_reports(repeats), link) == copy_across(:nothing, link)
+  link = Link { delay, report_every }
+  setup = Setup { blocks: 30, patience, window: 4000 << rng.below(6) }
+  expect copy_across(Link { ..link, trouble: :repeats_reports(repeats) }, setup)
+    == copy_across(link, setup)
 }
 
 test "a sender that's paced as README says sends 8 MiB once" {
   window = advice.window_for(560 * packet_size)
-  link = Link { blocks: 2048, window, queue: advice.longest_queue, deadline: 100_000 }
-  expect window == 2_352_000 and copy_across(:nothing, link).packets == 6066
+  setup = Setup { blocks: 2048, window, queue: advice.longest_queue, deadline: 100_000 }
+  expect window == 2_352_000 and copy_across(Link {}, setup).packets == 6066
 }
 
 test "README's advice costs about one copy, on any link that loses little" (seed: u32) {
@@ -196,14 +161,14 @@ test "README's advice costs about one copy, on any link that loses little" (seed
   (delay, report_every) = (rng.between(1, 30), rng.between(1, 10))
   patience = advice.patience_for(2 * delay, report_every)
   window = advice.window_for(patience * packet_size)
-  link = Link { blocks: 100, delay, report_every, patience, window, queue: advice.longest_queue }
+  setup = Setup { blocks: 100, patience, window, queue: advice.longest_queue }
 
   trouble: Trouble = if rng.chance(0.3) { :nothing } else { :loses_every(rng.between(50, 200)) }
   fewest = 1 + 296
-  expect copy_across(trouble, link).packets < fewest * 11 / 10
+  expect copy_across(Link { trouble, delay, report_every }, setup).packets < fewest * 11 / 10
 }
 
 test "a longer queue wastes packets, unless its time is added to the patience" {
-  expect copy_across(:nothing, Link { queue: 1000 }).packets > 1481
-  expect copy_across(:nothing, Link { queue: 1000, patience: 560 + 1000 }).packets == 1481
+  expect copy_across(Link {}, Setup { queue: 1000 }).packets > 1481
+  expect copy_across(Link {}, Setup { queue: 1000, patience: 560 + 1000 }).packets == 1481
 }
