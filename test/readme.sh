@@ -2,17 +2,12 @@
 # Runs README.md's examples over a link that does what their comments allow: the second packet is
 # lost, and every other one comes again, late, after each of the ones that follow it.
 set -e
-mkdir -p tmp
-work=$(mktemp -d tmp/readmeXXXXXX)
-trap 'rm -r "$work"' EXIT
+. test/support/readme_examples.sh
 
-count=$(grep -c '^```stet$' README.md)
-for example in $(seq "$count"); do
-  awk -v wanted=$example '/^```/ { is_inside = $0 == "```stet" && ++count == wanted; next } is_inside' \
-    README.md | sed \
-    -e 's|pacific/remap|remap|' \
+for example in "$work"/example*.stet; do
+  sed \
     -e 's|^fn main() {$|&\n  var sent = List<List<u8>>()|' \
-    -e 's|standby.receive(packet)|carry(packet, edit sent, edit standby)|' > "$work/main.stet"
+    -e 's|standby.receive(packet)|carry(packet, edit sent, edit standby)|' "$example" > "$work/main.stet"
   grep -q 'carry(' "$work/main.stet"
 
   cat >> "$work/main.stet" <<'END'

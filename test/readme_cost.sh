@@ -2,9 +2,7 @@
 # Runs each of README.md's examples with 8 MiB to 1 GiB of different blocks, and loses one packet in
 # 100, regularly or at random. The packets have to add up to less than 1.1 times the blocks.
 set -e
-mkdir -p tmp
-work=$(mktemp -d tmp/readmeXXXXXX)
-trap 'rm -r "$work"' EXIT
+. test/support/readme_examples.sh
 
 cat > "$work/link" <<'END'
 
@@ -27,20 +25,18 @@ fn Link.carry(edit self, packet: [u8], edit standby: Receiver) -> remap.Outcome 
 }
 END
 
-count=$(grep -c '^```stet$' README.md)
-for example in $(seq "$count"); do
-  awk -v wanted=$example '/^```/ { is_inside = $0 == "```stet" && ++count == wanted; next } is_inside' \
-    README.md | sed \
-    -e 's|^import pacific/remap|import random\nimport remap|' \
+for example in "$work"/example*.stet; do
+  sed \
+    -e 's|^import remap|import random\n&|' \
     -e 's|^  volume.write(7, |  var link = fill(edit volume)\n&|' \
-    -e 's|standby.receive(packet)|link.carry(packet, edit standby)|' > "$work/main.stet"
+    -e 's|standby.receive(packet)|link.carry(packet, edit standby)|' "$example" > "$work/main.stet"
   grep -q 'link.carry(' "$work/main.stet"
   cat "$work/link" >> "$work/main.stet"
   stet build "$work/main.stet" -o "$work/main"
 
   for blocks in 2048 16384 65536 262144; do
     for loss in regularly randomly; do
-      echo "example $example, $blocks blocks, losing packets $loss"
+      echo "$(basename "$example"), $blocks blocks, losing packets $loss"
       output=$("$work/main" $blocks $loss)
       test "$output" = deed
     done
