@@ -24,8 +24,8 @@ pub fn Draft.new(base: Link) -> Draft { Draft { tree: WorkingTree { base, root: 
 
 // Applies the stream's next bytes. After a failure, the draft is only good for discarding.
 pub fn Draft.feed(edit self, edit forest: Forest, bytes: [u8]) fails InvalidStream {
-  proved require forest.is_working(@tree) and forest.held == []
-  claim forest.is_working(@tree) and forest.held == []
+  proved require forest.is_between_edits(@tree)
+  claim forest.is_between_edits(@tree)
   claim if succeeds { @bytes_received == old @bytes_received + bytes.size }
 
   var used = 0
@@ -44,8 +44,8 @@ pub fn Draft.is_between_records(self) -> Bool { @blocks_due == 0 and @unparsed.i
 
 // Takes as much of input as belongs to the next block, and returns how much that was.
 fn Draft.feed_block(edit self, edit forest: Forest, input: [u8]) -> Size {
-  proved require forest.is_working(@tree) and forest.held == []
-  claim forest.is_working(@tree) and forest.held == []
+  proved require forest.is_between_edits(@tree)
+  claim forest.is_between_edits(@tree)
 
   part = input.first_items(forest.geometry.block_size - @block_filled)
   forest.write_part(edit @tree, @previous_end - @blocks_due, @block_filled, part)
@@ -60,8 +60,8 @@ fn Draft.feed_block(edit self, edit forest: Forest, input: [u8]) -> Size {
 
 // The same for the next head, which is applied once all of it has arrived.
 fn Draft.feed_head(edit self, edit forest: Forest, input: [u8]) -> Size fails InvalidStream {
-  proved require forest.is_working(@tree) and forest.held == []
-  claim forest.is_working(@tree) and forest.held == []
+  proved require forest.is_between_edits(@tree)
+  claim forest.is_between_edits(@tree)
 
   earlier = @unparsed.size
   @unparsed.extend(input.first_items(records.longest_head))
@@ -92,8 +92,8 @@ fn Draft.follow_reference(
   source: Address,
   change: Change,
 ) fails InvalidStream {
-  proved require forest.is_working(@tree) and forest.held == []
-  claim forest.is_working(@tree) and forest.held == []
+  proved require forest.is_between_edits(@tree)
+  claim forest.is_between_edits(@tree)
 
   mappings = forest.mappings(root, source, change.count)
 

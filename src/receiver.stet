@@ -34,13 +34,11 @@ pub type Receiver {
   claim tree.is_named(@image(), @forest.height, @exposed, @name, @forest.geometry)
 
   // The exposed tree is the only one that's kept, and only a draft is ever edited.
-  claim @forest.held == []
-    and @forest.earlier.size == 2
-    and @root == @forest.root_of(@forest.earlier[1])
+  claim @forest.earlier.size == 2 and @root == @forest.root_of(@forest.earlier[1])
   claim if @transfer is some(transfer) {
-    @forest.is_working(transfer.draft.tree)
+    @forest.is_between_edits(transfer.draft.tree)
   } else {
-    @forest.working == @forest.earlier[1]
+    @forest.working == @forest.earlier[1] and @forest.unplaced == []
   }
 
   // Those bytes stay as they are until the next snapshot is published.
@@ -284,12 +282,12 @@ fn Receiver.receive_chunk(edit self, chunk: Chunk) -> Outcome fails Refusal {
 
 // Applies the stream's next bytes, and then the held ones that follow them without a gap.
 fn Transfer.feed(edit self, edit forest: Forest, bytes: [u8]) fails InvalidStream {
-  proved require forest.is_working(@draft.tree) and forest.held == []
+  proved require forest.is_between_edits(@draft.tree)
   proved require every offset: Int {
     if @has_held(offset) { offset > @draft.bytes_received }
   }
 
-  claim forest.is_working(@draft.tree) and forest.held == []
+  claim forest.is_between_edits(@draft.tree)
   claim @offer == old @offer and @tag == old @tag
   claim @draft.bytes_received >= old @draft.bytes_received
   claim every offset: Int {

@@ -69,7 +69,7 @@ pub type Forest {
   places: ProofOnly<List<Place>> = proof_only([Place { level: 0, index: 0 }]),
 
   // The blocks that an edit owns and has yet to place, in the order that it will place them.
-  pub readonly held: ProofOnly<List<PhysicalAddress>> = proof_only([]),
+  pub readonly unplaced: ProofOnly<List<PhysicalAddress>> = proof_only([]),
 }
   claim @height > 0 and @geometry.block_count <= span(@height) and is_low_enough(@height, @geometry)
   claim @earlier.first() == image.blank()
@@ -80,7 +80,7 @@ pub type Forest {
 
   // A block has one owner for each unbroken series of trees that has it at one address, and has the
   // bytes that their images say.
-  claim @blocks.block_size == @geometry.block_size and is_owned(@blocks, @line(), @held)
+  claim @blocks.block_size == @geometry.block_size and is_owned(@blocks, @line(), @unplaced)
 
   // A digest that isn't stale is that of the bytes below it, and no kept tree has a stale one.
   claim @digests.size == @branches.size
@@ -121,7 +121,7 @@ fn slots_within(origin: Int, level: Level, start: Int, end: Int) -> (Int, Int) {
 
 pub fn Forest.new(geometry: Geometry) -> Forest {
   claim result.geometry == geometry
-    and result.held == []
+    and result.unplaced == []
     and result.is_sealed()
     and result.earlier == [image.blank()]
     and result.working == image.blank()
@@ -204,7 +204,7 @@ fn Forest.copy_out(self, root: Link, start: Address, edit out: [u8], position: P
     at = mapping.offset * size
     proof {
       holes_are_zeros(tree, start, end_of(mappings, index), mapping.offset, size)
-      mapped_block_is_owned(@blocks, @line(), @held, position, start + mapping.offset)
+      mapped_block_is_owned(@blocks, @line(), @unplaced, position, start + mapping.offset)
     }
 
     if filled < at { memory.clear(edit out[filled..at]) }
@@ -220,8 +220,8 @@ fn Forest.copy_out(self, root: Link, start: Address, edit out: [u8], position: P
 // Stores one block in a tree. Other trees are unaffected.
 pub fn Forest.write(edit self, edit tree: WorkingTree, address: Address, bytes: [u8]) {
   require address < @geometry.block_count, bytes.size == @geometry.block_size
-  proved require @is_working(tree) and @held == []
-  claim @is_working(tree) and @held == []
+  proved require @is_between_edits(tree)
+  claim @is_between_edits(tree)
 
   if not memory.is_zero(bytes) { return @write_part(edit tree, address, 0, bytes) }
   if @block_at(tree.root, address) != hole { @punch(edit tree, address, 1) }
@@ -236,8 +236,8 @@ pub fn Forest.write_part(
   bytes: [u8],
 ) {
   require address < @geometry.block_count, offset + bytes.size <= @geometry.block_size
-  proved require @is_working(tree) and @held == []
-  claim @is_working(tree) and @held == []
+  proved require @is_between_edits(tree)
+  claim @is_between_edits(tree)
 
   if offset == 0 { @blocks.prefetch(@block_at(tree.root, address)) }
   spec before = @blocks
@@ -248,8 +248,8 @@ pub fn Forest.write_part(
   if @blocks.spare_bytes() == @blocks.bytes(@block_at(tree.root, address)) { return }
   spec filled = @blocks
   block = @blocks.add_spare()
-  @held = proof_only(if block == hole { [] } else { [block] })
-  proof owned_blocks_are_kept(filled, @blocks, @line(), [], @held)
+  @unplaced = proof_only(if block == hole { [] } else { [block] })
+  proof owned_blocks_are_kept(filled, @blocks, @line(), [], @unplaced)
   if block == hole { return @punch(edit tree, address, 1) }
   leaf = @open_leaf(edit tree, address)
   @place_in(leaf, address, block)
@@ -259,7 +259,7 @@ pub fn Forest.write_part(
 pub fn Forest.punch(edit self, edit tree: WorkingTree, start: Address, count: BlockCount) {
   require @geometry.contains(start, count)
   proved require @is_working(tree)
-  claim @is_working(tree) and @held == old @held
+  claim @is_working(tree) and @unplaced == old @unplaced
 
   if count > 0 {
     tree.root = @without_range(tree, hole, 0, @height, 0, start, start + count, proof_only(0))
@@ -281,10 +281,10 @@ pub fn Forest.mappings(self, root: Link, start: Address, count: BlockCount) -> L
 
 // Points a tree at blocks that are already stored, without touching their bytes.
 pub fn Forest.map(edit self, edit tree: WorkingTree, start: Address, mappings: [Mapping]) {
-  proved require @is_working(tree) and @held == []
-  claim @is_working(tree) and @held == []
+  proved require @is_between_edits(tree)
+  claim @is_between_edits(tree)
 
-  @hold(mappings)
+  @retain_all(mappings)
   @place_all(edit tree, start, mappings)
 }
 
@@ -297,20 +297,20 @@ pub fn Forest.move(
   count: BlockCount,
 ) {
   require @geometry.contains(from, count), @geometry.contains(to, count)
-  proved require @is_working(tree) and @held == []
-  claim @is_working(tree) and @held == []
+  proved require @is_between_edits(tree)
+  claim @is_between_edits(tree)
 
   moving = @mappings(tree.root, from, count)
-  @hold(moving)
+  @retain_all(moving)
   @punch(edit tree, from, count)
   @punch(edit tree, to, count)
   @place_all(edit tree, to, moving)
 }
 
 // Gives each block one more owner, which place_all takes over.
-fn Forest.hold(edit self, mappings: [Mapping]) {
-  proved require @held == []
-  claim @held == blocks_of(mappings)
+fn Forest.retain_all(edit self, mappings: [Mapping]) {
+  proved require @unplaced == []
+  claim @unplaced == blocks_of(mappings)
 
   for mapping in mappings {
     invariant @blocks.has_same_blocks(old @blocks)
@@ -318,8 +318,8 @@ fn Forest.hold(edit self, mappings: [Mapping]) {
     @blocks.retain(mapping.block)
   }
 
-  @held = proof_only(blocks_of(mappings))
-  proof owned_blocks_are_kept(old @blocks, @blocks, @line(), [], @held)
+  @unplaced = proof_only(blocks_of(mappings))
+  proof owned_blocks_are_kept(old @blocks, @blocks, @line(), [], @unplaced)
 }
 
 // Hashes the branches that were edited since the last call, and returns the whole tree's digest.
@@ -329,12 +329,12 @@ pub fn Forest.seal(edit self, root: Link) -> Digest {
   claim if is_standard() { result == @working.digest(@height, 0) }
 
   @blocks.hash_new_blocks()
-  proof owned_blocks_are_kept(old @blocks, @blocks, @line(), @held, @held)
+  proof owned_blocks_are_kept(old @blocks, @blocks, @line(), @unplaced, @unplaced)
   prove is_hashed(@working, @blocks) by {
     prove every address in 0..most_places {
       @working.link(0, address) == hole or @blocks.is_hashed(@working.link(0, address))
     } by {
-      mapped_block_is_owned(@blocks, @line(), @held, @earlier.size, address)
+      mapped_block_is_owned(@blocks, @line(), @unplaced, @earlier.size, address)
     }
   }
 
@@ -395,7 +395,7 @@ pub fn Forest.discard(edit self, root: Link, previous: Link, next: Link, positio
   @working = proof_only(if position < @earlier.size { @working } else { @earlier[position - 1] })
   @earlier =
     proof_only(if position < @earlier.size { @earlier.without(position) } else { @earlier })
-  proof discarding_keeps_owners(before, old @blocks, @blocks, @held, position)
+  proof discarding_keeps_owners(before, old @blocks, @blocks, @unplaced, position)
   proof discarding_keeps_digests(sealing, @sealing(), position)
   proof discarding_is_sound(before, @sharing(), position)
 }
@@ -408,7 +408,7 @@ pub inline fn Forest.keep(edit self) {
   spec before = @sharing()
   proof keeping_keeps_digests(@sealing(), @branches)
   @earlier = proof_only(@earlier + [@working])
-  proof keeping_keeps_owners(@blocks, before.line, @held)
+  proof keeping_keeps_owners(@blocks, before.line, @unplaced)
   proof keeping_is_sound(before, @sharing())
 }
 
@@ -481,7 +481,7 @@ fn Forest.own_branch(
   prove link != tree.base by { unfold has_no_branch(@base(), link) }
   @is_stale[link] = true
   if parent != hole { @branches[parent][slot] = link }
-  proof copying_keeps_owners(@blocks, @earlier, @working, @held, place, link)
+  proof copying_keeps_owners(@blocks, @earlier, @working, @unplaced, place, link)
   @working = proof_only(@working.with_link(place, link))
   proof linking_is_sound(before, @sharing(), place, link)
   proof marking_keeps_digests(sealing, @sealing(), @sharing(), place, link)
@@ -519,8 +519,8 @@ fn Forest.copy_branch(edit self, original: Link, place: ProofOnly<Place>) -> Lin
 // Puts a block in a leaf that open_leaf returned, and takes over the caller's ownership of it.
 inline fn Forest.place_in(edit self, leaf: WorkingTree, address: Address, block: PhysicalAddress) {
   proved require @is_at(leaf, Place { level: 1, index: address / 32 }) and @is_open(1, address / 32)
-  proved require block == hole or @held.first() == block
-  claim @held == if block == hole { old @held } else { (old @held)[1..] }
+  proved require block == hole or @unplaced.first() == block
+  claim @unplaced == if block == hole { old @unplaced } else { (old @unplaced)[1..] }
   claim is_same_above(old @working, @working, 0)
 
   slot = slot_of(address, 1)
@@ -540,8 +540,8 @@ fn Forest.place(
   spec place = Place { level: 0, index: address }
 
   proved require @is_at(current, place) and @hangs_from(leaf, slot, place)
-  proved require block == hole or @held.first() == block
-  claim @held == if block == hole { old @held } else { (old @held)[1..] }
+  proved require block == hole or @unplaced.first() == block
+  claim @unplaced == if block == hole { old @unplaced } else { (old @unplaced)[1..] }
   claim @working
     == (old @working).with_link(place, block).with_bytes(address, @blocks.bytes_of(block))
 
@@ -552,21 +552,21 @@ fn Forest.place(
   // A block that's back where the base has it is covered by the base's ownership.
   if block == current.base { @blocks.release(block) }
   @branches[leaf][slot] = block
-  proof placing_keeps_owners(old @blocks, @blocks, @earlier, @working, @held, address, block)
+  proof placing_keeps_owners(old @blocks, @blocks, @earlier, @working, @unplaced, address, block)
   @working =
     proof_only(@working.with_link(place, block).with_bytes(address, @blocks.bytes_of(block)))
-  @held = proof_only(if block == hole { @held } else { @held[1..] })
+  @unplaced = proof_only(if block == hole { @unplaced } else { @unplaced[1..] })
   proof linking_is_sound(before, @sharing(), place, block)
   proof placing_keeps_digests(sealing, @sharing(), address, block, @blocks.bytes_of(block))
 }
 
 fn Forest.place_all(edit self, edit tree: WorkingTree, start: Address, mappings: [Mapping]) {
-  proved require @is_working(tree) and @held == blocks_of(mappings)
-  claim @is_working(tree) and @held == []
+  proved require @is_working(tree) and @unplaced == blocks_of(mappings)
+  claim @is_between_edits(tree)
 
   var leaf = WorkingTree {}, leaf_number = -1
   for index, mapping in mappings {
-    invariant @held == blocks_of(mappings[index..])
+    invariant @unplaced == blocks_of(mappings[index..])
     invariant leaf_number == -1
       or (@is_at(leaf, Place { level: 1, index: leaf_number }) and @is_open(1, leaf_number))
 
@@ -595,7 +595,7 @@ fn Forest.without_range(
 
   decreases level
   proved require @is_at(tree, place) and @hangs_from(parent, parent_slot, place)
-  claim @held == old @held and keeps_marks(old @is_stale, @is_stale)
+  claim @unplaced == old @unplaced and keeps_marks(old @is_stale, @is_stale)
   claim @working.at(place) == result and is_same_above(old @working, @working, level)
 
   if tree.root == hole { return hole }
@@ -616,7 +616,7 @@ fn Forest.without_range(
     invariant @is_at(owned, place)
       and @is_open(level, index)
       and @hangs_from(parent, parent_slot, place)
-    invariant @held == old @held and keeps_marks(old @is_stale, @is_stale)
+    invariant @unplaced == old @unplaced and keeps_marks(old @is_stale, @is_stale)
     invariant is_same_above(old @working, @working, level)
 
     child = @subtree(owned, slot, proof_only(Place { level: level - 1, index: 32 * index + slot }))
@@ -667,7 +667,7 @@ fn Forest.cut(
     index,
   )
   if parent != hole { @branches[parent][slot] = hole }
-  proof cutting_keeps_owners(old @blocks, @blocks, @earlier, @working, @held, place)
+  proof cutting_keeps_owners(old @blocks, @blocks, @earlier, @working, @unplaced, place)
   @working = proof_only(@working.cut_at(place))
   proof cutting_is_sound(before, @sharing(), place)
   proof cutting_keeps_digests(sealing, @sharing(), place)
@@ -944,6 +944,11 @@ pub spec fn Forest.root_of(self, tree: Image) -> Link { tree.link(@height, 0) }
 // Whether these are the roots of the tree that's being edited and of the one before it.
 pub spec fn Forest.is_working(self, tree: WorkingTree) -> Bool {
   @is_at(tree, Place { level: @height, index: 0 })
+}
+
+// Whether this tree is ready for an edit, since the last one has placed every block that it owned.
+pub spec fn Forest.is_between_edits(self, tree: WorkingTree) -> Bool {
+  @is_working(tree) and @unplaced == []
 }
 
 pub spec fn Forest.is_sealed(self) -> Bool {

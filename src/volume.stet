@@ -21,9 +21,7 @@ pub type Volume {
   // sends, and what each new sender of an interrupted one would otherwise have to work out again.
   newest_step: Step? = none,
 }
-  claim @forest.is_working(@live)
-    and @forest.held == []
-    and @forest.earlier.size == @generations.size + 1
+  claim @forest.is_between_edits(@live) and @forest.earlier.size == @generations.size + 1
   claim @generations.size <= @last_generation
   claim is_increasing(@generations)
     and every generation in @generations { 0 < generation <= @last_generation }

@@ -1,7 +1,7 @@
 // Why a block has an owner for just as long as some tree has it, and so keeps its bytes.
 part of tree
 
-spec fn is_owned(blocks: Pool, line: [Image], held: [PhysicalAddress]) -> Bool {
+spec fn is_owned(blocks: Pool, line: [Image], unplaced: [PhysicalAddress]) -> Bool {
   opaque
 
   line.first() == image.blank()
@@ -9,7 +9,7 @@ spec fn is_owned(blocks: Pool, line: [Image], held: [PhysicalAddress]) -> Bool {
     and (every position in 0..line.size - 1 { is_hashed(line[position], blocks) })
     and every block: PhysicalAddress {
       block == hole
-        or blocks.owners_of(block) == series(line, line.size, block) + held.count_of(block)
+        or blocks.owners_of(block) == series(line, line.size, block) + unplaced.count_of(block)
     }
 }
 
@@ -127,13 +127,13 @@ proof fn series_is_use(line: [Image], count: Int, block: Link) {
 proof fn mapped_block_is_owned(
   blocks: Pool,
   line: [Image],
-  held: [PhysicalAddress],
+  unplaced: [PhysicalAddress],
   position: Int,
   address: Int,
 ) {
   spec block = line[position].link(0, address)
 
-  require is_owned(blocks, line, held), 0 <= position < line.size
+  require is_owned(blocks, line, unplaced), 0 <= position < line.size
 
   claim block == hole
     or (blocks.owners_of(block) > 0 and blocks.bytes_of(block) == line[position].block(address))
@@ -151,34 +151,34 @@ proof fn owned_blocks_are_kept(
   before: Pool,
   after: Pool,
   line: [Image],
-  held: [PhysicalAddress],
-  now_held: [PhysicalAddress],
+  unplaced: [PhysicalAddress],
+  now_unplaced: [PhysicalAddress],
 ) {
-  require is_owned(before, line, held), after.keeps_blocks(before)
+  require is_owned(before, line, unplaced), after.keeps_blocks(before)
   require every block: PhysicalAddress {
     block == hole
-      or after.owners_of(block) - now_held.count_of(block)
-        == before.owners_of(block) - held.count_of(block)
+      or after.owners_of(block) - now_unplaced.count_of(block)
+        == before.owners_of(block) - unplaced.count_of(block)
   }
 
-  claim is_owned(after, line, now_held)
+  claim is_owned(after, line, now_unplaced)
 
   prove every position in 0..line.size { has_bytes(line[position], after) } by {
     prove every address in 0..most_places {
       line[position].link(0, address) == hole
         or after.bytes_of(line[position].link(0, address)) == line[position].block(address)
     } by {
-      mapped_block_is_owned(before, line, held, position, address)
+      mapped_block_is_owned(before, line, unplaced, position, address)
     }
   }
 }
 
-proof fn counts_leave_bytes(before: Pool, after: Pool, line: [Image], held: [PhysicalAddress]) {
-  require is_owned(before, line, held), after.has_same_blocks(before)
+proof fn counts_leave_bytes(before: Pool, after: Pool, line: [Image], unplaced: [PhysicalAddress]) {
+  require is_owned(before, line, unplaced), after.has_same_blocks(before)
   claim every tree in line { has_bytes(tree, after) }
   claim every position in 0..line.size - 1 { is_hashed(line[position], after) }
 
-  unfold is_owned(before, line, held)
+  unfold is_owned(before, line, unplaced)
 }
 
 // ## Changing the working tree
@@ -189,12 +189,14 @@ proof fn editing_keeps_owners(
   earlier: [Image],
   was: Image,
   now: Image,
-  held: [PhysicalAddress],
-  now_held: [PhysicalAddress],
+  unplaced: [PhysicalAddress],
+  now_unplaced: [PhysicalAddress],
 ) {
   spec base = earlier[earlier.size - 1]
 
-  require earlier.size > 0, is_owned(before, earlier + [was], held), after.has_same_blocks(before)
+  require earlier.size > 0,
+    is_owned(before, earlier + [was], unplaced),
+    after.has_same_blocks(before)
   require every address in 0..most_places {
     now.link(0, address) == hole
       or (now.link(0, address) == was.link(0, address) and now.block(address) == was.block(address))
@@ -203,30 +205,34 @@ proof fn editing_keeps_owners(
 
   require every block: PhysicalAddress {
     block == hole
-      or after.owners_of(block) - now_held.count_of(block) - arrivals(base, now, block, most_places)
-        == before.owners_of(block) - held.count_of(block) - arrivals(base, was, block, most_places)
+      or after.owners_of(block)
+          - now_unplaced.count_of(block)
+          - arrivals(base, now, block, most_places)
+        == before.owners_of(block)
+          - unplaced.count_of(block)
+          - arrivals(base, was, block, most_places)
   }
 
-  claim is_owned(after, earlier + [now], now_held)
+  claim is_owned(after, earlier + [now], now_unplaced)
 
-  counts_leave_bytes(before, after, earlier + [was], held)
+  counts_leave_bytes(before, after, earlier + [was], unplaced)
 }
 
 proof fn copying_keeps_owners(
   blocks: Pool,
   earlier: [Image],
   was: Image,
-  held: [PhysicalAddress],
+  unplaced: [PhysicalAddress],
   place: Place,
   link: Link,
 ) {
   spec now = was.with_link(place, link)
 
-  require earlier.size > 0, is_owned(blocks, earlier + [was], held), place.level > 0
+  require earlier.size > 0, is_owned(blocks, earlier + [was], unplaced), place.level > 0
 
-  claim is_owned(blocks, earlier + [now], held)
+  claim is_owned(blocks, earlier + [now], unplaced)
 
-  editing_keeps_owners(blocks, blocks, earlier, was, now, held, held)
+  editing_keeps_owners(blocks, blocks, earlier, was, now, unplaced, unplaced)
 }
 
 proof fn placing_keeps_owners(
@@ -234,7 +240,7 @@ proof fn placing_keeps_owners(
   after: Pool,
   earlier: [Image],
   was: Image,
-  held: [PhysicalAddress],
+  unplaced: [PhysicalAddress],
   address: Address,
   placed: Link,
 ) {
@@ -243,10 +249,10 @@ proof fn placing_keeps_owners(
     .with_bytes(address, after.bytes_of(placed))
 
   require earlier.size > 0,
-    is_owned(before, earlier + [was], held),
+    is_owned(before, earlier + [was], unplaced),
     after.has_same_blocks(before),
     address < most_places
-  require placed == hole or held.first() == placed
+  require placed == hole or unplaced.first() == placed
   require every block: PhysicalAddress {
     block == hole
       or after.owners_of(block)
@@ -255,18 +261,22 @@ proof fn placing_keeps_owners(
           - Int(block == placed and placed == base.link(0, address))
   }
 
-  claim is_owned(after, earlier + [now], if placed == hole { held } else { held[1..] })
+  claim is_owned(after, earlier + [now], if placed == hole { unplaced } else { unplaced[1..] })
 
-  now_held = if placed == hole { held } else { held[1..] }
+  now_unplaced = if placed == hole { unplaced } else { unplaced[1..] }
   prove every block: PhysicalAddress {
     block == hole
-      or after.owners_of(block) - now_held.count_of(block) - arrivals(base, now, block, most_places)
-        == before.owners_of(block) - held.count_of(block) - arrivals(base, was, block, most_places)
+      or after.owners_of(block)
+          - now_unplaced.count_of(block)
+          - arrivals(base, now, block, most_places)
+        == before.owners_of(block)
+          - unplaced.count_of(block)
+          - arrivals(base, was, block, most_places)
   } by {
     same_blocks_arrive(base, was, now, block, address + 1, most_places)
   }
 
-  editing_keeps_owners(before, after, earlier, was, now, held, now_held)
+  editing_keeps_owners(before, after, earlier, was, now, unplaced, now_unplaced)
 }
 
 // ## Discarding
@@ -338,15 +348,15 @@ proof fn cutting_keeps_owners(
   after: Pool,
   earlier: [Image],
   was: Image,
-  held: [PhysicalAddress],
+  unplaced: [PhysicalAddress],
   place: Place,
 ) {
   spec around = neighbors_at(earlier + [was], earlier.size)
 
-  require earlier.size > 0, is_owned(before, earlier + [was], held), place.is_valid()
+  require earlier.size > 0, is_owned(before, earlier + [was], unplaced), place.is_valid()
   require around.has_released(before, after, place.level, place.index, place.index + 1)
 
-  claim is_owned(after, earlier + [was.cut_at(place)], held)
+  claim is_owned(after, earlier + [was.cut_at(place)], unplaced)
 
   (base, now) = (earlier[earlier.size - 1], was.cut_at(place))
   (start, end) =
@@ -370,33 +380,34 @@ proof fn cutting_keeps_owners(
     nothing_arrives_in_holes(was, image.blank(), block, start, end)
   }
 
-  editing_keeps_owners(before, after, earlier, was, now, held, held)
+  editing_keeps_owners(before, after, earlier, was, now, unplaced, unplaced)
 }
 
 proof fn discarding_keeps_owners(
   sharing: Sharing,
   before: Pool,
   after: Pool,
-  held: [PhysicalAddress],
+  unplaced: [PhysicalAddress],
   position: Int,
 ) {
   spec line = sharing.line
   spec around = neighbors_at(line, position)
 
-  require sharing.is_sound(), 0 < position < line.size, is_owned(before, line, held)
+  require sharing.is_sound(), 0 < position < line.size, is_owned(before, line, unplaced)
   require around.has_released(before, after, sharing.height, 0, 1)
 
-  claim is_owned(after, line_without(line, position), held)
+  claim is_owned(after, line_without(line, position), unplaced)
 
   height = sharing.height
 
   around.shared_places_lose_nothing(sharing.branches, height, height, 1, image.width(height))
   image.origins_are_in_order(height, 0, 1)
-  counts_leave_bytes(before, after, line, held)
-  unfold is_owned(before, line, held)
+  counts_leave_bytes(before, after, line, unplaced)
+  unfold is_owned(before, line, unplaced)
   rest = line_without(line, position)
   prove every block: PhysicalAddress {
-    block == hole or after.owners_of(block) == series(rest, rest.size, block) + held.count_of(block)
+    block == hole
+      or after.owners_of(block) == series(rest, rest.size, block) + unplaced.count_of(block)
   } by {
     one_more_address(around.previous, around.tree, block, 0)
     one_more_address(around.tree, around.next, block, 0)
@@ -412,9 +423,9 @@ proof fn discarding_keeps_owners(
   }
 }
 
-proof fn keeping_keeps_owners(blocks: Pool, line: [Image], held: [PhysicalAddress]) {
-  require line.size > 0, is_owned(blocks, line, held), is_hashed(line[line.size - 1], blocks)
-  claim is_owned(blocks, line + [line[line.size - 1]], held)
+proof fn keeping_keeps_owners(blocks: Pool, line: [Image], unplaced: [PhysicalAddress]) {
+  require line.size > 0, is_owned(blocks, line, unplaced), is_hashed(line[line.size - 1], blocks)
+  claim is_owned(blocks, line + [line[line.size - 1]], unplaced)
 
   last = line[line.size - 1]
   prove every block: PhysicalAddress {
@@ -429,7 +440,7 @@ proof fn nothing_is_owned_at_first(blocks: Pool) {
 
 // Between edits, a block has an owner exactly if some tree has it. So nothing leaks.
 pub proof fn Forest.owns_just_what_it_uses(self, block: PhysicalAddress) {
-  require @held == [], block != hole
+  require @unplaced == [], block != hole
   claim (@blocks.owners_of(block) > 0) == any tree in @line() { has_block(tree, block) }
 
   series_is_use(@line(), @line().size, block)

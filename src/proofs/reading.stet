@@ -117,7 +117,7 @@ pub proof fn Forest.descent_finds_block(self, position: Int, address: Address) {
 
   slots_lead_to(address, @height)
   @descent_follows_image(tree, @height, address)
-  mapped_block_is_owned(@blocks, @line(), @held, position, address)
+  mapped_block_is_owned(@blocks, @line(), @unplaced, position, address)
 }
 
 // The offset just after the first count mappings.
@@ -212,7 +212,7 @@ pub proof fn Forest.tree_is_well_formed(self, position: Int) {
   prove every address in 0..most_places {
     tree.link(0, address) == hole or tree.block(address) != repeated_byte(0, @geometry.block_size)
   } by {
-    mapped_block_is_owned(@blocks, @line(), @held, position, address)
+    mapped_block_is_owned(@blocks, @line(), @unplaced, position, address)
   }
 }
 
