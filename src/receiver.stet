@@ -1,5 +1,7 @@
 // The standby copy. It exposes one complete snapshot, and switches to the next in a single step
 // once all of it has arrived and its digest is right.
+part receiver/rules
+
 import ./draft { Draft, InvalidStream }
 import ./geometry { Geometry, RangeError }
 import ./held { Held }
@@ -113,105 +115,31 @@ pub fn Receiver.report(self) -> Report {
 // Takes one packet from the link. A failure leaves the exposed snapshot as it was. After :invalid
 // or :wrong_digest the unfinished snapshot is gone, and its stream has to start over.
 pub fn Receiver.receive(edit self, packet: [u8]) -> Outcome fails Refusal {
-  // An offer for another base is refused and changes nothing, and no other packet is refused so.
-  spec is_for_other_base =
-    packets.decode(packet) is some(:offer(offer)) and offer.base != old @exposed
+  spec arrived = packets.decode(packet)
+  spec before = old self
 
-  claim (fails :wrong_base) == is_for_other_base
-  claim if is_for_other_base { identical(self, old self) }
+  claim (fails :wrong_base) == (arrived is some(:offer(offer)) and offer.base != before.exposed)
+  claim if arrived is none { succeeds and result is :damaged }
 
-  // An idle receiver takes on any newer snapshot of the right base.
-  claim if packets.decode(packet) is some(:offer(offer))
-      and offer.base == old @exposed
-      and offer.target.generation > offer.base.generation
-      and offer.size > 0
-      and old @transfer is none {
-    succeeds and result is :accepted and @transfer?.offer == offer
-  }
-
-  // The receiver only ever switches forward, to a tree that has the digest it was promised.
-  claim if succeeds and result is :published {
-    @exposed.generation > old @exposed.generation
-      and @has_its_digest()
-      and if packets.decode(packet) is some(:offer(offer)) {
-        @exposed == offer.target
-      } else {
-        @exposed == old @transfer?.offer.target
+  // The rest of the rules are in receiver/rules.stet.
+  claim {
+    receipt = Receipt { before, after: self, outcome: if succeeds { result } else { none } }
+    receipt.only_switches_forward()
+      and receipt.trouble_changes_nothing()
+      and receipt.held_bytes_stay()
+      and receipt.new_transfer_is_empty()
+      and match arrived {
+        some(:offer(offer)) => receipt.other_base_changes_nothing(offer)
+          and receipt.idle_receiver_accepts(offer)
+          and receipt.late_offer_costs_no_progress(offer)
+          and receipt.offer_only_publishes_its_target(offer)
+        some(:chunk(chunk)) => receipt.other_chunk_costs_no_progress(chunk)
+          and receipt.first_missing_byte_is_taken(chunk)
+          and receipt.accepted_chunk_counts(chunk)
+          and receipt.early_chunk_is_held_if_it_fits(chunk)
+          and receipt.chunk_only_publishes_what_was_offered()
+        none => true
       }
-  } else {
-    @shows_the_same(old self)
-  }
-
-  // Trouble on the link costs no progress, and an accepted chunk counts up to its last byte, and
-  // then over only bytes that were held.
-  claim if succeeds and result is :duplicate | :early | :stray | :damaged {
-    identical(self, old self)
-  }
-
-  claim if succeeds and result is :accepted and packets.decode(packet) is some(:chunk(chunk)) {
-    end = chunk.offset + chunk.bytes.size
-    old @transfer is some(before)
-      and @transfer is some(after)
-      and after.draft.bytes_received >= end
-      and every offset in end..after.draft.bytes_received { before.has_held(offset) }
-  }
-
-  // Nor does a late or repeated offer. Only a newer target, or another stream for this one, does.
-  claim if packets.decode(packet) is some(:offer(offer)) and old @transfer is some(transfer) {
-    identical(self, old self)
-      or offer.target.generation > transfer.offer.target.generation
-      or (offer.target == transfer.offer.target and offer.size != transfer.offer.size)
-  }
-
-  // Nor does a chunk of another stream, or one that lacks the first missing byte.
-  claim if packets.decode(packet) is some(:chunk(chunk)) and old @transfer is some(transfer) {
-    identical(self, old self)
-      or (chunk.tag == transfer.tag
-        and succeeds
-        and result is :held
-        and @transfer?.offer == transfer.offer
-        and identical(@transfer?.draft, some(transfer.draft)))
-      or (chunk.tag == transfer.tag
-        and chunk.offset <= transfer.draft.bytes_received < chunk.offset + chunk.bytes.size)
-  }
-
-  // A chunk that has the first missing byte is never put aside, however much of it is old.
-  claim if succeeds
-      and packets.decode(packet) is some(:chunk(chunk))
-      and old @transfer is some(transfer)
-      and chunk.tag == transfer.tag
-      and chunk.offset <= transfer.draft.bytes_received < chunk.offset + chunk.bytes.size {
-    result is :accepted | :published
-  }
-
-  // An early chunk is kept just if it ends within the stream and the window.
-  claim if packets.decode(packet) is some(:chunk(chunk))
-      and old @transfer is some(transfer)
-      and chunk.tag == transfer.tag
-      and chunk.offset > transfer.draft.bytes_received {
-    end = chunk.offset + chunk.bytes.size
-    succeeds
-      and if end > min(transfer.offer.size, transfer.draft.bytes_received + @window) {
-        result is :early
-      } else if every offset in chunk.offset..end { transfer.has_held(offset) } {
-        result is :duplicate
-      } else {
-        result is :held and @transfer is some(after) and every offset in chunk.offset..end {
-          transfer.has_held(offset) or after.held.holds(offset, chunk.bytes[offset - chunk.offset])
-        }
-      }
-  }
-
-  // While a transfer lasts, each byte that it holds stays as it is until it's counted as received.
-  claim if old @transfer is some(before)
-      and @transfer is some(after)
-      and after.offer == before.offer {
-    after.follows(before)
-  }
-
-  // A new transfer begins with nothing.
-  claim if @transfer is some(after) and after.offer != old @transfer?.offer {
-    after.draft.bytes_received == 0 and every offset: Int { not after.has_held(offset) }
   }
 
   decoded = packets.decode(packet) else return :damaged
