@@ -1,5 +1,5 @@
 // All that a timed sender keeps of the last report that it accepted, or was made from.
-import ./packets { Report, Window }
+import ./packets { Chunk, Report, Window }
 import ./patience { Patience, is_overdue }
 import ./progress { Progress }
 import ./route { Route }
@@ -44,4 +44,11 @@ pub spec fn LatestReport.is_of(self, report: Report, route: Route) -> Bool {
     } else {
       not @has_offer and @progress.bytes_received == 0 and @progress.held == []
     }
+}
+
+// Whether the standby has room for all of a chunk, and isn't shown to have any of its bytes.
+pub spec fn LatestReport.has_use_for(self, chunk: Chunk) -> Bool {
+  end = chunk.offset + chunk.bytes.size
+  end <= @progress.bytes_received + @window
+    and every offset in chunk.offset..end { not @progress.shows(offset) }
 }

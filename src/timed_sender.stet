@@ -4,7 +4,7 @@
 // from the history of what has been sent.
 import ./latest_report { LatestReport }
 import ./losses { Losses }
-import ./packets { PacketSize, Report }
+import ./packets { Chunk, Offer, PacketSize, Report }
 import ./patience { Patience, is_overdue }
 import ./ranges { ByteRange, RangeSet }
 import ./refusal { Refusal }
@@ -146,57 +146,23 @@ pub fn TimedSender.next_packet(
   require now >= @time
   claim @route.is_the_same_as(old @route)
 
-  // It sends the offer if that's due, and otherwise the lowest bytes that are, and only those.
+  // It sends the offer if that's due, and otherwise the lowest bytes that are. Only that is
+  // recorded as sent, and no flight ends here.
   claim if succeeds and result is some(packet) {
-    packet.size <= max_size
-      and not @is_finished()
-      and if (old self).is_offer_due() {
-        packets.decode(packet) is some(:offer(offer))
-          and offer == @route.offer()
-          and @history.offered_at == now
-          and not (old self).history.losses.delays_offer(now)
-      } else {
-        packets.decode(packet) is some(:chunk(chunk))
-          and chunk.bytes.size > 0
-          and (every offset in 0..chunk.offset { not (old self).is_due(offset, now) })
-          and (every offset in chunk.offset..chunk.offset + chunk.bytes.size {
-            (old self).is_due(offset, now)
-          })
-          and @history.flights.last() is some(flight)
-          and flight.range.start == chunk.offset
-          and flight.range.end == chunk.offset + chunk.bytes.size
-          and flight.sent_at == now
-          and @history.flights.items() == old @history.flights.items() + [flight]
-      }
-  }
-
-  // Nothing else counts as sent, and no flight ends here.
-  claim identical(@history.losses, old @history.losses)
-  claim @history.offered_at == old @history.offered_at or (old self).is_offer_due()
-  claim if succeeds and result is not none and not (old self).is_offer_due() {
-    @history.flights.last() is some(flight) and every offset: Int {
-      @history.sent.has(offset) == ((old self).history.sent.has(offset) or flight.range.has(offset))
+    packet.size <= max_size and not @is_finished() and match packets.decode(packet) {
+      some(:offer(offer)) => (old self).may_send_offer(offer, now)
+        and identical(@history, History { ..old @history, offered_at: now })
+      some(:chunk(chunk)) => (old self).may_send_chunk(chunk, now)
+        and @latest.has_use_for(chunk)
+        and @history.adds_flight_of(chunk, old @history, now)
+      none => false
     }
   } else {
-    @history.flights.items() == old @history.flights.items()
-      and identical(@history.sent, old @history.sent)
+    identical(@history, old @history)
   }
 
-  claim if succeeds and result is none {
-    @is_finished()
-      or if @is_offer_due() {
-        @history.losses.delays_offer(now)
-      } else {
-        every offset: Size { not @is_due(offset, now) }
-      }
-  }
-
-  // It never sends a byte that its latest report shows, or one that the standby has no room for.
-  claim if succeeds and result is some(packet) and packets.decode(packet) is some(:chunk(chunk)) {
-    end = chunk.offset + chunk.bytes.size
-    end <= @latest.progress.bytes_received + @latest.window
-      and every offset in chunk.offset..end { not @latest.progress.shows(offset) }
-  }
+  // It only runs out if nothing is due.
+  claim if succeeds and result is none { @is_finished() or @has_nothing_to_send(now) }
 
   // Once a wait has ended, its bytes are due, though the search has gone past them.
   if @history.losses.is_waiting(@time) and not @history.losses.is_waiting(now) { @next = 0 }
@@ -296,7 +262,7 @@ fn History.expire(edit self, latest: LatestReport, now: Int, patience: Patience)
   }
 }
 
-// ## For proofs
+// ## The words of the claims
 
 // A new sender goes by its report, and has sent nothing.
 spec fn TimedSender.is_made_from(
@@ -325,10 +291,31 @@ spec fn TimedSender.is_ahead_of(self, report: Report) -> Bool {
     }
 }
 
+// The offer goes first, if the latest report lacks it and it's neither on its way nor waiting.
+spec fn TimedSender.may_send_offer(self, offer: Offer, now: Int) -> Bool {
+  offer == @route.offer() and @is_offer_due() and not @history.losses.delays_offer(now)
+}
+
+// Otherwise a chunk has the lowest bytes that are due, and no others.
+spec fn TimedSender.may_send_chunk(self, chunk: Chunk, now: Int) -> Bool {
+  not @is_offer_due()
+    and chunk.bytes.size > 0
+    and (every offset in 0..chunk.offset { not @is_due(offset, now) })
+    and every offset in chunk.offset..chunk.offset + chunk.bytes.size { @is_due(offset, now) }
+}
+
+// While the offer waits, so does everything else.
+spec fn TimedSender.has_nothing_to_send(self, now: Int) -> Bool {
+  if @is_offer_due() { return @history.losses.delays_offer(now) }
+  every offset: Size { not @is_due(offset, now) }
+}
+
 spec fn TimedSender.is_offer_due(self) -> Bool {
   not @latest.has_offer and @history.offered_at is none
 }
 
+// A byte is due if it's within the window, the latest report doesn't show it, and it's neither on
+// its way nor waiting. Past the end of a report that was cut short, it has to be one never sent.
 spec fn TimedSender.is_due(self, offset: Int, now: Int) -> Bool {
   progress = @latest.progress
   offset < min(@stream_size(), progress.bytes_received + @latest.window)
@@ -356,6 +343,20 @@ spec fn History.is_blank(self) -> Bool {
     and @flights.size == 0
     and identical(@losses, Losses.new())
     and every offset: Int { not @sent.has(offset) }
+}
+
+// Whether this is the earlier history, with this chunk on its way from now, and nothing else new.
+spec fn History.adds_flight_of(self, chunk: Chunk, earlier: History, now: Int) -> Bool {
+  flight = @flights.last() else return false
+  flight.range.start == chunk.offset
+    and flight.range.end == chunk.offset + chunk.bytes.size
+    and flight.sent_at == now
+    and @flights.items() == earlier.flights.items() + [flight]
+    and (every offset: Int {
+      @sent.has(offset) == (earlier.sent.has(offset) or flight.range.has(offset))
+    })
+    and @offered_at == earlier.offered_at
+    and identical(@losses, earlier.losses)
 }
 
 // Whether only what has ceased to be on its way has come nearer to waiting, and by just one step.
