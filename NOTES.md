@@ -22,7 +22,8 @@ None.
     It never loses a held byte while the transfer lasts, and changing the window changes nothing else.
 12. Bytes held for one stream never become part of another.
 13. A report that's refused or ignored changes nothing, in either kind of sender.
-14. A caller who follows README.md and its advice sends about one copy over a link that loses little.
+14. A caller who follows README.md and docs/real-link.md sends about one copy over a link that loses
+    little.
 
 ## Other rules
 **Volumes**

@@ -1,4 +1,4 @@
-// What README.md tells a caller to do. Tests follow it, so keep the two in step.
+// What docs/real-link.md tells a caller to do. Tests follow it, so keep the two in step.
 import remap { Receiver, Report, Snapshot, Volume }
 
 // Whether a snapshot that has been a sender's target may be dropped.

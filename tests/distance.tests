@@ -1,5 +1,5 @@
 // A sender without a patience copies a volume across a link with a long round trip. Its caller
-// resumes it as README.md advises.
+// resumes it as docs/real-link.md advises.
 import random
 import remap { Geometry, Receiver, Sender, Volume }
 import ./advice

@@ -20,7 +20,7 @@ fn Site.replicate(edit self, target: Snapshot, kind: Kind) -> Int {
   @carry(sender.drain(@volume, now: 0)).size
 }
 
-test "a volume that's rebuilt during its first copy is refused, and README gives a way on" {
+test "a volume that's rebuilt during its first copy is refused, and the advice gives a way on" {
   var site = Site.new()
   _ = site.deliver(numbers(0, 400))
   (target, kind) = (site.rebuild(), each(Kind.all))
@@ -49,7 +49,7 @@ type Cut = Int where 1 <= it <= 6
 
 // Both volumes begin with some snapshots that the standby has been sent, and then go their own
 // ways.
-test "README gets the standby to the newest snapshot, wherever the sending side restarted" (
+test "the advice gets the standby to the newest snapshot, wherever the sending side restarted" (
   in_common: Few,
   forgotten: Few,
   since: Few,

@@ -91,7 +91,7 @@ test "a patience of one round trip is enough, and one that's shorter wastes pack
   expect copy_across(Link {}, Setup { patience: 2 * 268 - 1 }).packets > 1481
 }
 
-test "README's window keeps the link as full as any, and a smaller one only costs time" {
+test "the advised window keeps the link as full as any, and a smaller one only costs time" {
   (link, setup) = (Link { trouble: :loses_every(150), delay: 40 }, Setup { patience: 80 })
   window = advice.window_for(setup.patience * packet_size)
   copied = copy_across(link, Setup { ..setup, window })
@@ -150,13 +150,13 @@ test "a link that loses nothing carries each byte once, however its reports are 
     == copy_across(link, setup)
 }
 
-test "a sender that's paced as README says sends 8 MiB once" {
+test "a sender that's paced as advised sends 8 MiB once" {
   window = advice.window_for(560 * packet_size)
   setup = Setup { blocks: 2048, window, queue: advice.longest_queue, deadline: 100_000 }
   expect window == 2_352_000 and copy_across(Link {}, setup).packets == 6066
 }
 
-test "README's advice costs about one copy, on any link that loses little" (seed: u32) {
+test "the advice costs about one copy, on any link that loses little" (seed: u32) {
   var rng = random.new(seed)
   (delay, report_every) = (rng.between(1, 30), rng.between(1, 10))
   patience = advice.patience_for(2 * delay, report_every)

@@ -174,7 +174,7 @@ test "what's on its way stays so while the window shrinks and grows again" {
   expect joined_span(site.answer(edit sender, now: 99)) == (20_000, 25_000)
 }
 
-test "a smaller window that's set again after each packet is reached, as README says" {
+test "a smaller window that's set again after each packet is reached, as advised" {
   var site = Site.new(window: 100_000), sender = site.timed_sender(site.first)
   var window = 100_000, count = 0
   for now in 0..100_000 by 100 {
