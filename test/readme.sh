@@ -1,12 +1,16 @@
 #!/bin/sh
-# Runs README.md's examples over a link that does what their comments allow: the second packet is
-# lost, and every other one comes again, late, after each of the ones that follow it.
+# Runs README.md's examples as they're shown, which has to print what README says. Then runs them over
+# a link that does what their comments allow: each transfer's second packet is lost, and every other
+# one comes again, late, after each of the ones that follow it.
 set -e
 . test/support/readme_examples.sh
 
 for example in "$work"/example*.stet; do
+  stet run "$example" > "$work/output"
+  diff "${example%.stet}.text" "$work/output"
+
   sed \
-    -e 's|^fn main() {$|&\n  var sent = List<List<u8>>()|' \
+    -e 's|^fn replicate(.*|&\n  var sent = List<List<u8>>()|' \
     -e 's|standby.receive(packet)|carry(packet, edit sent, edit standby)|' "$example" > "$work/main.stet"
   grep -q 'carry(' "$work/main.stet"
 
@@ -22,6 +26,6 @@ fn carry(packet: [u8], edit sent: List<List<u8>>, edit standby: Receiver) -> rem
 }
 END
 
-  output=$(stet run "$work/main.stet")
-  test "$output" = deed
+  stet run "$work/main.stet" > "$work/output"
+  test "$(tail -n 1 "$work/output")" = "$(tail -n 1 "${example%.stet}.text")"
 done
