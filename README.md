@@ -157,7 +157,8 @@ block pool are checked at run time. A rule that's marked (S) or (C) rests on tha
   change in a stream. A head that's cut short is reported as incomplete, and one that's accepted lies
   inside the volume.
 - A report fits the limit that it was given, and is whole if that fits. Otherwise it reads back as
-  *cut short*, with its earliest held ranges and at least one. That it has as many as fit is only tested.
+  *cut short*, with its earliest held ranges, of which it has at least one. That it has as many as fit
+  is only tested.
 
 **Senders**
 - A sender's packet fits the limit that it was given, and never has a byte that the last report it
